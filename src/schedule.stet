@@ -1,0 +1,119 @@
+// Works out every record's disposal date from what the two servers list.
+import ./records { Case, CaseId, Document, DocumentId, Item }
+import ./retention { Retention, in_doubt }
+import ./rules { Rules }
+
+// Everything that the servers listed at the start of a run.
+pub data Listing { cases: Map<CaseId, Case>, documents: Map<DocumentId, Document> }
+
+pub fn Listing.new(take cases: List<Case>, take documents: List<Document>) -> Listing {
+  var listing = Listing { cases: Map(), documents: Map() }
+  for case in take cases { listing.cases.put(case.id, case) }
+  for document in take documents { listing.documents.put(document.id, document) }
+  listing
+}
+
+// Cases that are linked, directly or through others. Each one after the first is linked to an
+// earlier one.
+pub type Group = List<CaseId>
+
+pub type Schedule {
+  pub readonly groups: List<Group>,
+  pub readonly retentions: Map<Item, Retention> = Map(),
+}
+
+// `gone` is what the register lists as deleted.
+pub fn Schedule.new(listing: Listing, rules: Rules, gone: Set<Item>) -> Schedule {
+  var schedule = Schedule { groups: linked_groups(listing.cases) }
+  for group in copy schedule.groups {
+    schedule.add_group(group, group.map(id => case_alone(id, listing, rules, gone)))
+  }
+
+  for id, document in listing.documents {
+    schedule.retentions[:document(id)] = schedule.with_its_cases(document, rules, gone)
+  }
+
+  schedule
+}
+
+// The item has to be in the listing that the schedule was made from.
+pub fn Schedule.retention(self, item: Item) -> Retention {
+  @retentions.get(item) else panic("everything that was listed is scheduled")
+}
+
+// A link counts even if only one of its ends records it.
+fn linked_groups(cases: Map<CaseId, Case>) -> List<Group> {
+  var neighbors = Map<CaseId, List<CaseId>>()
+  for id, _ in cases { neighbors[id] = [] }
+  for id, case in cases {
+    for other in case.linked {
+      if not cases.has(other) { continue }
+      neighbors[id].push(other)
+      neighbors[other].push(id)
+    }
+  }
+
+  var groups = List<Group>(), seen = Set<CaseId>()
+  for first, _ in cases {
+    if not seen.add(first) { continue }
+    var group: Group = [first], visited = 0
+    while visited < group.size {
+      for other in neighbors[group[visited]] {
+        if seen.add(other) { group.push(other) }
+      }
+
+      visited += 1
+    }
+
+    groups.push(group)
+  }
+
+  groups
+}
+
+// How long a case is kept, before the cases that are linked to it extend that.
+fn case_alone(id: CaseId, listing: Listing, rules: Rules, gone: Set<Item>) -> Retention {
+  if gone.has(:case(id)) { return in_doubt(:back_after_deletion) }
+
+  case = listing.cases[id]
+  var kept = retention.of_case(case, rules)
+  for other in case.linked {
+    if not listing.cases.has(other) and not gone.has(:case(other)) {
+      kept.extend(in_doubt(:unknown_case(other)))
+    }
+  }
+
+  kept
+}
+
+// Each case is kept as long as the longest in its group. `alone` has an entry for each of them.
+fn Schedule.add_group(edit self, group: Group, alone: [Retention]) {
+  var longest = 0
+  for index, kept in alone {
+    if kept.outlasts(alone[longest]) { longest = index }
+  }
+
+  inherited = Retention { last_day: alone[longest].last_day, reason: :linked_to(group[longest]) }
+  for index, id in group {
+    var kept = alone[index]
+    kept.extend(inherited)
+    @retentions[:case(id)] = kept
+  }
+}
+
+// A document is kept as long as any case that uses it. The cases have to be scheduled already.
+fn Schedule.with_its_cases(self, document: Document, rules: Rules, gone: Set<Item>) -> Retention {
+  if gone.has(:document(document.id)) { return in_doubt(:back_after_deletion) }
+
+  var kept = retention.of_document(document, rules)
+  for id in document.cases {
+    if @retentions.get(:case(id)) is some(case) {
+      kept.extend(Retention { last_day: case.last_day, reason: :used_by(id) })
+    } else if not gone.has(:case(id)) {
+      kept.extend(in_doubt(:unknown_case(id)))
+    }
+  }
+
+  if not document.cases.any(id => @retentions.has(:case(id))) { kept.extend(in_doubt(:no_case)) }
+  kept
+}
