@@ -1,17 +1,47 @@
-// disposal --folder FOLDER
+// disposal --folder FOLDER plan
 //
-// Checks the retention rules in FOLDER/rules.json.
+// FOLDER has the charity's rules. CASES_URL and DOCUMENTS_URL say where the two servers are, and
+// CASES_TOKEN and DOCUMENTS_TOKEN are their tokens.
 import cli
+import client
 import io
+import time
+import ./report
 import ./rules
+import ./schedule { Schedule }
+import ./servers { ServerFailure }
 
 // Disposes of a legal charity's expired cases and documents.
-data Options is cli.Cli { folder: cli.File }
+data Options {
+  folder: cli.File,  // the folder that has rules.json
+  command: Command,
+}
+
+type Command =
+  | plan  // show how long each record has to be kept, and change nothing
+
+Options is cli.Cli { folder as "--folder FOLDER", command as "COMMAND" }
+
+data BadSetting { message: LogLine }
+
+fn plan(path: Path) {
+  remote = servers.from_env() catch e { fail BadSetting { message: "{e}" } }
+  charity = rules.parse(io.read("{path}/rules.json")) catch e {
+    fail BadSetting { message: "can't read rules.json: {e}" }
+  }
+
+  report.print_schedule(Schedule(remote.list(), charity, Set()), time.date(Clock.now()))
+}
 
 fn main() -> u8 {
   options = cli.read<Options>("disposal") catch e { return cli.report(e) }
-  _ = rules.parse(io.read("{options.folder.path()}/rules.json")) catch e {
-    return io.report(2, "disposal: can't read rules.json: {e}")
+  with Http = client.new_pool(quiet: true) {
+    plan(options.folder.path()) catch e {
+      return match e {
+        BadSetting(failure) => io.report(2, "disposal: {failure.message}")
+        ServerFailure(failure) => io.report(3, "disposal: {failure.message}")
+      }
+    }
   }
 
   0

@@ -1,0 +1,29 @@
+# What the command expects of the servers
+
+Both servers speak JSON, and take a token as `Authorization: Bearer TOKEN`.
+
+- An **id** is a positive whole number, which is never used again.
+- A **version** is a number that changes whenever its record does, and never goes back.
+- A **hold** is `{"until": "2030-01-01"}`, which covers that day too, or `{"until": null}` for one with no end.
+- A **list** is `{"items": [...]}`, with the next few records whose ids are above `after`, in order of id. An empty page ends it.
+- Every field below is required, except those that may be null. Other fields, such as names and titles, are ignored.
+
+## The case server
+
+    {"id": 7, "version": 3, "kind": "housing", "closed_on": "2020-01-15", "linked": [8], "holds": []}
+
+`closed_on` is null while the case is open. A link is listed at both of its ends.
+
+| Request | Response |
+|-|-|
+| `GET /cases?after=ID` | A list of cases |
+
+## The document server
+
+    {"id": 70, "version": 1, "kind": "letter", "created_on": "2019-06-01", "state": "active", "cases": [7], "holds": []}
+
+`cases` lists every case that uses the document. `state` is `active`, `quarantined` or `deleting`.
+
+| Request | Response |
+|-|-|
+| `GET /documents?after=ID` | A list of documents, in every state |

@@ -1,0 +1,31 @@
+// What the two servers' APIs have in common. API.md describes them.
+import error
+import json { Json }
+import web
+
+// The retries end soon, so that a deletion is never sent long after the recheck that allowed it.
+pub fn with_retries(take client: web.Client) -> web.Client {
+  web.Client { ..client, retry: web.Retry { max_attempts: 3, time_limit: 30s } }
+}
+
+pub data Page<T> { items: List<T> }
+
+pub Page<T: Json> is Json
+
+// Reads a whole list, which comes in order of id and ends with an empty page.
+pub fn read_pages<T: Owned>(
+  id_of: fn(T) -> Int,
+  page_after: fn(Int) -> Page<T> fails error.Error,
+) -> List<T> {
+  var all = List<T>(), last_id = 0
+  loop {
+    Page { items } = page_after(last_id)
+    if items.is_empty() { return all }
+    for item in take items {
+      // Without this, a server that ignored `after` would be read forever.
+      if id_of(item) <= last_id { fail error.new(502, "the list isn't in order of id") }
+      last_id = id_of(item)
+      all.push(item)
+    }
+  }
+}

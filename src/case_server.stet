@@ -1,0 +1,17 @@
+// The server that keeps cases.
+import web
+import ./api { Page }
+import ./records { Case }
+
+pub type CaseServer { client: web.Client }
+
+pub fn from_env() -> CaseServer {
+  CaseServer { client: api.with_retries(web.from_env(url: "CASES_URL", bearer: "CASES_TOKEN")) }
+}
+
+pub fn CaseServer.list(self) -> List<Case> {
+  api.read_pages<Case>(
+    case => Int(case.id),
+    last => @client.get_json<Page<Case>>("/cases?after={last}"),
+  )
+}

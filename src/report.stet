@@ -1,0 +1,37 @@
+// What the command tells its user. It names records only by number.
+import time { Date }
+import ./records { Item }
+import ./retention { Doubt, Reason }
+import ./schedule { Schedule }
+
+pub fn print_schedule(schedule: Schedule, today: Date) {
+  for item, kept in schedule.retentions {
+    verdict = match kept.last_day {
+      some(day) if kept.is_over(today) => "due, was to be kept until {day}"
+      some(day) => "keep until {day}"
+      none => "keep indefinitely"
+    }
+
+    Console.print("{item}: {verdict} ({describe(kept.reason)})")
+  }
+}
+
+fn describe(reason: Reason) -> Text {
+  match reason {
+    :period => "retention period"
+    :hold => "hold"
+    :open => "still open"
+    :linked_to(id) => "linked to {Item.case(id)}"
+    :used_by(id) => "used by {Item.case(id)}"
+    :doubt(doubt) => describe_doubt(doubt)
+  }
+}
+
+fn describe_doubt(doubt: Doubt) -> Text {
+  match doubt {
+    :unknown_kind => "its kind isn't in rules.json"
+    :unknown_case(id) => "it names {Item.case(id)}, which isn't on the server or in the register"
+    :no_case => "it belongs to no case"
+    :back_after_deletion => "the register lists it as deleted, but the server has it again"
+  }
+}

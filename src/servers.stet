@@ -1,0 +1,23 @@
+// The two servers together.
+import ./case_server { CaseServer }
+import ./document_server { DocumentServer }
+import ./schedule { Listing }
+
+pub data Servers { cases: CaseServer, documents: DocumentServer }
+
+pub fn from_env() -> Servers {
+  Servers { cases: case_server.from_env(), documents: document_server.from_env() }
+}
+
+// A failure that ends the run, because a server can't be used.
+pub data ServerFailure { message: LogLine }
+
+// The cases are read last, so that they include any case that a new document names.
+pub fn Servers.list(self) -> Listing {
+  documents = @documents.list() catch e {
+    fail ServerFailure { message: "can't list the documents: {e}" }
+  }
+
+  cases = @cases.list() catch e { fail ServerFailure { message: "can't list the cases: {e}" } }
+  Listing(cases, documents)
+}
