@@ -6,8 +6,8 @@ import cli
 import client
 import io
 import time
+import ./folder { FolderFailure }
 import ./report
-import ./rules
 import ./schedule { Schedule }
 import ./servers { ServerFailure }
 
@@ -26,11 +26,9 @@ data BadSetting { message: LogLine }
 
 fn plan(path: Path) {
   remote = servers.from_env() catch e { fail BadSetting { message: "{e}" } }
-  charity = rules.parse(io.read("{path}/rules.json")) catch e {
-    fail BadSetting { message: "can't read rules.json: {e}" }
-  }
-
-  report.print_schedule(Schedule(remote.list(), charity, Set()), time.date(Clock.now()))
+  rules = folder.read_rules(path)
+  gone = folder.read_ledger(path).gone()
+  report.print_schedule(Schedule(remote.list(), rules, gone), time.date(Clock.now()))
 }
 
 fn main() -> u8 {
@@ -39,6 +37,7 @@ fn main() -> u8 {
     plan(options.folder.path()) catch e {
       return match e {
         BadSetting(failure) => io.report(2, "disposal: {failure.message}")
+        FolderFailure(failure) => io.report(2, "disposal: {failure.message}")
         ServerFailure(failure) => io.report(3, "disposal: {failure.message}")
       }
     }

@@ -35,6 +35,8 @@ pub data Document is Json {
 // Names a record on either server.
 pub type Item = case(CaseId) | document(DocumentId)
 
+pub Item is Json
+
 pub Item is Shown {
   fn text(self) -> Text {
     match self {

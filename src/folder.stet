@@ -1,0 +1,59 @@
+// The command's folder: the charity's rules.json, the ledger, and the register that's made from it.
+import io
+import json
+import ./ledger { Ledger }
+import ./register
+import ./rules { Rules }
+
+pub data FolderFailure { message: LogLine }
+
+pub fn read_rules(folder: Path) -> Rules {
+  rules.parse(io.read("{folder}/rules.json")) catch e {
+    fail FolderFailure { message: "can't read rules.json: {e}" }
+  }
+}
+
+pub fn read_ledger(folder: Path) -> Ledger {
+  {
+    saved = io.read("{folder}/ledger.json") catch io.Error { reason: :missing, .. } {
+      return Ledger()
+    }
+
+    json.decode_saved<Ledger>(saved)
+  } catch e {
+    fail FolderFailure { message: "can't read ledger.json: {e}" }
+  }
+}
+
+// The ledger is saved first, so a crash can only leave the register behind it, and the next save
+// catches up. A register that says anything else means a lost ledger or an edit, and is left alone.
+pub fn save(folder: Path, ledger: Ledger) {
+  text = register.to_csv(ledger)
+  if not text.bytes.starts_with(read_register(folder)) {
+    fail FolderFailure {
+      message: "register.csv doesn't match ledger.json, so one of them has been lost or edited",
+    }
+  }
+
+  write_ledger(folder, ledger)
+  write_register(folder, text)
+}
+
+fn read_register(folder: Path) -> List<u8> {
+  io.read("{folder}/register.csv") catch e {
+    if e.reason is :missing { return [] }
+    fail FolderFailure { message: "can't read register.csv: {e}" }
+  }
+}
+
+fn write_ledger(folder: Path, ledger: Ledger) {
+  io.save("{folder}/ledger.json", json.encode(ledger)) catch e {
+    fail FolderFailure { message: "can't save ledger.json: {e}" }
+  }
+}
+
+fn write_register(folder: Path, text: Str) {
+  io.save("{folder}/register.csv", text) catch e {
+    fail FolderFailure { message: "can't save register.csv: {e}" }
+  }
+}

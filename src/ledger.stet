@@ -1,0 +1,52 @@
+// What the command remembers between runs: what's on its way out, and what has gone.
+//
+// A record is watched before its deletion is requested, and one change moves it from the watches to
+// the register. So whenever a run is cut short, the next can tell which deletions it still owes.
+import json { Json }
+import time { Date }
+import ./records { CaseId, Item }
+
+// A record as it was when it was found to be due.
+pub data Due is Json { version: Int, kind: Text, cases: List<CaseId>, kept_until: Date }
+
+// `since` is when the grace period began. It's none if the record has to be kept after all.
+pub data Watch is Json { due: Due, since: Moment? }
+
+// Only documents have a receipt.
+pub data Entry is Json { due: Due, confirmed_at: Moment, receipt: Int? }
+
+pub type Ledger { pub readonly watches: Map<Item, Watch>, pub readonly register: Map<Item, Entry> }
+
+pub Ledger is Json { is_saved = true }
+
+pub fn Ledger.new() -> Ledger { Ledger { watches: Map(), register: Map() } }
+
+pub fn Ledger.gone(self) -> Set<Item> { Set.of(@register.keys()) }
+
+// Starts the grace period, unless it's already running and nothing has changed since it began.
+// Returns whether it did.
+pub fn Ledger.start_grace(edit self, item: Item, due: Due, now: Moment) -> Bool {
+  if @watches.get(item) is some(watch) and watch.due == due and watch.since is not none {
+    return false
+  }
+
+  @watches[item] = Watch { due, since: now }
+  true
+}
+
+// Stops the grace period but goes on watching, as an earlier request may yet delete the record.
+pub fn Ledger.stop_grace(edit self, item: Item) {
+  if edit @watches.get(item) is some(watch) { watch.since = none }
+}
+
+// This is for a record whose version has moved on, so that no earlier request can delete it.
+pub fn Ledger.forget(edit self, item: Item) { _ = @watches.swap_remove(item) }
+
+// Moves a watched record to the register.
+pub fn Ledger.record_deletion(edit self, item: Item, receipt: Int?, now: Moment) {
+  watch =
+    @watches.swap_remove(item) else panic("a record is watched until its deletion is recorded")
+  if not @register.has(item) {
+    @register[item] = Entry { due: watch.due, confirmed_at: now, receipt }
+  }
+}

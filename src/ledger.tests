@@ -1,0 +1,41 @@
+import ./records { DocumentId }
+import ./samples { date }
+
+const item = Item.document(DocumentId(10))
+
+fn due() -> Due {
+  Due { version: 2, kind: "letter", cases: [], kept_until: date("2026-01-15") }
+}
+
+fn day(number: Int) -> Moment { Moment.epoch() + 24h * number }
+
+test "a grace period goes on while nothing changes, and starts again when something does" {
+  var ledger = Ledger()
+  expect ledger.start_grace(item, due(), day(1))
+  expect not ledger.start_grace(item, due(), day(2))
+  expect ledger.watches[item].since == day(1)
+
+  changed = each(Due { ..due(), version: 3 }, Due { ..due(), kept_until: date("2026-06-01") })
+  expect ledger.start_grace(item, changed, day(3))
+  expect ledger.watches[item].since == day(3)
+}
+
+test "a grace period that was stopped starts again from the beginning" {
+  var ledger = Ledger()
+  _ = ledger.start_grace(item, due(), day(1))
+  ledger.stop_grace(item)
+  expect ledger.watches[item].since is none
+  expect ledger.start_grace(item, due(), day(9))
+  expect ledger.watches[item].since == day(9)
+}
+
+test "recording a deletion again leaves its first entry" {
+  var ledger = Ledger()
+  for number in 1..=2 {
+    _ = ledger.start_grace(item, due(), day(number))
+    ledger.record_deletion(item, number, day(number))
+  }
+
+  expect ledger.watches.is_empty()
+  expect ledger.register.values() == [Entry { due: due(), confirmed_at: day(1), receipt: 1 }]
+}
