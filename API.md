@@ -6,6 +6,8 @@ Both servers speak JSON, and take a token as `Authorization: Bearer TOKEN`.
 - A **version** is a number that changes whenever its record does, and never goes back.
 - A **hold** is `{"until": "2030-01-01"}`, which covers that day too, or `{"until": null}` for one with no end.
 - A **list** is `{"items": [...]}`, with the next few records whose ids are above `after`, in order of id. An empty page ends it.
+- Every **write** has `If-Match: "VERSION"`. If the record has another version, the server changes nothing and responds with 412.
+- `GET /health` responds with 200 if the server is working and the token is good.
 - Every field below is required, except those that may be null. Other fields, such as names and titles, are ignored.
 
 ## The case server
@@ -27,3 +29,5 @@ Both servers speak JSON, and take a token as `Authorization: Bearer TOKEN`.
 | Request | Response |
 |-|-|
 | `GET /documents?after=ID` | A list of documents, in every state |
+| `PUT /documents/ID/quarantine` | The document, now `quarantined` and with a new version. Quarantine hides it but destroys nothing, and is used only for disposal |
+| `DELETE /documents/ID/quarantine` | The document, now `active` and with a new version. This cancels a pending deletion, or responds with 409 if it's too late |

@@ -8,6 +8,12 @@ pub fn with_retries(take client: web.Client) -> web.Client {
   web.Client { ..client, retry: web.Retry { max_attempts: 3, time_limit: 30s } }
 }
 
+// The server carries out such a request only if the record still has this version, so it's safe to
+// send again, and does no harm if it arrives after someone's change.
+pub fn if_unchanged(client: web.Client, method: Str, path: Url, version: Int) -> web.Response {
+  client.request(path, web.Request { method, headers: [("if-match", "\"{version}\"")] })
+}
+
 pub data Page<T> { items: List<T> }
 
 pub Page<T: Json> is Json

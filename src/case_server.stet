@@ -15,3 +15,5 @@ pub fn CaseServer.list(self) -> List<Case> {
     last => @client.get_json<Page<Case>>("/cases?after={last}"),
   )
 }
+
+pub fn CaseServer.check_it_answers(self) { _ = @client.get("/health") }

@@ -1,7 +1,7 @@
 // Fakes of the two servers, as API.md describes them.
 import json { Json }
 import server/scenarios { FakeResponse, PeerRequest, Peers }
-import ./records { Case, CaseId, Document, DocumentId }
+import ./records { Case, Document, DocumentState }
 
 // Every record that the fakes send has this name in it.
 pub const client_name = "Philippa Okonkwo"
@@ -11,6 +11,10 @@ const page_size = 3
 pub shared type FakeServers { cases: Map<Int, Case> = Map(), documents: Map<Int, Document> = Map() }
 
 pub fn FakeServers.new() -> FakeServers { FakeServers {} }
+
+pub fn FakeServers.in_state(self, state: DocumentState) -> List<Int> {
+  @documents.keys().filter(id => @documents[id].state == state)
+}
 
 // Adds records or replaces them, as the charity's staff would.
 pub fn FakeServers.put(edit self, cases: [Case] = [], documents: [Document] = []) {
@@ -32,9 +36,30 @@ pub FakeServers is Peers {
     match request.route {
       ["GET", "cases"] => page(@cases, request)
       ["GET", "documents"] => page(@documents, request)
+      ["GET", "health"] => status(200)
+      ["PUT", "documents", id, "quarantine"] => @set_state(number(id), :quarantined, request)
+      ["DELETE", "documents", id, "quarantine"] => @set_state(number(id), :active, request)
       else => status(404)
     }
   }
+}
+
+fn FakeServers.set_state(
+  edit self,
+  id: Int,
+  state: DocumentState,
+  request: PeerRequest,
+) -> FakeResponse {
+  edit document = @documents.get(id) else return status(410)
+  if not has_version(request, document.version) { return status(412) }
+
+  document.state = state
+  document.version += 1
+  FakeResponse { body: with_client_name(document) }
+}
+
+fn has_version(request: PeerRequest, version: Int) -> Bool {
+  request.header("if-match") == "\"{version}\""
 }
 
 fn status(code: Int) -> FakeResponse { FakeResponse { status: code } }

@@ -7,6 +7,16 @@ import ./rules { Rules }
 
 pub data FolderFailure { message: LogLine }
 
+pub data AlreadyRunning {}
+
+// Keeps other runs out until the result is dropped.
+pub fn lock(folder: Path) -> io.Lock {
+  io.lock("{folder}/", 0s) catch e {
+    if e.reason is :busy { fail AlreadyRunning {} }
+    fail FolderFailure { message: "can't lock the folder: {e}" }
+  }
+}
+
 pub fn read_rules(folder: Path) -> Rules {
   rules.parse(io.read("{folder}/rules.json")) catch e {
     fail FolderFailure { message: "can't read rules.json: {e}" }

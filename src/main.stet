@@ -1,47 +1,57 @@
-// disposal --folder FOLDER plan
+// disposal --folder FOLDER plan|run
 //
-// FOLDER has the charity's rules. CASES_URL and DOCUMENTS_URL say where the two servers are, and
-// CASES_TOKEN and DOCUMENTS_TOKEN are their tokens.
+// FOLDER has the charity's rules and the register. CASES_URL and DOCUMENTS_URL say where the two
+// servers are, and CASES_TOKEN and DOCUMENTS_TOKEN are their tokens.
 import cli
 import client
 import io
 import time
-import ./folder { FolderFailure }
+import ./folder { AlreadyRunning, FolderFailure }
 import ./report
+import ./run
 import ./schedule { Schedule }
-import ./servers { ServerFailure }
+import ./servers { ServerFailure, Servers }
 
 // Disposes of a legal charity's expired cases and documents.
 data Options {
-  folder: cli.File,  // the folder that has rules.json
+  folder: cli.File,  // the folder that has rules.json, and where the register is kept
   command: Command,
 }
 
 type Command =
   | plan  // show how long each record has to be kept, and change nothing
+  | run   // quarantine what is due, and delete what has waited out the grace period
 
 Options is cli.Cli { folder as "--folder FOLDER", command as "COMMAND" }
 
-data BadSetting { message: LogLine }
-
-fn plan(path: Path) {
-  remote = servers.from_env() catch e { fail BadSetting { message: "{e}" } }
+fn plan(path: Path, remote: Servers) {
   rules = folder.read_rules(path)
   gone = folder.read_ledger(path).gone()
   report.print_schedule(Schedule(remote.list(), rules, gone), time.date(Clock.now()))
 }
 
-fn main() -> u8 {
-  options = cli.read<Options>("disposal") catch e { return cli.report(e) }
-  with Http = client.new_pool(quiet: true) {
-    plan(options.folder.path()) catch e {
-      return match e {
-        BadSetting(failure) => io.report(2, "disposal: {failure.message}")
-        FolderFailure(failure) => io.report(2, "disposal: {failure.message}")
-        ServerFailure(failure) => io.report(3, "disposal: {failure.message}")
-      }
+fn carry_out(options: Options, take remote: Servers) -> u8 {
+  match options.command {
+    :plan => plan(options.folder.path(), remote)
+    :run => {
+      problems = run.dispose(options.folder.path(), remote)
+      if problems > 0 { return 1 }
     }
   }
 
   0
+}
+
+fn main() -> u8 {
+  options = cli.read<Options>("disposal") catch e { return cli.report(e) }
+  remote = servers.from_env() catch e { return io.report(2, "disposal: {e}") }
+  with Http = client.new_pool(quiet: true) {
+    carry_out(options, remote) catch e {
+      match e {
+        FolderFailure(failure) => io.report(2, "disposal: {failure.message}")
+        ServerFailure(failure) => io.report(3, "disposal: {failure.message}")
+        AlreadyRunning(_) => io.report(4, "disposal: another run is using the folder")
+      }
+    }
+  }
 }

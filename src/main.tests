@@ -6,7 +6,7 @@ import server/scenarios {
 }
 import ./fake_servers { FakeServers }
 import ./records { Case, Document }
-import ./samples { expired_case, hold_until, letter, open_case, rules_json }
+import ./samples { expired_case, hold_until, letter, open_case, open_ended_hold, rules_json }
 
 with scenarios, Peers = FakeServers.new()
 
@@ -36,8 +36,8 @@ fn printed(lines: [Str]) -> CommandResult {
 // ## Planning
 
 test "plan gives each record's date and the reason, and only reads" {
-  held = Case { ..expired_case(3), holds: [hold_until("2030-01-01")] }
-  cases = [expired_case(1), expired_case(2, linked: [3]), held, open_case(4)]
+  on_hold = Case { ..expired_case(3), holds: [hold_until("2030-01-01")] }
+  cases = [expired_case(1), expired_case(2, linked: [3]), on_hold, open_case(4)]
   with_records(cases, [letter(10, [1]), letter(11, [1, 4]), letter(12, [])], () => {
     since = checkpoint()
     expect disposal("plan") == printed([
@@ -81,5 +81,76 @@ test "a list that repeats itself, or has a case without its holds, is refused" {
     set_peer_behavior("cases", Behavior { body: `{"items": [` + case + `]}` })
     result = disposal("plan")
     expect result.exit_code == 3 and result.stderr.contains(complaint)
+  })
+}
+
+// ## Quarantine
+
+fn held(case: Case) -> Case { Case { ..case, holds: [open_ended_hold] } }
+
+test "only documents that are due are quarantined, and only once" {
+  documents = [
+    letter(10, [1]),
+    letter(11, [1, 2]),
+    Document { ..letter(12, [1]), holds: [hold_until("2027-03-01")] },
+    Document { ..letter(13, [1]), kind: "will" },
+  ]
+  with_records([expired_case(1), open_case(2)], documents, () => {
+    result = disposal("run")
+    expect result.exit_code == 0
+    expect result.stdout.contains("document 10: quarantined, and its grace period has begun\n")
+    expect Peers.in_state(:quarantined) == [10]
+    expect disposal("run") == printed([])
+  })
+}
+
+test "a hold on a linked case brings a document out of quarantine" {
+  with_records(
+    [expired_case(1, linked: [2]), expired_case(2, linked: [1])],
+    [letter(10, [1])],
+    () => {
+      _ = disposal("run")
+      Peers.put([held(expired_case(2, linked: [1]))])
+      expect disposal("run").stdout.contains("document 10: restored, as it has to be kept\n")
+      expect Peers.in_state(:active) == [10]
+    },
+  )
+}
+
+test "a record in doubt is reported and kept, and the others go on" {
+  with_records([expired_case(1)], [letter(10, [1, 9]), letter(11, [1])], () => {
+    result = disposal("run")
+    expect result.exit_code == 1
+    expect result.stderr
+      == "disposal: document 10: kept, because it names case 9, "
+        + "which isn't on the server or in the register\n"
+    expect Peers.in_state(:quarantined) == [11]
+  })
+}
+
+test "one document's failure doesn't stop the others" {
+  with_records([expired_case(1)], [letter(10, [1]), letter(11, [1])], () => {
+    set_peer_behavior("documents", Behavior { path: "/documents/10/", response: :status(500) })
+    result = disposal("run")
+    expect result.exit_code == 1 and result.stderr.contains("document 10: can't quarantine it")
+    expect Peers.in_state(:quarantined) == [11]
+  })
+}
+
+test "a server that stops working ends the run at its first failure" {
+  with_records([expired_case(1)], [letter(10, [1]), letter(11, [1])], () => {
+    set_peer_behavior("documents", Behavior { path: "/documents/", response: :stall })
+    set_peer_behavior("documents", Behavior { path: "/health", response: :stall })
+    since = checkpoint()
+    expect disposal("run").exit_code == 3
+    expect since.outgoing_calls("PUT /documents/11").is_empty()
+  })
+}
+
+test "nothing is touched if the register can't be kept" {
+  with_records([expired_case(1)], [letter(10, [1])], () => {
+    write_file(each("office/register.csv", "office/ledger.json"), "something else")
+    expect disposal("run").exit_code == 2
+    expect Peers.in_state(:active) == [10]
   })
 }

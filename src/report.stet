@@ -1,8 +1,27 @@
 // What the command tells its user. It names records only by number.
+import system
 import time { Date }
 import ./records { Item }
 import ./retention { Doubt, Reason }
 import ./schedule { Schedule }
+
+pub type Report { pub readonly problems: Int = 0 }
+
+pub fn Report.new() -> Report { Report {} }
+
+pub fn Report.done(self, item: Item, what: Str) { Console.print("{item}: {what}") }
+
+// Something that's unfinished, or that a person should look at.
+pub fn Report.problem(edit self, item: Item, what: Str) {
+  @problems += 1
+  Log.line("disposal: {system.unquoted_line("{item}: {what}")}")
+}
+
+pub fn Report.doubts(edit self, schedule: Schedule) {
+  for item, kept in schedule.retentions {
+    if kept.reason is :doubt(doubt) { @problem(item, "kept, because {describe_doubt(doubt)}") }
+  }
+}
 
 pub fn print_schedule(schedule: Schedule, today: Date) {
   for item, kept in schedule.retentions {

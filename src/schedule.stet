@@ -1,4 +1,5 @@
 // Works out every record's disposal date from what the two servers list.
+import time { Date }
 import ./records { Case, CaseId, Document, DocumentId, Item }
 import ./retention { Retention, in_doubt }
 import ./rules { Rules }
@@ -39,6 +40,12 @@ pub fn Schedule.new(listing: Listing, rules: Rules, gone: Set<Item>) -> Schedule
 // The item has to be in the listing that the schedule was made from.
 pub fn Schedule.retention(self, item: Item) -> Retention {
   @retentions.get(item) else panic("everything that was listed is scheduled")
+}
+
+// Returns the last day on which the item had to be kept, or none if it still has to be.
+pub fn Schedule.due_after(self, item: Item, today: Date) -> Date? {
+  kept = @retention(item)
+  if kept.is_over(today) { kept.last_day } else { none }
 }
 
 // A link counts even if only one of its ends records it.

@@ -21,3 +21,13 @@ pub fn Servers.list(self) -> Listing {
   cases = @cases.list() catch e { fail ServerFailure { message: "can't list the cases: {e}" } }
   Listing(cases, documents)
 }
+
+pub fn Servers.check_they_answer(self) {
+  @documents.check_it_answers() catch e {
+    fail ServerFailure { message: "stopped, as the document server isn't working: {e}" }
+  }
+
+  @cases.check_it_answers() catch e {
+    fail ServerFailure { message: "stopped, as the case server isn't working: {e}" }
+  }
+}

@@ -1,0 +1,44 @@
+// Puts documents into quarantine when they're due, and takes them out if they no longer are.
+part of run
+
+fn Run.restore_kept_documents(edit self, listing: Listing, schedule: Schedule) {
+  for id, document in listing.documents {
+    item = Item.document(id)
+    if document.state is :active {
+      @ledger.forget(item)
+    } else if schedule.due_after(item, @today) is none and not @ledger.register.has(item) {
+      @restore(document) catch e { @failed(item, "restore it, though it has to be kept", e) }
+    }
+  }
+}
+
+fn Run.restore(edit self, document: Document) {
+  item = Item.document(document.id)
+  @ledger.stop_grace(item)
+  @servers.documents.restore(document)
+  @ledger.forget(item)
+  @report.done(item, "restored, as it has to be kept")
+}
+
+fn Run.quarantine_due_documents(edit self, listing: Listing, schedule: Schedule) {
+  for id, document in listing.documents {
+    kept_until = schedule.due_after(:document(id), @today) else continue
+    @quarantine(document, kept_until) catch e { @failed(:document(id), "quarantine it", e) }
+  }
+}
+
+// A document may be in quarantine without a watch, if a run was cut short. Its grace period then
+// starts now, which is late and so is safe.
+fn Run.quarantine(edit self, document: Document, kept_until: Date) {
+  item = Item.document(document.id)
+  version = if document.state is :active {
+    @servers.documents.quarantine(document)
+  } else {
+    document.version
+  }
+
+  due = Due { version, kind: document.kind, cases: document.cases, kept_until }
+  if @ledger.start_grace(item, due, Clock.now()) {
+    @report.done(item, "quarantined, and its grace period has begun")
+  }
+}

@@ -1,0 +1,49 @@
+// One run of the disposal. It takes each record as far as it can go today, and a later run carries
+// on from there.
+part quarantine
+
+import error
+import time { Date }
+import ./folder
+import ./ledger { Due, Ledger }
+import ./records { Document, Item }
+import ./report { Report }
+import ./rules { Rules }
+import ./schedule { Listing, Schedule }
+import ./servers { ServerFailure, Servers }
+
+type Run { servers: Servers, rules: Rules, today: Date, ledger: Ledger, report: Report }
+
+// Returns how many problems were reported.
+pub fn dispose(path: Path, take servers: Servers) -> Int {
+  rules = folder.read_rules(path)
+  _lock = folder.lock(path)
+  ledger = folder.read_ledger(path)
+
+  // Nothing is touched on a server unless it can be recorded.
+  folder.save(path, ledger)
+
+  var run = Run { servers, rules, today: time.date(Clock.now()), ledger, report: Report() }
+  run.take_steps() catch ServerFailure(failure) {
+    folder.save(path, run.ledger)
+    fail failure
+  }
+
+  folder.save(path, run.ledger)
+  run.report.problems
+}
+
+fn Run.take_steps(edit self) {
+  listing = @servers.list()
+  schedule = Schedule(listing, @rules, @ledger.gone())
+  @report.doubts(schedule)
+
+  @restore_kept_documents(listing, schedule)
+  @quarantine_due_documents(listing, schedule)
+}
+
+// One record's failure doesn't hold up the others, but a server's ends the run.
+fn Run.failed(edit self, item: Item, step: Str, failure: error.Error) {
+  @report.problem(item, "can't {step}: {failure.operator_message()}")
+  @servers.check_they_answer()
+}
