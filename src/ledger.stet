@@ -34,6 +34,11 @@ pub fn Ledger.start_grace(edit self, item: Item, due: Due, now: Moment) -> Bool 
   true
 }
 
+pub fn Ledger.is_grace_over(self, item: Item, version: Int, grace: Duration, now: Moment) -> Bool {
+  watch = @watches.get(item) else return false
+  watch.due.version == version and watch.since is some(since) and now - since >= grace
+}
+
 // Stops the grace period but goes on watching, as an earlier request may yet delete the record.
 pub fn Ledger.stop_grace(edit self, item: Item) {
   if edit @watches.get(item) is some(watch) { watch.since = none }

@@ -26,20 +26,54 @@ pub fn Retention.outlasts(self, other: Retention) -> Bool {
   day > other_day
 }
 
+// The period and every hold ended before today. This counts months by itself, so that it's a check
+// on the date arithmetic too.
+spec fn has_expired(period: Period?, start: Date, holds: [Hold], today: Date) -> Bool {
+  some(:months(count)) = period else return false
+  months_since = (today.year - start.year) * 12 + today.month - start.month
+  (months_since > count or (months_since == count and today.day > start.day))
+    and every hold in holds { hold.until is some(last_day) and last_day < today }
+}
+
+pub spec fn case_has_expired(case: Case, rules: Rules, today: Date) -> Bool {
+  case.closed_on is some(closed_on)
+    and has_expired(rules.cases.get(case.kind), closed_on, case.holds, today)
+}
+
+pub spec fn document_has_expired(document: Document, rules: Rules, today: Date) -> Bool {
+  has_expired(rules.documents.get(document.kind), document.created_on, document.holds, today)
+}
+
 pub fn of_case(case: Case, rules: Rules) -> Retention {
+  claim every today: Date {
+    result.is_over(today) == case_has_expired(case, rules, today)
+  }
+
   closed_on = case.closed_on else return Retention { last_day: none, reason: :open }
   period = rules.cases.get(case.kind) else return in_doubt(:unknown_kind)
   with_holds(period, closed_on, case.holds)
 }
 
 pub fn of_document(document: Document, rules: Rules) -> Retention {
+  claim every today: Date {
+    result.is_over(today) == document_has_expired(document, rules, today)
+  }
+
   period = rules.documents.get(document.kind) else return in_doubt(:unknown_kind)
   with_holds(period, document.created_on, document.holds)
 }
 
 fn with_holds(period: Period, start: Date, holds: [Hold]) -> Retention {
+  claim every today: Date {
+    result.is_over(today) == has_expired(period, start, holds, today)
+  }
+
   var retention = Retention { last_day: period.last_day(start), reason: :period }
-  for hold in holds {
+  for at, hold in holds {
+    invariant every today: Date {
+      retention.is_over(today) == has_expired(period, start, holds[..at], today)
+    }
+
     retention.extend(Retention { last_day: hold.until, reason: :hold })
   }
 

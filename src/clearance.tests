@@ -1,0 +1,45 @@
+import ./ledger { Due }
+import ./samples { date, expired_case, hold_until, letter, open_case, sample_rules, today }
+
+fn start() -> Moment { date("2027-01-01").start_of_day() }
+
+fn watching(item: Item) -> Ledger {
+  var ledger = Ledger()
+  due = Due { version: 1, kind: "letter", cases: [], kept_until: date("2026-01-15") }
+  _ = ledger.start_grace(item, due, start())
+  ledger
+}
+
+fn expired(cases: [Case]) -> Expired? {
+  Expired.of(Map.of(cases, case => (case.id, case)), Ledger(), sample_rules(), today())
+}
+
+fn is_cleared(document: Document, waited: Duration = 720h) -> Bool {
+  cases = expired([expired_case(1)]) else panic("it has expired")
+  cases.clear_document(document, watching(:document(DocumentId(10))), start() + waited) is not none
+}
+
+fn quarantined(cases: [Int]) -> Document { Document { ..letter(10, cases), state: :quarantined } }
+
+test "cases have expired only if all of them have, and no link leads elsewhere" {
+  expect expired([expired_case(1, linked: [2]), expired_case(2)]) is not none
+  expect expired([expired_case(1), open_case(2)]) is none
+  expect expired([expired_case(1, linked: [2])]) is none
+}
+
+test "a document is cleared when the grace period ends, and no sooner" {
+  expect is_cleared(quarantined([1]))
+  expect not is_cleared(quarantined([1]), waited: each(720h - 1ms, -720h))
+}
+
+test "a document that has changed, is held or has other cases isn't cleared" {
+  expect not is_cleared(
+    each(
+      letter(10, [1]),
+      Document { ..quarantined([1]), version: 2 },
+      Document { ..quarantined([1]), holds: [hold_until("2027-03-01")] },
+      quarantined([1, 2]),
+      quarantined([]),
+    )
+  )
+}
