@@ -19,6 +19,7 @@ Both servers speak JSON, and take a token as `Authorization: Bearer TOKEN`.
 | Request | Response |
 |-|-|
 | `GET /cases?after=ID` | A list of cases |
+| `GET /cases/ID` | The case, or 410 if it has been removed |
 
 ## The document server
 
@@ -31,3 +32,6 @@ Both servers speak JSON, and take a token as `Authorization: Bearer TOKEN`.
 | `GET /documents?after=ID` | A list of documents, in every state |
 | `PUT /documents/ID/quarantine` | The document, now `quarantined` and with a new version. Quarantine hides it but destroys nothing, and is used only for disposal |
 | `DELETE /documents/ID/quarantine` | The document, now `active` and with a new version. This cancels a pending deletion, or responds with 409 if it's too late |
+| `GET /documents/ID` | The document, or 410 if it has been deleted |
+| `PUT /deletions/ID` | 202. The quarantined document becomes `deleting`, with the same version. Asking again changes nothing, unless the deletion failed |
+| `GET /deletions/ID` | `{"state": "pending"}`, `{"state": "failed"}` or `{"state": "done", "receipt": 5001}`, or 404 if there is none. After a failure, the document is `quarantined` again |

@@ -8,6 +8,17 @@ pub fn with_retries(take client: web.Client) -> web.Client {
   web.Client { ..client, retry: web.Retry { max_attempts: 3, time_limit: 30s } }
 }
 
+// Returns none only if the server says that the record has been deleted. A 404 proves nothing,
+// since a wrong address gets one too, so it's a failure.
+pub fn get_unless_gone<T: Json + Owned>(client: web.Client, path: Url) -> T? {
+  response = client.get(path) catch e {
+    if e.code == "410" { return none }
+    fail e
+  }
+
+  response.parse_json<T>()
+}
+
 // The server carries out such a request only if the record still has this version, so it's safe to
 // send again, and does no harm if it arrives after someone's change.
 pub fn if_unchanged(client: web.Client, method: Str, path: Url, version: Int) -> web.Response {

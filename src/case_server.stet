@@ -1,7 +1,7 @@
 // The server that keeps cases.
 import web
 import ./api { Page }
-import ./records { Case }
+import ./records { Case, CaseId }
 
 pub type CaseServer { client: web.Client }
 
@@ -17,3 +17,8 @@ pub fn CaseServer.list(self) -> List<Case> {
 }
 
 pub fn CaseServer.check_it_answers(self) { _ = @client.get("/health") }
+
+// Returns none if the case has been removed.
+pub fn CaseServer.get(self, id: CaseId) -> Case? {
+  api.get_unless_gone<Case>(@client, "/cases/{Int(id)}")
+}

@@ -1,8 +1,10 @@
 // The server that keeps documents.
 import error
+import json { Json }
 import web
 import ./api { Page }
-import ./records { Document, DocumentState }
+import ./clearance { DocumentPermit }
+import ./records { Document, DocumentId, DocumentState }
 
 pub type DocumentServer { client: web.Client }
 
@@ -43,4 +45,34 @@ fn DocumentServer.set_quarantine(
   }
 
   changed.version
+}
+
+// Returns none if the document has been deleted.
+pub fn DocumentServer.get(self, id: DocumentId) -> Document? {
+  api.get_unless_gone<Document>(@client, "/documents/{Int(id)}")
+}
+
+pub fn DocumentServer.request_deletion(self, permit: DocumentPermit) {
+  _ = api.if_unchanged(@client, "PUT", "/deletions/{Int(permit.id)}", permit.version)
+}
+
+type Deletion = pending | failed | done(Receipt)
+data Receipt { receipt: Int }
+Deletion is Json { tag = :member("state") }
+
+pub type Progress = under_way | failed | unknown | gone(receipt: Int)
+
+// The server's word that it has finished isn't enough. It also has to stop serving the document.
+pub fn DocumentServer.progress(self, id: DocumentId) -> Progress {
+  deletion = @client.get_json<Deletion>(
+    "/deletions/{Int(id)}"
+  ) catch error.Error { cause: :missing, .. } {
+    return :unknown
+  }
+
+  match deletion {
+    :pending => :under_way
+    :failed => :failed
+    :done(done) => if @get(id) is none { :gone(done.receipt) } else { :under_way }
+  }
 }

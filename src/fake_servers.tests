@@ -1,20 +1,43 @@
 // Fakes of the two servers, as API.md describes them.
 import json { Json }
+import time { Date }
 import server/scenarios { FakeResponse, PeerRequest, Peers }
-import ./records { Case, Document, DocumentState }
+import ./records { Case, CaseId, Document, DocumentState, Hold }
 
 // Every record that the fakes send has this name in it.
 pub const client_name = "Philippa Okonkwo"
 
 const page_size = 3
 
-pub shared type FakeServers { cases: Map<Int, Case> = Map(), documents: Map<Int, Document> = Map() }
+type Deletion = pending(until: Moment) | failed | done
+
+pub shared type FakeServers {
+  cases: Map<Int, Case> = Map(),
+  documents: Map<Int, Document> = Map(),
+  deletions: Map<Int, Deletion> = Map(),
+  quarantined_at: Map<Int, Moment> = Map(),
+  deletion_time: Duration = 3s,
+  mishap: Mishap? = none,
+  // Staff save this case just after the cases are next listed.
+  late_change: Case? = none,
+  were_cases_listed: Bool = false,
+}
+
+pub type Mishap = deletions_fail | deleted_documents_stay | too_late_to_cancel
 
 pub fn FakeServers.new() -> FakeServers { FakeServers {} }
 
 pub fn FakeServers.in_state(self, state: DocumentState) -> List<Int> {
   @documents.keys().filter(id => @documents[id].state == state)
 }
+
+pub fn FakeServers.document_ids(self) -> List<Int> { @documents.keys().sorted() }
+
+pub fn FakeServers.set_deletion_time(edit self, time: Duration) { @deletion_time = time }
+
+pub fn FakeServers.set_mishap(edit self, mishap: Mishap?) { @mishap = mishap }
+
+pub fn FakeServers.put_after_listing(edit self, case: Case) { @late_change = case }
 
 // Adds records or replaces them, as the charity's staff would.
 pub fn FakeServers.put(edit self, cases: [Case] = [], documents: [Document] = []) {
@@ -33,8 +56,19 @@ pub FakeServers is Peers {
   fn respond(edit self, request: PeerRequest) -> FakeResponse {
     if request.header("authorization") != "Bearer {request.peer}-token" { return status(401) }
 
+    @finish_deletions(request.at)
+    if request.route is not [_, "cases"] and @late_change is some(case) and @were_cases_listed {
+      @put([case])
+      @late_change = none
+    }
+
+    @were_cases_listed = request.route is [_, "cases"]
     match request.route {
       ["GET", "cases"] => page(@cases, request)
+      ["GET", "cases", id] => one(@cases, number(id))
+      ["GET", "documents", id] => one(@documents, number(id))
+      ["PUT", "deletions", id] => @start_deletion(number(id), request)
+      ["GET", "deletions", id] => @describe_deletion(number(id))
       ["GET", "documents"] => page(@documents, request)
       ["GET", "health"] => status(200)
       ["PUT", "documents", id, "quarantine"] => @set_state(number(id), :quarantined, request)
@@ -52,10 +86,94 @@ fn FakeServers.set_state(
 ) -> FakeResponse {
   edit document = @documents.get(id) else return status(410)
   if not has_version(request, document.version) { return status(412) }
+  if document.state is :deleting and @mishap == :too_late_to_cancel { return status(409) }
 
+  _ = @deletions.swap_remove(id)
+  @quarantined_at[id] = request.at
   document.state = state
   document.version += 1
   FakeResponse { body: with_client_name(document) }
+}
+
+fn FakeServers.start_deletion(edit self, id: Int, request: PeerRequest) -> FakeResponse {
+  document = copy @documents.get(id) else return status(202)
+  if not has_version(request, document.version) { return status(412) }
+  if document.state is :deleting { return status(202) }
+
+  // The rules that must always hold are checked here, at every deletion in every test.
+  expect document.state is :quarantined and request.at - @quarantined_at[id] >= 720h
+  expect not @must_keep_document(document, time.date(request.at))
+
+  @documents[id].state = :deleting
+  @deletions[id] = :pending(request.at + @deletion_time)
+  status(202)
+}
+
+fn FakeServers.finish_deletions(edit self, now: Moment) {
+  for id, deletion in copy @deletions {
+    if not (deletion is :pending(until) and until <= now) { continue }
+    if @mishap == :deletions_fail {
+      @deletions[id] = :failed
+      @documents[id].state = :quarantined
+    } else {
+      @deletions[id] = :done
+      if @mishap != :deleted_documents_stay { _ = @documents.swap_remove(id) }
+    }
+  }
+}
+
+fn FakeServers.describe_deletion(self, id: Int) -> FakeResponse {
+  deletion = @deletions.get(id) else return status(404)
+  body = match deletion {
+    :pending(_) => `{"state": "pending"}`
+    :failed => `{"state": "failed"}`
+    :done => json.object().put("state", "done").put("receipt", 5000 + id).finish()
+  }
+
+  FakeResponse { body }
+}
+
+// ## The sample rules, worked out without the command's code
+
+fn is_running(start: Date, years: Int, holds: [Hold], today: Date) -> Bool {
+  (start.year + years, start.month, start.day) >= (today.year, today.month, today.day)
+    or holds.any(hold => (hold.until else today) >= today)
+}
+
+fn FakeServers.must_keep_case(self, id: Int, today: Date) -> Bool {
+  var linked = Set.of([CaseId(id)])
+  for _ in 0..@cases.size {
+    size_before = linked.size
+    for _, case in @cases {
+      if linked.has(case.id) or case.linked.any(other => linked.has(other)) {
+        linked.extend(case.linked + [case.id])
+      }
+    }
+
+    if linked.size == size_before { break }
+  }
+
+  @cases.any(
+    (_, case) => linked.has(case.id)
+      and (case.kind != "housing" or is_running(case.closed_on else today, 6, case.holds, today))
+  )
+}
+
+fn FakeServers.must_keep_document(self, document: Document, today: Date) -> Bool {
+  years = match document.kind {
+    "letter" => 0
+    "deed" => 12
+    else => return true
+  }
+
+  is_running(document.created_on, years, document.holds, today)
+    or document.cases.any(id => @must_keep_case(Int(id), today))
+}
+
+// ## Requests and responses
+
+fn one<T: Json>(records: Map<Int, T>, id: Int) -> FakeResponse {
+  FakeResponse { body: with_client_name(records.get(id) else return status(410)) }
 }
 
 fn has_version(request: PeerRequest, version: Int) -> Bool {

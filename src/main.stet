@@ -14,7 +14,8 @@ import ./servers { ServerFailure, Servers }
 
 // Disposes of a legal charity's expired cases and documents.
 data Options {
-  folder: cli.File,  // the folder that has rules.json, and where the register is kept
+  folder: cli.File,     // the folder that has rules.json, and where the register is kept
+  wait: Duration = 5m,  // how long a run waits for deletions to finish
   command: Command,
 }
 
@@ -34,7 +35,7 @@ fn carry_out(options: Options, take remote: Servers) -> u8 {
   match options.command {
     :plan => plan(options.folder.path(), remote)
     :run => {
-      problems = run.dispose(options.folder.path(), remote)
+      problems = run.dispose(options.folder.path(), remote, options.wait)
       if problems > 0 { return 1 }
     }
   }

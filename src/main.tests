@@ -1,8 +1,8 @@
 // These tests run the real main against fakes of the two servers, on a simulated machine. Each one
 // begins on 2027-03-01 at 09:00 UTC.
 import server/scenarios {
-  Behavior, CommandResult, Peers, checkpoint, peer_address, remove_file, run_command, set_peer,
-  set_peer_behavior, write_file,
+  Behavior, CommandResult, Peers, checkpoint, day, peer_address, read_file, wait, remove_file,
+  run_command, set_peer, set_peer_behavior, write_file,
 }
 import ./fake_servers { FakeServers }
 import ./records { Case, Document }
@@ -152,5 +152,117 @@ test "nothing is touched if the register can't be kept" {
     write_file(each("office/register.csv", "office/ledger.json"), "something else")
     expect disposal("run").exit_code == 2
     expect Peers.in_state(:active) == [10]
+  })
+}
+
+// ## Deleting documents
+
+// Quarantines what's due, and lets the grace period pass.
+fn pass_grace_period() {
+  _ = disposal("run")
+  wait(30 * day)
+}
+
+// The first two columns of each row of the register, as in "document,10".
+fn registered(record: Str) -> List<Text> {
+  text = read_file("office/register.csv") else panic("every run leaves a register")
+  rows = text.lines().filter(row => row.starts_with("{record},"))
+  rows.map(row => row.split(',').list().first_items(2).join(" "))
+}
+
+test "a document is deleted once the grace period is over, and not before" {
+  with_records([expired_case(1)], [letter(10, [1])], () => {
+    _ = disposal("run")
+    wait(30 * day - 1m)
+    expect disposal("run") == printed([])
+
+    wait(1m)
+    result = disposal("run")
+    expect result.exit_code == 0 and result.stdout.contains("10: deleted, with receipt 5010\n")
+    expect Peers.document_ids() == [] and registered("document") == ["document 10"]
+  })
+}
+
+test "a hold or a link that comes in the middle of a run is found by the recheck" {
+  with_records([expired_case(1), open_case(2)], [letter(10, [1])], () => {
+    pass_grace_period()
+    Peers.put_after_listing(each(held(expired_case(1)), expired_case(1, linked: [2])))
+    expect disposal("run") == printed(["document 10: kept, as the recheck found a change"])
+    _ = disposal("run")
+    expect Peers.in_state(:active) == [10]
+  })
+}
+
+test "the grace period starts again after a hold is lifted" {
+  with_records([expired_case(1)], [letter(10, [1])], () => {
+    pass_grace_period()
+    Peers.put([held(expired_case(1))])
+    _ = disposal("run")
+    Peers.put([expired_case(1)])
+    _ = disposal("run")
+    expect Peers.in_state(:quarantined) == [10]
+  })
+}
+
+test "a slow deletion is registered by a later run, when it has finished" {
+  with_records([expired_case(1)], [letter(10, [1])], () => {
+    pass_grace_period()
+    Peers.set_deletion_time(2h)
+    result = disposal("--wait 1m run")
+    expect result.exit_code == 1 and result.stderr.contains("document 10: not confirmed gone yet")
+    expect registered("document") == []
+
+    wait(each(119m, 1 * day))
+    expect disposal("run").exit_code == 0
+    expect registered("document") == ["document 10"]
+  })
+}
+
+test "a failed deletion isn't registered, and is requested again" {
+  with_records([expired_case(1)], [letter(10, [1])], () => {
+    pass_grace_period()
+    Peers.set_mishap(:deletions_fail)
+    expect disposal("run").exit_code == 1 and registered("document") == []
+
+    Peers.set_mishap(none)
+    expect disposal("run").exit_code == 0 and registered("document") == ["document 10"]
+  })
+}
+
+test "a receipt isn't believed while the server still has the document" {
+  with_records([expired_case(1)], [letter(10, [1])], () => {
+    pass_grace_period()
+    Peers.set_mishap(:deleted_documents_stay)
+    expect disposal("run").exit_code == 1 and registered("document") == []
+  })
+}
+
+test "a 404 isn't proof that a document has gone" {
+  with_records([expired_case(1)], [letter(10, [1])], () => {
+    pass_grace_period()
+    _ = disposal("--wait 0s run")
+    wait(1m)
+    path = each("/documents/10", "/deletions/10")
+    set_peer_behavior("documents", Behavior { path, response: :status(404) })
+    expect disposal("run").exit_code == 1 and registered("document") == []
+  })
+}
+
+test "a hold cancels a pending deletion, and one that's too late to cancel is still registered" {
+  with_records([expired_case(1)], [letter(10, [1])], () => {
+    pass_grace_period()
+    Peers.set_deletion_time(2m)
+    _ = disposal("--wait 0s run")
+    Peers.put([held(expired_case(1))])
+
+    if each(true, false) {
+      expect disposal("run").exit_code == 0
+      expect Peers.in_state(:active) == [10] and registered("document") == []
+    } else {
+      Peers.set_mishap(:too_late_to_cancel)
+      result = disposal("run")
+      expect result.exit_code == 1 and result.stderr.contains("can't restore it")
+      expect registered("document") == ["document 10"]
+    }
   })
 }

@@ -1,12 +1,14 @@
 // One run of the disposal. It takes each record as far as it can go today, and a later run carries
 // on from there.
-part quarantine
+part quarantine, deletion
 
 import error
+import tasks
 import time { Date }
+import ./clearance { Expired }
 import ./folder
 import ./ledger { Due, Ledger }
-import ./records { Document, Item }
+import ./records { Case, CaseId, Document, DocumentId, Item }
 import ./report { Report }
 import ./rules { Rules }
 import ./schedule { Listing, Schedule }
@@ -14,8 +16,8 @@ import ./servers { ServerFailure, Servers }
 
 type Run { servers: Servers, rules: Rules, today: Date, ledger: Ledger, report: Report }
 
-// Returns how many problems were reported.
-pub fn dispose(path: Path, take servers: Servers) -> Int {
+// `patience` is how long to wait for deletions to finish. Returns how many problems were reported.
+pub fn dispose(path: Path, take servers: Servers, patience: Duration) -> Int {
   rules = folder.read_rules(path)
   _lock = folder.lock(path)
   ledger = folder.read_ledger(path)
@@ -24,7 +26,7 @@ pub fn dispose(path: Path, take servers: Servers) -> Int {
   folder.save(path, ledger)
 
   var run = Run { servers, rules, today: time.date(Clock.now()), ledger, report: Report() }
-  run.take_steps() catch ServerFailure(failure) {
+  run.take_steps(path, patience) catch ServerFailure(failure) {
     folder.save(path, run.ledger)
     fail failure
   }
@@ -33,13 +35,20 @@ pub fn dispose(path: Path, take servers: Servers) -> Int {
   run.report.problems
 }
 
-fn Run.take_steps(edit self) {
+fn Run.take_steps(edit self, path: Path, patience: Duration) {
   listing = @servers.list()
   schedule = Schedule(listing, @rules, @ledger.gone())
   @report.doubts(schedule)
 
   @restore_kept_documents(listing, schedule)
   @quarantine_due_documents(listing, schedule)
+
+  // The watches have to be on the disk before anything is deleted, or a crash could lose a
+  // deletion.
+  folder.save(path, @ledger)
+
+  earlier = @earlier_deletions(listing)
+  @await_deletions(earlier + @request_deletions(listing, schedule), patience)
 }
 
 // One record's failure doesn't hold up the others, but a server's ends the run.

@@ -20,13 +20,15 @@ pub type Group = List<CaseId>
 
 pub type Schedule {
   pub readonly groups: List<Group>,
+  group_of: Map<CaseId, Size> = Map(),
   pub readonly retentions: Map<Item, Retention> = Map(),
 }
 
 // `gone` is what the register lists as deleted.
 pub fn Schedule.new(listing: Listing, rules: Rules, gone: Set<Item>) -> Schedule {
   var schedule = Schedule { groups: linked_groups(listing.cases) }
-  for group in copy schedule.groups {
+  for number, group in copy schedule.groups {
+    for id in group { schedule.group_of[id] = number }
     schedule.add_group(group, group.map(id => case_alone(id, listing, rules, gone)))
   }
 
@@ -46,6 +48,11 @@ pub fn Schedule.retention(self, item: Item) -> Retention {
 pub fn Schedule.due_after(self, item: Item, today: Date) -> Date? {
   kept = @retention(item)
   if kept.is_over(today) { kept.last_day } else { none }
+}
+
+// Returns the positions in `groups` of those that have any of these cases, in order.
+pub fn Schedule.groups_with(self, cases: [CaseId]) -> List<Size> {
+  Set.of(cases.filter_map(id => @group_of.get(id))).keys().sorted()
 }
 
 // A link counts even if only one of its ends records it.
