@@ -20,6 +20,7 @@ Both servers speak JSON, and take a token as `Authorization: Bearer TOKEN`.
 |-|-|
 | `GET /cases?after=ID` | A list of cases |
 | `GET /cases/ID` | The case, or 410 if it has been removed |
+| `DELETE /cases/ID` | 204, also if it was already removed. Other cases are left as they are, and may still name it |
 
 ## The document server
 
@@ -30,6 +31,7 @@ Both servers speak JSON, and take a token as `Authorization: Bearer TOKEN`.
 | Request | Response |
 |-|-|
 | `GET /documents?after=ID` | A list of documents, in every state |
+| `GET /documents?case=ID&after=ID` | The same, for the documents that this case uses |
 | `PUT /documents/ID/quarantine` | The document, now `quarantined` and with a new version. Quarantine hides it but destroys nothing, and is used only for disposal |
 | `DELETE /documents/ID/quarantine` | The document, now `active` and with a new version. This cancels a pending deletion, or responds with 409 if it's too late |
 | `GET /documents/ID` | The document, or 410 if it has been deleted |

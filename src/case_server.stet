@@ -1,6 +1,7 @@
 // The server that keeps cases.
 import web
 import ./api { Page }
+import ./clearance { CasePermit }
 import ./records { Case, CaseId }
 
 pub type CaseServer { client: web.Client }
@@ -21,4 +22,8 @@ pub fn CaseServer.check_it_answers(self) { _ = @client.get("/health") }
 // Returns none if the case has been removed.
 pub fn CaseServer.get(self, id: CaseId) -> Case? {
   api.get_unless_gone<Case>(@client, "/cases/{Int(id)}")
+}
+
+pub fn CaseServer.remove(self, permit: CasePermit) {
+  _ = api.if_unchanged(@client, "DELETE", "/cases/{Int(permit.id)}", permit.version)
 }

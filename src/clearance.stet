@@ -70,6 +70,38 @@ pub fn Expired.clear_document(
   }
 }
 
+pub type CasePermit { pub readonly id: CaseId, pub readonly version: Int }
+
+// `documents` are those that the case still has. Each must be used by one of the `kept` cases,
+// which looks after it from now on. `waiting` has the cases with a document that isn't confirmed
+// gone.
+pub fn Expired.clear_case(
+  self,
+  id: CaseId,
+  documents: [Document],
+  kept: Set<CaseId>,
+  waiting: Set<CaseId>,
+  ledger: Ledger,
+  now: Moment,
+) -> CasePermit? {
+  claim (result is not none)
+    == (@cases.get(id) is some(case)
+      and case_has_expired(case, @rules, @today)
+      and has_waited(:case(id), case.version, ledger, @rules, now)
+      and not waiting.has(id)
+      and every document in documents {
+        any other in document.cases { other != id and kept.has(other) }
+      })
+
+  claim if result is some(permit) { permit.id == id and permit.version == @cases[id].version }
+
+  case = try @cases.get(id)
+  is_clear = ledger.is_grace_over(:case(id), case.version, @rules.grace(), now)
+    and not waiting.has(id)
+    and documents.all(document => document.cases.any(other => other != id and kept.has(other)))
+  if is_clear { CasePermit { id, version: case.version } } else { none }
+}
+
 // **A document survives as long as any case that uses it must be kept.** Start at any of a cleared
 // document's cases, and follow any links among the cases on the server. Each one has expired, even
 // if the recheck was given the wrong ones to look at.

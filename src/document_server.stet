@@ -4,7 +4,7 @@ import json { Json }
 import web
 import ./api { Page }
 import ./clearance { DocumentPermit }
-import ./records { Document, DocumentId, DocumentState }
+import ./records { CaseId, Document, DocumentId, DocumentState }
 
 pub type DocumentServer { client: web.Client }
 
@@ -17,6 +17,13 @@ pub fn DocumentServer.list(self) -> List<Document> {
   api.read_pages<Document>(
     document => Int(document.id),
     last => @client.get_json<Page<Document>>("/documents?after={last}"),
+  )
+}
+
+pub fn DocumentServer.list_for(self, case: CaseId) -> List<Document> {
+  api.read_pages<Document>(
+    document => Int(document.id),
+    last => @client.get_json<Page<Document>>("/documents?case={Int(case)}&after={last}"),
   )
 }
 

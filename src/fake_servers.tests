@@ -18,8 +18,8 @@ pub shared type FakeServers {
   quarantined_at: Map<Int, Moment> = Map(),
   deletion_time: Duration = 3s,
   mishap: Mishap? = none,
-  // Staff save this case just after the cases are next listed.
-  late_change: Case? = none,
+  // Staff save these just after the cases are next listed.
+  late_changes: (List<Case>, List<Document>)? = none,
   were_cases_listed: Bool = false,
 }
 
@@ -31,13 +31,18 @@ pub fn FakeServers.in_state(self, state: DocumentState) -> List<Int> {
   @documents.keys().filter(id => @documents[id].state == state)
 }
 
+pub fn FakeServers.case_ids(self) -> List<Int> { @cases.keys().sorted() }
+
 pub fn FakeServers.document_ids(self) -> List<Int> { @documents.keys().sorted() }
 
 pub fn FakeServers.set_deletion_time(edit self, time: Duration) { @deletion_time = time }
 
 pub fn FakeServers.set_mishap(edit self, mishap: Mishap?) { @mishap = mishap }
 
-pub fn FakeServers.put_after_listing(edit self, case: Case) { @late_change = case }
+pub fn FakeServers.put_after_listing(edit self, cases: [Case] = [], documents: [Document] = []) {
+  @late_changes = (copy cases, copy documents)
+  @were_cases_listed = false
+}
 
 // Adds records or replaces them, as the charity's staff would.
 pub fn FakeServers.put(edit self, cases: [Case] = [], documents: [Document] = []) {
@@ -57,9 +62,10 @@ pub FakeServers is Peers {
     if request.header("authorization") != "Bearer {request.peer}-token" { return status(401) }
 
     @finish_deletions(request.at)
-    if request.route is not [_, "cases"] and @late_change is some(case) and @were_cases_listed {
-      @put([case])
-      @late_change = none
+    if request.route is not [_, "cases"]
+        and @were_cases_listed
+        and @late_changes.take() is some((cases, documents)) {
+      @put(cases, documents)
     }
 
     @were_cases_listed = request.route is [_, "cases"]
@@ -69,7 +75,8 @@ pub FakeServers is Peers {
       ["GET", "documents", id] => one(@documents, number(id))
       ["PUT", "deletions", id] => @start_deletion(number(id), request)
       ["GET", "deletions", id] => @describe_deletion(number(id))
-      ["GET", "documents"] => page(@documents, request)
+      ["DELETE", "cases", id] => @remove_case(number(id), request)
+      ["GET", "documents"] => page(@documents_for(request.query.get("case")), request)
       ["GET", "health"] => status(200)
       ["PUT", "documents", id, "quarantine"] => @set_state(number(id), :quarantined, request)
       ["DELETE", "documents", id, "quarantine"] => @set_state(number(id), :active, request)
@@ -107,6 +114,31 @@ fn FakeServers.start_deletion(edit self, id: Int, request: PeerRequest) -> FakeR
   @documents[id].state = :deleting
   @deletions[id] = :pending(request.at + @deletion_time)
   status(202)
+}
+
+fn FakeServers.documents_for(self, case: Str?) -> Map<Int, Document> {
+  var documents = copy @documents
+  if case is not none {
+    documents.retain((_, document) => document.cases.has(CaseId(number(case))))
+  }
+
+  documents
+}
+
+fn FakeServers.remove_case(edit self, id: Int, request: PeerRequest) -> FakeResponse {
+  case = @cases.get(id) else return status(204)
+  if not has_version(request, case.version) { return status(412) }
+
+  today = time.date(request.at)
+  expect not @must_keep_case(id, today)
+  for _, document in @documents_for("{id}") {
+    expect document.cases.any(
+      other => @cases.has(Int(other)) and @must_keep_case(Int(other), today)
+    )
+  }
+
+  _ = @cases.swap_remove(id)
+  status(204)
 }
 
 fn FakeServers.finish_deletions(edit self, now: Moment) {

@@ -23,6 +23,22 @@ pub fn Ledger.new() -> Ledger { Ledger { watches: Map(), register: Map() } }
 
 pub fn Ledger.gone(self) -> Set<Item> { Set.of(@register.keys()) }
 
+// Returns the cases that have a document on its way out, which isn't yet confirmed gone.
+pub fn Ledger.cases_with_watched_documents(self) -> Set<CaseId> {
+  claim every item, watch in @watches {
+    if item is :document(_) {
+      every id in watch.due.cases { result.has(id) }
+    }
+  }
+
+  var cases = Set<CaseId>()
+  for item, watch in @watches {
+    if item is :document(_) { cases.extend(watch.due.cases) }
+  }
+
+  cases
+}
+
 // Starts the grace period, unless it's already running and nothing has changed since it began.
 // Returns whether it did.
 pub fn Ledger.start_grace(edit self, item: Item, due: Due, now: Moment) -> Bool {

@@ -1,10 +1,10 @@
 // These tests run the real main against fakes of the two servers, on a simulated machine. Each one
 // begins on 2027-03-01 at 09:00 UTC.
 import server/scenarios {
-  Behavior, CommandResult, Peers, checkpoint, day, peer_address, read_file, wait, remove_file,
-  run_command, set_peer, set_peer_behavior, write_file,
+  Behavior, CommandResult, Peers, checkpoint, day, peer_address, read_file, wait,
+  count_files_containing, remove_file, run_command, set_peer, set_peer_behavior, write_file,
 }
-import ./fake_servers { FakeServers }
+import ./fake_servers { FakeServers, client_name }
 import ./records { Case, Document }
 import ./samples { expired_case, hold_until, letter, open_case, open_ended_hold, rules_json }
 
@@ -163,7 +163,7 @@ fn pass_grace_period() {
   wait(30 * day)
 }
 
-// The first two columns of each row of the register, as in "document,10".
+// The first two columns of each row of the register, as in "document 10".
 fn registered(record: Str) -> List<Text> {
   text = read_file("office/register.csv") else panic("every run leaves a register")
   rows = text.lines().filter(row => row.starts_with("{record},"))
@@ -186,7 +186,7 @@ test "a document is deleted once the grace period is over, and not before" {
 test "a hold or a link that comes in the middle of a run is found by the recheck" {
   with_records([expired_case(1), open_case(2)], [letter(10, [1])], () => {
     pass_grace_period()
-    Peers.put_after_listing(each(held(expired_case(1)), expired_case(1, linked: [2])))
+    Peers.put_after_listing([each(held(expired_case(1)), expired_case(1, linked: [2]))])
     expect disposal("run") == printed(["document 10: kept, as the recheck found a change"])
     _ = disposal("run")
     expect Peers.in_state(:active) == [10]
@@ -264,5 +264,124 @@ test "a hold cancels a pending deletion, and one that's too late to cancel is st
       expect result.exit_code == 1 and result.stderr.contains("can't restore it")
       expect registered("document") == ["document 10"]
     }
+  })
+}
+
+// ## Removing cases
+
+test "a case goes after its documents, and the register has no client details" {
+  with_records([expired_case(1)], [letter(10, [1])], () => {
+    expect disposal("run") == printed([
+      "document 10: quarantined, and its grace period has begun",
+      "case 1: due, and its grace period has begun",
+    ])
+    wait(30 * day)
+    expect disposal("run")
+      == printed(["document 10: deleted, with receipt 5010", "case 1: removed"])
+    expect disposal("run") == printed([])
+
+    rows = (read_file("office/register.csv") else "").lines()
+    expect rows.size == 3
+    expect rows[1].starts_with("document,10,letter,1,2026-01-15,2027-03-31T09:00:")
+    expect rows[2].starts_with("case,1,housing,,2026-01-15,2027-03-31T09:00:")
+    expect count_files_containing(client_name) == 0
+  })
+}
+
+test "a kind that isn't in the rules is never written down, as it might be a name" {
+  named = Document { ..letter(10, [1]), kind: client_name }
+  with_records([expired_case(1), Case { ..expired_case(2), kind: client_name }], [named], () => {
+    pass_grace_period()
+    result = disposal("run")
+    expect result.exit_code == 1 and not (result.stdout + result.stderr).contains(client_name)
+    expect Peers.case_ids() == [1, 2] and count_files_containing(client_name) == 0
+  })
+}
+
+test "a case with no documents has a grace period too" {
+  with_records([expired_case(1)], [], () => {
+    _ = disposal("run")
+    wait(29 * day)
+    expect disposal("run") == printed([])
+    wait(1 * day)
+    expect disposal("run") == printed(["case 1: removed"])
+  })
+}
+
+test "a shared document outlives its first case, and goes with its last" {
+  with_records([expired_case(1), open_case(2)], [letter(10, [1]), letter(11, [1, 2])], () => {
+    pass_grace_period()
+    expect disposal("run").exit_code == 0
+    expect Peers.case_ids() == [2] and Peers.in_state(:active) == [11]
+
+    Peers.put([expired_case(2)])
+    pass_grace_period()
+    expect disposal("run").exit_code == 0
+    expect registered("document") == ["document 10", "document 11"]
+    expect registered("case") == ["case 1", "case 2"]
+  })
+}
+
+test "a document that has to outlive its case keeps that case and the linked ones" {
+  cases = [expired_case(1, linked: [2]), expired_case(2, linked: [1])]
+  lasting = Document { ..letter(11, [1]), kind: each("will", "deed") }
+  with_records(cases, [letter(10, [1]), lasting], () => {
+    pass_grace_period()
+    expect disposal("run") == printed(["document 10: deleted, with receipt 5010"])
+  })
+}
+
+test "a case stays while a deletion is pending, has failed or can't be confirmed" {
+  with_records([expired_case(1)], [letter(10, [1])], () => {
+    pass_grace_period()
+    match each(0..3) {
+      0 => Peers.set_deletion_time(2h)
+      1 => Peers.set_mishap(:deletions_fail)
+      else => {
+        _ = disposal("--wait 0s run")
+        wait(1m)
+        set_peer_behavior("documents", Behavior { path: "/deletions/", response: :status(404) })
+      }
+    }
+
+    expect disposal("run").exit_code == 1 and Peers.case_ids() == [1]
+  })
+}
+
+test "a hold or a document that comes in the middle of a run keeps the case" {
+  with_records([expired_case(1, linked: [2]), expired_case(2, linked: [1])], [], () => {
+    pass_grace_period()
+    if each(true, false) {
+      Peers.put_after_listing([held(expired_case(1, linked: [2]))])
+    } else {
+      Peers.put_after_listing(documents: [letter(10, [2])])
+    }
+
+    expect disposal("run") == printed(["case 2: kept, as the recheck found a change"])
+  })
+}
+
+test "linked cases that are left after a failure are still linked" {
+  cases = [
+    expired_case(1, linked: [2]),
+    expired_case(2, linked: [1, 3]),
+    expired_case(3, linked: [2]),
+  ]
+  with_records(cases, [], () => {
+    pass_grace_period()
+    set_peer_behavior("documents", Behavior { path: "/documents?case=2", response: :status(500) })
+    expect disposal("run").exit_code == 1 and Peers.case_ids() == [1, 2]
+  })
+}
+
+test "a record that comes back from a backup is reported, and isn't registered twice" {
+  with_records([expired_case(1)], [letter(10, [1])], () => {
+    pass_grace_period()
+    _ = disposal("run")
+    Peers.put([expired_case(1)], [letter(10, [1])])
+    pass_grace_period()
+    result = disposal("run")
+    expect result.exit_code == 1 and result.stderr.count("the server has it again") == 2
+    expect registered("document") == ["document 10"] and registered("case") == ["case 1"]
   })
 }

@@ -1,6 +1,6 @@
 // One run of the disposal. It takes each record as far as it can go today, and a later run carries
 // on from there.
-part quarantine, deletion
+part quarantine, deletion, removal
 
 import error
 import tasks
@@ -11,7 +11,7 @@ import ./ledger { Due, Ledger }
 import ./records { Case, CaseId, Document, DocumentId, Item }
 import ./report { Report }
 import ./rules { Rules }
-import ./schedule { Listing, Schedule }
+import ./schedule { Group, Listing, Schedule }
 import ./servers { ServerFailure, Servers }
 
 type Run { servers: Servers, rules: Rules, today: Date, ledger: Ledger, report: Report }
@@ -37,11 +37,13 @@ pub fn dispose(path: Path, take servers: Servers, patience: Duration) -> Int {
 
 fn Run.take_steps(edit self, path: Path, patience: Duration) {
   listing = @servers.list()
+  @confirm_earlier_removals(listing)
   schedule = Schedule(listing, @rules, @ledger.gone())
   @report.doubts(schedule)
 
   @restore_kept_documents(listing, schedule)
   @quarantine_due_documents(listing, schedule)
+  @watch_cases(listing, schedule)
 
   // The watches have to be on the disk before anything is deleted, or a crash could lose a
   // deletion.
@@ -49,6 +51,7 @@ fn Run.take_steps(edit self, path: Path, patience: Duration) {
 
   earlier = @earlier_deletions(listing)
   @await_deletions(earlier + @request_deletions(listing, schedule), patience)
+  @remove_cases(listing, schedule)
 }
 
 // One record's failure doesn't hold up the others, but a server's ends the run.

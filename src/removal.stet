@@ -1,0 +1,75 @@
+// Removes cases whose grace period is over and whose disposable documents have all gone.
+part of run
+
+// Registers the watched cases that an earlier run removed without getting to record it.
+fn Run.confirm_earlier_removals(edit self, listing: Listing) {
+  for item in @ledger.watches.keys() {
+    if item is :case(id) and not listing.cases.has(id) {
+      @confirm_removal(id) catch e { @failed(item, "confirm its removal", e) }
+    }
+  }
+}
+
+fn Run.confirm_removal(edit self, id: CaseId) {
+  if @servers.cases.get(id) is not none { fail error.new(502, "the server still has it") }
+  @ledger.record_deletion(:case(id), none, Clock.now())
+  @report.done(:case(id), "removed")
+}
+
+// A case has a grace period too, or a mistyped date would remove one with no documents at once.
+fn Run.watch_cases(edit self, listing: Listing, schedule: Schedule) {
+  for id, case in listing.cases {
+    item = Item.case(id)
+    if schedule.due_after(item, @today) is some(kept_until) {
+      due = Due { version: case.version, kind: case.kind, cases: [], kept_until }
+      if @ledger.start_grace(item, due, Clock.now()) {
+        @report.done(item, "due, and its grace period has begun")
+      }
+    } else if @ledger.watches.get(item)?.due.version == case.version {
+      @ledger.stop_grace(item)
+    } else {
+      @ledger.forget(item)
+    }
+  }
+}
+
+// Linked cases go together, so that a later hold on one still reaches the documents of the others.
+fn Run.remove_cases(edit self, listing: Listing, schedule: Schedule) {
+  kept = Set.of(listing.cases.keys().filter(id => schedule.due_after(:case(id), @today) is none))
+  var waiting = @ledger.cases_with_watched_documents()
+  for id, document in listing.documents {
+    // One that's in the register but isn't due has come back since its deletion.
+    is_gone =
+      @ledger.register.has(:document(id)) and schedule.due_after(:document(id), @today) is not none
+    if not is_gone and not document.cases.any(case => kept.has(case)) {
+      waiting.extend(document.cases)
+    }
+  }
+
+  for group in schedule.groups {
+    if group.all(id => @has_waited(:case(id)) and not waiting.has(id)) {
+      @remove_group(group, kept, waiting)
+    }
+  }
+}
+
+// This goes backward and stops at the first case that stays, so that those which are left are still
+// linked to each other.
+fn Run.remove_group(edit self, group: Group, kept: Set<CaseId>, waiting: Set<CaseId>) {
+  for batch in group.reversed().chunks(batch_size(group)) {
+    expired = @recheck(group) catch e { return @failed(:case(batch[0]), "recheck it", e) }
+    for id in batch {
+      documents = @servers.documents.list_for(id) catch e {
+        return @failed(:case(id), "recheck its documents", e)
+      }
+
+      permit = expired?.clear_case(id, documents, kept, waiting, @ledger, Clock.now())
+        else return @reprieve(:case(id))
+      @servers.cases.remove(permit) catch e {
+        return @failed(:case(id), "tell whether it was removed", e)
+      }
+
+      @confirm_removal(id) catch e { return @failed(:case(id), "confirm its removal", e) }
+    }
+  }
+}
