@@ -28,7 +28,7 @@ pub type Mishap = deletions_fail | deleted_documents_stay | too_late_to_cancel
 pub fn FakeServers.new() -> FakeServers { FakeServers {} }
 
 pub fn FakeServers.in_state(self, state: DocumentState) -> List<Int> {
-  @documents.keys().filter(id => @documents[id].state == state)
+  @document_ids().filter(id => @documents[id].state == state)
 }
 
 pub fn FakeServers.case_ids(self) -> List<Int> { @cases.keys().sorted() }

@@ -1,5 +1,6 @@
 // These tests run the real main against fakes of the two servers, on a simulated machine. Each one
 // begins on 2027-03-01 at 09:00 UTC.
+import tasks
 import server/scenarios {
   Behavior, CommandResult, Peers, checkpoint, day, peer_address, read_file, wait,
   count_files_containing, remove_file, run_command, set_peer, set_peer_behavior, write_file,
@@ -383,5 +384,97 @@ test "a record that comes back from a backup is reported, and isn't registered t
     result = disposal("run")
     expect result.exit_code == 1 and result.stderr.count("the server has it again") == 2
     expect registered("document") == ["document 10"] and registered("case") == ["case 1"]
+  })
+}
+
+// ## Failures and races
+//
+// The fakes refuse any deletion that breaks a rule, so these tests only have to check the end.
+
+// Cases 1 and 2 are linked and expired. Case 1 shares document 12 with case 3, which is open.
+fn with_office(scene: fn()) {
+  cases = [expired_case(1, linked: [2]), expired_case(2, linked: [1]), open_case(3)]
+  with_records(cases, [letter(10, [1]), letter(11, [1, 2]), letter(12, [1, 3])], scene)
+}
+
+fn expect_register_matches_servers() {
+  gone_documents = [10, 11, 12].filter(id => not Peers.document_ids().has(id))
+  gone_cases = [1, 2, 3].filter(id => not Peers.case_ids().has(id))
+  expect registered("document").sorted() == gone_documents.map(id => "document {id}")
+  expect registered("case").sorted() == gone_cases.map(id => "case {id}")
+}
+
+fn expect_disposal_finishes() {
+  pass_grace_period()
+  expect disposal("run").exit_code == 0
+  expect Peers.case_ids() == [3]
+    and Peers.document_ids() == [12]
+    and Peers.in_state(:active) == [12]
+  expect_register_matches_servers()
+}
+
+test "whatever fails while quarantining, the disposal finishes later" {
+  set_time_limit(120s)
+  with_office(() => {
+    _ = simulate(() => disposal("run"))
+    expect_disposal_finishes()
+  })
+}
+
+test "whatever fails while deleting, each deletion is registered exactly once" {
+  set_time_limit(120s)
+  with_office(() => {
+    pass_grace_period()
+    _ = simulate(() => disposal("run"))
+    expect_disposal_finishes()
+  })
+}
+
+test "a hold that follows a failed run keeps what's left, and the register stays complete" {
+  set_time_limit(120s)
+  with_office(() => {
+    pass_grace_period()
+    _ = simulate(() => disposal("run"))
+    wait(1m)
+    if Peers.case_ids().has(1) { Peers.put([held(expired_case(1, linked: [2]))]) }
+
+    expect disposal("run").exit_code == 0
+    expect Peers.in_state(:active) == Peers.document_ids()
+    expect_register_matches_servers()
+  })
+}
+
+test "runs against flaky servers, one straight after another, register each deletion once" (
+  _seed: u8,
+) {
+  set_time_limit(120s)
+  with_office(() => {
+    pass_grace_period()
+    for server in ["cases", "documents"] { set_peer(server, :flaky(15), optional: true) }
+    for _ in 0..4 { _ = disposal("run") }
+
+    for server in ["cases", "documents"] { set_peer(server, :ok) }
+    expect_disposal_finishes()
+  })
+}
+
+test "of two runs at once, one does the work and the other leaves" {
+  with_office(() => {
+    pass_grace_period()
+    results = simulate(only: [], () => tasks.map_index(2, _ => disposal("run")))
+    expect results.map(result => result.exit_code).sorted() == [0, 4]
+    expect Peers.case_ids() == [3]
+    expect_register_matches_servers()
+  })
+}
+
+test "many linked cases don't need a recheck of them all for each document" {
+  ids = List.filled_by(40, index => index + 1)
+  cases = ids.map(id => expired_case(id, linked: [id % 40 + 1]))
+  with_records(cases, ids.map(id => letter(id, [id])), () => {
+    pass_grace_period()
+    since = checkpoint()
+    expect disposal("run").exit_code == 0 and Peers.case_ids() == []
+    expect since.outgoing_calls("GET /cases/").size <= 80 * 8
   })
 }
