@@ -28,7 +28,8 @@ Options is cli.Cli { folder as "--folder FOLDER", command as "COMMAND" }
 fn plan(path: Path, remote: Servers) {
   rules = folder.read_rules(path)
   gone = folder.read_ledger(path).gone()
-  report.print_schedule(Schedule(remote.list(), rules, gone), time.date(Clock.now()))
+  listing = remote.list()
+  report.print_schedule(listing, Schedule(listing, rules, gone), time.date(Clock.now()))
 }
 
 fn carry_out(options: Options, take remote: Servers) -> u8 {

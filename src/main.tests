@@ -329,6 +329,8 @@ test "a document that has to outlive its case keeps that case and the linked one
   with_records(cases, [letter(10, [1]), lasting], () => {
     pass_grace_period()
     expect disposal("run") == printed(["document 10: deleted, with receipt 5010"])
+    expect disposal("plan").stdout.count("(retention period), but stays while document 11 does")
+      == 2
   })
 }
 

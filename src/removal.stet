@@ -33,21 +33,13 @@ fn Run.watch_cases(edit self, listing: Listing, schedule: Schedule) {
   }
 }
 
-// Linked cases go together, so that a later hold on one still reaches the documents of the others.
 fn Run.remove_cases(edit self, listing: Listing, schedule: Schedule) {
-  kept = Set.of(listing.cases.keys().filter(id => schedule.due_after(:case(id), @today) is none))
-  var waiting = @ledger.cases_with_watched_documents()
-  for id, document in listing.documents {
-    // One that's in the register but isn't due has come back since its deletion.
-    is_gone =
-      @ledger.register.has(:document(id)) and schedule.due_after(:document(id), @today) is not none
-    if not is_gone and not document.cases.any(case => kept.has(case)) {
-      waiting.extend(document.cases)
-    }
-  }
-
-  for group in schedule.groups {
-    if group.all(id => @has_waited(:case(id)) and not waiting.has(id)) {
+  kept = Set.of(listing.cases.keys().filter(id => schedule.must_keep_case(id, @today)))
+  waiting = @ledger.cases_with_watched_documents()
+  blockers = schedule.blockers(listing, @today, id => @ledger.register.has(:document(id)))
+  for number, group in schedule.groups {
+    if not blockers.has(number)
+        and group.all(id => @has_waited(:case(id)) and not waiting.has(id)) {
       @remove_group(group, kept, waiting)
     }
   }

@@ -3,7 +3,7 @@ import system
 import time { Date }
 import ./records { Item }
 import ./retention { Doubt, Reason }
-import ./schedule { Schedule }
+import ./schedule { Listing, Schedule }
 
 pub type Report { pub readonly problems: Int = 0 }
 
@@ -23,7 +23,12 @@ pub fn Report.doubts(edit self, schedule: Schedule) {
   }
 }
 
-pub fn print_schedule(schedule: Schedule, today: Date) {
+pub fn print_schedule(listing: Listing, schedule: Schedule, today: Date) {
+  var waits_for = Map<Item, Item>()
+  for group, document in schedule.blockers(listing, today, _ => true) {
+    for id in schedule.groups[group] { waits_for[:case(id)] = :document(document) }
+  }
+
   for item, kept in schedule.retentions {
     verdict = match kept.last_day {
       some(day) if kept.is_over(today) => "due, was to be kept until {day}"
@@ -31,7 +36,8 @@ pub fn print_schedule(schedule: Schedule, today: Date) {
       none => "keep indefinitely"
     }
 
-    Console.print("{item}: {verdict} ({describe(kept.reason)})")
+    note = waits_for.get(item).map(document => ", but stays while {document} does") else ""
+    Console.print("{item}: {verdict} ({describe(kept.reason)}){note}")
   }
 }
 

@@ -50,6 +50,29 @@ pub fn Schedule.due_after(self, item: Item, today: Date) -> Date? {
   if kept.is_over(today) { kept.last_day } else { none }
 }
 
+pub fn Schedule.must_keep_case(self, id: CaseId, today: Date) -> Bool {
+  @retentions.get(:case(id)) is some(kept) and not kept.is_over(today)
+}
+
+// Returns, by position in `groups`, a document that stops the group's cases from being removed.
+// That's any document that no kept case uses, unless it's due and `has_gone`. Linked cases go
+// together, so that a later hold on one still reaches the documents of the others.
+pub fn Schedule.blockers(
+  self,
+  listing: Listing,
+  today: Date,
+  has_gone: fn(DocumentId) -> Bool,
+) -> Map<Size, DocumentId> {
+  var blockers = Map<Size, DocumentId>()
+  for id, document in listing.documents {
+    if @retention(:document(id)).is_over(today) and has_gone(id) { continue }
+    if document.cases.any(case => @must_keep_case(case, today)) { continue }
+    for group in @groups_with(document.cases) { blockers[group] = id }
+  }
+
+  blockers
+}
+
 // Returns the positions in `groups` of those that have any of these cases, in order.
 pub fn Schedule.groups_with(self, cases: [CaseId]) -> List<Size> {
   Set.of(cases.filter_map(id => @group_of.get(id))).keys().sorted()
