@@ -268,6 +268,20 @@ test "a hold cancels a pending deletion, and one that's too late to cancel is st
   })
 }
 
+test "a hold that came after the deletion is reported" {
+  with_records([expired_case(1)], [letter(10, [1])], () => {
+    pass_grace_period()
+    _ = disposal("--wait 0s run")
+    wait(1m)
+    Peers.put([held(expired_case(1))])
+    expect disposal("run") == CommandResult {
+      exit_code: 1,
+      stdout: "document 10: deleted, with receipt 5010\n",
+      stderr: "disposal: document 10: already deleted, though case 1 now has to be kept\n",
+    }
+  })
+}
+
 // ## Removing cases
 
 test "a case goes after its documents, and the register has no client details" {
@@ -438,9 +452,14 @@ test "a hold that follows a failed run keeps what's left, and the register stays
     pass_grace_period()
     _ = simulate(() => disposal("run"))
     wait(1m)
-    if Peers.case_ids().has(1) { Peers.put([held(expired_case(1, linked: [2]))]) }
+    is_held = Peers.case_ids().has(1)
+    if is_held { Peers.put([held(expired_case(1, linked: [2]))]) }
 
-    expect disposal("run").exit_code == 0
+    // Any document whose deletion this run is the first to record was lost to the hold.
+    result = disposal("run")
+    losses = if is_held { result.stdout.count("deleted, with receipt") } else { 0 }
+    expect result.stderr.count("already deleted, though case 1") == losses
+    expect result.exit_code == min(losses, 1)
     expect Peers.in_state(:active) == Peers.document_ids()
     expect_register_matches_servers()
   })

@@ -51,6 +51,7 @@ fn Run.take_steps(edit self, path: Path, patience: Duration) {
 
   earlier = @earlier_deletions(listing)
   @await_deletions(earlier + @request_deletions(listing, schedule), patience)
+  @report_losses(earlier, schedule)
   @remove_cases(listing, schedule)
 }
 
