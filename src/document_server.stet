@@ -71,6 +71,8 @@ pub type Progress = under_way | failed | unknown | gone(receipt: Int)
 
 // The server's word that it has finished isn't enough. It also has to stop serving the document.
 pub fn DocumentServer.progress(self, id: DocumentId) -> Progress {
+  claim if succeeds and result is :gone(_) { last DocumentServer.get(_, id) returned none }
+
   deletion = @client.get_json<Deletion>(
     "/deletions/{Int(id)}"
   ) catch error.Error { cause: :missing, .. } {

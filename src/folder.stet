@@ -38,6 +38,10 @@ pub fn read_ledger(folder: Path) -> Ledger {
 // The ledger is saved first, so a crash can only leave the register behind it, and the next save
 // catches up. A register that says anything else means a lost ledger or an edit, and is left alone.
 pub fn save(folder: Path, ledger: Ledger) {
+  claim before write_register(_, text) {
+    write_ledger returned _ and last read_register returned was and text.bytes.starts_with(was)
+  }
+
   text = register.to_csv(ledger)
   if not text.bytes.starts_with(read_register(folder)) {
     fail FolderFailure {

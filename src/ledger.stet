@@ -16,6 +16,10 @@ pub data Watch is Json { due: Due, since: Moment? }
 pub data Entry is Json { due: Due, confirmed_at: Moment, receipt: Int? }
 
 pub type Ledger { pub readonly watches: Map<Item, Watch>, pub readonly register: Map<Item, Entry> }
+  // An entry is never changed or removed.
+  claim every method {
+    every item, entry in old @register { @register.get(item) == entry }
+  }
 
 pub Ledger is Json { is_saved = true }
 
@@ -65,6 +69,9 @@ pub fn Ledger.forget(edit self, item: Item) { _ = @watches.swap_remove(item) }
 
 // Moves a watched record to the register.
 pub fn Ledger.record_deletion(edit self, item: Item, receipt: Int?, now: Moment) {
+  claim @register.has(item) and not @watches.has(item)
+  claim every other, _ in @register { other == item or (old @register).has(other) }
+
   watch =
     @watches.swap_remove(item) else panic("a record is watched until its deletion is recorded")
   if not @register.has(item) {

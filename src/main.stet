@@ -6,11 +6,24 @@ import cli
 import client
 import io
 import time
+import web
+import ./case_server
+import ./document_server
+import ./ledger
 import ./folder { AlreadyRunning, FolderFailure }
 import ./report
 import ./run
 import ./schedule { Schedule }
 import ./servers { ServerFailure, Servers }
+
+// **Only what has really gone is registered.** The last thing that was heard of it was that it had.
+claim before ledger.Ledger.record_deletion(_, item, receipt, _) {
+  match item {
+    :document(id) => receipt is some(number)
+      and last document_server.DocumentServer.progress(_, id) returned :gone(number)
+    :case(id) => last case_server.CaseServer.get(_, id) returned none
+  }
+}
 
 // Disposes of a legal charity's expired cases and documents.
 data Options {
@@ -26,6 +39,9 @@ type Command =
 Options is cli.Cli { folder as "--folder FOLDER", command as "COMMAND" }
 
 fn plan(path: Path, remote: Servers) {
+  claim never uses files except [files.read]
+  claim never uses network except [web.Client.get_json]
+
   rules = folder.read_rules(path)
   gone = folder.read_ledger(path).gone()
   listing = remote.list()
