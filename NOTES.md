@@ -16,3 +16,18 @@
 5. Each deletion appears in the register exactly once, and only when it has really happened.
 6. The register contains no client details.
 7. When the facts are missing or don't add up, the material is kept.
+
+## Other rules
+- Days are in UTC, by this machine's clock. A record is kept through its last day, and is due the day after. A period from 29 February ends on the 28th.
+- A hold on a document covers that document. A hold on a case covers its documents, and the linked cases with theirs. A hold that ends doesn't start a new period.
+- A case has a grace period too, from the run that first finds it due.
+- A grace period starts again if the record or its disposal date changes, or if a run finds that it has to be kept.
+- Every quarantined document that isn't due is restored, and its deletion is canceled if there's time. A deletion that a hold came too late for is registered and reported.
+- A case may be removed while a kept case still uses one of its documents. That document then goes with the last of its cases.
+- Linked cases are removed together, once none of them has a document to wait for.
+- A record is kept and reported if its kind isn't in the rules, if it names a case that's neither on the server nor in the register, or if it's a document with no case. The report may wait while something else keeps it indefinitely.
+- A record that's in the register but back on a server, as after a backup is restored, is reported at each run and left for a person.
+- A record that someone else deletes during its grace period, or after it, is registered if the server gives the usual proof. A document that vanishes without a receipt is reported at each run, and its cases stay until the server can give one.
+- The recheck comes just before each deletion. With more than eight linked cases, one recheck serves a batch of deletions: one for each eight cases.
+- A run refuses to start if register.csv says anything that ledger.json doesn't. If register.csv is missing, it's written again.
+- After a failed call, the run goes on to other records if both servers pass their health checks, and stops if they don't.

@@ -16,6 +16,7 @@ test "a period ends on its anniversary, or on the last day of a shorter month" {
   expect Period.months(72).last_day(date("2020-05-17")) == date("2026-05-17")
   expect Period.months(12).last_day(date("2020-02-29")) == date("2021-02-28")
   expect Period.months(12).last_day(date("9999-01-01")) is none
+  expect Period.months(1 << 55).last_day(date("2020-01-01")) is none
 }
 
 test "rules with a missing, misspelled or repeated name are refused" {
