@@ -21,7 +21,7 @@
 - Days are in UTC, by this machine's clock. A record is kept through its last day, and is due the day after. A period from 29 February ends on the 28th.
 - A hold on a document covers that document. A hold on a case covers its documents, and the linked cases with theirs. A hold that ends doesn't start a new period.
 - A case has a grace period too, from the run that first finds it due.
-- A grace period starts again if the record or its disposal date changes, or if a run finds that it has to be kept.
+- A grace period starts again if the record or its disposal date changes, if a run finds that it has to be kept, or if the clock is put back to before it began.
 - Every quarantined document that isn't due is restored, and its deletion is canceled if there's time. A deletion that a hold came too late for is registered and reported.
 - A case may be removed while a kept case still uses one of its documents. That document then goes with the last of its cases.
 - Linked cases are removed together, once none of them has a document to wait for.

@@ -44,9 +44,13 @@ pub fn Ledger.cases_with_watched_documents(self) -> Set<CaseId> {
 }
 
 // Starts the grace period, unless it's already running and nothing has changed since it began.
-// Returns whether it did.
+// One that began in the future, by a clock that was wrong, starts again. Returns whether it
+// started.
 pub fn Ledger.start_grace(edit self, item: Item, due: Due, now: Moment) -> Bool {
-  if @watches.get(item) is some(watch) and watch.due == due and watch.since is not none {
+  if @watches.get(item) is some(watch)
+      and watch.due == due
+      and watch.since is some(since)
+      and since <= now {
     return false
   }
 

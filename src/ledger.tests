@@ -29,6 +29,13 @@ test "a grace period that was stopped starts again from the beginning" {
   expect ledger.watches[item].since == day(9)
 }
 
+test "a grace period that began in the future starts again, so that it can end" {
+  var ledger = Ledger()
+  _ = ledger.start_grace(item, due(), day(9_000))
+  expect ledger.start_grace(item, due(), day(2))
+  expect ledger.watches[item].since == day(2)
+}
+
 test "recording a deletion again leaves its first entry" {
   var ledger = Ledger()
   for number in 1..=2 {
