@@ -25,6 +25,9 @@ claim before ledger.Ledger.record_deletion(_, item, receipt, _) {
   }
 }
 
+// The ledger and the register are only written together, with the check that the register grows.
+claim never uses io.save except [folder.save]
+
 // Disposes of a legal charity's expired cases and documents.
 data Options {
   folder: cli.File,     // the folder that has rules.json, and where the register is kept

@@ -1,8 +1,9 @@
 // These tests run the real main against fakes of the two servers, on a simulated machine. Each one
 // begins on 2027-03-01 at 09:00 UTC.
+import json
 import tasks
 import server/scenarios {
-  Behavior, CommandResult, Peers, checkpoint, day, peer_address, read_file, wait,
+  Behavior, CommandResult, PeerResponse, Peers, checkpoint, day, peer_address, read_file, wait,
   count_files_containing, remove_file, run_command, set_peer, set_peer_behavior, write_file,
 }
 import ./fake_servers { FakeServers, client_name }
@@ -194,6 +195,17 @@ test "a hold or a link that comes in the middle of a run is found by the recheck
   })
 }
 
+test "a case is read again before each of its documents is deleted" {
+  with_records([expired_case(1)], [letter(10, [1]), letter(11, [1])], () => {
+    pass_grace_period()
+    since = checkpoint()
+    _ = disposal("run")
+    calls =
+      since.outgoing_calls("").filter(call => call.contains("GET /cases/1") or call.contains("PUT"))
+    expect calls.first_items(4).map(call => call.contains("PUT")) == [false, true, false, true]
+  })
+}
+
 test "the grace period starts again after a hold is lifted" {
   with_records([expired_case(1)], [letter(10, [1])], () => {
     pass_grace_period()
@@ -310,6 +322,17 @@ test "a kind that isn't in the rules is never written down, as it might be a nam
     result = disposal("run")
     expect result.exit_code == 1 and not (result.stdout + result.stderr).contains(client_name)
     expect Peers.case_ids() == [1, 2] and count_files_containing(client_name) == 0
+  })
+}
+
+test "a server's error or malformed response isn't repeated, as it might have a name in it" {
+  with_records([expired_case(1)], [letter(10, [1])], () => {
+    pass_grace_period()
+    body = json.object().put("state", client_name).put("error", client_name).finish()
+    response = each(PeerResponse.ok, :status(400), :status(500))
+    set_peer_behavior("documents", Behavior { path: "/deletions/", response, body })
+    result = disposal("run")
+    expect result.exit_code == 1 and not (result.stdout + result.stderr).contains(client_name)
   })
 }
 
