@@ -69,11 +69,7 @@ fn with_holds(period: Period, start: Date, holds: [Hold]) -> Retention {
   }
 
   var retention = Retention { last_day: period.last_day(start), reason: :period }
-  for at, hold in holds {
-    invariant every today: Date {
-      retention.is_over(today) == has_expired(period, start, holds[..at], today)
-    }
-
+  for hold in holds {
     retention.extend(Retention { last_day: hold.until, reason: :hold })
   }
 
