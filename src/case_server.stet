@@ -1,4 +1,5 @@
 // The server that keeps cases.
+import error
 import web
 import ./api { Page }
 import ./clearance { CasePermit }
@@ -21,7 +22,11 @@ pub fn CaseServer.check_it_answers(self) { _ = @client.get("/health") }
 
 // Returns none if the case has been removed.
 pub fn CaseServer.get(self, id: CaseId) -> Case? {
-  api.get_unless_gone<Case>(@client, "/cases/{Int(id)}")
+  claim if succeeds and result is some(case) { case.id == id }
+
+  case = try api.get_unless_gone<Case>(@client, "/cases/{Int(id)}")
+  if case.id != id { fail error.new(502, "the response is about another case") }
+  case
 }
 
 pub fn CaseServer.remove(self, permit: CasePermit) {

@@ -21,10 +21,19 @@ pub fn DocumentServer.list(self) -> List<Document> {
 }
 
 pub fn DocumentServer.list_for(self, case: CaseId) -> List<Document> {
-  api.read_pages<Document>(
+  claim if succeeds {
+    every document in result { document.cases.has(case) }
+  }
+
+  documents = api.read_pages<Document>(
     document => Int(document.id),
     last => @client.get_json<Page<Document>>("/documents?case={Int(case)}&after={last}"),
   )
+  if not documents.all(document => document.cases.has(case)) {
+    fail error.new(502, "the list has another case's document")
+  }
+
+  documents
 }
 
 pub fn DocumentServer.check_it_answers(self) { _ = @client.get("/health") }
@@ -56,7 +65,14 @@ fn DocumentServer.set_quarantine(
 
 // Returns none if the document has been deleted.
 pub fn DocumentServer.get(self, id: DocumentId) -> Document? {
-  api.get_unless_gone<Document>(@client, "/documents/{Int(id)}")
+  claim if succeeds and result is some(document) { document.id == id }
+
+  document = try api.get_unless_gone<Document>(@client, "/documents/{Int(id)}")
+  if document.id != id {
+    fail error.new(502, "the response is about another document")
+  }
+
+  document
 }
 
 pub fn DocumentServer.request_deletion(self, permit: DocumentPermit) {

@@ -195,6 +195,30 @@ test "a hold or a link that comes in the middle of a run is found by the recheck
   })
 }
 
+test "the recheck doesn't take another case for the one that it asked about" {
+  with_records([expired_case(1), expired_case(2)], [letter(10, [1])], () => {
+    pass_grace_period()
+    Peers.put_after_listing([held(expired_case(1))])
+    set_peer_behavior("cases", Behavior { path: "/cases/1", body: json.encode(expired_case(2)) })
+    result = disposal("run")
+    expect result.exit_code == 1
+    expect result.stderr.contains("document 10: can't recheck its cases")
+    expect result.stderr.contains("the response is about another case")
+    expect Peers.in_state(:quarantined) == [10] and Peers.case_ids() == [1]
+  })
+}
+
+test "the recheck doesn't take another document for the one that it asked about" {
+  with_records([expired_case(1)], [letter(10, [1]), letter(11, [1])], () => {
+    pass_grace_period()
+    other = Document { ..letter(11, [1]), version: 2, state: :quarantined }
+    set_peer_behavior("documents", Behavior { path: "/documents/10", body: json.encode(other) })
+    result = disposal("run")
+    expect result.exit_code == 1 and result.stderr.contains("document 10: can't recheck it")
+    expect Peers.in_state(:quarantined) == [10] and registered("document") == ["document 11"]
+  })
+}
+
 test "a case is read again before each of its documents is deleted" {
   with_records([expired_case(1)], [letter(10, [1]), letter(11, [1])], () => {
     pass_grace_period()
@@ -398,6 +422,18 @@ test "a hold or a document that comes in the middle of a run keeps the case" {
     }
 
     expect disposal("run") == printed(["case 2: kept, as the recheck found a change"])
+  })
+}
+
+test "a case isn't removed on the strength of another case's documents" {
+  with_records([expired_case(1), open_case(2)], [], () => {
+    pass_grace_period()
+    Peers.put_after_listing(documents: [letter(10, [1])])
+    body = json.object().raw_list("items", [json.encode(letter(11, [2]))]).finish()
+    set_peer_behavior("documents", Behavior { path: "/documents?case=1&after=0", body })
+    result = disposal("run")
+    expect result.exit_code == 1 and result.stderr.contains("case 1: can't recheck its documents")
+    expect Peers.case_ids() == [1, 2]
   })
 }
 
