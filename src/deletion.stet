@@ -129,14 +129,3 @@ fn Run.poll(edit self, id: DocumentId) -> Bool {
 
   false
 }
-
-// A hold can come after a deletion was requested, and the charity needs to know if it came too
-// late.
-fn Run.report_losses(edit self, deleted_earlier: [DocumentId], schedule: Schedule) {
-  for id in deleted_earlier {
-    entry = copy @ledger.register.get(:document(id)) else continue
-    for case in entry.due.cases.filter(case => schedule.must_keep_case(case, @today)) {
-      @report.problem(:document(id), "already deleted, though {Item.case(case)} now has to be kept")
-    }
-  }
-}

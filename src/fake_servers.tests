@@ -16,14 +16,21 @@ pub shared type FakeServers {
   documents: Map<Int, Document> = Map(),
   deletions: Map<Int, Deletion> = Map(),
   quarantined_at: Map<Int, Moment> = Map(),
+  grace: Duration = 720h,
   deletion_time: Duration = 3s,
   mishap: Mishap? = none,
   // Staff save these just after the cases are next listed.
   late_changes: (List<Case>, List<Document>)? = none,
   were_cases_listed: Bool = false,
+  // Staff save these just after the call that has this key, such as "GET deletions 10".
+  changes_after_call: Map<Text, List<Case>> = Map(),
 }
 
-pub type Mishap = deletions_fail | deleted_documents_stay | too_late_to_cancel
+pub type Mishap =
+  | deletions_fail
+  | deleted_documents_stay
+  | too_late_to_cancel
+  | cases_stop_after_a_deletion
 
 pub fn FakeServers.new() -> FakeServers { FakeServers {} }
 
@@ -35,6 +42,8 @@ pub fn FakeServers.case_ids(self) -> List<Int> { @cases.keys().sorted() }
 
 pub fn FakeServers.document_ids(self) -> List<Int> { @documents.keys().sorted() }
 
+pub fn FakeServers.set_grace(edit self, grace: Duration) { @grace = grace }
+
 pub fn FakeServers.set_deletion_time(edit self, time: Duration) { @deletion_time = time }
 
 pub fn FakeServers.set_mishap(edit self, mishap: Mishap?) { @mishap = mishap }
@@ -42,6 +51,10 @@ pub fn FakeServers.set_mishap(edit self, mishap: Mishap?) { @mishap = mishap }
 pub fn FakeServers.put_after_listing(edit self, cases: [Case] = [], documents: [Document] = []) {
   @late_changes = (copy cases, copy documents)
   @were_cases_listed = false
+}
+
+pub fn FakeServers.put_after_call(edit self, call: Str, cases: [Case]) {
+  @changes_after_call[call] = copy cases
 }
 
 // Adds records or replaces them, as the charity's staff would.
@@ -61,6 +74,9 @@ pub FakeServers is Peers {
   fn respond(edit self, request: PeerRequest) -> FakeResponse {
     if request.header("authorization") != "Bearer {request.peer}-token" { return status(401) }
 
+    is_stopped = @mishap == :cases_stop_after_a_deletion and not @deletions.is_empty()
+    if request.peer == "cases" and is_stopped { return status(500) }
+
     @finish_deletions(request.at)
     if request.route is not [_, "cases"]
         and @were_cases_listed
@@ -69,7 +85,7 @@ pub FakeServers is Peers {
     }
 
     @were_cases_listed = request.route is [_, "cases"]
-    match request.route {
+    response = match request.route {
       ["GET", "cases"] => page(@cases, request)
       ["GET", "cases", id] => one(@cases, number(id))
       ["GET", "documents", id] => one(@documents, number(id))
@@ -82,6 +98,9 @@ pub FakeServers is Peers {
       ["DELETE", "documents", id, "quarantine"] => @set_state(number(id), :active, request)
       else => status(404)
     }
+
+    if @changes_after_call.swap_remove(request.route.join(" ")) is some(cases) { @put(cases) }
+    response
   }
 }
 
@@ -108,7 +127,7 @@ fn FakeServers.start_deletion(edit self, id: Int, request: PeerRequest) -> FakeR
   if document.state is :deleting { return status(202) }
 
   // The rules that must always hold are checked here, at every deletion in every test.
-  expect document.state is :quarantined and request.at - @quarantined_at[id] >= 720h
+  expect document.state is :quarantined and request.at - @quarantined_at[id] >= @grace
   expect not @must_keep_document(document, time.date(request.at))
 
   @documents[id].state = :deleting

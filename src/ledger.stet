@@ -15,7 +15,12 @@ pub data Watch is Json { due: Due, since: Moment? }
 // Only documents have a receipt.
 pub data Entry is Json { due: Due, confirmed_at: Moment, receipt: Int? }
 
-pub type Ledger { pub readonly watches: Map<Item, Watch>, pub readonly register: Map<Item, Entry> }
+pub type Ledger {
+  pub readonly watches: Map<Item, Watch>,
+  pub readonly register: Map<Item, Entry>,
+  // The registered deletions that haven't yet been compared with the holds that came after them.
+  pub readonly unchecked: Set<Item> = Set(),
+}
   // An entry is never changed or removed.
   claim every method {
     every item, entry in old @register { @register.get(item) == entry }
@@ -75,10 +80,14 @@ pub fn Ledger.forget(edit self, item: Item) { _ = @watches.swap_remove(item) }
 pub fn Ledger.record_deletion(edit self, item: Item, receipt: Int?, now: Moment) {
   claim @register.has(item) and not @watches.has(item)
   claim every other, _ in @register { other == item or (old @register).has(other) }
+  claim (old @register).has(item) or @unchecked.has(item)
 
   watch =
     @watches.swap_remove(item) else panic("a record is watched until its deletion is recorded")
   if not @register.has(item) {
     @register[item] = Entry { due: watch.due, confirmed_at: now, receipt }
+    _ = @unchecked.add(item)
   }
 }
+
+pub fn Ledger.mark_all_checked(edit self) { @unchecked = Set() }

@@ -36,6 +36,10 @@ test "a grace period that began in the future starts again, so that it can end" 
   expect ledger.watches[item].since == day(2)
 }
 
+test "a ledger from before deletions were marked as unchecked still reads" {
+  expect json.decode_saved<Ledger>(`{"watches":[],"register":[]}`) == Ledger()
+}
+
 test "recording a deletion again leaves its first entry" {
   var ledger = Ledger()
   for number in 1..=2 {

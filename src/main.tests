@@ -7,6 +7,7 @@ import server/scenarios {
   count_files_containing, remove_file, run_command, set_peer, set_peer_behavior, write_file,
 }
 import ./fake_servers { FakeServers, client_name }
+import ./ledger { Ledger }
 import ./records { Case, Document }
 import ./samples { expired_case, hold_until, letter, open_case, open_ended_hold, rules_json }
 
@@ -318,6 +319,40 @@ test "a hold that came after the deletion is reported" {
   })
 }
 
+test "a hold that comes while a run polls is reported by that run, and only once" {
+  with_records([expired_case(1), open_case(2)], [letter(10, [1])], () => {
+    write_file("office/rules.json", rules_json.replace("30", "0"))
+    Peers.set_grace(0s)
+
+    changes: List<Case> = if each(true, false) {
+      [held(expired_case(1))]
+    } else {
+      [expired_case(1, linked: [2]), open_case(2, linked: [1])]
+    }
+
+    Peers.put_after_call("GET deletions 10", changes)
+    result = disposal("run")
+    expect result.exit_code == 1
+    expect result.stderr
+      == "disposal: document 10: already deleted, though case 1 now has to be kept\n"
+    expect registered("document") == ["document 10"]
+    expect disposal("run") == printed([])
+  })
+}
+
+test "a loss that a run couldn't look for is reported by the next" {
+  with_records([expired_case(1)], [letter(10, [1])], () => {
+    pass_grace_period()
+    Peers.put_after_call("GET deletions 10", [held(expired_case(1))])
+    Peers.set_mishap(:cases_stop_after_a_deletion)
+    expect disposal("run").exit_code == 3 and registered("document") == ["document 10"]
+
+    Peers.set_mishap(none)
+    result = disposal("run")
+    expect result.exit_code == 1 and result.stderr.contains("10: already deleted, though case 1")
+  })
+}
+
 // ## Removing cases
 
 test "a case goes after its documents, and the register has no client details" {
@@ -450,6 +485,20 @@ test "linked cases that are left after a failure are still linked" {
   })
 }
 
+test "a hold that comes too late for a linked case is reported" {
+  with_records([expired_case(1, linked: [2]), expired_case(2, linked: [1])], [], () => {
+    pass_grace_period()
+    Peers.put_after_call("DELETE cases 2", [held(expired_case(1, linked: [2]))])
+    expect disposal("run") == CommandResult {
+      exit_code: 1,
+      stdout: "case 2: removed\ncase 1: kept, as the recheck found a change\n",
+      stderr: "disposal: case 2: already deleted, though case 1 now has to be kept\n",
+    }
+
+    expect disposal("run") == printed([])
+  })
+}
+
 test "a record that comes back from a backup is reported, and isn't registered twice" {
   with_records([expired_case(1)], [letter(10, [1])], () => {
     pass_grace_period()
@@ -470,6 +519,11 @@ test "a record that comes back from a backup is reported, and isn't registered t
 fn with_office(scene: fn()) {
   cases = [expired_case(1, linked: [2]), expired_case(2, linked: [1]), open_case(3)]
   with_records(cases, [letter(10, [1]), letter(11, [1, 2]), letter(12, [1, 3])], scene)
+}
+
+fn saved_ledger() -> Ledger {
+  text = read_file("office/ledger.json") else panic("every run leaves a ledger")
+  json.decode_saved<Ledger>(text) catch _ { panic("the ledger is never left damaged") }
 }
 
 fn expect_register_matches_servers() {
@@ -514,13 +568,33 @@ test "a hold that follows a failed run keeps what's left, and the register stays
     is_held = Peers.case_ids().has(1)
     if is_held { Peers.put([held(expired_case(1, linked: [2]))]) }
 
-    // Any document whose deletion this run is the first to record was lost to the hold.
+    // Any deletion that this run is the first to record or to check was lost to the hold.
+    unchecked = saved_ledger().unchecked.size
     result = disposal("run")
-    losses = if is_held { result.stdout.count("deleted, with receipt") } else { 0 }
+    recorded = result.stdout.count("deleted, with receipt") + result.stdout.count(": removed")
+    losses = if is_held { unchecked + recorded } else { 0 }
     expect result.stderr.count("already deleted, though case 1") == losses
     expect result.exit_code == min(losses, 1)
     expect Peers.in_state(:active) == Peers.document_ids()
     expect_register_matches_servers()
+  })
+}
+
+test "whatever fails, a document that's lost to a hold is reported" {
+  set_time_limit(120s)
+  with_records([expired_case(1)], [letter(10, [1])], () => {
+    pass_grace_period()
+    Peers.put_after_call("PUT deletions 10", [held(expired_case(1))])
+    var errors = simulate(() => disposal("run")).stderr
+
+    // A clock that's put back starts the grace period again.
+    for _ in 0..2 {
+      wait(31 * day)
+      errors += disposal("run").stderr
+    }
+
+    expect errors.contains("document 10: already deleted, though case 1 now has to be kept")
+    expect registered("document") == ["document 10"] and Peers.case_ids() == [1]
   })
 }
 

@@ -1,7 +1,7 @@
 // What the command tells its user. It names records only by number.
 import system
 import time { Date }
-import ./records { Item }
+import ./records { CaseId, Item }
 import ./retention { Doubt, Reason }
 import ./schedule { Listing, Schedule }
 
@@ -15,6 +15,10 @@ pub fn Report.done(self, item: Item, what: Str) { Console.print("{item}: {what}"
 pub fn Report.problem(edit self, item: Item, what: Str) {
   @problems += 1
   Log.line("disposal: {system.unquoted_line("{item}: {what}")}")
+}
+
+pub fn Report.loss(edit self, item: Item, kept: CaseId) {
+  @problem(item, "already deleted, though {Item.case(kept)} now has to be kept")
 }
 
 pub fn Report.doubts(edit self, schedule: Schedule) {

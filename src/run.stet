@@ -1,6 +1,6 @@
 // One run of the disposal. It takes each record as far as it can go today, and a later run carries
 // on from there.
-part quarantine, deletion, removal
+part quarantine, deletion, removal, losses
 
 import error
 import tasks
@@ -51,8 +51,8 @@ fn Run.take_steps(edit self, path: Path, patience: Duration) {
 
   earlier = @earlier_deletions(listing)
   @await_deletions(earlier + @request_deletions(listing, schedule), patience)
-  @report_losses(earlier, schedule)
   @remove_cases(listing, schedule)
+  @report_losses()
 }
 
 // One record's failure doesn't hold up the others, but a server's ends the run.

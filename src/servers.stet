@@ -1,6 +1,7 @@
 // The two servers together.
 import ./case_server { CaseServer }
 import ./document_server { DocumentServer }
+import ./records { Case }
 import ./schedule { Listing }
 
 pub data Servers { cases: CaseServer, documents: DocumentServer }
@@ -18,8 +19,11 @@ pub fn Servers.list(self) -> Listing {
     fail ServerFailure { message: "can't list the documents: {e}" }
   }
 
-  cases = @cases.list() catch e { fail ServerFailure { message: "can't list the cases: {e}" } }
-  Listing(cases, documents)
+  Listing(@list_cases(), documents)
+}
+
+pub fn Servers.list_cases(self) -> List<Case> {
+  @cases.list() catch e { fail ServerFailure { message: "can't list the cases: {e}" } }
 }
 
 pub fn Servers.check_they_answer(self) {
