@@ -29,6 +29,7 @@
 - A record is kept and reported if its kind isn't in the rules, if it names a case that's neither on the server nor in the register, or if it's a document with no case. The report may wait while something else keeps it indefinitely.
 - A record that's in the register but back on a server, as after a backup is restored, is reported at each run and left for a person.
 - A record that someone else deletes during its grace period, or after it, is registered if the server gives the usual proof. A document that vanishes without a receipt is reported at each run, and its cases stay until the server can give one.
+- A record that's listed with an older version than the ledger has is still watched, in case its deletion was requested. Such a document keeps its cases until it changes again or goes.
 - The recheck comes just before each deletion. With more than eight linked cases, one recheck serves a batch of deletions: one for each eight cases.
 - A response about another record than the one that was asked for, or a case's list with a document that doesn't name it, counts as a failed call.
 - A run refuses to start if register.csv says anything that ledger.json doesn't. If register.csv is missing, it's written again.

@@ -43,9 +43,9 @@ pub fn DocumentServer.quarantine(self, document: Document) -> Int {
   @set_quarantine(document, "PUT", :quarantined)
 }
 
-// This also cancels a deletion, and fails if it's too late for that.
-pub fn DocumentServer.restore(self, document: Document) {
-  _ = @set_quarantine(document, "DELETE", :active)
+// This also cancels a deletion, and fails if it's too late for that. Returns the new version.
+pub fn DocumentServer.restore(self, document: Document) -> Int {
+  @set_quarantine(document, "DELETE", :active)
 }
 
 fn DocumentServer.set_quarantine(

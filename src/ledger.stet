@@ -26,6 +26,11 @@ pub type Ledger {
     every item, entry in old @register { @register.get(item) == entry }
   }
 
+  // A watch only ends in the register, unless it's forgotten.
+  claim every method except [forget] {
+    every item, _ in old @watches { @watches.has(item) or @register.has(item) }
+  }
+
 pub Ledger is Json { is_saved = true }
 
 pub fn Ledger.new() -> Ledger { Ledger { watches: Map(), register: Map() } }
@@ -73,8 +78,19 @@ pub fn Ledger.stop_grace(edit self, item: Item) {
   if edit @watches.get(item) is some(watch) { watch.since = none }
 }
 
-// This is for a record whose version has moved on, so that no earlier request can delete it.
-pub fn Ledger.forget(edit self, item: Item) { _ = @watches.swap_remove(item) }
+// This is for a record that the server has just shown at `version`, and that isn't on its way out.
+// A request names the watched version, so it can succeed until the record has a later one. Until
+// then, only the grace period stops.
+pub fn Ledger.forget(edit self, item: Item, version: Int) {
+  claim every other, watch in old @watches {
+    @watches.has(other) == (other != item or version <= watch.due.version)
+  }
+
+  claim @watches.get(item)?.since is none
+
+  watch = @watches.get(item) else return
+  if version > watch.due.version { _ = @watches.swap_remove(item) } else { @stop_grace(item) }
+}
 
 // Moves a watched record to the register.
 pub fn Ledger.record_deletion(edit self, item: Item, receipt: Int?, now: Moment) {

@@ -36,6 +36,16 @@ test "a grace period that began in the future starts again, so that it can end" 
   expect ledger.watches[item].since == day(2)
 }
 
+test "a watch is forgotten only once the record has a later version" {
+  var ledger = Ledger()
+  _ = ledger.start_grace(item, due(), day(1))
+  ledger.forget(item, version: each(1, 2))
+  expect ledger.watches[item] == Watch { due: due(), since: none }
+
+  ledger.forget(item, version: 3)
+  expect ledger.watches.is_empty()
+}
+
 test "a ledger from before deletions were marked as unchecked still reads" {
   expect json.decode_saved<Ledger>(`{"watches":[],"register":[]}`) == Ledger()
 }

@@ -7,9 +7,9 @@ import client
 import io
 import time
 import web
-import ./case_server
-import ./document_server
-import ./ledger
+import ./case_server { CaseServer }
+import ./document_server { DocumentServer }
+import ./ledger { Ledger }
 import ./folder { AlreadyRunning, FolderFailure }
 import ./report
 import ./run
@@ -17,16 +17,28 @@ import ./schedule { Schedule }
 import ./servers { ServerFailure, Servers }
 
 // **Only what has really gone is registered.** The last thing that was heard of it was that it had.
-claim before ledger.Ledger.record_deletion(_, item, receipt, _) {
+claim before Ledger.record_deletion(_, item, receipt, _) {
   match item {
-    :document(id) => receipt is some(number)
-      and last document_server.DocumentServer.progress(_, id) returned :gone(number)
-    :case(id) => last case_server.CaseServer.get(_, id) returned none
+    :document(id) =>
+      receipt is some(number) and last DocumentServer.progress(_, id) returned :gone(number)
+    :case(id) => last CaseServer.get(_, id) returned none
   }
 }
 
 // The ledger and the register are only written together, with the check that the register grows.
 claim never uses io.save except [folder.save]
+
+// **A watch is forgotten only for a version that the server has shown** of that very record.
+claim before Ledger.forget(_, item, version) {
+  match item {
+    :document(id) => (last Servers.list returned listing
+        and listing.documents.get(id)?.version == version)
+      or (last DocumentServer.restore(_, document) returned restored
+        and document.id == id
+        and restored == version)
+    :case(id) => last Servers.list returned listing and listing.cases.get(id)?.version == version
+  }
+}
 
 // Disposes of a legal charity's expired cases and documents.
 data Options {

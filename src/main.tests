@@ -256,6 +256,20 @@ test "a slow deletion is registered by a later run, when it has finished" {
   })
 }
 
+test "a listing that's out of date doesn't lose a deletion" {
+  with_records([expired_case(1)], [letter(10, [1])], () => {
+    pass_grace_period()
+    _ = disposal("--wait 0s run")
+    wait(1m)
+    body = json.object().raw_list("items", [json.encode(letter(10, [1]))]).finish()
+    set_peer_behavior("documents", Behavior { path: "/documents?after=0", body })
+    expect disposal("run").exit_code == 1 and Peers.case_ids() == [1]
+
+    set_peer_behavior("documents", Behavior { path: "/documents?after=0" })
+    expect disposal("run").exit_code == 0 and registered("document") == ["document 10"]
+  })
+}
+
 test "a failed deletion isn't registered, and is requested again" {
   with_records([expired_case(1)], [letter(10, [1])], () => {
     pass_grace_period()

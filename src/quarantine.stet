@@ -5,7 +5,7 @@ fn Run.restore_kept_documents(edit self, listing: Listing, schedule: Schedule) {
   for id, document in listing.documents {
     item = Item.document(id)
     if document.state is :active {
-      @ledger.forget(item)
+      @ledger.forget(item, document.version)
     } else if schedule.due_after(item, @today) is none and not @ledger.register.has(item) {
       @restore(document) catch e { @failed(item, "restore it, though it has to be kept", e) }
     }
@@ -15,8 +15,8 @@ fn Run.restore_kept_documents(edit self, listing: Listing, schedule: Schedule) {
 fn Run.restore(edit self, document: Document) {
   item = Item.document(document.id)
   @ledger.stop_grace(item)
-  @servers.documents.restore(document)
-  @ledger.forget(item)
+  version = @servers.documents.restore(document)
+  @ledger.forget(item, version)
   @report.done(item, "restored, as it has to be kept")
 }
 

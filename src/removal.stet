@@ -25,10 +25,8 @@ fn Run.watch_cases(edit self, listing: Listing, schedule: Schedule) {
       if @ledger.start_grace(item, due, Clock.now()) {
         @report.done(item, "due, and its grace period has begun")
       }
-    } else if @ledger.watches.get(item)?.due.version == case.version {
-      @ledger.stop_grace(item)
     } else {
-      @ledger.forget(item)
+      @ledger.forget(item, case.version)
     }
   }
 }
