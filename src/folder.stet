@@ -42,6 +42,11 @@ pub fn save(folder: Path, ledger: Ledger) {
     write_ledger returned _ and last read_register returned was and text.bytes.starts_with(was)
   }
 
+  // It has only succeeded if both files are on the disk.
+  claim if succeeds { write_ledger returned _ and write_register returned _ }
+  claim before write_ledger(_, written) { identical(written, ledger) }
+  claim before write_register(_, text) { text == register.to_csv(ledger) }
+
   text = register.to_csv(ledger)
   if not text.bytes.starts_with(read_register(folder)) {
     fail FolderFailure {
@@ -61,12 +66,18 @@ fn read_register(folder: Path) -> List<u8> {
 }
 
 fn write_ledger(folder: Path, ledger: Ledger) {
+  claim if succeeds { io.save returned _ }
+  claim before io.save(_, saved, durable) { durable and json.spells(saved, ledger) }
+
   io.save("{folder}/ledger.json", json.encode(ledger)) catch e {
     fail FolderFailure { message: "can't save ledger.json: {e}" }
   }
 }
 
 fn write_register(folder: Path, text: Str) {
+  claim if succeeds { io.save returned _ }
+  claim before io.save(_, saved, durable) { durable and saved == text.bytes }
+
   io.save("{folder}/register.csv", text) catch e {
     fail FolderFailure { message: "can't save register.csv: {e}" }
   }

@@ -22,16 +22,32 @@ pub type Ledger {
   pub readonly unchecked: Set<Item> = Set(),
 }
   // An entry is never changed or removed.
-  claim every method {
-    every item, entry in old @register { @register.get(item) == entry }
-  }
+  claim every method { keeps_entries(old self, self) }
 
-  // A watch only ends in the register, unless it's forgotten.
-  claim every method except [forget] {
-    every item, _ in old @watches { @watches.has(item) or @register.has(item) }
-  }
+  claim every method except [forget] { keeps_watches(old self, self) }
+  claim every method except [start_grace] { adds_no_watch(old self, self) }
 
 pub Ledger is Json { is_saved = true }
+
+pub spec fn keeps_entries(was: Ledger, now: Ledger) -> Bool {
+  every item, entry in was.register { now.register.get(item) == entry }
+}
+
+// A watch only ends in the register.
+pub spec fn keeps_watches(was: Ledger, now: Ledger) -> Bool {
+  every item, _ in was.watches { now.watches.has(item) or now.register.has(item) }
+}
+
+pub spec fn keeps_watches_unless_forgotten(was: Ledger, now: Ledger) -> Bool {
+  every item, _ in was.watches {
+    now.watches.has(item) or now.register.has(item) or Ledger.forget(_, item) called
+  }
+}
+
+// No record has come to be watched, or is watched in another version.
+pub spec fn adds_no_watch(was: Ledger, now: Ledger) -> Bool {
+  every item, watch in now.watches { was.watches.get(item)?.due == watch.due }
+}
 
 pub fn Ledger.new() -> Ledger { Ledger { watches: Map(), register: Map() } }
 

@@ -11,6 +11,7 @@ import ./case_server { CaseServer }
 import ./document_server { DocumentServer }
 import ./ledger { Ledger }
 import ./folder { AlreadyRunning, FolderFailure }
+import ./records { Item }
 import ./report
 import ./run
 import ./schedule { Schedule }
@@ -37,6 +38,28 @@ claim before Ledger.forget(_, item, version) {
         and document.id == id
         and restored == version)
     :case(id) => last Servers.list returned listing and listing.cases.get(id)?.version == version
+  }
+}
+
+// **A watch is on the disk before its deletion is requested,** with the version that's requested.
+claim before DocumentServer.request_deletion(_, permit) {
+  is_watch_saved(:document(permit.id), permit.version)
+}
+
+claim before CaseServer.remove(_, permit) { is_watch_saved(:case(permit.id), permit.version) }
+
+spec fn is_watch_saved(item: Item, version: Int) -> Bool {
+  last folder.save(_, saved) returned _ and saved.watches.get(item)?.due.version == version
+}
+
+// **No save loses what was on the disk.**
+claim before folder.save(_, saved) {
+  if folder.save called {
+    last folder.save(_, was) returned _
+      and ledger.keeps_entries(was, saved)
+      and ledger.keeps_watches_unless_forgotten(was, saved)
+  } else {
+    last folder.read_ledger returned was and identical(was, saved)
   }
 }
 

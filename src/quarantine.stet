@@ -2,6 +2,8 @@
 part of run
 
 fn Run.restore_kept_documents(edit self, listing: Listing, schedule: Schedule) {
+  claim keeps_watches_unless_forgotten(old @ledger, @ledger)
+
   for id, document in listing.documents {
     item = Item.document(id)
     if document.state is :active {

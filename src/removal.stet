@@ -18,6 +18,8 @@ fn Run.confirm_removal(edit self, id: CaseId) {
 
 // A case has a grace period too, or a mistyped date would remove one with no documents at once.
 fn Run.watch_cases(edit self, listing: Listing, schedule: Schedule) {
+  claim keeps_watches_unless_forgotten(old @ledger, @ledger)
+
   for id, case in listing.cases {
     item = Item.case(id)
     if schedule.due_after(item, @today) is some(kept_until) {
@@ -32,10 +34,16 @@ fn Run.watch_cases(edit self, listing: Listing, schedule: Schedule) {
 }
 
 fn Run.remove_cases(edit self, listing: Listing, schedule: Schedule) {
+  claim before CaseServer.remove(_, permit) {
+    (old @ledger).watches.get(:case(permit.id))?.due.version == permit.version
+  }
+
   kept = Set.of(listing.cases.keys().filter(id => schedule.must_keep_case(id, @today)))
   waiting = @ledger.cases_with_watched_documents()
   blockers = schedule.blockers(listing, @today, id => @ledger.register.has(:document(id)))
   for number, group in schedule.groups {
+    invariant adds_no_watch(old @ledger, @ledger)
+
     if not blockers.has(number)
         and group.all(id => @has_waited(:case(id)) and not waiting.has(id)) {
       @remove_group(group, kept, waiting)
@@ -46,9 +54,17 @@ fn Run.remove_cases(edit self, listing: Listing, schedule: Schedule) {
 // This goes backward and stops at the first case that stays, so that those which are left are still
 // linked to each other.
 fn Run.remove_group(edit self, group: Group, kept: Set<CaseId>, waiting: Set<CaseId>) {
+  claim before CaseServer.remove(_, permit) {
+    (old @ledger).watches.get(:case(permit.id))?.due.version == permit.version
+  }
+
   for batch in group.reversed().chunks(batch_size(group)) {
+    invariant adds_no_watch(old @ledger, @ledger)
+
     expired = @recheck(group) catch e { return @failed(:case(batch[0]), "recheck it", e) }
     for id in batch {
+      invariant adds_no_watch(old @ledger, @ledger)
+
       documents = @servers.documents.list_for(id) catch e {
         return @failed(:case(id), "recheck its documents", e)
       }

@@ -5,9 +5,12 @@ part quarantine, deletion, removal, losses
 import error
 import tasks
 import time { Date }
+import ./case_server { CaseServer }
 import ./clearance { Expired }
 import ./folder
-import ./ledger { Due, Ledger }
+import ./ledger {
+  Due, Ledger, adds_no_watch, keeps_entries, keeps_watches, keeps_watches_unless_forgotten,
+}
 import ./records { Case, CaseId, Document, DocumentId, Item }
 import ./report { Report }
 import ./rules { Rules }
@@ -15,6 +18,14 @@ import ./schedule { Group, Listing, Schedule }
 import ./servers { ServerFailure, Servers }
 
 type Run { servers: Servers, rules: Rules, today: Date, ledger: Ledger, report: Report }
+  claim every method { keeps_entries(old @ledger, @ledger) }
+  claim every method except [take_steps, restore_kept_documents, restore, watch_cases] {
+    keeps_watches(old @ledger, @ledger)
+  }
+
+  claim every method except [take_steps, quarantine_due_documents, quarantine, watch_cases] {
+    adds_no_watch(old @ledger, @ledger)
+  }
 
 // `patience` is how long to wait for deletions to finish. Returns how many problems were reported.
 pub fn dispose(path: Path, take servers: Servers, patience: Duration) -> Int {
