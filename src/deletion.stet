@@ -88,6 +88,10 @@ fn Run.reprieve(edit self, item: Item) {
 
 // The watched documents that an earlier run may have deleted, or that are being deleted now.
 fn Run.earlier_deletions(self, listing: Listing) -> List<DocumentId> {
+  claim every item, _ in @ledger.watches {
+    if item is :document(id) { listing.documents.has(id) or result.has(id) }
+  }
+
   @ledger.watches.filter_map((item, _) => {
     :document(id) = item else return none
     if listing.documents.get(id)?.state is none | some(:deleting) { id } else { none }
@@ -95,22 +99,44 @@ fn Run.earlier_deletions(self, listing: Listing) -> List<DocumentId> {
 }
 
 // Polls until each deletion has ended, or `patience` has run out.
-fn Run.await_deletions(edit self, take ids: List<DocumentId>, patience: Duration) {
+fn Run.await_deletions(edit self, ids: [DocumentId], patience: Duration) {
+  claim has_registered_gone_documents(@ledger)
+  claim if succeeds {
+    every id in ids { DocumentServer.progress(_, id) called }
+  }
+
   deadline = Clock.monotonic() + patience
-  var pending = ids, pause = 1s
-  loop {
-    pending.retain(id => @poll(id))
+  var pending = @poll_each(ids), pause = 1s
+  while not pending.is_empty() {
     time_left = deadline - Clock.monotonic()
-    if pending.is_empty() or time_left <= 0s { break }
-    if tasks.sleep(min(pause, time_left)) is not :woke { break }
+    if time_left <= 0s or tasks.sleep(min(pause, time_left)) is not :woke { break }
     pause = min(pause * 2, 30s)
+    pending = @poll_each(pending)
   }
 
   for id in pending { @report.problem(:document(id), "not confirmed gone yet") }
 }
 
+// Returns the deletions that are still under way.
+fn Run.poll_each(edit self, ids: [DocumentId]) -> List<DocumentId> {
+  claim has_registered_gone_documents(@ledger)
+  claim if succeeds {
+    every id in ids { DocumentServer.progress(_, id) called }
+  }
+
+  var pending = List<DocumentId>()
+  for id in ids {
+    if @poll(id) { pending.push(id) }
+  }
+
+  pending
+}
+
 // Returns whether the deletion is still under way.
 fn Run.poll(edit self, id: DocumentId) -> Bool {
+  claim has_registered_gone_documents(@ledger)
+  claim DocumentServer.progress(_, id) called
+
   item = Item.document(id)
   progress = @servers.documents.progress(id) catch e {
     @failed(item, "confirm its deletion", e)

@@ -23,6 +23,8 @@ fn Run.restore(edit self, document: Document) {
 }
 
 fn Run.quarantine_due_documents(edit self, listing: Listing, schedule: Schedule) {
+  claim every item, _ in @ledger.watches { (old @ledger).watches.has(item) or item is :document(_) }
+
   for id, document in listing.documents {
     kept_until = schedule.due_after(:document(id), @today) else continue
     @quarantine(document, kept_until) catch e { @failed(:document(id), "quarantine it", e) }

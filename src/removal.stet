@@ -3,7 +3,19 @@ part of run
 
 // Registers the watched cases that an earlier run removed without getting to record it.
 fn Run.confirm_earlier_removals(edit self, listing: Listing) {
-  for item in @ledger.watches.keys() {
+  claim if succeeds { has_asked_about_unlisted_cases(@ledger, listing) }
+
+  watched = @ledger.watches.keys()
+  for at, item in watched {
+    invariant adds_no_watch(old @ledger, @ledger)
+    invariant every done in watched[..at] {
+      if done is :case(id) {
+        listing.cases.has(id)
+          or not @ledger.watches.has(done)
+          or Run.confirm_removal(_, id) failed _
+      }
+    }
+
     if item is :case(id) and not listing.cases.has(id) {
       @confirm_removal(id) catch e { @failed(item, "confirm its removal", e) }
     }
@@ -11,6 +23,11 @@ fn Run.confirm_earlier_removals(edit self, listing: Listing) {
 }
 
 fn Run.confirm_removal(edit self, id: CaseId) {
+  claim succeeds == CaseServer.get(_, id) returned none
+  claim if succeeds {
+    @ledger.register.has(:case(id)) and not @ledger.watches.has(:case(id))
+  }
+
   if @servers.cases.get(id) is not none { fail error.new(502, "the server still has it") }
   @ledger.record_deletion(:case(id), none, Clock.now())
   @report.done(:case(id), "removed")
@@ -18,6 +35,10 @@ fn Run.confirm_removal(edit self, id: CaseId) {
 
 // A case has a grace period too, or a mistyped date would remove one with no documents at once.
 fn Run.watch_cases(edit self, listing: Listing, schedule: Schedule) {
+  claim every item, _ in @ledger.watches {
+    (old @ledger).watches.has(item) or (item is :case(id) and listing.cases.has(id))
+  }
+
   claim keeps_watches_unless_forgotten(old @ledger, @ledger)
 
   for id, case in listing.cases {

@@ -7,6 +7,7 @@ import tasks
 import time { Date }
 import ./case_server { CaseServer }
 import ./clearance { Expired }
+import ./document_server { DocumentServer }
 import ./folder
 import ./ledger {
   Due, Ledger, adds_no_watch, keeps_entries, keeps_watches, keeps_watches_unless_forgotten,
@@ -29,6 +30,16 @@ type Run { servers: Servers, rules: Rules, today: Date, ledger: Ledger, report: 
 
 // `patience` is how long to wait for deletions to finish. Returns how many problems were reported.
 pub fn dispose(path: Path, take servers: Servers, patience: Duration) -> Int {
+  // **A run that finishes has registered every deletion that it could.** A record that's no longer
+  // listed is only still watched if its server was asked, and didn't confirm that it had gone.
+  claim if succeeds {
+    last folder.save(_, saved) returned _
+      and last Servers.list returned listing
+      and has_registered_gone_documents(saved)
+      and has_asked_about_unlisted_documents(saved, listing)
+      and has_asked_about_unlisted_cases(saved, listing)
+  }
+
   rules = folder.read_rules(path)
   _lock = folder.lock(path)
   ledger = folder.read_ledger(path)
@@ -46,7 +57,34 @@ pub fn dispose(path: Path, take servers: Servers, patience: Duration) -> Int {
   run.report.problems
 }
 
+spec fn has_registered_gone_documents(ledger: Ledger) -> Bool {
+  every DocumentServer.progress(_, id) returned progress {
+    if progress is :gone(_) { ledger.register.has(:document(id)) }
+  }
+}
+
+spec fn has_asked_about_unlisted_documents(ledger: Ledger, listing: Listing) -> Bool {
+  every item, _ in ledger.watches {
+    if item is :document(id) {
+      listing.documents.has(id) or DocumentServer.progress(_, id) called
+    }
+  }
+}
+
+spec fn has_asked_about_unlisted_cases(ledger: Ledger, listing: Listing) -> Bool {
+  every item, _ in ledger.watches {
+    if item is :case(id) { listing.cases.has(id) or Run.confirm_removal(_, id) failed _ }
+  }
+}
+
 fn Run.take_steps(edit self, path: Path, patience: Duration) {
+  claim if succeeds {
+    last Servers.list returned listing
+      and has_registered_gone_documents(@ledger)
+      and has_asked_about_unlisted_documents(@ledger, listing)
+      and has_asked_about_unlisted_cases(@ledger, listing)
+  }
+
   listing = @servers.list()
   @confirm_earlier_removals(listing)
   schedule = Schedule(listing, @rules, @ledger.gone())
@@ -55,6 +93,7 @@ fn Run.take_steps(edit self, path: Path, patience: Duration) {
   @restore_kept_documents(listing, schedule)
   @quarantine_due_documents(listing, schedule)
   @watch_cases(listing, schedule)
+  prove has_asked_about_unlisted_cases(@ledger, listing)
 
   // The watches have to be on the disk before anything is deleted, or a crash could lose a
   // deletion.
@@ -62,6 +101,7 @@ fn Run.take_steps(edit self, path: Path, patience: Duration) {
 
   earlier = @earlier_deletions(listing)
   @await_deletions(earlier + @request_deletions(listing, schedule), patience)
+  prove has_asked_about_unlisted_documents(@ledger, listing)
   @remove_cases(listing, schedule)
   @report_losses()
 }
