@@ -11,6 +11,12 @@ pub fn with_retries(take client: web.Client) -> web.Client {
 // Returns none only if the server says that the record has been deleted. A 404 proves nothing,
 // since a wrong address gets one too, so it's a failure.
 pub fn get_unless_gone<T: Json + Owned>(client: web.Client, path: Url) -> T? {
+  claim if succeeds and result is none {
+    any web.Client.get failed e { e.code == "410" }
+  }
+
+  claim if succeeds and result is not none { web.Client.get returned _ }
+
   response = client.get(path) catch e {
     if e.code == "410" { return none }
     fail e

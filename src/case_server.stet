@@ -23,6 +23,7 @@ pub fn CaseServer.check_it_answers(self) { _ = @client.get("/health") }
 // Returns none if the case has been removed.
 pub fn CaseServer.get(self, id: CaseId) -> Case? {
   claim if succeeds and result is some(case) { case.id == id }
+  claim if succeeds { last api.get_unless_gone<Case> returned result }
 
   case = try api.get_unless_gone<Case>(@client, "/cases/{Int(id)}")
   if case.id != id { fail error.new(502, "the response is about another case") }
@@ -30,5 +31,7 @@ pub fn CaseServer.get(self, id: CaseId) -> Case? {
 }
 
 pub fn CaseServer.remove(self, permit: CasePermit) {
+  claim before api.if_unchanged(_, _, _, version) { version == permit.version }
+
   _ = api.if_unchanged(@client, "DELETE", "/cases/{Int(permit.id)}", permit.version)
 }

@@ -8,7 +8,11 @@ import ./retention { case_has_expired, document_has_expired }
 import ./rules { Rules }
 
 // Cases that have all expired.
-pub type Expired { cases: Map<CaseId, Case>, rules: Rules, today: Date }
+pub type Expired {
+  pub readonly cases: Map<CaseId, Case>,
+  pub readonly rules: Rules,
+  pub readonly today: Date,
+}
   claim every _, case in @cases { case_has_expired(case, @rules, @today) }
 
 // Returns none if any of the cases has to be kept, or is linked to one that isn't accounted for.
@@ -32,8 +36,19 @@ fn are_accounted_for(ids: [CaseId], cases: Map<CaseId, Case>, ledger: Ledger) ->
   ids.all(id => cases.has(id) or ledger.register.has(:case(id)))
 }
 
+// Each of these cases is one of the expired ones, or has already been removed.
+pub spec fn Expired.accounts_for(self, ids: [CaseId], ledger: Ledger) -> Bool {
+  every id in ids { @cases.has(id) or ledger.register.has(:case(id)) }
+}
+
 // This version of the record has been watched for the whole grace period.
-spec fn has_waited(item: Item, version: Int, ledger: Ledger, rules: Rules, now: Moment) -> Bool {
+pub spec fn has_waited(
+  item: Item,
+  version: Int,
+  ledger: Ledger,
+  rules: Rules,
+  now: Moment,
+) -> Bool {
   ledger.watches.get(item) is some(watch)
     and watch.due.version == version
     and watch.since is some(since)

@@ -1,28 +1,6 @@
 // Deletes documents whose grace period is over, and waits for proof that they've gone.
 part of run
 
-// The cases are read again before each deletion. With more linked cases than this, one recheck
-// serves a batch of deletions, or the number of calls would grow with the square of their number.
-const cases_read_per_deletion = 8
-
-fn batch_size(linked_cases: [CaseId]) -> Int {
-  max(linked_cases.size.ceil_div(cases_read_per_deletion), 1)
-}
-
-// Reads these cases again, with any that have since been linked to them. Returns none unless they
-// have all expired.
-fn Run.recheck(self, ids: [CaseId]) -> Expired? {
-  var cases = Map<CaseId, Case>(), unread = copy ids
-  while unread.pop() is some(id) {
-    if cases.has(id) or @ledger.register.has(:case(id)) { continue }
-    case = try @servers.cases.get(id)
-    unread.extend(case.linked)
-    cases[id] = case
-  }
-
-  Expired.of(cases, @ledger, @rules, @today)
-}
-
 fn Run.has_waited(self, item: Item) -> Bool {
   @ledger.watches.get(item) is some(watch)
     and @ledger.is_grace_over(item, watch.due.version, @rules.grace(), Clock.now())
@@ -49,8 +27,29 @@ fn Run.request_deletions(edit self, listing: Listing, schedule: Schedule) -> Lis
 // A document's version guards it from the moment it's read, but nothing guards its cases. So
 // they're read last.
 fn Run.request_batch(edit self, ids: [DocumentId], cases: [CaseId]) -> List<DocumentId> {
+  // **A document is deleted only on the strength of what was read after its grace period.**
+  claim begin_recheck.calls.size <= 1
+  claim before DocumentServer.get(_, _) { begin_recheck returned _ }
+  claim before Run.recheck(_, _) { begin_recheck returned _ }
+  claim before DocumentServer.request_deletion(_, permit) {
+    last begin_recheck returned now
+      and has_waited(:document(permit.id), permit.version, old @ledger, old @rules, now)
+      and last Run.recheck returned some(expired)
+      and any DocumentServer.get(_, _) returned some(document) {
+        document.id == permit.id
+          and document.version == permit.version
+          and document_has_expired(document, old @rules, old @today)
+          and expired.accounts_for(document.cases, old @ledger)
+      }
+  }
+
+  now = begin_recheck()
   var documents = List<Document>(), requested = List<DocumentId>()
   for id in ids {
+    invariant every document in documents {
+      DocumentServer.get(_, document.id) returned some(document)
+    }
+
     found = @servers.documents.get(id) catch e {
       @failed(:document(id), "recheck it", e)
       continue
@@ -65,7 +64,10 @@ fn Run.request_batch(edit self, ids: [DocumentId], cases: [CaseId]) -> List<Docu
   }
 
   for document in documents {
-    permit = expired?.clear_document(document, @ledger, Clock.now()) else {
+    invariant adds_no_watch(old @ledger, @ledger)
+      and identical(@ledger.register, (old @ledger).register)
+
+    permit = expired?.clear_document(document, @ledger, now) else {
       @reprieve(:document(document.id))
       continue
     }

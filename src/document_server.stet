@@ -66,6 +66,7 @@ fn DocumentServer.set_quarantine(
 // Returns none if the document has been deleted.
 pub fn DocumentServer.get(self, id: DocumentId) -> Document? {
   claim if succeeds and result is some(document) { document.id == id }
+  claim if succeeds { last api.get_unless_gone<Document> returned result }
 
   document = try api.get_unless_gone<Document>(@client, "/documents/{Int(id)}")
   if document.id != id {
@@ -76,6 +77,8 @@ pub fn DocumentServer.get(self, id: DocumentId) -> Document? {
 }
 
 pub fn DocumentServer.request_deletion(self, permit: DocumentPermit) {
+  claim before api.if_unchanged(_, _, _, version) { version == permit.version }
+
   _ = api.if_unchanged(@client, "PUT", "/deletions/{Int(permit.id)}", permit.version)
 }
 

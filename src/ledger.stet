@@ -44,9 +44,13 @@ pub spec fn keeps_watches_unless_forgotten(was: Ledger, now: Ledger) -> Bool {
   }
 }
 
-// No record has come to be watched, or is watched in another version.
+// No record has come to be watched, or is watched in another version or from another time.
 pub spec fn adds_no_watch(was: Ledger, now: Ledger) -> Bool {
-  every item, watch in now.watches { was.watches.get(item)?.due == watch.due }
+  every item, watch in now.watches {
+    was.watches.get(item) is some(earlier)
+      and earlier.due == watch.due
+      and (watch.since is none or watch.since == earlier.since)
+  }
 }
 
 pub fn Ledger.new() -> Ledger { Ledger { watches: Map(), register: Map() } }
@@ -73,6 +77,13 @@ pub fn Ledger.cases_with_watched_documents(self) -> Set<CaseId> {
 // One that began in the future, by a clock that was wrong, starts again. Returns whether it
 // started.
 pub fn Ledger.start_grace(edit self, item: Item, due: Due, now: Moment) -> Bool {
+  claim @watches.get(item) is some(watch)
+    and watch.due == due
+    and watch.since is some(since)
+    and since <= now
+  claim @watches[item].since == now or @watches.get(item) == (old @watches).get(item)
+  claim every other, watch in @watches { other == item or (old @watches).get(other) == watch }
+
   if @watches.get(item) is some(watch)
       and watch.due == due
       and watch.since is some(since)

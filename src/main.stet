@@ -8,6 +8,7 @@ import io
 import time
 import web
 import ./case_server { CaseServer }
+import ./clearance { Expired }
 import ./document_server { DocumentServer }
 import ./ledger { Ledger }
 import ./folder { AlreadyRunning, FolderFailure }
@@ -62,6 +63,28 @@ claim before folder.save(_, saved) {
     last folder.read_ledger returned was and identical(was, saved)
   }
 }
+
+// A recheck goes by the charity's rules and today's date, and no grace period is backdated.
+claim before Expired.of(_, _, rules, today) {
+  last folder.read_rules returned read
+    and identical(rules, read)
+    and last run.read_today returned today
+}
+
+claim before Ledger.start_grace(_, _, _, now) { last Clock.now returned now }
+
+// Nothing is destroyed except by the two functions that recheck it, which have claims of their own.
+claim never uses DocumentServer.request_deletion except [run.Run.request_batch]
+claim never uses CaseServer.remove except [run.Run.remove_batch]
+
+claim never uses network except [
+  web.Client.get,
+  web.Client.get_json,
+  DocumentServer.quarantine,
+  DocumentServer.restore,
+  DocumentServer.request_deletion,
+  CaseServer.remove,
+]
 
 // Disposes of a legal charity's expired cases and documents.
 data Options {

@@ -82,21 +82,58 @@ fn Run.remove_group(edit self, group: Group, kept: Set<CaseId>, waiting: Set<Cas
   for batch in group.reversed().chunks(batch_size(group)) {
     invariant adds_no_watch(old @ledger, @ledger)
 
-    expired = @recheck(group) catch e { return @failed(:case(batch[0]), "recheck it", e) }
-    for id in batch {
-      invariant adds_no_watch(old @ledger, @ledger)
+    if not @remove_batch(batch, group, kept, waiting) { return }
+  }
+}
 
-      documents = @servers.documents.list_for(id) catch e {
-        return @failed(:case(id), "recheck its documents", e)
-      }
+// Returns whether they were all removed.
+fn Run.remove_batch(
+  edit self,
+  ids: [CaseId],
+  group: Group,
+  kept: Set<CaseId>,
+  waiting: Set<CaseId>,
+) -> Bool {
+  // **A case is removed only on the strength of what was read after its grace period.**
+  claim begin_recheck.calls.size <= 1
+  claim before DocumentServer.list_for(_, _) { begin_recheck returned _ }
+  claim before Run.recheck(_, _) { begin_recheck returned _ }
+  claim before CaseServer.remove(_, permit) {
+    last begin_recheck returned now
+      and has_waited(:case(permit.id), permit.version, old @ledger, old @rules, now)
+      and last Run.recheck returned some(expired)
+      and expired.cases.get(permit.id)?.version == permit.version
+  }
 
-      permit = expired?.clear_case(id, documents, kept, waiting, @ledger, Clock.now())
-        else return @reprieve(:case(id))
-      @servers.cases.remove(permit) catch e {
-        return @failed(:case(id), "tell whether it was removed", e)
-      }
+  now = begin_recheck()
+  expired = @recheck(group) catch e {
+    @failed(:case(ids[0]), "recheck it", e)
+    return false
+  }
 
-      @confirm_removal(id) catch e { return @failed(:case(id), "confirm its removal", e) }
+  for id in ids {
+    invariant adds_no_watch(old @ledger, @ledger)
+
+    documents = @servers.documents.list_for(id) catch e {
+      @failed(:case(id), "recheck its documents", e)
+      return false
+    }
+
+    permit = expired?.clear_case(id, documents, kept, waiting, @ledger, now) else {
+      @reprieve(:case(id))
+      return false
+    }
+
+    @servers.cases.remove(permit) catch e {
+      @failed(:case(id), "tell whether it was removed", e)
+      return false
+    }
+
+    @confirm_removal(id) catch e {
+      @failed(:case(id), "confirm its removal", e)
+      return false
     }
   }
+
+  true
 }

@@ -1,12 +1,12 @@
 // One run of the disposal. It takes each record as far as it can go today, and a later run carries
 // on from there.
-part quarantine, deletion, removal, losses
+part quarantine, recheck, deletion, removal, losses
 
 import error
 import tasks
 import time { Date }
 import ./case_server { CaseServer }
-import ./clearance { Expired }
+import ./clearance { Expired, has_waited }
 import ./document_server { DocumentServer }
 import ./folder
 import ./ledger {
@@ -14,19 +14,29 @@ import ./ledger {
 }
 import ./records { Case, CaseId, Document, DocumentId, Item }
 import ./report { Report }
+import ./retention { document_has_expired }
 import ./rules { Rules }
 import ./schedule { Group, Listing, Schedule }
 import ./servers { ServerFailure, Servers }
 
 type Run { servers: Servers, rules: Rules, today: Date, ledger: Ledger, report: Report }
+  claim every method { identical(@rules, old @rules) and @today == old @today }
   claim every method { keeps_entries(old @ledger, @ledger) }
-  claim every method except [take_steps, restore_kept_documents, restore, watch_cases] {
-    keeps_watches(old @ledger, @ledger)
-  }
+  claim every method except [
+    take_steps,
+    update_watches,
+    restore_kept_documents,
+    restore,
+    watch_cases,
+  ] { keeps_watches(old @ledger, @ledger) }
 
-  claim every method except [take_steps, quarantine_due_documents, quarantine, watch_cases] {
-    adds_no_watch(old @ledger, @ledger)
-  }
+  claim every method except [
+    take_steps,
+    update_watches,
+    quarantine_due_documents,
+    quarantine,
+    watch_cases,
+  ] { adds_no_watch(old @ledger, @ledger) }
 
 // `patience` is how long to wait for deletions to finish. Returns how many problems were reported.
 pub fn dispose(path: Path, take servers: Servers, patience: Duration) -> Int {
@@ -47,7 +57,7 @@ pub fn dispose(path: Path, take servers: Servers, patience: Duration) -> Int {
   // Nothing is touched on a server unless it can be recorded.
   folder.save(path, ledger)
 
-  var run = Run { servers, rules, today: time.date(Clock.now()), ledger, report: Report() }
+  var run = Run { servers, rules, today: read_today(), ledger, report: Report() }
   run.take_steps(path, patience) catch ServerFailure(failure) {
     folder.save(path, run.ledger)
     fail failure
@@ -55,6 +65,12 @@ pub fn dispose(path: Path, take servers: Servers, patience: Duration) -> Int {
 
   folder.save(path, run.ledger)
   run.report.problems
+}
+
+fn read_today() -> Date {
+  claim last Clock.now returned now and result == time.date(now)
+
+  time.date(Clock.now())
 }
 
 spec fn has_registered_gone_documents(ledger: Ledger) -> Bool {
@@ -85,14 +101,18 @@ fn Run.take_steps(edit self, path: Path, patience: Duration) {
       and has_asked_about_unlisted_cases(@ledger, listing)
   }
 
+  claim before folder.save(_, saved) {
+    folder.save never called
+      and keeps_entries(old @ledger, saved)
+      and keeps_watches_unless_forgotten(old @ledger, saved)
+  }
+
   listing = @servers.list()
   @confirm_earlier_removals(listing)
   schedule = Schedule(listing, @rules, @ledger.gone())
   @report.doubts(schedule)
 
-  @restore_kept_documents(listing, schedule)
-  @quarantine_due_documents(listing, schedule)
-  @watch_cases(listing, schedule)
+  @update_watches(listing, schedule)
   prove has_asked_about_unlisted_cases(@ledger, listing)
 
   // The watches have to be on the disk before anything is deleted, or a crash could lose a
@@ -104,6 +124,17 @@ fn Run.take_steps(edit self, path: Path, patience: Duration) {
   prove has_asked_about_unlisted_documents(@ledger, listing)
   @remove_cases(listing, schedule)
   @report_losses()
+}
+
+fn Run.update_watches(edit self, listing: Listing, schedule: Schedule) {
+  claim keeps_watches_unless_forgotten(old @ledger, @ledger)
+  claim every item, _ in @ledger.watches {
+    if item is :case(id) { (old @ledger).watches.has(item) or listing.cases.has(id) }
+  }
+
+  @restore_kept_documents(listing, schedule)
+  @quarantine_due_documents(listing, schedule)
+  @watch_cases(listing, schedule)
 }
 
 // One record's failure doesn't hold up the others, but a server's ends the run.

@@ -1,0 +1,46 @@
+// Reads cases again, just before they or their documents are deleted.
+part of run
+
+// The cases are read again before each deletion. With more linked cases than this, one recheck
+// serves a batch of deletions, or the number of calls would grow with the square of their number.
+const cases_read_per_deletion = 8
+
+fn batch_size(linked_cases: [CaseId]) -> Int {
+  max(linked_cases.size.ceil_div(cases_read_per_deletion), 1)
+}
+
+// Returns the time by which a grace period has to be over. It's taken before anything is read, so
+// that all that's read is from after the grace period.
+fn begin_recheck() -> Moment {
+  claim last Clock.now returned result
+
+  Clock.now()
+}
+
+// Reads these cases again, with any that have since been linked to them. Returns none unless they
+// have all expired.
+fn Run.recheck(self, ids: [CaseId]) -> Expired? {
+  claim if succeeds and result is some(expired) {
+    identical(expired.rules, @rules)
+      and expired.today == @today
+      and every id, case in expired.cases {
+        case.id == id
+          and CaseServer.get(_, id) returned some(case)
+          and expired.accounts_for(case.linked, @ledger)
+      }
+  }
+
+  var cases = Map<CaseId, Case>(), unread = copy ids
+  while unread.pop() is some(id) {
+    invariant every read_id, read in cases {
+      read.id == read_id and CaseServer.get(_, read_id) returned some(read)
+    }
+
+    if cases.has(id) or @ledger.register.has(:case(id)) { continue }
+    case = try @servers.cases.get(id)
+    unread.extend(case.linked)
+    cases[id] = case
+  }
+
+  Expired.of(cases, @ledger, @rules, @today)
+}
