@@ -55,7 +55,11 @@ pub spec fn adds_no_watch(was: Ledger, now: Ledger) -> Bool {
 
 pub fn Ledger.new() -> Ledger { Ledger { watches: Map(), register: Map() } }
 
-pub fn Ledger.gone(self) -> Set<Item> { Set.of(@register.keys()) }
+pub fn Ledger.gone(self) -> Set<Item> {
+  claim every item: Item { result.has(item) == @register.has(item) }
+
+  Set.of(@register.keys())
+}
 
 // Returns the cases that have a document on its way out, which isn't yet confirmed gone.
 pub fn Ledger.cases_with_watched_documents(self) -> Set<CaseId> {

@@ -12,11 +12,12 @@ import ./folder
 import ./ledger {
   Due, Ledger, adds_no_watch, keeps_entries, keeps_watches, keeps_watches_unless_forgotten,
 }
+import ./links { Group }
 import ./records { Case, CaseId, Document, DocumentId, Item }
 import ./report { Report }
 import ./retention { document_has_expired }
 import ./rules { Rules }
-import ./schedule { Group, Listing, Schedule }
+import ./schedule { Listing, Schedule }
 import ./servers { ServerFailure, Servers }
 
 type Run { servers: Servers, rules: Rules, today: Date, ledger: Ledger, report: Report }

@@ -1,22 +1,29 @@
 // Works out every record's disposal date from what the two servers list.
 import time { Date }
+import ./links { Group, are_groups_of, linked_groups }
 import ./records { Case, CaseId, Document, DocumentId, Item }
-import ./retention { Retention, in_doubt }
+import ./retention { Retention, case_has_expired, document_has_expired, in_doubt }
 import ./rules { Rules }
 
 // Everything that the servers listed at the start of a run.
-pub data Listing { cases: Map<CaseId, Case>, documents: Map<DocumentId, Document> }
+pub type Listing {
+  pub readonly cases: Map<CaseId, Case>,
+  pub readonly documents: Map<DocumentId, Document>,
+}
+  claim every id, case in @cases { case.id == id }
+  claim every id, document in @documents { document.id == id }
 
 pub fn Listing.new(take cases: List<Case>, take documents: List<Document>) -> Listing {
+  claim every case in old cases { result.cases.has(case.id) }
+  claim every document in old documents { result.documents.has(document.id) }
+  claim every _, case in result.cases { (old cases).has(case) }
+  claim every _, document in result.documents { (old documents).has(document) }
+
   var listing = Listing { cases: Map(), documents: Map() }
   for case in take cases { listing.cases.put(case.id, case) }
   for document in take documents { listing.documents.put(document.id, document) }
   listing
 }
-
-// Cases that are linked, directly or through others. Each one after the first is linked to an
-// earlier one.
-pub type Group = List<CaseId>
 
 pub type Schedule {
   pub readonly groups: List<Group>,
@@ -26,13 +33,35 @@ pub type Schedule {
 
 // `gone` is what the register lists as deleted.
 pub fn Schedule.new(listing: Listing, rules: Rules, gone: Set<Item>) -> Schedule {
-  var schedule = Schedule { groups: linked_groups(listing.cases) }
-  for number, group in copy schedule.groups {
+  claim are_groups_of(result.groups, listing.cases)
+  claim result.has_cases_of(result.groups, listing, rules, gone)
+  claim every id: CaseId { result.retentions.has(:case(id)) == listing.cases.has(id) }
+  claim every _, document in listing.documents { result.has_document(document, rules, gone) }
+
+  groups = linked_groups(listing.cases)
+  var schedule = Schedule { groups }
+  for number, group in groups {
+    invariant schedule.groups == groups
+      and schedule.has_cases_of(groups[..number], listing, rules, gone)
+    invariant every id: CaseId {
+      if schedule.retentions.has(:case(id)) { listing.cases.has(id) }
+    }
+
     for id in group { schedule.group_of[id] = number }
-    schedule.add_group(group, group.map(id => case_alone(id, listing, rules, gone)))
+    schedule.add_group(group, listing, rules, gone)
   }
 
+  spec of_cases = schedule.retentions
   for id, document in listing.documents {
+    invariant schedule.groups == groups
+    invariant every case: CaseId {
+      schedule.retentions.get(:case(case)) == of_cases.get(:case(case))
+    }
+
+    invariant every done, listed in listing.documents {
+      _rest.has(done) or schedule.has_document(listed, rules, gone)
+    }
+
     schedule.retentions[:document(id)] = schedule.with_its_cases(document, rules, gone)
   }
 
@@ -46,11 +75,15 @@ pub fn Schedule.retention(self, item: Item) -> Retention {
 
 // Returns the last day on which the item had to be kept, or none if it still has to be.
 pub fn Schedule.due_after(self, item: Item, today: Date) -> Date? {
+  claim (result is not none) == @is_due(item, today)
+
   kept = @retention(item)
   if kept.is_over(today) { kept.last_day } else { none }
 }
 
 pub fn Schedule.must_keep_case(self, id: CaseId, today: Date) -> Bool {
+  claim result == (@retentions.has(:case(id)) and not @is_due(:case(id), today))
+
   @retentions.get(:case(id)) is some(kept) and not kept.is_over(today)
 }
 
@@ -78,43 +111,24 @@ pub fn Schedule.groups_with(self, cases: [CaseId]) -> List<Size> {
   Set.of(cases.filter_map(id => @group_of.get(id))).keys().sorted()
 }
 
-// A link counts even if only one of its ends records it.
-fn linked_groups(cases: Map<CaseId, Case>) -> List<Group> {
-  var neighbors = Map<CaseId, List<CaseId>>()
-  for id, _ in cases { neighbors[id] = [] }
-  for id, case in cases {
-    for other in case.linked {
-      if not cases.has(other) { continue }
-      neighbors[id].push(other)
-      neighbors[other].push(id)
-    }
-  }
-
-  var groups = List<Group>(), seen = Set<CaseId>()
-  for first, _ in cases {
-    if not seen.add(first) { continue }
-    var group: Group = [first], visited = 0
-    while visited < group.size {
-      for other in neighbors[group[visited]] {
-        if seen.add(other) { group.push(other) }
-      }
-
-      visited += 1
-    }
-
-    groups.push(group)
-  }
-
-  groups
-}
-
 // How long a case is kept, before the cases that are linked to it extend that.
 fn case_alone(id: CaseId, listing: Listing, rules: Rules, gone: Set<Item>) -> Retention {
+  claim every today: Date {
+    result.is_over(today) == is_case_free(id, listing, rules, gone, today)
+  }
+
   if gone.has(:case(id)) { return in_doubt(:back_after_deletion) }
 
   case = listing.cases[id]
   var kept = retention.of_case(case, rules)
-  for other in case.linked {
+  for at, other in case.linked {
+    invariant every today: Date {
+      kept.is_over(today)
+        == (case_has_expired(case, rules, today) and every earlier in case.linked[..at] {
+          listing.cases.has(earlier) or gone.has(:case(earlier))
+        })
+    }
+
     if not listing.cases.has(other) and not gone.has(:case(other)) {
       kept.extend(in_doubt(:unknown_case(other)))
     }
@@ -123,27 +137,68 @@ fn case_alone(id: CaseId, listing: Listing, rules: Rules, gone: Set<Item>) -> Re
   kept
 }
 
-// Each case is kept as long as the longest in its group. `alone` has an entry for each of them.
-fn Schedule.add_group(edit self, group: Group, alone: [Retention]) {
-  var longest = 0
-  for index, kept in alone {
-    if kept.outlasts(alone[longest]) { longest = index }
+// Each case is kept as long as the longest in its group.
+fn Schedule.add_group(edit self, group: Group, listing: Listing, rules: Rules, gone: Set<Item>) {
+  claim @has_group(group, listing, rules, gone) and @groups == old @groups
+  claim every item: Item {
+    (item is :case(id) and group.has(id)) or @retentions.get(item) == (old @retentions).get(item)
   }
 
+  alone = group.map(id => case_alone(id, listing, rules, gone))
+  longest = find_longest(alone)
   inherited = Retention { last_day: alone[longest].last_day, reason: :linked_to(group[longest]) }
+  prove every today: Date {
+    every at in 0..group.size {
+      alone[at].is_over(today) == is_case_free(group[at], listing, rules, gone, today)
+    }
+  }
+
+  prove every today: Date {
+    inherited.is_over(today)
+      == every member in group { is_case_free(member, listing, rules, gone, today) }
+  }
+
   for index, id in group {
+    invariant every done in group[..index] {
+      @retentions.get(:case(done)) is some(kept) and kept.last_day == inherited.last_day
+    }
+
     var kept = alone[index]
     kept.extend(inherited)
     @retentions[:case(id)] = kept
   }
 }
 
+// Returns the position of the first that no other outlasts.
+fn find_longest(retentions: [Retention]) -> Size {
+  require not retentions.is_empty()
+  claim result < retentions.size
+    and every kept in retentions { not kept.outlasts(retentions[result]) }
+
+  var longest = 0
+  for index, kept in retentions {
+    if kept.outlasts(retentions[longest]) { longest = index }
+  }
+
+  longest
+}
+
 // A document is kept as long as any case that uses it. The cases have to be scheduled already.
 fn Schedule.with_its_cases(self, document: Document, rules: Rules, gone: Set<Item>) -> Retention {
+  claim every today: Date {
+    result.is_over(today) == @is_document_free(document, rules, gone, today)
+  }
+
   if gone.has(:document(document.id)) { return in_doubt(:back_after_deletion) }
 
   var kept = retention.of_document(document, rules)
-  for id in document.cases {
+  for at, id in document.cases {
+    invariant every today: Date {
+      kept.is_over(today)
+        == (document_has_expired(document, rules, today)
+          and @are_due_or_gone(document.cases[..at], gone, today))
+    }
+
     if @retentions.get(:case(id)) is some(case) {
       kept.extend(Retention { last_day: case.last_day, reason: :used_by(id) })
     } else if not gone.has(:case(id)) {
@@ -153,4 +208,76 @@ fn Schedule.with_its_cases(self, document: Document, rules: Rules, gone: Set<Ite
 
   if not document.cases.any(id => @retentions.has(:case(id))) { kept.extend(in_doubt(:no_case)) }
   kept
+}
+
+// ## What the schedule claims
+
+pub spec fn Schedule.is_due(self, item: Item, today: Date) -> Bool {
+  @retentions.get(item) is some(kept) and kept.last_day is some(day) and day < today
+}
+
+// **A case is due exactly when nothing keeps any case in its group.**
+pub spec fn Schedule.has_cases_of(
+  self,
+  groups: [Group],
+  listing: Listing,
+  rules: Rules,
+  gone: Set<Item>,
+) -> Bool {
+  every group in groups { @has_group(group, listing, rules, gone) }
+}
+
+spec fn Schedule.has_group(
+  self,
+  group: Group,
+  listing: Listing,
+  rules: Rules,
+  gone: Set<Item>,
+) -> Bool {
+  every id in group {
+    @retentions.has(:case(id)) and every today: Date {
+      @is_due(:case(id), today)
+        == every member in group { is_case_free(member, listing, rules, gone, today) }
+    }
+  }
+}
+
+// The case has expired, and nothing about it is in doubt.
+spec fn is_case_free(
+  id: CaseId,
+  listing: Listing,
+  rules: Rules,
+  gone: Set<Item>,
+  today: Date,
+) -> Bool {
+  listing.cases.get(id) is some(case)
+    and case_has_expired(case, rules, today)
+    and not gone.has(:case(id))
+    and every other in case.linked { listing.cases.has(other) or gone.has(:case(other)) }
+}
+
+pub spec fn Schedule.has_document(self, document: Document, rules: Rules, gone: Set<Item>) -> Bool {
+  @retentions.has(:document(document.id)) and every today: Date {
+    @is_due(:document(document.id), today) == @is_document_free(document, rules, gone, today)
+  }
+}
+
+// **A document is due exactly when it has expired, and every case that uses it is due or gone.**
+spec fn Schedule.is_document_free(
+  self,
+  document: Document,
+  rules: Rules,
+  gone: Set<Item>,
+  today: Date,
+) -> Bool {
+  document_has_expired(document, rules, today)
+    and not gone.has(:document(document.id))
+    and (any id in document.cases { @retentions.has(:case(id)) })
+    and @are_due_or_gone(document.cases, gone, today)
+}
+
+spec fn Schedule.are_due_or_gone(self, cases: [CaseId], gone: Set<Item>, today: Date) -> Bool {
+  every id in cases {
+    if @retentions.has(:case(id)) { @is_due(:case(id), today) } else { gone.has(:case(id)) }
+  }
 }

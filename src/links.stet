@@ -1,0 +1,183 @@
+// Sorts cases into groups that are linked, directly or through others.
+import ./records { Case, CaseId }
+
+pub type Group = List<CaseId>
+
+pub fn linked_groups(cases: Map<CaseId, Case>) -> List<Group> {
+  claim are_groups_of(result, cases)
+
+  neighbors = neighbors_in(cases)
+  var groups = List<Group>(), seen = Set<CaseId>()
+  for first, _ in cases {
+    invariant every group in groups { is_group(group, cases) }
+    invariant are_apart(groups)
+    invariant every group in groups {
+      every id in group { seen.has(id) }
+    }
+
+    invariant every id in seen {
+      any group in groups { group.has(id) }
+    }
+
+    invariant every id, _ in cases { _rest.has(id) or seen.has(id) }
+    invariant is_closed(seen, cases)
+
+    if not seen.has(first) { groups.push(group_of(first, cases, neighbors, edit seen)) }
+  }
+
+  groups
+}
+
+fn neighbors_in(cases: Map<CaseId, Case>) -> Map<CaseId, List<CaseId>> {
+  claim are_neighbors_in(result, cases)
+
+  var neighbors = Map<CaseId, List<CaseId>>()
+  for id, _ in cases {
+    invariant every done, _ in cases { _rest.has(done) or neighbors.has(done) }
+    invariant every done, list in neighbors { cases.has(done) and list.is_empty() }
+
+    neighbors[id] = []
+  }
+
+  for id, case in cases {
+    invariant has_only_links(neighbors, cases)
+    invariant every done, done_case in cases {
+      _rest.has(done) or has_both_ends(neighbors, done, done_case.linked)
+    }
+
+    spec before = neighbors
+    for at, other in case.linked {
+      invariant has_only_links(neighbors, cases) and has_both_ends(neighbors, id, case.linked[..at])
+      invariant every one, list in before {
+        neighbors.has(one) and every near in list { neighbors[one].has(near) }
+      }
+
+      if not cases.has(other) { continue }
+      neighbors[id].push(other)
+      neighbors[other].push(id)
+    }
+  }
+
+  neighbors
+}
+
+// Returns the group that has `first`, and adds its cases to `seen`, which has the earlier groups'.
+fn group_of(
+  first: CaseId,
+  cases: Map<CaseId, Case>,
+  neighbors: Map<CaseId, List<CaseId>>,
+  edit seen: Set<CaseId>,
+) -> Group {
+  proved require are_neighbors_in(neighbors, cases) and is_closed(seen, cases)
+  proved require cases.has(first) and not seen.has(first)
+  claim is_group(result, cases) and result.has(first)
+  claim every id in result { not (old seen).has(id) }
+  claim every id: CaseId { seen.has(id) == ((old seen).has(id) or result.has(id)) }
+
+  var group: Group = [first], visited = 0
+  _ = seen.add(first)
+  while visited < group.size {
+    invariant 0 <= visited <= group.size and group.size > 0 and group[0] == first
+    invariant is_connected(group, cases)
+    invariant every id in group { cases.has(id) and not (old seen).has(id) }
+    invariant every id: CaseId { seen.has(id) == ((old seen).has(id) or group.has(id)) }
+    invariant every at in 0..visited {
+      every other in neighbors[group[at]] { seen.has(other) }
+    }
+
+    id = group[visited]
+    for number, other in neighbors[id] {
+      invariant visited < group.size and group[0] == first and group[visited] == id
+      invariant is_connected(group, cases)
+      invariant every member in group { cases.has(member) and not (old seen).has(member) }
+      invariant every member: CaseId {
+        seen.has(member) == ((old seen).has(member) or group.has(member))
+      }
+
+      invariant every at in 0..visited {
+        every near in neighbors[group[at]] { seen.has(near) }
+      }
+
+      invariant every near in neighbors[id][..number] { seen.has(near) }
+
+      if seen.add(other) { group.push(other) }
+    }
+
+    visited += 1
+  }
+
+  group
+}
+
+// ## What the groups are
+
+// A link counts even if only one of its ends records it.
+spec fn are_linked(cases: Map<CaseId, Case>, one: CaseId, other: CaseId) -> Bool {
+  cases.has(one)
+    and cases.has(other)
+    and (cases[one].linked.has(other) or cases[other].linked.has(one))
+}
+
+// No link leads out of the group, and each case after the first is linked to an earlier one.
+spec fn is_group(group: [CaseId], cases: Map<CaseId, Case>) -> Bool {
+  group.size > 0
+    and (every id in group { cases.has(id) })
+    and (every id in group {
+      every other, _ in cases {
+        if are_linked(cases, id, other) { group.has(other) }
+      }
+    })
+    and is_connected(group, cases)
+}
+
+spec fn is_connected(group: [CaseId], cases: Map<CaseId, Case>) -> Bool {
+  every at in 1..group.size {
+    any earlier in 0..at { are_linked(cases, group[earlier], group[at]) }
+  }
+}
+
+// Each case is in exactly one of the groups.
+pub spec fn are_groups_of(groups: [Group], cases: Map<CaseId, Case>) -> Bool {
+  (every group in groups { is_group(group, cases) })
+    and (every id, _ in cases {
+      any group in groups { group.has(id) }
+    })
+    and are_apart(groups)
+}
+
+spec fn are_apart(groups: [Group]) -> Bool {
+  every later in 0..groups.size {
+    every earlier in 0..later {
+      every id in groups[later] { not groups[earlier].has(id) }
+    }
+  }
+}
+
+// ## What the loops keep true
+
+spec fn is_closed(ids: Set<CaseId>, cases: Map<CaseId, Case>) -> Bool {
+  every id in ids {
+    every other, _ in cases {
+      if are_linked(cases, id, other) { ids.has(other) }
+    }
+  }
+}
+
+spec fn are_neighbors_in(neighbors: Map<CaseId, List<CaseId>>, cases: Map<CaseId, Case>) -> Bool {
+  every id, _ in cases {
+    neighbors.has(id)
+      and every other: CaseId { neighbors[id].has(other) == are_linked(cases, id, other) }
+  }
+}
+
+spec fn has_only_links(neighbors: Map<CaseId, List<CaseId>>, cases: Map<CaseId, Case>) -> Bool {
+  (every id, _ in cases { neighbors.has(id) }) and every id, list in neighbors {
+    cases.has(id) and every other in list { are_linked(cases, id, other) }
+  }
+}
+
+spec fn has_both_ends(neighbors: Map<CaseId, List<CaseId>>, id: CaseId, linked: [CaseId]) -> Bool {
+  neighbors.has(id) and every other in linked {
+    if neighbors.has(other) { neighbors[id].has(other) and neighbors[other].has(id) }
+  }
+}
