@@ -73,9 +73,32 @@ claim before Expired.of(_, _, rules, today) {
 
 claim before Ledger.start_grace(_, _, _, now) { last Clock.now returned now }
 
+// The kept cases that a removal goes by are those of this run's listing and the charity's rules.
+claim before Schedule.new(_, rules, gone) {
+  last folder.read_rules returned read
+    and identical(rules, read)
+    and last Ledger.gone returned registered
+    and identical(gone, registered)
+}
+
+claim before run.Run.remove_cases(_, _, schedule) {
+  last Servers.list returned listing
+    and last Schedule.new(scheduled) returned made
+    and identical(scheduled, listing)
+    and identical(schedule, made)
+}
+
+// A document's watch names all the cases that it was listed with, so that each waits for it.
+claim before Ledger.start_grace(_, item, due, _) {
+  if item is :document(id) {
+    last Servers.list returned listing and listing.documents.get(id)?.cases == due.cases
+  }
+}
+
 // Nothing is destroyed except by the two functions that recheck it, which have claims of their own.
 claim never uses DocumentServer.request_deletion except [run.Run.request_batch]
 claim never uses CaseServer.remove except [run.Run.remove_batch]
+claim never uses run.Run.remove_batch except [run.Run.remove_cases]
 
 claim never uses network except [
   web.Client.get,

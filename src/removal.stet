@@ -59,6 +59,20 @@ fn Run.remove_cases(edit self, listing: Listing, schedule: Schedule) {
     (old @ledger).watches.get(:case(permit.id))?.due.version == permit.version
   }
 
+  // **A case is removed only after its last disposable document is confirmed gone.** None of its
+  // documents is still watched, and a kept case uses each one that the server still lists for it.
+  claim before CaseServer.remove(_, permit) {
+    (every item, watch in (old @ledger).watches {
+      if item is :document(_) { not watch.due.cases.has(permit.id) }
+    })
+      and last DocumentServer.list_for(_, permit.id) returned documents
+      and every document in documents {
+        any other in document.cases {
+          other != permit.id and schedule.must_keep_case(other, old @today)
+        }
+      }
+  }
+
   kept = Set.of(listing.cases.keys().filter(id => schedule.must_keep_case(id, @today)))
   waiting = @ledger.cases_with_watched_documents()
   blockers = schedule.blockers(listing, @today, id => @ledger.register.has(:document(id)))
@@ -75,6 +89,10 @@ fn Run.remove_cases(edit self, listing: Listing, schedule: Schedule) {
 // This goes backward and stops at the first case that stays, so that those which are left are still
 // linked to each other.
 fn Run.remove_group(edit self, group: Group, kept: Set<CaseId>, waiting: Set<CaseId>) {
+  claim before CaseServer.remove(_, permit) {
+    not waiting.has(permit.id) and has_only_shared_documents(permit.id, kept)
+  }
+
   claim before CaseServer.remove(_, permit) {
     (old @ledger).watches.get(:case(permit.id))?.due.version == permit.version
   }
@@ -103,6 +121,10 @@ fn Run.remove_batch(
       and has_waited(:case(permit.id), permit.version, old @ledger, old @rules, now)
       and last Run.recheck returned some(expired)
       and expired.cases.get(permit.id)?.version == permit.version
+  }
+
+  claim before CaseServer.remove(_, permit) {
+    not waiting.has(permit.id) and has_only_shared_documents(permit.id, kept)
   }
 
   now = begin_recheck()
@@ -136,4 +158,11 @@ fn Run.remove_batch(
   }
 
   true
+}
+
+// Each document that the server last listed for the case is used by another of the `kept` cases.
+spec fn has_only_shared_documents(id: CaseId, kept: Set<CaseId>) -> Bool {
+  last DocumentServer.list_for(_, id) returned documents and every document in documents {
+    any other in document.cases { other != id and kept.has(other) }
+  }
 }

@@ -24,7 +24,7 @@ type Run { servers: Servers, rules: Rules, today: Date, ledger: Ledger, report: 
   claim every method { identical(@rules, old @rules) and @today == old @today }
   claim every method { keeps_entries(old @ledger, @ledger) }
   claim every method except [
-    take_steps,
+    prepare,
     update_watches,
     restore_kept_documents,
     restore,
@@ -32,7 +32,7 @@ type Run { servers: Servers, rules: Rules, today: Date, ledger: Ledger, report: 
   ] { keeps_watches(old @ledger, @ledger) }
 
   claim every method except [
-    take_steps,
+    prepare,
     update_watches,
     quarantine_due_documents,
     quarantine,
@@ -59,7 +59,16 @@ pub fn dispose(path: Path, take servers: Servers, patience: Duration) -> Int {
   folder.save(path, ledger)
 
   var run = Run { servers, rules, today: read_today(), ledger, report: Report() }
-  run.take_steps(path, patience) catch ServerFailure(failure) {
+  listing = run.servers.list()
+  schedule = run.prepare(listing) catch ServerFailure(failure) {
+    folder.save(path, run.ledger)
+    fail failure
+  }
+
+  // The watches have to be on the disk before anything is deleted, or a crash could lose a
+  // deletion.
+  folder.save(path, run.ledger)
+  run.destroy(listing, schedule, patience) catch ServerFailure(failure) {
     folder.save(path, run.ledger)
     fail failure
   }
@@ -72,6 +81,46 @@ fn read_today() -> Date {
   claim last Clock.now returned now and result == time.date(now)
 
   time.date(Clock.now())
+}
+
+// Brings the quarantine and the watches up to date, and destroys nothing.
+fn Run.prepare(edit self, listing: Listing) -> Schedule {
+  claim keeps_watches_unless_forgotten(old @ledger, @ledger)
+  claim if succeeds { has_asked_about_unlisted_cases(@ledger, listing) }
+
+  @confirm_earlier_removals(listing)
+  schedule = Schedule(listing, @rules, @ledger.gone())
+  @report.doubts(schedule)
+  @update_watches(listing, schedule)
+  schedule
+}
+
+fn Run.update_watches(edit self, listing: Listing, schedule: Schedule) {
+  claim keeps_watches_unless_forgotten(old @ledger, @ledger)
+  claim every item, _ in @ledger.watches {
+    if item is :case(id) { (old @ledger).watches.has(item) or listing.cases.has(id) }
+  }
+
+  @restore_kept_documents(listing, schedule)
+  @quarantine_due_documents(listing, schedule)
+  @watch_cases(listing, schedule)
+}
+
+fn Run.destroy(edit self, listing: Listing, schedule: Schedule, patience: Duration) {
+  claim if succeeds { has_registered_gone_documents(@ledger) }
+  claim if succeeds { has_asked_about_unlisted_documents(@ledger, listing) }
+
+  earlier = @earlier_deletions(listing)
+  @await_deletions(earlier + @request_deletions(listing, schedule), patience)
+  prove has_asked_about_unlisted_documents(@ledger, listing)
+  @remove_cases(listing, schedule)
+  @report_losses()
+}
+
+// One record's failure doesn't hold up the others, but a server's ends the run.
+fn Run.failed(edit self, item: Item, step: Str, failure: error.Error) {
+  @report.problem(item, "can't {step}: {failure.operator_message()}")
+  @servers.check_they_answer()
 }
 
 spec fn has_registered_gone_documents(ledger: Ledger) -> Bool {
@@ -92,54 +141,4 @@ spec fn has_asked_about_unlisted_cases(ledger: Ledger, listing: Listing) -> Bool
   every item, _ in ledger.watches {
     if item is :case(id) { listing.cases.has(id) or Run.confirm_removal(_, id) failed _ }
   }
-}
-
-fn Run.take_steps(edit self, path: Path, patience: Duration) {
-  claim if succeeds {
-    last Servers.list returned listing
-      and has_registered_gone_documents(@ledger)
-      and has_asked_about_unlisted_documents(@ledger, listing)
-      and has_asked_about_unlisted_cases(@ledger, listing)
-  }
-
-  claim before folder.save(_, saved) {
-    folder.save never called
-      and keeps_entries(old @ledger, saved)
-      and keeps_watches_unless_forgotten(old @ledger, saved)
-  }
-
-  listing = @servers.list()
-  @confirm_earlier_removals(listing)
-  schedule = Schedule(listing, @rules, @ledger.gone())
-  @report.doubts(schedule)
-
-  @update_watches(listing, schedule)
-  prove has_asked_about_unlisted_cases(@ledger, listing)
-
-  // The watches have to be on the disk before anything is deleted, or a crash could lose a
-  // deletion.
-  folder.save(path, @ledger)
-
-  earlier = @earlier_deletions(listing)
-  @await_deletions(earlier + @request_deletions(listing, schedule), patience)
-  prove has_asked_about_unlisted_documents(@ledger, listing)
-  @remove_cases(listing, schedule)
-  @report_losses()
-}
-
-fn Run.update_watches(edit self, listing: Listing, schedule: Schedule) {
-  claim keeps_watches_unless_forgotten(old @ledger, @ledger)
-  claim every item, _ in @ledger.watches {
-    if item is :case(id) { (old @ledger).watches.has(item) or listing.cases.has(id) }
-  }
-
-  @restore_kept_documents(listing, schedule)
-  @quarantine_due_documents(listing, schedule)
-  @watch_cases(listing, schedule)
-}
-
-// One record's failure doesn't hold up the others, but a server's ends the run.
-fn Run.failed(edit self, item: Item, step: Str, failure: error.Error) {
-  @report.problem(item, "can't {step}: {failure.operator_message()}")
-  @servers.check_they_answer()
 }
