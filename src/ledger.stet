@@ -24,6 +24,14 @@ pub type Ledger {
   // An entry is never changed or removed.
   claim every method { keeps_entries(old self, self) }
 
+  // An entry says just what its watch did, and there's only one way to add one.
+  claim every method {
+    every item, entry in @register {
+      (old @register).has(item) or (old @watches).get(item)?.due == entry.due
+    }
+  }
+  claim every method except [record_deletion] { identical(@register, old @register) }
+
   claim every method except [forget] { keeps_watches(old self, self) }
   claim every method except [start_grace] { adds_no_watch(old self, self) }
 

@@ -29,6 +29,7 @@ claim before Ledger.record_deletion(_, item, receipt, _) {
 
 // The ledger and the register are only written together, with the check that the register grows.
 claim never uses io.save except [folder.save]
+claim never uses folder.save except [run.dispose]
 
 // **A watch is forgotten only for a version that the server has shown** of that very record.
 claim before Ledger.forget(_, item, version) {
@@ -51,17 +52,6 @@ claim before CaseServer.remove(_, permit) { is_watch_saved(:case(permit.id), per
 
 spec fn is_watch_saved(item: Item, version: Int) -> Bool {
   last folder.save(_, saved) returned _ and saved.watches.get(item)?.due.version == version
-}
-
-// **No save loses what was on the disk.**
-claim before folder.save(_, saved) {
-  if folder.save called {
-    last folder.save(_, was) returned _
-      and ledger.keeps_entries(was, saved)
-      and ledger.keeps_watches_unless_forgotten(was, saved)
-  } else {
-    last folder.read_ledger returned was and identical(was, saved)
-  }
 }
 
 // A recheck goes by the charity's rules and today's date, and no grace period is backdated.
@@ -92,6 +82,15 @@ claim before run.Run.remove_cases(_, _, schedule) {
 claim before Ledger.start_grace(_, item, due, _) {
   if item is :document(id) {
     last Servers.list returned listing and listing.documents.get(id)?.cases == due.cases
+  }
+}
+
+// **The register has no client details.** Its only text is the kind in a watch, and that's always
+// one of the charity's own words, whatever the servers send.
+claim before Ledger.start_grace(_, item, due, _) {
+  last folder.read_rules returned rules and match item {
+    :case(_) => rules.cases.has(due.kind)
+    :document(_) => rules.documents.has(due.kind)
   }
 }
 

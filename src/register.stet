@@ -1,27 +1,62 @@
-// The disposal register as people read it. Its only text is a kind, and nothing is due unless its
-// kind is a name in the charity's rules. The rest is numbers and dates.
+// The disposal register as people read it. Its only text is a kind, which main.stet claims is a
+// name in the charity's rules. The rest is numbers and dates.
 import csv
-import ./ledger { Ledger }
+import ./ledger { Entry, Ledger }
+import ./records { Item }
+
+const header: List<Text> = [
+  "record", "id", "kind", "cases", "kept_until", "confirmed_gone_at", "receipt",
+]
 
 pub fn to_csv(ledger: Ledger) -> Text {
-  var writer = csv.Writer.for_people(',')
-  writer.write_row(["record", "id", "kind", "cases", "kept_until", "confirmed_gone_at", "receipt"])
-  for item, entry in ledger.register {
-    (record, id) = match item {
-      :case(id) => ("case", Int(id))
-      :document(id) => ("document", Int(id))
+  // **The register has the header, then one row for each entry, in order, and nothing else.**
+  claim csv.Writer.write_row.calls.size == 1 + ledger.register.size
+  claim before csv.Writer.write_row(_, cells) {
+    written = csv.Writer.write_row.calls.size
+    if written == 0 {
+      cells == header
+    } else {
+      ledger.register.entry_list().get(written - 1) is some(next)
+        and cells == row(next.key, next.value)
     }
-
-    writer.write_row([
-      record,
-      "{id}",
-      entry.due.kind,
-      entry.due.cases.map(case => "{Int(case)}").join(" "),
-      "{entry.due.kept_until}",
-      "{entry.confirmed_at}",
-      entry.receipt.map(number => "{number}") else "",
-    ])
   }
 
+  claim last csv.Writer.take_text returned result
+  claim never uses csv.Writer.write_cell except [csv.Writer.write_row]
+
+  var writer = csv.Writer.for_people(',')
+  writer.write_row(header)
+  for item, entry in ledger.register { writer.write_row(row(item, entry)) }
   writer.take_text()
+}
+
+fn row(item: Item, entry: Entry) -> List<Text> {
+  claim result.size == 7 and match item {
+    :case(id) => result[0] == "case" and result[1] == "{Int(id)}"
+    :document(id) => result[0] == "document" and result[1] == "{Int(id)}"
+  }
+
+  (record, id) = match item {
+    :case(id) => ("case", Int(id))
+    :document(id) => ("document", Int(id))
+  }
+
+  [
+    record,
+    "{id}",
+    entry.due.kind,
+    entry.due.cases.map(case => "{Int(case)}").join(" "),
+    "{entry.due.kept_until}",
+    "{entry.confirmed_at}",
+    entry.receipt.map(number => "{number}") else "",
+  ]
+}
+
+// **A row shows nothing of a record but its kind and these numbers and dates,** whatever else the
+// ledger may come to keep.
+pub proof fn a_row_has_no_client_details(item: Item, one: Entry, other: Entry) {
+  require one.due.kind == other.due.kind
+  require one.due.cases == other.due.cases and one.receipt == other.receipt
+  require one.due.kept_until == other.due.kept_until and one.confirmed_at == other.confirmed_at
+  claim row(item, one) == row(item, other)
 }

@@ -41,6 +41,17 @@ type Run { servers: Servers, rules: Rules, today: Date, ledger: Ledger, report: 
 
 // `patience` is how long to wait for deletions to finish. Returns how many problems were reported.
 pub fn dispose(path: Path, take servers: Servers, patience: Duration) -> Int {
+  // **No save loses what was on the disk.**
+  claim before folder.save(_, saved) {
+    if folder.save called {
+      last folder.save(_, was) returned _
+        and keeps_entries(was, saved)
+        and keeps_watches_unless_forgotten(was, saved)
+    } else {
+      last folder.read_ledger returned was and identical(was, saved)
+    }
+  }
+
   // **A run that finishes has registered every deletion that it could.** A record that's no longer
   // listed is only still watched if its server was asked, and didn't confirm that it had gone.
   claim if succeeds {

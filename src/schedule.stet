@@ -38,6 +38,17 @@ pub fn Schedule.new(listing: Listing, rules: Rules, gone: Set<Item>) -> Schedule
   claim every id: CaseId { result.retentions.has(:case(id)) == listing.cases.has(id) }
   claim every _, document in listing.documents { result.has_document(document, rules, gone) }
 
+  // Nothing that has to be kept on its own account is due, and nor is a case that's linked to it.
+  claim every id, case in listing.cases {
+    every today: Date {
+      if result.is_due(:case(id), today) {
+        case_has_expired(case, rules, today)
+      } else {
+        every other in case.linked { not result.is_due(:case(other), today) }
+      }
+    }
+  }
+
   groups = linked_groups(listing.cases)
   var schedule = Schedule { groups }
   for number, group in groups {
