@@ -33,6 +33,9 @@ pub type Ledger {
   claim every method except [record_deletion] { identical(@register, old @register) }
 
   claim every method except [forget] { keeps_watches(old self, self) }
+  claim every method except [mark_all_checked] {
+    every item in old @unchecked { @unchecked.has(item) }
+  }
   claim every method except [start_grace] { adds_no_watch(old self, self) }
 
 pub Ledger is Json { is_saved = true }

@@ -4,16 +4,41 @@ part of run
 // Compares the deletions that have been registered with the cases as they are now. The ledger has
 // each one as unchecked until then, so a run that's cut short leaves it to the next.
 fn Run.report_losses(edit self) {
+  claim if succeeds { @ledger.unchecked.is_empty() }
+
+  // **A deletion counts as checked only once any loss has been reported,** by a new listing.
+  claim before Ledger.mark_all_checked {
+    last Servers.list_cases returned cases
+      and last Schedule.new(listing) returned schedule
+      and (every case in cases {
+        listing.cases.get(case.id) is some(listed) and cases.has(listed)
+      })
+      and has_reported_lost_documents(old @ledger, schedule, old @today)
+      and has_reported_lost_cases(old @ledger, listing, schedule, old @today)
+  }
+
   if @ledger.unchecked.is_empty() { return }
 
   listing = Listing(@servers.list_cases(), [])
   schedule = Schedule(listing, @rules, @ledger.gone())
+  @report_lost_documents(schedule)
+  @report_lost_cases(listing, schedule)
+  @ledger.mark_all_checked()
+}
+
+fn Run.report_lost_documents(edit self, schedule: Schedule) {
+  claim has_reported_lost_documents(old @ledger, schedule, old @today)
+
   for item, entry in @ledger.register {
     if not @ledger.unchecked.has(item) { continue }
     for case in entry.due.cases {
       if schedule.must_keep_case(case, @today) { @report.loss(item, case) }
     }
   }
+}
+
+fn Run.report_lost_cases(edit self, listing: Listing, schedule: Schedule) {
+  claim has_reported_lost_cases(old @ledger, listing, schedule, old @today)
 
   for id, case in listing.cases {
     if not schedule.must_keep_case(id, @today) { continue }
@@ -21,6 +46,29 @@ fn Run.report_losses(edit self) {
       if @ledger.unchecked.has(:case(other)) { @report.loss(:case(other), id) }
     }
   }
+}
 
-  @ledger.mark_all_checked()
+spec fn has_reported_lost_documents(ledger: Ledger, schedule: Schedule, today: Date) -> Bool {
+  every item, entry in ledger.register {
+    every case in entry.due.cases {
+      if ledger.unchecked.has(item) and schedule.must_keep_case(case, today) {
+        Report.loss(_, item, case) called
+      }
+    }
+  }
+}
+
+spec fn has_reported_lost_cases(
+  ledger: Ledger,
+  listing: Listing,
+  schedule: Schedule,
+  today: Date,
+) -> Bool {
+  every id, case in listing.cases {
+    every other in case.linked {
+      if ledger.unchecked.has(:case(other)) and schedule.must_keep_case(id, today) {
+        Report.loss(_, :case(other), id) called
+      }
+    }
+  }
 }

@@ -31,6 +31,9 @@ claim before Ledger.record_deletion(_, item, receipt, _) {
 claim never uses io.save except [folder.save]
 claim never uses folder.save except [run.dispose]
 
+// A deletion stays unchecked until the function that reports losses has looked at it.
+claim never uses Ledger.mark_all_checked except [run.Run.report_losses]
+
 // **A watch is forgotten only for a version that the server has shown** of that very record.
 claim before Ledger.forget(_, item, version) {
   match item {

@@ -54,9 +54,11 @@ pub fn dispose(path: Path, take servers: Servers, patience: Duration) -> Int {
 
   // **A run that finishes has registered every deletion that it could.** A record that's no longer
   // listed is only still watched if its server was asked, and didn't confirm that it had gone.
+  // Each deletion has been compared with the holds, too.
   claim if succeeds {
     last folder.save(_, saved) returned _
       and last Servers.list returned listing
+      and saved.unchecked.is_empty()
       and has_registered_gone_documents(saved)
       and has_asked_about_unlisted_documents(saved, listing)
       and has_asked_about_unlisted_cases(saved, listing)
@@ -118,7 +120,10 @@ fn Run.update_watches(edit self, listing: Listing, schedule: Schedule) {
 }
 
 fn Run.destroy(edit self, listing: Listing, schedule: Schedule, patience: Duration) {
-  claim if succeeds { has_registered_gone_documents(@ledger) }
+  claim if succeeds {
+    has_registered_gone_documents(@ledger) and @ledger.unchecked.is_empty()
+  }
+
   claim if succeeds { has_asked_about_unlisted_documents(@ledger, listing) }
 
   earlier = @earlier_deletions(listing)
