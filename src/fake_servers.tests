@@ -57,6 +57,11 @@ pub fn FakeServers.put_after_call(edit self, call: Str, cases: [Case]) {
   @changes_after_call[call] = copy cases
 }
 
+// Returns the record as it is now, unless it has gone.
+pub fn FakeServers.case(self, id: Int) -> Case? { @cases.get(id) }
+
+pub fn FakeServers.document(self, id: Int) -> Document? { @documents.get(id) }
+
 // Adds records or replaces them, as the charity's staff would.
 pub fn FakeServers.put(edit self, cases: [Case] = [], documents: [Document] = []) {
   for case in cases {

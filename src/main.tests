@@ -8,7 +8,7 @@ import server/scenarios {
 }
 import ./fake_servers { FakeServers, client_name }
 import ./ledger { Ledger }
-import ./records { Case, Document }
+import ./records { Case, CaseId, Document, Hold }
 import ./samples { expired_case, hold_until, letter, open_case, open_ended_hold, rules_json }
 
 with scenarios, Peers = FakeServers.new()
@@ -632,6 +632,75 @@ test "of two runs at once, one does the work and the other leaves" {
     results = simulate(only: [], () => tasks.map_index(2, _ => disposal("run")))
     expect results.map(result => result.exit_code).sorted() == [0, 4]
     expect Peers.case_ids() == [3]
+    expect_register_matches_servers()
+  })
+}
+
+type Few = Int where 0 <= it <= 2
+
+// What staff and the servers may do between runs, to the office's three cases and three documents.
+type Event =
+  | run
+  | run_without_polling
+  | next_month
+  | hold_case(Few, Bool)
+  | hold_document(Few, Bool)
+  | link(Few, Few)
+  | share(document: Few, case: Few)
+  | deletions_fail(Bool)
+  | too_late_to_cancel
+
+type Events = List<Event> where it.size <= 14
+
+fn holds_if(is_held: Bool) -> List<Hold> {
+  if is_held { [open_ended_hold] } else { [] }
+}
+
+fn play(event: Event) {
+  match event {
+    :run => expect disposal("run").exit_code <= 1
+    :run_without_polling => expect disposal("--wait 0s run").exit_code <= 1
+    :next_month => wait(31 * day)
+    :hold_case(at, is_held) => if Peers.case(1 + at) is some(case) {
+      Peers.put([Case { ..case, holds: holds_if(is_held) }])
+    }
+    :hold_document(at, is_held) => if Peers.document(10 + at) is some(document) {
+      Peers.put(documents: [Document { ..document, holds: holds_if(is_held) }])
+    }
+    :link(from, to) => if Peers.case(1 + from) is some(one) and Peers.case(1 + to) is some(other) {
+      Peers.put([
+        Case { ..one, linked: one.linked + [other.id] },
+        Case { ..other, linked: other.linked + [one.id] },
+      ])
+    }
+    :share(at, case) => if Peers.document(10 + at) is some(document)
+        and Peers.case_ids().has(1 + case) {
+      Peers.put(documents: [Document { ..document, cases: document.cases + [CaseId(1 + case)] }])
+    }
+    :deletions_fail(do_fail) => Peers.set_mishap(if do_fail { :deletions_fail } else { none })
+    :too_late_to_cancel => Peers.set_mishap(:too_late_to_cancel)
+  }
+}
+
+test "whatever staff do between runs, everything goes in the end and is registered once" (
+  events: Events,
+) {
+  set_time_limit(120s)
+  with_office(() => {
+    Peers.put([expired_case(3)])
+    Peers.set_deletion_time(2m)
+    pass_grace_period()
+    for event in events { play(event) }
+
+    Peers.set_mishap(none)
+    for at in 0..3 {
+      play(:hold_case(at, false))
+      play(:hold_document(at, false))
+    }
+
+    pass_grace_period()
+    expect disposal("run").exit_code == 0
+    expect Peers.case_ids() == [] and Peers.document_ids() == []
     expect_register_matches_servers()
   })
 }
