@@ -55,16 +55,11 @@ fn Run.watch_cases(edit self, listing: Listing, schedule: Schedule) {
 }
 
 fn Run.remove_cases(edit self, listing: Listing, schedule: Schedule) {
-  claim before CaseServer.remove(_, permit) {
-    (old @ledger).watches.get(:case(permit.id))?.due.version == permit.version
-  }
-
   // **A case is removed only after its last disposable document is confirmed gone.** None of its
   // documents is still watched, and a kept case uses each one that the server still lists for it.
   claim before CaseServer.remove(_, permit) {
-    (every item, watch in (old @ledger).watches {
-      if item is :document(_) { not watch.due.cases.has(permit.id) }
-    })
+    (old @ledger).watches.get(:case(permit.id))?.due.version == permit.version
+      and not has_watched_document(permit.id, old @ledger)
       and last DocumentServer.list_for(_, permit.id) returned documents
       and every document in documents {
         any other in document.cases {
@@ -76,6 +71,10 @@ fn Run.remove_cases(edit self, listing: Listing, schedule: Schedule) {
   kept = Set.of(listing.cases.keys().filter(id => schedule.must_keep_case(id, @today)))
   waiting = @ledger.cases_with_watched_documents()
   blockers = schedule.blockers(listing, @today, id => @ledger.register.has(:document(id)))
+
+  // These are why the two sets can stand in for the schedule and the ledger.
+  prove every id in kept { schedule.must_keep_case(id, @today) }
+  prove every id: CaseId { waiting.has(id) or not has_watched_document(id, @ledger) }
   for number, group in schedule.groups {
     invariant adds_no_watch(old @ledger, @ledger)
 
@@ -90,11 +89,9 @@ fn Run.remove_cases(edit self, listing: Listing, schedule: Schedule) {
 // linked to each other.
 fn Run.remove_group(edit self, group: Group, kept: Set<CaseId>, waiting: Set<CaseId>) {
   claim before CaseServer.remove(_, permit) {
-    not waiting.has(permit.id) and has_only_shared_documents(permit.id, kept)
-  }
-
-  claim before CaseServer.remove(_, permit) {
     (old @ledger).watches.get(:case(permit.id))?.due.version == permit.version
+      and not waiting.has(permit.id)
+      and has_only_shared_documents(permit.id, kept)
   }
 
   for batch in group.reversed().chunks(batch_size(group)) {
@@ -121,10 +118,8 @@ fn Run.remove_batch(
       and has_waited(:case(permit.id), permit.version, old @ledger, old @rules, now)
       and last Run.recheck returned some(expired)
       and expired.cases.get(permit.id)?.version == permit.version
-  }
-
-  claim before CaseServer.remove(_, permit) {
-    not waiting.has(permit.id) and has_only_shared_documents(permit.id, kept)
+      and not waiting.has(permit.id)
+      and has_only_shared_documents(permit.id, kept)
   }
 
   now = begin_recheck()
@@ -158,6 +153,10 @@ fn Run.remove_batch(
   }
 
   true
+}
+
+spec fn has_watched_document(id: CaseId, ledger: Ledger) -> Bool {
+  any item, watch in ledger.watches { item is :document(_) and watch.due.cases.has(id) }
 }
 
 // Each document that the server last listed for the case is used by another of the `kept` cases.
