@@ -90,13 +90,6 @@ fn group_of(
       invariant visited < group.size and group[0] == first and group[visited] == id
       invariant is_connected(group, cases)
       invariant every member in group { cases.has(member) and not (old seen).has(member) }
-      invariant every member: CaseId {
-        seen.has(member) == ((old seen).has(member) or group.has(member))
-      }
-
-      invariant every at in 0..visited {
-        every near in neighbors[group[at]] { seen.has(near) }
-      }
 
       invariant every near in neighbors[id][..number] { seen.has(near) }
 

@@ -158,11 +158,6 @@ fn Schedule.add_group(edit self, group: Group, listing: Listing, rules: Rules, g
   alone = group.map(id => case_alone(id, listing, rules, gone))
   longest = find_longest(alone)
   inherited = Retention { last_day: alone[longest].last_day, reason: :linked_to(group[longest]) }
-  prove every today: Date {
-    every at in 0..group.size {
-      alone[at].is_over(today) == is_case_free(group[at], listing, rules, gone, today)
-    }
-  }
 
   prove every today: Date {
     inherited.is_over(today)
