@@ -38,6 +38,7 @@ fn Run.request_batch(edit self, ids: [DocumentId], cases: [CaseId]) -> List<Docu
       and any DocumentServer.get(_, _) returned some(document) {
         document.id == permit.id
           and document.version == permit.version
+          and document.state is :quarantined
           and document_has_expired(document, old @rules, old @today)
           and expired.accounts_for(document.cases, old @ledger)
       }

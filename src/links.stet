@@ -90,7 +90,6 @@ fn group_of(
       invariant visited < group.size and group[0] == first and group[visited] == id
       invariant is_connected(group, cases)
       invariant every member in group { cases.has(member) and not (old seen).has(member) }
-
       invariant every near in neighbors[id][..number] { seen.has(near) }
 
       if seen.add(other) { group.push(other) }

@@ -23,6 +23,8 @@ import ./servers { ServerFailure, Servers }
 type Run { servers: Servers, rules: Rules, today: Date, ledger: Ledger, report: Report }
   claim every method { identical(@rules, old @rules) and @today == old @today }
   claim every method { keeps_entries(old @ledger, @ledger) }
+
+  // Watches are only forgotten or added before the save that comes ahead of every deletion.
   claim every method except [
     prepare,
     update_watches,
@@ -119,6 +121,7 @@ fn Run.update_watches(edit self, listing: Listing, schedule: Schedule) {
   @watch_cases(listing, schedule)
 }
 
+// Deletes and removes what has waited out the grace period. The watches have to be saved already.
 fn Run.destroy(edit self, listing: Listing, schedule: Schedule, patience: Duration) {
   claim if succeeds {
     has_registered_gone_documents(@ledger) and @ledger.unchecked.is_empty()
