@@ -32,7 +32,9 @@ fn Run.request_batch(edit self, ids: [DocumentId], cases: [CaseId]) -> List<Docu
   claim before DocumentServer.get(_, _) { begin_recheck returned _ }
   claim before Run.recheck(_, _) { begin_recheck returned _ }
   claim before DocumentServer.request_deletion(_, permit) {
-    last begin_recheck returned now
+    last begin_recheck returned start
+      and last time_for_permit returned now
+      and now <= start
       and has_waited(:document(permit.id), permit.version, old @ledger, old @rules, now)
       and last Run.recheck returned some(expired)
       and any DocumentServer.get(_, _) returned some(document) {
@@ -44,7 +46,7 @@ fn Run.request_batch(edit self, ids: [DocumentId], cases: [CaseId]) -> List<Docu
       }
   }
 
-  now = begin_recheck()
+  began = begin_recheck()
   var documents = List<Document>(), requested = List<DocumentId>()
   for id in ids {
     invariant every document in documents {
@@ -68,7 +70,7 @@ fn Run.request_batch(edit self, ids: [DocumentId], cases: [CaseId]) -> List<Docu
     invariant adds_no_watch(old @ledger, @ledger)
       and identical(@ledger.register, (old @ledger).register)
 
-    permit = expired?.clear_document(document, @ledger, now) else {
+    permit = expired?.clear_document(document, @ledger, time_for_permit(began)) else {
       @reprieve(:document(document.id))
       continue
     }

@@ -573,6 +573,14 @@ test "whatever fails while deleting, each deletion is registered exactly once" {
   })
 }
 
+test "a clock that's put back during the recheck doesn't cut the grace period short" {
+  with_office(() => {
+    pass_grace_period()
+    _ = simulate(only: [:clock_jump], () => disposal("run"))
+    expect_disposal_finishes()
+  })
+}
+
 test "a hold that follows a failed run keeps what's left, and the register stays complete" {
   set_time_limit(120s)
   with_office(() => {

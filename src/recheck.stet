@@ -17,6 +17,13 @@ fn begin_recheck() -> Moment {
   Clock.now()
 }
 
+// The grace period also has to be over now, as the clock may have been put back since `began`.
+fn time_for_permit(began: Moment) -> Moment {
+  claim last Clock.now returned now and result == min(began, now)
+
+  min(began, Clock.now())
+}
+
 // Reads these cases again, with any that have since been linked to them. Returns none unless they
 // have all expired.
 fn Run.recheck(self, ids: [CaseId]) -> Expired? {

@@ -114,7 +114,9 @@ fn Run.remove_batch(
   claim before DocumentServer.list_for(_, _) { begin_recheck returned _ }
   claim before Run.recheck(_, _) { begin_recheck returned _ }
   claim before CaseServer.remove(_, permit) {
-    last begin_recheck returned now
+    last begin_recheck returned start
+      and last time_for_permit returned now
+      and now <= start
       and has_waited(:case(permit.id), permit.version, old @ledger, old @rules, now)
       and last Run.recheck returned some(expired)
       and expired.cases.get(permit.id)?.version == permit.version
@@ -122,7 +124,7 @@ fn Run.remove_batch(
       and has_only_shared_documents(permit.id, kept)
   }
 
-  now = begin_recheck()
+  began = begin_recheck()
   expired = @recheck(group) catch e {
     @failed(:case(ids[0]), "recheck it", e)
     return false
@@ -136,7 +138,14 @@ fn Run.remove_batch(
       return false
     }
 
-    permit = expired?.clear_case(id, documents, kept, waiting, @ledger, now) else {
+    permit = expired?.clear_case(
+      id,
+      documents,
+      kept,
+      waiting,
+      @ledger,
+      time_for_permit(began),
+    ) else {
       @reprieve(:case(id))
       return false
     }
