@@ -319,6 +319,20 @@ test "a hold cancels a pending deletion, and one that's too late to cancel is st
   })
 }
 
+test "a hold that stops one document's deletion also cancels another's" {
+  with_records([expired_case(1)], [letter(10, [1]), letter(11, [1])], () => {
+    pass_grace_period()
+    Peers.set_deletion_time(2m)
+    Peers.put_after_call("PUT deletions 10", [held(expired_case(1))])
+    expect disposal("run") == printed([
+      "document 11: kept, as the recheck found a change",
+      "document 10: restored, as it has to be kept",
+    ])
+    wait(1h)
+    expect disposal("run").exit_code == 0 and Peers.in_state(:active) == [10, 11]
+  })
+}
+
 test "a hold that came after the deletion is reported" {
   with_records([expired_case(1)], [letter(10, [1])], () => {
     pass_grace_period()
