@@ -727,6 +727,32 @@ test "whatever staff do between runs, everything goes in the end and is register
   })
 }
 
+type Seconds = Int where 1 <= it <= 200
+
+test "a pending deletion is canceled exactly if its document comes to be kept" (delay: Seconds) {
+  set_time_limit(120s)
+  (event, left): (Event, List<Int>) = each(
+    (:hold_case(1, true), [10, 11, 12]),
+    (:link(1, 2), [10, 11, 12]),
+    (:hold_document(0, true), [10, 12]),
+    (:share(document: 1, case: 2), [11, 12]),
+    (:share(document: 0, case: 1), [12]),
+  )
+  with_office(() => {
+    pass_grace_period()
+    Peers.set_deletion_time(4m)
+    _ = tasks.all(
+      () => play(:run),
+      () => {
+        _ = tasks.sleep(1s * delay)
+        play(event)
+      },
+    )
+    expect Peers.document_ids() == left and Peers.in_state(:active) == left
+    expect_register_matches_servers()
+  })
+}
+
 test "many linked cases don't need a recheck of them all for each document" {
   ids = List.filled_by(40, index => index + 1)
   cases = ids.map(id => expired_case(id, linked: [id % 40 + 1]))
