@@ -2,7 +2,7 @@
 
 ## Open questions
 1. **What are the two servers' APIs?** SPEC.md gives none, so API.md sets out the ones that the command expects. It relies on numbers for ids, on writes that are conditional on a version, and on quarantine being used for disposal alone. Check it against the real servers before the first run.
-2. **Can the servers close the last gap?** A hold is placed on one server and a document is deleted on the other, and no transaction spans them. A hold that's placed on a case after the recheck stops the deletion only if a run sees it while the deletion can still be canceled, and a run doesn't look while it polls. A hold on the document itself, placed after its deletion was accepted, vanishes with it. Unless a run lists it first, only the document server can report that loss.
+2. **Can the servers close the last gap?** A hold is placed on one server and a document is deleted on the other, and no transaction spans them. A run looks for holds each time that it polls, which it begins once it has made all of its requests. A deletion that finishes before the next look, or after `--wait` has run out, isn't stopped. If the hold is on a case, the loss is reported. But a hold on the document itself, or its use by another case, vanishes with it, and only the document server can report that loss. It could also refuse such changes to a document that's being deleted, or cancel the deletion.
 3. **Does "each kind" mean cases or documents?** It's taken to mean both. A case's period runs from its closing, and a document's from its creation. The later date wins.
 4. **How far does a link reach?** It's taken to work in both directions and through any number of cases, which keeps the most. Sharing a document doesn't link two cases.
 5. **Should a case record stay for a document that outlives it,** such as a will? It does, and so do the cases linked to it, or nothing would say whose the document is.
@@ -22,7 +22,7 @@
 - A hold on a document covers that document. A hold on a case covers its documents, and the linked cases with theirs. A hold that ends doesn't start a new period.
 - A case has a grace period too, from the run that first finds it due.
 - A grace period starts again if the record or its disposal date changes, if a run finds that it has to be kept, or if the clock is put back to before it began.
-- Every quarantined document that isn't due is restored, and its deletion is canceled if there's time.
+- Every quarantined document that isn't due is restored, and its deletion is canceled if there's time. While deletions are pending, each round of polling reads those documents and lists the cases again.
 - A deletion that a hold on a case came too late for is registered and reported. A run that has registered anything ends by listing the cases again. It reports each deleted document that has a case that now has to be kept, and each removed case that such a case links to directly. If the run is cut short, the next one does this, so a loss may be reported twice.
 - A case may be removed while a kept case still uses one of its documents. That document then goes with the last of its cases.
 - Linked cases are removed together, once none of them has a document to wait for.

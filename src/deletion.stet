@@ -103,7 +103,7 @@ fn Run.earlier_deletions(self, listing: Listing) -> List<DocumentId> {
   })
 }
 
-// Polls until each deletion has ended, or `patience` has run out.
+// Polls until each deletion has ended or been canceled, or `patience` has run out.
 fn Run.await_deletions(edit self, ids: [DocumentId], patience: Duration) {
   claim has_registered_gone_documents(@ledger)
   claim if succeeds {
@@ -112,14 +112,45 @@ fn Run.await_deletions(edit self, ids: [DocumentId], patience: Duration) {
 
   deadline = Clock.monotonic() + patience
   var pending = @poll_each(ids), pause = 1s
-  while not pending.is_empty() {
+  loop {
+    pending = @cancel_unwanted(pending)
     time_left = deadline - Clock.monotonic()
-    if time_left <= 0s or tasks.sleep(min(pause, time_left)) is not :woke { break }
+    if pending.is_empty() or time_left <= 0s { break }
+    if tasks.sleep(min(pause, time_left)) is not :woke { break }
     pause = min(pause * 2, 30s)
     pending = @poll_each(pending)
   }
 
   for id in pending { @report.problem(:document(id), "not confirmed gone yet") }
+}
+
+// Restores the documents that have come to be kept since their deletion was requested. Returns the
+// deletions that are left. The next run forgets the watches, as it finds the documents active.
+fn Run.cancel_unwanted(edit self, pending: [DocumentId]) -> List<DocumentId> {
+  if pending.is_empty() { return [] }
+
+  var documents = List<Document>()
+  for id in pending {
+    found = @servers.documents.get(id) catch e {
+      @failed(:document(id), "recheck it", e)
+      continue
+    }
+
+    if found is some(document) { documents.push(document) }
+  }
+
+  listing = Listing(@servers.list_cases(), documents)
+  schedule = Schedule(listing, @rules, @ledger.gone())
+  var canceled = Set<DocumentId>()
+  for id, document in listing.documents {
+    if document.state is not :active
+        and schedule.due_after(:document(id), @today) is none
+        and @restore(document) is not none {
+      _ = canceled.add(id)
+    }
+  }
+
+  pending.filter(id => not canceled.has(id))
 }
 
 // Returns the deletions that are still under way.

@@ -76,9 +76,9 @@ claim before Schedule.new(_, rules, gone) {
 
 claim before run.Run.remove_cases(_, _, schedule) {
   last Servers.list returned listing
-    and last Schedule.new(scheduled) returned made
-    and identical(scheduled, listing)
-    and identical(schedule, made)
+    and any Schedule.new(scheduled, _, _) returned made {
+      identical(scheduled, listing) and identical(schedule, made)
+    }
 }
 
 // A document's watch names all the cases that it was listed with, so that each waits for it.

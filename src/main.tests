@@ -347,10 +347,11 @@ test "a hold that came after the deletion is reported" {
   })
 }
 
-test "a hold that comes while a run polls is reported by that run, and only once" {
+test "a hold that comes too late to cancel is reported by the run that polls, and only once" {
   with_records([expired_case(1), open_case(2)], [letter(10, [1])], () => {
     write_file("office/rules.json", rules_json.replace("30", "0"))
     Peers.set_grace(0s)
+    Peers.set_mishap(:too_late_to_cancel)
 
     changes: List<Case> = if each(true, false) {
       [held(expired_case(1))]
@@ -361,8 +362,10 @@ test "a hold that comes while a run polls is reported by that run, and only once
     Peers.put_after_call("GET deletions 10", changes)
     result = disposal("run")
     expect result.exit_code == 1
-    expect result.stderr
-      == "disposal: document 10: already deleted, though case 1 now has to be kept\n"
+    expect result.stderr.lines() == [
+      "disposal: document 10: can't restore it, though it has to be kept: the peer refused it: 409",
+      "disposal: document 10: already deleted, though case 1 now has to be kept",
+    ]
     expect registered("document") == ["document 10"]
     expect disposal("run") == printed([])
   })
@@ -371,6 +374,7 @@ test "a hold that comes while a run polls is reported by that run, and only once
 test "a loss that a run couldn't look for is reported by the next" {
   with_records([expired_case(1)], [letter(10, [1])], () => {
     pass_grace_period()
+    Peers.set_deletion_time(0s)
     Peers.put_after_call("GET deletions 10", [held(expired_case(1))])
     Peers.set_mishap(:cases_stop_after_a_deletion)
     expect disposal("run").exit_code == 3 and registered("document") == ["document 10"]
@@ -620,6 +624,7 @@ test "whatever fails, a document that's lost to a hold is reported" {
   set_time_limit(120s)
   with_records([expired_case(1)], [letter(10, [1])], () => {
     pass_grace_period()
+    Peers.set_mishap(:too_late_to_cancel)
     Peers.put_after_call("PUT deletions 10", [held(expired_case(1))])
     var errors = simulate(() => disposal("run")).stderr
 

@@ -9,17 +9,22 @@ fn Run.restore_kept_documents(edit self, listing: Listing, schedule: Schedule) {
     if document.state is :active {
       @ledger.forget(item, document.version)
     } else if schedule.due_after(item, @today) is none and not @ledger.register.has(item) {
-      @restore(document) catch e { @failed(item, "restore it, though it has to be kept", e) }
+      if @restore(document) is some(version) { @ledger.forget(item, version) }
     }
   }
 }
 
-fn Run.restore(edit self, document: Document) {
+// Returns the document's new version, or none if that failed and has been reported.
+fn Run.restore(edit self, document: Document) -> Int? {
   item = Item.document(document.id)
   @ledger.stop_grace(item)
-  version = @servers.documents.restore(document)
-  @ledger.forget(item, version)
+  version = @servers.documents.restore(document) catch e {
+    @failed(item, "restore it, though it has to be kept", e)
+    return none
+  }
+
   @report.done(item, "restored, as it has to be kept")
+  version
 }
 
 fn Run.quarantine_due_documents(edit self, listing: Listing, schedule: Schedule) {

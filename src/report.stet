@@ -5,16 +5,17 @@ import ./records { CaseId, Item }
 import ./retention { Doubt, Reason }
 import ./schedule { Listing, Schedule }
 
-pub type Report { pub readonly problems: Int = 0 }
+pub type Report { pub readonly problems: Set<Text> = Set() }
 
 pub fn Report.new() -> Report { Report {} }
 
 pub fn Report.done(self, item: Item, what: Str) { Console.print("{item}: {what}") }
 
-// Something that's unfinished, or that a person should look at.
+// Something that's unfinished, or that a person should look at. It's only said once, though a
+// run that polls may meet it many times.
 pub fn Report.problem(edit self, item: Item, what: Str) {
-  @problems += 1
-  Log.line("disposal: {system.unquoted_line("{item}: {what}")}")
+  line = "{item}: {what}"
+  if @problems.add(line) { Log.line("disposal: {system.unquoted_line(line)}") }
 }
 
 pub fn Report.loss(edit self, item: Item, kept: CaseId) {

@@ -25,13 +25,9 @@ type Run { servers: Servers, rules: Rules, today: Date, ledger: Ledger, report: 
   claim every method { keeps_entries(old @ledger, @ledger) }
 
   // Watches are only forgotten or added before the save that comes ahead of every deletion.
-  claim every method except [
-    prepare,
-    update_watches,
-    restore_kept_documents,
-    restore,
-    watch_cases,
-  ] { keeps_watches(old @ledger, @ledger) }
+  claim every method except [prepare, update_watches, restore_kept_documents, watch_cases] {
+    keeps_watches(old @ledger, @ledger)
+  }
 
   claim every method except [
     prepare,
@@ -89,7 +85,7 @@ pub fn dispose(path: Path, take servers: Servers, patience: Duration) -> Int {
   }
 
   folder.save(path, run.ledger)
-  run.report.problems
+  run.report.problems.size
 }
 
 fn read_today() -> Date {
