@@ -4,7 +4,8 @@ import json
 import tasks
 import server/scenarios {
   Behavior, CommandResult, PeerResponse, Peers, checkpoint, day, peer_address, read_file, wait,
-  count_files_containing, remove_file, run_command, set_peer, set_peer_behavior, write_file,
+  count_files_containing, move_clock, remove_file, run_command, set_peer, set_peer_behavior,
+  write_file,
 }
 import ./fake_servers { FakeServers, client_name }
 import ./ledger { Ledger }
@@ -183,6 +184,21 @@ test "a document is deleted once the grace period is over, and not before" {
     result = disposal("run")
     expect result.exit_code == 0 and result.stdout.contains("10: deleted, with receipt 5010\n")
     expect Peers.document_ids() == [] and registered("document") == ["document 10"]
+  })
+}
+
+test "a night with a slow clock doesn't cut a grace period short" {
+  with_records([expired_case(1)], [letter(10, [1])], () => {
+    _ = disposal("run")
+    wait(1 * day)
+    move_clock(-60 * day)
+    _ = disposal("run")
+    move_clock(60 * day)
+    wait(28 * day)
+    expect disposal("run") == printed([])
+
+    wait(1 * day)
+    expect disposal("run").exit_code == 0 and Peers.case_ids() == []
   })
 }
 
