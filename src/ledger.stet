@@ -99,6 +99,17 @@ pub fn Ledger.start_grace(edit self, item: Item, due: Due, now: Moment) -> Bool 
   claim @watches[item].since == now or @watches.get(item) == (old @watches).get(item)
   claim every other, watch in @watches { other == item or (old @watches).get(other) == watch }
 
+  // **Starting again never brings the end forward,** by any clock that has reached the old start.
+  claim if (old @watches).get(item) is some(was) and was.since is some(began) {
+    every later: Moment {
+      every grace: Duration {
+        if later >= began and later >= now and @is_grace_over(item, due.version, grace, later) {
+          (old self).is_grace_over(item, was.due.version, grace, later)
+        }
+      }
+    }
+  }
+
   if @watches.get(item) is some(watch)
       and watch.due == due
       and watch.since is some(since)
