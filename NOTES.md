@@ -7,6 +7,7 @@
 4. **How far does a link reach?** It's taken to work in both directions and through any number of cases, which keeps the most. Sharing a document doesn't link two cases.
 5. **Should a case record stay for a document that outlives it,** such as a will? It does, and so do the cases linked to it, or nothing would say whose the document is.
 6. **Is a record's number a client detail?** It's taken not to be, since a register without numbers couldn't show what has gone.
+7. **Can this machine's clock be trusted?** It's taken to be. A clock that jumps forward shortens the grace periods that are running, and one that's fast ends periods and holds early. The alternative is to refuse to run when the servers' `Date` headers disagree with it.
 
 ## Rules that must always hold
 1. A document survives as long as any case that uses it must be kept.
@@ -21,7 +22,7 @@
 - Days are in UTC, by this machine's clock. A record is kept through its last day, and is due the day after. A period from 29 February ends on the 28th.
 - A hold on a document covers that document. A hold on a case covers its documents, and the linked cases with theirs. A hold that ends doesn't start a new period.
 - A case has a grace period too, from the run that first finds it due.
-- A grace period starts again if the record or its disposal date changes, if a run finds that it has to be kept, or if the clock is put back to before it began.
+- A grace period starts again if the record or its disposal date changes, if a run finds that it has to be kept, or if the clock is put back to before it began. If the clock then reaches the old start again, the period from that start has to pass too.
 - Every quarantined document that isn't due is restored, and its deletion is canceled if there's time. While deletions are pending, each round of polling reads those documents and lists the cases again.
 - A deletion that a hold on a case came too late for is registered and reported. A run that has registered anything ends by listing the cases again. It reports each deleted document that has a case that now has to be kept, and each removed case that such a case links to directly. If the run is cut short, the next one does this, so a loss may be reported twice.
 - A case may be removed while a kept case still uses one of its documents. That document then goes with the last of its cases.

@@ -49,10 +49,12 @@ pub spec fn has_waited(
   rules: Rules,
   now: Moment,
 ) -> Bool {
+  grace = Int(rules.grace_days) * 86_400_000_000
   ledger.watches.get(item) is some(watch)
     and watch.due.version == version
     and watch.since is some(since)
-    and now.micros() - since.micros() >= Int(rules.grace_days) * 86_400_000_000
+    and now.micros() - since.micros() >= grace
+    and every start in watch.later_starts { start > now or now.micros() - start.micros() >= grace }
 }
 
 pub type DocumentPermit { pub readonly id: DocumentId, pub readonly version: Int }

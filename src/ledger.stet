@@ -10,7 +10,10 @@ import ./records { CaseId, Item }
 pub data Due is Json { version: Int, kind: Text, cases: List<CaseId>, kept_until: Date }
 
 // `since` is when the grace period began. It's none if the record has to be kept after all.
-pub data Watch is Json { due: Due, since: Moment? }
+//
+// `later_starts` are the starts that the clock has been put back past. There's no telling which
+// clock was wrong, so each one counts again if the clock reaches it.
+pub data Watch is Json { due: Due, since: Moment?, later_starts: List<Moment> = [] }
 
 // Only documents have a receipt.
 pub data Entry is Json { due: Due, confirmed_at: Moment, receipt: Int? }
@@ -60,6 +63,7 @@ pub spec fn adds_no_watch(was: Ledger, now: Ledger) -> Bool {
   every item, watch in now.watches {
     was.watches.get(item) is some(earlier)
       and earlier.due == watch.due
+      and earlier.later_starts == watch.later_starts
       and (watch.since is none or watch.since == earlier.since)
   }
 }
@@ -89,8 +93,7 @@ pub fn Ledger.cases_with_watched_documents(self) -> Set<CaseId> {
 }
 
 // Starts the grace period, unless it's already running and nothing has changed since it began.
-// One that began in the future, by a clock that was wrong, starts again. Returns whether it
-// started.
+// One that began in the future starts again, so that it can end. Returns whether it started.
 pub fn Ledger.start_grace(edit self, item: Item, due: Due, now: Moment) -> Bool {
   claim @watches.get(item) is some(watch)
     and watch.due == due
@@ -110,20 +113,23 @@ pub fn Ledger.start_grace(edit self, item: Item, due: Due, now: Moment) -> Bool 
     }
   }
 
-  if @watches.get(item) is some(watch)
-      and watch.due == due
-      and watch.since is some(since)
-      and since <= now {
-    return false
+  var later_starts = List<Moment>()
+  if @watches.get(item) is some(watch) {
+    if watch.due == due and watch.since is some(since) and since <= now { return false }
+    later_starts = watch.later_starts.filter(start => start > now)
+    if watch.since is some(since) and since > now { later_starts.push(since) }
   }
 
-  @watches[item] = Watch { due, since: now }
+  @watches[item] = Watch { due, since: now, later_starts }
   true
 }
 
 pub fn Ledger.is_grace_over(self, item: Item, version: Int, grace: Duration, now: Moment) -> Bool {
   watch = @watches.get(item) else return false
-  watch.due.version == version and watch.since is some(since) and now - since >= grace
+  watch.due.version == version
+    and watch.since is some(since)
+    and now - since >= grace
+    and watch.later_starts.all(start => start > now or now - start >= grace)
 }
 
 // Stops the grace period but goes on watching, as an earlier request may yet delete the record.

@@ -34,6 +34,7 @@ test "a grace period that began in the future starts again, so that it can end" 
   _ = ledger.start_grace(item, due(), day(9_000))
   expect ledger.start_grace(item, due(), day(2))
   expect ledger.watches[item].since == day(2)
+  expect ledger.is_grace_over(item, due().version, 720h, day(32))
 }
 
 test "a watch is forgotten only once the record has a later version" {
@@ -48,6 +49,12 @@ test "a watch is forgotten only once the record has a later version" {
 
 test "a ledger from before deletions were marked as unchecked still reads" {
   expect json.decode_saved<Ledger>(`{"watches":[],"register":[]}`) == Ledger()
+}
+
+test "a watch from before later starts were kept still reads" {
+  saved = `{"watches":[[{"document":10},{"due":{"version":2,"kind":"letter","cases":[],`
+    + `"kept_until":"2026-01-15"},"since":"1970-01-02T00:00:00Z"}]],"register":[]}`
+  expect json.decode_saved<Ledger>(saved).watches[item] == Watch { due: due(), since: day(1) }
 }
 
 test "recording a deletion again leaves its first entry" {
