@@ -508,6 +508,15 @@ test "a hold or a document that comes in the middle of a run keeps the case" {
   })
 }
 
+test "a will that's filed in the middle of a run keeps the linked cases too" {
+  with_records([expired_case(1, linked: [2]), expired_case(2, linked: [1])], [], () => {
+    pass_grace_period()
+    Peers.put_after_listing(documents: [Document { ..letter(10, [1]), kind: "will" }])
+    expect disposal("run") == printed(["case 1: kept, as the recheck found a change"])
+    expect Peers.case_ids() == [1, 2]
+  })
+}
+
 test "a case isn't removed on the strength of another case's documents" {
   with_records([expired_case(1), open_case(2)], [], () => {
     pass_grace_period()
