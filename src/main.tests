@@ -517,6 +517,28 @@ test "a will that's filed in the middle of a run keeps the linked cases too" {
   })
 }
 
+test "linked cases all stay, whichever of them changes in the middle of a run" {
+  size = each(2, 3, 9)
+  ids = List.filled_by(size, index => index + 1)
+  chain = ids.map(id => expired_case(id, linked: [id - 1, id + 1].filter(other => ids.has(other))))
+  changed = chain[each(0..size)]
+  id = Int(changed.id)
+  with_records(chain + [expired_case(20)], [Document { ..letter(10, [20]), kind: "will" }], () => {
+    pass_grace_period()
+    match each(0..3) {
+      0 => Peers.put_after_listing(documents: [letter(11, [id])])
+      1 => Peers.put_after_listing([changed])
+      else => Peers.put_after_listing([
+        Case { ..changed, linked: changed.linked + [CaseId(20)] },
+        expired_case(20, linked: [id]),
+      ])
+    }
+
+    expect disposal("run") == printed(["case {id}: kept, as the recheck found a change"])
+    expect Peers.case_ids() == ids + [20]
+  })
+}
+
 test "a case isn't removed on the strength of another case's documents" {
   with_records([expired_case(1), open_case(2)], [], () => {
     pass_grace_period()
