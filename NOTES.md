@@ -26,7 +26,7 @@
 - Every quarantined document that isn't due is restored, and its deletion is canceled if there's time. While deletions are pending, each round of polling reads those documents and lists the cases again.
 - A deletion that a hold on a case came too late for is registered and reported. A run that has registered anything ends by listing the cases again. It reports each deleted document that has a case that now has to be kept, and each removed case that such a case links to directly. If the run is cut short, the next one does this, so a loss may be reported twice.
 - A case may be removed while a kept case still uses one of its documents. That document then goes with the last of its cases.
-- Linked cases are removed together, once none of them has a document to wait for.
+- Linked cases are removed together, once none of them has a document to wait for. They're all rechecked before the first goes. A failure or a change after that leaves the rest.
 - A record is kept and reported if its kind isn't in the rules, if it names a case that's neither on the server nor in the register, or if it's a document with no case. The report may wait while something else keeps it indefinitely.
 - A record that's in the register but back on a server, as after a backup is restored, is reported at each run and left for a person.
 - A record that someone else deletes during its grace period, or after it, is registered if the server gives the usual proof. A document that vanishes without a receipt is reported at each run, and its cases stay until the server can give one.

@@ -30,6 +30,7 @@ pub type Mishap =
   | deletions_fail
   | deleted_documents_stay
   | too_late_to_cancel
+  | removal_fails(Int)
   | cases_stop_after_a_deletion
 
 pub fn FakeServers.new() -> FakeServers { FakeServers {} }
@@ -152,6 +153,7 @@ fn FakeServers.documents_for(self, case: Str?) -> Map<Int, Document> {
 fn FakeServers.remove_case(edit self, id: Int, request: PeerRequest) -> FakeResponse {
   case = @cases.get(id) else return status(204)
   if not has_version(request, case.version) { return status(412) }
+  if @mishap == :removal_fails(id) { return status(500) }
 
   today = time.date(request.at)
   expect not @must_keep_case(id, today)

@@ -560,6 +560,10 @@ test "linked cases that are left after a failure are still linked" {
   with_records(cases, [], () => {
     pass_grace_period()
     set_peer_behavior("documents", Behavior { path: "/documents?case=2", response: :status(500) })
+    expect disposal("run").exit_code == 1 and Peers.case_ids() == [1, 2, 3]
+
+    set_peer_behavior("documents", Behavior { path: "/documents?case=2" })
+    Peers.set_mishap(:removal_fails(2))
     expect disposal("run").exit_code == 1 and Peers.case_ids() == [1, 2]
   })
 }

@@ -94,11 +94,29 @@ fn Run.remove_group(edit self, group: Group, kept: Set<CaseId>, waiting: Set<Cas
       and has_only_shared_documents(permit.id, kept)
   }
 
-  for batch in group.reversed().chunks(batch_size(group)) {
+  backward = group.reversed()
+  if group.size > 1 and not @can_all_go(backward, kept, waiting) { return }
+
+  for batch in backward.chunks(batch_size(group)) {
     invariant adds_no_watch(old @ledger, @ledger)
 
     if not @remove_batch(batch, group, kept, waiting) { return }
   }
+}
+
+// Linked cases go together, so each has to pass the recheck before the first is removed.
+fn Run.can_all_go(edit self, group: Group, kept: Set<CaseId>, waiting: Set<CaseId>) -> Bool {
+  began = begin_recheck()
+  expired = @recheck(group) catch e {
+    @failed(:case(group[0]), "recheck it", e)
+    return false
+  }
+
+  for id in group {
+    if @clear_case(id, expired, kept, waiting, began) is none { return false }
+  }
+
+  true
 }
 
 // Returns whether they were all removed.
@@ -133,23 +151,7 @@ fn Run.remove_batch(
   for id in ids {
     invariant adds_no_watch(old @ledger, @ledger)
 
-    documents = @servers.documents.list_for(id) catch e {
-      @failed(:case(id), "recheck its documents", e)
-      return false
-    }
-
-    permit = expired?.clear_case(
-      id,
-      documents,
-      kept,
-      waiting,
-      @ledger,
-      time_for_permit(began),
-    ) else {
-      @reprieve(:case(id))
-      return false
-    }
-
+    permit = @clear_case(id, expired, kept, waiting, began) else return false
     @servers.cases.remove(permit) catch e {
       @failed(:case(id), "tell whether it was removed", e)
       return false
@@ -162,6 +164,25 @@ fn Run.remove_batch(
   }
 
   true
+}
+
+// Lists the case's documents again. If it returns none, it has said why.
+inline fn Run.clear_case(
+  edit self,
+  id: CaseId,
+  expired: Expired?,
+  kept: Set<CaseId>,
+  waiting: Set<CaseId>,
+  began: Moment,
+) -> CasePermit? {
+  documents = @servers.documents.list_for(id) catch e {
+    @failed(:case(id), "recheck its documents", e)
+    return none
+  }
+
+  permit = expired?.clear_case(id, documents, kept, waiting, @ledger, time_for_permit(began))
+  if permit is none { @reprieve(:case(id)) }
+  permit
 }
 
 spec fn has_watched_document(id: CaseId, ledger: Ledger) -> Bool {

@@ -6,7 +6,7 @@ import error
 import tasks
 import time { Date }
 import ./case_server { CaseServer }
-import ./clearance { Expired, has_waited }
+import ./clearance { CasePermit, Expired, has_waited }
 import ./document_server { DocumentServer }
 import ./folder
 import ./ledger {
