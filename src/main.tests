@@ -4,7 +4,7 @@ import json
 import tasks
 import server/scenarios {
   Behavior, CommandResult, PeerResponse, Peers, checkpoint, day, peer_address, read_file, wait,
-  count_files_containing, move_clock, remove_file, run_command, set_peer, set_peer_behavior,
+  count_files_containing, move_clock, kill, remove_file, run_command, set_peer, set_peer_behavior,
   write_file,
 }
 import ./fake_servers { FakeServers, client_name }
@@ -639,6 +639,25 @@ test "whatever fails while deleting, each deletion is registered exactly once" {
     pass_grace_period()
     _ = simulate(() => disposal("run"))
     expect_disposal_finishes()
+  })
+}
+
+test "a crash after a removal doesn't put the case ahead of its document in the register" {
+  with_records([expired_case(1)], [letter(10, [1])], () => {
+    pass_grace_period()
+    set_peer_behavior("cases", Behavior { delay: 1s })
+    _ = tasks.all(
+      () => disposal("run"),
+      () => {
+        while Peers.case_ids() == [1] { _ = tasks.sleep(100ms) }
+        kill()
+      },
+    )
+    expect registered("case") == []
+
+    expect disposal("run").exit_code == 0
+    rows = (read_file("office/register.csv") else "").lines()
+    expect rows.map(row => row.cut(',').0) == ["record", "document", "case"]
   })
 }
 
