@@ -68,6 +68,10 @@ pub spec fn adds_no_watch(was: Ledger, now: Ledger) -> Bool {
   }
 }
 
+pub spec fn has_watched_document(id: CaseId, ledger: Ledger) -> Bool {
+  any item, watch in ledger.watches { item is :document(_) and watch.due.cases.has(id) }
+}
+
 pub fn Ledger.new() -> Ledger { Ledger { watches: Map(), register: Map() } }
 
 pub fn Ledger.gone(self) -> Set<Item> {

@@ -10,7 +10,7 @@ import web
 import ./case_server { CaseServer }
 import ./clearance { Expired }
 import ./document_server { DocumentServer }
-import ./ledger { Ledger }
+import ./ledger { Ledger, has_watched_document }
 import ./folder { AlreadyRunning, FolderFailure }
 import ./records { Item }
 import ./report
@@ -55,6 +55,12 @@ claim before CaseServer.remove(_, permit) { is_watch_saved(:case(permit.id), per
 
 spec fn is_watch_saved(item: Item, version: Int) -> Bool {
   last folder.save(_, saved) returned _ and saved.watches.get(item)?.due.version == version
+}
+
+// **A case is removed only once the disk shows that its documents have gone,** so that no crash can
+// leave it in the register without them.
+claim before CaseServer.remove(_, permit) {
+  last folder.save(_, saved) returned _ and not has_watched_document(permit.id, saved)
 }
 
 // A recheck goes by the charity's rules and today's date, and no grace period is backdated.

@@ -609,6 +609,12 @@ fn saved_ledger() -> Ledger {
   json.decode_saved<Ledger>(text) catch _ { panic("the ledger is never left damaged") }
 }
 
+// The first column of the register, in order.
+fn records_in_register() -> List<Text> {
+  text = read_file("office/register.csv") else panic("every run leaves a register")
+  text.lines()[1..].map(row => "{row.cut(',').0}")
+}
+
 fn expect_register_matches_servers() {
   gone_documents = [10, 11, 12].filter(id => not Peers.document_ids().has(id))
   gone_cases = [1, 2, 3].filter(id => not Peers.case_ids().has(id))
@@ -622,6 +628,7 @@ fn expect_disposal_finishes() {
   expect Peers.case_ids() == [3]
     and Peers.document_ids() == [12]
     and Peers.in_state(:active) == [12]
+  expect records_in_register() == ["document", "document", "case", "case"]
   expect_register_matches_servers()
 }
 
@@ -656,8 +663,7 @@ test "a crash after a removal doesn't put the case ahead of its document in the 
     expect registered("case") == []
 
     expect disposal("run").exit_code == 0
-    rows = (read_file("office/register.csv") else "").lines()
-    expect rows.map(row => row.cut(',').0) == ["record", "document", "case"]
+    expect records_in_register() == ["document", "case"]
   })
 }
 

@@ -185,10 +185,6 @@ inline fn Run.clear_case(
   permit
 }
 
-spec fn has_watched_document(id: CaseId, ledger: Ledger) -> Bool {
-  any item, watch in ledger.watches { item is :document(_) and watch.due.cases.has(id) }
-}
-
 // Each document that the server last listed for the case is used by another of the `kept` cases.
 spec fn has_only_shared_documents(id: CaseId, kept: Set<CaseId>) -> Bool {
   last DocumentServer.list_for(_, id) returned documents and every document in documents {

@@ -10,7 +10,8 @@ import ./clearance { CasePermit, Expired, has_waited }
 import ./document_server { DocumentServer }
 import ./folder
 import ./ledger {
-  Due, Ledger, adds_no_watch, keeps_entries, keeps_watches, keeps_watches_unless_forgotten,
+  Due, Ledger, adds_no_watch, has_watched_document, keeps_entries, keeps_watches,
+  keeps_watches_unless_forgotten,
 }
 import ./links { Group }
 import ./records { Case, CaseId, Document, DocumentId, Item }
