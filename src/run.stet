@@ -72,15 +72,19 @@ pub fn dispose(path: Path, take servers: Servers, patience: Duration) -> Int {
 
   var run = Run { servers, rules, today: read_today(), ledger, report: Report() }
   listing = run.servers.list()
-  schedule = run.prepare(listing) catch ServerFailure(failure) {
-    folder.save(path, run.ledger)
-    fail failure
-  }
+  {
+    schedule = run.prepare(listing)
 
-  // The watches have to be on the disk before anything is deleted, or a crash could lose a
-  // deletion.
-  folder.save(path, run.ledger)
-  run.destroy(listing, schedule, patience) catch ServerFailure(failure) {
+    // The watches have to be on the disk before anything is deleted, or a crash could lose a
+    // deletion.
+    folder.save(path, run.ledger)
+    run.delete_documents(listing, schedule, patience)
+
+    // The register has to show that a case's documents have gone before the case goes.
+    folder.save(path, run.ledger)
+    run.remove_cases(listing, schedule)
+    run.report_losses()
+  } catch ServerFailure(failure) {
     folder.save(path, run.ledger)
     fail failure
   }
@@ -118,19 +122,13 @@ fn Run.update_watches(edit self, listing: Listing, schedule: Schedule) {
   @watch_cases(listing, schedule)
 }
 
-// Deletes and removes what has waited out the grace period. The watches have to be saved already.
-fn Run.destroy(edit self, listing: Listing, schedule: Schedule, patience: Duration) {
-  claim if succeeds {
-    has_registered_gone_documents(@ledger) and @ledger.unchecked.is_empty()
-  }
-
+// Deletes those that have waited out the grace period. The watches have to be saved already.
+fn Run.delete_documents(edit self, listing: Listing, schedule: Schedule, patience: Duration) {
+  claim if succeeds { has_registered_gone_documents(@ledger) }
   claim if succeeds { has_asked_about_unlisted_documents(@ledger, listing) }
 
   earlier = @earlier_deletions(listing)
   @await_deletions(earlier + @request_deletions(listing, schedule), patience)
-  prove has_asked_about_unlisted_documents(@ledger, listing)
-  @remove_cases(listing, schedule)
-  @report_losses()
 }
 
 // One record's failure doesn't hold up the others, but a server's ends the run.
