@@ -31,6 +31,7 @@ pub type Mishap =
   | deleted_documents_stay
   | too_late_to_cancel
   | removal_fails(Int)
+  | removed_cases_fail_to_load
   | cases_stop_after_a_deletion
 
 pub fn FakeServers.new() -> FakeServers { FakeServers {} }
@@ -93,6 +94,8 @@ pub FakeServers is Peers {
     @were_cases_listed = request.route is [_, "cases"]
     response = match request.route {
       ["GET", "cases"] => page(@cases, request)
+      ["GET", "cases", id]
+        if @mishap == :removed_cases_fail_to_load and not @cases.has(number(id)) => status(500)
       ["GET", "cases", id] => one(@cases, number(id))
       ["GET", "documents", id] => one(@documents, number(id))
       ["PUT", "deletions", id] => @start_deletion(number(id), request)

@@ -582,6 +582,22 @@ test "a hold that comes too late for a linked case is reported" {
   })
 }
 
+test "a removal that can't be confirmed isn't taken for a hold on the linked case" {
+  cases = [expired_case(1, linked: [2]), expired_case(2, linked: [1])]
+  with_records(cases, [letter(10, [1])], () => {
+    pass_grace_period()
+    Peers.set_mishap(:removed_cases_fail_to_load)
+    expect disposal("run") == CommandResult {
+      exit_code: 1,
+      stdout: "document 10: deleted, with receipt 5010\n",
+      stderr: "disposal: case 2: can't confirm its removal: the peer responded with 500\n",
+    }
+
+    Peers.set_mishap(none)
+    expect disposal("run") == printed(["case 2: removed", "case 1: removed"])
+  })
+}
+
 test "a record that comes back from a backup is reported, and isn't registered twice" {
   with_records([expired_case(1)], [letter(10, [1])], () => {
     pass_grace_period()
