@@ -638,6 +638,11 @@ fn expect_register_matches_servers() {
   expect registered("case").sorted() == gone_cases.map(id => "case {id}")
 }
 
+// Nothing in the office is on hold, so whatever fails, a run has no loss to report.
+fn run_without_losses() {
+  expect not disposal("run").stderr.contains("already deleted")
+}
+
 fn expect_disposal_finishes() {
   pass_grace_period()
   expect disposal("run").exit_code == 0
@@ -660,7 +665,7 @@ test "whatever fails while deleting, each deletion is registered exactly once" {
   set_time_limit(120s)
   with_office(() => {
     pass_grace_period()
-    _ = simulate(() => disposal("run"))
+    simulate(() => run_without_losses())
     expect_disposal_finishes()
   })
 }
@@ -738,7 +743,7 @@ test "runs against flaky servers, one straight after another, register each dele
   with_office(() => {
     pass_grace_period()
     for server in ["cases", "documents"] { set_peer(server, :flaky(15), optional: true) }
-    for _ in 0..4 { _ = disposal("run") }
+    for _ in 0..4 { run_without_losses() }
 
     for server in ["cases", "documents"] { set_peer(server, :ok) }
     expect_disposal_finishes()
