@@ -24,7 +24,7 @@
 - A case has a grace period too, from the run that first finds it due.
 - A grace period starts again if the record or its disposal date changes, if a run finds that it has to be kept, or if the clock is put back to before it began. If the clock then reaches the old start again, the period from that start has to pass too.
 - Every quarantined document that isn't due is restored, and its deletion is canceled if there's time. While deletions are pending, each round of polling reads those documents and lists the cases again.
-- A deletion that a hold on a case came too late for is registered and reported. A run that has registered anything ends by listing the cases again. It reports each deleted document that has a case that now has to be kept, and each removed case that such a case links to directly. If the run is cut short, the next one does this, so a loss may be reported twice.
+- A deletion that a hold on a case came too late for is registered and reported. A run that has registered anything ends by listing the cases again. It reports each deleted document that has a case that now has to be kept, and each removed case that such a case links to directly. A link to a case whose removal is still to be confirmed doesn't count as a reason to keep. If the run is cut short, the next one does this, so a loss may be reported twice.
 - A case may be removed while a kept case still uses one of its documents. That document then goes with the last of its cases.
 - Linked cases are removed together, once none of them has a document to wait for. They're all rechecked before the first goes. A failure or a change after that leaves the rest.
 - A record is kept and reported if its kind isn't in the rules, if it names a case that's neither on the server nor in the register, or if it's a document with no case. The report may wait while something else keeps it indefinitely.

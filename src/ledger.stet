@@ -4,7 +4,7 @@
 // the register. So whenever a run is cut short, the next can tell which deletions it still owes.
 import json { Json }
 import time { Date }
-import ./records { CaseId, Item }
+import ./records { Case, CaseId, Item }
 
 // A record as it was when it was found to be due.
 pub data Due is Json { version: Int, kind: Text, cases: List<CaseId>, kept_until: Date }
@@ -78,6 +78,17 @@ pub fn Ledger.gone(self) -> Set<Item> {
   claim every item: Item { result.has(item) == @register.has(item) }
 
   Set.of(@register.keys())
+}
+
+// Also counts the watched cases that aren't `listed`, whose removal has yet to be confirmed.
+pub fn Ledger.gone_or_unlisted(self, listed: Map<CaseId, Case>) -> Set<Item> {
+  claim every item: Item {
+    result.has(item)
+      == (@register.has(item) or (@watches.has(item) and item is :case(id) and not listed.has(id)))
+  }
+
+  unlisted = @watches.keys().filter(item => item is :case(id) and not listed.has(id))
+  Set.of(@register.keys() + unlisted)
 }
 
 // Returns the cases that have a document on its way out, which isn't yet confirmed gone.

@@ -76,9 +76,11 @@ claim before Ledger.start_grace(_, _, _, now) { last Clock.now returned now }
 claim before Schedule.new(_, rules, gone) {
   last folder.read_rules returned read
     and identical(rules, read)
-    and last Ledger.gone returned registered
-    and identical(gone, registered)
+    and ((last Ledger.gone returned registered and identical(gone, registered))
+      or (last Ledger.gone_or_unlisted returned missing and identical(gone, missing)))
 }
+
+claim never uses Ledger.gone_or_unlisted except [run.Run.report_losses]
 
 claim before run.Run.remove_cases(_, _, schedule) {
   last Servers.list returned listing
