@@ -865,3 +865,26 @@ test "many linked cases don't need a recheck of them all for each document" {
     expect since.outgoing_calls("GET /cases/").size <= 80 * 8
   })
 }
+
+// Cases 1 to 24 are linked in a ring, and each has a document, which it shares with `others`. Cases
+// 25 to 48 are on their own. Returns how many cases a run reads to request all the deletions.
+fn cases_read_for_ring(others: fn(Int) -> List<Int>) -> Int {
+  ids = List.filled_by(24, index => index + 1)
+  cases = ids.flat_map(id => [expired_case(id, linked: [id % 24 + 1]), expired_case(24 + id)])
+  documents = ids.map(id => letter(id, [id] + others(id)))
+  var reads = 0
+  with_records(cases, documents, () => {
+    pass_grace_period()
+    since = checkpoint()
+    _ = disposal("--wait 0s run")
+    expect Peers.in_state(:deleting) == ids
+    removed = 48 - Peers.case_ids().size
+    reads = since.outgoing_calls("GET /cases/").size - 2 * removed
+  })
+
+  reads
+}
+
+test "linked cases share a recheck even if each document has another case too" {
+  expect cases_read_for_ring(id => [24 + id]) <= 24 * 8 + 48
+}
