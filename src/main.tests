@@ -888,3 +888,13 @@ fn cases_read_for_ring(others: fn(Int) -> List<Int>) -> Int {
 test "linked cases share a recheck even if each document has another case too" {
   expect cases_read_for_ring(id => [24 + id]) <= 24 * 8 + 48
 }
+
+type Outsider = Int where 25 <= it <= 48
+
+// That's eight for each document, and one more recheck of everything for those that are left over.
+test "however documents are shared, rechecks don't grow with the square of the linked cases" (
+  others: [List<Outsider>; 24],
+) {
+  set_time_limit(120s)
+  expect cases_read_for_ring(id => others[id - 1].map(other => Int(other))) <= 24 * 8 + 48
+}
