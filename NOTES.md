@@ -31,7 +31,7 @@
 - A record that's in the register but back on a server, as after a backup is restored, is reported at each run and left for a person.
 - A record that someone else deletes during its grace period, or after it, is registered if the server gives the usual proof. A document that vanishes without a receipt is reported at each run, and its cases stay until the server can give one.
 - A record that's listed with an older version than the ledger has is still watched, in case its deletion was requested. Such a document keeps its cases until it changes again or goes.
-- The recheck comes just before each deletion. With more than eight linked cases, one recheck serves a batch of deletions: one for each eight cases.
+- The recheck comes just before each deletion. Where it has more than eight cases to read, one recheck serves a batch of deletions: one for each eight cases. If any of those cases has to be kept, the whole batch's grace periods start again.
 - A response about another record than the one that was asked for, or a case's list with a document that doesn't name it, counts as a failed call.
 - A run refuses to start if register.csv says anything that ledger.json doesn't. If register.csv is missing, it's written again.
 - After a failed call, the run goes on to other records if both servers pass their health checks, and stops if they don't.

@@ -8,17 +8,13 @@ fn Run.has_waited(self, item: Item) -> Bool {
 
 // Returns the documents whose deletion the server has accepted.
 fn Run.request_deletions(edit self, listing: Listing, schedule: Schedule) -> List<DocumentId> {
-  var by_groups = Map<List<Size>, List<DocumentId>>()
-  for id, document in listing.documents {
-    if document.state is not :deleting and @has_waited(:document(id)) {
-      by_groups.get_or_insert(schedule.groups_with(document.cases), []).push(id)
-    }
-  }
+  ready = listing.documents.filter_map((id, document) => {
+    if document.state is not :deleting and @has_waited(:document(id)) { id } else { none }
+  })
 
   var requested = List<DocumentId>()
-  for groups, ids in by_groups {
-    cases = groups.flat_map(group => schedule.groups[group])
-    for batch in ids.chunks(batch_size(cases)) { requested += @request_batch(batch, cases) }
+  for batch in in_batches(ready, listing, schedule) {
+    requested += @request_batch(batch.documents, batch.cases)
   }
 
   requested

@@ -9,6 +9,34 @@ fn batch_size(linked_cases: [CaseId]) -> Int {
   max(linked_cases.size.ceil_div(cases_read_per_deletion), 1)
 }
 
+// Documents, and the cases that are read again for them.
+type Batch { documents: List<DocumentId> = [], cases: List<CaseId> = [] }
+
+// Documents can share a batch if they have the same largest group of linked cases, whichever other
+// cases use them.
+fn in_batches(ids: [DocumentId], listing: Listing, schedule: Schedule) -> List<Batch> {
+  by_largest_group = ids.group_by(
+    id => schedule.groups_with(listing.documents[id].cases).max_by(at => schedule.groups[at].size)
+  )
+  var batches = List<Batch>()
+  for _, related in by_largest_group {
+    var batch = Batch {}, groups = Set<Size>()
+    for index, id in related {
+      batch.documents.push(id)
+      for at in schedule.groups_with(listing.documents[id].cases) {
+        if groups.add(at) { batch.cases.extend(schedule.groups[at]) }
+      }
+
+      if batch.documents.size >= batch_size(batch.cases) or index == related.size - 1 {
+        batches.push(replace(edit batch, Batch {}))
+        groups = Set()
+      }
+    }
+  }
+
+  batches
+}
+
 // Returns the time by which a grace period has to be over. It's taken before anything is read, so
 // that all that's read is from after the grace period.
 fn begin_recheck() -> Moment {
