@@ -2,12 +2,13 @@
 
 ## Open questions
 1. **What are the two servers' APIs?** SPEC.md gives none, so API.md sets out the ones that the command expects. It relies on numbers for ids, on writes that are conditional on a version, and on quarantine being used for disposal alone. Check it against the real servers before the first run.
-2. **Can the servers close the last gap?** A hold is placed on one server and a document is deleted on the other, and no transaction spans them. A run looks for holds each time that it polls, which it begins once it has made all of its requests. A deletion that finishes before the next look, or after `--wait` has run out, isn't stopped. If the hold is on a case, the loss is reported. But a hold on the document itself, or its use by another case, vanishes with it, and only the document server can report that loss. It could also refuse such changes to a document that's being deleted, or cancel the deletion.
+2. **Can the servers close the last gap?** A hold is placed on one server and a document is deleted on the other, and no transaction spans them. A run looks for holds each time that it polls, which it begins once it has made all of its requests. A deletion that finishes before the next look, or after `--wait` has run out, isn't stopped. If the hold is on a case, the loss is reported. But a hold on the document itself, or its use by another case, vanishes with it, and only the document server can report that loss. It could also refuse such changes to a document that's being deleted, or cancel the deletion. Likewise, a document that's filed to a case just as the case is removed is left with no case, and is kept and reported from the next run on.
 3. **Does "each kind" mean cases or documents?** It's taken to mean both. A case's period runs from its closing, and a document's from its creation. The later date wins.
 4. **How far does a link reach?** It's taken to work in both directions and through any number of cases, which keeps the most. Sharing a document doesn't link two cases.
 5. **Should a case record stay for a document that outlives it,** such as a will? It does, and so do the cases linked to it, or nothing would say whose the document is.
 6. **Is a record's number a client detail?** It's taken not to be, since a register without numbers couldn't show what has gone.
 7. **Can this machine's clock be trusted?** It's taken to be. A clock that jumps forward shortens the grace periods that are running, and one that's fast ends periods and holds early. The alternative is to refuse to run when the servers' `Date` headers disagree with it.
+8. **Should one malformed record stop everything?** A listed record that breaks API.md, as with an impossible date, ends the run with 3 before anything is changed. So nothing is restored or canceled until it's mended, either. The alternative is to keep just that record and whatever names it.
 
 ## Rules that must always hold
 1. A document survives as long as any case that uses it must be kept.

@@ -63,7 +63,7 @@ claim before CaseServer.remove(_, permit) {
   last folder.save(_, saved) returned _ and not has_watched_document(permit.id, saved)
 }
 
-// A recheck goes by the charity's rules and today's date, and no grace period is backdated.
+// A recheck goes by the charity's rules and today's date, and a grace period starts by the clock.
 claim before Expired.of(_, _, rules, today) {
   last folder.read_rules returned read
     and identical(rules, read)
