@@ -1,8 +1,8 @@
 // Fakes of the two servers, as API.md describes them.
-import json { Json }
+import json
 import time { Date }
 import server/scenarios { FakeResponse, PeerRequest, Peers }
-import ./records { Case, CaseId, Document, DocumentState, Hold }
+import ./records { Case, CaseId, Document, DocumentState, Hold, Item }
 
 // Every record that the fakes send has this name in it.
 pub const client_name = "Philippa Okonkwo"
@@ -11,16 +11,20 @@ const page_size = 3
 
 type Deletion = pending(until: Moment) | failed | done
 
+// A record is sent with this JSON as the field's value, or without the field if that's none.
+pub data Slip { item: Item, field: Text, value: Text? }
+
 pub shared type FakeServers {
   cases: Map<Int, Case> = Map(),
   documents: Map<Int, Document> = Map(),
+  slips: List<Slip> = [],
   deletions: Map<Int, Deletion> = Map(),
   quarantined_at: Map<Int, Moment> = Map(),
   grace: Duration = 720h,
   deletion_time: Duration = 3s,
   mishap: Mishap? = none,
   // Staff save these just after the cases are next listed.
-  late_changes: (List<Case>, List<Document>)? = none,
+  late_changes: (List<Case>, List<Document>, List<Slip>)? = none,
   were_cases_listed: Bool = false,
   // Staff save these just after the call that has this key, such as "GET deletions 10".
   changes_after_call: Map<Text, List<Case>> = Map(),
@@ -50,8 +54,13 @@ pub fn FakeServers.set_deletion_time(edit self, time: Duration) { @deletion_time
 
 pub fn FakeServers.set_mishap(edit self, mishap: Mishap?) { @mishap = mishap }
 
-pub fn FakeServers.put_after_listing(edit self, cases: [Case] = [], documents: [Document] = []) {
-  @late_changes = (copy cases, copy documents)
+pub fn FakeServers.put_after_listing(
+  edit self,
+  cases: [Case] = [],
+  documents: [Document] = [],
+  slips: [Slip] = [],
+) {
+  @late_changes = (copy cases, copy documents, copy slips)
   @were_cases_listed = false
 }
 
@@ -64,16 +73,32 @@ pub fn FakeServers.case(self, id: Int) -> Case? { @cases.get(id) }
 
 pub fn FakeServers.document(self, id: Int) -> Document? { @documents.get(id) }
 
-// Adds records or replaces them, as the charity's staff would.
-pub fn FakeServers.put(edit self, cases: [Case] = [], documents: [Document] = []) {
+// Adds records or replaces them, as the charity's staff would, and then makes the slips. Replacing
+// a record mends its earlier ones.
+pub fn FakeServers.put(
+  edit self,
+  cases: [Case] = [],
+  documents: [Document] = [],
+  slips: [Slip] = [],
+) {
   for case in cases {
     version = (@cases.get(Int(case.id))?.version else 0) + 1
     @cases[Int(case.id)] = Case { ..case, version }
+    @slips.retain(slip => slip.item != :case(case.id))
   }
 
   for document in documents {
     version = (@documents.get(Int(document.id))?.version else 0) + 1
     @documents[Int(document.id)] = Document { ..document, version }
+    @slips.retain(slip => slip.item != :document(document.id))
+  }
+
+  for slip in slips {
+    @slips.push(slip)
+    match slip.item {
+      :case(id) => @cases[Int(id)].version += 1
+      :document(id) => @documents[Int(id)].version += 1
+    }
   }
 }
 
@@ -87,21 +112,25 @@ pub FakeServers is Peers {
     @finish_deletions(request.at)
     if request.route is not [_, "cases"]
         and @were_cases_listed
-        and @late_changes.take() is some((cases, documents)) {
-      @put(cases, documents)
+        and @late_changes.take() is some((cases, documents, slips)) {
+      @put(cases, documents, slips)
     }
 
     @were_cases_listed = request.route is [_, "cases"]
     response = match request.route {
-      ["GET", "cases"] => page(@cases, request)
+      ["GET", "cases"] => page(@cases, request, case => case_json(case, @slips))
       ["GET", "cases", id]
         if @mishap == :removed_cases_fail_to_load and not @cases.has(number(id)) => status(500)
-      ["GET", "cases", id] => one(@cases, number(id))
-      ["GET", "documents", id] => one(@documents, number(id))
+      ["GET", "cases", id] => one(@cases.get(number(id)).map(case => case_json(case, @slips)))
+      ["GET", "documents", id] => @describe_document(number(id))
       ["PUT", "deletions", id] => @start_deletion(number(id), request)
       ["GET", "deletions", id] => @describe_deletion(number(id))
       ["DELETE", "cases", id] => @remove_case(number(id), request)
-      ["GET", "documents"] => page(@documents_for(request.query.get("case")), request)
+      ["GET", "documents"] => page(
+        @documents_for(request.query.get("case")),
+        request,
+        document => document_json(document, @slips),
+      )
       ["GET", "health"] => status(200)
       ["PUT", "documents", id, "quarantine"] => @set_state(number(id), :quarantined, request)
       ["DELETE", "documents", id, "quarantine"] => @set_state(number(id), :active, request)
@@ -127,7 +156,11 @@ fn FakeServers.set_state(
   @quarantined_at[id] = request.at
   document.state = state
   document.version += 1
-  FakeResponse { body: with_client_name(document) }
+  @describe_document(id)
+}
+
+fn FakeServers.describe_document(self, id: Int) -> FakeResponse {
+  one(@documents.get(id).map(document => document_json(document, @slips)))
 }
 
 fn FakeServers.start_deletion(edit self, id: Int, request: PeerRequest) -> FakeResponse {
@@ -201,6 +234,8 @@ fn is_running(start: Date, years: Int, holds: [Hold], today: Date) -> Bool {
     or holds.any(hold => (hold.until else today) >= today)
 }
 
+fn FakeServers.has_slip(self, item: Item) -> Bool { @slips.any(slip => slip.item == item) }
+
 fn FakeServers.must_keep_case(self, id: Int, today: Date) -> Bool {
   var linked = Set.of([CaseId(id)])
   for _ in 0..@cases.size {
@@ -216,7 +251,9 @@ fn FakeServers.must_keep_case(self, id: Int, today: Date) -> Bool {
 
   @cases.any(
     (_, case) => linked.has(case.id)
-      and (case.kind != "housing" or is_running(case.closed_on else today, 6, case.holds, today))
+      and (@has_slip(:case(case.id))
+        or case.kind != "housing"
+        or is_running(case.closed_on else today, 6, case.holds, today))
   )
 }
 
@@ -227,15 +264,14 @@ fn FakeServers.must_keep_document(self, document: Document, today: Date) -> Bool
     else => return true
   }
 
-  is_running(document.created_on, years, document.holds, today)
+  @has_slip(:document(document.id))
+    or is_running(document.created_on, years, document.holds, today)
     or document.cases.any(id => @must_keep_case(Int(id), today))
 }
 
 // ## Requests and responses
 
-fn one<T: Json>(records: Map<Int, T>, id: Int) -> FakeResponse {
-  FakeResponse { body: with_client_name(records.get(id) else return status(410)) }
-}
+fn one(record: Text?) -> FakeResponse { FakeResponse { body: record else return status(410) } }
 
 fn has_version(request: PeerRequest, version: Int) -> Bool {
   request.header("if-match") == "\"{version}\""
@@ -245,13 +281,43 @@ fn status(code: Int) -> FakeResponse { FakeResponse { status: code } }
 
 fn number(text: Str?) -> Int { text?.to_int() else panic("the command sends a number") }
 
-fn with_client_name<T: Json>(record: T) -> Text {
-  `{"client":"` + client_name + `",` + json.encode(record).trim_prefix(`{`)
+pub fn case_json(case: Case, slips: [Slip] = []) -> Text {
+  record_json(:case(case.id), slips, [
+    ("id", "{Int(case.id)}"),
+    ("version", "{case.version}"),
+    ("kind", json.encode(case.kind)),
+    ("closed_on", json.encode(case.closed_on)),
+    ("linked", json.encode(case.linked.map(id => Int(id)))),
+    ("holds", json.encode(case.holds)),
+  ])
 }
 
-fn page<T: Json>(records: Map<Int, T>, request: PeerRequest) -> FakeResponse {
+pub fn document_json(document: Document, slips: [Slip] = []) -> Text {
+  record_json(:document(document.id), slips, [
+    ("id", "{Int(document.id)}"),
+    ("version", "{document.version}"),
+    ("kind", json.encode(document.kind)),
+    ("created_on", json.encode(document.created_on)),
+    ("state", json.quote(document.state.name)),
+    ("cases", json.encode(document.cases.map(id => Int(id)))),
+    ("holds", json.encode(document.holds)),
+  ])
+}
+
+fn record_json(item: Item, slips: [Slip], fields: [(Text, Text)]) -> Text {
+  var members = "\"client\":{json.quote(client_name)}"
+  for (name, correct) in fields {
+    slip = slips.last_where(slip => slip.item == item and slip.field == name)
+    value = if slip is some(made) { made.value else continue } else { correct }
+    members.add(",\"{name}\":{value}")
+  }
+
+  "\{{members}\}"
+}
+
+fn page<T>(records: Map<Int, T>, request: PeerRequest, to_json: fn(T) -> Text) -> FakeResponse {
   after_id = number(request.query.get("after"))
   ids = records.keys().filter(id => id > after_id).sorted()
-  items = ids.first_items(page_size).map(id => with_client_name(records[id]))
+  items = ids.first_items(page_size).map(id => to_json(records[id]))
   FakeResponse { body: json.object().raw_list("items", items).finish() }
 }

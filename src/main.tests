@@ -7,9 +7,9 @@ import server/scenarios {
   count_files_containing, move_clock, kill, remove_file, run_command, set_peer, set_peer_behavior,
   write_file,
 }
-import ./fake_servers { FakeServers, client_name }
+import ./fake_servers { FakeServers, Slip, case_json, client_name, document_json }
 import ./ledger { Ledger }
-import ./records { Case, CaseId, Document, Hold }
+import ./records { Case, CaseId, Document, DocumentId, Hold }
 import ./samples { expired_case, hold_until, letter, open_case, open_ended_hold, rules_json }
 
 with scenarios, Peers = FakeServers.new()
@@ -167,6 +167,11 @@ fn pass_grace_period() {
   wait(30 * day)
 }
 
+fn drop_grace_period() {
+  write_file("office/rules.json", rules_json.replace("30", "0"))
+  Peers.set_grace(0s)
+}
+
 // The first two columns of each row of the register, as in "document 10".
 fn registered(record: Str) -> List<Text> {
   text = read_file("office/register.csv") else panic("every run leaves a register")
@@ -216,7 +221,7 @@ test "the recheck doesn't take another case for the one that it asked about" {
   with_records([expired_case(1), expired_case(2)], [letter(10, [1])], () => {
     pass_grace_period()
     Peers.put_after_listing([held(expired_case(1))])
-    set_peer_behavior("cases", Behavior { path: "/cases/1", body: json.encode(expired_case(2)) })
+    set_peer_behavior("cases", Behavior { path: "/cases/1", body: case_json(expired_case(2)) })
     result = disposal("run")
     expect result.exit_code == 1
     expect result.stderr.contains("document 10: can't recheck its cases")
@@ -229,7 +234,7 @@ test "the recheck doesn't take another document for the one that it asked about"
   with_records([expired_case(1)], [letter(10, [1]), letter(11, [1])], () => {
     pass_grace_period()
     other = Document { ..letter(11, [1]), version: 2, state: :quarantined }
-    set_peer_behavior("documents", Behavior { path: "/documents/10", body: json.encode(other) })
+    set_peer_behavior("documents", Behavior { path: "/documents/10", body: document_json(other) })
     result = disposal("run")
     expect result.exit_code == 1 and result.stderr.contains("document 10: can't recheck it")
     expect Peers.in_state(:quarantined) == [10] and registered("document") == ["document 11"]
@@ -277,7 +282,7 @@ test "a listing that's out of date doesn't lose a deletion" {
     pass_grace_period()
     _ = disposal("--wait 0s run")
     wait(1m)
-    body = json.object().raw_list("items", [json.encode(letter(10, [1]))]).finish()
+    body = json.object().raw_list("items", [document_json(letter(10, [1]))]).finish()
     set_peer_behavior("documents", Behavior { path: "/documents?after=0", body })
     expect disposal("run").exit_code == 1 and Peers.case_ids() == [1]
 
@@ -365,8 +370,7 @@ test "a hold that came after the deletion is reported" {
 
 test "a hold that comes too late to cancel is reported by the run that polls, and only once" {
   with_records([expired_case(1), open_case(2)], [letter(10, [1])], () => {
-    write_file("office/rules.json", rules_json.replace("30", "0"))
-    Peers.set_grace(0s)
+    drop_grace_period()
     Peers.set_mishap(:too_late_to_cancel)
 
     changes: List<Case> = if each(true, false) {
@@ -543,7 +547,7 @@ test "a case isn't removed on the strength of another case's documents" {
   with_records([expired_case(1), open_case(2)], [], () => {
     pass_grace_period()
     Peers.put_after_listing(documents: [letter(10, [1])])
-    body = json.object().raw_list("items", [json.encode(letter(11, [2]))]).finish()
+    body = json.object().raw_list("items", [document_json(letter(11, [2]))]).finish()
     set_peer_behavior("documents", Behavior { path: "/documents?case=1&after=0", body })
     result = disposal("run")
     expect result.exit_code == 1 and result.stderr.contains("case 1: can't recheck its documents")
@@ -607,6 +611,93 @@ test "a record that comes back from a backup is reported, and isn't registered t
     result = disposal("run")
     expect result.exit_code == 1 and result.stderr.count("the server has it again") == 2
     expect registered("document") == ["document 10"] and registered("case") == ["case 1"]
+  })
+}
+
+// ## Records that can't be read
+
+fn case_slip(id: Int, field: Str, value: Text?) -> Slip {
+  Slip { item: :case(CaseId(id)), field, value }
+}
+
+fn document_slip(id: Int, field: Str, value: Text?) -> Slip {
+  Slip { item: :document(DocumentId(id)), field, value }
+}
+
+test "an impossible date in one case doesn't stop a hold on another from working" {
+  ids = [1, 2, 3]
+  with_records(ids.map(id => expired_case(id)), ids.map(id => letter(10 * id, [id])), () => {
+    pass_grace_period()
+    Peers.set_deletion_time(2m)
+    _ = disposal("--wait 0s run")
+    Peers.put([held(expired_case(1))], slips: [case_slip(2, "closed_on", `"2015-02-30"`)])
+
+    result = disposal("run")
+    expect result.stderr == "disposal: case 2: kept, because its closed_on can't be read\n"
+    expect result.exit_code == 1 and Peers.in_state(:active) == [10, 20]
+    expect records_in_register() == ["document", "case"]
+    expect registered("document") == ["document 30"] and registered("case") == ["case 3"]
+  })
+}
+
+test "a hold that can't be read keeps the linked cases and shared documents, and isn't shown" {
+  cases = [expired_case(1, linked: [2]), expired_case(2, linked: [1]), expired_case(3)]
+  with_records(cases, [letter(10, [2]), letter(11, [1, 3]), letter(12, [3])], () => {
+    drop_grace_period()
+    Peers.put(slips: [case_slip(1, "holds", `[{"until": "ask the solicitor"}]`)])
+
+    result = disposal("run")
+    expect result.exit_code == 1 and Peers.case_ids() == [1, 2]
+    expect Peers.document_ids() == [10, 11] and Peers.in_state(:active) == [10, 11]
+    expect not (result.stdout + result.stderr).contains("ask the solicitor")
+    expect count_files_containing("ask the solicitor") == 0
+  })
+}
+
+test "a document without its holds keeps its case until it's mended" {
+  with_records([expired_case(1)], [letter(10, [1]), letter(11, [1])], () => {
+    drop_grace_period()
+    Peers.put(slips: [document_slip(10, "holds", none)])
+
+    planned = disposal("plan")
+    expect planned.exit_code == 0
+    expect planned.stdout.lines().has("document 10: keep indefinitely (its holds can't be read)")
+    expect disposal("run").exit_code == 1
+    expect Peers.case_ids() == [1] and Peers.document_ids() == [10]
+
+    Peers.put(documents: [letter(10, [1])])
+    expect disposal("run").exit_code == 0
+    expect Peers.case_ids() == [] and Peers.document_ids() == []
+  })
+}
+
+test "a case that becomes unreadable while a run polls gets its document back" {
+  with_records([expired_case(1)], [letter(10, [1])], () => {
+    drop_grace_period()
+    Peers.set_deletion_time(2h)
+    _ = tasks.all(
+      () => disposal("run"),
+      () => {
+        _ = tasks.sleep(10s)
+        expect Peers.in_state(:deleting) == [10]
+        Peers.put(slips: [case_slip(1, "kind", "null"), case_slip(1, "holds", `"yes"`)])
+      },
+    )
+    expect Peers.in_state(:active) == [10]
+    expect disposal("run") == CommandResult {
+      exit_code: 1,
+      stderr: "disposal: case 1: kept, because its kind can't be read\n",
+    }
+  })
+}
+
+test "a case whose links can't be read stops everything, and is named" {
+  with_records([expired_case(1), expired_case(7)], [letter(10, [1])], () => {
+    drop_grace_period()
+    Peers.put(slips: [case_slip(7, "linked", `"x"`)])
+    result = disposal(each("run", "plan"))
+    expect result.exit_code == 3 and result.stderr.contains("case 7")
+    expect Peers.in_state(:active) == [10]
   })
 }
 
