@@ -48,6 +48,10 @@ pub fn FakeServers.case_ids(self) -> List<Int> { @cases.keys().sorted() }
 
 pub fn FakeServers.document_ids(self) -> List<Int> { @documents.keys().sorted() }
 
+pub fn FakeServers.documents_to_keep(self, today: Date) -> List<Int> {
+  @document_ids().filter(id => @must_keep_document(@documents[id], today))
+}
+
 pub fn FakeServers.set_grace(edit self, grace: Duration) { @grace = grace }
 
 pub fn FakeServers.set_deletion_time(edit self, time: Duration) { @deletion_time = time }

@@ -9,8 +9,8 @@ import server/scenarios {
 }
 import ./fake_servers { FakeServers, Slip, case_json, client_name, document_json }
 import ./ledger { Ledger }
-import ./records { Case, CaseId, Document, DocumentId, Hold }
-import ./samples { expired_case, hold_until, letter, open_case, open_ended_hold, rules_json }
+import ./records { Case, CaseId, Document, DocumentId, Hold, Item }
+import ./samples { expired_case, hold_until, letter, open_case, open_ended_hold, rules_json, today }
 
 with scenarios, Peers = FakeServers.new()
 
@@ -698,6 +698,130 @@ test "a case whose links can't be read stops everything, and is named" {
     result = disposal(each("run", "plan"))
     expect result.exit_code == 3 and result.stderr.contains("case 7")
     expect Peers.in_state(:active) == [10]
+  })
+}
+
+// Whatever can be wrong with a field, as JSON. Many of them have a client's name in them.
+fn bad_values(field: Str) -> List<Text?> {
+  name = json.quote(client_name)
+  too_deep = "[".repeat(300) + name + "]".repeat(300)
+  wrong_types: List<Text?> = ["7", "1e999", "true", "[{name}]", "\{{name}: 1\}", too_deep]
+  bad_dates: List<Text?> = [name, `""`, `"2015-02-30"`, `"2015-1-15"`, `"2015-01-15T09:00:00Z"`]
+  particular: List<Text?> = match field {
+    "kind" => [none, "null", `"housing", "kind": "letter"`]
+    "closed_on" => bad_dates + [`null, "closed_on": "2015-01-15"`]
+    "created_on" => bad_dates + [none, "null"]
+    "holds" => [none, "null", name, "[null]", `[{"until": null}], "holds": []`]
+      + (bad_dates + wrong_types).map(until => until.map(value => "[\{\"until\": {value}\}]"))
+    "state" => [none, "null", name]
+    else => [none, "null", name, "1.5", "[null]"]
+  }
+
+  particular + wrong_types.filter(value => value != "7" or (field != "id" and field != "version"))
+}
+
+type Place = Int where 0 <= it <= 3
+data DrawnSlip { is_case: Bool, record: Place, field: Few, value: u8 }
+type DrawnSlips = List<DrawnSlip> where 1 <= it.size <= 4
+
+fn fields_of(item: Item) -> List<Text> {
+  ["kind", if item is :case(_) { "closed_on" } else { "created_on" }, "holds"]
+}
+
+fn DrawnSlip.slip(self) -> Slip {
+  item: Item = if @is_case {
+    :case(CaseId(1 + @record))
+  } else {
+    :document(DocumentId(10 + @record))
+  }
+
+  field = fields_of(item)[@field]
+  values = bad_values(field)
+  Slip { item, field, value: values[Int(@value) % values.size] }
+}
+
+type Stage = before_quarantine | in_quarantine | before_recheck | while_polling | left_pending
+
+// Changes the records at this stage of their disposal, and returns the first run that can see that.
+fn run_with_changes(stage: Stage, cases: [Case], slips: [Slip]) -> CommandResult {
+  Peers.set_deletion_time(2m)
+  if stage is not :before_quarantine { pass_grace_period() }
+  if stage is :left_pending { _ = disposal("--wait 0s run") }
+  match stage {
+    :before_quarantine | :in_quarantine | :left_pending => Peers.put(cases, slips: slips)
+    :before_recheck => Peers.put_after_listing(cases, slips: slips)
+    :while_polling => {
+      (result, _) = tasks.all(
+        () => disposal("run"),
+        () => {
+          _ = tasks.sleep(10s)
+          Peers.put(cases, slips: slips)
+        },
+      )
+      return result
+    }
+  }
+
+  disposal("run")
+}
+
+test "whenever records can't be read, they keep just what a hold would, and other holds work" (
+  drawn: DrawnSlips,
+  on_hold: Place?,
+  stage: Stage,
+) {
+  set_time_limit(120s)
+  cases = [
+    expired_case(1, linked: [2]),
+    expired_case(2, linked: [1]),
+    expired_case(3),
+    expired_case(4),
+  ]
+  documents = [letter(10, [1]), letter(11, [2, 3]), letter(12, [3]), letter(13, [4])]
+  slips = drawn.map(one => one.slip())
+  reports = Set.of(slips.map(slip => slip.item)).map(item => {
+    field = fields_of(item)
+      .first_where(name => slips.any(slip => slip.item == item and slip.field == name))
+    "disposal: {item}: kept, because its {field else panic("it has a slip")} can't be read"
+  })
+
+  with_records(cases, documents, () => {
+    first = run_with_changes(stage, if on_hold is some(at) { [held(cases[at])] } else { [] }, slips)
+    expect first.exit_code <= 1 and not (first.stdout + first.stderr).contains(client_name)
+
+    pass_grace_period()
+    last = disposal("run")
+    expect last.exit_code == 1
+      and last.stderr.lines().map(line => "{line}").sorted() == reports.sorted()
+    expect count_files_containing(client_name) == 0
+
+    // The documents that have gone are put back, so that the fakes can say which had to be kept.
+    (left, active) = (Peers.document_ids(), Peers.in_state(:active))
+    Peers.put(documents: documents.filter(document => not left.has(Int(document.id))))
+    expect left == Peers.documents_to_keep(today()) and active == left
+  })
+}
+
+test "a record that leaves no telling what it protects stops everything, and is named if it can be" (
+  is_case: Bool,
+  field_at: u8,
+  value_at: u8,
+) {
+  set_time_limit(120s)
+  (item, fields): (Item, List<Text>) = if is_case {
+    (:case(CaseId(7)), ["id", "version", "linked"])
+  } else {
+    (:document(DocumentId(70)), ["id", "version", "state", "cases"])
+  }
+
+  field = fields[Int(field_at) % fields.size]
+  values = bad_values(field)
+  with_records([expired_case(1), expired_case(7)], [letter(10, [1]), letter(70, [7])], () => {
+    Peers.put(slips: [Slip { item, field, value: values[Int(value_at) % values.size] }])
+    result = disposal(each("run", "plan"))
+    expect result.exit_code == 3 and result.stdout == "" and Peers.in_state(:active) == [10, 70]
+    expect result.stderr.contains("{item}") == (field != "id")
+    expect result.stderr.contains(field) and not result.stderr.contains(client_name)
   })
 }
 
