@@ -8,7 +8,6 @@
 5. **Should a case record stay for a document that outlives it,** such as a will? It does, and so do the cases linked to it, or nothing would say whose the document is.
 6. **Is a record's number a client detail?** It's taken not to be, since a register without numbers couldn't show what has gone.
 7. **Can this machine's clock be trusted?** It's taken to be. A clock that jumps forward shortens the grace periods that are running, and one that's fast ends periods and holds early. The alternative is to refuse to run when the servers' `Date` headers disagree with it.
-8. **Should one malformed record stop everything?** A listed record that breaks API.md, as with an impossible date, ends the run with 3 before anything is changed. So nothing is restored or canceled until it's mended, either. The alternative is to keep just that record and whatever names it.
 
 ## Rules that must always hold
 1. A document survives as long as any case that uses it must be kept.
@@ -18,6 +17,8 @@
 5. Each deletion appears in the register exactly once, and only when it has really happened.
 6. The register contains no client details.
 7. When the facts are missing or don't add up, the material is kept.
+8. A record that can't be read is never deleted, and nor is anything that it would keep if it were on hold.
+9. One record's bad kind, date or holds never stops another from being restored, or its deletion from being canceled.
 
 ## Other rules
 - Days are in UTC, by this machine's clock. A record is kept through its last day, and is due the day after. A period from 29 February ends on the 28th.
@@ -28,11 +29,12 @@
 - A deletion that a hold on a case came too late for is registered and reported. A run that has registered anything ends by listing the cases again. It reports each deleted document that has a case that now has to be kept, and each removed case that such a case links to directly. A link to a case whose removal is still to be confirmed doesn't count as a reason to keep. If the run is cut short, the next one does this, so a loss may be reported twice.
 - A case may be removed while a kept case still uses one of its documents. That document then goes with the last of its cases.
 - Linked cases are removed together, once none of them has a document to wait for. They're all rechecked before the first goes. A failure or a change after that leaves the rest.
-- A record is kept and reported if its kind isn't in the rules, if it names a case that's neither on the server nor in the register, or if it's a document with no case. The report may wait while something else keeps it indefinitely.
+- A record can't be read if its `kind`, `closed_on`, `created_on` or `holds` is missing though it's required, has the wrong type, has an impossible date or is given twice, inside a hold too. The first such field in that order is named, and its value is never shown or saved. A `closed_on` or an `until` that's left out counts as null.
+- A record is kept and reported if it can't be read, if its kind isn't in the rules, if it names a case that's neither on the server nor in the register, or if it's a document with no case. The report may wait while something else keeps it indefinitely. A record that's first found like this at a recheck, or while a run polls, is kept at once and reported by the next run.
 - A record that's in the register but back on a server, as after a backup is restored, is reported at each run and left for a person.
 - A record that someone else deletes during its grace period, or after it, is registered if the server gives the usual proof. A document that vanishes without a receipt is reported at each run, and its cases stay until the server can give one.
 - A record that's listed with an older version than the ledger has is still watched, in case its deletion was requested. Such a document keeps its cases until it changes again or goes.
 - The recheck comes just before each deletion. Where it has more than eight cases to read, one recheck serves a batch of deletions: one for each eight cases. If any of those cases has to be kept, the whole batch's grace periods start again.
-- A response about another record than the one that was asked for, or a case's list with a document that doesn't name it, counts as a failed call.
+- A response about another record than the one that was asked for, or a case's list with a document that doesn't name it, counts as a failed call. So does one, outside the two full lists, with a record whose `id`, `version`, `state`, `linked` or `cases` can't be read.
 - A run refuses to start if register.csv says anything that ledger.json doesn't. If register.csv is missing, it's written again.
 - After a failed call, the run goes on to other records if both servers pass their health checks, and stops if they don't.

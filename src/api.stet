@@ -1,6 +1,6 @@
 // What the two servers' APIs have in common. API.md describes them.
 import error
-import json { Json }
+import json { Json, RawJson }
 import web
 
 // The retries end soon, so that a deletion is never sent long after the recheck that allowed it.
@@ -10,7 +10,11 @@ pub fn with_retries(take client: web.Client) -> web.Client {
 
 // Returns none only if the server says that the record has been deleted. A 404 proves nothing,
 // since a wrong address gets one too, so it's a failure.
-pub fn get_unless_gone<T: Json + Owned>(client: web.Client, path: Url) -> T? {
+pub fn get_unless_gone<T: Owned>(
+  client: web.Client,
+  path: Url,
+  read: fn(RawJson) -> T fails error.Error,
+) -> T? {
   claim if succeeds and result is none {
     any web.Client.get failed e { e.code == "410" }
   }
@@ -22,7 +26,7 @@ pub fn get_unless_gone<T: Json + Owned>(client: web.Client, path: Url) -> T? {
     fail e
   }
 
-  response.parse_json<T>()
+  read(response.parse_json<RawJson>())
 }
 
 // The server carries out such a request only if the record still has this version, so it's safe to
@@ -31,20 +35,21 @@ pub fn if_unchanged(client: web.Client, method: Str, path: Url, version: Int) ->
   client.request(path, web.Request { method, headers: [("if-match", "\"{version}\"")] })
 }
 
-pub data Page<T> { items: List<T> }
-
-pub Page<T: Json> is Json
+pub data Page is Json { items: List<RawJson> }
 
 // Reads a whole list, which comes in order of id and ends with an empty page.
 pub fn read_pages<T: Owned>(
+  read: fn(RawJson) -> T fails error.Error,
   id_of: fn(T) -> Int,
-  page_after: fn(Int) -> Page<T> fails error.Error,
+  page_after: fn(Int) -> Page fails error.Error,
 ) -> List<T> {
   var all = List<T>(), last_id = 0
   loop {
     Page { items } = page_after(last_id)
     if items.is_empty() { return all }
-    for item in take items {
+    for sent in items {
+      item = read(sent)
+
       // Without this, a server that ignored `after` would be read forever.
       if id_of(item) <= last_id { fail error.new(502, "the list isn't in order of id") }
       last_id = id_of(item)

@@ -3,6 +3,7 @@ import error
 import web
 import ./api { Page }
 import ./clearance { CasePermit }
+import ./reading
 import ./records { Case, CaseId }
 
 pub type CaseServer { client: web.Client }
@@ -13,8 +14,9 @@ pub fn from_env() -> CaseServer {
 
 pub fn CaseServer.list(self) -> List<Case> {
   api.read_pages<Case>(
+    reading.case,
     case => Int(case.id),
-    last => @client.get_json<Page<Case>>("/cases?after={last}"),
+    last => @client.get_json<Page>("/cases?after={last}"),
   )
 }
 
@@ -25,7 +27,7 @@ pub fn CaseServer.get(self, id: CaseId) -> Case? {
   claim if succeeds and result is some(case) { case.id == id }
   claim if succeeds { last api.get_unless_gone<Case> returned result }
 
-  case = try api.get_unless_gone<Case>(@client, "/cases/{Int(id)}")
+  case = try api.get_unless_gone<Case>(@client, "/cases/{Int(id)}", reading.case)
   if case.id != id { fail error.new(502, "the response is about another case") }
   case
 }

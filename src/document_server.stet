@@ -1,9 +1,10 @@
 // The server that keeps documents.
 import error
-import json { Json }
+import json { Json, RawJson }
 import web
 import ./api { Page }
 import ./clearance { DocumentPermit }
+import ./reading
 import ./records { CaseId, Document, DocumentId, DocumentState }
 
 pub type DocumentServer { client: web.Client }
@@ -15,8 +16,9 @@ pub fn from_env() -> DocumentServer {
 
 pub fn DocumentServer.list(self) -> List<Document> {
   api.read_pages<Document>(
+    reading.document,
     document => Int(document.id),
-    last => @client.get_json<Page<Document>>("/documents?after={last}"),
+    last => @client.get_json<Page>("/documents?after={last}"),
   )
 }
 
@@ -26,8 +28,9 @@ pub fn DocumentServer.list_for(self, case: CaseId) -> List<Document> {
   }
 
   documents = api.read_pages<Document>(
+    reading.document,
     document => Int(document.id),
-    last => @client.get_json<Page<Document>>("/documents?case={Int(case)}&after={last}"),
+    last => @client.get_json<Page>("/documents?case={Int(case)}&after={last}"),
   )
   if not documents.all(document => document.cases.has(case)) {
     fail error.new(502, "the list has another case's document")
@@ -55,7 +58,8 @@ fn DocumentServer.set_quarantine(
   wanted: DocumentState,
 ) -> Int {
   path: Url = "/documents/{Int(document.id)}/quarantine"
-  changed = api.if_unchanged(@client, method, path, document.version).parse_json<Document>()
+  response = api.if_unchanged(@client, method, path, document.version)
+  changed = reading.document(response.parse_json<RawJson>())
   if changed.id != document.id or changed.state != wanted {
     fail error.new(502, "the response doesn't show the change")
   }
@@ -68,7 +72,7 @@ pub fn DocumentServer.get(self, id: DocumentId) -> Document? {
   claim if succeeds and result is some(document) { document.id == id }
   claim if succeeds { last api.get_unless_gone<Document> returned result }
 
-  document = try api.get_unless_gone<Document>(@client, "/documents/{Int(id)}")
+  document = try api.get_unless_gone<Document>(@client, "/documents/{Int(id)}", reading.document)
   if document.id != id {
     fail error.new(502, "the response is about another document")
   }

@@ -233,9 +233,15 @@ fn FakeServers.describe_deletion(self, id: Int) -> FakeResponse {
 
 // ## The sample rules, worked out without the command's code
 
-fn is_running(start: Date, years: Int, holds: [Hold], today: Date) -> Bool {
+fn well_formed<T: Owned>(take field: T?) -> T { field else panic("only a Slip spoils a field") }
+
+fn closing_day(case: Case) -> Date? {
+  if case.closed_on is :on(day) { day } else { none }
+}
+
+fn is_running(start: Date, years: Int, holds: List<Hold>?, today: Date) -> Bool {
   (start.year + years, start.month, start.day) >= (today.year, today.month, today.day)
-    or holds.any(hold => (hold.until else today) >= today)
+    or well_formed(holds).any(hold => (hold.until else today) >= today)
 }
 
 fn FakeServers.has_slip(self, item: Item) -> Bool { @slips.any(slip => slip.item == item) }
@@ -257,19 +263,19 @@ fn FakeServers.must_keep_case(self, id: Int, today: Date) -> Bool {
     (_, case) => linked.has(case.id)
       and (@has_slip(:case(case.id))
         or case.kind != "housing"
-        or is_running(case.closed_on else today, 6, case.holds, today))
+        or is_running(closing_day(case) else today, 6, case.holds, today))
   )
 }
 
 fn FakeServers.must_keep_document(self, document: Document, today: Date) -> Bool {
-  years = match document.kind {
+  years = match well_formed(document.kind) {
     "letter" => 0
     "deed" => 12
     else => return true
   }
 
   @has_slip(:document(document.id))
-    or is_running(document.created_on, years, document.holds, today)
+    or is_running(well_formed(document.created_on), years, document.holds, today)
     or document.cases.any(id => @must_keep_case(Int(id), today))
 }
 
@@ -290,7 +296,7 @@ pub fn case_json(case: Case, slips: [Slip] = []) -> Text {
     ("id", "{Int(case.id)}"),
     ("version", "{case.version}"),
     ("kind", json.encode(case.kind)),
-    ("closed_on", json.encode(case.closed_on)),
+    ("closed_on", json.encode(closing_day(case))),
     ("linked", json.encode(case.linked.map(id => Int(id)))),
     ("holds", json.encode(case.holds)),
   ])

@@ -78,10 +78,10 @@ test "a server that's down or refuses the token ends with 3" {
   })
 }
 
-test "a list that repeats itself, or has a case without its holds, is refused" {
+test "a list that repeats itself, or has a case without its links, is refused" {
   with_records([], [], () => {
-    (rest, complaint) = each((`, "holds": []`, "order of id"), ("", "holds"))
-    case = `{"id": 1, "version": 1, "kind": "housing", "linked": []` + rest + `}`
+    (rest, complaint) = each((`, "linked": []`, "order of id"), ("", "linked"))
+    case = `{"id": 1, "version": 1, "kind": "housing", "holds": []` + rest + `}`
     set_peer_behavior("cases", Behavior { body: `{"items": [` + case + `]}` })
     result = disposal("plan")
     expect result.exit_code == 3 and result.stderr.contains(complaint)
@@ -718,6 +718,26 @@ fn bad_values(field: Str) -> List<Text?> {
   }
 
   particular + wrong_types.filter(value => value != "7" or (field != "id" and field != "version"))
+}
+
+test "plan names the field, whatever is wrong with it" {
+  item = each(Item.case(CaseId(1)), Item.document(DocumentId(10)))
+  field = each(fields_of(item))
+  with_records([expired_case(1)], [letter(10, [1])], () => {
+    for value in bad_values(field) {
+      Peers.put(slips: [Slip { item, field, value }])
+      expect disposal("plan").stdout
+        .contains("{item}: keep indefinitely (its {field} can't be read)\n")
+    }
+  })
+}
+
+test "a field that may be null may be left out" {
+  with_records([expired_case(1), expired_case(2)], [], () => {
+    Peers.put(slips: [case_slip(1, "closed_on", none), case_slip(2, "holds", `[{}]`)])
+    expect disposal("plan")
+      == printed(["case 1: keep indefinitely (still open)", "case 2: keep indefinitely (hold)"])
+  })
 }
 
 type Place = Int where 0 <= it <= 3

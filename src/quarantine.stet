@@ -46,7 +46,8 @@ fn Run.quarantine(edit self, document: Document, kept_until: Date) {
     document.version
   }
 
-  due = Due { version, kind: document.kind, cases: document.cases, kept_until }
+  kind = document.kind else panic("a record that's due has a kind")
+  due = Due { version, kind, cases: document.cases, kept_until }
   if @ledger.start_grace(item, due, Clock.now()) {
     @report.done(item, "quarantined, and its grace period has begun")
   }

@@ -9,28 +9,35 @@ pub type DocumentId = distinct Int
 // An order to preserve material through the day `until`, or until further notice.
 pub data Hold is Json { until: Date? }
 
-// The lists have no defaults, so that a response that leaves out `holds` is refused and not taken
-// to mean that there are none.
-pub data Case is Json {
+pub type Closing = open | on(Date) | unreadable
+
+// In a Case or a Document, none means that the field can't be read. So a record that's sent without
+// `holds` isn't taken to have no holds.
+pub data Case {
   id: CaseId,
   version: Int,
-  kind: Text,
-  closed_on: Date?,
+  kind: Text?,
+  closed_on: Closing,
   linked: List<CaseId>,
-  holds: List<Hold>,
+  holds: List<Hold>?,
 }
 
 pub type DocumentState = active | quarantined | deleting
 
-pub data Document is Json {
+pub DocumentState is Json
+
+pub data Document {
   id: DocumentId,
   version: Int,
-  kind: Text,
-  created_on: Date,
+  kind: Text?,
+  created_on: Date?,
   state: DocumentState,
   cases: List<CaseId>,
-  holds: List<Hold>,
+  holds: List<Hold>?,
 }
+
+// The fields of a record, by their names in API.md.
+pub type Field = id | version | kind | closed_on | created_on | state | linked | cases | holds
 
 // Names a record on either server.
 pub type Item = case(CaseId) | document(DocumentId)

@@ -44,7 +44,8 @@ fn Run.watch_cases(edit self, listing: Listing, schedule: Schedule) {
   for id, case in listing.cases {
     item = Item.case(id)
     if schedule.due_after(item, @today) is some(kept_until) {
-      due = Due { version: case.version, kind: case.kind, cases: [], kept_until }
+      kind = case.kind else panic("a record that's due has a kind")
+      due = Due { version: case.version, kind, cases: [], kept_until }
       if @ledger.start_grace(item, due, Clock.now()) {
         @report.done(item, "due, and its grace period has begun")
       }

@@ -59,6 +59,7 @@ fn describe(reason: Reason) -> Text {
 
 fn describe_doubt(doubt: Doubt) -> Text {
   match doubt {
+    :unreadable(field) => "its {field} can't be read"
     :unknown_kind => "its kind isn't in rules.json"
     :unknown_case(id) => "it names {Item.case(id)}, which isn't on the server or in the register"
     :no_case => "it belongs to no case"

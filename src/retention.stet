@@ -1,6 +1,6 @@
 // How long one case or document has to be kept on its own account, and why.
 import time { Date }
-import ./records { Case, CaseId, Document, Hold }
+import ./records { Case, CaseId, Document, Field, Hold }
 import ./rules { Period, Rules }
 
 // The record is kept through `last_day`, or indefinitely if that's none.
@@ -9,7 +9,12 @@ pub data Retention { last_day: Date?, reason: Reason }
 pub type Reason = period | hold | open | linked_to(CaseId) | used_by(CaseId) | doubt(Doubt)
 
 // Something that a person has to put right before the record can have a disposal date.
-pub type Doubt = unknown_kind | unknown_case(CaseId) | no_case | back_after_deletion
+pub type Doubt =
+  | unreadable(Field)
+  | unknown_kind
+  | unknown_case(CaseId)
+  | no_case
+  | back_after_deletion
 
 pub fn in_doubt(doubt: Doubt) -> Retention { Retention { last_day: none, reason: :doubt(doubt) } }
 
@@ -36,12 +41,17 @@ spec fn has_expired(period: Period?, start: Date, holds: [Hold], today: Date) ->
 }
 
 pub spec fn case_has_expired(case: Case, rules: Rules, today: Date) -> Bool {
-  case.closed_on is some(closed_on)
-    and has_expired(rules.cases.get(case.kind), closed_on, case.holds, today)
+  case.kind is some(kind)
+    and case.closed_on is :on(closed_on)
+    and case.holds is some(holds)
+    and has_expired(rules.cases.get(kind), closed_on, holds, today)
 }
 
 pub spec fn document_has_expired(document: Document, rules: Rules, today: Date) -> Bool {
-  has_expired(rules.documents.get(document.kind), document.created_on, document.holds, today)
+  document.kind is some(kind)
+    and document.created_on is some(created_on)
+    and document.holds is some(holds)
+    and has_expired(rules.documents.get(kind), created_on, holds, today)
 }
 
 pub fn of_case(case: Case, rules: Rules) -> Retention {
@@ -49,9 +59,17 @@ pub fn of_case(case: Case, rules: Rules) -> Retention {
     result.is_over(today) == case_has_expired(case, rules, today)
   }
 
-  closed_on = case.closed_on else return Retention { last_day: none, reason: :open }
-  period = rules.cases.get(case.kind) else return in_doubt(:unknown_kind)
-  with_holds(period, closed_on, case.holds)
+  // **A case that can't be read is kept indefinitely,** whatever the rest of it says.
+  claim (result.last_day is none and result.reason is :doubt(:unreadable(_)))
+    == (case.kind is none or case.closed_on is :unreadable or case.holds is none)
+
+  kind = case.kind else return in_doubt(:unreadable(:kind))
+  if case.closed_on is :unreadable { return in_doubt(:unreadable(:closed_on)) }
+  holds = case.holds else return in_doubt(:unreadable(:holds))
+
+  :on(closed_on) = case.closed_on else return Retention { last_day: none, reason: :open }
+  period = rules.cases.get(kind) else return in_doubt(:unknown_kind)
+  with_holds(period, closed_on, holds)
 }
 
 pub fn of_document(document: Document, rules: Rules) -> Retention {
@@ -59,8 +77,16 @@ pub fn of_document(document: Document, rules: Rules) -> Retention {
     result.is_over(today) == document_has_expired(document, rules, today)
   }
 
-  period = rules.documents.get(document.kind) else return in_doubt(:unknown_kind)
-  with_holds(period, document.created_on, document.holds)
+  // **A document that can't be read is kept indefinitely.**
+  claim (result.last_day is none and result.reason is :doubt(:unreadable(_)))
+    == (document.kind is none or document.created_on is none or document.holds is none)
+
+  kind = document.kind else return in_doubt(:unreadable(:kind))
+  created_on = document.created_on else return in_doubt(:unreadable(:created_on))
+  holds = document.holds else return in_doubt(:unreadable(:holds))
+
+  period = rules.documents.get(kind) else return in_doubt(:unknown_kind)
+  with_holds(period, created_on, holds)
 }
 
 fn with_holds(period: Period, start: Date, holds: [Hold]) -> Retention {

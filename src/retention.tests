@@ -24,10 +24,16 @@ test "the longest hold extends a case, and a short one doesn't shorten it" {
   var case = Case { ..expired_case(1), holds: [hold_until("2021-01-01")] }
   expect of_case(case, sample_rules()) == until("2026-01-15", :period)
 
-  case.holds = [hold_until("2028-01-01"), hold_until("9999-12-31"), hold_until("2027-01-01")]
+  var holds: List<Hold> = [
+    hold_until("2028-01-01"),
+    hold_until("9999-12-31"),
+    hold_until("2027-01-01"),
+  ]
+  case.holds = holds
   expect of_case(case, sample_rules()) == until("9999-12-31", :hold)
 
-  case.holds.insert(1, open_ended_hold)
+  holds.insert(1, open_ended_hold)
+  case.holds = holds
   expect of_case(case, sample_rules()) == indefinite(:hold)
 }
 

@@ -30,14 +30,14 @@ pub fn expired_case(id: Int, linked: [Int] = []) -> Case {
     id: CaseId(id),
     version: 1,
     kind: "housing",
-    closed_on: date("2020-01-15"),
+    closed_on: :on(date("2020-01-15")),
     linked: linked.map(other => CaseId(other)),
     holds: [],
   }
 }
 
 pub fn open_case(id: Int, linked: [Int] = []) -> Case {
-  Case { ..expired_case(id, linked), closed_on: none }
+  Case { ..expired_case(id, linked), closed_on: :open }
 }
 
 pub fn letter(id: Int, cases: [Int]) -> Document {

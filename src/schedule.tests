@@ -66,7 +66,12 @@ test "matches a simple model" (sketches: [Sketch; 6], used_by: List<Few>) {
   var cases = List<Case>(), years = List<Int>()
   for id, sketch in sketches {
     var case = expired_case(id, sketch.linked.map(other => Int(other)))
-    case.closed_on = sketch.closed_in.map(year => date("{2010 + year}-01-01"))
+    case.closed_on = if sketch.closed_in is some(year) {
+      :on(date("{2010 + year}-01-01"))
+    } else {
+      :open
+    }
+
     var last_year = sketch.closed_in.map(year => 2016 + year) else never_ends
     if sketch.held_until is some(year) {
       case.holds = [hold_until("{2018 + year}-01-01")]
