@@ -23,12 +23,16 @@ pub shared type FakeServers {
   grace: Duration = 720h,
   deletion_time: Duration = 3s,
   mishap: Mishap? = none,
+  // By server. One that isn't here agrees with the command's clock.
+  date_headers: Map<Text, DateHeader> = Map(),
   // Staff save these just after the cases are next listed.
   late_changes: (List<Case>, List<Document>, List<Slip>)? = none,
   were_cases_listed: Bool = false,
   // Staff save these just after the call that has this key, such as "GET deletions 10".
   changes_after_call: Map<Text, List<Case>> = Map(),
 }
+
+pub type DateHeader = ahead_by(Duration) | missing | garbled
 
 pub type Mishap =
   | deletions_fail
@@ -57,6 +61,10 @@ pub fn FakeServers.set_grace(edit self, grace: Duration) { @grace = grace }
 pub fn FakeServers.set_deletion_time(edit self, time: Duration) { @deletion_time = time }
 
 pub fn FakeServers.set_mishap(edit self, mishap: Mishap?) { @mishap = mishap }
+
+pub fn FakeServers.set_date_header(edit self, server: Str, header: DateHeader) {
+  @date_headers[server] = header
+}
 
 pub fn FakeServers.put_after_listing(
   edit self,
@@ -135,7 +143,7 @@ pub FakeServers is Peers {
         request,
         document => document_json(document, @slips),
       )
-      ["GET", "health"] => status(200)
+      ["GET", "health"] => @describe_health(request)
       ["PUT", "documents", id, "quarantine"] => @set_state(number(id), :quarantined, request)
       ["DELETE", "documents", id, "quarantine"] => @set_state(number(id), :active, request)
       else => status(404)
@@ -144,6 +152,16 @@ pub FakeServers is Peers {
     if @changes_after_call.swap_remove(request.route.join(" ")) is some(cases) { @put(cases) }
     response
   }
+}
+
+fn FakeServers.describe_health(self, request: PeerRequest) -> FakeResponse {
+  date = match @date_headers.get(request.peer) else :ahead_by(0s) {
+    :ahead_by(lead) => time.format_http(request.at + lead)
+    :missing => return status(200)
+    :garbled => client_name
+  }
+
+  FakeResponse { headers: [("date", date)] }
 }
 
 fn FakeServers.set_state(

@@ -845,6 +845,55 @@ test "a record that leaves no telling what it protects stops everything, and is 
   })
 }
 
+// ## Clocks
+
+// Returns what the run says, once it's known to have ended with 3 and only read from the servers.
+fn refused_run() -> Text {
+  since = checkpoint()
+  result = disposal("run")
+  expect result.exit_code == 3 and result.stdout == ""
+  expect since.outgoing_calls("").size == since.outgoing_calls("GET").size
+  result.stderr
+}
+
+test "a fast clock doesn't end a hold early, and plan doesn't check it" {
+  on_hold = Case { ..expired_case(1), holds: [hold_until("2027-02-19")] }
+  with_records([on_hold], [letter(10, [1])], () => {
+    drop_grace_period()
+    for server in ["cases", "documents"] { Peers.set_date_header(server, :ahead_by(-60 * day)) }
+
+    complaint = refused_run()
+    expect complaint.contains("clock")
+    expect complaint.contains("2026-12-31T09:00:") and complaint.contains("2027-03-01T09:00:")
+    expect disposal("plan") == printed([
+      "case 1: due, was to be kept until 2027-02-19 (hold)",
+      "document 10: due, was to be kept until 2027-02-19 (used by case 1)",
+    ])
+  })
+}
+
+test "one server's clock may be four minutes ahead, but not six" {
+  with_records([expired_case(1)], [letter(10, [1])], () => {
+    drop_grace_period()
+    Peers.set_date_header("documents", :ahead_by(6m))
+    expect refused_run().contains("document server") and Peers.in_state(:active) == [10]
+
+    Peers.set_date_header("documents", :ahead_by(4m))
+    expect disposal("run").exit_code == 0
+    expect Peers.case_ids() == [] and Peers.document_ids() == []
+  })
+}
+
+test "a server that doesn't give its time stops the run" {
+  with_records([expired_case(1)], [letter(10, [1])], () => {
+    drop_grace_period()
+    Peers.set_date_header("cases", each(:missing, :garbled))
+    complaint = refused_run()
+    expect complaint.contains("case server") and complaint.contains("clock")
+    expect not complaint.contains(client_name)
+  })
+}
+
 // ## Failures and races
 //
 // The fakes refuse any deletion that breaks a rule, so these tests only have to check the end.
