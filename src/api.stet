@@ -1,11 +1,38 @@
 // What the two servers' APIs have in common. API.md describes them.
 import error
 import json { Json, RawJson }
+import time
 import web
 
 // The retries end soon, so that a deletion is never sent long after the recheck that allowed it.
 pub fn with_retries(take client: web.Client) -> web.Client {
   web.Client { ..client, retry: web.Retry { max_attempts: 3, time_limit: 30s } }
+}
+
+// The time by a server's clock and by this machine's. The server's is none if its `Date` header is
+// missing or can't be read.
+pub data Clocks { server: Moment?, machine: Moment }
+
+// Fails unless the server is working.
+pub fn check_health(client: web.Client) -> Clocks {
+  claim if succeeds {
+    last web.Client.get returned response
+      and last read_clocks(read) returned result
+      and identical(read, response)
+  }
+
+  read_clocks(client.get("/health"))
+}
+
+fn read_clocks(response: web.Response) -> Clocks {
+  claim last Clock.now returned now and result.machine == now
+  claim if result.server is some(server) {
+    response.header("date") is some(date) and time.parse_http(date, result.machine) == server
+  }
+
+  machine = Clock.now()
+  date = response.header("date") else return Clocks { server: none, machine }
+  Clocks { server: time.parse_http(date, machine), machine }
 }
 
 // Returns none only if the server says that the record has been deleted. A 404 proves nothing,

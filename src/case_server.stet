@@ -1,7 +1,7 @@
 // The server that keeps cases.
 import error
 import web
-import ./api { Page }
+import ./api { Clocks, Page }
 import ./clearance { CasePermit }
 import ./reading
 import ./records { Case, CaseId }
@@ -20,7 +20,13 @@ pub fn CaseServer.list(self) -> List<Case> {
   )
 }
 
-pub fn CaseServer.check_it_answers(self) { _ = @client.get("/health") }
+pub fn CaseServer.check_health(self) -> Clocks {
+  claim if succeeds {
+    last api.check_health(client) returned result and identical(client, @client)
+  }
+
+  api.check_health(@client)
+}
 
 // Returns none if the case has been removed.
 pub fn CaseServer.get(self, id: CaseId) -> Case? {

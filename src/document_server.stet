@@ -2,7 +2,7 @@
 import error
 import json { Json, RawJson }
 import web
-import ./api { Page }
+import ./api { Clocks, Page }
 import ./clearance { DocumentPermit }
 import ./reading
 import ./records { CaseId, Document, DocumentId, DocumentState }
@@ -39,7 +39,13 @@ pub fn DocumentServer.list_for(self, case: CaseId) -> List<Document> {
   documents
 }
 
-pub fn DocumentServer.check_it_answers(self) { _ = @client.get("/health") }
+pub fn DocumentServer.check_health(self) -> Clocks {
+  claim if succeeds {
+    last api.check_health(client) returned result and identical(client, @client)
+  }
+
+  api.check_health(@client)
+}
 
 // Returns the document's new version.
 pub fn DocumentServer.quarantine(self, document: Document) -> Int {

@@ -7,7 +7,7 @@ import server/scenarios {
   count_files_containing, move_clock, kill, remove_file, run_command, set_peer, set_peer_behavior,
   write_file,
 }
-import ./fake_servers { FakeServers, Slip, case_json, client_name, document_json }
+import ./fake_servers { DateHeader, FakeServers, Slip, case_json, client_name, document_json }
 import ./ledger { Ledger }
 import ./records { Case, CaseId, Document, DocumentId, Hold, Item }
 import ./samples { expired_case, hold_until, letter, open_case, open_ended_hold, rules_json, today }
@@ -891,6 +891,48 @@ test "a server that doesn't give its time stops the run" {
     complaint = refused_run()
     expect complaint.contains("case server") and complaint.contains("clock")
     expect not complaint.contains(client_name)
+  })
+}
+
+// A header drops the fraction of a second, so a clock that's just five minutes behind seems more.
+type FairLead = Int where -299 <= it <= 300
+type Excess = Int where 2 <= it <= 500_000_000
+
+// A server's clock, in seconds.
+type DrawnClock = fair(FairLead) | fast(Excess) | slow(Excess) | missing | garbled
+
+fn DrawnClock.header(self) -> DateHeader {
+  match self {
+    :fair(lead) => :ahead_by(1s * lead)
+    :fast(excess) => :ahead_by(5m + 1s * excess)
+    :slow(excess) => :ahead_by(-5m - 1s * excess)
+    :missing => :missing
+    :garbled => :garbled
+  }
+}
+
+test "whatever a run has to do, it does it if both clocks agree, and otherwise changes nothing" (
+  cases: DrawnClock,
+  documents: DrawnClock,
+  earlier: Events,
+) {
+  set_time_limit(120s)
+  with_office(() => {
+    pass_grace_period()
+    for event in earlier { play(event) }
+
+    // Any save would write this again.
+    remove_file("office/register.csv")
+    ledger_before = read_file("office/ledger.json")
+    Peers.set_date_header("cases", cases.header())
+    Peers.set_date_header("documents", documents.header())
+    if cases is :fair(_) and documents is :fair(_) { return play(:run) }
+
+    complaint = refused_run()
+    expect complaint.contains("clock")
+    expect complaint.contains(if documents is :fair(_) { "case server" } else { "document server" })
+    expect read_file("office/ledger.json") == ledger_before
+    expect read_file("office/register.csv") is none
   })
 }
 

@@ -27,11 +27,11 @@ pub fn Servers.list_cases(self) -> List<Case> {
 }
 
 pub fn Servers.check_they_answer(self) {
-  @documents.check_it_answers() catch e {
+  _ = @documents.check_health() catch e {
     fail ServerFailure { message: "stopped, as the document server isn't working: {e}" }
   }
 
-  @cases.check_it_answers() catch e {
+  _ = @cases.check_health() catch e {
     fail ServerFailure { message: "stopped, as the case server isn't working: {e}" }
   }
 }
