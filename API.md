@@ -7,7 +7,7 @@ Both servers speak JSON, and take a token as `Authorization: Bearer TOKEN`.
 - A **hold** is `{"until": "2030-01-01"}`, which covers that day too, or `{"until": null}` for one with no end.
 - A **list** is `{"items": [...]}`, with the next few records whose ids are above `after`, in order of id. An empty page ends it.
 - Every **write** has `If-Match: "VERSION"`. If the record has another version, the server changes nothing and responds with 412.
-- `GET /health` responds with 200 if the server is working and the token is good.
+- `GET /health` responds with 200 if the server is working and the token is good. The response must have a `Date` header, with the time by the server's clock.
 - Every field below is required, except those that may be null. Other fields, such as names and titles, are ignored.
 
 ## The case server

@@ -7,7 +7,6 @@
 4. **How far does a link reach?** It's taken to work in both directions and through any number of cases, which keeps the most. Sharing a document doesn't link two cases.
 5. **Should a case record stay for a document that outlives it,** such as a will? It does, and so do the cases linked to it, or nothing would say whose the document is.
 6. **Is a record's number a client detail?** It's taken not to be, since a register without numbers couldn't show what has gone.
-7. **Can this machine's clock be trusted?** It's taken to be. A clock that jumps forward shortens the grace periods that are running, and one that's fast ends periods and holds early. The alternative is to refuse to run when the servers' `Date` headers disagree with it.
 
 ## Rules that must always hold
 1. A document survives as long as any case that uses it must be kept.
@@ -19,6 +18,7 @@
 7. When the facts are missing or don't add up, the material is kept.
 8. A record that can't be read is never deleted, and nor is anything that it would keep if it were on hold.
 9. One record's bad kind, date or holds never stops another from being restored, or its deletion from being canceled.
+10. A run changes nothing on a server unless it has found that both servers agree with its clock.
 
 ## Other rules
 - Days are in UTC, by this machine's clock. A record is kept through its last day, and is due the day after. A period from 29 February ends on the 28th.
@@ -36,5 +36,6 @@
 - A record that's listed with an older version than the ledger has is still watched, in case its deletion was requested. Such a document keeps its cases until it changes again or goes.
 - The recheck comes just before each deletion. Where it has more than eight cases to read, one recheck serves a batch of deletions: one for each eight cases. If any of those cases has to be kept, the whole batch's grace periods start again.
 - A response about another record than the one that was asked for, or a case's list with a document that doesn't name it, counts as a failed call. So does one, outside the two full lists, with a record whose `id`, `version`, `state`, `linked` or `cases` can't be read.
+- A run checks the clocks once, before it writes anything to the folder. It asks the document server first, and names only the first server that disagrees, gives no time or fails its health check.
 - A run refuses to start if register.csv says anything that ledger.json doesn't. If register.csv is missing, it's written again.
 - After a failed call, the run goes on to other records if both servers pass their health checks, and stops if they don't.

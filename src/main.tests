@@ -144,9 +144,16 @@ test "one document's failure doesn't stop the others" {
 test "a server that stops working ends the run at its first failure" {
   with_records([expired_case(1)], [letter(10, [1]), letter(11, [1])], () => {
     set_peer_behavior("documents", Behavior { path: "/documents/", response: :stall })
-    set_peer_behavior("documents", Behavior { path: "/health", response: :stall })
     since = checkpoint()
-    expect disposal("run").exit_code == 3
+    (result, _) = tasks.all(
+      () => disposal("run"),
+      () => {
+        // By now, the run has checked the clocks and is waiting for its first write.
+        _ = tasks.sleep(1s)
+        set_peer_behavior("documents", Behavior { path: "/health", response: :stall })
+      },
+    )
+    expect result.exit_code == 3 and result.stderr.contains("document 10: can't quarantine it")
     expect since.outgoing_calls("PUT /documents/11").is_empty()
   })
 }
@@ -891,6 +898,22 @@ test "a server that doesn't give its time stops the run" {
     complaint = refused_run()
     expect complaint.contains("case server") and complaint.contains("clock")
     expect not complaint.contains(client_name)
+  })
+}
+
+test "a server that fails its health check stops the run before it starts" {
+  with_records([expired_case(1)], [letter(10, [1])], () => {
+    (server, name) = each(("cases", "case server"), ("documents", "document server"))
+    set_peer_behavior(server, Behavior { path: "/health", response: :status(500) })
+    expect refused_run().contains("can't check the {name}'s clock")
+  })
+}
+
+test "the limit is five minutes, to the second" {
+  with_records([], [], () => {
+    (lead, exit_code) = each((5m, 0), (5m + 1s, 3), (-5m + 1s, 0), (-5m - 1s, 3))
+    Peers.set_date_header(each("cases", "documents"), :ahead_by(lead))
+    expect disposal("run").exit_code == exit_code
   })
 }
 

@@ -66,6 +66,7 @@ pub fn dispose(path: Path, take servers: Servers, patience: Duration) -> Int {
   rules = folder.read_rules(path)
   _lock = folder.lock(path)
   ledger = folder.read_ledger(path)
+  servers.check_clocks()
 
   // Nothing is touched on a server unless it can be recorded.
   folder.save(path, ledger)

@@ -1,4 +1,5 @@
 // The two servers together.
+import ./api { Clocks }
 import ./case_server { CaseServer }
 import ./document_server { DocumentServer }
 import ./records { Case }
@@ -24,6 +25,35 @@ pub fn Servers.list(self) -> Listing {
 
 pub fn Servers.list_cases(self) -> List<Case> {
   @cases.list() catch e { fail ServerFailure { message: "can't list the cases: {e}" } }
+}
+
+const max_clock_difference = 5m
+
+// A wrong clock would end periods and holds early, so each server has to confirm this machine's.
+pub fn Servers.check_clocks(self) {
+  documents = @documents.check_health() catch e {
+    fail ServerFailure { message: "can't check the document server's clock: {e}" }
+  }
+
+  check_agreement("document server", documents)
+
+  cases = @cases.check_health() catch e {
+    fail ServerFailure { message: "can't check the case server's clock: {e}" }
+  }
+
+  check_agreement("case server", cases)
+}
+
+fn check_agreement(name: Literal, clocks: Clocks) {
+  server = clocks.server else fail ServerFailure {
+    message: "can't check the {name}'s clock: its Date header is missing or can't be read",
+  }
+
+  if max(server, clocks.machine) - min(server, clocks.machine) > max_clock_difference {
+    fail ServerFailure {
+      message: "stopped, as the {name}'s clock says {server}, but this machine's says {clocks.machine}",
+    }
+  }
 }
 
 pub fn Servers.check_they_answer(self) {
