@@ -1,12 +1,7 @@
 # Notes
 
 ## Open questions
-1. **What are the two servers' APIs?** SPEC.md gives none, so API.md sets out the ones that the command expects. It relies on numbers for ids, on writes that are conditional on a version, and on quarantine being used for disposal alone. Check it against the real servers before the first run.
-2. **Can the servers close the last gap?** A hold is placed on one server and a document is deleted on the other, and no transaction spans them. A run looks for holds each time that it polls, which it begins once it has made all of its requests. A deletion that finishes before the next look, or after `--wait` has run out, isn't stopped. If the hold is on a case, the loss is reported. But a hold on the document itself, or its use by another case, vanishes with it, and only the document server can report that loss. It could also refuse such changes to a document that's being deleted, or cancel the deletion. Likewise, a document that's filed to a case just as the case is removed is left with no case, and is kept and reported from the next run on.
-3. **Does "each kind" mean cases or documents?** It's taken to mean both. A case's period runs from its closing, and a document's from its creation. The later date wins.
-4. **How far does a link reach?** It's taken to work in both directions and through any number of cases, which keeps the most. Sharing a document doesn't link two cases.
-5. **Should a case record stay for a document that outlives it,** such as a will? It does, and so do the cases linked to it, or nothing would say whose the document is.
-6. **Is a record's number a client detail?** It's taken not to be, since a register without numbers couldn't show what has gone.
+None.
 
 ## Rules that must always hold
 1. A document survives as long as any case that uses it must be kept.
@@ -21,6 +16,10 @@
 10. A run changes nothing on a server unless it has found that both servers agree with its clock.
 
 ## Other rules
+- Both cases and documents have kinds, each with a period. A document is kept until the later of its own date and its cases'.
+- A link works in both directions, and through any number of cases. Sharing a document doesn't link two cases.
+- A case stays for a document that outlives it, such as a will, and so do the cases linked to it.
+- A record's number isn't a client detail.
 - Days are in UTC, by this machine's clock. A record is kept through its last day, and is due the day after. A period from 29 February ends on the 28th.
 - A hold on a document covers that document. A hold on a case covers its documents, and the linked cases with theirs. A hold that ends doesn't start a new period.
 - A case has a grace period too, from the run that first finds it due.
