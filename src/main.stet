@@ -7,7 +7,7 @@ import client
 import io
 import time
 import web
-import ./api { Clocks }
+import ./api
 import ./case_server { CaseServer }
 import ./clearance { Expired }
 import ./document_server { DocumentServer }
@@ -75,19 +75,9 @@ claim before Ledger.start_grace(_, _, _, now) { last Clock.now returned now }
 
 // **A run changes nothing, on a server or in the folder, until it has found that both servers agree
 // with its clock.**
-claim before api.if_unchanged(_, _, _, _) { have_both_servers_agreed() }
-claim before folder.save(_, _) { have_both_servers_agreed() }
+claim before api.if_unchanged(_, _, _, _) { Servers.check_clocks returned _ }
+claim before folder.save(_, _) { Servers.check_clocks returned _ }
 claim never uses network except [web.Client.get, web.Client.get_json, api.if_unchanged]
-
-spec fn have_both_servers_agreed() -> Bool {
-  (any CaseServer.check_health returned clocks { are_within_five_minutes(clocks) })
-    and any DocumentServer.check_health returned clocks { are_within_five_minutes(clocks) }
-}
-
-spec fn are_within_five_minutes(clocks: Clocks) -> Bool {
-  clocks.server is some(server)
-    and -300_000_000 <= server.micros() - clocks.machine.micros() <= 300_000_000
-}
 
 // The kept cases that a removal goes by are those of this run's listing and the charity's rules.
 claim before Schedule.new(_, rules, gone) {

@@ -31,6 +31,10 @@ const max_clock_difference = 5m
 
 // A wrong clock would end periods and holds early, so each server has to confirm this machine's.
 pub fn Servers.check_clocks(self) {
+  claim succeeds
+    == ((any CaseServer.check_health returned clocks { are_within_five_minutes(clocks) })
+      and any DocumentServer.check_health returned clocks { are_within_five_minutes(clocks) })
+
   documents = @documents.check_health() catch e {
     fail ServerFailure { message: "can't check the document server's clock: {e}" }
   }
@@ -54,6 +58,11 @@ fn check_agreement(name: Literal, clocks: Clocks) {
       message: "stopped, as the {name}'s clock says {server}, but this machine's says {clocks.machine}",
     }
   }
+}
+
+spec fn are_within_five_minutes(clocks: Clocks) -> Bool {
+  clocks.server is some(server)
+    and -300_000_000 <= server.micros() - clocks.machine.micros() <= 300_000_000
 }
 
 pub fn Servers.check_they_answer(self) {
