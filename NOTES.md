@@ -14,6 +14,9 @@ None.
 8. A record that can't be read is never deleted, and nor is anything that it would keep if it were on hold.
 9. One record's bad kind, date or holds never stops another from being restored, or its deletion from being canceled.
 10. A run changes nothing on a server unless it has found that both servers agree with its clock.
+11. With approvers, a record's destruction is requested only under a saved approval that still stands, for the very version and disposal date that were proposed.
+12. A proposal never gains a record, and no record is in two waiting or approved proposals at once, unless dropped from the earlier.
+13. The register names only an approval that was really given for that record, by a name that was then among the approvers.
 
 ## Other rules
 - Both cases and documents have kinds, each with a period. A document is kept until the later of its own date and its cases'.
@@ -38,3 +41,17 @@ None.
 - A run checks the clocks once, before it writes anything to the folder. It asks the document server first, and names only the first server that disagrees, gives no time or fails its health check.
 - A run refuses to start if register.csv says anything that ledger.json doesn't. If register.csv is missing, it's written again.
 - After a failed call, the run goes on to other records if both servers pass their health checks, and stops if they don't.
+
+### Approval
+- `"approvers": null` is refused, like an empty list or name. `--by` has to spell a name exactly. An approval stands if its approver later leaves the list.
+- Approval may come during the grace period or after it. It shortens nothing, and overrides no hold.
+- Linked cases wait until all are approved. A document needs only its own approval.
+- Whatever stops or restarts a record's grace period drops it from its proposal for good. The others stay approved.
+- A run that has checked the clocks drops all of a proposal's records if a period in its totals has changed in length, or gone. "72 months" is as long as "6 years". Neither that nor a withdrawal starts a grace period again, and a proposal that has lost its records keeps its heading.
+- After a withdrawal, the next run restores each document that's being deleted, if it was in that proposal or its deletion was requested under it. A later run quarantines it afresh. If the server refuses, the run says so and ends with 1.
+- A pending deletion isn't canceled just because approvers are added, or because its record is dropped.
+- The register gives the approval under which this command last requested the deletion, even if a withdrawal or a hold then came too late, or rules.json no longer has approvers. The cells are empty if someone else deleted the record first. But a run that's killed counts as having made each request for a record that was approved and past its grace period.
+- A register with the old seven columns gains three empty cells in each row at the next save. One that leaves out the approval of a row that it lists counts as edited.
+- `propose`, `approve` and `withdraw` don't save over an edited register either. `show` and `proposals` work while the folder is in use. All five need a valid rules.json.
+- `show` works out `grace ends` from today's `grace_days`. Kinds are sorted without regard to ASCII capitals.
+- A run that ends with 2 or 3 doesn't print `waiting for approval`.
