@@ -9,7 +9,7 @@ fn Run.has_waited(self, item: Item) -> Bool {
 // Returns the documents whose deletion the server has accepted.
 fn Run.request_deletions(edit self, listing: Listing, schedule: Schedule) -> List<DocumentId> {
   ready = listing.documents.filter_map((id, document) => {
-    if document.state is not :deleting and @has_waited(:document(id)) { id } else { none }
+    if document.state is not :deleting and @is_ready(:document(id)) { id } else { none }
   })
 
   var requested = List<DocumentId>()

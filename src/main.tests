@@ -1247,3 +1247,34 @@ test "however documents are shared, rechecks don't grow with the square of the l
   set_time_limit(120s)
   expect cases_read_for_ring(id => others[id - 1].map(other => Int(other))) <= 24 * 8 + 48
 }
+
+// ## Approval
+
+fn edit_rules(from: Str, to: Str) {
+  text = read_file("office/rules.json") else panic("the office has rules")
+  expect text.contains(from)
+  write_file("office/rules.json", text.replace(from, to))
+}
+
+const approvers_json = `"approvers": ["director", "solicitor"], `
+
+fn add_approvers() { edit_rules(`"grace_days"`, approvers_json + `"grace_days"`) }
+
+// Case 1 has documents 10 and 11. There are approvers, and no grace period.
+fn with_approvers(scene: fn()) {
+  with_records([expired_case(1)], [letter(10, [1]), letter(11, [1])], () => {
+    drop_grace_period()
+    add_approvers()
+    scene()
+  })
+}
+
+test "with approvers, a run destroys nothing by itself, and counts what's past its grace period" {
+  with_records([expired_case(1), expired_case(2)], [letter(10, [1])], () => {
+    add_approvers()
+    expect not disposal("run").stdout.contains("waiting")
+    wait(30 * day)
+    expect disposal("run") == printed(["waiting for approval: 3"])
+    expect Peers.case_ids() == [1, 2] and Peers.in_state(:quarantined) == [10]
+  })
+}

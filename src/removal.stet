@@ -79,8 +79,7 @@ fn Run.remove_cases(edit self, listing: Listing, schedule: Schedule) {
   for number, group in schedule.groups {
     invariant adds_no_watch(old @ledger, @ledger)
 
-    if not blockers.has(number)
-        and group.all(id => @has_waited(:case(id)) and not waiting.has(id)) {
+    if not blockers.has(number) and group.all(id => @is_ready(:case(id)) and not waiting.has(id)) {
       @remove_group(group, kept, waiting)
     }
   }

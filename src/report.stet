@@ -28,6 +28,10 @@ pub fn Report.doubts(edit self, schedule: Schedule) {
   }
 }
 
+pub fn Report.waiting_for_approval(self, count: Int) {
+  if count > 0 { Console.print("waiting for approval: {count}") }
+}
+
 pub fn print_schedule(listing: Listing, schedule: Schedule, today: Date) {
   var waits_for = Map<Item, Item>()
   for group, document in schedule.blockers(listing, today, _ => true) {

@@ -37,11 +37,18 @@ pub fn Period.last_day(self, start: Date) -> Date? {
   }
 }
 
-pub data Rules is Json {
+type Name = Text where not it.is_empty(), "can't be empty"
+type Approvers = List<Name> where not it.is_empty(), "can't be empty"
+
+pub data Rules {
   grace_days: u16,
   cases: Map<Text, Period>,      // by kind, from the day that the case closed
   documents: Map<Text, Period>,  // by kind, from the day that the document was created
+  approvers: Approvers?,         // without them, a run needs no approval
 }
+
+// A null is refused, since it would turn approval off while the key seemed to ask for it.
+pub Rules is Json { null_is_none = false }
 
 pub fn Rules.grace(self) -> Duration { 24h * Int(@grace_days) }
 

@@ -30,3 +30,12 @@ test "rules with a missing, misspelled or repeated name are refused" {
   )
   expect parse(source) fails json.Error { .. }
 }
+
+test "approvers may be left out, but an empty list or name is refused" {
+  start = `{"grace_days": 30, "cases": {}, "documents": {}`
+  expect parse(start + `}`).approvers is none
+  expect parse(start + `, "approvers": ["director"]}`).approvers is some(["director"])
+
+  approvers = each("[]", `[""]`, `["director", ""]`, "null", `"director"`)
+  expect parse(start + `, "approvers": ` + approvers + `}`) fails json.Error { .. }
+}
