@@ -44,14 +44,14 @@ pub spec fn case_has_expired(case: Case, rules: Rules, today: Date) -> Bool {
   case.kind is some(kind)
     and case.closed_on is :on(closed_on)
     and case.holds is some(holds)
-    and has_expired(rules.cases.get(kind), closed_on, holds, today)
+    and has_expired(rules.cases.get(kind)?.length, closed_on, holds, today)
 }
 
 pub spec fn document_has_expired(document: Document, rules: Rules, today: Date) -> Bool {
   document.kind is some(kind)
     and document.created_on is some(created_on)
     and document.holds is some(holds)
-    and has_expired(rules.documents.get(kind), created_on, holds, today)
+    and has_expired(rules.documents.get(kind)?.length, created_on, holds, today)
 }
 
 pub fn of_case(case: Case, rules: Rules) -> Retention {
@@ -68,7 +68,7 @@ pub fn of_case(case: Case, rules: Rules) -> Retention {
   holds = case.holds else return in_doubt(:unreadable(:holds))
 
   :on(closed_on) = case.closed_on else return Retention { last_day: none, reason: :open }
-  period = rules.cases.get(kind) else return in_doubt(:unknown_kind)
+  period = rules.cases.get(kind)?.length else return in_doubt(:unknown_kind)
   with_holds(period, closed_on, holds)
 }
 
@@ -85,7 +85,7 @@ pub fn of_document(document: Document, rules: Rules) -> Retention {
   created_on = document.created_on else return in_doubt(:unreadable(:created_on))
   holds = document.holds else return in_doubt(:unreadable(:holds))
 
-  period = rules.documents.get(kind) else return in_doubt(:unknown_kind)
+  period = rules.documents.get(kind)?.length else return in_doubt(:unknown_kind)
   with_holds(period, created_on, holds)
 }
 

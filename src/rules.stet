@@ -4,27 +4,14 @@ import time { Date }
 
 pub type Period = months(Size) | forever
 
-pub Period is Shown {
-  fn text(self) -> Text {
-    match self {
-      :months(count) => "{count} months"
-      :forever => "forever"
-    }
-  }
-}
-
-pub Period is FromText {
-  misfit = `must be a period such as "6 years", "18 months" or "forever"`
-
-  fn read(text: Str) -> Period? {
-    if text == "forever" { return :forever }
-    (digits, some(unit)) = text.cut(' ') else return none
-    count = try digits.parse_digits(10)
-    match unit {
-      "month" | "months" => :months(try Size.of(count))
-      "year" | "years" => :months(try Size.of(try count.checked_mul(12)))
-      else => none
-    }
+fn Period.read(text: Str) -> Period? {
+  if text == "forever" { return :forever }
+  (digits, some(unit)) = text.cut(' ') else return none
+  count = try digits.parse_digits(10)
+  match unit {
+    "month" | "months" => :months(try Size.of(count))
+    "year" | "years" => :months(try Size.of(try count.checked_mul(12)))
+    else => none
   }
 }
 
@@ -37,14 +24,29 @@ pub fn Period.last_day(self, start: Date) -> Date? {
   }
 }
 
+// A period as rules.json spells it, which is how an approver is shown it.
+pub data SpelledPeriod { length: Period, spelling: Text }
+
+pub SpelledPeriod is Shown {
+  fn text(self) -> Text { @spelling }
+}
+
+pub SpelledPeriod is FromText {
+  misfit = `must be a period such as "6 years", "18 months" or "forever"`
+
+  fn read(text: Str) -> SpelledPeriod? {
+    SpelledPeriod { length: try Period.read(text), spelling: text }
+  }
+}
+
 type Name = Text where not it.is_empty(), "can't be empty"
 type Approvers = List<Name> where not it.is_empty(), "can't be empty"
 
 pub data Rules {
   grace_days: u16,
-  cases: Map<Text, Period>,      // by kind, from the day that the case closed
-  documents: Map<Text, Period>,  // by kind, from the day that the document was created
-  approvers: Approvers?,         // without them, a run needs no approval
+  cases: Map<Text, SpelledPeriod>,      // by kind, from the day that the case closed
+  documents: Map<Text, SpelledPeriod>,  // by kind, from the day that the document was created
+  approvers: Approvers?,                // without them, a run needs no approval
 }
 
 // A null is refused, since it would turn approval off while the key seemed to ask for it.

@@ -7,6 +7,12 @@ test "a period is read in months or years, or is forever" {
   expect Period.read("forever") == :forever
 }
 
+test "a period keeps its spelling" {
+  spelling = each("6 years", "06 year", "72 months")
+  period = SpelledPeriod.read(spelling) else panic("that's a period")
+  expect period.length == :months(72) and "{period}" == spelling
+}
+
 test "anything else isn't a period" {
   text = each("", "6", "-1 years", "1.5 years", "6 yrs", "6 years ", "9223372036854775807 years")
   expect Period.read(text) is none
