@@ -2,9 +2,13 @@
 //
 // A record is watched before its deletion is requested, and one change moves it from the watches to
 // the register. So whenever a run is cut short, the next can tell which deletions it still owes.
+part approvals
+
 import json { Json }
 import time { Date }
+import ./proposal { Proposal }
 import ./records { Case, CaseId, Item }
+import ./rules { Rules }
 
 // A record as it was when it was found to be due.
 pub data Due is Json { version: Int, kind: Text, cases: List<CaseId>, kept_until: Date }
@@ -13,7 +17,23 @@ pub data Due is Json { version: Int, kind: Text, cases: List<CaseId>, kept_until
 //
 // `later_starts` are the starts that the clock has been put back past. There's no telling which
 // clock was wrong, so each one counts again if the clock reaches it.
-pub data Watch is Json { due: Due, since: Moment?, later_starts: List<Moment> = [] }
+pub data Watch is Json {
+  due: Due,
+  since: Moment?,
+  later_starts: List<Moment> = [],
+  // The waiting or approved proposal that the record is in.
+  proposal: Int? = none,
+}
+
+// Returns none if the grace period has been stopped.
+pub fn Watch.grace_end(self, grace: Duration, now: Moment) -> Moment? {
+  var end = (try @since) + grace
+  for start in @later_starts.sorted() {
+    if start <= max(end, now) { end = max(end, start + grace) }
+  }
+
+  end
+}
 
 // Only documents have a receipt.
 pub data Entry is Json { due: Due, confirmed_at: Moment, receipt: Int? }
@@ -23,6 +43,8 @@ pub type Ledger {
   pub readonly register: Map<Item, Entry>,
   // The registered deletions that haven't yet been compared with the holds that came after them.
   pub readonly unchecked: Set<Item> = Set(),
+  // By number, from 1.
+  pub readonly proposals: Map<Int, Proposal> = Map(),
 }
   // An entry is never changed or removed.
   claim every method { keeps_entries(old self, self) }
@@ -149,7 +171,10 @@ pub fn Ledger.is_grace_over(self, item: Item, version: Int, grace: Duration, now
 
 // Stops the grace period but goes on watching, as an earlier request may yet delete the record.
 pub fn Ledger.stop_grace(edit self, item: Item) {
-  if edit @watches.get(item) is some(watch) { watch.since = none }
+  if edit @watches.get(item) is some(watch) {
+    watch.since = none
+    watch.proposal = none
+  }
 }
 
 // This is for a record that the server has just shown at `version`, and that isn't on its way out.

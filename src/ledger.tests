@@ -67,3 +67,16 @@ test "recording a deletion again leaves its first entry" {
   expect ledger.watches.is_empty()
   expect ledger.register.values() == [Entry { due: due(), confirmed_at: day(1), receipt: 1 }]
 }
+
+test "a grace period's end is when it's next over, however the clock was put back" (
+  starts: List<u8>,
+  now: u8,
+) {
+  var ledger = Ledger()
+  for start in starts { _ = ledger.start_grace(item, due(), day(start)) }
+  end = ledger.watches.get(item)?.grace_end(720h, day(now)) else return
+
+  var first = Int(now)
+  while not ledger.is_grace_over(item, due().version, 720h, day(first)) { first += 1 }
+  expect max(end, day(now)) == day(first)
+}

@@ -1,7 +1,7 @@
-// disposal --folder FOLDER plan|run
+// disposal --folder FOLDER COMMAND
 //
 // FOLDER has the charity's rules and the register. CASES_URL and DOCUMENTS_URL say where the two
-// servers are, and CASES_TOKEN and DOCUMENTS_TOKEN are their tokens.
+// servers are, and CASES_TOKEN and DOCUMENTS_TOKEN are their tokens. Only plan and run need those.
 import cli
 import client
 import io
@@ -11,13 +11,14 @@ import ./api
 import ./case_server { CaseServer }
 import ./clearance { Expired }
 import ./document_server { DocumentServer }
-import ./ledger { Ledger, has_watched_document }
+import ./ledger { Ledger, Refusal, has_watched_document }
 import ./folder { AlreadyRunning, FolderFailure }
 import ./records { Item }
 import ./report
 import ./run
 import ./schedule { Schedule }
-import ./servers { ServerFailure, Servers }
+import ./servers { BadSetting, ServerFailure, Servers }
+import ./sign_off
 
 // **Only what has really gone is registered.** The last thing that was heard of it was that it had.
 claim before Ledger.record_deletion(_, item, receipt, _) {
@@ -30,7 +31,7 @@ claim before Ledger.record_deletion(_, item, receipt, _) {
 
 // The ledger and the register are only written together, with the check that the register grows.
 claim never uses io.save except [folder.save]
-claim never uses folder.save except [run.dispose]
+claim never uses folder.save except [run.dispose, sign_off.propose]
 
 // A deletion stays unchecked until the function that reports losses has looked at it.
 claim never uses Ledger.mark_all_checked except [run.Run.report_losses]
@@ -73,10 +74,9 @@ claim before Expired.of(_, _, rules, today) {
 
 claim before Ledger.start_grace(_, _, _, now) { last Clock.now returned now }
 
-// **A run changes nothing, on a server or in the folder, until it has found that both servers agree
-// with its clock.**
+// **A run changes nothing on a server until it has found that both agree with its clock.** dispose
+// claims the same of the folder.
 claim before api.if_unchanged(_, _, _, _) { Servers.check_clocks returned _ }
-claim before folder.save(_, _) { Servers.check_clocks returned _ }
 claim never uses network except [web.Client.get, web.Client.get_json, api.if_unchanged]
 
 // The kept cases that a removal goes by are those of this run's listing and the charity's rules.
@@ -134,8 +134,11 @@ data Options {
 }
 
 type Command =
-  | plan  // show how long each record has to be kept, and change nothing
-  | run   // quarantine what is due, and delete what has waited out the grace period
+  | plan               // show how long each record has to be kept, and change nothing
+  | run                // quarantine what is due, and delete what has waited out the grace period
+  | propose            // put what is in its grace period, or past it, to the approvers
+  | show(number: Int)  // print a proposal and its records
+  | proposals          // list the proposals
 
 Options is cli.Cli { folder as "--folder FOLDER", command as "COMMAND" }
 
@@ -149,13 +152,17 @@ fn plan(path: Path, remote: Servers) {
   report.print_schedule(listing, Schedule(listing, rules, gone), time.date(Clock.now()))
 }
 
-fn carry_out(options: Options, take remote: Servers) -> u8 {
+fn carry_out(options: Options) -> u8 {
+  path = options.folder.path()
   match options.command {
-    :plan => plan(options.folder.path(), remote)
+    :plan => plan(path, servers.from_env())
     :run => {
-      problems = run.dispose(options.folder.path(), remote, options.wait)
+      problems = run.dispose(path, servers.from_env(), options.wait)
       if problems > 0 { return 1 }
     }
+    :propose => sign_off.propose(path)
+    :show(number) => sign_off.show(path, number)
+    :proposals => sign_off.list(path)
   }
 
   0
@@ -163,10 +170,11 @@ fn carry_out(options: Options, take remote: Servers) -> u8 {
 
 fn main() -> u8 {
   options = cli.read<Options>("disposal") catch e { return cli.report(e) }
-  remote = servers.from_env() catch e { return io.report(2, "disposal: {e}") }
   with Http = client.new_pool(quiet: true) {
-    carry_out(options, remote) catch e {
+    carry_out(options) catch e {
       match e {
+        BadSetting(failure) => io.report(2, "disposal: {failure.message}")
+        Refusal(refusal) => io.report(2, "disposal: {refusal.message}")
         FolderFailure(failure) => io.report(2, "disposal: {failure.message}")
         ServerFailure(failure) => io.report(3, "disposal: {failure.message}")
         AlreadyRunning(_) => io.report(4, "disposal: another run is using the folder")

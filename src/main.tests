@@ -1278,3 +1278,136 @@ test "with approvers, a run destroys nothing by itself, and counts what's past i
     expect Peers.case_ids() == [1, 2] and Peers.in_state(:quarantined) == [10]
   })
 }
+
+// A watch as it was saved before there were proposals.
+fn old_watch(item: Str, kind: Str, cases: Str, kept_until: Str, since: Str?) -> Text {
+  start = since.map(date => ",\"since\":\"{date}T02:00:00.000Z\"") else ""
+  "[\{{item}\},\{{old_due(kind, cases, kept_until)},\"later_starts\":[]{start}\}]"
+}
+
+fn old_due(kind: Str, cases: Str, kept_until: Str) -> Text {
+  version = if cases == "" { 1 } else { 2 }
+  "\"due\":\{\"version\":{version},\"kind\":\"{kind}\",\"cases\":[{cases}],"
+    + "\"kept_until\":\"{kept_until}\"\}"
+}
+
+const old_register = "record,id,kind,cases,kept_until,confirmed_gone_at,receipt\r\n"
+  + "document,30,letter,3,2021-01-15,2026-11-01T02:00:31.549157Z,9030\r\n"
+  + "case,3,housing,,2021-01-15,2026-11-01T02:00:31.549157Z,\r\n"
+
+// Document 30 and case 3 are in its register.
+fn write_old_folder(watches: [Text]) {
+  confirmed = `"confirmed_at":"2026-11-01T02:00:31.549157Z"`
+  entries: List<Text> = [
+    "[\{\"document\":30\},\{{old_due("letter", "3", "2021-01-15")},{confirmed},\"receipt\":9030\}]",
+    "[\{\"case\":3\},\{{old_due("housing", "", "2021-01-15")},{confirmed}\}]",
+  ]
+  write_file(
+    "office/ledger.json",
+    "\{\"watches\":[{watches.join(",")}],\"register\":[{entries.join(",")}],\"unchecked\":[]\}",
+  )
+  write_file("office/register.csv", old_register)
+}
+
+fn folder_contents() -> (Text?, Text?) {
+  (read_file("office/ledger.json"), read_file("office/register.csv"))
+}
+
+fn expect_refused(command: Str, complaint: Str) {
+  contents = folder_contents()
+  result = disposal(command)
+  expect result.exit_code == 2 and result.stdout == "" and result.stderr.contains(complaint)
+  expect folder_contents() == contents
+}
+
+// There are no servers here, and no settings for them.
+fn with_old_folder(scene: fn()) {
+  scenarios.run(main, autostart: false, files: [("office/rules.json", rules_json)], () => {
+    add_approvers()
+    edit_rules(`"adoption"`, `"advice": "18 months", "adoption"`)
+    write_old_folder([
+      old_watch(`"document":11`, "letter", "1", "2021-01-15", "2026-12-01"),
+      old_watch(`"document":10`, "letter", "1,2", "2022-03-01", "2026-12-01"),
+      old_watch(`"case":2`, "housing", "", "2022-03-01", "2026-12-01"),
+      old_watch(`"case":1`, "housing", "", "2021-01-15", "2026-12-01"),
+      old_watch(`"case":5`, "housing", "", "2021-01-15", none),
+      old_watch(`"document":9`, "deed", "4", "2026-06-01", "2026-12-20"),
+      old_watch(`"case":4`, "advice", "", "2016-07-15", "2026-12-20"),
+    ])
+    scene()
+  })
+}
+
+const old_folder_totals: List<Text> = [
+  "case advice (18 months): 1, kept until 2016-07-15 to 2016-07-15",
+  "case housing (6 years): 2, kept until 2021-01-15 to 2022-03-01",
+  "document deed (12 years): 1, kept until 2026-06-01 to 2026-06-01",
+  "document letter (0 years): 2, kept until 2021-01-15 to 2022-03-01",
+]
+
+test "a proposal has each record whose grace period is running or over, and needs no server" {
+  with_old_folder(() => {
+    totals = old_folder_totals.join("\n")
+    expect disposal("proposals") == printed([])
+    expect disposal("propose") == printed(["proposal 1: waiting", totals])
+    expect disposal("propose") == printed(["nothing to propose"])
+    expect disposal("proposals") == printed(["proposal 1: waiting"])
+
+    edit_rules("6 years", "72 months")
+    expect disposal("show 1") == printed([
+      "proposal 1: waiting",
+      totals,
+      "case 1: housing, kept until 2021-01-15, grace ends 2026-12-31",
+      "case 2: housing, kept until 2022-03-01, grace ends 2026-12-31",
+      "case 4: advice, kept until 2016-07-15, grace ends 2027-01-19",
+      "document 9: deed, cases 4, kept until 2026-06-01, grace ends 2027-01-19",
+      "document 10: letter, cases 1 2, kept until 2022-03-01, grace ends 2026-12-31",
+      "document 11: letter, cases 1, kept until 2021-01-15, grace ends 2026-12-31",
+    ])
+  })
+}
+
+test "a kind that has left the rules isn't proposed until it's back" {
+  with_old_folder(() => {
+    edit_rules("advice", "counsel")
+    expect disposal("propose")
+      == printed(["proposal 1: waiting", old_folder_totals[1..].join("\n")])
+
+    edit_rules("counsel", "advice")
+    expect disposal("propose") == printed(["proposal 2: waiting", old_folder_totals[0]])
+  })
+}
+
+test "an unknown proposal is refused, and so is proposing without approvers" {
+  with_old_folder(() => {
+    expect_refused("show {each(1, 0, Int.min_value())}", "no such proposal")
+    edit_rules(approvers_json, "")
+    expect_refused("propose", "no approvers")
+  })
+}
+
+// What `show` says has become of each of a proposal's records, as in "document 10: gone".
+fn fates(proposal: Int) -> List<Text> {
+  result = disposal("show {proposal}")
+  lines = result.stdout.lines()[1..].filter(line => not line.contains("("))
+  lines.map(line => "{line.cut(':').0}:{line.cut_last(',').1 else ""}")
+}
+
+test "a record that's held or changed is dropped from its proposal for good" {
+  with_approvers(() => {
+    _ = disposal("run")
+    _ = disposal("propose")
+    for is_held in [each(true, false), false] {
+      play(:hold_document(1, is_held))
+      _ = disposal("run")
+    }
+
+    _ = disposal("propose")
+    expect fates(1) == [
+      "case 1: grace ends 2027-03-01",
+      "document 10: grace ends 2027-03-01",
+      "document 11: dropped",
+    ]
+    expect fates(2) == ["document 11: grace ends 2027-03-01"]
+  })
+}

@@ -52,3 +52,24 @@ pub Item is Shown {
     }
   }
 }
+
+// Names a period in the rules. A kind of case and a kind of document may be spelled alike.
+pub type Kind = case(Text) | document(Text)
+
+pub Kind is Json
+
+pub Kind is Shown {
+  fn text(self) -> Text {
+    match self {
+      :case(name) => "case {name}"
+      :document(name) => "document {name}"
+    }
+  }
+}
+
+pub fn Item.kind(self, name: Str) -> Kind {
+  match self {
+    :case(_) => :case(name)
+    :document(_) => :document(name)
+  }
+}

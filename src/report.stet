@@ -1,6 +1,8 @@
 // What the command tells its user. It names records only by number.
 import system
 import time { Date }
+import ./ledger { Ledger }
+import ./proposal { Proposal }
 import ./records { CaseId, Item }
 import ./retention { Doubt, Reason }
 import ./schedule { Listing, Schedule }
@@ -68,5 +70,43 @@ fn describe_doubt(doubt: Doubt) -> Text {
     :unknown_case(id) => "it names {Item.case(id)}, which isn't on the server or in the register"
     :no_case => "it belongs to no case"
     :back_after_deletion => "the register lists it as deleted, but the server has it again"
+  }
+}
+
+pub fn print_heading(number: Int, _proposal: Proposal) {
+  Console.print("proposal {number}: waiting")
+}
+
+pub fn print_totals(proposal: Proposal) {
+  for total in proposal.totals() {
+    period =
+      proposal.periods.get(total.kind) else panic("a proposal has each of its kinds' periods")
+    dates = "{total.earliest} to {total.latest}"
+    Console.print("{total.kind} ({period}): {total.count}, kept until {dates}")
+  }
+}
+
+// Prints a proposal's records, each with what has become of it.
+pub fn print_records(number: Int, ledger: Ledger, grace: Duration, now: Moment) {
+  records = ledger.proposals[number].records
+  in_order = records.keys().sorted_by(item => match item {
+    :case(id) => (0, Int(id))
+    :document(id) => (1, Int(id))
+  })
+
+  for item in in_order {
+    fate = if ledger.register.has(item) {
+      "gone"
+    } else if ledger.watches.get(item) is some(watch) and watch.proposal == number {
+      end = watch.grace_end(grace, now) else panic("stopping a grace period drops its record")
+      "grace ends {time.date(end)}"
+    } else {
+      "dropped"
+    }
+
+    due = records[item]
+    ids = due.cases.map(id => "{Int(id)}").join(" ")
+    cases = if item is :document(_) { "cases {ids}, " } else { "" }
+    Console.print("{item}: {due.kind}, {cases}kept until {due.kept_until}, {fate}")
   }
 }

@@ -1,6 +1,7 @@
 // The charity's own rules for how long each kind of case and document is kept.
 import json { Json }
 import time { Date }
+import ./records { Kind }
 
 pub type Period = months(Size) | forever
 
@@ -53,6 +54,13 @@ pub data Rules {
 pub Rules is Json { null_is_none = false }
 
 pub fn Rules.grace(self) -> Duration { 24h * Int(@grace_days) }
+
+pub fn Rules.period(self, kind: Kind) -> read SpelledPeriod? {
+  match kind {
+    :case(name) => @cases.get(name)
+    :document(name) => @documents.get(name)
+  }
+}
 
 // A misspelled or repeated name is refused, since skipping a rule could shorten a period.
 pub fn parse(source: [u8]) -> Rules { json.decode_strict<Rules>(source) }

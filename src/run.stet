@@ -40,6 +40,9 @@ type Run { servers: Servers, rules: Rules, today: Date, ledger: Ledger, report: 
 
 // `patience` is how long to wait for deletions to finish. Returns how many problems were reported.
 pub fn dispose(path: Path, take servers: Servers, patience: Duration) -> Int {
+  // **A run saves nothing until it has found that both servers agree with its clock.**
+  claim before folder.save(_, _) { Servers.check_clocks returned _ }
+
   // **No save loses what was on the disk.**
   claim before folder.save(_, saved) {
     if folder.save called {

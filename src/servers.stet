@@ -7,8 +7,12 @@ import ./schedule { Listing }
 
 pub data Servers { cases: CaseServer, documents: DocumentServer }
 
+pub data BadSetting { message: LogLine }
+
 pub fn from_env() -> Servers {
-  Servers { cases: case_server.from_env(), documents: document_server.from_env() }
+  (Servers { cases: case_server.from_env(), documents: document_server.from_env() }) catch e {
+    fail BadSetting { message: "{e}" }
+  }
 }
 
 // A failure that ends the run, because a server can't be used.

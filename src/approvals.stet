@@ -1,0 +1,27 @@
+// The ledger's proposals. A watch names the one proposal that its record is in, so whatever stops
+// or replaces the watch drops the record, and nothing but a new proposal puts it in one again.
+part of ledger
+
+pub table Refusal  | message: LogLine {
+  no_approvers     | "rules.json has no approvers"
+  unknown_proposal | "there's no such proposal"
+}
+
+// Returns the new proposal's number, or none if there's nothing to propose.
+pub fn Ledger.propose(edit self, rules: Rules) -> Int? {
+  number = @proposals.size + 1
+  var proposal = Proposal { records: Map(), periods: Map() }
+  for item, watch in @watches {
+    if watch.since is none or watch.proposal is not none { continue }
+    kind = item.kind(watch.due.kind)
+    period = rules.period(kind) else continue
+    proposal.periods[kind] = period
+    proposal.records[item] = watch.due
+  }
+
+  if proposal.records.is_empty() { return none }
+
+  @proposals[number] = proposal
+  for item, _ in proposal.records { @watches[item].proposal = number }
+  number
+}

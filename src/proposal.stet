@@ -1,0 +1,26 @@
+// A list of records that's put to an approver.
+import json { Json }
+import time { Date }
+import ./ledger { Due }
+import ./records { Item, Kind }
+import ./rules { SpelledPeriod }
+
+// The records and their kinds' periods are as they were proposed. The ledger's watches say which of
+// the records are still in it.
+pub data Proposal is Json { records: Map<Item, Due>, periods: Map<Kind, SpelledPeriod> }
+
+pub data Total { kind: Kind, count: Int, earliest: Date, latest: Date }
+
+// Cases come before documents, each by kind in alphabetical order.
+pub fn Proposal.totals(self) -> List<Total> {
+  var totals = Map<Kind, Total>()
+  for item, due in @records {
+    (kind, day) = (item.kind(due.kind), due.kept_until)
+    edit total = totals.get_or_insert(kind, Total { kind, count: 0, earliest: day, latest: day })
+    total.count += 1
+    total.earliest = min(total.earliest, day)
+    total.latest = max(total.latest, day)
+  }
+
+  totals.values().sorted_by(total => ("{total.kind}".lower_ascii(), "{total.kind}"))
+}

@@ -1,0 +1,32 @@
+// The commands by which people sign off a destruction. They use the folder, and no server.
+import ./folder
+import ./ledger { Ledger, Refusal }
+import ./report
+
+pub fn propose(path: Path) {
+  _lock = folder.lock(path)
+  rules = folder.read_rules(path)
+  if rules.approvers is none { fail Refusal.no_approvers }
+
+  var ledger = folder.read_ledger(path)
+  number = ledger.propose(rules) else return Console.print("nothing to propose")
+  folder.save(path, ledger)
+  report.print_heading(number, ledger.proposals[number])
+  report.print_totals(ledger.proposals[number])
+}
+
+pub fn show(path: Path, number: Int) {
+  rules = folder.read_rules(path)
+  ledger = folder.read_ledger(path)
+  proposal = ledger.proposals.get(number) else fail Refusal.unknown_proposal
+  report.print_heading(number, proposal)
+  report.print_totals(proposal)
+  report.print_records(number, ledger, rules.grace(), Clock.now())
+}
+
+pub fn list(path: Path) {
+  // Without this, the wrong folder would pass for one with no proposals.
+  _ = folder.read_rules(path)
+  ledger = folder.read_ledger(path)
+  for number, proposal in ledger.proposals { report.print_heading(number, proposal) }
+}
