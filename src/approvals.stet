@@ -5,6 +5,8 @@ part of ledger
 pub table Refusal  | message: LogLine {
   no_approvers     | "rules.json has no approvers"
   unknown_proposal | "there's no such proposal"
+  not_an_approver  | "that name isn't among the approvers in rules.json"
+  already_approved | "that proposal is already approved"
 }
 
 // Returns the new proposal's number, or none if there's nothing to propose.
@@ -24,4 +26,22 @@ pub fn Ledger.propose(edit self, rules: Rules) -> Int? {
   @proposals[number] = proposal
   for item, _ in proposal.records { @watches[item].proposal = number }
   number
+}
+
+pub fn Ledger.approve(edit self, approval: Approval, rules: Rules) {
+  edit proposal = @proposals.get(approval.proposal) else fail Refusal.unknown_proposal
+  if not rules.is_approver(approval.by) { fail Refusal.not_an_approver }
+  if proposal.approval is not none { fail Refusal.already_approved }
+
+  proposal.approval = approval
+}
+
+// Returns the approval that stands for the record as it's watched now.
+pub fn Ledger.approval_for(self, item: Item) -> read Approval? {
+  number = try @watches.get(item)?.proposal
+  @proposals.get(number)?.approval
+}
+
+pub fn Ledger.lacks_approval(self, item: Item, rules: Rules) -> Bool {
+  rules.approvers is not none and @approval_for(item) is none
 }

@@ -57,6 +57,16 @@ pub spec fn has_waited(
     and every start in watch.later_starts { start > now or now.micros() - start.micros() >= grace }
 }
 
+// If there are approvers, an approval stands for the very version and disposal date that are
+// watched.
+pub spec fn is_authorized(item: Item, ledger: Ledger, rules: Rules) -> Bool {
+  rules.approvers is none
+    or (ledger.watches.get(item) is some(watch)
+      and watch.proposal is some(number)
+      and ledger.proposals.get(number) is some(proposal)
+      and proposal.approval is not none)
+}
+
 pub type DocumentPermit { pub readonly id: DocumentId, pub readonly version: Int }
 
 pub fn Expired.clear_document(
@@ -68,6 +78,7 @@ pub fn Expired.clear_document(
   claim (result is not none)
     == (document.state is :quarantined
       and has_waited(:document(document.id), document.version, ledger, @rules, now)
+      and is_authorized(:document(document.id), ledger, @rules)
       and document_has_expired(document, @rules, @today)
       and (any id in document.cases { @cases.has(id) })
       and every id in document.cases { @cases.has(id) or ledger.register.has(:case(id)) })
@@ -77,6 +88,7 @@ pub fn Expired.clear_document(
 
   is_clear = document.state is :quarantined
     and ledger.is_grace_over(:document(document.id), document.version, @rules.grace(), now)
+    and not ledger.lacks_approval(:document(document.id), @rules)
     and retention.of_document(document, @rules).is_over(@today)
     and document.cases.any(id => @cases.has(id))
     and are_accounted_for(document.cases, @cases, ledger)
@@ -105,6 +117,7 @@ pub fn Expired.clear_case(
     == (@cases.get(id) is some(case)
       and case_has_expired(case, @rules, @today)
       and has_waited(:case(id), case.version, ledger, @rules, now)
+      and is_authorized(:case(id), ledger, @rules)
       and not waiting.has(id)
       and every document in documents {
         any other in document.cases { other != id and kept.has(other) }
@@ -114,6 +127,7 @@ pub fn Expired.clear_case(
 
   case = try @cases.get(id)
   is_clear = ledger.is_grace_over(:case(id), case.version, @rules.grace(), now)
+    and not ledger.lacks_approval(:case(id), @rules)
     and not waiting.has(id)
     and documents.all(document => document.cases.any(other => other != id and kept.has(other)))
   if is_clear { CasePermit { id, version: case.version } } else { none }

@@ -1,11 +1,13 @@
 import ./ledger { Due }
+import ./proposal { Approval }
 import ./samples { date, expired_case, hold_until, letter, open_case, sample_rules, today }
 
 fn start() -> Moment { date("2027-01-01").start_of_day() }
 
 fn watching(item: Item) -> Ledger {
   var ledger = Ledger()
-  due = Due { version: 1, kind: "letter", cases: [], kept_until: date("2026-01-15") }
+  kind = if item is :case(_) { "housing" } else { "letter" }
+  due = Due { version: 1, kind, cases: [], kept_until: date("2026-01-15") }
   _ = ledger.start_grace(item, due, start())
   ledger
 }
@@ -42,4 +44,25 @@ test "a document that has changed, is held or has other cases isn't cleared" {
       quarantined([]),
     )
   )
+}
+
+test "with approvers, nothing is cleared until it's approved" {
+  rules = Rules { ..sample_rules(), approvers: ["director"] }
+  cases = Expired {
+    cases: Map.of([expired_case(1)], case => (case.id, case)),
+    rules,
+    today: today(),
+  }
+
+  var ledger = watching(each(:document(DocumentId(10)), :case(CaseId(1))))
+  _ = ledger.propose(rules)
+  for is_approved in [false, true] {
+    if is_approved {
+      ledger.approve(Approval { proposal: 1, by: "director", at: start() }, rules)
+    }
+
+    document = cases.clear_document(quarantined([1]), ledger, start() + 720h)
+    case = cases.clear_case(CaseId(1), [], Set(), Set(), ledger, start() + 720h)
+    expect (document is not none or case is not none) == is_approved
+  }
 }

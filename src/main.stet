@@ -31,7 +31,7 @@ claim before Ledger.record_deletion(_, item, receipt, _) {
 
 // The ledger and the register are only written together, with the check that the register grows.
 claim never uses io.save except [folder.save]
-claim never uses folder.save except [run.dispose, sign_off.propose]
+claim never uses folder.save except [run.dispose, sign_off.propose, sign_off.approve]
 
 // A deletion stays unchecked until the function that reports losses has looked at it.
 claim never uses Ledger.mark_all_checked except [run.Run.report_losses]
@@ -134,12 +134,18 @@ data Options {
 }
 
 type Command =
-  | plan               // show how long each record has to be kept, and change nothing
-  | run                // quarantine what is due, and delete what has waited out the grace period
-  | propose            // put what is in its grace period, or past it, to the approvers
+  | plan  // show how long each record has to be kept, and change nothing
+  | run  // quarantine what is due, and delete what has waited out the grace period
+  | propose  // put what is in its grace period, or past it, to the approvers
+  | approve(number: Int, Approver)  // approve a waiting proposal
   | show(number: Int)  // print a proposal and its records
-  | proposals          // list the proposals
+  | proposals  // list the proposals
 
+data Approver {
+  by: Text,  // one of the approvers in rules.json
+}
+
+Approver is cli.Cli { by as "--by NAME" }
 Options is cli.Cli { folder as "--folder FOLDER", command as "COMMAND" }
 
 fn plan(path: Path, remote: Servers) {
@@ -161,6 +167,7 @@ fn carry_out(options: Options) -> u8 {
       if problems > 0 { return 1 }
     }
     :propose => sign_off.propose(path)
+    :approve(number, approver) => sign_off.approve(path, number, approver.by)
     :show(number) => sign_off.show(path, number)
     :proposals => sign_off.list(path)
   }

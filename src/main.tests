@@ -1353,9 +1353,14 @@ test "a proposal has each record whose grace period is running or over, and need
     expect disposal("propose") == printed(["nothing to propose"])
     expect disposal("proposals") == printed(["proposal 1: waiting"])
 
-    edit_rules("6 years", "72 months")
+    expect_refused("approve 1 --by volunteer", "approver")
+    expect disposal("approve 1 --by director") == printed(["proposal 1: approved by director"])
+    expect_refused("approve 1 --by solicitor", "already approved")
+    expect disposal("propose") == printed(["nothing to propose"])
+
+    edit_rules("6 years", each("6 years", "72 months", "forever"))
     expect disposal("show 1") == printed([
-      "proposal 1: waiting",
+      "proposal 1: approved by director",
       totals,
       "case 1: housing, kept until 2021-01-15, grace ends 2026-12-31",
       "case 2: housing, kept until 2022-03-01, grace ends 2026-12-31",
@@ -1381,8 +1386,11 @@ test "a kind that has left the rules isn't proposed until it's back" {
 test "an unknown proposal is refused, and so is proposing without approvers" {
   with_old_folder(() => {
     expect_refused("show {each(1, 0, Int.min_value())}", "no such proposal")
+    _ = disposal("propose")
+    expect_refused("approve 2 --by director", "no such proposal")
     edit_rules(approvers_json, "")
     expect_refused("propose", "no approvers")
+    expect_refused("approve 1 --by director", "approver")
   })
 }
 
@@ -1409,5 +1417,92 @@ test "a record that's held or changed is dropped from its proposal for good" {
       "document 11: dropped",
     ]
     expect fates(2) == ["document 11: grace ends 2027-03-01"]
+  })
+}
+
+// Proposes what there is to propose, which has to become proposal `number`, and approves it.
+fn approve_next(number: Int, by: Str = "director") {
+  expect disposal("propose").stdout.starts_with("proposal {number}: waiting\n")
+  expect disposal("approve {number} --by {by}").exit_code == 0
+}
+
+test "a new version needs a new approval, and the rest of its proposal goes ahead" {
+  with_approvers(() => {
+    first = disposal("run")
+    expect first.exit_code == 0 and first.stdout.ends_with("\nwaiting for approval: 3\n")
+    expect Peers.in_state(:quarantined) == [10, 11]
+
+    approve_next(1)
+    play(:hold_document(1, false))
+    expect disposal("run").stdout.ends_with("\nwaiting for approval: 1\n")
+    expect Peers.document_ids() == [11] and Peers.case_ids() == [1]
+    expect fates(1)[1..] == ["document 10: gone", "document 11: dropped"]
+
+    wait(1h)
+    approve_next(2, "solicitor")
+    expect disposal("run")
+      == printed(["document 11: deleted, with receipt 5011", "case 1: removed"])
+    expect fates(2) == ["document 11: gone"]
+  })
+}
+
+test "approval shortens nothing and overrides no hold, and a lifted hold needs a new one" {
+  with_records([expired_case(1), expired_case(2)], [letter(10, [1]), letter(20, [2])], () => {
+    add_approvers()
+    _ = disposal("run")
+    approve_next(1)
+    wait(10 * day)
+    Peers.put([held(expired_case(1))])
+    expect disposal("run") == printed(["document 10: restored, as it has to be kept"])
+
+    wait(1 * day)
+    Peers.put([expired_case(1)])
+    _ = disposal("run")
+    expect Peers.in_state(:quarantined) == [10, 20]
+
+    wait(34 * day)
+    expect disposal("run") == printed([
+      "document 20: deleted, with receipt 5020",
+      "case 2: removed",
+      "waiting for approval: 2",
+    ])
+  })
+}
+
+test "linked cases wait until all are approved, and an approval outlasts its approver" {
+  with_records([expired_case(1, linked: [2]), expired_case(2, linked: [1])], [], () => {
+    add_approvers()
+    _ = disposal("run")
+    approve_next(1)
+    play(:hold_case(each(0, 1), false))
+    pass_grace_period()
+    _ = disposal("propose")
+    expect disposal("run") == printed(["waiting for approval: 1"])
+
+    edit_rules(`"director", `, "")
+    expect_refused("approve 2 --by director", "approver")
+    _ = disposal("approve 2 --by solicitor")
+    expect disposal("run") == printed(["case 2: removed", "case 1: removed"])
+  })
+}
+
+test "a recheck that keeps a record drops it, and so do a new date and a clock that's put back" {
+  with_records([expired_case(1)], [letter(10, [1])], () => {
+    add_approvers()
+    pass_grace_period()
+    approve_next(1)
+    match each(0..3) {
+      0 => Peers.put_after_listing([held(expired_case(1))])
+      1 => Peers.put([Case { ..expired_case(1), holds: [hold_until("2026-06-01")] }])
+      else => move_clock(-31 * day)
+    }
+
+    _ = disposal("run")
+    expect fates(1).has("document 10: dropped")
+
+    Peers.put([expired_case(1)])
+    pass_grace_period()
+    wait(2 * day)
+    expect disposal("run") == printed(["waiting for approval: 2"])
   })
 }

@@ -7,7 +7,13 @@ import ./rules { SpelledPeriod }
 
 // The records and their kinds' periods are as they were proposed. The ledger's watches say which of
 // the records are still in it.
-pub data Proposal is Json { records: Map<Item, Due>, periods: Map<Kind, SpelledPeriod> }
+pub data Proposal is Json {
+  records: Map<Item, Due>,
+  periods: Map<Kind, SpelledPeriod>,
+  approval: Approval? = none,
+}
+
+pub data Approval is Json { proposal: Int, by: Text, at: Moment }
 
 pub data Total { kind: Kind, count: Int, earliest: Date, latest: Date }
 

@@ -73,8 +73,9 @@ fn describe_doubt(doubt: Doubt) -> Text {
   }
 }
 
-pub fn print_heading(number: Int, _proposal: Proposal) {
-  Console.print("proposal {number}: waiting")
+pub fn print_heading(number: Int, proposal: Proposal) {
+  state = proposal.approval.map(approval => "approved by {approval.by}") else "waiting"
+  Console.print("proposal {number}: {state}")
 }
 
 pub fn print_totals(proposal: Proposal) {

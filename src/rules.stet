@@ -62,5 +62,9 @@ pub fn Rules.period(self, kind: Kind) -> read SpelledPeriod? {
   }
 }
 
+pub fn Rules.is_approver(self, name: Str) -> Bool {
+  @approvers is some(approvers) and approvers.any(approver => approver == name)
+}
+
 // A misspelled or repeated name is refused, since skipping a rule could shorten a period.
 pub fn parse(source: [u8]) -> Rules { json.decode_strict<Rules>(source) }

@@ -136,13 +136,13 @@ fn Run.delete_documents(edit self, listing: Listing, schedule: Schedule, patienc
   @await_deletions(earlier + @request_deletions(listing, schedule), patience)
 }
 
-fn Run.lacks_approval(self, _item: Item) -> Bool { @rules.approvers is not none }
-
 // Whether the record is to be rechecked and destroyed, if nothing else is in its way.
-fn Run.is_ready(self, item: Item) -> Bool { @has_waited(item) and not @lacks_approval(item) }
+fn Run.is_ready(self, item: Item) -> Bool {
+  @has_waited(item) and not @ledger.lacks_approval(item, @rules)
+}
 
 fn Run.count_waiting_for_approval(self) -> Int {
-  @ledger.watches.count((item, _) => @lacks_approval(item) and @has_waited(item))
+  @ledger.watches.count((item, _) => @ledger.lacks_approval(item, @rules) and @has_waited(item))
 }
 
 // One record's failure doesn't hold up the others, but a server's ends the run.

@@ -1,6 +1,7 @@
 // The commands by which people sign off a destruction. They use the folder, and no server.
 import ./folder
 import ./ledger { Ledger, Refusal }
+import ./proposal { Approval }
 import ./report
 
 pub fn propose(path: Path) {
@@ -13,6 +14,15 @@ pub fn propose(path: Path) {
   folder.save(path, ledger)
   report.print_heading(number, ledger.proposals[number])
   report.print_totals(ledger.proposals[number])
+}
+
+pub fn approve(path: Path, number: Int, by: Str) {
+  _lock = folder.lock(path)
+  rules = folder.read_rules(path)
+  var ledger = folder.read_ledger(path)
+  ledger.approve(Approval { proposal: number, by, at: Clock.now() }, rules)
+  folder.save(path, ledger)
+  report.print_heading(number, ledger.proposals[number])
 }
 
 pub fn show(path: Path, number: Int) {
