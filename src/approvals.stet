@@ -36,6 +36,21 @@ pub fn Ledger.approve(edit self, approval: Approval, rules: Rules) {
   proposal.approval = approval
 }
 
+// Drops the records of each proposal that has a period which has since changed in length, or gone.
+// Returns whether there were any.
+pub fn Ledger.drop_outdated(edit self, rules: Rules) -> Bool {
+  outdated = Set.of(@proposals.keys().filter(number => @proposals[number].is_outdated(rules)))
+  var has_dropped = false
+  for _, edit watch in @watches {
+    if watch.proposal is some(number) and outdated.has(number) {
+      watch.proposal = none
+      has_dropped = true
+    }
+  }
+
+  has_dropped
+}
+
 // Returns the approval that stands for the record as it's watched now.
 pub fn Ledger.approval_for(self, item: Item) -> read Approval? {
   number = try @watches.get(item)?.proposal

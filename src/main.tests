@@ -1457,10 +1457,19 @@ test "approval shortens nothing and overrides no hold, and a lifted hold needs a
 
     wait(1 * day)
     Peers.put([expired_case(1)])
+
+    // This moves no disposal date.
+    has_new_period = each(false, true)
+    if has_new_period { edit_rules("0 years", "1 year") }
     _ = disposal("run")
     expect Peers.in_state(:quarantined) == [10, 20]
 
     wait(34 * day)
+    if has_new_period {
+      expect disposal("run") == printed(["waiting for approval: 4"])
+      return
+    }
+
     expect disposal("run") == printed([
       "document 20: deleted, with receipt 5020",
       "case 2: removed",
@@ -1504,5 +1513,34 @@ test "a recheck that keeps a record drops it, and so do a new date and a clock t
     pass_grace_period()
     wait(2 * day)
     expect disposal("run") == printed(["waiting for approval: 2"])
+  })
+}
+
+test "a period that changes or goes drops its whole proposal, even if the run then fails" {
+  with_approvers(() => {
+    _ = disposal("run")
+    _ = disposal("propose")
+    if each(true, false) { _ = disposal("approve 1 --by director") }
+
+    (from, to) = each(("6 years", "6 months"), ("0 years", "1 month"), ("letter", "note"))
+    edit_rules(from, to)
+    set_peer_behavior("cases", Behavior { path: "/cases", response: :status(500) })
+    expect disposal("run").exit_code == 3
+
+    set_peer_behavior("cases", Behavior { path: "/cases" })
+    edit_rules(to, from)
+    _ = disposal("approve 1 --by director")
+    expect disposal("run") == printed(["waiting for approval: 3"])
+    expect fates(1) == ["case 1: dropped", "document 10: dropped", "document 11: dropped"]
+  })
+}
+
+test "a period that's only spelled another way, or isn't in the totals, drops nothing" {
+  with_approvers(() => {
+    _ = disposal("run")
+    approve_next(1)
+    edit_rules("6 years", "72 months")
+    edit_rules("12 years", "15 years")
+    expect disposal("run").exit_code == 0 and Peers.case_ids() == []
   })
 }

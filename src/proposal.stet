@@ -3,7 +3,7 @@ import json { Json }
 import time { Date }
 import ./ledger { Due }
 import ./records { Item, Kind }
-import ./rules { SpelledPeriod }
+import ./rules { Rules, SpelledPeriod }
 
 // The records and their kinds' periods are as they were proposed. The ledger's watches say which of
 // the records are still in it.
@@ -14,6 +14,10 @@ pub data Proposal is Json {
 }
 
 pub data Approval is Json { proposal: Int, by: Text, at: Moment }
+
+pub fn Proposal.is_outdated(self, rules: Rules) -> Bool {
+  @periods.any((kind, period) => rules.period(kind)?.length != period.length)
+}
 
 pub data Total { kind: Kind, count: Int, earliest: Date, latest: Date }
 

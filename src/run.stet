@@ -75,6 +75,10 @@ pub fn dispose(path: Path, take servers: Servers, patience: Duration) -> Int {
   folder.save(path, ledger)
 
   var run = Run { servers, rules, today: read_today(), ledger, report: Report() }
+
+  // The records are dropped for good, even if the run gets no further.
+  if run.ledger.drop_outdated(run.rules) { folder.save(path, run.ledger) }
+
   listing = run.servers.list()
   {
     schedule = run.prepare(listing)
