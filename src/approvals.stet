@@ -60,3 +60,17 @@ pub fn Ledger.approval_for(self, item: Item) -> read Approval? {
 pub fn Ledger.lacks_approval(self, item: Item, rules: Rules) -> Bool {
   rules.approvers is not none and @approval_for(item) is none
 }
+
+// This comes just before each request to delete a record.
+pub fn Ledger.note_request(edit self, item: Item) {
+  approval = copy @approval_for(item)
+  if edit @watches.get(item) is some(watch) { watch.requested_under = approval }
+}
+
+// Returns what to save ahead of these records' requests, as a crash may come after any of them. The
+// run goes on with its own ledger, so its next save has only those that it really made.
+pub fn Ledger.as_if_requested(self, items: Set<Item>) -> Ledger {
+  var ahead = copy self
+  for item in items { ahead.note_request(item) }
+  ahead
+}

@@ -6,14 +6,23 @@ fn Run.has_waited(self, item: Item) -> Bool {
     and @ledger.is_grace_over(item, watch.due.version, @rules.grace(), Clock.now())
 }
 
-// Returns the documents whose deletion the server has accepted.
-fn Run.request_deletions(edit self, listing: Listing, schedule: Schedule) -> List<DocumentId> {
-  ready = listing.documents.filter_map((id, document) => {
-    if document.state is not :deleting and @is_ready(:document(id)) { id } else { none }
-  })
+fn Run.ready_documents(self, listing: Listing) -> Set<Item> {
+  Set.of(listing.documents.filter_map((id, document) => {
+    item = Item.document(id)
+    if document.state is not :deleting and @is_ready(item) { item } else { none }
+  }))
+}
 
+// Returns the documents whose deletion the server has accepted.
+fn Run.request_deletions(
+  edit self,
+  listing: Listing,
+  schedule: Schedule,
+  ready: Set<Item>,
+) -> List<DocumentId> {
+  ids = listing.documents.keys().filter(id => ready.has(:document(id)))
   var requested = List<DocumentId>()
-  for batch in in_batches(ready, listing, schedule) {
+  for batch in in_batches(ids, listing, schedule) {
     requested += @request_batch(batch.documents, batch.cases)
   }
 
@@ -71,6 +80,7 @@ fn Run.request_batch(edit self, ids: [DocumentId], cases: [CaseId]) -> List<Docu
       continue
     }
 
+    @ledger.note_request(:document(document.id))
     @servers.documents.request_deletion(permit) catch e {
       @failed(:document(document.id), "tell whether its deletion was accepted", e)
       continue

@@ -80,6 +80,12 @@ pub fn FakeServers.put_after_call(edit self, call: Str, cases: [Case]) {
   @changes_after_call[call] = copy cases
 }
 
+// Someone else deletes the document, and the server has a receipt for it.
+pub fn FakeServers.delete_by_hand(edit self, id: Int) {
+  _ = @documents.swap_remove(id)
+  @deletions[id] = :done
+}
+
 // Returns the record as it is now, unless it has gone.
 pub fn FakeServers.case(self, id: Int) -> Case? { @cases.get(id) }
 

@@ -39,7 +39,9 @@ pub fn read_ledger(folder: Path) -> Ledger {
 // catches up. A register that says anything else means a lost ledger or an edit, and is left alone.
 pub fn save(folder: Path, ledger: Ledger) {
   claim before write_register(_, text) {
-    write_ledger returned _ and last read_register returned was and text.bytes.starts_with(was)
+    write_ledger returned _
+      and last read_register returned was
+      and (text.bytes.starts_with(was) or register.to_old_csv(ledger).bytes.starts_with(was))
   }
 
   // It has only succeeded if both files are on the disk.
@@ -48,7 +50,7 @@ pub fn save(folder: Path, ledger: Ledger) {
   claim before write_register(_, text) { text == register.to_csv(ledger) }
 
   text = register.to_csv(ledger)
-  if not text.bytes.starts_with(read_register(folder)) {
+  if not can_replace(read_register(folder), text, ledger) {
     fail FolderFailure {
       message: "register.csv doesn't match ledger.json, so one of them has been lost or edited",
     }
@@ -56,6 +58,10 @@ pub fn save(folder: Path, ledger: Ledger) {
 
   write_ledger(folder, ledger)
   write_register(folder, text)
+}
+
+fn can_replace(was: [u8], text: Str, ledger: Ledger) -> Bool {
+  text.bytes.starts_with(was) or register.to_old_csv(ledger).bytes.starts_with(was)
 }
 
 fn read_register(folder: Path) -> List<u8> {

@@ -26,9 +26,9 @@ test "a saved ledger reads back, and its register is beside it" {
   save(".", ledger_with([first, second]))
   expect read_ledger(".") == ledger_with([first, second])
   expect io.read_text("register.csv").lines() == [
-    "record,id,kind,cases,kept_until,confirmed_gone_at,receipt",
-    `document,10,"letter, sent",1 2,2026-01-15,2027-03-01T00:00:00.000Z,501`,
-    `document,4,"letter, sent",1 2,2026-01-15,2027-03-01T00:00:00.000Z,501`,
+    "record,id,kind,cases,kept_until,confirmed_gone_at,receipt,proposal,approved_by,approved_at",
+    `document,10,"letter, sent",1 2,2026-01-15,2027-03-01T00:00:00.000Z,501,,,`,
+    `document,4,"letter, sent",1 2,2026-01-15,2027-03-01T00:00:00.000Z,501,,,`,
   ]
 }
 

@@ -23,6 +23,8 @@ pub data Watch is Json {
   later_starts: List<Moment> = [],
   // The waiting or approved proposal that the record is in.
   proposal: Int? = none,
+  // The approval behind the latest request to delete it, which may succeed after it's dropped.
+  requested_under: Approval? = none,
 }
 
 // Returns none if the grace period has been stopped.
@@ -36,7 +38,7 @@ pub fn Watch.grace_end(self, grace: Duration, now: Moment) -> Moment? {
 }
 
 // Only documents have a receipt.
-pub data Entry is Json { due: Due, confirmed_at: Moment, receipt: Int? }
+pub data Entry is Json { due: Due, confirmed_at: Moment, receipt: Int?, approval: Approval? = none }
 
 pub type Ledger {
   pub readonly watches: Map<Item, Watch>,
@@ -157,7 +159,8 @@ pub fn Ledger.start_grace(edit self, item: Item, due: Due, now: Moment) -> Bool 
     if watch.since is some(since) and since > now { later_starts.push(since) }
   }
 
-  @watches[item] = Watch { due, since: now, later_starts }
+  requested_under = @watches.get(item)?.requested_under
+  @watches[item] = Watch { due, since: now, later_starts, requested_under }
   true
 }
 
@@ -200,7 +203,13 @@ pub fn Ledger.record_deletion(edit self, item: Item, receipt: Int?, now: Moment)
   watch =
     @watches.swap_remove(item) else panic("a record is watched until its deletion is recorded")
   if not @register.has(item) {
-    @register[item] = Entry { due: watch.due, confirmed_at: now, receipt }
+    @register[item] = Entry {
+      due: watch.due,
+      confirmed_at: now,
+      receipt,
+      approval: watch.requested_under,
+    }
+
     _ = @unchecked.add(item)
   }
 }

@@ -1426,6 +1426,16 @@ fn approve_next(number: Int, by: Str = "director") {
   expect disposal("approve {number} --by {by}").exit_code == 0
 }
 
+// Each row of the register with its approval, as in "document 10: 1,director".
+fn approvals_in_register() -> List<Text> {
+  register_rows().map(row => "{row[0]} {row[1]}: {row[7]},{row[8]}")
+}
+
+fn register_rows() -> List<List<Text>> {
+  text = read_file("office/register.csv") else panic("every run leaves a register")
+  text.lines()[1..].map(row => row.split(',').map(cell => "{cell}"))
+}
+
 test "a new version needs a new approval, and the rest of its proposal goes ahead" {
   with_approvers(() => {
     first = disposal("run")
@@ -1443,6 +1453,10 @@ test "a new version needs a new approval, and the rest of its proposal goes ahea
     expect disposal("run")
       == printed(["document 11: deleted, with receipt 5011", "case 1: removed"])
     expect fates(2) == ["document 11: gone"]
+    expect approvals_in_register()
+      == ["document 10: 1,director", "document 11: 2,solicitor", "case 1: 1,director"]
+    expect register_rows().map(row => "{row[9].first_bytes(17)}")
+      == ["2027-03-01T09:00:", "2027-03-01T10:00:", "2027-03-01T09:00:"]
   })
 }
 
@@ -1542,5 +1556,95 @@ test "a period that's only spelled another way, or isn't in the totals, drops no
     edit_rules("6 years", "72 months")
     edit_rules("12 years", "15 years")
     expect disposal("run").exit_code == 0 and Peers.case_ids() == []
+  })
+}
+
+// ## Approvals in the register
+
+const widened_register =
+  "record,id,kind,cases,kept_until,confirmed_gone_at,receipt,proposal,approved_by,approved_at\r\n"
+    + "document,30,letter,3,2021-01-15,2026-11-01T02:00:31.549157Z,9030,,,\r\n"
+    + "case,3,housing,,2021-01-15,2026-11-01T02:00:31.549157Z,,,,\r\n"
+
+test "an old register gains three empty cells in each row, unless it has been edited" {
+  with_records([expired_case(1)], [letter(10, [1])], () => {
+    write_old_folder([
+      old_watch(`"document":10`, "letter", "1", "2026-01-15", "2026-12-01"),
+      old_watch(`"case":1`, "housing", "", "2026-01-15", "2026-12-01"),
+    ])
+    add_approvers()
+    Peers.delete_by_hand(10)
+
+    write_file("office/register.csv", old_register.replace("9030", "9031"))
+    expect_refused("run", "edited")
+
+    write_file("office/register.csv", old_register)
+    expect disposal("run")
+      == printed(["document 10: deleted, with receipt 5010", "waiting for approval: 1"])
+    text = read_file("office/register.csv") else ""
+    expect text.starts_with(widened_register + "document,10,") and text.ends_with(",5010,,,\r\n")
+    expect register_rows().size == 3 and Peers.case_ids() == [1]
+  })
+}
+
+test "whatever fails while an old register is widened, its rows are kept" {
+  set_time_limit(120s)
+  with_records([], [], () => {
+    write_old_folder([])
+    _ = simulate(() => disposal("run"))
+    expect disposal("run") == printed([])
+    expect read_file("office/register.csv") == widened_register
+  })
+}
+
+test "a register whose approvals are edited or cut off is refused" {
+  with_approvers(() => {
+    _ = disposal("run")
+    approve_next(1)
+    Peers.put([expired_case(2)])
+    _ = disposal("run")
+
+    text = read_file("office/register.csv") else ""
+    cut_off = text.lines().map(row => row.split(',').list().first_items(7).join(",") + "\r\n")
+    write_file("office/register.csv", each(text.replace("director", "solicitor"), cut_off.join("")))
+    expect_refused(each("run", "propose"), "edited")
+  })
+}
+
+test "an approval isn't named for a deletion that was never requested under it" {
+  with_approvers(() => {
+    _ = disposal("run")
+    approve_next(1)
+    if each(true, false) {
+      Peers.put_after_listing([held(expired_case(1))])
+      _ = disposal("run")
+    }
+
+    Peers.delete_by_hand(10)
+    _ = disposal("run")
+    expect approvals_in_register()[0] == "document 10: ,"
+  })
+}
+
+test "a deletion keeps the approval that it was requested under, whatever comes too late" {
+  with_approvers(() => {
+    _ = disposal("run")
+    approve_next(1)
+    Peers.set_deletion_time(2m)
+    Peers.set_mishap(:too_late_to_cancel)
+    play(:run_without_polling)
+    match each(0..3) {
+      0 => play(:hold_case(0, true))
+      1 => play(:hold_document(0, false))
+      else => edit_rules("0 years", "1 year")
+    }
+
+    play(:run_without_polling)
+    play(:hold_case(0, false))
+    play(:run_without_polling)
+    approve_next(2, "solicitor")
+    play(:run)
+    expect approvals_in_register()
+      == ["document 10: 1,director", "document 11: 1,director", "case 1: 2,solicitor"]
   })
 }

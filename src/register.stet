@@ -1,12 +1,15 @@
-// The disposal register as people read it. Its only text is a kind, which main.stet claims is a
-// name in the charity's rules. The rest is numbers and dates.
+// The disposal register as people read it. Its only texts are a kind and an approver, which
+// main.stet claims are names in the charity's rules. The rest is numbers and dates.
 import csv
 import ./ledger { Entry, Ledger }
 import ./records { Item }
 
 const header: List<Text> = [
   "record", "id", "kind", "cases", "kept_until", "confirmed_gone_at", "receipt",
+  "proposal", "approved_by", "approved_at",
 ]
+
+const columns_before_approvals = 7
 
 pub fn to_csv(ledger: Ledger) -> Text {
   // **The register has the header, then one row for each entry, in order, and nothing else.**
@@ -30,8 +33,21 @@ pub fn to_csv(ledger: Ledger) -> Text {
   writer.take_text()
 }
 
+// Returns the register as it was written before it had columns for approvals. That ends at the
+// first entry that has one, so that cutting off those columns counts as an edit.
+pub fn to_old_csv(ledger: Ledger) -> Text {
+  var writer = csv.Writer.for_people(',')
+  writer.write_row(header[..columns_before_approvals])
+  for item, entry in ledger.register {
+    if entry.approval is not none { break }
+    writer.write_row(row(item, entry)[..columns_before_approvals])
+  }
+
+  writer.take_text()
+}
+
 fn row(item: Item, entry: Entry) -> List<Text> {
-  claim result.size == 7 and match item {
+  claim result.size == 10 and match item {
     :case(id) => result[0] == "case" and result[1] == "{Int(id)}"
     :document(id) => result[0] == "document" and result[1] == "{Int(id)}"
   }
@@ -49,14 +65,18 @@ fn row(item: Item, entry: Entry) -> List<Text> {
     "{entry.due.kept_until}",
     "{entry.confirmed_at}",
     entry.receipt.map(number => "{number}") else "",
+    entry.approval.map(approval => "{approval.proposal}") else "",
+    entry.approval?.by else "",
+    entry.approval.map(approval => "{approval.at}") else "",
   ]
 }
 
-// **A row shows nothing of a record but its kind and these numbers and dates,** whatever else the
-// ledger may come to keep.
+// **A row shows nothing of a record but its kind, its approval and these numbers and dates,**
+// whatever else the ledger may come to keep.
 pub proof fn a_row_has_no_client_details(item: Item, one: Entry, other: Entry) {
   require one.due.kind == other.due.kind
   require one.due.cases == other.due.cases and one.receipt == other.receipt
   require one.due.kept_until == other.due.kept_until and one.confirmed_at == other.confirmed_at
+  require one.approval == other.approval
   claim row(item, one) == row(item, other)
 }

@@ -55,7 +55,11 @@ fn Run.watch_cases(edit self, listing: Listing, schedule: Schedule) {
   }
 }
 
-fn Run.remove_cases(edit self, listing: Listing, schedule: Schedule) {
+fn Run.ready_cases(self, listing: Listing) -> Set<Item> {
+  Set.of(listing.cases.keys().map(id => Item.case(id)).filter(item => @is_ready(item)))
+}
+
+fn Run.remove_cases(edit self, listing: Listing, schedule: Schedule, ready: Set<Item>) {
   // **A case is removed only after its last disposable document is confirmed gone.** None of its
   // documents is still watched, and a kept case uses each one that the server still lists for it.
   claim before CaseServer.remove(_, permit) {
@@ -79,7 +83,11 @@ fn Run.remove_cases(edit self, listing: Listing, schedule: Schedule) {
   for number, group in schedule.groups {
     invariant adds_no_watch(old @ledger, @ledger)
 
-    if not blockers.has(number) and group.all(id => @is_ready(:case(id)) and not waiting.has(id)) {
+    // The clock may have been put back since they were found to be ready.
+    if not blockers.has(number)
+        and group.all(
+          id => ready.has(:case(id)) and @has_waited(:case(id)) and not waiting.has(id)
+        ) {
       @remove_group(group, kept, waiting)
     }
   }
@@ -152,6 +160,7 @@ fn Run.remove_batch(
     invariant adds_no_watch(old @ledger, @ledger)
 
     permit = @clear_case(id, expired, kept, waiting, began) else return false
+    @ledger.note_request(:case(id))
     @servers.cases.remove(permit) catch e {
       @failed(:case(id), "tell whether it was removed", e)
       return false

@@ -85,12 +85,14 @@ pub fn dispose(path: Path, take servers: Servers, patience: Duration) -> Int {
 
     // The watches have to be on the disk before anything is deleted, or a crash could lose a
     // deletion.
-    folder.save(path, run.ledger)
-    run.delete_documents(listing, schedule, patience)
+    documents = run.ready_documents(listing)
+    folder.save(path, run.ledger.as_if_requested(documents))
+    run.delete_documents(listing, schedule, documents, patience)
 
     // The register has to show that a case's documents have gone before the case goes.
-    folder.save(path, run.ledger)
-    run.remove_cases(listing, schedule)
+    cases = run.ready_cases(listing)
+    folder.save(path, run.ledger.as_if_requested(cases))
+    run.remove_cases(listing, schedule, cases)
     run.report_losses()
   } catch ServerFailure(failure) {
     folder.save(path, run.ledger)
@@ -131,13 +133,19 @@ fn Run.update_watches(edit self, listing: Listing, schedule: Schedule) {
   @watch_cases(listing, schedule)
 }
 
-// Deletes those that have waited out the grace period. The watches have to be saved already.
-fn Run.delete_documents(edit self, listing: Listing, schedule: Schedule, patience: Duration) {
+// Deletes those that are `ready`. The watches have to be saved already.
+fn Run.delete_documents(
+  edit self,
+  listing: Listing,
+  schedule: Schedule,
+  ready: Set<Item>,
+  patience: Duration,
+) {
   claim if succeeds { has_registered_gone_documents(@ledger) }
   claim if succeeds { has_asked_about_unlisted_documents(@ledger, listing) }
 
   earlier = @earlier_deletions(listing)
-  @await_deletions(earlier + @request_deletions(listing, schedule), patience)
+  @await_deletions(earlier + @request_deletions(listing, schedule, ready), patience)
 }
 
 // Whether the record is to be rechecked and destroyed, if nothing else is in its way.
