@@ -7,6 +7,7 @@ pub table Refusal  | message: LogLine {
   unknown_proposal | "there's no such proposal"
   not_an_approver  | "that name isn't among the approvers in rules.json"
   already_approved | "that proposal is already approved"
+  withdrawn        | "that proposal has been withdrawn"
 }
 
 // Returns the new proposal's number, or none if there's nothing to propose.
@@ -31,9 +32,29 @@ pub fn Ledger.propose(edit self, rules: Rules) -> Int? {
 pub fn Ledger.approve(edit self, approval: Approval, rules: Rules) {
   edit proposal = @proposals.get(approval.proposal) else fail Refusal.unknown_proposal
   if not rules.is_approver(approval.by) { fail Refusal.not_an_approver }
+  if proposal.is_withdrawn { fail Refusal.withdrawn }
   if proposal.approval is not none { fail Refusal.already_approved }
 
   proposal.approval = approval
+}
+
+pub fn Ledger.withdraw(edit self, number: Int) {
+  edit proposal = @proposals.get(number) else fail Refusal.unknown_proposal
+  if proposal.is_withdrawn { fail Refusal.withdrawn }
+
+  proposal.is_withdrawn = true
+  for _, edit watch in @watches {
+    // A record may have been dropped after its deletion was requested.
+    if watch.proposal == number or watch.requested_under?.proposal == number {
+      watch.is_withdrawn = true
+    }
+
+    if watch.proposal == number { watch.proposal = none }
+  }
+}
+
+pub fn Ledger.is_withdrawn(self, item: Item) -> Bool {
+  @watches.get(item) is some(watch) and watch.is_withdrawn
 }
 
 // Drops the records of each proposal that has a period which has since changed in length, or gone.
@@ -64,7 +85,10 @@ pub fn Ledger.lacks_approval(self, item: Item, rules: Rules) -> Bool {
 // This comes just before each request to delete a record.
 pub fn Ledger.note_request(edit self, item: Item) {
   approval = copy @approval_for(item)
-  if edit @watches.get(item) is some(watch) { watch.requested_under = approval }
+  if edit @watches.get(item) is some(watch) {
+    watch.requested_under = approval
+    watch.is_withdrawn = false
+  }
 }
 
 // Returns what to save ahead of these records' requests, as a crash may come after any of them. The

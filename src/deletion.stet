@@ -150,8 +150,8 @@ fn Run.cancel_unwanted(edit self, pending: [DocumentId]) -> List<DocumentId> {
   var canceled = Set<DocumentId>()
   for id, document in listing.documents {
     if document.state is not :active
-        and schedule.due_after(:document(id), @today) is none
-        and @restore(document) is not none {
+        and @reason_to_restore(document, schedule) is some(reason)
+        and @restore(document, reason) is not none {
       _ = canceled.add(id)
     }
   }

@@ -25,6 +25,8 @@ pub data Watch is Json {
   proposal: Int? = none,
   // The approval behind the latest request to delete it, which may succeed after it's dropped.
   requested_under: Approval? = none,
+  // A withdrawal has come since that request, so a deletion that's pending has to be canceled.
+  is_withdrawn: Bool = false,
 }
 
 // Returns none if the grace period has been stopped.
@@ -160,7 +162,8 @@ pub fn Ledger.start_grace(edit self, item: Item, due: Due, now: Moment) -> Bool 
   }
 
   requested_under = @watches.get(item)?.requested_under
-  @watches[item] = Watch { due, since: now, later_starts, requested_under }
+  is_withdrawn = @is_withdrawn(item)
+  @watches[item] = Watch { due, since: now, later_starts, requested_under, is_withdrawn }
   true
 }
 

@@ -31,7 +31,13 @@ claim before Ledger.record_deletion(_, item, receipt, _) {
 
 // The ledger and the register are only written together, with the check that the register grows.
 claim never uses io.save except [folder.save]
-claim never uses folder.save except [run.dispose, sign_off.propose, sign_off.approve]
+
+claim never uses folder.save except [
+  run.dispose,
+  sign_off.propose,
+  sign_off.approve,
+  sign_off.withdraw,
+]
 
 // A deletion stays unchecked until the function that reports losses has looked at it.
 claim never uses Ledger.mark_all_checked except [run.Run.report_losses]
@@ -138,6 +144,7 @@ type Command =
   | run  // quarantine what is due, and delete what has waited out the grace period
   | propose  // put what is in its grace period, or past it, to the approvers
   | approve(number: Int, Approver)  // approve a waiting proposal
+  | withdraw(number: Int)  // end a waiting or approved proposal
   | show(number: Int)  // print a proposal and its records
   | proposals  // list the proposals
 
@@ -168,6 +175,7 @@ fn carry_out(options: Options) -> u8 {
     }
     :propose => sign_off.propose(path)
     :approve(number, approver) => sign_off.approve(path, number, approver.by)
+    :withdraw(number) => sign_off.withdraw(path, number)
     :show(number) => sign_off.show(path, number)
     :proposals => sign_off.list(path)
   }

@@ -11,6 +11,7 @@ pub data Proposal is Json {
   records: Map<Item, Due>,
   periods: Map<Kind, SpelledPeriod>,
   approval: Approval? = none,
+  is_withdrawn: Bool = false,
 }
 
 pub data Approval is Json { proposal: Int, by: Text, at: Moment }

@@ -1,36 +1,60 @@
 // Puts documents into quarantine when they're due, and takes them out if they no longer are.
 part of run
 
-fn Run.restore_kept_documents(edit self, listing: Listing, schedule: Schedule) {
+// Returns the documents that it tried to restore.
+fn Run.restore_kept_documents(edit self, listing: Listing, schedule: Schedule) -> Set<DocumentId> {
   claim keeps_watches_unless_forgotten(old @ledger, @ledger)
 
+  var kept = Set<DocumentId>()
   for id, document in listing.documents {
     item = Item.document(id)
     if document.state is :active {
       @ledger.forget(item, document.version)
-    } else if schedule.due_after(item, @today) is none and not @ledger.register.has(item) {
-      if @restore(document) is some(version) { @ledger.forget(item, version) }
+    } else if @reason_to_restore(document, schedule) is some(reason)
+        and not @ledger.register.has(item) {
+      _ = kept.add(id)
+      if @restore(document, reason) is some(version) { @ledger.forget(item, version) }
     }
   }
+
+  kept
+}
+
+table RestoreReason | wording: Str {
+  kept              | "it has to be kept"
+  withdrawn         | "its proposal was withdrawn"
+}
+
+fn Run.reason_to_restore(self, document: Document, schedule: Schedule) -> RestoreReason? {
+  item = Item.document(document.id)
+  if schedule.due_after(item, @today) is none { return :kept }
+  if document.state is :deleting and @ledger.is_withdrawn(item) { :withdrawn } else { none }
 }
 
 // Returns the document's new version, or none if that failed and has been reported.
-fn Run.restore(edit self, document: Document) -> Int? {
+fn Run.restore(edit self, document: Document, reason: RestoreReason) -> Int? {
   item = Item.document(document.id)
   @ledger.stop_grace(item)
   version = @servers.documents.restore(document) catch e {
-    @failed(item, "restore it, though it has to be kept", e)
+    @failed(item, "restore it, though {reason.wording}", e)
     return none
   }
 
-  @report.done(item, "restored, as it has to be kept")
+  @report.done(item, "restored, as {reason.wording}")
   version
 }
 
-fn Run.quarantine_due_documents(edit self, listing: Listing, schedule: Schedule) {
+// One that has just been `kept` for a withdrawal is still due, but it's left to a later run.
+fn Run.quarantine_due_documents(
+  edit self,
+  listing: Listing,
+  schedule: Schedule,
+  kept: Set<DocumentId>,
+) {
   claim every item, _ in @ledger.watches { (old @ledger).watches.has(item) or item is :document(_) }
 
   for id, document in listing.documents {
+    if kept.has(id) { continue }
     kept_until = schedule.due_after(:document(id), @today) else continue
     @quarantine(document, kept_until) catch e { @failed(:document(id), "quarantine it", e) }
   }

@@ -74,7 +74,12 @@ fn describe_doubt(doubt: Doubt) -> Text {
 }
 
 pub fn print_heading(number: Int, proposal: Proposal) {
-  state = proposal.approval.map(approval => "approved by {approval.by}") else "waiting"
+  state = if proposal.is_withdrawn {
+    "withdrawn"
+  } else {
+    proposal.approval.map(approval => "approved by {approval.by}") else "waiting"
+  }
+
   Console.print("proposal {number}: {state}")
 }
 

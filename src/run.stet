@@ -128,8 +128,8 @@ fn Run.update_watches(edit self, listing: Listing, schedule: Schedule) {
     if item is :case(id) { (old @ledger).watches.has(item) or listing.cases.has(id) }
   }
 
-  @restore_kept_documents(listing, schedule)
-  @quarantine_due_documents(listing, schedule)
+  kept = @restore_kept_documents(listing, schedule)
+  @quarantine_due_documents(listing, schedule, kept)
   @watch_cases(listing, schedule)
 }
 

@@ -1,4 +1,5 @@
-// The commands by which people sign off a destruction. They use the folder, and no server.
+// The commands by which people sign off a destruction. They use the folder, and no server. Each
+// reads rules.json, so that the wrong folder doesn't pass for one with no proposals.
 import ./folder
 import ./ledger { Ledger, Refusal }
 import ./proposal { Approval }
@@ -25,6 +26,15 @@ pub fn approve(path: Path, number: Int, by: Str) {
   report.print_heading(number, ledger.proposals[number])
 }
 
+pub fn withdraw(path: Path, number: Int) {
+  _lock = folder.lock(path)
+  _ = folder.read_rules(path)
+  var ledger = folder.read_ledger(path)
+  ledger.withdraw(number)
+  folder.save(path, ledger)
+  report.print_heading(number, ledger.proposals[number])
+}
+
 pub fn show(path: Path, number: Int) {
   rules = folder.read_rules(path)
   ledger = folder.read_ledger(path)
@@ -35,7 +45,6 @@ pub fn show(path: Path, number: Int) {
 }
 
 pub fn list(path: Path) {
-  // Without this, the wrong folder would pass for one with no proposals.
   _ = folder.read_rules(path)
   ledger = folder.read_ledger(path)
   for number, proposal in ledger.proposals { report.print_heading(number, proposal) }
