@@ -51,7 +51,7 @@ None.
 - After a withdrawal, the next run restores each document that's being deleted, if it was in that proposal or its deletion was requested under it. A later run quarantines it afresh. If the server refuses, the run says so and ends with 1.
 - A pending deletion isn't canceled just because approvers are added, or because its record is dropped.
 - The register gives the approval under which this command last requested the deletion, even if a withdrawal or a hold then came too late, or rules.json no longer has approvers. The cells are empty if someone else deleted the record first. But a run that's killed counts as having made each request for a record that was approved and past its grace period.
-- A register with the old seven columns gains three empty cells in each row at the next save. One that leaves out the approval of a row that it lists counts as edited.
-- `propose`, `approve` and `withdraw` don't save over an edited register either. `show` and `proposals` work while the folder is in use. All five need a valid rules.json.
+- A register with the old seven columns gains three empty cells in each row at the next run. One that leaves out the approval of a row that it lists counts as edited.
+- `propose`, `approve` and `withdraw` change only ledger.json, and refuse to if the register has been edited. `show` and `proposals` work while the folder is in use. All five need a valid rules.json.
 - `show` works out `grace ends` from today's `grace_days`. Kinds are sorted without regard to ASCII capitals.
 - A run that ends with 2 or 3 doesn't print `waiting for approval`.

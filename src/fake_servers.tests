@@ -19,6 +19,8 @@ pub shared type FakeServers {
   documents: Map<Int, Document> = Map(),
   slips: List<Slip> = [],
   deletions: Map<Int, Deletion> = Map(),
+  // Each destruction that was accepted, with its version.
+  requests: List<(Item, Int)> = [],
   quarantined_at: Map<Int, Moment> = Map(),
   grace: Duration = 720h,
   deletion_time: Duration = 3s,
@@ -55,6 +57,13 @@ pub fn FakeServers.document_ids(self) -> List<Int> { @documents.keys().sorted() 
 pub fn FakeServers.documents_to_keep(self, today: Date) -> List<Int> {
   @document_ids().filter(id => @must_keep_document(@documents[id], today))
 }
+
+pub fn FakeServers.versions(self) -> List<(Item, Int)> {
+  @cases.map((_, case) => (Item.case(case.id), case.version))
+    + @documents.map((_, document) => (Item.document(document.id), document.version))
+}
+
+pub fn FakeServers.take_requests(edit self) -> List<(Item, Int)> { replace(edit @requests, []) }
 
 pub fn FakeServers.set_grace(edit self, grace: Duration) { @grace = grace }
 
@@ -200,6 +209,7 @@ fn FakeServers.start_deletion(edit self, id: Int, request: PeerRequest) -> FakeR
   expect document.state is :quarantined and request.at - @quarantined_at[id] >= @grace
   expect not @must_keep_document(document, time.date(request.at))
 
+  @requests.push((:document(document.id), document.version))
   @documents[id].state = :deleting
   @deletions[id] = :pending(request.at + @deletion_time)
   status(202)
@@ -227,6 +237,7 @@ fn FakeServers.remove_case(edit self, id: Int, request: PeerRequest) -> FakeResp
     )
   }
 
+  @requests.push((:case(case.id), case.version))
   _ = @cases.swap_remove(id)
   status(204)
 }

@@ -17,6 +17,14 @@ pub fn lock(folder: Path) -> io.Lock {
   }
 }
 
+// A command that was cut short may have saved a change that a power cut would still undo. This
+// makes it last, before anyone is told that it's already done.
+pub fn lock_and_sync(folder: Path) -> io.Lock {
+  held = lock(folder)
+  io.sync(folder) catch e { fail FolderFailure { message: "can't sync the folder: {e}" } }
+  held
+}
+
 pub fn read_rules(folder: Path) -> Rules {
   rules.parse(io.read("{folder}/rules.json")) catch e {
     fail FolderFailure { message: "can't read rules.json: {e}" }
@@ -50,18 +58,29 @@ pub fn save(folder: Path, ledger: Ledger) {
   claim before write_register(_, text) { text == register.to_csv(ledger) }
 
   text = register.to_csv(ledger)
-  if not can_replace(read_register(folder), text, ledger) {
-    fail FolderFailure {
-      message: "register.csv doesn't match ledger.json, so one of them has been lost or edited",
-    }
-  }
-
+  check_register(folder, text, ledger)
   write_ledger(folder, ledger)
   write_register(folder, text)
 }
 
-fn can_replace(was: [u8], text: Str, ledger: Ledger) -> Bool {
-  text.bytes.starts_with(was) or register.to_old_csv(ledger).bytes.starts_with(was)
+// This is for a change that adds no entry. It writes one file, so it can't be left half done.
+pub fn save_proposals(folder: Path, ledger: Ledger) {
+  claim if succeeds { write_ledger returned _ }
+  claim before write_ledger(_, written) { identical(written, ledger) }
+  claim never uses io.save except [write_ledger]
+
+  check_register(folder, register.to_csv(ledger), ledger)
+  write_ledger(folder, ledger)
+}
+
+// `text` is the ledger's register.
+fn check_register(folder: Path, text: Str, ledger: Ledger) {
+  was = read_register(folder)
+  if not text.bytes.starts_with(was) and not register.to_old_csv(ledger).bytes.starts_with(was) {
+    fail FolderFailure {
+      message: "register.csv doesn't match ledger.json, so one of them has been lost or edited",
+    }
+  }
 }
 
 fn read_register(folder: Path) -> List<u8> {

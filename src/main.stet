@@ -11,7 +11,7 @@ import ./api
 import ./case_server { CaseServer }
 import ./clearance { Expired }
 import ./document_server { DocumentServer }
-import ./ledger { Ledger, Refusal, has_watched_document }
+import ./ledger { Ledger, Refusal, has_watched_document, keeps_watches }
 import ./folder { AlreadyRunning, FolderFailure }
 import ./records { Item }
 import ./report
@@ -29,15 +29,17 @@ claim before Ledger.record_deletion(_, item, receipt, _) {
   }
 }
 
-// The ledger and the register are only written together, with the check that the register grows.
-claim never uses io.save except [folder.save]
+// The register is only written together with the ledger, and with the check that it grows.
+claim never uses io.save except [folder.save, folder.save_proposals]
 
-claim never uses folder.save except [
-  run.dispose,
-  sign_off.propose,
-  sign_off.approve,
-  sign_off.withdraw,
-]
+claim never uses folder.save except [run.dispose]
+
+// Proposing, approving and withdrawing leave the entries as they were, and lose no watch.
+claim before folder.save_proposals(_, saved) {
+  last folder.read_ledger returned was
+    and identical(saved.register, was.register)
+    and keeps_watches(was, saved)
+}
 
 // A deletion stays unchecked until the function that reports losses has looked at it.
 claim never uses Ledger.mark_all_checked except [run.Run.report_losses]

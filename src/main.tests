@@ -5,7 +5,7 @@ import tasks
 import server/scenarios {
   Behavior, CommandResult, PeerResponse, Peers, checkpoint, day, peer_address, read_file, wait,
   count_files_containing, move_clock, kill, remove_file, run_command, set_peer, set_peer_behavior,
-  write_file,
+  write_file, check_all_or_nothing, check_concurrent,
 }
 import ./fake_servers { DateHeader, FakeServers, Slip, case_json, client_name, document_json }
 import ./ledger { Ledger }
@@ -1750,5 +1750,136 @@ test "a canceling that fails is reported, and is tried again" {
 
     set_peer_behavior("documents", Behavior { path: "/documents/10/" })
     expect disposal("run").exit_code == 0 and Peers.in_state(:active) == [10]
+  })
+}
+
+// ## Approval, with failures and races
+
+test "propose, approve and withdraw leave while a run has the folder, and the others don't" {
+  with_approvers(() => {
+    _ = disposal("run")
+    approve_next(1)
+    Peers.set_deletion_time(2m)
+    _ = tasks.all(
+      () => play(:run),
+      () => {
+        _ = tasks.sleep(10s)
+        commands = ["propose", "approve 1 --by director", "withdraw 1", "show 1", "proposals"]
+        expect commands.map(command => disposal(command).exit_code) == [4, 4, 4, 0, 0]
+      },
+    )
+  })
+}
+
+test "two people who act on a proposal at once take turns" {
+  set_time_limit(120s)
+  with_old_folder(() => {
+    _ = disposal("propose")
+    check_concurrent(
+      "--folder office {each("approve 1 --by director", "withdraw 1")}",
+      "--folder office {each("approve 1 --by solicitor", "withdraw 1", "propose")}",
+      reads: ["--folder office proposals"],
+      busy: ["using the folder"],
+    )
+  })
+}
+
+test "a proposal, an approval or a withdrawal is saved whole or not at all" {
+  set_time_limit(120s)
+  with_old_folder(() => {
+    command = each("propose", "approve 1 --by director", "withdraw 1")
+    if command != "propose" { _ = disposal("propose") }
+    check_all_or_nothing("--folder office {command}", reads: ["--folder office show 1"])
+  })
+}
+
+test "whatever fails while deleting, the register names the approval, though it's then withdrawn" {
+  set_time_limit(120s)
+  with_records([expired_case(1)], [letter(10, [1])], () => {
+    add_approvers()
+    pass_grace_period()
+    approve_next(1)
+    _ = simulate(() => disposal("run"))
+    wait(1m)
+    expect disposal("withdraw 1").exit_code == 0
+
+    requested = Peers.take_requests().map(((item, _)) => "{item}: 1,director")
+    expect disposal("run").exit_code == 0 and Peers.take_requests() == []
+    expect approvals_in_register() == requested
+  })
+}
+
+// What people know of a proposal. Its records have the versions that the run before it left.
+data SeenProposal { records: List<(Item, Int)>, by: Text? = none, is_withdrawn: Bool = false }
+
+data Witness {
+  versions: List<(Item, Int)> = [],
+  proposals: List<SeenProposal> = [],
+  // The row that the register owes for each record's latest request.
+  rows: Map<Item, Text> = Map(),
+}
+
+type Step = event(Event) | propose | approve(from_last: Few) | withdraw(from_last: Few) | sign_off
+type Steps = List<Step> where it.size <= 14
+
+fn Witness.act(edit self, step: Step) {
+  match step {
+    :event(event) => {
+      play(event)
+      if event is :run | :run_without_polling { @check_run() }
+    }
+    :propose => if disposal("propose").stdout != "nothing to propose\n" {
+      shown = disposal("show {@proposals.size + 1}").stdout
+      records = @versions.filter(((item, _)) => shown.contains("\n{item}:"))
+      @proposals.push(SeenProposal { records })
+    }
+    :approve(from_last) => {
+      number = @proposals.size - from_last
+      by = if number % 2 == 0 { "solicitor" } else { "director" }
+      if disposal("approve {number} --by {by}").exit_code == 0 { @proposals[number - 1].by = by }
+    }
+    :withdraw(from_last) => {
+      number = @proposals.size - from_last
+      if disposal("withdraw {number}").exit_code == 0 { @proposals[number - 1].is_withdrawn = true }
+    }
+    :sign_off => for part in [Step.propose, :approve(0), :event(:run_without_polling)] {
+      @act(part)
+    }
+  }
+}
+
+fn Witness.check_run(edit self) {
+  for request in Peers.take_requests() {
+    at = @proposals.find_last_where(seen => seen.records.has(request)) else panic("it was proposed")
+    by = @proposals[at].by else panic("it was approved")
+    expect not @proposals[at].is_withdrawn
+    @rows[request.0] = "{request.0}: {at + 1},{by}"
+  }
+
+  @versions = Peers.versions()
+}
+
+test "whatever people do, each record goes under an approval that stands, and the register names it" (
+  steps: Steps,
+) {
+  set_time_limit(120s)
+  with_office(() => {
+    drop_grace_period()
+    add_approvers()
+    Peers.put([expired_case(3)])
+    Peers.set_deletion_time(2m)
+    var witness = Witness {}
+    witness.act(:event(:run))
+    for step in steps { witness.act(step) }
+
+    Peers.set_mishap(none)
+    for at in 0..3 {
+      play(:hold_case(at, false))
+      play(:hold_document(at, false))
+    }
+
+    for step in [Step.event(:run), :event(:run), :sign_off, :event(:run)] { witness.act(step) }
+    expect Peers.versions() == []
+    expect approvals_in_register().sorted() == witness.rows.values().sorted()
   })
 }

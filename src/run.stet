@@ -3,6 +3,7 @@
 part quarantine, recheck, deletion, removal, losses
 
 import error
+import io
 import tasks
 import time { Date }
 import ./case_server { CaseServer }
@@ -42,6 +43,7 @@ type Run { servers: Servers, rules: Rules, today: Date, ledger: Ledger, report: 
 pub fn dispose(path: Path, take servers: Servers, patience: Duration) -> Int {
   // **A run saves nothing until it has found that both servers agree with its clock.**
   claim before folder.save(_, _) { Servers.check_clocks returned _ }
+  claim never uses io.save except [folder.save]
 
   // **No save loses what was on the disk.**
   claim before folder.save(_, saved) {

@@ -6,32 +6,32 @@ import ./proposal { Approval }
 import ./report
 
 pub fn propose(path: Path) {
-  _lock = folder.lock(path)
+  _lock = folder.lock_and_sync(path)
   rules = folder.read_rules(path)
   if rules.approvers is none { fail Refusal.no_approvers }
 
   var ledger = folder.read_ledger(path)
   number = ledger.propose(rules) else return Console.print("nothing to propose")
-  folder.save(path, ledger)
+  folder.save_proposals(path, ledger)
   report.print_heading(number, ledger.proposals[number])
   report.print_totals(ledger.proposals[number])
 }
 
 pub fn approve(path: Path, number: Int, by: Str) {
-  _lock = folder.lock(path)
+  _lock = folder.lock_and_sync(path)
   rules = folder.read_rules(path)
   var ledger = folder.read_ledger(path)
   ledger.approve(Approval { proposal: number, by, at: Clock.now() }, rules)
-  folder.save(path, ledger)
+  folder.save_proposals(path, ledger)
   report.print_heading(number, ledger.proposals[number])
 }
 
 pub fn withdraw(path: Path, number: Int) {
-  _lock = folder.lock(path)
+  _lock = folder.lock_and_sync(path)
   _ = folder.read_rules(path)
   var ledger = folder.read_ledger(path)
   ledger.withdraw(number)
-  folder.save(path, ledger)
+  folder.save_proposals(path, ledger)
   report.print_heading(number, ledger.proposals[number])
 }
 
