@@ -1,6 +1,6 @@
 #!/usr/bin/env python3
 # Runs the built command over real sockets: on the demo's records, and then on a backlog of CASES
-# cases with five documents each.
+# cases with five documents each, without approvers and with them.
 import csv
 import json
 import os
@@ -18,16 +18,22 @@ url = f"http://127.0.0.1:{server.server_port}"
 settings = dict(os.environ, CASES_URL=url, CASES_TOKEN="a", DOCUMENTS_URL=url, DOCUMENTS_TOKEN="b")
 
 
-def run(folder, grace_days):
+def run(folder, **changes):
     rules = json.loads((demo / "rules.json").read_text())
     os.makedirs(folder, exist_ok=True)
-    pathlib.Path(folder, "rules.json").write_text(json.dumps({**rules, "grace_days": grace_days}))
+    pathlib.Path(folder, "rules.json").write_text(json.dumps({**rules, **changes}))
     subprocess.run([os.environ["PROGRAM"], "--folder", folder, "run"], env=settings, check=True,
                    stdout=subprocess.DEVNULL)
 
     text = pathlib.Path(folder, "register.csv").read_text()
     assert servers.CLIENT not in text
     return [(row["record"], int(row["id"])) for row in csv.DictReader(text.splitlines())]
+
+
+# These commands get no settings for the servers.
+def sign_off(*args):
+    return subprocess.check_output([os.environ["PROGRAM"], "--folder", "approved", *args],
+                                   text=True).splitlines()
 
 
 def remaining(name):
@@ -49,12 +55,31 @@ cases = [servers.case(id, linked=[other for other in (id - 1, id + 1)
                                   if other >= 1 and max(id, other) <= chain]) for id in ids]
 for id in open_ids:
     cases[id - 1]["closed_on"] = None
-server.office = servers.Office(
-    cases, [servers.document(id * 5 + n, [id]) for id in ids for n in range(5)])
 
+
+def backlog():
+    return servers.Office(
+        cases, [servers.document(id * 5 + n, [id]) for id in ids for n in range(5)])
+
+
+server.office = backlog()
 register = run("backlog", grace_days=0)
 assert remaining("cases") == open_ids
 assert remaining("documents") == [id * 5 + n for id in open_ids for n in range(5)]
 gone = set(ids) - set(open_ids)
 assert sorted(register) == sorted(
     [("case", id) for id in gone] + [("document", id * 5 + n) for id in gone for n in range(5)])
+
+server.office = backlog()
+assert run("approved", grace_days=0, approvers=["director"]) == []
+assert sign_off("propose") == [
+    "proposal 1: waiting",
+    f"case housing (6 years): {len(gone)}, kept until 2021-01-15 to 2021-01-15",
+    f"document letter (0 years): {5 * len(gone)}, kept until 2021-01-15 to 2021-01-15"]
+assert sign_off("withdraw", "1") == ["proposal 1: withdrawn"]
+assert sign_off("propose")[0] == "proposal 2: waiting"
+assert sign_off("approve", "2", "--by", "director") == ["proposal 2: approved by director"]
+assert run("approved", grace_days=0, approvers=["director"]) == register
+assert pathlib.Path("approved/register.csv").read_text().count(",2,director,") == len(register)
+assert sum(line.endswith(", gone") for line in sign_off("show", "2")) == len(register)
+assert sign_off("proposals") == ["proposal 1: withdrawn", "proposal 2: approved by director"]
