@@ -12,9 +12,24 @@ pub table Refusal  | message: LogLine {
 
 // Returns the new proposal's number, or none if there's nothing to propose.
 pub fn Ledger.propose(edit self, rules: Rules) -> Int? {
+  claim if result is some(made) { made == (old @proposals).size + 1 and @proposals.has(made) }
+  claim every item: Item {
+    (result is some(made) and @proposals[made].records.has(item))
+      == (old self).can_propose(item, rules)
+  }
+
+  claim if result is some(made) { has_periods_of_its_records(@proposals[made], rules) }
+
   number = @proposals.size + 1
   var proposal = Proposal { records: Map(), periods: Map() }
   for item, watch in @watches {
+    invariant every other: Item {
+      proposal.records.has(other) == (not _rest.has(other) and @can_propose(other, rules))
+    }
+
+    invariant every other, due in proposal.records { @watches.get(other)?.due == due }
+    invariant has_periods_of_its_records(proposal, rules)
+
     if watch.since is none or watch.proposal is not none { continue }
     kind = item.kind(watch.due.kind)
     period = rules.period(kind) else continue
@@ -25,11 +40,35 @@ pub fn Ledger.propose(edit self, rules: Rules) -> Int? {
   if proposal.records.is_empty() { return none }
 
   @proposals[number] = proposal
-  for item, _ in proposal.records { @watches[item].proposal = number }
+  for item, _ in proposal.records {
+    invariant every other, watch in @watches {
+      (old @watches).get(other) is some(was)
+        and (watch == was
+          or (proposal.records.has(other) and watch == Watch { ..was, proposal: number }))
+    }
+
+    @watches[item].proposal = number
+  }
+
   number
 }
 
 pub fn Ledger.approve(edit self, approval: Approval, rules: Rules) {
+  // **Only an approver can approve, and only a proposal that's waiting.**
+  claim succeeds
+    == (rules.approvers is some(names)
+      and (any name in names { name == approval.by })
+      and (old @proposals).get(approval.proposal) is some(was)
+      and was.approval is none
+      and not was.is_withdrawn)
+  claim every number, now in @proposals {
+    if succeeds and number == approval.proposal {
+      now.approval == approval
+    } else {
+      now.approval == (old @proposals).get(number)?.approval
+    }
+  }
+
   edit proposal = @proposals.get(approval.proposal) else fail Refusal.unknown_proposal
   if not rules.is_approver(approval.by) { fail Refusal.not_an_approver }
   if proposal.is_withdrawn { fail Refusal.withdrawn }
@@ -39,11 +78,15 @@ pub fn Ledger.approve(edit self, approval: Approval, rules: Rules) {
 }
 
 pub fn Ledger.withdraw(edit self, number: Int) {
-  edit proposal = @proposals.get(number) else fail Refusal.unknown_proposal
+  claim succeeds == ((old @proposals).get(number) is some(was) and not was.is_withdrawn)
+  claim if succeeds { @proposals[number].is_withdrawn }
+
+  proposal = @proposals.get(number) else fail Refusal.unknown_proposal
   if proposal.is_withdrawn { fail Refusal.withdrawn }
 
-  proposal.is_withdrawn = true
   for _, edit watch in @watches {
+    invariant every item, done in @watches { _rest.has(item) or done.proposal != number }
+
     // A record may have been dropped after its deletion was requested.
     if watch.proposal == number or watch.requested_under?.proposal == number {
       watch.is_withdrawn = true
@@ -51,6 +94,8 @@ pub fn Ledger.withdraw(edit self, number: Int) {
 
     if watch.proposal == number { watch.proposal = none }
   }
+
+  @proposals[number].is_withdrawn = true
 }
 
 pub fn Ledger.is_withdrawn(self, item: Item) -> Bool {
@@ -60,9 +105,15 @@ pub fn Ledger.is_withdrawn(self, item: Item) -> Bool {
 // Drops the records of each proposal that has a period which has since changed in length, or gone.
 // Returns whether there were any.
 pub fn Ledger.drop_outdated(edit self, rules: Rules) -> Bool {
+  claim has_current_periods(self, rules)
+
   outdated = Set.of(@proposals.keys().filter(number => @proposals[number].is_outdated(rules)))
   var has_dropped = false
   for _, edit watch in @watches {
+    invariant every item, done in @watches {
+      _rest.has(item) or if done.proposal is some(number) { not outdated.has(number) }
+    }
+
     if watch.proposal is some(number) and outdated.has(number) {
       watch.proposal = none
       has_dropped = true
@@ -84,6 +135,8 @@ pub fn Ledger.lacks_approval(self, item: Item, rules: Rules) -> Bool {
 
 // This comes just before each request to delete a record.
 pub fn Ledger.note_request(edit self, item: Item) {
+  claim differs_only_in_requests(old self, self)
+
   approval = copy @approval_for(item)
   if edit @watches.get(item) is some(watch) {
     watch.requested_under = approval
@@ -94,7 +147,84 @@ pub fn Ledger.note_request(edit self, item: Item) {
 // Returns what to save ahead of these records' requests, as a crash may come after any of them. The
 // run goes on with its own ledger, so its next save has only those that it really made.
 pub fn Ledger.as_if_requested(self, items: Set<Item>) -> Ledger {
+  claim differs_only_in_requests(self, result)
+
   var ahead = copy self
-  for item in items { ahead.note_request(item) }
+  for item in items {
+    invariant differs_only_in_requests(self, ahead)
+
+    ahead.note_request(item)
+  }
+
   ahead
+}
+
+// ## What the ledger claims of its proposals
+
+// The record's grace period is running or over, it's in no proposal, and its kind is in the rules.
+spec fn Ledger.can_propose(self, item: Item, rules: Rules) -> Bool {
+  @watches.get(item) is some(watch)
+    and watch.since is not none
+    and watch.proposal is none
+    and rules.period(item.kind(watch.due.kind)) is not none
+}
+
+spec fn has_periods_of_its_records(proposal: Proposal, rules: Rules) -> Bool {
+  every item, due in proposal.records {
+    proposal.periods.get(item.kind(due.kind)) == rules.period(item.kind(due.kind))
+  }
+}
+
+fn was_given(approval: Approval?, item: Item, proposals: Map<Int, Proposal>) -> Bool {
+  named = approval else return true
+  proposals.get(named.proposal) is some(proposal)
+    and proposal.approval == named
+    and proposal.records.has(item)
+}
+
+// **A proposal never gains a record,** not even one that it has dropped. An approval is never
+// changed, and a withdrawal is never undone.
+pub spec fn keeps_proposals(was: Ledger, now: Ledger) -> Bool {
+  (every number, earlier in was.proposals {
+    now.proposals.get(number) is some(proposal)
+      and identical(proposal.records, earlier.records)
+      and identical(proposal.periods, earlier.periods)
+      and (earlier.approval is none or proposal.approval == earlier.approval)
+      and (proposal.is_withdrawn or not earlier.is_withdrawn)
+  })
+    and every item, watch in now.watches {
+      if watch.proposal is some(number) and was.proposals.has(number) {
+        was.watches.get(item)?.proposal == number
+      }
+    }
+}
+
+// All that has happened to the proposals is that records may have left them.
+pub spec fn only_drops(was: Ledger, now: Ledger) -> Bool {
+  identical(now.proposals, was.proposals) and every item, watch in now.watches {
+    watch.proposal is none or was.watches.get(item)?.proposal == watch.proposal
+  }
+}
+
+// Each proposal that still has a record has periods as long as those in the rules.
+pub spec fn has_current_periods(ledger: Ledger, rules: Rules) -> Bool {
+  every _, watch in ledger.watches {
+    if watch.proposal is some(number) and ledger.proposals.get(number) is some(proposal) {
+      every kind, period in proposal.periods { rules.period(kind)?.length == period.length }
+    }
+  }
+}
+
+spec fn differs_only_in_requests(one: Ledger, other: Ledger) -> Bool {
+  identical(one.register, other.register)
+    and identical(one.unchecked, other.unchecked)
+    and identical(one.proposals, other.proposals)
+    and (every item, _ in one.watches { other.watches.has(item) })
+    and every item, watch in other.watches {
+      one.watches.get(item) is some(same)
+        and same.due == watch.due
+        and same.since == watch.since
+        and same.later_starts == watch.later_starts
+        and same.proposal == watch.proposal
+    }
 }

@@ -64,7 +64,9 @@ pub spec fn is_authorized(item: Item, ledger: Ledger, rules: Rules) -> Bool {
     or (ledger.watches.get(item) is some(watch)
       and watch.proposal is some(number)
       and ledger.proposals.get(number) is some(proposal)
-      and proposal.approval is not none)
+      and proposal.approval is not none
+      and not proposal.is_withdrawn
+      and proposal.records.get(item) == watch.due)
 }
 
 pub type DocumentPermit { pub readonly id: DocumentId, pub readonly version: Int }

@@ -20,9 +20,16 @@ fn Run.request_deletions(
   schedule: Schedule,
   ready: Set<Item>,
 ) -> List<DocumentId> {
+  claim before DocumentServer.request_deletion(_, permit) {
+    (old @ledger).watches.get(:document(permit.id))?.due.version == permit.version
+      and is_authorized(:document(permit.id), old @ledger, old @rules)
+  }
+
   ids = listing.documents.keys().filter(id => ready.has(:document(id)))
   var requested = List<DocumentId>()
   for batch in in_batches(ids, listing, schedule) {
+    invariant adds_no_watch(old @ledger, @ledger) and only_drops(old @ledger, @ledger)
+
     requested += @request_batch(batch.documents, batch.cases)
   }
 
@@ -41,6 +48,7 @@ fn Run.request_batch(edit self, ids: [DocumentId], cases: [CaseId]) -> List<Docu
       and last time_for_permit returned now
       and now <= start
       and has_waited(:document(permit.id), permit.version, old @ledger, old @rules, now)
+      and is_authorized(:document(permit.id), old @ledger, old @rules)
       and last Run.recheck returned some(expired)
       and any DocumentServer.get(_, _) returned some(document) {
         document.id == permit.id
@@ -73,7 +81,9 @@ fn Run.request_batch(edit self, ids: [DocumentId], cases: [CaseId]) -> List<Docu
 
   for document in documents {
     invariant adds_no_watch(old @ledger, @ledger)
+      and only_drops(old @ledger, @ledger)
       and identical(@ledger.register, (old @ledger).register)
+    invariant last begin_recheck returned began
 
     permit = expired?.clear_document(document, @ledger, time_for_permit(began)) else {
       @reprieve(:document(document.id))

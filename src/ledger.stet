@@ -67,6 +67,33 @@ pub type Ledger {
   }
   claim every method except [start_grace] { adds_no_watch(old self, self) }
 
+  claim every number, proposal in @proposals {
+    1 <= number <= @proposals.size
+      and if proposal.approval is some(given) { given.proposal == number }
+  }
+
+  // **A record is in a proposal only as it was proposed,** and only while its grace period runs on.
+  claim every item, watch in @watches {
+    if watch.proposal is some(number) {
+      @proposals.get(number) is some(proposal)
+        and not proposal.is_withdrawn
+        and proposal.records.get(item) == watch.due
+        and watch.since is not none
+    }
+  }
+
+  // **The register names only an approval that was really given for that record.**
+  claim every item, entry in @register { was_given(entry.approval, item, @proposals) }
+  claim every item, watch in @watches { was_given(watch.requested_under, item, @proposals) }
+
+  claim every method { keeps_proposals(old self, self) }
+  claim every method except [propose, approve, withdraw] { only_drops(old self, self) }
+  claim every method except [approve] {
+    every number, proposal in @proposals {
+      proposal.approval == (old @proposals).get(number)?.approval
+    }
+  }
+
 pub Ledger is Json { is_saved = true }
 
 pub spec fn keeps_entries(was: Ledger, now: Ledger) -> Bool {
@@ -141,6 +168,7 @@ pub fn Ledger.start_grace(edit self, item: Item, due: Due, now: Moment) -> Bool 
     and watch.since is some(since)
     and since <= now
   claim @watches[item].since == now or @watches.get(item) == (old @watches).get(item)
+  claim @watches[item].proposal is none or @watches.get(item) == (old @watches).get(item)
   claim every other, watch in @watches { other == item or (old @watches).get(other) == watch }
 
   // **Starting again never brings the end forward,** by any clock that has reached the old start.
@@ -202,6 +230,8 @@ pub fn Ledger.record_deletion(edit self, item: Item, receipt: Int?, now: Moment)
   claim @register.has(item) and not @watches.has(item)
   claim every other, _ in @register { other == item or (old @register).has(other) }
   claim (old @register).has(item) or @unchecked.has(item)
+  claim (old @register).has(item)
+    or @register[item].approval == (old @watches).get(item)?.requested_under
 
   watch =
     @watches.swap_remove(item) else panic("a record is watched until its deletion is recorded")

@@ -9,9 +9,11 @@ import time
 import web
 import ./api
 import ./case_server { CaseServer }
-import ./clearance { Expired }
+import ./clearance { Expired, is_authorized }
 import ./document_server { DocumentServer }
-import ./ledger { Ledger, Refusal, has_watched_document, keeps_watches }
+import ./ledger {
+  Ledger, Refusal, has_current_periods, has_watched_document, keeps_proposals, keeps_watches,
+}
 import ./folder { AlreadyRunning, FolderFailure }
 import ./records { Item }
 import ./report
@@ -34,11 +36,12 @@ claim never uses io.save except [folder.save, folder.save_proposals]
 
 claim never uses folder.save except [run.dispose]
 
-// Proposing, approving and withdrawing leave the entries as they were, and lose no watch.
+// Proposing, approving and withdrawing change no entry, lose no watch and add to no proposal.
 claim before folder.save_proposals(_, saved) {
   last folder.read_ledger returned was
     and identical(saved.register, was.register)
     and keeps_watches(was, saved)
+    and keeps_proposals(was, saved)
 }
 
 // A deletion stays unchecked until the function that reports losses has looked at it.
@@ -66,6 +69,27 @@ claim before CaseServer.remove(_, permit) { is_watch_saved(:case(permit.id), per
 spec fn is_watch_saved(item: Item, version: Int) -> Bool {
   last folder.save(_, saved) returned _ and saved.watches.get(item)?.due.version == version
 }
+
+// **With approvers, a destruction is requested only under a saved approval that still stands.**
+claim before DocumentServer.request_deletion(_, permit) { is_approval_saved(:document(permit.id)) }
+claim before CaseServer.remove(_, permit) { is_approval_saved(:case(permit.id)) }
+
+spec fn is_approval_saved(item: Item) -> Bool {
+  last folder.read_rules returned rules
+    and last folder.save(_, saved) returned _
+    and is_authorized(item, saved, rules)
+    and has_current_periods(saved, rules)
+}
+
+// An approval is judged by the charity's rules, and is dated by the clock.
+claim before Ledger.approve(_, approval, rules) {
+  last folder.read_rules returned read
+    and identical(rules, read)
+    and last Clock.now returned now
+    and approval.at == now
+}
+
+claim never uses Ledger.approve except [sign_off.approve]
 
 // **A case is removed only once the disk shows that its documents have gone,** so that no crash can
 // leave it in the register without them.

@@ -17,6 +17,8 @@ pub data Proposal is Json {
 pub data Approval is Json { proposal: Int, by: Text, at: Moment }
 
 pub fn Proposal.is_outdated(self, rules: Rules) -> Bool {
+  claim result == not every kind, period in @periods { rules.period(kind)?.length == period.length }
+
   @periods.any((kind, period) => rules.period(kind)?.length != period.length)
 }
 

@@ -52,6 +52,11 @@ fn row(item: Item, entry: Entry) -> List<Text> {
     :document(id) => result[0] == "document" and result[1] == "{Int(id)}"
   }
 
+  claim match entry.approval {
+    some(approval) => result[7] == "{approval.proposal}" and result[8] == approval.by
+    none => result[7] == "" and result[8] == "" and result[9] == ""
+  }
+
   (record, id) = match item {
     :case(id) => ("case", Int(id))
     :document(id) => ("document", Int(id))

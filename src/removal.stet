@@ -64,6 +64,7 @@ fn Run.remove_cases(edit self, listing: Listing, schedule: Schedule, ready: Set<
   // documents is still watched, and a kept case uses each one that the server still lists for it.
   claim before CaseServer.remove(_, permit) {
     (old @ledger).watches.get(:case(permit.id))?.due.version == permit.version
+      and is_authorized(:case(permit.id), old @ledger, old @rules)
       and not has_watched_document(permit.id, old @ledger)
       and last DocumentServer.list_for(_, permit.id) returned documents
       and every document in documents {
@@ -81,7 +82,7 @@ fn Run.remove_cases(edit self, listing: Listing, schedule: Schedule, ready: Set<
   prove every id in kept { schedule.must_keep_case(id, @today) }
   prove every id: CaseId { waiting.has(id) or not has_watched_document(id, @ledger) }
   for number, group in schedule.groups {
-    invariant adds_no_watch(old @ledger, @ledger)
+    invariant adds_no_watch(old @ledger, @ledger) and only_drops(old @ledger, @ledger)
 
     // The clock may have been put back since they were found to be ready.
     if not blockers.has(number)
@@ -98,6 +99,7 @@ fn Run.remove_cases(edit self, listing: Listing, schedule: Schedule, ready: Set<
 fn Run.remove_group(edit self, group: Group, kept: Set<CaseId>, waiting: Set<CaseId>) {
   claim before CaseServer.remove(_, permit) {
     (old @ledger).watches.get(:case(permit.id))?.due.version == permit.version
+      and is_authorized(:case(permit.id), old @ledger, old @rules)
       and not waiting.has(permit.id)
       and has_only_shared_documents(permit.id, kept)
   }
@@ -106,7 +108,7 @@ fn Run.remove_group(edit self, group: Group, kept: Set<CaseId>, waiting: Set<Cas
   if group.size > 1 and not @can_all_go(backward, kept, waiting) { return }
 
   for batch in backward.chunks(batch_size(group)) {
-    invariant adds_no_watch(old @ledger, @ledger)
+    invariant adds_no_watch(old @ledger, @ledger) and only_drops(old @ledger, @ledger)
 
     if not @remove_batch(batch, group, kept, waiting) { return }
   }
@@ -146,6 +148,7 @@ fn Run.remove_batch(
       and has_waited(:case(permit.id), permit.version, old @ledger, old @rules, now)
       and last Run.recheck returned some(expired)
       and expired.cases.get(permit.id)?.version == permit.version
+      and is_authorized(:case(permit.id), old @ledger, old @rules)
       and not waiting.has(permit.id)
       and has_only_shared_documents(permit.id, kept)
   }
@@ -157,7 +160,7 @@ fn Run.remove_batch(
   }
 
   for id in ids {
-    invariant adds_no_watch(old @ledger, @ledger)
+    invariant adds_no_watch(old @ledger, @ledger) and only_drops(old @ledger, @ledger)
 
     permit = @clear_case(id, expired, kept, waiting, began) else return false
     @ledger.note_request(:case(id))

@@ -7,12 +7,12 @@ import io
 import tasks
 import time { Date }
 import ./case_server { CaseServer }
-import ./clearance { CasePermit, Expired, has_waited }
+import ./clearance { CasePermit, Expired, has_waited, is_authorized }
 import ./document_server { DocumentServer }
 import ./folder
 import ./ledger {
   Due, Ledger, adds_no_watch, has_watched_document, keeps_entries, keeps_watches,
-  keeps_watches_unless_forgotten,
+  keeps_watches_unless_forgotten, only_drops,
 }
 import ./links { Group }
 import ./records { Case, CaseId, Document, DocumentId, Item }
@@ -25,6 +25,7 @@ import ./servers { ServerFailure, Servers }
 type Run { servers: Servers, rules: Rules, today: Date, ledger: Ledger, report: Report }
   claim every method { identical(@rules, old @rules) and @today == old @today }
   claim every method { keeps_entries(old @ledger, @ledger) }
+  claim every method { only_drops(old @ledger, @ledger) }
 
   // Watches are only forgotten or added before the save that comes ahead of every deletion.
   claim every method except [prepare, update_watches, restore_kept_documents, watch_cases] {
@@ -53,6 +54,13 @@ pub fn dispose(path: Path, take servers: Servers, patience: Duration) -> Int {
         and keeps_watches_unless_forgotten(was, saved)
     } else {
       last folder.read_ledger returned was and identical(was, saved)
+    }
+  }
+
+  // **A run never proposes or approves anything.**
+  claim before folder.save(_, saved) {
+    if folder.save called {
+      last folder.save(_, was) returned _ and only_drops(was, saved)
     }
   }
 
