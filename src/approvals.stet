@@ -150,12 +150,7 @@ pub fn Ledger.as_if_requested(self, items: Set<Item>) -> Ledger {
   claim differs_only_in_requests(self, result)
 
   var ahead = copy self
-  for item in items {
-    invariant differs_only_in_requests(self, ahead)
-
-    ahead.note_request(item)
-  }
-
+  for item in items { ahead.note_request(item) }
   ahead
 }
 
