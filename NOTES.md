@@ -47,6 +47,7 @@ None.
 - Approval may come during the grace period or after it. It shortens nothing, and overrides no hold.
 - Linked cases wait until all are approved. A document needs only its own approval.
 - Whatever stops or restarts a record's grace period drops it from its proposal for good. The others stay approved.
+- With approvers, a recheck also keeps a document whose disposal date has moved since the run began, even if the new one has passed.
 - A run that has checked the clocks drops all of a proposal's records if a period in its totals has changed in length, or gone. "72 months" is as long as "6 years". Neither that nor a withdrawal starts a grace period again, and a proposal that has lost its records keeps its heading.
 - After a withdrawal, the next run restores each document that's being deleted, if it was in that proposal or its deletion was requested under it. A later run quarantines it afresh. If the server refuses, the run says so and ends with 1.
 - A pending deletion isn't canceled just because approvers are added, or because its record is dropped.

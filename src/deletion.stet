@@ -26,11 +26,12 @@ fn Run.request_deletions(
   }
 
   ids = listing.documents.keys().filter(id => ready.has(:document(id)))
+  gone = @ledger.gone()
   var requested = List<DocumentId>()
   for batch in in_batches(ids, listing, schedule) {
     invariant adds_no_watch(old @ledger, @ledger) and only_drops(old @ledger, @ledger)
 
-    requested += @request_batch(batch.documents, batch.cases)
+    requested += @request_batch(batch.documents, batch.cases, gone)
   }
 
   requested
@@ -38,7 +39,12 @@ fn Run.request_deletions(
 
 // A document's version guards it from the moment it's read, but nothing guards its cases. So
 // they're read last.
-fn Run.request_batch(edit self, ids: [DocumentId], cases: [CaseId]) -> List<DocumentId> {
+fn Run.request_batch(
+  edit self,
+  ids: [DocumentId],
+  cases: [CaseId],
+  gone: Set<Item>,
+) -> List<DocumentId> {
   // **A document is deleted only on the strength of what was read after its grace period.**
   claim begin_recheck.calls.size <= 1
   claim before DocumentServer.get(_, _) { begin_recheck returned _ }
@@ -79,11 +85,17 @@ fn Run.request_batch(edit self, ids: [DocumentId], cases: [CaseId]) -> List<Docu
     return []
   }
 
+  redated = @no_longer_as_approved(documents, expired, gone)
   for document in documents {
     invariant adds_no_watch(old @ledger, @ledger)
       and only_drops(old @ledger, @ledger)
       and identical(@ledger.register, (old @ledger).register)
     invariant last begin_recheck returned began
+
+    if redated.has(document.id) {
+      @reprieve(:document(document.id))
+      continue
+    }
 
     permit = expired?.clear_document(document, @ledger, time_for_permit(began)) else {
       @reprieve(:document(document.id))

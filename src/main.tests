@@ -1531,6 +1531,19 @@ test "a recheck that keeps a record drops it, and so do a new date and a clock t
   })
 }
 
+test "a date that moves in the middle of a run needs a new approval, though it's still past" {
+  cases = [expired_case(1, linked: [2, 3]), expired_case(2, linked: [1])]
+  with_records(cases, [letter(10, [1, 3])], () => {
+    write_old_folder([])
+    add_approvers()
+    pass_grace_period()
+    approve_next(1)
+    (until, fate) = each(("2026-01-16", "dropped"), ("2026-01-15", "gone"))
+    Peers.put_after_listing([Case { ..cases[each(0, 1)], holds: [hold_until(until)] }])
+    expect disposal("run").exit_code == 0 and fates(1).has("document 10: {fate}")
+  })
+}
+
 test "a period that changes or goes drops its whole proposal, even if the run then fails" {
   with_approvers(() => {
     _ = disposal("run")

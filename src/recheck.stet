@@ -79,3 +79,21 @@ fn Run.recheck(self, ids: [CaseId]) -> Expired? {
 
   Expired.of(cases, @ledger, @rules, @today)
 }
+
+// An approval is for one disposal date, and a change to a case can move a document's without
+// changing its version. Returns the documents whose date the recheck has found to have moved.
+fn Run.no_longer_as_approved(
+  self,
+  documents: [Document],
+  expired: Expired?,
+  gone: Set<Item>,
+) -> Set<DocumentId> {
+  if @rules.approvers is none { return Set() }
+
+  cases = expired?.cases.values() else return Set()
+  schedule = Schedule(Listing(cases, copy documents), @rules, gone)
+  Set.of(documents.map(document => document.id).filter(id => {
+    item = Item.document(id)
+    schedule.due_after(item, @today) != @ledger.watches.get(item)?.due.kept_until
+  }))
+}

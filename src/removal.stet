@@ -110,6 +110,11 @@ fn Run.remove_group(edit self, group: Group, kept: Set<CaseId>, waiting: Set<Cas
   for batch in backward.chunks(batch_size(group)) {
     invariant adds_no_watch(old @ledger, @ledger) and only_drops(old @ledger, @ledger)
 
+    // This makes the proof quicker.
+    invariant every item: Item {
+      if is_authorized(item, @ledger, @rules) { is_authorized(item, old @ledger, old @rules) }
+    }
+
     if not @remove_batch(batch, group, kept, waiting) { return }
   }
 }
