@@ -72,6 +72,10 @@ pub type Ledger {
       and if proposal.approval is some(given) { given.proposal == number }
   }
 
+  claim every _, proposal in @proposals {
+    every item, due in proposal.records { proposal.periods.has(item.kind(due.kind)) }
+  }
+
   // **A record is in a proposal only as it was proposed,** and only while its grace period runs on.
   claim every item, watch in @watches {
     if watch.proposal is some(number) {

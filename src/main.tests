@@ -1395,6 +1395,15 @@ test "an unknown proposal is refused, and so is proposing without approvers" {
   })
 }
 
+test "a ledger whose proposal doesn't add up is refused" {
+  with_old_folder(() => {
+    _ = disposal("propose")
+    (from, to) = each((`{"case":"advice"}`, `{"case":"debt"}`), (`"proposal":1`, `"proposal":2`))
+    write_file("office/ledger.json", (read_file("office/ledger.json") else "").replace(from, to))
+    expect_refused("show 1", "can't read ledger.json")
+  })
+}
+
 // What `show` says has become of each of a proposal's records, as in "document 10: gone".
 fn fates(proposal: Int) -> List<Text> {
   result = disposal("show {proposal}")
