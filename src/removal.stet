@@ -110,11 +110,6 @@ fn Run.remove_group(edit self, group: Group, kept: Set<CaseId>, waiting: Set<Cas
   for batch in backward.chunks(batch_size(group)) {
     invariant adds_no_watch(old @ledger, @ledger) and only_drops(old @ledger, @ledger)
 
-    // This makes the proof quicker.
-    invariant every item: Item {
-      if is_authorized(item, @ledger, @rules) { is_authorized(item, old @ledger, old @rules) }
-    }
-
     if not @remove_batch(batch, group, kept, waiting) { return }
   }
 }
@@ -147,7 +142,8 @@ fn Run.remove_batch(
   claim before DocumentServer.list_for(_, _) { begin_recheck returned _ }
   claim before Run.recheck(_, _) { begin_recheck returned _ }
   claim before CaseServer.remove(_, permit) {
-    last begin_recheck returned start
+    (old @ledger).watches.get(:case(permit.id))?.due.version == permit.version
+      and last begin_recheck returned start
       and last time_for_permit returned now
       and now <= start
       and has_waited(:case(permit.id), permit.version, old @ledger, old @rules, now)

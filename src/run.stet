@@ -104,6 +104,9 @@ pub fn dispose(path: Path, take servers: Servers, patience: Duration) -> Int {
     folder.save(path, run.ledger.as_if_requested(cases))
     run.remove_cases(listing, schedule, cases)
     run.report_losses()
+
+    // Without this step, the proof needs a long search.
+    prove has_asked_about_unlisted_cases(run.ledger, listing)
   } catch ServerFailure(failure) {
     folder.save(path, run.ledger)
     fail failure
