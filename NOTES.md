@@ -1,7 +1,8 @@
 # Notes
 
 ## Open questions
-None.
+- Should leaving out a case also keep the documents of the cases that are linked to it, as a hold does? The ticket names only the case's own documents, so the others go if they're approved. The linked cases themselves wait.
+- Should a left-out case's document be saved if it's already being deleted? That takes restoring it, though the ticket says that documents stay in quarantine and no grace period restarts. Rule 1 comes first, so it's restored, and a later run quarantines it afresh.
 
 ## Rules that must always hold
 1. A document survives as long as any case that uses it must be kept.
@@ -17,6 +18,9 @@ None.
 11. With approvers, a record's destruction is requested only under a saved approval that still stands, for the very version and disposal date that were proposed.
 12. A proposal never gains a record, and no record is in two waiting or approved proposals at once, unless dropped from the earlier.
 13. The register names only an approval that was really given for that record, by a name that was then among the approvers.
+14. A record that's left out of an approval is never destroyed under it, and the register never names that approval for it.
+15. An approval and what it leaves out are saved together, or not at all.
+16. In a folder where `--except` has never been used, nothing differs from before there was such an option.
 
 ## Other rules
 - Both cases and documents have kinds, each with a period. A document is kept until the later of its own date and its cases'.
@@ -56,3 +60,10 @@ None.
 - `propose`, `approve` and `withdraw` change only ledger.json, and refuse to if the register has been edited. `show` and `proposals` work while the folder is in use. All five need a valid rules.json.
 - `show` works out `grace ends` from today's `grace_days`. Kinds are sorted without regard to ASCII capitals.
 - A run that ends with 2 or 3 doesn't print `waiting for approval`.
+
+### Leaving out a case
+- Only records that are still in the proposal are left out. One that was already dropped still shows as `dropped`.
+- A left-out case is kept until a later proposal is approved with the case still in it, and not left out again. Withdrawing that later proposal keeps the case once more, but dropping the case from it doesn't. A hold or a change to the case releases nothing, and nor does withdrawing the proposal that left it out.
+- A document that's approved in another proposal stays approved while it waits for a left-out case, and isn't counted in `waiting for approval`.
+- A deletion that leaving out came too late for is registered and reported, as for a hold.
+- A left-out case that someone else removes keeps nothing once it's in the register.
