@@ -10,6 +10,9 @@ pub table Refusal  | message: LogLine {
   withdrawn        | "that proposal has been withdrawn"
 }
 
+// A case that was to be left out isn't in the proposal, or no longer is.
+pub data NotInProposal { case: CaseId }
+
 // Returns the new proposal's number, or none if there's nothing to propose.
 pub fn Ledger.propose(edit self, rules: Rules) -> Int? {
   claim if result is some(made) { made == (old @proposals).size + 1 and @proposals.has(made) }
@@ -53,14 +56,16 @@ pub fn Ledger.propose(edit self, rules: Rules) -> Int? {
   number
 }
 
-pub fn Ledger.approve(edit self, approval: Approval, rules: Rules) {
+// The `excepted` cases and their documents are left out, which drops them from the proposal.
+pub fn Ledger.approve(edit self, approval: Approval, excepted: [CaseId], rules: Rules) {
   // **Only an approver can approve, and only a proposal that's waiting.**
   claim succeeds
     == (rules.approvers is some(names)
       and (any name in names { name == approval.by })
       and (old @proposals).get(approval.proposal) is some(was)
       and was.approval is none
-      and not was.is_withdrawn)
+      and not was.is_withdrawn
+      and every id in excepted { (old @watches).get(:case(id))?.proposal == approval.proposal })
   claim every number, now in @proposals {
     if succeeds and number == approval.proposal {
       now.approval == approval
@@ -69,12 +74,39 @@ pub fn Ledger.approve(edit self, approval: Approval, rules: Rules) {
     }
   }
 
-  edit proposal = @proposals.get(approval.proposal) else fail Refusal.unknown_proposal
+  proposal = @proposals.get(approval.proposal) else fail Refusal.unknown_proposal
   if not rules.is_approver(approval.by) { fail Refusal.not_an_approver }
   if proposal.is_withdrawn { fail Refusal.withdrawn }
   if proposal.approval is not none { fail Refusal.already_approved }
+  for case in excepted {
+    if not @is_in(:case(case), approval.proposal) { fail NotInProposal { case } }
+  }
 
-  proposal.approval = approval
+  left_out = @records_of(Set.of(excepted), approval.proposal)
+  for item in left_out { @watches[item].proposal = none }
+
+  edit approved = @proposals[approval.proposal]
+  approved.approval = approval
+  approved.exceptions = if left_out.is_empty() { none } else { Exceptions { left_out } }
+}
+
+fn Ledger.is_in(self, item: Item, proposal: Int) -> Bool {
+  @watches.get(item)?.proposal == proposal
+}
+
+// Returns these cases and their documents, as far as they're still in the proposal.
+fn Ledger.records_of(self, cases: Set<CaseId>, proposal: Int) -> Set<Item> {
+  var found = Set<Item>()
+  for item, watch in @watches {
+    belongs = match item {
+      :case(id) => cases.has(id)
+      :document(_) => watch.due.cases.any(id => cases.has(id))
+    }
+
+    if belongs and watch.proposal == proposal { _ = found.add(item) }
+  }
+
+  found
 }
 
 pub fn Ledger.withdraw(edit self, number: Int) {

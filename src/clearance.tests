@@ -58,7 +58,7 @@ test "with approvers, nothing is cleared until it's approved" {
   _ = ledger.propose(rules)
   for is_approved in [false, true] {
     if is_approved {
-      ledger.approve(Approval { proposal: 1, by: "director", at: start() }, rules)
+      ledger.approve(Approval { proposal: 1, by: "director", at: start() }, [], rules)
     }
 
     document = cases.clear_document(quarantined([1]), ledger, start() + 720h)

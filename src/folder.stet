@@ -69,8 +69,12 @@ pub fn save_proposals(folder: Path, ledger: Ledger) {
   claim before write_ledger(_, written) { identical(written, ledger) }
   claim never uses io.save except [write_ledger]
 
-  check_register(folder, register.to_csv(ledger), ledger)
+  refuse_edited_register(folder, ledger)
   write_ledger(folder, ledger)
+}
+
+pub fn refuse_edited_register(folder: Path, ledger: Ledger) {
+  check_register(folder, register.to_csv(ledger), ledger)
 }
 
 // `text` is the ledger's register.

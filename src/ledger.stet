@@ -6,7 +6,7 @@ part approvals
 
 import json { Json }
 import time { Date }
-import ./proposal { Approval, Proposal }
+import ./proposal { Approval, Exceptions, Proposal }
 import ./records { Case, CaseId, Item }
 import ./rules { Rules }
 

@@ -12,10 +12,11 @@ import ./case_server { CaseServer }
 import ./clearance { Expired, is_authorized }
 import ./document_server { DocumentServer }
 import ./ledger {
-  Ledger, Refusal, has_current_periods, has_watched_document, keeps_proposals, keeps_watches,
+  Ledger, NotInProposal, Refusal, has_current_periods, has_watched_document, keeps_proposals,
+  keeps_watches,
 }
 import ./folder { AlreadyRunning, FolderFailure }
-import ./records { Item }
+import ./records { CaseId, Item }
 import ./report
 import ./run
 import ./schedule { Schedule }
@@ -82,7 +83,7 @@ spec fn is_approval_saved(item: Item) -> Bool {
 }
 
 // An approval is judged by the charity's rules, and is dated by the clock.
-claim before Ledger.approve(_, approval, rules) {
+claim before Ledger.approve(_, approval, _, rules) {
   last folder.read_rules returned read
     and identical(rules, read)
     and last Clock.now returned now
@@ -175,10 +176,11 @@ type Command =
   | proposals  // list the proposals
 
 data Approver {
-  by: Text,  // one of the approvers in rules.json
+  by: Text,             // one of the approvers in rules.json
+  excepted: List<Int>,  // leave out this case and its documents
 }
 
-Approver is cli.Cli { by as "--by NAME" }
+Approver is cli.Cli { by as "--by NAME", excepted as "--except ID" }
 Options is cli.Cli { folder as "--folder FOLDER", command as "COMMAND" }
 
 fn plan(path: Path, remote: Servers) {
@@ -200,7 +202,8 @@ fn carry_out(options: Options) -> u8 {
       if problems > 0 { return 1 }
     }
     :propose => sign_off.propose(path)
-    :approve(number, approver) => sign_off.approve(path, number, approver.by)
+    :approve(number, approver) =>
+      sign_off.approve(path, number, approver.by, approver.excepted.map(id => CaseId(id)))
     :withdraw(number) => sign_off.withdraw(path, number)
     :show(number) => sign_off.show(path, number)
     :proposals => sign_off.list(path)
@@ -216,6 +219,8 @@ fn main() -> u8 {
       match e {
         BadSetting(failure) => io.report(2, "disposal: {failure.message}")
         Refusal(refusal) => io.report(2, "disposal: {refusal.message}")
+        NotInProposal(refusal) =>
+          io.report(2, "disposal: case {Int(refusal.case)} isn't in that proposal")
         FolderFailure(failure) => io.report(2, "disposal: {failure.message}")
         ServerFailure(failure) => io.report(3, "disposal: {failure.message}")
         AlreadyRunning(_) => io.report(4, "disposal: another run is using the folder")

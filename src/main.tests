@@ -1775,6 +1775,184 @@ test "a canceling that fails is reported, and is tried again" {
   })
 }
 
+// ## Leaving out a case
+
+const doubtful_totals: List<Text> = [
+  "case advice (18 months): 2, kept until 2016-07-15 to 2019-02-28",
+  "case housing (6 years): 2, kept until 2021-01-15 to 2022-03-01",
+  "document deed (12 years): 1, kept until 2026-06-01 to 2026-06-01",
+  "document letter (0 years): 3, kept until 2016-07-15 to 2022-03-01",
+]
+
+// Proposal 1 is waiting, with all of these but case 5. There are no servers.
+fn with_doubtful_proposal(scene: fn()) {
+  with_old_folder(() => {
+    write_old_folder([
+      old_watch(`"document":11`, "letter", "2", "2022-03-01", "2026-12-01"),
+      old_watch(`"document":9`, "deed", "2", "2026-06-01", "2026-12-01"),
+      old_watch(`"document":10`, "letter", "1", "2021-01-15", "2026-12-01"),
+      old_watch(`"document":40`, "letter", "4", "2016-07-15", "2026-12-20"),
+      old_watch(`"case":12`, "advice", "", "2019-02-28", "2026-12-20"),
+      old_watch(`"case":2`, "housing", "", "2022-03-01", "2026-12-01"),
+      old_watch(`"case":1`, "housing", "", "2021-01-15", "2026-12-01"),
+      old_watch(`"case":5`, "housing", "", "2021-01-15", none),
+      old_watch(`"case":4`, "advice", "", "2016-07-15", "2026-12-20"),
+    ])
+    expect disposal("propose") == printed(["proposal 1: waiting", doubtful_totals.join("\n")])
+    scene()
+  })
+}
+
+test "an approval leaves out cases with their documents, and the next proposal takes them again" {
+  with_doubtful_proposal(() => {
+    expect_refused("approve 1 --by director --except 4 --except 5", "case 5 isn't in")
+    expect disposal("approve 1 --by director --except 12 --except 2 --except 12") == printed([
+      "proposal 1: approved by director",
+      "case 2: left out",
+      "case 12: left out",
+      "document 9: left out",
+      "document 11: left out",
+    ])
+    first = disposal("show 1")
+    expect first == printed([
+      "proposal 1: approved by director",
+      doubtful_totals.join("\n"),
+      "case 1: housing, kept until 2021-01-15, grace ends 2026-12-31",
+      "case 2: housing, kept until 2022-03-01, left out",
+      "case 4: advice, kept until 2016-07-15, grace ends 2027-01-19",
+      "case 12: advice, kept until 2019-02-28, left out",
+      "document 9: deed, cases 2, kept until 2026-06-01, left out",
+      "document 10: letter, cases 1, kept until 2021-01-15, grace ends 2026-12-31",
+      "document 11: letter, cases 2, kept until 2022-03-01, left out",
+      "document 40: letter, cases 4, kept until 2016-07-15, grace ends 2027-01-19",
+    ])
+
+    totals = """
+      case advice (18 months): 1, kept until 2019-02-28 to 2019-02-28
+      case housing (6 years): 1, kept until 2022-03-01 to 2022-03-01
+      document deed (12 years): 1, kept until 2026-06-01 to 2026-06-01
+      document letter (0 years): 1, kept until 2022-03-01 to 2022-03-01
+      """
+    expect disposal("propose") == printed(["proposal 2: waiting", totals])
+    expect disposal("approve 2 --except 12 --by solicitor")
+      == printed(["proposal 2: approved by solicitor", "case 12: left out"])
+    expect disposal("show 2") == printed([
+      "proposal 2: approved by solicitor",
+      totals,
+      "case 2: housing, kept until 2022-03-01, grace ends 2026-12-31",
+      "case 12: advice, kept until 2019-02-28, left out",
+      "document 9: deed, cases 2, kept until 2026-06-01, grace ends 2026-12-31",
+      "document 11: letter, cases 2, kept until 2022-03-01, grace ends 2026-12-31",
+    ])
+    expect disposal("show 1") == first
+  })
+}
+
+test "the first id that isn't a case in the proposal is named, after every other refusal" {
+  with_doubtful_proposal(() => {
+    id = each(5, 9, 99, 0, -1)
+    ids = "--except 1 --except {id} --except 3"
+    expect_refused("approve 1 --by director {ids}", "disposal: case {id} isn't in that proposal\n")
+    expect_refused("approve 2 --by director {ids}", "no such proposal")
+    expect_refused("approve 1 --by volunteer {ids}", "approvers")
+
+    write_file("office/register.csv", old_register.replace("9030", "9031"))
+    expect_refused("approve 1 --by director {ids}", "edited")
+    write_file("office/register.csv", old_register)
+
+    _ = disposal("approve 1 --by director --except 2")
+    expect_refused("approve 1 --by director {ids}", "already approved")
+    _ = disposal("propose")
+    expect_refused("approve 2 --by director {ids}", "case 1 isn't in")
+    _ = disposal("withdraw 2")
+    expect_refused("approve 2 --by director {ids}", "withdrawn")
+  })
+}
+
+// Case 1 has document 10, and case 2 has document 20. There are approvers, and no grace period.
+fn with_two_cases(scene: fn()) {
+  with_records([expired_case(1), expired_case(2)], [letter(10, [1]), letter(20, [2])], () => {
+    drop_grace_period()
+    add_approvers()
+    _ = disposal("run")
+    scene()
+  })
+}
+
+// Makes proposal `number`, and approves it without case 2, which has to leave out `documents` too.
+fn leave_out_second_case(number: Int, documents: [Int]) {
+  expect disposal("propose").stdout.starts_with("proposal {number}: waiting\n")
+  stdout = "proposal {number}: approved by director\ncase 2: left out\n"
+    + documents.map(id => "document {id}: left out\n").join("")
+  expect disposal("approve {number} --by director --except 2") == CommandResult { stdout }
+}
+
+test "a case that's left out stays with its document, and they go under a later approval" {
+  with_two_cases(() => {
+    plan = disposal("plan")
+    leave_out_second_case(1, [20])
+    expect disposal("plan") == plan
+    expect disposal("proposals") == printed(["proposal 1: approved by director"])
+    expect disposal("run") == printed([
+      "document 10: deleted, with receipt 5010",
+      "case 1: removed",
+      "waiting for approval: 2",
+    ])
+    expect Peers.in_state(:quarantined) == [20]
+
+    approve_next(2, "solicitor")
+    expect disposal("run")
+      == printed(["document 20: deleted, with receipt 5020", "case 2: removed"])
+    expect approvals_in_register() == [
+      "document 10: 1,director",
+      "case 1: 1,director",
+      "document 20: 2,solicitor",
+      "case 2: 2,solicitor",
+    ]
+    expect fates(1) == ["case 1: gone", "case 2: gone", "document 10: gone", "document 20: gone"]
+    expect fates(2) == ["case 2: gone", "document 20: gone"]
+  })
+}
+
+test "every case may be left out, and still shows so after a withdrawal" {
+  with_two_cases(() => {
+    _ = disposal("propose")
+    lines = ["case 1", "case 2", "document 10", "document 20"].map(item => "{item}: left out")
+    expect disposal("approve 1 --by director --except 2 --except 1")
+      == printed(["proposal 1: approved by director", lines.join("\n")])
+    expect disposal("run") == printed(["waiting for approval: 4"])
+    expect disposal("withdraw 1").exit_code == 0 and fates(1) == lines
+  })
+}
+
+test "a record that has been dropped isn't left out" {
+  with_two_cases(() => {
+    _ = disposal("propose")
+    Peers.put([expired_case(1)], [letter(20, [2])])
+    _ = disposal("run")
+    expect_refused("approve 1 --by director --except 1", "case 1 isn't in")
+    expect disposal("approve 1 --by director --except 2")
+      == printed(["proposal 1: approved by director", "case 2: left out"])
+    expect fates(1).has("document 20: dropped")
+  })
+}
+
+test "a case waits for a left-out one that it's linked to, or shares a document with" {
+  with_two_cases(() => {
+    is_linked = each(true, false)
+    if is_linked { play(:link(0, 1)) } else { Peers.put(documents: [letter(15, [1, 2])]) }
+    _ = disposal("run")
+    leave_out_second_case(1, Peers.document_ids()[1..])
+    waiting = if is_linked { 2 } else { 3 }
+    expect disposal("run")
+      == printed(["document 10: deleted, with receipt 5010", "waiting for approval: {waiting}"])
+
+    approve_next(2, "solicitor")
+    expect disposal("run").exit_code == 0 and Peers.versions() == []
+    expect approvals_in_register().has("case 1: 1,director")
+  })
+}
+
 // ## Approval, with failures and races
 
 test "propose, approve and withdraw leave while a run has the folder, and the others don't" {

@@ -12,6 +12,15 @@ pub data Proposal is Json {
   periods: Map<Kind, SpelledPeriod>,
   approval: Approval? = none,
   is_withdrawn: Bool = false,
+  // This is none if it would be empty, so a folder that never uses --except is saved as it was.
+  exceptions: Exceptions? = none,
+}
+
+// How an approval differs from a plain one.
+pub data Exceptions is Json { left_out: Set<Item> }
+
+pub fn Proposal.leaves_out(self, item: Item) -> Bool {
+  @exceptions is some(made) and made.left_out.has(item)
 }
 
 pub data Approval is Json { proposal: Int, by: Text, at: Moment }

@@ -92,20 +92,29 @@ pub fn print_totals(proposal: Proposal) {
   }
 }
 
-// Prints a proposal's records, each with what has become of it.
-pub fn print_records(number: Int, ledger: Ledger, grace: Duration, now: Moment) {
-  records = ledger.proposals[number].records
-  in_order = records.keys().sorted_by(item => match item {
+fn in_order(items: [Item]) -> List<Item> {
+  items.sorted_by(item => match item {
     :case(id) => (0, Int(id))
     :document(id) => (1, Int(id))
   })
+}
 
-  for item in in_order {
+pub fn print_left_out(proposal: Proposal) {
+  exceptions = proposal.exceptions else return
+  for item in in_order(exceptions.left_out.keys()) { Console.print("{item}: left out") }
+}
+
+// Prints a proposal's records, each with what has become of it.
+pub fn print_records(number: Int, ledger: Ledger, grace: Duration, now: Moment) {
+  records = ledger.proposals[number].records
+  for item in in_order(records.keys()) {
     fate = if ledger.register.has(item) {
       "gone"
     } else if ledger.watches.get(item) is some(watch) and watch.proposal == number {
       end = watch.grace_end(grace, now) else panic("stopping a grace period drops its record")
       "grace ends {time.date(end)}"
+    } else if ledger.proposals[number].leaves_out(item) {
+      "left out"
     } else {
       "dropped"
     }

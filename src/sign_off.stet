@@ -1,8 +1,9 @@
 // The commands by which people sign off a destruction. They use the folder, and no server. Each
 // reads rules.json, so that the wrong folder doesn't pass for one with no proposals.
 import ./folder
-import ./ledger { Ledger, Refusal }
+import ./ledger { Ledger, NotInProposal, Refusal }
 import ./proposal { Approval }
+import ./records { CaseId }
 import ./report
 
 pub fn propose(path: Path) {
@@ -17,13 +18,20 @@ pub fn propose(path: Path) {
   report.print_totals(ledger.proposals[number])
 }
 
-pub fn approve(path: Path, number: Int, by: Str) {
+pub fn approve(path: Path, number: Int, by: Str, excepted: [CaseId]) {
   _lock = folder.lock_and_sync(path)
   rules = folder.read_rules(path)
   var ledger = folder.read_ledger(path)
-  ledger.approve(Approval { proposal: number, by, at: Clock.now() }, rules)
+  approval = Approval { proposal: number, by, at: Clock.now() }
+  ledger.approve(approval, excepted, rules) catch NotInProposal(refusal) {
+    // Every other refusal comes first, even the one that's otherwise left to the save.
+    folder.refuse_edited_register(path, ledger)
+    fail refusal
+  }
+
   folder.save_proposals(path, ledger)
   report.print_heading(number, ledger.proposals[number])
+  report.print_left_out(ledger.proposals[number])
 }
 
 pub fn withdraw(path: Path, number: Int) {
