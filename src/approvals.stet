@@ -84,10 +84,12 @@ pub fn Ledger.approve(edit self, approval: Approval, excepted: [CaseId], rules: 
 
   left_out = @records_of(Set.of(excepted), approval.proposal)
   for item in left_out { @watches[item].proposal = none }
+  readmitted = @once_left_out(approval.proposal)
 
   edit approved = @proposals[approval.proposal]
   approved.approval = approval
-  approved.exceptions = if left_out.is_empty() { none } else { Exceptions { left_out } }
+  is_plain = left_out.is_empty() and readmitted.is_empty()
+  approved.exceptions = if is_plain { none } else { Exceptions { left_out, readmitted } }
 }
 
 fn Ledger.is_in(self, item: Item, proposal: Int) -> Bool {
@@ -107,6 +109,41 @@ fn Ledger.records_of(self, cases: Set<CaseId>, proposal: Int) -> Set<Item> {
   }
 
   found
+}
+
+// Returns the cases that are still in the proposal, and that some approval has left out.
+fn Ledger.once_left_out(self, proposal: Int) -> Set<CaseId> {
+  var found = Set<CaseId>()
+  for item, watch in @watches {
+    if item is :case(id)
+        and watch.proposal == proposal
+        and @proposals.any((_, earlier) => earlier.leaves_out(item)) {
+      _ = found.add(id)
+    }
+  }
+
+  found
+}
+
+// Whether the case has to be kept because it was left out. This goes by the proposals, since the
+// case's watch is replaced whenever it changes.
+pub fn Ledger.keeps_back(self, case: CaseId, rules: Rules) -> Bool {
+  rules.approvers is not none
+    and not @register.has(:case(case))
+    and @proposals.any(
+      (number, proposal) => proposal.leaves_out(:case(case)) and not @readmits_after(number, case)
+    )
+}
+
+fn Ledger.readmits_after(self, earlier: Int, case: CaseId) -> Bool {
+  @proposals.any(
+    (number, later) => number > earlier and later.readmits(case) and not later.is_withdrawn
+  )
+}
+
+// Whether this is a document of such a case. It may have an approval from another proposal.
+pub fn Ledger.waits_for_left_out_case(self, item: Item, rules: Rules) -> Bool {
+  @watches.get(item) is some(watch) and watch.due.cases.any(case => @keeps_back(case, rules))
 }
 
 pub fn Ledger.withdraw(edit self, number: Int) {

@@ -91,6 +91,7 @@ pub fn Expired.clear_document(
   is_clear = document.state is :quarantined
     and ledger.is_grace_over(:document(document.id), document.version, @rules.grace(), now)
     and not ledger.lacks_approval(:document(document.id), @rules)
+    and not ledger.waits_for_left_out_case(:document(document.id), @rules)
     and retention.of_document(document, @rules).is_over(@today)
     and document.cases.any(id => @cases.has(id))
     and are_accounted_for(document.cases, @cases, ledger)

@@ -1953,6 +1953,118 @@ test "a case waits for a left-out one that it's linked to, or shares a document 
   })
 }
 
+// Gives case 2 a new version, which drops it from its proposal but leaves its document there.
+fn change_second_case() {
+  play(:hold_case(1, false))
+  play(:run_without_polling)
+}
+
+// Document 20 is approved in proposal 1, but its case has been left out of proposal 2. There's no
+// longer a grace period.
+fn with_document_approved_apart(scene: fn()) {
+  with_records([expired_case(2)], [letter(20, [2])], () => {
+    add_approvers()
+    _ = disposal("run")
+    approve_next(1)
+    change_second_case()
+    leave_out_second_case(2, [])
+    drop_grace_period()
+    add_approvers()
+    scene()
+  })
+}
+
+test "a left-out case keeps a document that's approved elsewhere, until it's approved itself" {
+  with_document_approved_apart(() => {
+    expect disposal("run") == printed(["waiting for approval: 1"])
+    expect Peers.in_state(:quarantined) == [20]
+    expect fates(1) == ["case 2: dropped", "document 20: grace ends 2027-03-01"]
+
+    approve_next(3, "solicitor")
+    expect disposal("run").exit_code == 0
+    expect approvals_in_register() == ["document 20: 1,director", "case 2: 3,solicitor"]
+  })
+}
+
+test "nothing but a later approval of the case itself releases its documents" {
+  with_document_approved_apart(() => {
+    match each(0..6) {
+      0 => change_second_case()
+      1 => expect disposal("withdraw 2").exit_code == 0
+      2 => _ = disposal("propose")
+      3 => {
+        _ = disposal("propose")
+        change_second_case()
+        expect disposal("approve 3 --by director").exit_code == 0
+      }
+      4 => {
+        approve_next(3)
+        expect disposal("withdraw 3").exit_code == 0
+      }
+      else => leave_out_second_case(3, [])
+    }
+
+    expect disposal("run") == printed(["waiting for approval: 1"])
+    expect Peers.in_state(:quarantined) == [20]
+  })
+}
+
+test "a left-out case keeps documents that are approved later without it, even after a hold" {
+  with_two_cases(() => {
+    leave_out_second_case(1, [20])
+    Peers.put(documents: [letter(21, [2])])
+    for is_held in [true, false] {
+      play(:hold_case(1, is_held))
+      play(:run)
+    }
+
+    _ = disposal("propose")
+    change_second_case()
+    expect disposal("approve 2 --by solicitor").exit_code == 0
+    expect disposal("run") == printed(["waiting for approval: 1"])
+    expect Peers.in_state(:quarantined) == [20, 21]
+  })
+}
+
+test "a case that's dropped after a later approval keeps nothing, unless it's left out again" {
+  with_document_approved_apart(() => {
+    approve_next(3)
+    edit_rules(`"grace_days": 0`, `"grace_days": 30`)
+    change_second_case()
+    is_left_out = each(false, true)
+    if is_left_out { leave_out_second_case(4, []) }
+    wait(30 * day)
+    expect disposal("run").exit_code == 0 and Peers.case_ids() == [2]
+    expect Peers.document_ids().has(20) == is_left_out
+  })
+}
+
+test "without approvers, a left-out case goes like any other" {
+  with_two_cases(() => {
+    leave_out_second_case(1, [20])
+    edit_rules(approvers_json, "")
+    expect disposal("run").exit_code == 0
+    expect approvals_in_register()
+      == ["document 10: 1,director", "document 20: ,", "case 1: 1,director", "case 2: ,"]
+  })
+}
+
+test "a left-out case that has gone doesn't keep a shared document for ever" {
+  with_two_cases(() => {
+    Peers.put([open_case(3)], [letter(30, [2, 3])])
+    leave_out_second_case(1, [20])
+    edit_rules(approvers_json, "")
+    play(:run)
+    expect Peers.case_ids() == [3]
+
+    add_approvers()
+    Peers.put([expired_case(3)])
+    play(:run)
+    approve_next(2)
+    expect disposal("run").exit_code == 0 and Peers.versions() == []
+  })
+}
+
 // ## Approval, with failures and races
 
 test "propose, approve and withdraw leave while a run has the folder, and the others don't" {

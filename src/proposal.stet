@@ -2,7 +2,7 @@
 import json { Json }
 import time { Date }
 import ./ledger { Due }
-import ./records { Item, Kind }
+import ./records { CaseId, Item, Kind }
 import ./rules { Rules, SpelledPeriod }
 
 // The records and their kinds' periods are as they were proposed. The ledger's watches say which of
@@ -17,10 +17,18 @@ pub data Proposal is Json {
 }
 
 // How an approval differs from a plain one.
-pub data Exceptions is Json { left_out: Set<Item> }
+pub data Exceptions is Json {
+  left_out: Set<Item>,
+  // The cases that it approved, though an earlier approval had left them out.
+  readmitted: Set<CaseId>,
+}
 
 pub fn Proposal.leaves_out(self, item: Item) -> Bool {
   @exceptions is some(made) and made.left_out.has(item)
+}
+
+pub fn Proposal.readmits(self, case: CaseId) -> Bool {
+  @exceptions is some(made) and made.readmitted.has(case)
 }
 
 pub data Approval is Json { proposal: Int, by: Text, at: Moment }

@@ -163,7 +163,9 @@ fn Run.delete_documents(
 
 // Whether the record is to be rechecked and destroyed, if nothing else is in its way.
 fn Run.is_ready(self, item: Item) -> Bool {
-  @has_waited(item) and not @ledger.lacks_approval(item, @rules)
+  @has_waited(item)
+    and not @ledger.lacks_approval(item, @rules)
+    and not @ledger.waits_for_left_out_case(item, @rules)
 }
 
 fn Run.count_waiting_for_approval(self) -> Int {
