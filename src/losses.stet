@@ -28,13 +28,17 @@ fn Run.report_losses(edit self) {
   @ledger.mark_all_checked()
 }
 
+fn Run.must_keep_case(self, id: CaseId, schedule: Schedule) -> Bool {
+  schedule.must_keep_case(id, @today) or @ledger.keeps_back(id, @rules)
+}
+
 fn Run.report_lost_documents(edit self, schedule: Schedule) {
   claim has_reported_lost_documents(old @ledger, schedule, old @today)
 
   for item, entry in @ledger.register {
     if not @ledger.unchecked.has(item) { continue }
     for case in entry.due.cases {
-      if schedule.must_keep_case(case, @today) { @report.loss(item, case) }
+      if @must_keep_case(case, schedule) { @report.loss(item, case) }
     }
   }
 }
@@ -43,7 +47,7 @@ fn Run.report_lost_cases(edit self, listing: Listing, schedule: Schedule) {
   claim has_reported_lost_cases(old @ledger, listing, schedule, old @today)
 
   for id, case in listing.cases {
-    if not schedule.must_keep_case(id, @today) { continue }
+    if not @must_keep_case(id, schedule) { continue }
     for other in case.linked {
       if @ledger.unchecked.has(:case(other)) { @report.loss(:case(other), id) }
     }

@@ -2065,6 +2065,73 @@ test "a left-out case that has gone doesn't keep a shared document for ever" {
   })
 }
 
+// The deletions of documents 10 and 20 are pending, under proposal 1. Its periods have changed, and
+// proposal 2 has been approved without case 2 and document 20.
+fn with_left_out_deletion(scene: fn()) {
+  with_two_cases(() => {
+    approve_next(1, "solicitor")
+    Peers.set_deletion_time(2m)
+    play(:run_without_polling)
+    edit_rules("0 years", "1 year")
+    play(:run_without_polling)
+    leave_out_second_case(2, [20])
+    expect Peers.in_state(:deleting) == [10, 20]
+    scene()
+  })
+}
+
+test "leaving a case out cancels its document's pending deletion, and no other" {
+  with_left_out_deletion(() => {
+    expect disposal("run") == printed([
+      "document 20: restored, as a case that uses it was left out",
+      "document 10: deleted, with receipt 5010",
+      "case 1: removed",
+      "waiting for approval: 1",
+    ])
+    expect disposal("run") == printed([
+      "document 20: quarantined, and its grace period has begun",
+      "waiting for approval: 2",
+    ])
+  })
+}
+
+test "a deletion that leaving out came too late for is reported, and keeps its own approval" {
+  with_left_out_deletion(() => {
+    if each(true, false) { play(:too_late_to_cancel) } else { wait(2m) }
+    result = disposal("run")
+    expect result.exit_code == 1
+    expect result.stderr.contains("document 20: already deleted, though case 2 now has to be kept")
+    expect approvals_in_register().has("document 20: 1,solicitor")
+    expect disposal("run") == printed(["waiting for approval: 1"])
+  })
+}
+
+test "the register names no approval for a left-out document that someone else deletes" {
+  with_two_cases(() => {
+    leave_out_second_case(1, [20])
+    Peers.delete_by_hand(20)
+    expect disposal("run").exit_code == 1
+    expect approvals_in_register().has("document 20: ,") and fates(1).has("document 20: gone")
+  })
+}
+
+test "a removal is reported if the case turns out to be linked to a left-out one" {
+  with_two_cases(() => {
+    play(:link(0, 1))
+    play(:run)
+    approve_next(1)
+    Peers.set_mishap(:removed_cases_fail_to_load)
+    play(:run)
+    for command in ["withdraw 1", "propose", "approve 2 --by director --except 1"] {
+      expect disposal(command).exit_code == 0
+    }
+
+    Peers.set_mishap(none)
+    expect disposal("run").stderr
+      == "disposal: case 2: already deleted, though case 1 now has to be kept\n"
+  })
+}
+
 // ## Approval, with failures and races
 
 test "propose, approve and withdraw leave while a run has the folder, and the others don't" {

@@ -23,12 +23,15 @@ fn Run.restore_kept_documents(edit self, listing: Listing, schedule: Schedule) -
 table RestoreReason | wording: Str {
   kept              | "it has to be kept"
   withdrawn         | "its proposal was withdrawn"
+  left_out          | "a case that uses it was left out"
 }
 
 fn Run.reason_to_restore(self, document: Document, schedule: Schedule) -> RestoreReason? {
   item = Item.document(document.id)
   if schedule.due_after(item, @today) is none { return :kept }
-  if document.state is :deleting and @ledger.is_withdrawn(item) { :withdrawn } else { none }
+  if document.state is not :deleting { return none }
+  if @ledger.is_withdrawn(item) { return :withdrawn }
+  if document.cases.any(case => @ledger.keeps_back(case, @rules)) { :left_out } else { none }
 }
 
 // Returns the document's new version, or none if that failed and has been reported.
@@ -44,7 +47,7 @@ fn Run.restore(edit self, document: Document, reason: RestoreReason) -> Int? {
   version
 }
 
-// One that has just been `kept` for a withdrawal is still due, but it's left to a later run.
+// One that has just been `kept` may still be due, as after a withdrawal. It's left to a later run.
 fn Run.quarantine_due_documents(
   edit self,
   listing: Listing,
