@@ -1914,6 +1914,13 @@ test "a case that's left out stays with its document, and they go under a later 
   })
 }
 
+test "a folder that has never left anything out is saved as it was before --except" {
+  with_old_folder(() => {
+    approve_next(1)
+    expect (read_file("office/ledger.json") else "").ends_with(`Z"},"is_withdrawn":false}]]}`)
+  })
+}
+
 test "every case may be left out, and still shows so after a withdrawal" {
   with_two_cases(() => {
     _ = disposal("propose")
@@ -2172,6 +2179,37 @@ test "a proposal, an approval or a withdrawal is saved whole or not at all" {
   })
 }
 
+test "an approval and what it leaves out are saved together or not at all" {
+  set_time_limit(120s)
+  with_doubtful_proposal(() => {
+    check_all_or_nothing("--folder office approve 1 --by director --except 2 --except 4", reads: [
+      "--folder office show 1",
+    ])
+  })
+}
+
+test "of two people who leave out different cases at once, one has the whole say" {
+  set_time_limit(120s)
+  with_doubtful_proposal(() => {
+    check_concurrent(
+      "--folder office approve 1 --by director --except 2",
+      "--folder office {each("approve 1 --by solicitor --except 4", "propose")}",
+      reads: ["--folder office show 1", "--folder office proposals"],
+      busy: ["using the folder"],
+    )
+  })
+}
+
+test "whatever fails, a document that waits for a left-out case isn't requested or counted as so" {
+  set_time_limit(120s)
+  with_document_approved_apart(() => {
+    _ = simulate(() => disposal("run"))
+    Peers.delete_by_hand(20)
+    play(:run)
+    expect Peers.take_requests() == [] and approvals_in_register() == ["document 20: ,"]
+  })
+}
+
 test "whatever fails while deleting, the register names the approval, though it's then withdrawn" {
   set_time_limit(120s)
   with_records([expired_case(1)], [letter(10, [1])], () => {
@@ -2189,7 +2227,13 @@ test "whatever fails while deleting, the register names the approval, though it'
 }
 
 // What people know of a proposal. Its records have the versions that the run before it left.
-data SeenProposal { records: List<(Item, Int)>, by: Text? = none, is_withdrawn: Bool = false }
+data SeenProposal {
+  records: List<(Item, Int)>,
+  by: Text? = none,
+  is_withdrawn: Bool = false,
+  approved_cases: List<Int> = [],
+  left_out_cases: List<Int> = [],
+}
 
 data Witness {
   versions: List<(Item, Int)> = [],
@@ -2198,24 +2242,32 @@ data Witness {
   rows: Map<Item, Text> = Map(),
 }
 
-type Step = event(Event) | propose | approve(from_last: Few) | withdraw(from_last: Few) | sign_off
+type Step =
+  | event(Event)
+  | propose
+  | approve(from_last: Few)
+  | withdraw(from_last: Few)
+  | sign_off
+  | leave_out(case: Few)
+
 type Steps = List<Step> where it.size <= 14
 
 fn Witness.act(edit self, step: Step) {
   match step {
     :event(event) => {
+      kept = @kept_records()
       play(event)
-      if event is :run | :run_without_polling { @check_run() }
+      if event is :run | :run_without_polling { @check_run(kept) }
     }
     :propose => if disposal("propose").stdout != "nothing to propose\n" {
       shown = disposal("show {@proposals.size + 1}").stdout
       records = @versions.filter(((item, _)) => shown.contains("\n{item}:"))
       @proposals.push(SeenProposal { records })
     }
-    :approve(from_last) => {
-      number = @proposals.size - from_last
-      by = if number % 2 == 0 { "solicitor" } else { "director" }
-      if disposal("approve {number} --by {by}").exit_code == 0 { @proposals[number - 1].by = by }
+    :approve(from_last) => @approve(@proposals.size - from_last, [])
+    :leave_out(case) => {
+      @act(:propose)
+      @approve(@proposals.size, [1 + case])
     }
     :withdraw(from_last) => {
       number = @proposals.size - from_last
@@ -2227,8 +2279,40 @@ fn Witness.act(edit self, step: Step) {
   }
 }
 
-fn Witness.check_run(edit self) {
+fn Witness.approve(edit self, number: Int, excepted: [Int]) {
+  by = if number % 2 == 0 { "solicitor" } else { "director" }
+  options = excepted.map(id => " --except {id}").join("")
+  if disposal("approve {number} --by {by}{options}").exit_code != 0 { return }
+
+  shown = fates(number).join("\n")
+  left_out = with_their_documents(excepted)
+  edit seen = @proposals[number - 1]
+  seen.by = by
+  seen.approved_cases = [1, 2, 3].filter(id => shown.contains("case {id}: grace ends"))
+  seen.left_out_cases = copy excepted
+  seen.records.retain(((item, _)) => not left_out.has(item))
+}
+
+fn with_their_documents(cases: [Int]) -> List<Item> {
+  documents = Peers.document_ids().filter_map(id => Peers.document(id))
+  used = documents.filter(document => document.cases.any(id => cases.has(Int(id))))
+  cases.map(id => Item.case(CaseId(id))) + used.map(document => Item.document(document.id))
+}
+
+// The cases that have been left out and not approved since, with their documents.
+fn Witness.kept_records(self) -> List<Item> {
+  var cases = List<Int>()
+  for seen in @proposals {
+    if not seen.is_withdrawn { cases.retain(id => not seen.approved_cases.has(id)) }
+    cases.extend(seen.left_out_cases)
+  }
+
+  with_their_documents(cases)
+}
+
+fn Witness.check_run(edit self, kept: [Item]) {
   for request in Peers.take_requests() {
+    expect not kept.has(request.0)
     at = @proposals.find_last_where(seen => seen.records.has(request)) else panic("it was proposed")
     by = @proposals[at].by else panic("it was approved")
     expect not @proposals[at].is_withdrawn
@@ -2260,5 +2344,28 @@ test "whatever people do, each record goes under an approval that stands, and th
     for step in [Step.event(:run), :event(:run), :sign_off, :event(:run)] { witness.act(step) }
     expect Peers.versions() == []
     expect approvals_in_register().sorted() == witness.rows.values().sorted()
+  })
+}
+
+// Few of the stories above part a case from its documents, so each of these begins that way.
+test "whatever people do once a case is left out, its documents wait until it's approved" (
+  case: Few,
+  steps: Steps,
+) {
+  set_time_limit(120s)
+  with_office(() => {
+    add_approvers()
+    Peers.put([expired_case(3)])
+    Peers.set_deletion_time(2m)
+    var witness = Witness {}
+    change = Step.event(:hold_case(case, false))
+    for step in [Step.event(:run), :sign_off, change, :event(:run), :leave_out(case)] {
+      witness.act(step)
+    }
+
+    expect witness.kept_records().size > 1
+    play(:next_month)
+    for step in steps { witness.act(step) }
+    witness.act(:event(:run))
   })
 }

@@ -1,6 +1,6 @@
 #!/usr/bin/env python3
 # Runs the built command over real sockets: on the demo's records, and then on a backlog of CASES
-# cases with five documents each, without approvers and with them.
+# cases with five documents each, without approvers, with them, and with every case left out once.
 import csv
 import json
 import os
@@ -31,8 +31,8 @@ def run(folder, **changes):
 
 
 # These commands get no settings for the servers.
-def sign_off(*args):
-    return subprocess.check_output([os.environ["PROGRAM"], "--folder", "approved", *args],
+def sign_off(*args, folder="approved"):
+    return subprocess.check_output([os.environ["PROGRAM"], "--folder", folder, *args],
                                    text=True).splitlines()
 
 
@@ -83,3 +83,19 @@ assert run("approved", grace_days=0, approvers=["director"]) == register
 assert pathlib.Path("approved/register.csv").read_text().count(",2,director,") == len(register)
 assert sum(line.endswith(", gone") for line in sign_off("show", "2")) == len(register)
 assert sign_off("proposals") == ["proposal 1: withdrawn", "proposal 2: approved by director"]
+
+server.office = backlog()
+assert run("doubted", grace_days=0, approvers=["director"]) == []
+sign_off("propose", folder="doubted")
+options = [word for id in gone for word in ("--except", str(id))]
+assert sign_off("approve", "1", "--by", "director", *options, folder="doubted") == (
+    ["proposal 1: approved by director"]
+    + [f"case {id}: left out" for id in sorted(gone)]
+    + [f"document {id * 5 + n}: left out" for id in sorted(gone) for n in range(5)])
+assert run("doubted", grace_days=0, approvers=["director"]) == []
+sign_off("propose", folder="doubted")
+last = max(gone)
+sign_off("approve", "2", "--by", "director", "--except", str(last), folder="doubted")
+assert len(run("doubted", grace_days=0, approvers=["director"])) == len(register) - 6
+assert remaining("cases") == sorted(open_ids + [last])
+assert remaining("documents") == [id * 5 + n for id in remaining("cases") for n in range(5)]
