@@ -74,6 +74,36 @@ pub fn Ledger.approve(edit self, approval: Approval, excepted: [CaseId], rules: 
     }
   }
 
+  claim if fails { identical(self, old self) }
+
+  // **Just those cases and their documents are left out,** and that changes no grace period.
+  claim if succeeds {
+    every item: Item {
+      @proposals[approval.proposal].leaves_out(item)
+        == (old self).is_record_of(item, excepted, approval.proposal)
+    }
+  }
+
+  claim if succeeds {
+    every item, was in old @watches {
+      @watches.get(item)
+        == if @proposals[approval.proposal].leaves_out(item) {
+          Watch { ..was, proposal: none }
+        } else {
+          was
+        }
+    }
+  }
+
+  // A case is readmitted exactly if it has been left out before, and is now approved.
+  claim if succeeds {
+    every id: CaseId {
+      @proposals[approval.proposal].readmits(id)
+        == (@is_in(:case(id), approval.proposal)
+          and any _, earlier in old @proposals { earlier.leaves_out(:case(id)) })
+    }
+  }
+
   proposal = @proposals.get(approval.proposal) else fail Refusal.unknown_proposal
   if not rules.is_approver(approval.by) { fail Refusal.not_an_approver }
   if proposal.is_withdrawn { fail Refusal.withdrawn }
@@ -82,8 +112,18 @@ pub fn Ledger.approve(edit self, approval: Approval, excepted: [CaseId], rules: 
     if not @is_in(:case(case), approval.proposal) { fail NotInProposal { case } }
   }
 
-  left_out = @records_of(Set.of(excepted), approval.proposal)
-  for item in left_out { @watches[item].proposal = none }
+  left_out = @records_of(excepted, approval.proposal)
+  for item in left_out {
+    invariant every other, _ in old @watches { @watches.has(other) }
+    invariant every other, watch in @watches {
+      is_done = left_out.has(other) and not _rest.has(other)
+      (old @watches).get(other) is some(was)
+        and watch == if is_done { Watch { ..was, proposal: none } } else { was }
+    }
+
+    @watches[item].proposal = none
+  }
+
   readmitted = @once_left_out(approval.proposal)
 
   edit approved = @proposals[approval.proposal]
@@ -97,7 +137,10 @@ fn Ledger.is_in(self, item: Item, proposal: Int) -> Bool {
 }
 
 // Returns these cases and their documents, as far as they're still in the proposal.
-fn Ledger.records_of(self, cases: Set<CaseId>, proposal: Int) -> Set<Item> {
+fn Ledger.records_of(self, ids: [CaseId], proposal: Int) -> Set<Item> {
+  claim every item: Item { result.has(item) == @is_record_of(item, ids, proposal) }
+
+  cases = Set.of(ids)
   var found = Set<Item>()
   for item, watch in @watches {
     belongs = match item {
@@ -113,8 +156,21 @@ fn Ledger.records_of(self, cases: Set<CaseId>, proposal: Int) -> Set<Item> {
 
 // Returns the cases that are still in the proposal, and that some approval has left out.
 fn Ledger.once_left_out(self, proposal: Int) -> Set<CaseId> {
+  claim every id: CaseId {
+    result.has(id)
+      == (@is_in(:case(id), proposal)
+        and any _, earlier in @proposals { earlier.leaves_out(:case(id)) })
+  }
+
   var found = Set<CaseId>()
   for item, watch in @watches {
+    invariant every id: CaseId {
+      found.has(id)
+        == (not _rest.has(:case(id))
+          and @is_in(:case(id), proposal)
+          and any _, earlier in @proposals { earlier.leaves_out(:case(id)) })
+    }
+
     if item is :case(id)
         and watch.proposal == proposal
         and @proposals.any((_, earlier) => earlier.leaves_out(item)) {
@@ -128,6 +184,8 @@ fn Ledger.once_left_out(self, proposal: Int) -> Set<CaseId> {
 // Whether the case has to be kept because it was left out. This goes by the proposals, since the
 // case's watch is replaced whenever it changes.
 pub fn Ledger.keeps_back(self, case: CaseId, rules: Rules) -> Bool {
+  claim result == (rules.approvers is not none and @is_left_out(case))
+
   rules.approvers is not none
     and not @register.has(:case(case))
     and @proposals.any(
@@ -233,6 +291,23 @@ spec fn Ledger.can_propose(self, item: Item, rules: Rules) -> Bool {
     and rules.period(item.kind(watch.due.kind)) is not none
 }
 
+// The record is still in the proposal, and is one of these cases or a document that one of them
+// uses.
+spec fn Ledger.is_record_of(self, item: Item, cases: [CaseId], proposal: Int) -> Bool {
+  @watches.get(item) is some(watch) and watch.proposal == proposal and any id in cases {
+    item == :case(id) or (item is :document(_) and watch.due.cases.has(id))
+  }
+}
+
+// An approval has left the case out, no later one that stands has approved it, and it hasn't gone.
+pub spec fn Ledger.is_left_out(self, case: CaseId) -> Bool {
+  not @register.has(:case(case)) and any number, proposal in @proposals {
+    proposal.leaves_out(:case(case)) and every other, later in @proposals {
+      if other > number and later.readmits(case) { later.is_withdrawn }
+    }
+  }
+}
+
 spec fn has_periods_of_its_records(proposal: Proposal, rules: Rules) -> Bool {
   every item, due in proposal.records {
     proposal.periods.get(item.kind(due.kind)) == rules.period(item.kind(due.kind))
@@ -244,16 +319,18 @@ fn was_given(approval: Approval?, item: Item, proposals: Map<Int, Proposal>) -> 
   proposals.get(named.proposal) is some(proposal)
     and proposal.approval == named
     and proposal.records.has(item)
+    and not proposal.leaves_out(item)
 }
 
 // **A proposal never gains a record,** not even one that it has dropped. An approval is never
-// changed, and a withdrawal is never undone.
+// changed, nor is what it left out, and a withdrawal is never undone.
 pub spec fn keeps_proposals(was: Ledger, now: Ledger) -> Bool {
   (every number, earlier in was.proposals {
     now.proposals.get(number) is some(proposal)
       and identical(proposal.records, earlier.records)
       and identical(proposal.periods, earlier.periods)
       and (earlier.approval is none or proposal.approval == earlier.approval)
+      and (earlier.approval is none or identical(proposal.exceptions, earlier.exceptions))
       and (proposal.is_withdrawn or not earlier.is_withdrawn)
   })
     and every item, watch in now.watches {

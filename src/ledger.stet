@@ -76,11 +76,17 @@ pub type Ledger {
     every item, due in proposal.records { proposal.periods.has(item.kind(due.kind)) }
   }
 
+  // **Nothing is left out except by an approval,** which is saved in the same file.
+  claim every _, proposal in @proposals {
+    proposal.exceptions is none or proposal.approval is not none
+  }
+
   // **A record is in a proposal only as it was proposed,** and only while its grace period runs on.
   claim every item, watch in @watches {
     if watch.proposal is some(number) {
       @proposals.get(number) is some(proposal)
         and not proposal.is_withdrawn
+        and not proposal.leaves_out(item)
         and proposal.records.get(item) == watch.due
         and watch.since is not none
     }

@@ -13,8 +13,8 @@ fn Run.report_losses(edit self) {
       and (every case in cases {
         listing.cases.get(case.id) is some(listed) and cases.has(listed)
       })
-      and has_reported_lost_documents(old @ledger, schedule, old @today)
-      and has_reported_lost_cases(old @ledger, listing, schedule, old @today)
+      and has_reported_lost_documents(old @ledger, schedule, old @rules, old @today)
+      and has_reported_lost_cases(old @ledger, listing, schedule, old @rules, old @today)
   }
 
   if @ledger.unchecked.is_empty() { return }
@@ -33,7 +33,7 @@ fn Run.must_keep_case(self, id: CaseId, schedule: Schedule) -> Bool {
 }
 
 fn Run.report_lost_documents(edit self, schedule: Schedule) {
-  claim has_reported_lost_documents(old @ledger, schedule, old @today)
+  claim has_reported_lost_documents(old @ledger, schedule, old @rules, old @today)
 
   for item, entry in @ledger.register {
     if not @ledger.unchecked.has(item) { continue }
@@ -44,7 +44,7 @@ fn Run.report_lost_documents(edit self, schedule: Schedule) {
 }
 
 fn Run.report_lost_cases(edit self, listing: Listing, schedule: Schedule) {
-  claim has_reported_lost_cases(old @ledger, listing, schedule, old @today)
+  claim has_reported_lost_cases(old @ledger, listing, schedule, old @rules, old @today)
 
   for id, case in listing.cases {
     if not @must_keep_case(id, schedule) { continue }
@@ -54,10 +54,19 @@ fn Run.report_lost_cases(edit self, listing: Listing, schedule: Schedule) {
   }
 }
 
-spec fn has_reported_lost_documents(ledger: Ledger, schedule: Schedule, today: Date) -> Bool {
+spec fn is_kept(id: CaseId, ledger: Ledger, schedule: Schedule, rules: Rules, today: Date) -> Bool {
+  schedule.must_keep_case(id, today) or (rules.approvers is not none and ledger.is_left_out(id))
+}
+
+spec fn has_reported_lost_documents(
+  ledger: Ledger,
+  schedule: Schedule,
+  rules: Rules,
+  today: Date,
+) -> Bool {
   every item, entry in ledger.register {
     every case in entry.due.cases {
-      if ledger.unchecked.has(item) and schedule.must_keep_case(case, today) {
+      if ledger.unchecked.has(item) and is_kept(case, ledger, schedule, rules, today) {
         Report.loss(_, item, case) called
       }
     }
@@ -68,11 +77,12 @@ spec fn has_reported_lost_cases(
   ledger: Ledger,
   listing: Listing,
   schedule: Schedule,
+  rules: Rules,
   today: Date,
 ) -> Bool {
   every id, case in listing.cases {
     every other in case.linked {
-      if ledger.unchecked.has(:case(other)) and schedule.must_keep_case(id, today) {
+      if ledger.unchecked.has(:case(other)) and is_kept(id, ledger, schedule, rules, today) {
         Report.loss(_, :case(other), id) called
       }
     }
