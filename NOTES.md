@@ -49,12 +49,12 @@
 ### Approval
 - `"approvers": null` is refused, like an empty list or name. `--by` has to spell a name exactly. An approval stands if its approver later leaves the list.
 - Approval may come during the grace period or after it. It shortens nothing, and overrides no hold.
-- Linked cases wait until all are approved. A document needs only its own approval.
+- Linked cases wait until all are approved. A document needs only its own approval, unless a case that uses it is left out.
 - Whatever stops or restarts a record's grace period drops it from its proposal for good. The others stay approved.
 - With approvers, a recheck also keeps a document whose disposal date has moved since the run began, even if the new one has passed.
 - A run that has checked the clocks drops all of a proposal's records if a period in its totals has changed in length, or gone. "72 months" is as long as "6 years". Neither that nor a withdrawal starts a grace period again, and a proposal that has lost its records keeps its heading.
 - After a withdrawal, the next run restores each document that's being deleted, if it was in that proposal or its deletion was requested under it. A later run quarantines it afresh. If the server refuses, the run says so and ends with 1.
-- A pending deletion isn't canceled just because approvers are added, or because its record is dropped.
+- A pending deletion isn't canceled just because approvers are added, or because its record is dropped. It is if a case that uses it is still left out when a run looks.
 - The register gives the approval under which this command last requested the deletion, even if a withdrawal or a hold then came too late, or rules.json no longer has approvers. The cells are empty if someone else deleted the record first. But a run that's killed counts as having made each request for a record that was approved and past its grace period.
 - A register with the old seven columns gains three empty cells in each row at the next run. One that leaves out the approval of a row that it lists counts as edited.
 - `propose`, `approve` and `withdraw` change only ledger.json, and refuse to if the register has been edited. `show` and `proposals` work while the folder is in use. All five need a valid rules.json.
