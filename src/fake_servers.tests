@@ -32,7 +32,15 @@ pub shared type FakeServers {
   were_cases_listed: Bool = false,
   // Staff save these just after the call that has this key, such as "GET deletions 10".
   changes_after_call: Map<Text, List<Case>> = Map(),
+  // Each of these happens once, as the call that has its key arrives.
+  twists: Map<Text, Twist> = Map(),
 }
+
+pub type Twist =
+  | call_fails
+  | answer_is_lost
+  // The server gets round to a killed run's request to delete this document.
+  | late_request(Int)
 
 pub type DateHeader = ahead_by(Duration) | missing | garbled
 
@@ -89,6 +97,8 @@ pub fn FakeServers.put_after_call(edit self, call: Str, cases: [Case]) {
   @changes_after_call[call] = copy cases
 }
 
+pub fn FakeServers.twist(edit self, call: Str, twist: Twist) { @twists[call] = twist }
+
 // Someone else deletes the document, and the server has a receipt for it.
 pub fn FakeServers.delete_by_hand(edit self, id: Int) {
   _ = @documents.swap_remove(id)
@@ -144,6 +154,12 @@ pub FakeServers is Peers {
     }
 
     @were_cases_listed = request.route is [_, "cases"]
+    twist = @twists.swap_remove(request.route.join(" "))
+    if twist is some(:call_fails) { return status(500) }
+    if twist is some(:late_request(id)) and @documents.get(id)?.state == :quarantined {
+      @begin_deleting(id, request.at)
+    }
+
     response = match request.route {
       ["GET", "cases"] => page(@cases, request, case => case_json(case, @slips))
       ["GET", "cases", id]
@@ -165,7 +181,7 @@ pub FakeServers is Peers {
     }
 
     if @changes_after_call.swap_remove(request.route.join(" ")) is some(cases) { @put(cases) }
-    response
+    if twist is some(:answer_is_lost) { status(500) } else { response }
   }
 }
 
@@ -210,9 +226,13 @@ fn FakeServers.start_deletion(edit self, id: Int, request: PeerRequest) -> FakeR
   expect not @must_keep_document(document, time.date(request.at))
 
   @requests.push((:document(document.id), document.version))
-  @documents[id].state = :deleting
-  @deletions[id] = :pending(request.at + @deletion_time)
+  @begin_deleting(id, request.at)
   status(202)
+}
+
+fn FakeServers.begin_deleting(edit self, id: Int, now: Moment) {
+  @documents[id].state = :deleting
+  @deletions[id] = :pending(now + @deletion_time)
 }
 
 fn FakeServers.documents_for(self, case: Str?) -> Map<Int, Document> {

@@ -361,6 +361,52 @@ test "a hold that stops one document's deletion also cancels another's" {
   })
 }
 
+test "a hold cancels a deletion, though a call about it has failed" {
+  with_records([expired_case(1)], [letter(10, [1]), letter(11, [1])], () => {
+    pass_grace_period()
+    Peers.set_deletion_time(2h)
+    if each(true, false) {
+      Peers.twist("GET deletions 10", :call_fails)
+    } else {
+      Peers.twist("PUT deletions 10", :answer_is_lost)
+    }
+
+    (result, _) = tasks.all(
+      () => disposal("run"),
+      () => {
+        _ = tasks.sleep(3s)
+        Peers.put([held(expired_case(1))])
+      },
+    )
+    expect Peers.in_state(:active) == [10, 11]
+    expect result.exit_code == 1 and result.stderr.lines().size == 1
+  })
+}
+
+test "a killed run's request that's carried out late is canceled for a hold, or else followed up" {
+  with_records([expired_case(1)], [letter(10, [1])], () => {
+    pass_grace_period()
+    Peers.twist("GET documents 10", :late_request(10))
+    if each(true, false) {
+      Peers.put_after_listing([held(expired_case(1))])
+      expect disposal("run") == printed(["document 10: restored, as it has to be kept"])
+      expect Peers.in_state(:active) == [10]
+    } else {
+      expect disposal("run")
+        == printed(["document 10: deleted, with receipt 5010", "case 1: removed"])
+    }
+  })
+}
+
+test "a hold cancels the deletion of a document that's back from a backup" {
+  with_records([expired_case(1)], [letter(10, [1])], () => {
+    pass_grace_period()
+    _ = disposal("run")
+    Peers.put([held(expired_case(1))], [Document { ..letter(10, [1]), state: :deleting }])
+    expect disposal("run").exit_code == 1 and Peers.in_state(:active) == [10]
+  })
+}
+
 test "a hold that came after the deletion is reported" {
   with_records([expired_case(1)], [letter(10, [1])], () => {
     pass_grace_period()
