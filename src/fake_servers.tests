@@ -2,7 +2,7 @@
 import json
 import time { Date }
 import server/scenarios { FakeResponse, PeerRequest, Peers }
-import ./records { Case, CaseId, Document, DocumentState, Hold, Item }
+import ./records { Case, CaseId, Document, DocumentId, DocumentState, Hold, Item }
 
 // Every record that the fakes send has this name in it.
 pub const client_name = "Philippa Okonkwo"
@@ -34,6 +34,18 @@ pub shared type FakeServers {
   changes_after_call: Map<Text, List<Case>> = Map(),
   // Each of these happens once, as the call that has its key arrives.
   twists: Map<Text, Twist> = Map(),
+  // So does each of these, by the number of the call. Health checks aren't counted.
+  numbered_twists: Map<Int, Twist> = Map(),
+  calls: Int = 0,
+  are_cases_down: Bool = false,
+  failing_reads: Set<Int> = Set(),
+  // From the call with this number, the record gets a hold just before the command next reads it.
+  coming_hold: (Int, Item)? = none,
+  is_hold_in_listing: Bool = false,
+  was_hold_read: Bool = false,
+  // The pending deletions that the command ought to have tried to cancel, and those that it did.
+  to_cancel: Set<Int> = Set(),
+  tried_to_cancel: Set<Int> = Set(),
 }
 
 pub type Twist =
@@ -41,6 +53,9 @@ pub type Twist =
   | answer_is_lost
   // The server gets round to a killed run's request to delete this document.
   | late_request(Int)
+  | cases_go_down
+  // From now on, neither this document nor its deletion can be read, except in the full list.
+  | reads_fail(Int)
 
 pub type DateHeader = ahead_by(Duration) | missing | garbled
 
@@ -99,6 +114,18 @@ pub fn FakeServers.put_after_call(edit self, call: Str, cases: [Case]) {
 
 pub fn FakeServers.twist(edit self, call: Str, twist: Twist) { @twists[call] = twist }
 
+// Begins to count calls, for a hold on `item` and for the twists.
+pub fn FakeServers.plan_hold(edit self, item: Item, from_call: Int, twists: [(Int, Twist)]) {
+  @calls = 0
+  @coming_hold = (from_call, item)
+  @numbered_twists = Map.of_pairs(twists)
+}
+
+// Returns the deletions that the command left alone, though it had read a hold that covers them.
+pub fn FakeServers.neglected_deletions(self) -> List<Int> {
+  @to_cancel.difference(@tried_to_cancel).keys()
+}
+
 // Someone else deletes the document, and the server has a receipt for it.
 pub fn FakeServers.delete_by_hand(edit self, id: Int) {
   _ = @documents.swap_remove(id)
@@ -154,11 +181,13 @@ pub FakeServers is Peers {
     }
 
     @were_cases_listed = request.route is [_, "cases"]
-    twist = @twists.swap_remove(request.route.join(" "))
-    if twist is some(:call_fails) { return status(500) }
-    if twist is some(:late_request(id)) and @documents.get(id)?.state == :quarantined {
-      @begin_deleting(id, request.at)
+    twist = @next_twist(request)
+    if request.route is ["DELETE", "documents", id, "quarantine"] {
+      _ = @tried_to_cancel.add(number(id))
     }
+
+    if twist is some(:call_fails) or @is_failing(request) { return status(500) }
+    if twist is not some(:answer_is_lost) { @show_hold(request) }
 
     response = match request.route {
       ["GET", "cases"] => page(@cases, request, case => case_json(case, @slips))
@@ -182,6 +211,82 @@ pub FakeServers is Peers {
 
     if @changes_after_call.swap_remove(request.route.join(" ")) is some(cases) { @put(cases) }
     if twist is some(:answer_is_lost) { status(500) } else { response }
+  }
+}
+
+fn FakeServers.next_twist(edit self, request: PeerRequest) -> Twist? {
+  if request.route is [_, "health"] { return none }
+
+  @calls += 1
+  twist = try (@twists.swap_remove(request.route.join(" ")) else @numbered_twists.get(@calls))
+  match twist {
+    :late_request(id) => if @documents.get(id)?.state == :quarantined
+        and @documents[id].holds == [] {
+      @begin_deleting(id, request.at)
+    }
+    :cases_go_down => @are_cases_down = true
+    :reads_fail(id) => _ = @failing_reads.add(id)
+    :call_fails | :answer_is_lost => {}
+  }
+
+  twist
+}
+
+fn FakeServers.is_failing(self, request: PeerRequest) -> Bool {
+  if request.peer == "cases" { return @are_cases_down }
+
+  match request.route {
+    ["GET", _, id] => @failing_reads.has(number(id))
+    ["GET", "documents"] if request.query.has("case") =>
+      @documents_for(request.query.get("case")).any((id, _) => @failing_reads.has(id))
+    else => false
+  }
+}
+
+// Places the coming hold if this call reads its record. A list is only read once it has ended.
+fn FakeServers.show_hold(edit self, request: PeerRequest) {
+  is_listing = request.route is [_, "cases"]
+  after_id = if is_listing { number(request.query.get("after")) } else { none }
+  read: Item? = match request.route {
+    ["GET", "cases", id] => :case(CaseId(number(id)))
+    ["GET", "documents", id] => :document(DocumentId(number(id)))
+    else => none
+  }
+
+  var is_first_read = false
+  if copy @coming_hold is some((from_call, item)) and @calls >= from_call {
+    if read == item or (after_id == 0 and item is :case(_)) {
+      @coming_hold = none
+      @place_hold(item)
+      @is_hold_in_listing = is_listing
+      is_first_read = not is_listing
+    }
+  }
+
+  if @is_hold_in_listing and after_id is some(last) and @cases.all((id, _) => id <= last) {
+    @is_hold_in_listing = false
+    is_first_read = true
+  }
+
+  // A deletion that begins after that can only be known of when its document is read.
+  @was_hold_read = @was_hold_read or is_first_read
+  for id, document in copy @documents {
+    is_known = is_first_read or (@was_hold_read and read == :document(document.id))
+    if is_known
+        and document.state is :deleting
+        and @must_keep_document(document, time.date(request.at)) {
+      _ = @to_cancel.add(id)
+    }
+  }
+}
+
+fn FakeServers.place_hold(edit self, item: Item) {
+  holds: List<Hold> = [Hold { until: none }]
+  match item {
+    :case(id) => if @case(Int(id)) is some(case) { @put([Case { ..case, holds }]) }
+    :document(id) => if @document(Int(id)) is some(document) {
+      @put(documents: [Document { ..document, holds }])
+    }
   }
 }
 

@@ -1,13 +1,16 @@
 // These tests run the real main against fakes of the two servers, on a simulated machine. Each one
 // begins on 2027-03-01 at 09:00 UTC.
 import json
+import random
 import tasks
 import server/scenarios {
   Behavior, CommandResult, PeerResponse, Peers, checkpoint, day, peer_address, read_file, wait,
   count_files_containing, move_clock, kill, remove_file, run_command, set_peer, set_peer_behavior,
   write_file, check_all_or_nothing, check_concurrent,
 }
-import ./fake_servers { DateHeader, FakeServers, Slip, case_json, client_name, document_json }
+import ./fake_servers {
+  DateHeader, FakeServers, Slip, Twist, case_json, client_name, document_json,
+}
 import ./ledger { Ledger }
 import ./records { Case, CaseId, Document, DocumentId, Hold, Item }
 import ./samples { expired_case, hold_until, letter, open_case, open_ended_hold, rules_json, today }
@@ -1247,6 +1250,50 @@ test "a pending deletion is canceled exactly if its document comes to be kept" (
     )
     expect Peers.document_ids() == left and Peers.in_state(:active) == left
     expect_register_matches_servers()
+  })
+}
+
+// A run in the next test makes about this many calls.
+const calls_in_a_run = 50
+
+fn draw_twist(edit rng: random.Rng) -> (Int, Twist) {
+  id = 10 + rng.below(4)
+  twists: List<Twist> = [
+    :call_fails,
+    :answer_is_lost,
+    :late_request(id),
+    :reads_fail(id),
+    :cases_go_down,
+  ]
+  (1 + rng.below(calls_in_a_run), twists[rng.below(twists.size)])
+}
+
+// Generated parameters lean toward small numbers, and would leave the end of the run untried.
+test "whenever a run reads a hold, and whatever else fails, it tries to cancel what that covers" {
+  set_time_limit(120s)
+  var rng = random.new(each(0..1000))
+  cases = [
+    expired_case(1, linked: [2]),
+    expired_case(2, linked: [1]),
+    expired_case(3),
+    expired_case(4),
+  ]
+  documents = [letter(10, [1]), letter(11, [2]), letter(12, [1, 3]), letter(13, [3])]
+  items = cases.map(case => Item.case(case.id)) + [Item.document(DocumentId(10 + rng.below(4)))]
+  with_records(cases, documents, () => {
+    pass_grace_period()
+    Peers.set_deletion_time(2h)
+    if rng.below(3) == 0 {
+      // This leaves the deletions pending, and case 4's removal to be confirmed.
+      Peers.twist("DELETE cases 4", :answer_is_lost)
+      play(:run_without_polling)
+    }
+
+    twists = List.filled_by(rng.below(5), _ => draw_twist(edit rng))
+    from_call = if rng.below(5) == 0 { 1 } else { rng.below(calls_in_a_run) }
+    Peers.plan_hold(items[rng.below(items.size)], from_call, twists)
+    _ = disposal("--wait {rng.below(2)}s run")
+    expect Peers.neglected_deletions() == []
   })
 }
 
