@@ -21,6 +21,7 @@
 14. A record that's left out of an approval is never destroyed under it, and the register never names that approval for it.
 15. An approval and what it leaves out are saved together, or not at all.
 16. In a folder where `--except` has never been used, nothing differs from before there was such an option.
+17. A run that has read a hold tries to cancel every pending deletion that the hold covers. A list that fails partway doesn't count as read.
 
 ## Other rules
 - Both cases and documents have kinds, each with a period. A document is kept until the later of its own date and its cases'.
@@ -31,20 +32,21 @@
 - A hold on a document covers that document. A hold on a case covers its documents, and the linked cases with theirs. A hold that ends doesn't start a new period.
 - A case has a grace period too, from the run that first finds it due.
 - A grace period starts again if the record or its disposal date changes, if a run finds that it has to be kept, or if the clock is put back to before it began. If the clock then reaches the old start again, the period from that start has to pass too.
-- Every quarantined document that isn't due is restored, and its deletion is canceled if there's time. While deletions are pending, each round of polling reads those documents and lists the cases again.
+- Every quarantined document that isn't due is restored, and its deletion is canceled if there's time. While deletions are pending, each round of polling reads those documents and lists the cases again. A deletion stays in the polling if a call about it fails, or if a recheck finds it already under way.
+- When any later reading finds that a case has to be kept, the run asks at once for the documents of that case and the linked ones, and restores those that are being deleted. If it can't get that list, it restores all of the case's watched documents. For canceling, those cases count as kept until the run ends.
 - A deletion that a hold on a case came too late for is registered and reported. A run that has registered anything ends by listing the cases again. It reports each deleted document that has a case that now has to be kept, and each removed case that such a case links to directly. A link to a case whose removal is still to be confirmed doesn't count as a reason to keep. If the run is cut short, the next one does this, so a loss may be reported twice.
 - A case may be removed while a kept case still uses one of its documents. That document then goes with the last of its cases.
 - Linked cases are removed together, once none of them has a document to wait for. They're all rechecked before the first goes. A failure or a change after that leaves the rest.
 - A record can't be read if its `kind`, `closed_on`, `created_on` or `holds` is missing though it's required, has the wrong type, has an impossible date or is given twice, inside a hold too. The first such field in that order is named, and its value is never shown or saved. A `closed_on` or an `until` that's left out counts as null.
 - A record is kept and reported if it can't be read, if its kind isn't in the rules, if it names a case that's neither on the server nor in the register, or if it's a document with no case. The report may wait while something else keeps it indefinitely. A record that's first found like this at a recheck, or while a run polls, is kept at once and reported by the next run.
-- A record that's in the register but back on a server, as after a backup is restored, is reported at each run and left for a person.
+- A record that's in the register but back on a server, as after a backup is restored, is reported at each run and left for a person. But if it's being deleted, and a hold or a period covers it, it's restored.
 - A record that someone else deletes during its grace period, or after it, is registered if the server gives the usual proof. A document that vanishes without a receipt is reported at each run, and its cases stay until the server can give one.
 - A record that's listed with an older version than the ledger has is still watched, in case its deletion was requested. Such a document keeps its cases until it changes again or goes.
 - The recheck comes just before each deletion. Where it has more than eight cases to read, one recheck serves a batch of deletions: one for each eight cases. If any of those cases has to be kept, the whole batch's grace periods start again.
 - A response about another record than the one that was asked for, or a case's list with a document that doesn't name it, counts as a failed call. So does one, outside the two full lists, with a record whose `id`, `version`, `state`, `linked` or `cases` can't be read.
 - A run checks the clocks once, before it writes anything to the folder. It asks the document server first, and names only the first server that disagrees, gives no time or fails its health check.
 - A run refuses to start if register.csv says anything that ledger.json doesn't. If register.csv is missing, it's written again.
-- After a failed call, the run goes on to other records if both servers pass their health checks, and stops if they don't.
+- After a failed call, the run goes on to other records if both servers pass their health checks, and stops if they don't. Restoring and canceling go on as long as the document server passes.
 
 ### Approval
 - `"approvers": null` is refused, like an empty list or name. `--by` has to spell a name exactly. An approval stands if its approver later leaves the list.

@@ -13,7 +13,7 @@ fn Run.ready_documents(self, listing: Listing) -> Set<Item> {
   }))
 }
 
-// Returns the documents whose deletion the server has accepted.
+// Returns the documents whose deletion may now be under way.
 fn Run.request_deletions(
   edit self,
   listing: Listing,
@@ -32,6 +32,7 @@ fn Run.request_deletions(
     invariant adds_no_watch(old @ledger, @ledger) and only_drops(old @ledger, @ledger)
 
     requested += @request_batch(batch.documents, batch.cases, gone)
+    @cancel_for_newly_kept_cases()
   }
 
   requested
@@ -72,17 +73,15 @@ fn Run.request_batch(
       DocumentServer.get(_, document.id) returned some(document)
     }
 
-    found = @servers.documents.get(id) catch e {
-      @failed(:document(id), "recheck it", e)
-      continue
-    }
+    document = @read_document(id) else continue
 
-    if found is some(document) { documents.push(document) }
+    // A killed run's request may have been carried out since the listing.
+    if document.state is :deleting { requested.push(id) } else { documents.push(document) }
   }
 
   expired = @recheck(cases) catch e {
     for document in documents { @failed(:document(document.id), "recheck its cases", e) }
-    return []
+    return requested
   }
 
   redated = @no_longer_as_approved(documents, expired, gone)
@@ -103,12 +102,10 @@ fn Run.request_batch(
     }
 
     @ledger.note_request(:document(document.id))
+    requested.push(document.id)
     @servers.documents.request_deletion(permit) catch e {
       @failed(:document(document.id), "tell whether its deletion was accepted", e)
-      continue
     }
-
-    requested.push(document.id)
   }
 
   requested
@@ -159,26 +156,21 @@ fn Run.cancel_unwanted(edit self, pending: [DocumentId]) -> List<DocumentId> {
 
   var documents = List<Document>()
   for id in pending {
-    found = @servers.documents.get(id) catch e {
-      @failed(:document(id), "recheck it", e)
-      continue
-    }
-
-    if found is some(document) { documents.push(document) }
+    if @read_document(id) is some(document) { documents.push(document) }
   }
 
-  listing = Listing(@servers.list_cases(), documents)
+  listing = Listing(@read_cases(), documents)
   schedule = Schedule(listing, @rules, @ledger.gone())
-  var canceled = Set<DocumentId>()
   for id, document in listing.documents {
     if document.state is not :active
-        and @reason_to_restore(document, schedule) is some(reason)
-        and @restore(document, reason) is not none {
-      _ = canceled.add(id)
+        and not @restored.has(id)
+        and @reason_to_restore(document, schedule) is some(reason) {
+      _ = @restore(id, document.version, reason)
     }
   }
 
-  pending.filter(id => not canceled.has(id))
+  @cancel_for_newly_kept_cases()
+  pending.filter(id => not @restored.has(id))
 }
 
 // Returns the deletions that are still under way.
@@ -196,7 +188,7 @@ fn Run.poll_each(edit self, ids: [DocumentId]) -> List<DocumentId> {
   pending
 }
 
-// Returns whether the deletion is still under way.
+// Returns whether the deletion may still be under way.
 fn Run.poll(edit self, id: DocumentId) -> Bool {
   claim has_registered_gone_documents(@ledger)
   claim DocumentServer.progress(_, id) called
@@ -204,7 +196,7 @@ fn Run.poll(edit self, id: DocumentId) -> Bool {
   item = Item.document(id)
   progress = @servers.documents.progress(id) catch e {
     @failed(item, "confirm its deletion", e)
-    return false
+    return true
   }
 
   match progress {

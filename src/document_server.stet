@@ -49,24 +49,25 @@ pub fn DocumentServer.check_health(self) -> Clocks {
 
 // Returns the document's new version.
 pub fn DocumentServer.quarantine(self, document: Document) -> Int {
-  @set_quarantine(document, "PUT", :quarantined)
+  @set_quarantine(document.id, document.version, "PUT", :quarantined)
 }
 
 // This also cancels a deletion, and fails if it's too late for that. Returns the new version.
-pub fn DocumentServer.restore(self, document: Document) -> Int {
-  @set_quarantine(document, "DELETE", :active)
+pub fn DocumentServer.restore(self, id: DocumentId, version: Int) -> Int {
+  @set_quarantine(id, version, "DELETE", :active)
 }
 
 fn DocumentServer.set_quarantine(
   self,
-  document: Document,
+  id: DocumentId,
+  version: Int,
   method: Str,
   wanted: DocumentState,
 ) -> Int {
-  path: Url = "/documents/{Int(document.id)}/quarantine"
-  response = api.if_unchanged(@client, method, path, document.version)
+  path: Url = "/documents/{Int(id)}/quarantine"
+  response = api.if_unchanged(@client, method, path, version)
   changed = reading.document(response.parse_json<RawJson>())
-  if changed.id != document.id or changed.state != wanted {
+  if changed.id != id or changed.state != wanted {
     fail error.new(502, "the response doesn't show the change")
   }
 

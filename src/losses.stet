@@ -19,13 +19,14 @@ fn Run.report_losses(edit self) {
 
   if @ledger.unchecked.is_empty() { return }
 
-  listing = Listing(@servers.list_cases(), [])
+  listing = Listing(@read_cases(), [])
 
   // A link to a case whose removal isn't confirmed yet doesn't mean that anything was lost.
   schedule = Schedule(listing, @rules, @ledger.gone_or_unlisted(listing.cases))
   @report_lost_documents(schedule)
   @report_lost_cases(listing, schedule)
   @ledger.mark_all_checked()
+  @cancel_for_newly_kept_cases()
 }
 
 fn Run.must_keep_case(self, id: CaseId, schedule: Schedule) -> Bool {

@@ -53,9 +53,7 @@ claim before Ledger.forget(_, item, version) {
   match item {
     :document(id) => (last Servers.list returned listing
         and listing.documents.get(id)?.version == version)
-      or (last DocumentServer.restore(_, document) returned restored
-        and document.id == id
-        and restored == version)
+      or last DocumentServer.restore(_, id) returned version
     :case(id) => last Servers.list returned listing and listing.cases.get(id)?.version == version
   }
 }
@@ -144,6 +142,11 @@ claim before Ledger.start_grace(_, item, due, _) {
     :document(_) => rules.documents.has(due.kind)
   }
 }
+
+// A run can't read a record again except by the functions that look out for holds.
+claim never uses CaseServer.get except [run.Run.read_case]
+claim never uses Servers.list_cases except [Servers.list, run.Run.read_cases]
+claim never uses DocumentServer.get except [DocumentServer.progress, run.Run.read_document]
 
 // Nothing is destroyed except by the two functions that recheck it, which have claims of their own.
 claim never uses DocumentServer.request_deletion except [run.Run.request_batch]

@@ -364,6 +364,30 @@ test "a hold that stops one document's deletion also cancels another's" {
   })
 }
 
+test "a hold that a recheck finds cancels a deletion before the run's next request" {
+  documents = [letter(10, [1]), letter(11, [1]), letter(20, [2])]
+  with_records([expired_case(1), expired_case(2)], documents, () => {
+    pass_grace_period()
+    Peers.put_after_call("PUT deletions 10", [held(expired_case(1))])
+    since = checkpoint()
+    expect disposal("run").exit_code == 0
+    calls = since.outgoing_calls("").filter(call => not call.contains("GET"))
+    expect calls[1].contains("DELETE /documents/10/") and calls[2].contains("PUT /deletions/20")
+  })
+}
+
+test "a run goes on polling for a deletion after a call about it has failed" {
+  with_records([expired_case(1)], [letter(10, [1])], () => {
+    pass_grace_period()
+    Peers.twist("GET deletions 10", :call_fails)
+    expect disposal("run") == CommandResult {
+      exit_code: 1,
+      stdout: "document 10: deleted, with receipt 5010\ncase 1: removed\n",
+      stderr: "disposal: document 10: can't confirm its deletion: the peer responded with 500\n",
+    }
+  })
+}
+
 test "a hold cancels a deletion, though a call about it has failed" {
   with_records([expired_case(1)], [letter(10, [1]), letter(11, [1])], () => {
     pass_grace_period()

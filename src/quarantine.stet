@@ -10,10 +10,12 @@ fn Run.restore_kept_documents(edit self, listing: Listing, schedule: Schedule) -
     item = Item.document(id)
     if document.state is :active {
       @ledger.forget(item, document.version)
-    } else if @reason_to_restore(document, schedule) is some(reason)
-        and not @ledger.register.has(item) {
+    } else if @ledger.register.has(item) {
+      // It's back from a backup, and is left for a person unless that would lose it.
+      @cancel_if_kept(document)
+    } else if @reason_to_restore(document, schedule) is some(reason) {
       _ = kept.add(id)
-      if @restore(document, reason) is some(version) { @ledger.forget(item, version) }
+      if @restore(id, document.version, reason) is some(version) { @ledger.forget(item, version) }
     }
   }
 
@@ -35,16 +37,17 @@ fn Run.reason_to_restore(self, document: Document, schedule: Schedule) -> Restor
 }
 
 // Returns the document's new version, or none if that failed and has been reported.
-fn Run.restore(edit self, document: Document, reason: RestoreReason) -> Int? {
-  item = Item.document(document.id)
+fn Run.restore(edit self, id: DocumentId, version: Int, reason: RestoreReason) -> Int? {
+  item = Item.document(id)
   @ledger.stop_grace(item)
-  version = @servers.documents.restore(document) catch e {
-    @failed(item, "restore it, though {reason.wording}", e)
+  new_version = @servers.documents.restore(id, version) catch e {
+    @failed_to_cancel(item, "restore it, though {reason.wording}", e)
     return none
   }
 
+  _ = @restored.add(id)
   @report.done(item, "restored, as {reason.wording}")
-  version
+  new_version
 }
 
 // One that has just been `kept` may still be due, as after a withdrawal. It's left to a later run.

@@ -54,7 +54,7 @@ fn time_for_permit(began: Moment) -> Moment {
 
 // Reads these cases again, with any that have since been linked to them. Returns none unless they
 // have all expired.
-fn Run.recheck(self, ids: [CaseId]) -> Expired? {
+fn Run.recheck(edit self, ids: [CaseId]) -> Expired? {
   claim if succeeds and result is some(expired) {
     identical(expired.rules, @rules)
       and expired.today == @today
@@ -72,7 +72,7 @@ fn Run.recheck(self, ids: [CaseId]) -> Expired? {
     }
 
     if cases.has(id) or @ledger.register.has(:case(id)) { continue }
-    case = try @servers.cases.get(id)
+    case = try @read_case(id)
     unread.extend(case.linked)
     cases[id] = case
   }

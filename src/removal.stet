@@ -28,7 +28,7 @@ fn Run.confirm_removal(edit self, id: CaseId) {
     @ledger.register.has(:case(id)) and not @ledger.watches.has(:case(id))
   }
 
-  if @servers.cases.get(id) is not none { fail error.new(502, "the server still has it") }
+  if @read_case(id) is not none { fail error.new(502, "the server still has it") }
   @ledger.record_deletion(:case(id), none, Clock.now())
   @report.done(:case(id), "removed")
 }
@@ -90,6 +90,7 @@ fn Run.remove_cases(edit self, listing: Listing, schedule: Schedule, ready: Set<
           id => ready.has(:case(id)) and @has_waited(:case(id)) and not waiting.has(id)
         ) {
       @remove_group(group, kept, waiting)
+      @cancel_for_newly_kept_cases()
     }
   }
 }
@@ -193,6 +194,7 @@ inline fn Run.clear_case(
     return none
   }
 
+  for document in documents { @cancel_if_kept(document) }
   permit = expired?.clear_case(id, documents, kept, waiting, @ledger, time_for_permit(began))
   if permit is none { @reprieve(:case(id)) }
   permit

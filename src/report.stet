@@ -1,4 +1,5 @@
 // What the command tells its user. It names records only by number.
+import error
 import system
 import time { Date }
 import ./ledger { Ledger }
@@ -18,6 +19,10 @@ pub fn Report.done(self, item: Item, what: Str) { Console.print("{item}: {what}"
 pub fn Report.problem(edit self, item: Item, what: Str) {
   line = "{item}: {what}"
   if @problems.add(line) { Log.line("disposal: {system.unquoted_line(line)}") }
+}
+
+pub fn Report.failure(edit self, item: Item, step: Str, failure: error.Error) {
+  @problem(item, "can't {step}: {failure.operator_message()}")
 }
 
 pub fn Report.loss(edit self, item: Item, kept: CaseId) {

@@ -1,6 +1,6 @@
 // One run of the disposal. It takes each record as far as it can go today, and a later run carries
 // on from there.
-part quarantine, recheck, deletion, removal, losses
+part quarantine, recheck, deletion, canceling, removal, losses
 
 import error
 import io
@@ -15,6 +15,7 @@ import ./ledger {
   keeps_watches_unless_forgotten, only_drops,
 }
 import ./links { Group }
+import ./lookout { Lookout }
 import ./records { Case, CaseId, Document, DocumentId, Item }
 import ./report { Report }
 import ./retention { document_has_expired }
@@ -22,7 +23,15 @@ import ./rules { Rules }
 import ./schedule { Listing, Schedule }
 import ./servers { ServerFailure, Servers }
 
-type Run { servers: Servers, rules: Rules, today: Date, ledger: Ledger, report: Report }
+type Run {
+  servers: Servers,
+  rules: Rules,
+  today: Date,
+  ledger: Ledger,
+  report: Report,
+  lookout: Lookout = Lookout(),
+  restored: Set<DocumentId> = Set(),
+}
   claim every method { identical(@rules, old @rules) and @today == old @today }
   claim every method { keeps_entries(old @ledger, @ledger) }
   claim every method { only_drops(old @ledger, @ledger) }
@@ -108,6 +117,8 @@ pub fn dispose(path: Path, take servers: Servers, patience: Duration) -> Int {
     // Without this step, the proof needs a long search.
     prove has_asked_about_unlisted_cases(run.ledger, listing)
   } catch ServerFailure(failure) {
+    // A hold may have been read just before the case server stopped.
+    run.cancel_for_newly_kept_cases() catch ServerFailure(_) {}
     folder.save(path, run.ledger)
     fail failure
   }
@@ -128,7 +139,15 @@ fn Run.prepare(edit self, listing: Listing) -> Schedule {
   claim keeps_watches_unless_forgotten(old @ledger, @ledger)
   claim if succeeds { has_asked_about_unlisted_cases(@ledger, listing) }
 
-  @confirm_earlier_removals(listing)
+  // The listing has these cases' documents already, so they needn't be asked for.
+  for _, case in listing.cases { @lookout.see(case, @rules, @today) }
+  _ = @lookout.take_news()
+
+  @confirm_earlier_removals(listing) catch ServerFailure(failure) {
+    for _, document in listing.documents { @cancel_if_kept(document) }
+    fail failure
+  }
+
   schedule = Schedule(listing, @rules, @ledger.gone())
   @report.doubts(schedule)
   @update_watches(listing, schedule)
@@ -158,7 +177,9 @@ fn Run.delete_documents(
   claim if succeeds { has_asked_about_unlisted_documents(@ledger, listing) }
 
   earlier = @earlier_deletions(listing)
-  @await_deletions(earlier + @request_deletions(listing, schedule, ready), patience)
+  requested = @request_deletions(listing, schedule, ready)
+  canceled = Set.of(@restored.keys().filter(id => listing.documents.has(id)))
+  @await_deletions((earlier + requested).filter(id => not canceled.has(id)), patience)
 }
 
 // Whether the record is to be rechecked and destroyed, if nothing else is in its way.
@@ -174,7 +195,7 @@ fn Run.count_waiting_for_approval(self) -> Int {
 
 // One record's failure doesn't hold up the others, but a server's ends the run.
 fn Run.failed(edit self, item: Item, step: Str, failure: error.Error) {
-  @report.problem(item, "can't {step}: {failure.operator_message()}")
+  @report.failure(item, step, failure)
   @servers.check_they_answer()
 }
 

@@ -69,11 +69,14 @@ spec fn are_within_five_minutes(clocks: Clocks) -> Bool {
     and -300_000_000 <= server.micros() - clocks.machine.micros() <= 300_000_000
 }
 
-pub fn Servers.check_they_answer(self) {
+pub fn Servers.check_documents_answer(self) {
   _ = @documents.check_health() catch e {
     fail ServerFailure { message: "stopped, as the document server isn't working: {e}" }
   }
+}
 
+pub fn Servers.check_they_answer(self) {
+  @check_documents_answer()
   _ = @cases.check_health() catch e {
     fail ServerFailure { message: "stopped, as the case server isn't working: {e}" }
   }
