@@ -2067,13 +2067,62 @@ test "a case waits for a left-out one that it's linked to, or shares a document 
     if is_linked { play(:link(0, 1)) } else { Peers.put(documents: [letter(15, [1, 2])]) }
     _ = disposal("run")
     leave_out_second_case(1, Peers.document_ids()[1..])
-    waiting = if is_linked { 2 } else { 3 }
     expect disposal("run")
-      == printed(["document 10: deleted, with receipt 5010", "waiting for approval: {waiting}"])
+      == if is_linked {
+        printed(["waiting for approval: 2"])
+      } else {
+        printed(["document 10: deleted, with receipt 5010", "waiting for approval: 3"])
+      }
 
     approve_next(2, "solicitor")
     expect disposal("run").exit_code == 0 and Peers.versions() == []
     expect approvals_in_register().has("case 1: 1,director")
+  })
+}
+
+// Cases 1, 2 and 3 are linked in a chain.
+fn chain_of_three() -> List<Case> {
+  [expired_case(1, linked: [2]), expired_case(2, linked: [1, 3]), expired_case(3, linked: [2])]
+}
+
+test "a left-out case keeps the documents of the cases that are linked to it, however far" {
+  documents = [1, 2, 3, 4].map(id => letter(10 * id, [id]))
+  with_records(chain_of_three() + [expired_case(4)], documents, () => {
+    drop_grace_period()
+    add_approvers()
+    _ = disposal("run")
+    _ = disposal("propose")
+    expect disposal("approve 1 --by director --except 3")
+      == printed(["proposal 1: approved by director", "case 3: left out", "document 30: left out"])
+    expect disposal("run") == printed([
+      "document 40: deleted, with receipt 5040",
+      "case 4: removed",
+      "waiting for approval: 2",
+    ])
+    expect Peers.in_state(:quarantined) == [10, 20, 30]
+
+    approve_next(2, "solicitor")
+    expect fates(2) == ["case 3: grace ends 2027-03-01", "document 30: grace ends 2027-03-01"]
+    expect disposal("run").exit_code == 0 and Peers.versions() == []
+    expect approvals_in_register().sorted() == [
+      "case 1: 1,director",
+      "case 2: 1,director",
+      "case 3: 2,solicitor",
+      "case 4: 1,director",
+      "document 10: 1,director",
+      "document 20: 1,director",
+      "document 30: 2,solicitor",
+      "document 40: 1,director",
+    ]
+  })
+}
+
+test "a document stays approved and waits, if its case is linked to a left-out one in mid-run" {
+  with_two_cases(() => {
+    leave_out_second_case(1, [20])
+    Peers.put_after_listing([expired_case(1, linked: [2]), expired_case(2, linked: [1])])
+    expect disposal("run") == printed(["waiting for approval: 2"])
+    expect fates(1).has("document 10: grace ends 2027-03-01")
   })
 }
 
@@ -2227,6 +2276,22 @@ test "a deletion that leaving out came too late for is reported, and keeps its o
     expect result.stderr.contains("document 20: already deleted, though case 2 now has to be kept")
     expect approvals_in_register().has("document 20: 1,solicitor")
     expect disposal("run") == printed(["waiting for approval: 1"])
+  })
+}
+
+test "leaving a case out cancels a linked case's pending deletion, or reports that it's too late" {
+  with_left_out_deletion(() => {
+    play(:link(0, 1))
+    if each(true, false) {
+      result = disposal("run")
+      expect result.exit_code == 0 and Peers.in_state(:active) == [10, 20]
+      expect result.stdout.contains("document 10: restored, as a linked case was left out\n")
+    } else {
+      if each(true, false) { play(:too_late_to_cancel) } else { wait(2m) }
+      result = disposal("run")
+      expect result.exit_code == 1
+      expect result.stderr.contains("10: already deleted, though case 1 now has to be kept")
+    }
   })
 }
 
