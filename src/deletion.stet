@@ -66,6 +66,14 @@ fn Run.request_batch(
       }
   }
 
+  // **Nor is it deleted while one of those cases is left out.** They include all that its own cases
+  // link to, however far.
+  claim before DocumentServer.request_deletion(_, _) {
+    last Run.recheck returned some(expired) and every id, _ in expired.cases {
+      (old @rules).approvers is none or not (old @ledger).is_left_out(id)
+    }
+  }
+
   began = begin_recheck()
   var documents = List<Document>(), requested = List<DocumentId>()
   for id in ids {

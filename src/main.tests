@@ -2481,12 +2481,20 @@ fn with_their_documents(cases: [Int]) -> List<Item> {
   cases.map(id => Item.case(CaseId(id))) + used.map(document => Item.document(document.id))
 }
 
-// The cases that have been left out and not approved since, with their documents.
+// The cases that have been left out and not approved since, and those that are linked to them, with
+// their documents.
 fn Witness.kept_records(self) -> List<Item> {
   var cases = List<Int>()
   for seen in @proposals {
     if not seen.is_withdrawn { cases.retain(id => not seen.approved_cases.has(id)) }
     cases.extend(seen.left_out_cases)
+  }
+
+  on_server = Peers.case_ids().filter_map(id => Peers.case(id))
+  for _ in on_server {
+    for case in on_server {
+      if cases.has(Int(case.id)) { cases.extend(case.linked.map(id => Int(id))) }
+    }
   }
 
   with_their_documents(cases)
