@@ -1,8 +1,7 @@
 # Notes
 
 ## Open questions
-- Should leaving out a case also keep the documents of the cases that are linked to it, as a hold does? The ticket names only the case's own documents, so the others go if they're approved. The linked cases themselves wait.
-- Should a left-out case's document be saved if it's already being deleted? That takes restoring it, though the ticket says that documents stay in quarantine and no grace period restarts. Rule 1 comes first, so it's restored, and a later run quarantines it afresh.
+None.
 
 ## Rules that must always hold
 1. A document survives as long as any case that uses it must be kept.
@@ -22,6 +21,7 @@
 15. An approval and what it leaves out are saved together, or not at all.
 16. In a folder where `--except` has never been used, nothing differs from before there was such an option.
 17. A run that has read a hold tries to cancel every pending deletion that the hold covers. A list that fails partway doesn't count as read.
+18. While a case is left out, no deletion is requested of its documents, or a linked case's.
 
 ## Other rules
 - Both cases and documents have kinds, each with a period. A document is kept until the later of its own date and its cases'.
@@ -51,12 +51,12 @@
 ### Approval
 - `"approvers": null` is refused, like an empty list or name. `--by` has to spell a name exactly. An approval stands if its approver later leaves the list.
 - Approval may come during the grace period or after it. It shortens nothing, and overrides no hold.
-- Linked cases wait until all are approved. A document needs only its own approval, unless a case that uses it is left out.
+- Linked cases wait until all are approved. A document needs only its own approval, unless a case that uses it is left out, or is linked to one that is.
 - Whatever stops or restarts a record's grace period drops it from its proposal for good. The others stay approved.
 - With approvers, a recheck also keeps a document whose disposal date has moved since the run began, even if the new one has passed.
 - A run that has checked the clocks drops all of a proposal's records if a period in its totals has changed in length, or gone. "72 months" is as long as "6 years". Neither that nor a withdrawal starts a grace period again, and a proposal that has lost its records keeps its heading.
 - After a withdrawal, the next run restores each document that's being deleted, if it was in that proposal or its deletion was requested under it. A later run quarantines it afresh. If the server refuses, the run says so and ends with 1.
-- A pending deletion isn't canceled just because approvers are added, or because its record is dropped. It is if a case that uses it is still left out when a run looks.
+- A pending deletion isn't canceled just because approvers are added, or because its record is dropped. It is if the document has to wait for a left-out case when a run looks.
 - The register gives the approval under which this command last requested the deletion, even if a withdrawal or a hold then came too late, or rules.json no longer has approvers. The cells are empty if someone else deleted the record first. But a run that's killed counts as having made each request for a record that was approved and past its grace period.
 - A register with the old seven columns gains three empty cells in each row at the next run. One that leaves out the approval of a row that it lists counts as edited.
 - `propose`, `approve` and `withdraw` change only ledger.json, and refuse to if the register has been edited. `show` and `proposals` work while the folder is in use. All five need a valid rules.json.
@@ -66,6 +66,6 @@
 ### Leaving out a case
 - Only records that are still in the proposal are left out. One that was already dropped still shows as `dropped`.
 - A left-out case is kept until a later proposal is approved with the case still in it, and not left out again. Withdrawing that later proposal keeps the case once more, but dropping the case from it doesn't. A hold or a change to the case releases nothing, and nor does withdrawing the proposal that left it out.
-- A document that's approved in another proposal stays approved while it waits for a left-out case, and isn't counted in `waiting for approval`.
-- A deletion that leaving out came too late for is registered and reported, as for a hold.
+- A document that's approved stays so while it waits for a left-out case, and isn't counted in `waiting for approval`. If a recheck finds a new link to a left-out case, its whole batch waits for the next run.
+- A deletion that leaving out came too late for is registered and reported, as for a hold. The report names the document's own case, even if it's a linked one that was left out.
 - A left-out case that someone else removes keeps nothing once it's in the register.

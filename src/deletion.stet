@@ -6,10 +6,15 @@ fn Run.has_waited(self, item: Item) -> Bool {
     and @ledger.is_grace_over(item, watch.due.version, @rules.grace(), Clock.now())
 }
 
-fn Run.ready_documents(self, listing: Listing) -> Set<Item> {
+fn Run.ready_documents(self, listing: Listing, schedule: Schedule) -> Set<Item> {
+  kept_back = @cases_kept_back(schedule)
   Set.of(listing.documents.filter_map((id, document) => {
     item = Item.document(id)
-    if document.state is not :deleting and @is_ready(item) { item } else { none }
+    if document.state is :deleting or document.cases.any(case => kept_back.has(case)) {
+      return none
+    }
+
+    if @is_ready(item) { item } else { none }
   }))
 }
 
@@ -93,6 +98,9 @@ fn Run.request_batch(
   }
 
   redated = @no_longer_as_approved(documents, expired, gone)
+
+  // A link to a left-out case may have been made since the listing. That drops no approval.
+  must_wait = expired is some(found) and found.cases.any((id, _) => @ledger.keeps_back(id, @rules))
   for document in documents {
     invariant adds_no_watch(old @ledger, @ledger)
       and only_drops(old @ledger, @ledger)
@@ -109,6 +117,7 @@ fn Run.request_batch(
       continue
     }
 
+    if must_wait { continue }
     @ledger.note_request(:document(document.id))
     requested.push(document.id)
     @servers.documents.request_deletion(permit) catch e {
@@ -169,10 +178,11 @@ fn Run.cancel_unwanted(edit self, pending: [DocumentId]) -> List<DocumentId> {
 
   listing = Listing(@read_cases(), documents)
   schedule = Schedule(listing, @rules, @ledger.gone())
+  kept_back = @cases_kept_back(schedule)
   for id, document in listing.documents {
     if document.state is not :active
         and not @restored.has(id)
-        and @reason_to_restore(document, schedule) is some(reason) {
+        and @reason_to_restore(document, schedule, kept_back) is some(reason) {
       _ = @restore(id, document.version, reason)
     }
   }

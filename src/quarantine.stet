@@ -5,6 +5,7 @@ part of run
 fn Run.restore_kept_documents(edit self, listing: Listing, schedule: Schedule) -> Set<DocumentId> {
   claim keeps_watches_unless_forgotten(old @ledger, @ledger)
 
+  kept_back = @cases_kept_back(schedule)
   var kept = Set<DocumentId>()
   for id, document in listing.documents {
     item = Item.document(id)
@@ -13,7 +14,7 @@ fn Run.restore_kept_documents(edit self, listing: Listing, schedule: Schedule) -
     } else if @ledger.register.has(item) {
       // It's back from a backup, and is left for a person unless that would lose it.
       @cancel_if_kept(document)
-    } else if @reason_to_restore(document, schedule) is some(reason) {
+    } else if @reason_to_restore(document, schedule, kept_back) is some(reason) {
       _ = kept.add(id)
       if @restore(id, document.version, reason) is some(version) { @ledger.forget(item, version) }
     }
@@ -26,14 +27,21 @@ table RestoreReason | wording: Str {
   kept              | "it has to be kept"
   withdrawn         | "its proposal was withdrawn"
   left_out          | "a case that uses it was left out"
+  linked_left_out   | "a linked case was left out"
 }
 
-fn Run.reason_to_restore(self, document: Document, schedule: Schedule) -> RestoreReason? {
+fn Run.reason_to_restore(
+  self,
+  document: Document,
+  schedule: Schedule,
+  kept_back: Set<CaseId>,
+) -> RestoreReason? {
   item = Item.document(document.id)
   if schedule.due_after(item, @today) is none { return :kept }
   if document.state is not :deleting { return none }
   if @ledger.is_withdrawn(item) { return :withdrawn }
-  if document.cases.any(case => @ledger.keeps_back(case, @rules)) { :left_out } else { none }
+  if document.cases.any(case => @ledger.keeps_back(case, @rules)) { return :left_out }
+  if document.cases.any(case => kept_back.has(case)) { :linked_left_out } else { none }
 }
 
 // Returns the document's new version, or none if that failed and has been reported.

@@ -104,7 +104,7 @@ pub fn dispose(path: Path, take servers: Servers, patience: Duration) -> Int {
 
     // The watches have to be on the disk before anything is deleted, or a crash could lose a
     // deletion.
-    documents = run.ready_documents(listing)
+    documents = run.ready_documents(listing, schedule)
     folder.save(path, run.ledger.as_if_requested(documents))
     run.delete_documents(listing, schedule, documents, patience)
 
@@ -187,6 +187,30 @@ fn Run.is_ready(self, item: Item) -> Bool {
   @has_waited(item)
     and not @ledger.lacks_approval(item, @rules)
     and not @ledger.waits_for_left_out_case(item, @rules)
+}
+
+// Returns the listed cases that are left out, or are linked to one that is.
+fn Run.cases_kept_back(self, schedule: Schedule) -> Set<CaseId> {
+  claim every id: CaseId {
+    result.has(id) == is_kept_back(id, schedule.groups, @ledger, @rules)
+  }
+
+  var cases = Set<CaseId>()
+  for at, group in schedule.groups {
+    invariant every id: CaseId {
+      cases.has(id) == is_kept_back(id, schedule.groups[..at], @ledger, @rules)
+    }
+
+    if group.any(id => @ledger.keeps_back(id, @rules)) { cases.extend(group) }
+  }
+
+  cases
+}
+
+spec fn is_kept_back(id: CaseId, groups: [Group], ledger: Ledger, rules: Rules) -> Bool {
+  rules.approvers is not none and any group in groups {
+    group.has(id) and any member in group { ledger.is_left_out(member) }
+  }
 }
 
 fn Run.count_waiting_for_approval(self) -> Int {
