@@ -2049,15 +2049,151 @@ test "every case may be left out, and still shows so after a withdrawal" {
   })
 }
 
-test "a record that has been dropped isn't left out" {
+test "a document that has been dropped isn't left out" {
   with_two_cases(() => {
     _ = disposal("propose")
-    Peers.put([expired_case(1)], [letter(20, [2])])
+    Peers.put(documents: [letter(20, [2])])
     _ = disposal("run")
-    expect_refused("approve 1 --by director --except 1", "case 1 isn't in")
     expect disposal("approve 1 --by director --except 2")
       == printed(["proposal 1: approved by director", "case 2: left out"])
     expect fates(1).has("document 20: dropped")
+  })
+}
+
+// Proposal 1 is waiting. Case 2 and document 30 have been dropped from it, and case 4 has gone.
+const ledger_with_dropped_case = `{"watches":[`
+  + `[{"document":10},{"due":{"version":2,"kind":"letter","cases":[1],"kept_until":"2021-01-15"},`
+  + `"since":"2026-12-01T02:00:00.000Z","later_starts":[],"proposal":1,"is_withdrawn":false}],`
+  + `[{"document":20},{"due":{"version":2,"kind":"letter","cases":[2],"kept_until":"2022-03-01"},`
+  + `"since":"2026-12-01T02:00:00.000Z","later_starts":[],"proposal":1,"is_withdrawn":false}],`
+  + `[{"document":21},{"due":{"version":2,"kind":"deed","cases":[2],"kept_until":"2026-06-01"},`
+  + `"since":"2026-12-01T02:00:00.000Z","later_starts":[],"proposal":1,"is_withdrawn":false}],`
+  + `[{"document":30},{"due":{"version":3,"kind":"letter","cases":[3],"kept_until":"2016-07-15"},`
+  + `"since":"2026-12-20T02:00:00.000Z","later_starts":[],"is_withdrawn":false}],`
+  + `[{"case":1},{"due":{"version":1,"kind":"housing","cases":[],"kept_until":"2021-01-15"},`
+  + `"since":"2026-12-01T02:00:00.000Z","later_starts":[],"proposal":1,"is_withdrawn":false}],`
+  + `[{"case":2},{"due":{"version":2,"kind":"housing","cases":[],"kept_until":"2022-03-01"},`
+  + `"since":"2026-12-20T02:00:00.000Z","later_starts":[],"is_withdrawn":false}],`
+  + `[{"case":3},{"due":{"version":1,"kind":"advice","cases":[],"kept_until":"2016-07-15"},`
+  + `"since":"2026-12-01T02:00:00.000Z","later_starts":[],"proposal":1,"is_withdrawn":false}]],`
+  + `"register":[`
+  + `[{"case":4},{"due":{"version":1,"kind":"housing","cases":[],"kept_until":"2021-01-15"},`
+  + `"confirmed_at":"2026-12-20T02:00:00.123456Z"}]],`
+  + `"unchecked":[],"proposals":[[1,{"records":[`
+  + `[{"document":10},{"version":2,"kind":"letter","cases":[1],"kept_until":"2021-01-15"}],`
+  + `[{"document":20},{"version":2,"kind":"letter","cases":[2],"kept_until":"2022-03-01"}],`
+  + `[{"document":21},{"version":2,"kind":"deed","cases":[2],"kept_until":"2026-06-01"}],`
+  + `[{"document":30},{"version":2,"kind":"letter","cases":[3],"kept_until":"2016-07-15"}],`
+  + `[{"case":1},{"version":1,"kind":"housing","cases":[],"kept_until":"2021-01-15"}],`
+  + `[{"case":2},{"version":1,"kind":"housing","cases":[],"kept_until":"2022-03-01"}],`
+  + `[{"case":3},{"version":1,"kind":"advice","cases":[],"kept_until":"2016-07-15"}],`
+  + `[{"case":4},{"version":1,"kind":"housing","cases":[],"kept_until":"2021-01-15"}]],`
+  + `"periods":[[{"document":"letter"},"0 years"],[{"document":"deed"},"12 years"],`
+  + `[{"case":"housing"},"6 years"],[{"case":"advice"},"18 months"]],"is_withdrawn":false}]]}`
+
+// What `show 1` prints of that ledger, given the fates of case 2 and of its documents.
+fn shown_with_dropped_case(state: Str, case: Str, documents: Str) -> CommandResult {
+  printed([
+    "proposal 1: {state}",
+    "case advice (18 months): 1, kept until 2016-07-15 to 2016-07-15",
+    "case housing (6 years): 3, kept until 2021-01-15 to 2022-03-01",
+    "document deed (12 years): 1, kept until 2026-06-01 to 2026-06-01",
+    "document letter (0 years): 3, kept until 2016-07-15 to 2022-03-01",
+    "case 1: housing, kept until 2021-01-15, grace ends 2026-12-31",
+    "case 2: housing, kept until 2022-03-01, {case}",
+    "case 3: advice, kept until 2016-07-15, grace ends 2026-12-31",
+    "case 4: housing, kept until 2021-01-15, gone",
+    "document 10: letter, cases 1, kept until 2021-01-15, grace ends 2026-12-31",
+    "document 20: letter, cases 2, kept until 2022-03-01, {documents}",
+    "document 21: deed, cases 2, kept until 2026-06-01, {documents}",
+    "document 30: letter, cases 3, kept until 2016-07-15, dropped",
+  ])
+}
+
+test "a dropped case can be left out, but not one that has gone or was never in the proposal" {
+  with_old_folder(() => {
+    write_file("office/ledger.json", ledger_with_dropped_case)
+    remove_file("office/register.csv")
+    expect disposal("show 1")
+      == shown_with_dropped_case("waiting", "dropped", "grace ends 2026-12-31")
+    expect_refused(
+      "approve 1 --by director --except 2 --except 4",
+      "disposal: case 4 isn't in that proposal\n",
+    )
+    expect disposal("approve 1 --by director --except 2") == printed([
+      "proposal 1: approved by director",
+      "case 2: left out",
+      "document 20: left out",
+      "document 21: left out",
+    ])
+    expect disposal("show 1")
+      == shown_with_dropped_case("approved by director", "left out", "left out")
+    expect disposal("propose") == printed([
+      "proposal 2: waiting",
+      "case housing (6 years): 1, kept until 2022-03-01 to 2022-03-01",
+      "document deed (12 years): 1, kept until 2026-06-01 to 2026-06-01",
+      "document letter (0 years): 2, kept until 2016-07-15 to 2022-03-01",
+    ])
+    expect_refused(
+      "approve 2 --by solicitor --except 3",
+      "disposal: case 3 isn't in that proposal, but its document 30 is\n",
+    )
+  })
+}
+
+test "a refusal names the case's lowest document that's still in the proposal" {
+  with_two_cases(() => {
+    _ = disposal("propose")
+    Peers.put(documents: [letter(23, [2])])
+    play(:run)
+    Peers.put(documents: [letter(21, [2]), letter(22, [1, 2]), letter(19, [1])])
+    play(:run)
+    _ = disposal("propose")
+    Peers.put(documents: [letter(21, [2])])
+    play(:run)
+    expect_refused("approve 2 --by director --except 2", "but its document 22 is\n")
+  })
+}
+
+test "a case that was edited or held after it was proposed is left out, and keeps its document" {
+  with_two_cases(() => {
+    _ = disposal("propose")
+    play(:hold_case(1, each(false, true)))
+    play(:run)
+    expect disposal("approve 1 --by director --except 2").stdout.contains("case 2: left out\n")
+
+    play(:hold_case(1, false))
+    play(:run)
+    expect Peers.case_ids() == [2] and Peers.in_state(:quarantined) == [20]
+
+    approve_next(2, "solicitor")
+    expect disposal("run").exit_code == 0 and Peers.versions() == []
+  })
+}
+
+// Case 2 has been dropped from proposal 1, and is in proposal 2 with its new document 21. Both
+// proposals are waiting.
+fn with_case_proposed_again(scene: fn()) {
+  with_two_cases(() => {
+    _ = disposal("propose")
+    Peers.put(documents: [letter(21, [2])])
+    change_second_case()
+    _ = disposal("propose")
+    scene()
+  })
+}
+
+test "leaving out a dropped case changes no other proposal, and a later one can approve it" {
+  with_case_proposed_again(() => {
+    second = disposal("show 2")
+    expect disposal("approve 1 --by director --except 2")
+      == printed(["proposal 1: approved by director", "case 2: left out", "document 20: left out"])
+    expect disposal("show 2") == second and fates(1).has("case 2: left out")
+
+    expect disposal("approve 2 --by solicitor").exit_code == 0
+    approve_next(3)
+    expect disposal("run").exit_code == 0 and Peers.versions() == []
+    expect approvals_in_register().has("case 2: 2,solicitor")
   })
 }
 
