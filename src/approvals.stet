@@ -65,7 +65,10 @@ pub fn Ledger.approve(edit self, approval: Approval, excepted: [CaseId], rules: 
       and (old @proposals).get(approval.proposal) is some(was)
       and was.approval is none
       and not was.is_withdrawn
-      and every id in excepted { (old @watches).get(:case(id))?.proposal == approval.proposal })
+      and every id in excepted {
+        was.records.has(:case(id)) and not (old @register).has(:case(id))
+      })
+
   claim every number, now in @proposals {
     if succeeds and number == approval.proposal {
       now.approval == approval

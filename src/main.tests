@@ -2551,6 +2551,8 @@ data SeenProposal {
   is_withdrawn: Bool = false,
   approved_cases: List<Int> = [],
   left_out_cases: List<Int> = [],
+  // How many approvals came before its own.
+  turn: Int = 0,
 }
 
 data Witness {
@@ -2600,11 +2602,20 @@ fn Witness.act(edit self, step: Step) {
 fn Witness.approve(edit self, number: Int, excepted: [Int]) {
   by = if number % 2 == 0 { "solicitor" } else { "director" }
   options = excepted.map(id => " --except {id}").join("")
-  if disposal("approve {number} --by {by}{options}").exit_code != 0 { return }
+  is_allowed = @proposals.get(number - 1) is some(waiting)
+    and waiting.by is none
+    and not waiting.is_withdrawn
+    and excepted.all(
+      id => fates(number).any(fate => fate.starts_with("case {id}:") and not fate.ends_with("gone"))
+    )
+  expect (disposal("approve {number} --by {by}{options}").exit_code == 0) == is_allowed
+  if not is_allowed { return }
 
   shown = fates(number).join("\n")
   left_out = with_their_documents(excepted)
+  turn = @proposals.count(seen => seen.by is not none)
   edit seen = @proposals[number - 1]
+  seen.turn = turn
   seen.by = by
   seen.approved_cases = [1, 2, 3].filter(id => shown.contains("case {id}: grace ends"))
   seen.left_out_cases = copy excepted
@@ -2621,9 +2632,10 @@ fn with_their_documents(cases: [Int]) -> List<Item> {
 // their documents.
 fn Witness.kept_records(self) -> List<Item> {
   var cases = List<Int>()
-  for seen in @proposals {
-    if not seen.is_withdrawn { cases.retain(id => not seen.approved_cases.has(id)) }
-    cases.extend(seen.left_out_cases)
+  for at, seen in @proposals {
+    since = @proposals[at + 1..].filter(later => later.turn > seen.turn and not later.is_withdrawn)
+    approved = since.flat_map(later => later.approved_cases)
+    cases.extend(seen.left_out_cases.filter(id => not approved.has(id)))
   }
 
   on_server = Peers.case_ids().filter_map(id => Peers.case(id))
@@ -2693,5 +2705,37 @@ test "whatever people do once a case is left out, its documents wait until it's 
     play(:next_month)
     for step in steps { witness.act(step) }
     witness.act(:event(:run))
+  })
+}
+
+// Case 1 or 3 is edited after each of three proposals, so they all list it but only the last has
+// it.
+test "whichever proposals leave out a dropped case, and in whatever order, it's kept till approved" {
+  set_time_limit(120s)
+  case: Few = each(0, 2)
+  order = each([1, 2, 3], [1, 3, 2], [2, 1, 3], [2, 3, 1], [3, 1, 2], [3, 2, 1])
+  leaves_out = [each(false, true), each(false, true), each(false, true)]
+  runs_between = each(false, true)
+  with_office(() => {
+    drop_grace_period()
+    add_approvers()
+    Peers.put([expired_case(3)])
+    Peers.set_deletion_time(2m)
+    var witness = Witness {}
+    for _ in 0..3 {
+      for step in [Step.event(:hold_case(case, false)), :event(:run), :propose] {
+        witness.act(step)
+      }
+    }
+
+    for number in order {
+      witness.approve(number, if leaves_out[number - 1] { [1 + case] } else { [] })
+      if runs_between { witness.act(:event(:run_without_polling)) }
+    }
+
+    witness.act(:event(:run))
+    for step in [Step.withdraw(0), :event(:run), :sign_off, :event(:run)] { witness.act(step) }
+    expect Peers.versions() == []
+    expect approvals_in_register().sorted() == witness.rows.values().sorted()
   })
 }
