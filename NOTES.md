@@ -1,7 +1,7 @@
 # Notes
 
 ## Open questions
-None.
+- Should `--except` overrule an approval that was given first, in a later proposal? Say that case 2 is dropped from proposal 1, approved in proposal 2, and only then left out of proposal 1. It's kept, as that's the safe side, and counts as waiting for approval. But no other proposal may change, so it stays in proposal 2, and `propose` can't take it until that's withdrawn or drops it.
 
 ## Rules that must always hold
 1. A document survives as long as any case that uses it must be kept.
@@ -64,8 +64,8 @@ None.
 - A run that ends with 2 or 3 doesn't print `waiting for approval`.
 
 ### Leaving out a case
-- Only records that are still in the proposal are left out. One that was already dropped still shows as `dropped`.
-- A left-out case is kept until a later proposal is approved with the case still in it, and not left out again. Withdrawing that later proposal keeps the case once more, but dropping the case from it doesn't. A hold or a change to the case releases nothing, and nor does withdrawing the proposal that left it out.
+- Only documents that are still in the proposal are left out. One that was already dropped still shows as `dropped`.
+- A left-out case is kept until a later proposal is approved afterward, with the case still in it and not left out again. Withdrawing that later proposal keeps the case once more, but dropping the case from it doesn't. A hold or a change to the case releases nothing, and nor does withdrawing the proposal that left it out.
 - A document that's approved stays so while it waits for a left-out case, and isn't counted in `waiting for approval`. If a recheck finds a new link to a left-out case, its whole batch waits for the next run.
 - A deletion that leaving out came too late for is registered and reported, as for a hold. The report names the document's own case, even if it's a linked one that was left out.
 - A left-out case that someone else removes keeps nothing once it's in the register.

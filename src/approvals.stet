@@ -10,8 +10,16 @@ pub table Refusal  | message: LogLine {
   withdrawn        | "that proposal has been withdrawn"
 }
 
-// A case that was to be left out isn't in the proposal, or no longer is.
-pub data NotInProposal { case: CaseId }
+// A case that was to be left out was never in the proposal, or has gone. `document` is the lowest
+// of its documents that are still in it.
+pub data NotInProposal { case: CaseId, document: Int? }
+
+pub NotInProposal is Shown {
+  fn text(self) -> LogLine {
+    document = @document else return "case {Int(@case)} isn't in that proposal"
+    "case {Int(@case)} isn't in that proposal, but its document {document} is"
+  }
+}
 
 // Returns the new proposal's number, or none if there's nothing to propose.
 pub fn Ledger.propose(edit self, rules: Rules) -> Int? {
@@ -56,7 +64,8 @@ pub fn Ledger.propose(edit self, rules: Rules) -> Int? {
   number
 }
 
-// The `excepted` cases and their documents are left out, which drops them from the proposal.
+// The `excepted` cases and their documents are left out, which drops them from the proposal. A case
+// may have been dropped already, and may be in another proposal by now.
 pub fn Ledger.approve(edit self, approval: Approval, excepted: [CaseId], rules: Rules) {
   // **Only an approver can approve, and only a proposal that's waiting.**
   claim succeeds
@@ -83,19 +92,25 @@ pub fn Ledger.approve(edit self, approval: Approval, excepted: [CaseId], rules: 
   claim if succeeds {
     every item: Item {
       @proposals[approval.proposal].leaves_out(item)
-        == (old self).is_record_of(item, excepted, approval.proposal)
+        == ((item is :case(id) and excepted.has(id))
+          or (old self).is_record_of(item, excepted, approval.proposal))
     }
   }
 
   claim if succeeds {
     every item, was in old @watches {
       @watches.get(item)
-        == if @proposals[approval.proposal].leaves_out(item) {
+        == if was.proposal == approval.proposal and @proposals[approval.proposal].leaves_out(item) {
           Watch { ..was, proposal: none }
         } else {
           was
         }
     }
+  }
+
+  // **Each of those cases is then kept,** whichever approvals were given before.
+  claim if succeeds {
+    every id in excepted { @is_left_out(id) }
   }
 
   // A case is readmitted exactly if it has been left out before, and is now approved.
@@ -112,14 +127,16 @@ pub fn Ledger.approve(edit self, approval: Approval, excepted: [CaseId], rules: 
   if proposal.is_withdrawn { fail Refusal.withdrawn }
   if proposal.approval is not none { fail Refusal.already_approved }
   for case in excepted {
-    if not @is_in(:case(case), approval.proposal) { fail NotInProposal { case } }
+    if not proposal.records.has(:case(case)) or @register.has(:case(case)) {
+      fail NotInProposal { case, document: @lowest_document_of(case, approval.proposal) }
+    }
   }
 
-  left_out = @records_of(excepted, approval.proposal)
-  for item in left_out {
+  dropped = @records_of(excepted, approval.proposal)
+  for item in dropped {
     invariant every other, _ in old @watches { @watches.has(other) }
     invariant every other, watch in @watches {
-      is_done = left_out.has(other) and not _rest.has(other)
+      is_done = dropped.has(other) and not _rest.has(other)
       (old @watches).get(other) is some(was)
         and watch == if is_done { Watch { ..was, proposal: none } } else { was }
     }
@@ -127,12 +144,17 @@ pub fn Ledger.approve(edit self, approval: Approval, excepted: [CaseId], rules: 
     @watches[item].proposal = none
   }
 
+  left_out = dropped.union(Set.of(excepted.map(id => Item.case(id))))
   readmitted = @once_left_out(approval.proposal)
+  overrules = Set.of(
+    @proposals.keys()
+      .filter(number => number > approval.proposal and @proposals[number].approval is not none)
+  )
 
   edit approved = @proposals[approval.proposal]
   approved.approval = approval
   is_plain = left_out.is_empty() and readmitted.is_empty()
-  approved.exceptions = if is_plain { none } else { Exceptions { left_out, readmitted } }
+  approved.exceptions = if is_plain { none } else { Exceptions { left_out, readmitted, overrules } }
 }
 
 fn Ledger.is_in(self, item: Item, proposal: Int) -> Bool {
@@ -155,6 +177,11 @@ fn Ledger.records_of(self, ids: [CaseId], proposal: Int) -> Set<Item> {
   }
 
   found
+}
+
+fn Ledger.lowest_document_of(self, case: CaseId, proposal: Int) -> Int? {
+  records = @records_of([case], proposal)
+  records.filter_map(item => if item is :document(id) { Int(id) } else { none }).min()
 }
 
 // Returns the cases that are still in the proposal, and that some approval has left out.
@@ -192,13 +219,17 @@ pub fn Ledger.keeps_back(self, case: CaseId, rules: Rules) -> Bool {
   rules.approvers is not none
     and not @register.has(:case(case))
     and @proposals.any(
-      (number, proposal) => proposal.leaves_out(:case(case)) and not @readmits_after(number, case)
+      (number, proposal) => proposal.leaves_out(:case(case))
+        and not @readmits_after(number, proposal, case)
     )
 }
 
-fn Ledger.readmits_after(self, earlier: Int, case: CaseId) -> Bool {
+fn Ledger.readmits_after(self, earlier: Int, proposal: Proposal, case: CaseId) -> Bool {
   @proposals.any(
-    (number, later) => number > earlier and later.readmits(case) and not later.is_withdrawn
+    (number, later) => number > earlier
+      and not proposal.overrules(number)
+      and later.readmits(case)
+      and not later.is_withdrawn
   )
 }
 
@@ -259,8 +290,10 @@ pub fn Ledger.approval_for(self, item: Item) -> read Approval? {
   @proposals.get(number)?.approval
 }
 
+// A case's approval doesn't count if an earlier proposal has left the case out since.
 pub fn Ledger.lacks_approval(self, item: Item, rules: Rules) -> Bool {
-  rules.approvers is not none and @approval_for(item) is none
+  rules.approvers is not none
+    and (@approval_for(item) is none or (item is :case(id) and @keeps_back(id, rules)))
 }
 
 // This comes just before each request to delete a record.
@@ -302,11 +335,12 @@ spec fn Ledger.is_record_of(self, item: Item, cases: [CaseId], proposal: Int) ->
   }
 }
 
-// An approval has left the case out, no later one that stands has approved it, and it hasn't gone.
+// An approval has left the case out, no later one that stands has approved it since, and it hasn't
+// gone.
 pub spec fn Ledger.is_left_out(self, case: CaseId) -> Bool {
   not @register.has(:case(case)) and any number, proposal in @proposals {
     proposal.leaves_out(:case(case)) and every other, later in @proposals {
-      if other > number and later.readmits(case) { later.is_withdrawn }
+      if other > number and later.readmits(case) { later.is_withdrawn or proposal.overrules(other) }
     }
   }
 }

@@ -58,7 +58,8 @@ pub spec fn has_waited(
 }
 
 // If there are approvers, an approval stands for the very version and disposal date that are
-// watched. It didn't leave the record out, and no case that uses the record is still left out.
+// watched. It didn't leave the record out, and neither the record nor a case that uses it is still
+// left out.
 pub spec fn is_authorized(item: Item, ledger: Ledger, rules: Rules) -> Bool {
   rules.approvers is none
     or (ledger.watches.get(item) is some(watch)
@@ -68,7 +69,10 @@ pub spec fn is_authorized(item: Item, ledger: Ledger, rules: Rules) -> Bool {
       and not proposal.is_withdrawn
       and proposal.records.get(item) == watch.due
       and not proposal.leaves_out(item)
-      and (item is :case(_) or every id in watch.due.cases { not ledger.is_left_out(id) }))
+      and match item {
+        :case(id) => not ledger.is_left_out(id)
+        :document(_) => every id in watch.due.cases { not ledger.is_left_out(id) }
+      })
 }
 
 pub type DocumentPermit { pub readonly id: DocumentId, pub readonly version: Int }

@@ -222,8 +222,7 @@ fn main() -> u8 {
       match e {
         BadSetting(failure) => io.report(2, "disposal: {failure.message}")
         Refusal(refusal) => io.report(2, "disposal: {refusal.message}")
-        NotInProposal(refusal) =>
-          io.report(2, "disposal: case {Int(refusal.case)} isn't in that proposal")
+        NotInProposal(refusal) => io.report(2, "disposal: {refusal}")
         FolderFailure(failure) => io.report(2, "disposal: {failure.message}")
         ServerFailure(failure) => io.report(3, "disposal: {failure.message}")
         AlreadyRunning(_) => io.report(4, "disposal: another run is using the folder")

@@ -2197,6 +2197,35 @@ test "leaving out a dropped case changes no other proposal, and a later one can 
   })
 }
 
+test "a case is kept though a later proposal was approved before it was left out" {
+  with_case_proposed_again(() => {
+    _ = disposal("approve 2 --by solicitor")
+    second = disposal("show 2")
+    _ = disposal("approve 1 --by director --except 2")
+    approve_next(3)
+    expect disposal("run") == printed([
+      "document 10: deleted, with receipt 5010",
+      "case 1: removed",
+      "waiting for approval: 1",
+    ])
+    expect disposal("show 2") == second and Peers.in_state(:quarantined) == [20, 21]
+
+    _ = disposal("withdraw 2")
+    approve_next(4)
+    expect disposal("run").exit_code == 0 and Peers.versions() == []
+  })
+}
+
+test "a folder that had left a case out before dropped ones could be still keeps it" {
+  with_two_cases(() => {
+    leave_out_second_case(1, [20])
+    saved = read_file("office/ledger.json") else ""
+    expect saved.contains(`,"overrules":[]`)
+    write_file("office/ledger.json", saved.replace(`,"overrules":[]`, ""))
+    expect disposal("run").exit_code == 0 and Peers.document_ids() == [20]
+  })
+}
+
 test "a case waits for a left-out one that it's linked to, or shares a document with" {
   with_two_cases(() => {
     is_linked = each(true, false)

@@ -21,6 +21,8 @@ pub data Exceptions is Json {
   left_out: Set<Item>,
   // The cases that it approved, though an earlier approval had left them out.
   readmitted: Set<CaseId>,
+  // The later proposals that were approved before this one. They release nothing that it left out.
+  overrules: Set<Int> = Set(),
 }
 
 pub fn Proposal.leaves_out(self, item: Item) -> Bool {
@@ -29,6 +31,10 @@ pub fn Proposal.leaves_out(self, item: Item) -> Bool {
 
 pub fn Proposal.readmits(self, case: CaseId) -> Bool {
   @exceptions is some(made) and made.readmitted.has(case)
+}
+
+pub fn Proposal.overrules(self, later: Int) -> Bool {
+  @exceptions is some(made) and made.overrules.has(later)
 }
 
 pub data Approval is Json { proposal: Int, by: Text, at: Moment }
