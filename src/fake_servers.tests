@@ -132,6 +132,8 @@ pub fn FakeServers.delete_by_hand(edit self, id: Int) {
   @deletions[id] = :done
 }
 
+pub fn FakeServers.remove_by_hand(edit self, case: Int) { _ = @cases.swap_remove(case) }
+
 // Returns the record as it is now, unless it has gone.
 pub fn FakeServers.case(self, id: Int) -> Case? { @cases.get(id) }
 

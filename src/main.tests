@@ -682,6 +682,61 @@ test "a removal that can't be confirmed isn't taken for a hold on the linked cas
   })
 }
 
+// Cases 1, 2 and 3 are linked in a chain.
+fn chain_of_three() -> List<Case> {
+  [expired_case(1, linked: [2]), expired_case(2, linked: [1, 3]), expired_case(3, linked: [2])]
+}
+
+test "a hold goes on working when a case in between is removed" {
+  chain = chain_of_three()
+  with_records(chain, [letter(10, [1])], () => {
+    _ = disposal("run")
+    Peers.put([held(chain[2])])
+    expect disposal("run") == printed(["document 10: restored, as it has to be kept"])
+
+    Peers.remove_by_hand(2)
+    result = disposal("run")
+    expect result.exit_code == 1 and result.stdout == "case 2: removed\n"
+    expect result.stderr.contains("case 2: already deleted, though case 3 now has to be kept")
+    expect disposal("plan") == printed([
+      "case 1: keep indefinitely (linked to case 3)",
+      "case 3: keep indefinitely (hold)",
+      "document 10: keep indefinitely (used by case 1)",
+    ])
+    wait(31 * day)
+    expect disposal("run") == printed([])
+
+    Peers.put([chain[2]])
+    expect disposal("run") == printed([
+      "document 10: quarantined, and its grace period has begun",
+      "case 1: due, and its grace period has begun",
+      "case 3: due, and its grace period has begun",
+    ])
+    wait(31 * day)
+    expect disposal("run").exit_code == 0 and Peers.versions() == []
+  })
+}
+
+test "a hold that's placed after that works too, at any stage and through a new link" {
+  chain = chain_of_three()
+  stage = each(Stage.all)
+  is_link_new = each(false, true)
+  with_records(chain + [expired_case(4)], [letter(10, [if is_link_new { 4 } else { 1 }])], () => {
+    _ = disposal("run")
+    Peers.remove_by_hand(2)
+    var changes: List<Case> = [held(chain[2])]
+    if is_link_new {
+      changes += [expired_case(1, linked: [2, 4]), expired_case(4, linked: [1])]
+    }
+
+    // Otherwise, cases 1 and 3 would go before the changes.
+    Peers.put(documents: [Document { ..letter(11, [1]), kind: "will" }])
+    _ = run_with_changes(stage, changes, [])
+    _ = disposal("run")
+    expect Peers.in_state(:active) == [10, 11] and Peers.case_ids() == [1, 3, 4]
+  })
+}
+
 test "a record that comes back from a backup is reported, and isn't registered twice" {
   with_records([expired_case(1)], [letter(10, [1])], () => {
     pass_grace_period()
@@ -2245,11 +2300,6 @@ test "a case waits for a left-out one that it's linked to, or shares a document 
   })
 }
 
-// Cases 1, 2 and 3 are linked in a chain.
-fn chain_of_three() -> List<Case> {
-  [expired_case(1, linked: [2]), expired_case(2, linked: [1, 3]), expired_case(3, linked: [2])]
-}
-
 test "a left-out case keeps the documents of the cases that are linked to it, however far" {
   documents = [1, 2, 3, 4].map(id => letter(10 * id, [id]))
   with_records(chain_of_three() + [expired_case(4)], documents, () => {
@@ -2279,6 +2329,19 @@ test "a left-out case keeps the documents of the cases that are linked to it, ho
       "document 30: 2,solicitor",
       "document 40: 1,director",
     ]
+  })
+}
+
+test "a left-out case keeps them even when a case in between is removed" {
+  with_records(chain_of_three(), [letter(10, [1])], () => {
+    drop_grace_period()
+    add_approvers()
+    _ = disposal("run")
+    _ = disposal("propose")
+    _ = disposal("approve 1 --by director --except 3")
+    Peers.remove_by_hand(2)
+    _ = disposal("run")
+    expect Peers.in_state(:quarantined) == [10] and Peers.case_ids() == [1, 3]
   })
 }
 
