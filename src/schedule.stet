@@ -49,6 +49,17 @@ pub fn Schedule.new(listing: Listing, rules: Rules, gone: Set<Item>) -> Schedule
     }
   }
 
+  // **Removing a case doesn't part the cases that were linked through it.**
+  claim every id, case in listing.cases {
+    every other_id, other in listing.cases {
+      every today: Date {
+        if any removed in case.linked { gone.has(:case(removed)) and other.linked.has(removed) } {
+          result.is_due(:case(id), today) == result.is_due(:case(other_id), today)
+        }
+      }
+    }
+  }
+
   groups = linked_groups(listing.cases)
   var schedule = Schedule { groups }
   for number, group in groups {

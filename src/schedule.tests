@@ -1,6 +1,7 @@
 import time { Date }
+import ./records { Hold }
 import ./retention { Reason }
-import ./samples { date, expired_case, hold_until, letter, open_case, sample_rules }
+import ./samples { date, expired_case, hold_until, letter, open_case, sample_rules, today }
 
 fn schedule_of(cases: [Case], documents: [Document] = [], gone: [Item] = []) -> Schedule {
   Schedule(Listing(copy cases, copy documents), sample_rules(), Set.of(gone))
@@ -99,3 +100,32 @@ test "matches a simple model" (sketches: [Sketch; 6], used_by: List<Few>) {
 }
 
 fn year_of(last_day: Date?) -> Int { last_day?.year else never_ends }
+
+// Links are at both ends here, as API.md says.
+fn sketched_cases(sketches: [Sketch; 6]) -> List<Case> {
+  List.filled_by(6, id => {
+    sketch = sketches[id]
+    linked = List
+      .filled_by(6, other => other)
+      .filter(
+        other => sketch.linked.any(it => it == other) or sketches[other].linked.any(it => it == id)
+      )
+    closed_on = date("{2010 + (sketch.closed_in else 0)}-01-01")
+    var holds = List<Hold>()
+    if sketch.held_until is some(year) { holds.push(hold_until("{2025 + year}-01-01")) }
+    Case { ..expired_case(id, linked), closed_on: :on(closed_on), holds }
+  })
+}
+
+test "whichever case is removed, a hold on another keeps all that it did" (sketches: [Sketch; 6]) {
+  removed = each(0..6)
+  var cases = sketched_cases(sketches)
+  cases[removed].holds = []
+  before = schedule_of(cases)
+
+  _ = cases.remove(removed)
+  after = schedule_of(cases, gone: [:case(CaseId(removed))])
+  for case in cases {
+    expect after.must_keep_case(case.id, today()) == before.must_keep_case(case.id, today())
+  }
+}
