@@ -25,7 +25,7 @@
 
 ## Other rules
 - Both cases and documents have kinds, each with a period. A document is kept until the later of its own date and its cases'.
-- A link works in both directions, and through any number of cases. Sharing a document doesn't link two cases.
+- A link works in both directions, and through any number of cases. Cases that list the same registered case are linked to each other. Sharing a document doesn't link two cases.
 - A case stays for a document that outlives it, such as a will, and so do the cases linked to it.
 - A record's number isn't a client detail.
 - Days are in UTC, by this machine's clock. A record is kept through its last day, and is due the day after. A period from 29 February ends on the 28th.
@@ -68,4 +68,4 @@
 - A left-out case is kept until a later proposal is approved afterward, with the case still in it and not left out again. Withdrawing that later proposal keeps the case once more, but dropping the case from it doesn't. A hold or a change to the case releases nothing, and nor does withdrawing the proposal that left it out.
 - A document that's approved stays so while it waits for a left-out case, and isn't counted in `waiting for approval`. If a recheck finds a new link to a left-out case, its whole batch waits for the next run.
 - A deletion that leaving out came too late for is registered and reported, as for a hold. The report names the document's own case, even if it's a linked one that was left out.
-- A left-out case that someone else removes keeps nothing once it's in the register.
+- A left-out case that someone else removes keeps nothing once it's in the register, though it still links the cases that list it.

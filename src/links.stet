@@ -1,10 +1,81 @@
 // Sorts cases into groups that are linked, directly or through others.
-import ./records { Case, CaseId }
+import ./records { Case, CaseId, Item }
 
 pub type Group = List<CaseId>
 
-pub fn linked_groups(cases: Map<CaseId, Case>) -> List<Group> {
-  claim are_groups_of(result, cases)
+// Cases that list the same one of those that are `gone` are linked to each other.
+pub fn linked_groups(cases: Map<CaseId, Case>, gone: Set<Item>) -> List<Group> {
+  claim are_groups_of(result, cases, gone)
+
+  stand_ins = stand_ins_for(gone, cases)
+  joined = with_stand_ins(cases, stand_ins)
+
+  // The new links join nothing that wasn't joined, and any two cases that were are two links apart.
+  prove every one, _ in cases {
+    every other, _ in cases {
+      if are_linked(joined, one, other) { are_joined(cases, gone, one, other) }
+    }
+  }
+
+  prove every one, _ in cases {
+    every other, _ in cases {
+      if are_joined(cases, gone, one, other) {
+        are_linked(joined, one, other) or any between, _ in joined {
+          are_linked(joined, one, between) and are_linked(joined, between, other)
+        }
+      }
+    }
+  }
+
+  direct_groups(joined)
+}
+
+// Picks, for each case that has gone, one of those that list it. Linking the others to that one is
+// enough to group them, and takes far fewer links than linking each pair.
+fn stand_ins_for(gone: Set<Item>, cases: Map<CaseId, Case>) -> Map<CaseId, CaseId> {
+  claim every removed, id in result {
+    gone.has(:case(removed)) and cases.has(id) and cases[id].linked.has(removed)
+  }
+
+  claim every _, case in cases {
+    every other in case.linked {
+      if gone.has(:case(other)) { result.has(other) }
+    }
+  }
+
+  var stand_ins = Map<CaseId, CaseId>()
+  for id, case in cases {
+    for other in case.linked {
+      if gone.has(:case(other)) { stand_ins[other] = id }
+    }
+  }
+
+  stand_ins
+}
+
+fn with_stand_ins(cases: Map<CaseId, Case>, stand_ins: Map<CaseId, CaseId>) -> Map<CaseId, Case> {
+  claim every id: CaseId { result.has(id) == cases.has(id) }
+  claim every id, case in cases {
+    every other: CaseId {
+      result[id].linked.has(other)
+        == (case.linked.has(other)
+          or any removed in case.linked { stand_ins.get(removed) == other })
+    }
+  }
+
+  var joined = Map<CaseId, Case>()
+  for id, case in cases {
+    joined[id] = Case {
+      ..case,
+      linked: case.linked + case.linked.filter_map(other => stand_ins.get(other)),
+    }
+  }
+
+  joined
+}
+
+fn direct_groups(cases: Map<CaseId, Case>) -> List<Group> {
+  claim are_direct_groups_of(result, cases)
 
   neighbors = neighbors_in(cases)
   var groups = List<Group>(), seen = Set<CaseId>()
@@ -103,6 +174,34 @@ fn group_of(
 
 // ## What the groups are
 
+// Each case is in exactly one of the groups. No link leads out of a group, even by way of a case
+// that has gone, and each of its cases after the first is linked to an earlier one.
+pub spec fn are_groups_of(groups: [Group], cases: Map<CaseId, Case>, gone: Set<Item>) -> Bool {
+  (every group in groups {
+    group.size > 0
+      and (every id in group { cases.has(id) })
+      and (every id in group {
+        every other, _ in cases {
+          if are_joined(cases, gone, id, other) { group.has(other) }
+        }
+      })
+      and every at in 1..group.size {
+        any earlier in 0..at { are_joined(cases, gone, group[earlier], group[at]) }
+      }
+  })
+    and (every id, _ in cases {
+      any group in groups { group.has(id) }
+    })
+    and are_apart(groups)
+}
+
+spec fn are_joined(cases: Map<CaseId, Case>, gone: Set<Item>, one: CaseId, other: CaseId) -> Bool {
+  are_linked(cases, one, other)
+    or (cases.has(one) and cases.has(other) and any removed in cases[one].linked {
+      gone.has(:case(removed)) and cases[other].linked.has(removed)
+    })
+}
+
 // A link counts even if only one of its ends records it.
 spec fn are_linked(cases: Map<CaseId, Case>, one: CaseId, other: CaseId) -> Bool {
   cases.has(one)
@@ -128,8 +227,8 @@ spec fn is_connected(group: [CaseId], cases: Map<CaseId, Case>) -> Bool {
   }
 }
 
-// Each case is in exactly one of the groups.
-pub spec fn are_groups_of(groups: [Group], cases: Map<CaseId, Case>) -> Bool {
+// The same, by direct links alone.
+spec fn are_direct_groups_of(groups: [Group], cases: Map<CaseId, Case>) -> Bool {
   (every group in groups { is_group(group, cases) })
     and (every id, _ in cases {
       any group in groups { group.has(id) }

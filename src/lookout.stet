@@ -37,7 +37,7 @@ fn Lookout.reach(edit self, take unvisited: List<CaseId>) {
   }
 }
 
-fn Lookout.linked_to(self, id: CaseId) -> List<CaseId> { @links.get(id)?.keys() else [] }
+pub fn Lookout.linked_to(self, id: CaseId) -> List<CaseId> { @links.get(id)?.keys() else [] }
 
 pub fn Lookout.must_keep(self, id: CaseId) -> Bool { @seen.has(id) and @reached.has(id) }
 

@@ -729,11 +729,11 @@ test "a hold that's placed after that works too, at any stage and through a new 
       changes += [expired_case(1, linked: [2, 4]), expired_case(4, linked: [1])]
     }
 
-    // Otherwise, cases 1 and 3 would go before the changes.
-    Peers.put(documents: [Document { ..letter(11, [1]), kind: "will" }])
+    // Otherwise, the cases could go before the changes.
+    Peers.put(documents: [1, 4].map(id => Document { ..letter(10 + id, [id]), kind: "will" }))
     _ = run_with_changes(stage, changes, [])
     _ = disposal("run")
-    expect Peers.in_state(:active) == [10, 11] and Peers.case_ids() == [1, 3, 4]
+    expect Peers.in_state(:active) == [10, 11, 14] and Peers.case_ids() == [1, 3, 4]
   })
 }
 

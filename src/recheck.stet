@@ -65,13 +65,19 @@ fn Run.recheck(edit self, ids: [CaseId]) -> Expired? {
       }
   }
 
-  var cases = Map<CaseId, Case>(), unread = copy ids
+  var cases = Map<CaseId, Case>(), removed = Set<CaseId>(), unread = copy ids
   while unread.pop() is some(id) {
     invariant every read_id, read in cases {
       read.id == read_id and CaseServer.get(_, read_id) returned some(read)
     }
 
-    if cases.has(id) or @ledger.register.has(:case(id)) { continue }
+    if cases.has(id) { continue }
+    if @ledger.register.has(:case(id)) {
+      // The cases that list it are linked to each other.
+      if removed.add(id) { unread.extend(@lookout.linked_to(id)) }
+      continue
+    }
+
     case = try @read_case(id)
     unread.extend(case.linked)
     cases[id] = case

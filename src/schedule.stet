@@ -33,7 +33,7 @@ pub type Schedule {
 
 // `gone` is what the register lists as deleted.
 pub fn Schedule.new(listing: Listing, rules: Rules, gone: Set<Item>) -> Schedule {
-  claim are_groups_of(result.groups, listing.cases)
+  claim are_groups_of(result.groups, listing.cases, gone)
   claim result.has_cases_of(result.groups, listing, rules, gone)
   claim every id: CaseId { result.retentions.has(:case(id)) == listing.cases.has(id) }
   claim every _, document in listing.documents { result.has_document(document, rules, gone) }
@@ -60,7 +60,7 @@ pub fn Schedule.new(listing: Listing, rules: Rules, gone: Set<Item>) -> Schedule
     }
   }
 
-  groups = linked_groups(listing.cases)
+  groups = linked_groups(listing.cases, gone)
   var schedule = Schedule { groups }
   for number, group in groups {
     invariant schedule.groups == groups
