@@ -13,7 +13,9 @@ import ./fake_servers {
 }
 import ./ledger { Ledger }
 import ./records { Case, CaseId, Document, DocumentId, Hold, Item }
-import ./samples { expired_case, hold_until, letter, open_case, open_ended_hold, rules_json, today }
+import ./samples {
+  date, expired_case, hold_until, letter, open_case, open_ended_hold, rules_json, today,
+}
 
 with scenarios, Peers = FakeServers.new()
 
@@ -1803,6 +1805,34 @@ test "a register whose approvals are edited or cut off is refused" {
     cut_off = text.lines().map(row => row.split(',').list().first_items(7).join(",") + "\r\n")
     write_file("office/register.csv", each(text.replace("director", "solicitor"), cut_off.join("")))
     expect_refused(each("run", "propose"), "edited")
+  })
+}
+
+fn closed_on(case: Case, day_closed: Str) -> Case {
+  Case { ..case, closed_on: :on(date(day_closed)) }
+}
+
+// Each row of the register with its date and proposal, as in "case 1: 2026-06-30,1".
+fn dates_in_register() -> List<Text> {
+  register_rows().map(row => "{row[0]} {row[1]}: {row[4]},{row[7]}")
+}
+
+test "a case that a failed removal leaves behind keeps its linked case's date, and its approval" {
+  cases = [
+    closed_on(expired_case(1, linked: [2]), "2015-01-15"),
+    closed_on(expired_case(2, linked: [1]), "2020-06-30"),
+  ]
+  with_records(cases, [], () => {
+    add_approvers()
+    pass_grace_period()
+    approve_next(1)
+    Peers.twist("DELETE cases 1", :call_fails)
+    expect disposal("run").exit_code == 1 and Peers.case_ids() == [1]
+
+    expect disposal("plan")
+      == printed(["case 1: due, was to be kept until 2026-06-30 (linked to case 2)"])
+    expect disposal("run") == printed(["case 1: removed"])
+    expect dates_in_register() == ["case 2: 2026-06-30,1", "case 1: 2026-06-30,1"]
   })
 }
 
