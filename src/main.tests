@@ -1836,6 +1836,48 @@ test "a case that a failed removal leaves behind keeps its linked case's date, a
   })
 }
 
+// Cases 1 to 4 have these links, and just one of them closed late. All are approved.
+fn with_one_late_case(links: [[Int; 2]], late: Int, scene: fn()) {
+  cases = [1, 2, 3, 4].map(id => {
+    linked = links.filter(ends => ends.has(id)).map(ends => ends.sum() - id)
+    closed_on(expired_case(id, linked), if id == late { "2020-06-30" } else { "2015-01-15" })
+  })
+
+  with_records(cases, [], () => {
+    add_approvers()
+    pass_grace_period()
+    approve_next(1)
+    scene()
+  })
+}
+
+test "wherever the removal of linked cases stops, they all go with the date that was approved" {
+  set_time_limit(120s)
+  links: List<[Int; 2]> =
+    each([[1, 2], [2, 3], [3, 4]], [[1, 4], [2, 4], [3, 4]], [[1, 3], [3, 2], [2, 4], [4, 1]])
+  with_one_late_case(links, each(1..=4), () => {
+    for _ in 0..2 {
+      Peers.twist("DELETE cases {each(1..=4)}", each(:call_fails, :answer_is_lost))
+    }
+
+    for _ in 0..3 { play(:run) }
+    expect dates_in_register().sorted() == [1, 2, 3, 4].map(id => "case {id}: 2026-06-30,1")
+  })
+}
+
+test "whatever fails while linked cases are removed, the register has the same date for them all" {
+  set_time_limit(120s)
+  with_one_late_case([[1, 2], [2, 3], [3, 4]], 4, () => {
+    _ = simulate(() => disposal("run"))
+
+    // A clock that's put back starts the grace period again.
+    edit_rules(approvers_json, "")
+    pass_grace_period()
+    expect disposal("run").exit_code == 0
+    expect register_rows().map(row => row[4]) == List.filled(4, "2026-06-30")
+  })
+}
+
 test "an approval isn't named for a deletion that was never requested under it" {
   with_approvers(() => {
     _ = disposal("run")
