@@ -22,10 +22,11 @@
 16. In a folder where `--except` has never been used, nothing differs from before there was such an option.
 17. A run that has read a hold tries to cancel every pending deletion that the hold covers. A list that fails partway doesn't count as read.
 18. While a case is left out, no deletion is requested of its documents, or a linked case's.
+19. An interrupted removal of linked cases changes no disposal date.
 
 ## Other rules
 - Both cases and documents have kinds, each with a period. A document is kept until the later of its own date and its cases'.
-- A link works in both directions, and through any number of cases. Cases that list the same registered case are linked to each other. Sharing a document doesn't link two cases.
+- A link works in both directions, and through any number of cases. Cases that list the same registered case are linked to each other, and each is kept until at least that case's date in the register. Sharing a document doesn't link two cases.
 - A case stays for a document that outlives it, such as a will, and so do the cases linked to it.
 - A record's number isn't a client detail.
 - Days are in UTC, by this machine's clock. A record is kept through its last day, and is due the day after. A period from 29 February ends on the 28th.

@@ -49,7 +49,7 @@ fn Run.request_batch(
   edit self,
   ids: [DocumentId],
   cases: [CaseId],
-  gone: Set<Item>,
+  gone: Gone,
 ) -> List<DocumentId> {
   // **A document is deleted only on the strength of what was read after its grace period.**
   claim begin_recheck.calls.size <= 1

@@ -7,7 +7,7 @@ part approvals
 import json { Json }
 import time { Date }
 import ./proposal { Approval, Exceptions, Proposal }
-import ./records { Case, CaseId, Item }
+import ./records { Case, CaseId, Gone, Item }
 import ./rules { Rules }
 
 // A record as it was when it was found to be due.
@@ -137,21 +137,27 @@ pub spec fn has_watched_document(id: CaseId, ledger: Ledger) -> Bool {
 
 pub fn Ledger.new() -> Ledger { Ledger { watches: Map(), register: Map() } }
 
-pub fn Ledger.gone(self) -> Set<Item> {
-  claim every item: Item { result.has(item) == @register.has(item) }
+pub fn Ledger.gone(self) -> Gone {
+  claim every item: Item { result.get(item) == @register.get(item)?.due.kept_until }
 
-  Set.of(@register.keys())
+  var gone = Map<Item, Date>()
+  for item, entry in @register { gone[item] = entry.due.kept_until }
+  gone
 }
 
 // Also counts the watched cases that aren't `listed`, whose removal has yet to be confirmed.
-pub fn Ledger.gone_or_unlisted(self, listed: Map<CaseId, Case>) -> Set<Item> {
+pub fn Ledger.gone_or_unlisted(self, listed: Map<CaseId, Case>) -> Gone {
   claim every item: Item {
     result.has(item)
       == (@register.has(item) or (@watches.has(item) and item is :case(id) and not listed.has(id)))
   }
 
-  unlisted = @watches.keys().filter(item => item is :case(id) and not listed.has(id))
-  Set.of(@register.keys() + unlisted)
+  var gone = @gone()
+  for item, watch in @watches {
+    if item is :case(id) and not listed.has(id) { gone[item] = watch.due.kept_until }
+  }
+
+  gone
 }
 
 // Returns the cases that have a document on its way out, which isn't yet confirmed gone.

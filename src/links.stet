@@ -1,10 +1,10 @@
 // Sorts cases into groups that are linked, directly or through others.
-import ./records { Case, CaseId, Item }
+import ./records { Case, CaseId, Gone }
 
 pub type Group = List<CaseId>
 
 // Cases that list the same one of those that are `gone` are linked to each other.
-pub fn linked_groups(cases: Map<CaseId, Case>, gone: Set<Item>) -> List<Group> {
+pub fn linked_groups(cases: Map<CaseId, Case>, gone: Gone) -> List<Group> {
   claim are_groups_of(result, cases, gone)
 
   stand_ins = stand_ins_for(gone, cases)
@@ -32,7 +32,7 @@ pub fn linked_groups(cases: Map<CaseId, Case>, gone: Set<Item>) -> List<Group> {
 
 // Picks, for each case that has gone, one of those that list it. Linking the others to that one is
 // enough to group them, and takes far fewer links than linking each pair.
-fn stand_ins_for(gone: Set<Item>, cases: Map<CaseId, Case>) -> Map<CaseId, CaseId> {
+fn stand_ins_for(gone: Gone, cases: Map<CaseId, Case>) -> Map<CaseId, CaseId> {
   claim every removed, id in result {
     gone.has(:case(removed)) and cases.has(id) and cases[id].linked.has(removed)
   }
@@ -176,7 +176,7 @@ fn group_of(
 
 // Each case is in exactly one of the groups. No link leads out of a group, even by way of a case
 // that has gone, and each of its cases after the first is linked to an earlier one.
-pub spec fn are_groups_of(groups: [Group], cases: Map<CaseId, Case>, gone: Set<Item>) -> Bool {
+pub spec fn are_groups_of(groups: [Group], cases: Map<CaseId, Case>, gone: Gone) -> Bool {
   (every group in groups {
     group.size > 0
       and (every id in group { cases.has(id) })
@@ -195,7 +195,7 @@ pub spec fn are_groups_of(groups: [Group], cases: Map<CaseId, Case>, gone: Set<I
     and are_apart(groups)
 }
 
-spec fn are_joined(cases: Map<CaseId, Case>, gone: Set<Item>, one: CaseId, other: CaseId) -> Bool {
+spec fn are_joined(cases: Map<CaseId, Case>, gone: Gone, one: CaseId, other: CaseId) -> Bool {
   are_linked(cases, one, other)
     or (cases.has(one) and cases.has(other) and any removed in cases[one].linked {
       gone.has(:case(removed)) and cases[other].linked.has(removed)

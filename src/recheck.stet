@@ -92,7 +92,7 @@ fn Run.no_longer_as_approved(
   self,
   documents: [Document],
   expired: Expired?,
-  gone: Set<Item>,
+  gone: Gone,
 ) -> Set<DocumentId> {
   if @rules.approvers is none { return Set() }
 

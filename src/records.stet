@@ -53,6 +53,9 @@ pub Item is Shown {
   }
 }
 
+// The records that have been destroyed, each with the last day on which it had to be kept.
+pub type Gone = Map<Item, Date>
+
 // Names a period in the rules. A kind of case and a kind of document may be spelled alike.
 pub type Kind = case(Text) | document(Text)
 

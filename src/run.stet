@@ -16,7 +16,7 @@ import ./ledger {
 }
 import ./links { Group }
 import ./lookout { Lookout }
-import ./records { Case, CaseId, Document, DocumentId, Item }
+import ./records { Case, CaseId, Document, DocumentId, Gone, Item }
 import ./report { Report }
 import ./retention { document_has_expired }
 import ./rules { Rules }

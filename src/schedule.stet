@@ -1,7 +1,7 @@
 // Works out every record's disposal date from what the two servers list.
 import time { Date }
 import ./links { Group, are_groups_of, linked_groups }
-import ./records { Case, CaseId, Document, DocumentId, Item }
+import ./records { Case, CaseId, Document, DocumentId, Gone, Item }
 import ./retention { Retention, case_has_expired, document_has_expired, in_doubt }
 import ./rules { Rules }
 
@@ -32,7 +32,7 @@ pub type Schedule {
 }
 
 // `gone` is what the register lists as deleted.
-pub fn Schedule.new(listing: Listing, rules: Rules, gone: Set<Item>) -> Schedule {
+pub fn Schedule.new(listing: Listing, rules: Rules, gone: Gone) -> Schedule {
   claim are_groups_of(result.groups, listing.cases, gone)
   claim result.has_cases_of(result.groups, listing, rules, gone)
   claim every id: CaseId { result.retentions.has(:case(id)) == listing.cases.has(id) }
@@ -57,6 +57,13 @@ pub fn Schedule.new(listing: Listing, rules: Rules, gone: Set<Item>) -> Schedule
           result.is_due(:case(id), today) == result.is_due(:case(other_id), today)
         }
       }
+    }
+  }
+
+  // **Nor does it bring their date forward.**
+  claim every id, case in listing.cases {
+    every removed in case.linked {
+      if gone.get(:case(removed)) is some(last_day) { not result.is_due(:case(id), last_day) }
     }
   }
 
@@ -134,7 +141,7 @@ pub fn Schedule.groups_with(self, cases: [CaseId]) -> List<Size> {
 }
 
 // How long a case is kept, before the cases that are linked to it extend that.
-fn case_alone(id: CaseId, listing: Listing, rules: Rules, gone: Set<Item>) -> Retention {
+fn case_alone(id: CaseId, listing: Listing, rules: Rules, gone: Gone) -> Retention {
   claim every today: Date {
     result.is_over(today) == is_case_free(id, listing, rules, gone, today)
   }
@@ -146,12 +153,13 @@ fn case_alone(id: CaseId, listing: Listing, rules: Rules, gone: Set<Item>) -> Re
   for at, other in case.linked {
     invariant every today: Date {
       kept.is_over(today)
-        == (case_has_expired(case, rules, today) and every earlier in case.linked[..at] {
-          listing.cases.has(earlier) or gone.has(:case(earlier))
-        })
+        == (case_has_expired(case, rules, today)
+          and every earlier in case.linked[..at] { is_link_free(earlier, listing, gone, today) })
     }
 
-    if not listing.cases.has(other) and not gone.has(:case(other)) {
+    if gone.get(:case(other)) is some(last_day) {
+      kept.extend(Retention { last_day, reason: :linked_to(other) })
+    } else if not listing.cases.has(other) {
       kept.extend(in_doubt(:unknown_case(other)))
     }
   }
@@ -160,7 +168,7 @@ fn case_alone(id: CaseId, listing: Listing, rules: Rules, gone: Set<Item>) -> Re
 }
 
 // Each case is kept as long as the longest in its group.
-fn Schedule.add_group(edit self, group: Group, listing: Listing, rules: Rules, gone: Set<Item>) {
+fn Schedule.add_group(edit self, group: Group, listing: Listing, rules: Rules, gone: Gone) {
   claim @has_group(group, listing, rules, gone) and @groups == old @groups
   claim every item: Item {
     (item is :case(id) and group.has(id)) or @retentions.get(item) == (old @retentions).get(item)
@@ -201,7 +209,7 @@ fn find_longest(retentions: [Retention]) -> Size {
 }
 
 // A document is kept as long as any case that uses it. The cases have to be scheduled already.
-fn Schedule.with_its_cases(self, document: Document, rules: Rules, gone: Set<Item>) -> Retention {
+fn Schedule.with_its_cases(self, document: Document, rules: Rules, gone: Gone) -> Retention {
   claim every today: Date {
     result.is_over(today) == @is_document_free(document, rules, gone, today)
   }
@@ -239,18 +247,12 @@ pub spec fn Schedule.has_cases_of(
   groups: [Group],
   listing: Listing,
   rules: Rules,
-  gone: Set<Item>,
+  gone: Gone,
 ) -> Bool {
   every group in groups { @has_group(group, listing, rules, gone) }
 }
 
-spec fn Schedule.has_group(
-  self,
-  group: Group,
-  listing: Listing,
-  rules: Rules,
-  gone: Set<Item>,
-) -> Bool {
+spec fn Schedule.has_group(self, group: Group, listing: Listing, rules: Rules, gone: Gone) -> Bool {
   every id in group {
     @retentions.has(:case(id)) and every today: Date {
       @is_due(:case(id), today)
@@ -259,21 +261,19 @@ spec fn Schedule.has_group(
   }
 }
 
-// The case has expired, and nothing about it is in doubt.
-spec fn is_case_free(
-  id: CaseId,
-  listing: Listing,
-  rules: Rules,
-  gone: Set<Item>,
-  today: Date,
-) -> Bool {
+// The case has expired, as have the removed cases that it lists, and nothing about it is in doubt.
+spec fn is_case_free(id: CaseId, listing: Listing, rules: Rules, gone: Gone, today: Date) -> Bool {
   listing.cases.get(id) is some(case)
     and case_has_expired(case, rules, today)
     and not gone.has(:case(id))
-    and every other in case.linked { listing.cases.has(other) or gone.has(:case(other)) }
+    and every other in case.linked { is_link_free(other, listing, gone, today) }
 }
 
-pub spec fn Schedule.has_document(self, document: Document, rules: Rules, gone: Set<Item>) -> Bool {
+spec fn is_link_free(other: CaseId, listing: Listing, gone: Gone, today: Date) -> Bool {
+  if gone.get(:case(other)) is some(last_day) { last_day < today } else { listing.cases.has(other) }
+}
+
+pub spec fn Schedule.has_document(self, document: Document, rules: Rules, gone: Gone) -> Bool {
   @retentions.has(:document(document.id)) and every today: Date {
     @is_due(:document(document.id), today) == @is_document_free(document, rules, gone, today)
   }
@@ -284,7 +284,7 @@ spec fn Schedule.is_document_free(
   self,
   document: Document,
   rules: Rules,
-  gone: Set<Item>,
+  gone: Gone,
   today: Date,
 ) -> Bool {
   document_has_expired(document, rules, today)
@@ -293,7 +293,7 @@ spec fn Schedule.is_document_free(
     and @are_due_or_gone(document.cases, gone, today)
 }
 
-spec fn Schedule.are_due_or_gone(self, cases: [CaseId], gone: Set<Item>, today: Date) -> Bool {
+spec fn Schedule.are_due_or_gone(self, cases: [CaseId], gone: Gone, today: Date) -> Bool {
   every id in cases {
     if @retentions.has(:case(id)) { @is_due(:case(id), today) } else { gone.has(:case(id)) }
   }

@@ -3,8 +3,14 @@ import ./records { Hold }
 import ./retention { Reason }
 import ./samples { date, expired_case, hold_until, letter, open_case, sample_rules, today }
 
-fn schedule_of(cases: [Case], documents: [Document] = [], gone: [Item] = []) -> Schedule {
-  Schedule(Listing(copy cases, copy documents), sample_rules(), Set.of(gone))
+fn schedule_of(
+  cases: [Case],
+  documents: [Document] = [],
+  gone: [Item] = [],
+  gone_after: Date = date("2000-01-01"),
+) -> Schedule {
+  register = Map.of(gone, item => (item, gone_after))
+  Schedule(Listing(copy cases, copy documents), sample_rules(), register)
 }
 
 fn Schedule.case(self, id: Int) -> Retention { @retention(:case(CaseId(id))) }
@@ -36,6 +42,22 @@ test "whatever names an unknown case is kept, and so is a document with no case"
   expect schedule.case(2) == in_doubt(:unknown_case(CaseId(9)))
   expect schedule.document(10) == in_doubt(:unknown_case(CaseId(9)))
   expect schedule.document(11) == in_doubt(:no_case)
+}
+
+test "a case is kept until at least the date of a registered case that it lists" {
+  (registered, expected) = each(
+    ("2026-01-14", until("2026-01-15", :period)),
+    ("2026-01-15", until("2026-01-15", :period)),
+    ("2026-01-16", until("2026-01-16", :linked_to(CaseId(9)))),
+    ("9999-12-31", until("9999-12-31", :linked_to(CaseId(9)))),
+  )
+  schedule = schedule_of(
+    [expired_case(1, linked: [2, 9]), expired_case(2, linked: [1])],
+    [letter(10, [2])],
+    gone: [:case(CaseId(9))],
+    gone_after: date(registered),
+  )
+  expect schedule.case(1) == expected and schedule.document(10).last_day == expected.last_day
 }
 
 test "a case in the register keeps nothing, but a document still needs a case" {
