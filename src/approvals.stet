@@ -133,6 +133,7 @@ pub fn Ledger.approve(edit self, approval: Approval, excepted: [CaseId], rules: 
   }
 
   dropped = @records_of(excepted, approval.proposal)
+  left_out = with_cases(dropped, excepted)
   for item in dropped {
     invariant every other, _ in old @watches { @watches.has(other) }
     invariant every other, watch in @watches {
@@ -144,12 +145,8 @@ pub fn Ledger.approve(edit self, approval: Approval, excepted: [CaseId], rules: 
     @watches[item].proposal = none
   }
 
-  left_out = dropped.union(Set.of(excepted.map(id => Item.case(id))))
   readmitted = @once_left_out(approval.proposal)
-  overrules = Set.of(
-    @proposals.keys()
-      .filter(number => number > approval.proposal and @proposals[number].approval is not none)
-  )
+  overrules = @approved_after(approval.proposal)
 
   edit approved = @proposals[approval.proposal]
   approved.approval = approval
@@ -177,6 +174,27 @@ fn Ledger.records_of(self, ids: [CaseId], proposal: Int) -> Set<Item> {
   }
 
   found
+}
+
+fn with_cases(take items: Set<Item>, cases: [CaseId]) -> Set<Item> {
+  claim every item: Item {
+    result.has(item) == ((old items).has(item) or (item is :case(id) and cases.has(id)))
+  }
+
+  for id in cases { _ = items.add(:case(id)) }
+  items
+}
+
+// Returns the approved proposals that have higher numbers.
+fn Ledger.approved_after(self, proposal: Int) -> Set<Int> {
+  claim every number, later in @proposals {
+    result.has(number) == (number > proposal and later.approval is not none)
+  }
+
+  Set.of(
+    @proposals.keys()
+      .filter(number => number > proposal and @proposals[number].approval is not none)
+  )
 }
 
 fn Ledger.lowest_document_of(self, case: CaseId, proposal: Int) -> Int? {
@@ -216,12 +234,16 @@ fn Ledger.once_left_out(self, proposal: Int) -> Set<CaseId> {
 pub fn Ledger.keeps_back(self, case: CaseId, rules: Rules) -> Bool {
   claim result == (rules.approvers is not none and @is_left_out(case))
 
-  rules.approvers is not none
-    and not @register.has(:case(case))
-    and @proposals.any(
-      (number, proposal) => proposal.leaves_out(:case(case))
-        and not @readmits_after(number, proposal, case)
-    )
+  rules.approvers is not none and not @register.has(:case(case)) and @awaits_readmission(case)
+}
+
+fn Ledger.awaits_readmission(self, case: CaseId) -> Bool {
+  claim result == @is_excepted(case)
+
+  @proposals.any(
+    (number, proposal) => proposal.leaves_out(:case(case))
+      and not @readmits_after(number, proposal, case)
+  )
 }
 
 fn Ledger.readmits_after(self, earlier: Int, proposal: Proposal, case: CaseId) -> Bool {
@@ -293,7 +315,7 @@ pub fn Ledger.approval_for(self, item: Item) -> read Approval? {
 // A case's approval doesn't count if an earlier proposal has left the case out since.
 pub fn Ledger.lacks_approval(self, item: Item, rules: Rules) -> Bool {
   rules.approvers is not none
-    and (@approval_for(item) is none or (item is :case(id) and @keeps_back(id, rules)))
+    and (@approval_for(item) is none or (item is :case(id) and @awaits_readmission(id)))
 }
 
 // This comes just before each request to delete a record.
@@ -335,10 +357,13 @@ spec fn Ledger.is_record_of(self, item: Item, cases: [CaseId], proposal: Int) ->
   }
 }
 
-// An approval has left the case out, no later one that stands has approved it since, and it hasn't
-// gone.
 pub spec fn Ledger.is_left_out(self, case: CaseId) -> Bool {
-  not @register.has(:case(case)) and any number, proposal in @proposals {
+  not @register.has(:case(case)) and @is_excepted(case)
+}
+
+// An approval has left the case out, and no later one that stands has approved it since.
+pub spec fn Ledger.is_excepted(self, case: CaseId) -> Bool {
+  any number, proposal in @proposals {
     proposal.leaves_out(:case(case)) and every other, later in @proposals {
       if other > number and later.readmits(case) { later.is_withdrawn or proposal.overrules(other) }
     }

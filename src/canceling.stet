@@ -3,6 +3,8 @@
 part of run
 
 fn Run.read_case(edit self, id: CaseId) -> Case? {
+  claim identical(@ledger, old @ledger)
+
   case = try @servers.cases.get(id)
   @lookout.see(case, @rules, @today)
   case
@@ -16,6 +18,11 @@ fn Run.read_cases(edit self) -> List<Case> {
 
 // Returns none if the document has gone, or if the call failed and has been reported.
 fn Run.read_document(edit self, id: DocumentId) -> Document? {
+  claim identical(@ledger.register, (old @ledger).register)
+  claim if succeeds and result is some(document) {
+    document.id == id and DocumentServer.get(_, id) returned some(document)
+  }
+
   document = try (@servers.documents.get(id) catch e {
     @failed(:document(id), "recheck it", e)
     none
@@ -33,9 +40,15 @@ fn Run.cancel_if_kept(edit self, document: Document) {
   }
 }
 
+fn Run.cancel_those_kept(edit self, documents: [Document]) {
+  for document in documents { @cancel_if_kept(document) }
+}
+
 // This asks the server which documents are being deleted, since a request may have been carried out
 // late, or have lost its answer.
 fn Run.cancel_for_newly_kept_cases(edit self) {
+  claim identical(@ledger.register, (old @ledger).register)
+
   for case in @lookout.take_news() {
     documents = @servers.documents.list_for(case) catch e {
       @cancel_unseen(case)
@@ -43,7 +56,7 @@ fn Run.cancel_for_newly_kept_cases(edit self) {
       continue
     }
 
-    for document in documents { @cancel_if_kept(document) }
+    @cancel_those_kept(documents)
   }
 }
 

@@ -70,7 +70,7 @@ pub spec fn is_authorized(item: Item, ledger: Ledger, rules: Rules) -> Bool {
       and proposal.records.get(item) == watch.due
       and not proposal.leaves_out(item)
       and match item {
-        :case(id) => not ledger.is_left_out(id)
+        :case(id) => not ledger.is_excepted(id)
         :document(_) => every id in watch.due.cases { not ledger.is_left_out(id) }
       })
 }

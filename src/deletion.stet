@@ -82,6 +82,10 @@ fn Run.request_batch(
   began = begin_recheck()
   var documents = List<Document>(), requested = List<DocumentId>()
   for id in ids {
+    invariant adds_no_watch(old @ledger, @ledger)
+      and only_drops(old @ledger, @ledger)
+      and identical(@ledger.register, (old @ledger).register)
+    invariant last begin_recheck returned began
     invariant every document in documents {
       DocumentServer.get(_, document.id) returned some(document)
     }

@@ -48,6 +48,7 @@ fn begin_recheck() -> Moment {
 // The grace period also has to be over now, as the clock may have been put back since `began`.
 fn time_for_permit(began: Moment) -> Moment {
   claim last Clock.now returned now and result == min(began, now)
+  claim result <= began
 
   min(began, Clock.now())
 }
@@ -55,6 +56,7 @@ fn time_for_permit(began: Moment) -> Moment {
 // Reads these cases again, with any that have since been linked to them. Returns none unless they
 // have all expired.
 fn Run.recheck(edit self, ids: [CaseId]) -> Expired? {
+  claim identical(@ledger, old @ledger)
   claim if succeeds and result is some(expired) {
     identical(expired.rules, @rules)
       and expired.today == @today

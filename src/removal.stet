@@ -194,9 +194,12 @@ inline fn Run.clear_case(
     return none
   }
 
-  for document in documents { @cancel_if_kept(document) }
-  permit = expired?.clear_case(id, documents, kept, waiting, @ledger, time_for_permit(began))
-  if permit is none { @reprieve(:case(id)) }
+  permit = expired?.clear_case(id, documents, kept, waiting, @ledger, time_for_permit(began)) else {
+    @reprieve(:case(id))
+    @cancel_those_kept(documents)
+    return none
+  }
+
   permit
 }
 

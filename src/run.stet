@@ -98,27 +98,31 @@ pub fn dispose(path: Path, take servers: Servers, patience: Duration) -> Int {
   // The records are dropped for good, even if the run gets no further.
   if run.ledger.drop_outdated(run.rules) { folder.save(path, run.ledger) }
 
+  prove has_only_dropped_since_save(run.ledger)
   listing = run.servers.list()
   {
     schedule = run.prepare(listing)
+    prove has_only_dropped_since_save(run.ledger)
 
     // The watches have to be on the disk before anything is deleted, or a crash could lose a
     // deletion.
     documents = run.ready_documents(listing, schedule)
     folder.save(path, run.ledger.as_if_requested(documents))
+    prove has_only_dropped_since_save(run.ledger)
     run.delete_documents(listing, schedule, documents, patience)
+    prove has_only_dropped_since_save(run.ledger)
 
     // The register has to show that a case's documents have gone before the case goes.
     cases = run.ready_cases(listing)
     folder.save(path, run.ledger.as_if_requested(cases))
+    prove has_only_dropped_since_save(run.ledger)
     run.remove_cases(listing, schedule, cases)
+    prove has_only_dropped_since_save(run.ledger)
     run.report_losses()
 
     // Without this step, the proof needs a long search.
     prove has_asked_about_unlisted_cases(run.ledger, listing)
   } catch ServerFailure(failure) {
-    // A hold may have been read just before the case server stopped.
-    run.cancel_for_newly_kept_cases() catch ServerFailure(_) {}
     folder.save(path, run.ledger)
     fail failure
   }
@@ -144,7 +148,7 @@ fn Run.prepare(edit self, listing: Listing) -> Schedule {
   _ = @lookout.take_news()
 
   @confirm_earlier_removals(listing) catch ServerFailure(failure) {
-    for _, document in listing.documents { @cancel_if_kept(document) }
+    @cancel_those_kept(listing.documents.values())
     fail failure
   }
 
@@ -220,7 +224,14 @@ fn Run.count_waiting_for_approval(self) -> Int {
 // One record's failure doesn't hold up the others, but a server's ends the run.
 fn Run.failed(edit self, item: Item, step: Str, failure: error.Error) {
   @report.failure(item, step, failure)
+
+  // The run may end here, and it may have just read a hold.
+  @cancel_for_newly_kept_cases()
   @servers.check_they_answer()
+}
+
+spec fn has_only_dropped_since_save(ledger: Ledger) -> Bool {
+  last folder.save(_, saved) returned _ and only_drops(saved, ledger)
 }
 
 spec fn has_registered_gone_documents(ledger: Ledger) -> Bool {
