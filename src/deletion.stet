@@ -109,7 +109,6 @@ fn Run.request_batch(
     invariant adds_no_watch(old @ledger, @ledger)
       and only_drops(old @ledger, @ledger)
       and identical(@ledger.register, (old @ledger).register)
-    invariant last begin_recheck returned began
 
     if redated.has(document.id) {
       @reprieve(:document(document.id))

@@ -8,6 +8,9 @@ fn Run.restore_kept_documents(edit self, listing: Listing, schedule: Schedule) -
   kept_back = @cases_kept_back(schedule)
   var kept = Set<DocumentId>()
   for id, document in listing.documents {
+    // Without this, the proof needs a long search.
+    invariant only_drops(old @ledger, @ledger)
+
     item = Item.document(id)
     if document.state is :active {
       @ledger.forget(item, document.version)

@@ -98,6 +98,7 @@ pub fn dispose(path: Path, take servers: Servers, patience: Duration) -> Int {
   // The records are dropped for good, even if the run gets no further.
   if run.ledger.drop_outdated(run.rules) { folder.save(path, run.ledger) }
 
+  // Any stage may end in the last save, so the proof is told this before each.
   prove has_only_dropped_since_save(run.ledger)
   listing = run.servers.list()
   {
