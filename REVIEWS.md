@@ -1,5 +1,7 @@
 # Reviews
 
+Of the bugs below, two are still open: the first review's 2, and the second's 3. The first review's questions 1, 2, 5 and 6 and the second's 3 have been settled, and README.md and NOTES.md have the rules.
+
 ## 2027-01-07, at 723538f
 
 I ran the built command against the demo's servers, changed so that calls could fail, deletions stay pending and records change in mid-run. Below, `grace_days` is 0, each case is housing (6 years), closed on 2015-01-15, and each document is a letter (0 years), created on 2014-06-01, unless it says otherwise.
