@@ -1,28 +1,21 @@
 # Notes
 
-## Open questions
-- Should `--except` overrule an approval that was given first, in a later proposal? Say that case 2 is dropped from proposal 1, approved in proposal 2, and only then left out of proposal 1. It's kept, as that's the safe side, and counts as waiting for approval. But no other proposal may change, so it stays in proposal 2, and `propose` can't take it until that's withdrawn or drops it.
-
 ## Rules that must always hold
 1. A document survives as long as any case that uses it must be kept.
-2. Nothing is deleted while a hold covers it, or a case that's linked to its own.
+2. Nothing is deleted while a hold covers it, or a case that's linked to its own. A run that has read a hold tries to cancel every pending deletion that the hold covers. A list that fails partway doesn't count as read.
 3. Nothing is deleted until it has waited out the grace period and been checked again.
 4. A case is removed only after its last disposable document is confirmed gone.
 5. Each deletion appears in the register exactly once, and only when it has really happened.
 6. The register contains no client details.
-7. When the facts are missing or don't add up, the material is kept.
-8. A record that can't be read is never deleted, and nor is anything that it would keep if it were on hold.
-9. One record's bad kind, date or holds never stops another from being restored, or its deletion from being canceled.
-10. A run changes nothing on a server unless it has found that both servers agree with its clock.
-11. With approvers, a record's destruction is requested only under a saved approval that still stands, for the very version and disposal date that were proposed.
+7. When the facts are missing or don't add up, the material is kept. So a record that can't be read is kept, with everything that a hold on it would keep.
+8. One record's bad kind, date or holds never stops another from being restored, or its deletion from being canceled.
+9. A run changes nothing on a server unless it has found that both servers agree with its clock.
+10. With approvers, a record's destruction is requested only under a saved approval that still stands and didn't leave it out, for the very version and disposal date that were proposed.
+11. The register names only an approval that was really given for that record and didn't leave it out, by a name that was then among the approvers.
 12. A proposal never gains a record, and no record is in two waiting or approved proposals at once, unless dropped from the earlier.
-13. The register names only an approval that was really given for that record, by a name that was then among the approvers.
-14. A record that's left out of an approval is never destroyed under it, and the register never names that approval for it.
-15. An approval and what it leaves out are saved together, or not at all.
-16. In a folder where `--except` has never been used, nothing differs from before there was such an option.
-17. A run that has read a hold tries to cancel every pending deletion that the hold covers. A list that fails partway doesn't count as read.
-18. While a case is left out, no deletion is requested of its documents, or a linked case's.
-19. An interrupted removal of linked cases changes no disposal date.
+13. An approval and what it leaves out are saved together, or not at all.
+14. While a case is left out, no deletion is requested of its documents, or a linked case's.
+15. An interrupted removal of linked cases changes no disposal date.
 
 ## Other rules
 - Both cases and documents have kinds, each with a period. A document is kept until the later of its own date and its cases'.
