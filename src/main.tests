@@ -2218,6 +2218,10 @@ const ledger_with_dropped_case = `{"watches":[`
   + `"periods":[[{"document":"letter"},"0 years"],[{"document":"deed"},"12 years"],`
   + `[{"case":"housing"},"6 years"],[{"case":"advice"},"18 months"]],"is_withdrawn":false}]]}`
 
+const register_with_removed_case =
+  "record,id,kind,cases,kept_until,confirmed_gone_at,receipt,proposal,approved_by,approved_at\r\n"
+    + "case,4,housing,,2021-01-15,2026-12-20T02:00:00.123456Z,,,,\r\n"
+
 // What `show 1` prints of that ledger, given the fates of case 2 and of its documents.
 fn shown_with_dropped_case(state: Str, case: Str, documents: Str) -> CommandResult {
   printed([
@@ -2265,6 +2269,47 @@ test "a dropped case can be left out, but not one that has gone or was never in 
       "approve 2 --by solicitor --except 3",
       "disposal: case 3 isn't in that proposal, but its document 30 is\n",
     )
+  })
+}
+
+test "a case that's left out after a later approval is proposed again once that's withdrawn" {
+  with_old_folder(() => {
+    write_file("office/ledger.json", ledger_with_dropped_case)
+    write_file("office/register.csv", register_with_removed_case)
+    case_and_letter = """
+      case housing (6 years): 1, kept until 2022-03-01 to 2022-03-01
+      document letter (0 years): 1, kept until 2016-07-15 to 2016-07-15
+      """
+    expect disposal("propose") == printed(["proposal 2: waiting", case_and_letter])
+    expect disposal("approve 2 --by solicitor") == printed(["proposal 2: approved by solicitor"])
+    expect disposal("approve 1 --by director --except 2") == printed([
+      "proposal 1: approved by director",
+      "case 2: left out",
+      "document 20: left out",
+      "document 21: left out",
+    ])
+    expect disposal("propose") == printed([
+      "proposal 3: waiting",
+      "document deed (12 years): 1, kept until 2026-06-01 to 2026-06-01",
+      "document letter (0 years): 1, kept until 2022-03-01 to 2022-03-01",
+    ])
+
+    expect disposal("withdraw 2") == printed(["proposal 2: withdrawn"])
+    expect disposal("propose") == printed(["proposal 4: waiting", case_and_letter])
+    expect disposal("proposals") == printed([
+      "proposal 1: approved by director",
+      "proposal 2: withdrawn",
+      "proposal 3: waiting",
+      "proposal 4: waiting",
+    ])
+  })
+}
+
+test "a withdrawal is refused if the register has been edited" {
+  with_old_folder(() => {
+    write_file("office/ledger.json", ledger_with_dropped_case)
+    write_file("office/register.csv", register_with_removed_case.replace("01-15", "01-16"))
+    expect_refused("withdraw 1", "edited")
   })
 }
 
