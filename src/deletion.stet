@@ -169,31 +169,6 @@ fn Run.await_deletions(edit self, ids: [DocumentId], patience: Duration) {
   for id in pending { @report.problem(:document(id), "not confirmed gone yet") }
 }
 
-// Restores the documents that have come to be kept since their deletion was requested. Returns the
-// deletions that are left. The next run forgets the watches, as it finds the documents active.
-fn Run.cancel_unwanted(edit self, pending: [DocumentId]) -> List<DocumentId> {
-  if pending.is_empty() { return [] }
-
-  var documents = List<Document>()
-  for id in pending {
-    if @read_document(id) is some(document) { documents.push(document) }
-  }
-
-  listing = Listing(@read_cases(), documents)
-  schedule = Schedule(listing, @rules, @ledger.gone())
-  kept_back = @cases_kept_back(schedule)
-  for id, document in listing.documents {
-    if document.state is not :active
-        and not @restored.has(id)
-        and @reason_to_restore(document, schedule, kept_back) is some(reason) {
-      _ = @restore(id, document.version, reason)
-    }
-  }
-
-  @cancel_for_newly_kept_cases()
-  pending.filter(id => not @restored.has(id))
-}
-
 // Returns the deletions that are still under way.
 fn Run.poll_each(edit self, ids: [DocumentId]) -> List<DocumentId> {
   claim has_registered_gone_documents(@ledger)

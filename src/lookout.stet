@@ -6,42 +6,48 @@ import ./retention
 import ./rules { Rules }
 
 pub type Lookout {
-  seen: Set<CaseId> = Set(),
+  // A link may also name a case that has gone, or that hasn't been read yet.
+  cases_read: Set<CaseId> = Set(),
   // Each link is here at both of its ends.
   links: Map<CaseId, Set<CaseId>> = Map(),
-  // The cases that haven't expired, and all that links lead to from those.
-  reached: Set<CaseId> = Set(),
-  news: List<CaseId> = [],
+  // The cases that haven't expired, and every id that links lead to from those, read or not.
+  unexpired_or_linked: Set<CaseId> = Set(),
+  // Those that have joined that set since `take_newly_kept` was last called.
+  newly_kept: List<CaseId> = [],
 }
 
 pub fn Lookout.new() -> Lookout { Lookout {} }
 
 pub fn Lookout.see(edit self, case: Case, rules: Rules, today: Date) {
-  _ = @seen.add(case.id)
+  _ = @cases_read.add(case.id)
   for other in case.linked {
     _ = @links.get_or_insert(case.id, Set()).add(other)
     _ = @links.get_or_insert(other, Set()).add(case.id)
   }
 
   near = case.linked + [case.id]
-  if not retention.of_case(case, rules).is_over(today) or near.any(id => @reached.has(id)) {
-    @reach(near)
+  if not retention.of_case(case, rules).is_over(today)
+      or near.any(id => @unexpired_or_linked.has(id)) {
+    @keep_with_linked(near)
   }
 }
 
-fn Lookout.reach(edit self, take unvisited: List<CaseId>) {
+fn Lookout.keep_with_linked(edit self, take unvisited: List<CaseId>) {
   while unvisited.pop() is some(id) {
-    if not @reached.add(id) { continue }
-    @news.push(id)
+    if not @unexpired_or_linked.add(id) { continue }
+    @newly_kept.push(id)
     unvisited.extend(@linked_to(id))
   }
 }
 
 pub fn Lookout.linked_to(self, id: CaseId) -> List<CaseId> { @links.get(id)?.keys() else [] }
 
-pub fn Lookout.must_keep(self, id: CaseId) -> Bool { @seen.has(id) and @reached.has(id) }
+// A case that was never read may have gone. It passes a hold along, but keeps no document itself.
+pub fn Lookout.has_found_kept(self, id: CaseId) -> Bool {
+  @cases_read.has(id) and @unexpired_or_linked.has(id)
+}
 
-// Returns the cases that it has found it must keep since it was last asked.
-pub fn Lookout.take_news(edit self) -> List<CaseId> {
-  replace(edit @news, []).filter(id => @must_keep(id))
+// Returns the cases that it has found to be kept since it was last asked.
+pub fn Lookout.take_newly_kept(edit self) -> List<CaseId> {
+  replace(edit @newly_kept, []).filter(id => @has_found_kept(id))
 }

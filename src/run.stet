@@ -144,10 +144,7 @@ fn Run.prepare(edit self, listing: Listing) -> Schedule {
   claim keeps_watches_unless_forgotten(old @ledger, @ledger)
   claim if succeeds { has_asked_about_unlisted_cases(@ledger, listing) }
 
-  // The listing has these cases' documents already, so they needn't be asked for.
-  for _, case in listing.cases { @lookout.see(case, @rules, @today) }
-  _ = @lookout.take_news()
-
+  @start_lookout(listing)
   @confirm_earlier_removals(listing) catch ServerFailure(failure) {
     @cancel_those_kept(listing.documents.values())
     fail failure
@@ -220,15 +217,6 @@ spec fn is_kept_back(id: CaseId, groups: [Group], ledger: Ledger, rules: Rules) 
 
 fn Run.count_waiting_for_approval(self) -> Int {
   @ledger.watches.count((item, _) => @ledger.lacks_approval(item, @rules) and @has_waited(item))
-}
-
-// One record's failure doesn't hold up the others, but a server's ends the run.
-fn Run.failed(edit self, item: Item, step: Str, failure: error.Error) {
-  @report.failure(item, step, failure)
-
-  // The run may end here, and it may have just read a hold.
-  @cancel_for_newly_kept_cases()
-  @servers.check_they_answer()
 }
 
 spec fn has_only_dropped_since_save(ledger: Ledger) -> Bool {
