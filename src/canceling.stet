@@ -37,12 +37,12 @@ fn Run.restore_kept_documents(edit self, listing: Listing, schedule: Schedule) -
 
 // Restores the documents that have come to be kept since their deletion was requested. Returns the
 // deletions that are left. The next run forgets the watches, as it finds the documents active.
-fn Run.cancel_unwanted(edit self, pending: [DocumentId]) -> List<DocumentId> {
+fn Run.cancel_while_polling(edit self, pending: [DocumentId]) -> List<DocumentId> {
   if pending.is_empty() { return [] }
 
   var documents = List<Document>()
   for id in pending {
-    if @read_document(id) is some(document) { documents.push(document) }
+    if @read_and_cancel_if_kept(id) is some(document) { documents.push(document) }
   }
 
   listing = Listing(@read_cases(), documents)
@@ -98,14 +98,19 @@ fn Run.read_cases(edit self) -> List<Case> {
   cases
 }
 
-// This asks the server which documents are being deleted, since a request may have been carried out
+// Call this at the end of each step that reads cases, such as a batch of requests or a round of
+// polling. Not sooner, as nothing should come between a recheck and its request. Run's claim about
+// the lookout says where a call is missing.
+//
+// It asks the server which documents are being deleted, since a request may have been carried out
 // late, or have lost its answer.
 fn Run.cancel_for_newly_kept_cases(edit self) {
+  claim @lookout.newly_kept.is_empty()
   claim identical(@ledger.register, (old @ledger).register)
 
   for case in @lookout.take_newly_kept() {
     documents = @servers.documents.list_for(case) catch e {
-      @cancel_unseen(case)
+      @restore_watched_documents(case)
       @failed_to_cancel(:case(case), "look for its pending deletions", e)
       continue
     }
@@ -115,7 +120,7 @@ fn Run.cancel_for_newly_kept_cases(edit self) {
 }
 
 // Restores each of the case's watched documents, as any of them may be being deleted.
-fn Run.cancel_unseen(edit self, case: CaseId) {
+fn Run.restore_watched_documents(edit self, case: CaseId) {
   watched = @ledger.watches.filter_map((item, watch) => {
     if item is :document(id) and watch.due.cases.has(case) { (id, watch.due.version) } else { none }
   })
@@ -125,24 +130,26 @@ fn Run.cancel_unseen(edit self, case: CaseId) {
   }
 }
 
-// One record's failure doesn't hold up the others, but a server's ends the run.
-fn Run.failed(edit self, item: Item, step: Str, failure: error.Error) {
-  @report.failure(item, step, failure)
+// One record's failure doesn't hold up the others, but a server's ends the run. As it may end here,
+// it first cancels for any hold that it has just read.
+fn Run.report_and_cancel(edit self, item: Item, step: Str, failure: error.Error) {
+  claim @lookout.newly_kept.is_empty()
 
-  // The run may end here, and it may have just read a hold.
+  @report.failure(item, step, failure)
   @cancel_for_newly_kept_cases()
   @servers.check_they_answer()
 }
 
-// Returns none if the document has gone, or if the call failed and has been reported.
-fn Run.read_document(edit self, id: DocumentId) -> Document? {
+// Every document that's read again by its id comes through here, except to confirm that it has
+// gone. Returns none if it has, or if the call failed and has been reported.
+fn Run.read_and_cancel_if_kept(edit self, id: DocumentId) -> Document? {
   claim identical(@ledger.register, (old @ledger).register)
   claim if succeeds and result is some(document) {
     document.id == id and DocumentServer.get(_, id) returned some(document)
   }
 
   document = try (@servers.documents.get(id) catch e {
-    @failed(:document(id), "recheck it", e)
+    @report_and_cancel(:document(id), "recheck it", e)
     none
   })
 

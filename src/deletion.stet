@@ -90,14 +90,17 @@ fn Run.request_batch(
       DocumentServer.get(_, document.id) returned some(document)
     }
 
-    document = @read_document(id) else continue
+    document = @read_and_cancel_if_kept(id) else continue
 
     // A killed run's request may have been carried out since the listing.
     if document.state is :deleting { requested.push(id) } else { documents.push(document) }
   }
 
   expired = @recheck(cases) catch e {
-    for document in documents { @failed(:document(document.id), "recheck its cases", e) }
+    for document in documents {
+      @report_and_cancel(:document(document.id), "recheck its cases", e)
+    }
+
     return requested
   }
 
@@ -124,7 +127,7 @@ fn Run.request_batch(
     @ledger.note_request(:document(document.id))
     requested.push(document.id)
     @servers.documents.request_deletion(permit) catch e {
-      @failed(:document(document.id), "tell whether its deletion was accepted", e)
+      @report_and_cancel(:document(document.id), "tell whether its deletion was accepted", e)
     }
   }
 
@@ -158,7 +161,7 @@ fn Run.await_deletions(edit self, ids: [DocumentId], patience: Duration) {
   deadline = Clock.monotonic() + patience
   var pending = @poll_each(ids), pause = 1s
   loop {
-    pending = @cancel_unwanted(pending)
+    pending = @cancel_while_polling(pending)
     time_left = deadline - Clock.monotonic()
     if pending.is_empty() or time_left <= 0s { break }
     if tasks.sleep(min(pause, time_left)) is not :woke { break }
@@ -191,7 +194,7 @@ fn Run.poll(edit self, id: DocumentId) -> Bool {
 
   item = Item.document(id)
   progress = @servers.documents.progress(id) catch e {
-    @failed(item, "confirm its deletion", e)
+    @report_and_cancel(item, "confirm its deletion", e)
     return true
   }
 

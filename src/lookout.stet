@@ -13,7 +13,7 @@ pub type Lookout {
   // The cases that haven't expired, and every id that links lead to from those, read or not.
   unexpired_or_linked: Set<CaseId> = Set(),
   // Those that have joined that set since `take_newly_kept` was last called.
-  newly_kept: List<CaseId> = [],
+  pub readonly newly_kept: List<CaseId> = [],
 }
 
 pub fn Lookout.new() -> Lookout { Lookout {} }

@@ -146,7 +146,19 @@ claim before Ledger.start_grace(_, item, due, _) {
 // A run can't read a record again except by the functions that look out for holds.
 claim never uses CaseServer.get except [run.Run.read_case]
 claim never uses Servers.list_cases except [Servers.list, run.Run.read_cases]
-claim never uses DocumentServer.get except [DocumentServer.progress, run.Run.read_document]
+
+claim never uses DocumentServer.get except [
+  DocumentServer.progress,
+  run.Run.read_and_cancel_if_kept,
+]
+
+// These are all that restore a document or cancel its deletion, and they're in canceling.stet.
+claim never uses DocumentServer.restore except [
+  run.Run.restore_kept_documents,
+  run.Run.cancel_while_polling,
+  run.Run.cancel_for_newly_kept_cases,
+  run.Run.cancel_if_kept,
+]
 
 // Nothing is destroyed except by the two functions that recheck it, which have claims of their own.
 claim never uses DocumentServer.request_deletion except [run.Run.request_batch]

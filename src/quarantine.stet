@@ -13,7 +13,9 @@ fn Run.quarantine_due_documents(
   for id, document in listing.documents {
     if kept.has(id) { continue }
     kept_until = schedule.due_after(:document(id), @today) else continue
-    @quarantine(document, kept_until) catch e { @failed(:document(id), "quarantine it", e) }
+    @quarantine(document, kept_until) catch e {
+      @report_and_cancel(:document(id), "quarantine it", e)
+    }
   }
 }
 

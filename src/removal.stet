@@ -17,7 +17,7 @@ fn Run.confirm_earlier_removals(edit self, listing: Listing) {
     }
 
     if item is :case(id) and not listing.cases.has(id) {
-      @confirm_removal(id) catch e { @failed(item, "confirm its removal", e) }
+      @confirm_removal(id) catch e { @report_and_cancel(item, "confirm its removal", e) }
     }
   }
 }
@@ -119,7 +119,7 @@ fn Run.remove_group(edit self, group: Group, kept: Set<CaseId>, waiting: Set<Cas
 fn Run.can_all_go(edit self, group: Group, kept: Set<CaseId>, waiting: Set<CaseId>) -> Bool {
   began = begin_recheck()
   expired = @recheck(group) catch e {
-    @failed(:case(group[0]), "recheck it", e)
+    @report_and_cancel(:case(group[0]), "recheck it", e)
     return false
   }
 
@@ -157,7 +157,7 @@ fn Run.remove_batch(
 
   began = begin_recheck()
   expired = @recheck(group) catch e {
-    @failed(:case(ids[0]), "recheck it", e)
+    @report_and_cancel(:case(ids[0]), "recheck it", e)
     return false
   }
 
@@ -167,12 +167,12 @@ fn Run.remove_batch(
     permit = @clear_case(id, expired, kept, waiting, began) else return false
     @ledger.note_request(:case(id))
     @servers.cases.remove(permit) catch e {
-      @failed(:case(id), "tell whether it was removed", e)
+      @report_and_cancel(:case(id), "tell whether it was removed", e)
       return false
     }
 
     @confirm_removal(id) catch e {
-      @failed(:case(id), "confirm its removal", e)
+      @report_and_cancel(:case(id), "confirm its removal", e)
       return false
     }
   }
@@ -190,7 +190,7 @@ inline fn Run.clear_case(
   began: Moment,
 ) -> CasePermit? {
   documents = @servers.documents.list_for(id) catch e {
-    @failed(:case(id), "recheck its documents", e)
+    @report_and_cancel(:case(id), "recheck its documents", e)
     return none
   }
 

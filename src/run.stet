@@ -49,6 +49,20 @@ type Run {
     watch_cases,
   ] { adds_no_watch(old @ledger, @ledger) }
 
+  // What the lookout finds is acted on before the run moves on. Only these parts of a step may
+  // leave that to their caller, which then has to call `cancel_for_newly_kept_cases`.
+  claim every method except [
+    read_case,
+    read_cases,
+    recheck,
+    request_batch,
+    remove_group,
+    can_all_go,
+    remove_batch,
+  ] {
+    if succeeds and (old @lookout).newly_kept.is_empty() { @lookout.newly_kept.is_empty() }
+  }
+
 // `patience` is how long to wait for deletions to finish. Returns how many problems were reported.
 pub fn dispose(path: Path, take servers: Servers, patience: Duration) -> Int {
   // **A run saves nothing until it has found that both servers agree with its clock.**
