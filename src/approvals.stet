@@ -110,7 +110,7 @@ pub fn Ledger.approve(edit self, approval: Approval, excepted: [CaseId], rules: 
 
   // **Each of those cases is then kept,** whichever approvals were given before.
   claim if succeeds {
-    every id in excepted { @is_left_out(id) }
+    every id in excepted { is_left_out(id, self, rules) }
   }
 
   // A case is readmitted exactly if it has been left out before, and is now approved.
@@ -145,7 +145,7 @@ pub fn Ledger.approve(edit self, approval: Approval, excepted: [CaseId], rules: 
     @watches[item].proposal = none
   }
 
-  readmitted = @once_left_out(approval.proposal)
+  readmitted = @cases_to_readmit(approval.proposal)
   overrules = @approved_after(approval.proposal)
 
   edit approved = @proposals[approval.proposal]
@@ -203,7 +203,7 @@ fn Ledger.lowest_document_of(self, case: CaseId, proposal: Int) -> Int? {
 }
 
 // Returns the cases that are still in the proposal, and that some approval has left out.
-fn Ledger.once_left_out(self, proposal: Int) -> Set<CaseId> {
+fn Ledger.cases_to_readmit(self, proposal: Int) -> Set<CaseId> {
   claim every id: CaseId {
     result.has(id)
       == (@is_in(:case(id), proposal)
@@ -227,37 +227,6 @@ fn Ledger.once_left_out(self, proposal: Int) -> Set<CaseId> {
   }
 
   found
-}
-
-// Whether the case has to be kept because it was left out. This goes by the proposals, since the
-// case's watch is replaced whenever it changes.
-pub fn Ledger.keeps_back(self, case: CaseId, rules: Rules) -> Bool {
-  claim result == (rules.approvers is not none and @is_left_out(case))
-
-  rules.approvers is not none and not @register.has(:case(case)) and @awaits_readmission(case)
-}
-
-fn Ledger.awaits_readmission(self, case: CaseId) -> Bool {
-  claim result == @is_excepted(case)
-
-  @proposals.any(
-    (number, proposal) => proposal.leaves_out(:case(case))
-      and not @readmits_after(number, proposal, case)
-  )
-}
-
-fn Ledger.readmits_after(self, earlier: Int, proposal: Proposal, case: CaseId) -> Bool {
-  @proposals.any(
-    (number, later) => number > earlier
-      and not proposal.overrules(number)
-      and later.readmits(case)
-      and not later.is_withdrawn
-  )
-}
-
-// Whether this is a document of such a case. It may have an approval from another proposal.
-pub fn Ledger.waits_for_left_out_case(self, item: Item, rules: Rules) -> Bool {
-  @watches.get(item) is some(watch) and watch.due.cases.any(case => @keeps_back(case, rules))
 }
 
 pub fn Ledger.withdraw(edit self, number: Int) {
@@ -315,7 +284,7 @@ pub fn Ledger.approval_for(self, item: Item) -> read Approval? {
 // A case's approval doesn't count if an earlier proposal has left the case out since.
 pub fn Ledger.lacks_approval(self, item: Item, rules: Rules) -> Bool {
   rules.approvers is not none
-    and (@approval_for(item) is none or (item is :case(id) and @awaits_readmission(id)))
+    and (@approval_for(item) is none or (item is :case(id) and @exception_stands(id)))
 }
 
 // This comes just before each request to delete a record.
@@ -354,19 +323,6 @@ spec fn Ledger.can_propose(self, item: Item, rules: Rules) -> Bool {
 spec fn Ledger.is_record_of(self, item: Item, cases: [CaseId], proposal: Int) -> Bool {
   @watches.get(item) is some(watch) and watch.proposal == proposal and any id in cases {
     item == :case(id) or (item is :document(_) and watch.due.cases.has(id))
-  }
-}
-
-pub spec fn Ledger.is_left_out(self, case: CaseId) -> Bool {
-  not @register.has(:case(case)) and @is_excepted(case)
-}
-
-// An approval has left the case out, and no later one that stands has approved it since.
-pub spec fn Ledger.is_excepted(self, case: CaseId) -> Bool {
-  any number, proposal in @proposals {
-    proposal.leaves_out(:case(case)) and every other, later in @proposals {
-      if other > number and later.readmits(case) { later.is_withdrawn or proposal.overrules(other) }
-    }
   }
 }
 

@@ -14,7 +14,7 @@ part of run
 fn Run.restore_kept_documents(edit self, listing: Listing, schedule: Schedule) -> Set<DocumentId> {
   claim keeps_watches_unless_forgotten(old @ledger, @ledger)
 
-  kept_back = @cases_kept_back(schedule)
+  left_out_or_linked = @ledger.left_out_or_linked(schedule.groups, @rules)
   var kept = Set<DocumentId>()
   for id, document in listing.documents {
     // Without this, the proof needs a long search.
@@ -26,7 +26,7 @@ fn Run.restore_kept_documents(edit self, listing: Listing, schedule: Schedule) -
     } else if @ledger.register.has(item) {
       // It's back from a backup, and is left for a person unless that would lose it.
       @cancel_if_kept(document)
-    } else if @reason_to_restore(document, schedule, kept_back) is some(reason) {
+    } else if @reason_to_restore(document, schedule, left_out_or_linked) is some(reason) {
       _ = kept.add(id)
       if @restore(id, document.version, reason) is some(version) { @ledger.forget(item, version) }
     }
@@ -47,11 +47,11 @@ fn Run.cancel_while_polling(edit self, pending: [DocumentId]) -> List<DocumentId
 
   listing = Listing(@read_cases(), documents)
   schedule = Schedule(listing, @rules, @ledger.gone())
-  kept_back = @cases_kept_back(schedule)
+  left_out_or_linked = @ledger.left_out_or_linked(schedule.groups, @rules)
   for id, document in listing.documents {
     if document.state is not :active
         and not @restored.has(id)
-        and @reason_to_restore(document, schedule, kept_back) is some(reason) {
+        and @reason_to_restore(document, schedule, left_out_or_linked) is some(reason) {
       _ = @restore(id, document.version, reason)
     }
   }
@@ -64,14 +64,14 @@ fn Run.reason_to_restore(
   self,
   document: Document,
   schedule: Schedule,
-  kept_back: Set<CaseId>,
+  left_out_or_linked: Set<CaseId>,
 ) -> RestoreReason? {
   item = Item.document(document.id)
   if schedule.due_after(item, @today) is none { return :kept }
   if document.state is not :deleting { return none }
   if @ledger.is_withdrawn(item) { return :withdrawn }
-  if document.cases.any(case => @ledger.keeps_back(case, @rules)) { return :left_out }
-  if document.cases.any(case => kept_back.has(case)) { :linked_left_out } else { none }
+  if document.cases.any(case => @ledger.is_left_out(case, @rules)) { return :left_out }
+  if document.cases.any(case => left_out_or_linked.has(case)) { :linked_left_out } else { none }
 }
 
 // ## By the lookout

@@ -2,7 +2,7 @@
 // module won't request one without a permit, which this module gives on the strength of records
 // that have just been read again.
 import time { Date }
-import ./ledger { Ledger }
+import ./ledger { Ledger, exception_stands, is_left_out }
 import ./records { Case, CaseId, Document, DocumentId, Item }
 import ./retention { case_has_expired, document_has_expired }
 import ./rules { Rules }
@@ -70,8 +70,8 @@ pub spec fn is_authorized(item: Item, ledger: Ledger, rules: Rules) -> Bool {
       and proposal.records.get(item) == watch.due
       and not proposal.leaves_out(item)
       and match item {
-        :case(id) => not ledger.is_excepted(id)
-        :document(_) => every id in watch.due.cases { not ledger.is_left_out(id) }
+        :case(id) => not exception_stands(id, ledger)
+        :document(_) => every id in watch.due.cases { not is_left_out(id, ledger, rules) }
       })
 }
 
@@ -97,7 +97,7 @@ pub fn Expired.clear_document(
   is_clear = document.state is :quarantined
     and ledger.is_grace_over(:document(document.id), document.version, @rules.grace(), now)
     and not ledger.lacks_approval(:document(document.id), @rules)
-    and not ledger.waits_for_left_out_case(:document(document.id), @rules)
+    and not ledger.has_left_out_case(:document(document.id), @rules)
     and retention.of_document(document, @rules).is_over(@today)
     and document.cases.any(id => @cases.has(id))
     and are_accounted_for(document.cases, @cases, ledger)

@@ -7,10 +7,10 @@ fn Run.has_waited(self, item: Item) -> Bool {
 }
 
 fn Run.ready_documents(self, listing: Listing, schedule: Schedule) -> Set<Item> {
-  kept_back = @cases_kept_back(schedule)
+  left_out_or_linked = @ledger.left_out_or_linked(schedule.groups, @rules)
   Set.of(listing.documents.filter_map((id, document) => {
     item = Item.document(id)
-    if document.state is :deleting or document.cases.any(case => kept_back.has(case)) {
+    if document.state is :deleting or document.cases.any(case => left_out_or_linked.has(case)) {
       return none
     }
 
@@ -74,9 +74,8 @@ fn Run.request_batch(
   // **Nor is it deleted while one of those cases is left out.** They include all that its own cases
   // link to, however far.
   claim before DocumentServer.request_deletion(_, _) {
-    last Run.recheck returned some(expired) and every id, _ in expired.cases {
-      (old @rules).approvers is none or not (old @ledger).is_left_out(id)
-    }
+    last Run.recheck returned some(expired)
+      and every id, _ in expired.cases { not is_left_out(id, old @ledger, old @rules) }
   }
 
   began = begin_recheck()
@@ -107,7 +106,7 @@ fn Run.request_batch(
   redated = @no_longer_as_approved(documents, expired, gone)
 
   // A link to a left-out case may have been made since the listing. That drops no approval.
-  must_wait = expired is some(found) and found.cases.any((id, _) => @ledger.keeps_back(id, @rules))
+  must_wait = expired is some(found) and found.cases.any((id, _) => @ledger.is_left_out(id, @rules))
   for document in documents {
     invariant adds_no_watch(old @ledger, @ledger)
       and only_drops(old @ledger, @ledger)

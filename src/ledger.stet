@@ -2,10 +2,11 @@
 //
 // A record is watched before its deletion is requested, and one change moves it from the watches to
 // the register. So whenever a run is cut short, the next can tell which deletions it still owes.
-part approvals
+part approvals, left_out
 
 import json { Json }
 import time { Date }
+import ./links { Group }
 import ./proposal { Approval, Exceptions, Proposal }
 import ./records { Case, CaseId, Gone, Item }
 import ./rules { Rules }

@@ -29,18 +29,25 @@ fn Run.report_losses(edit self) {
   @cancel_for_newly_kept_cases()
 }
 
-fn Run.must_keep_case(self, id: CaseId, schedule: Schedule, kept_back: Set<CaseId>) -> Bool {
-  schedule.must_keep_case(id, @today) or @ledger.keeps_back(id, @rules) or kept_back.has(id)
+fn Run.must_keep_case(
+  self,
+  id: CaseId,
+  schedule: Schedule,
+  left_out_or_linked: Set<CaseId>,
+) -> Bool {
+  schedule.must_keep_case(id, @today)
+    or @ledger.is_left_out(id, @rules)
+    or left_out_or_linked.has(id)
 }
 
 fn Run.report_lost_documents(edit self, schedule: Schedule) {
   claim has_reported_lost_documents(old @ledger, schedule, old @rules, old @today)
 
-  kept_back = @cases_kept_back(schedule)
+  left_out_or_linked = @ledger.left_out_or_linked(schedule.groups, @rules)
   for item, entry in @ledger.register {
     if not @ledger.unchecked.has(item) { continue }
     for case in entry.due.cases {
-      if @must_keep_case(case, schedule, kept_back) { @report.loss(item, case) }
+      if @must_keep_case(case, schedule, left_out_or_linked) { @report.loss(item, case) }
     }
   }
 }
@@ -48,9 +55,9 @@ fn Run.report_lost_documents(edit self, schedule: Schedule) {
 fn Run.report_lost_cases(edit self, listing: Listing, schedule: Schedule) {
   claim has_reported_lost_cases(old @ledger, listing, schedule, old @rules, old @today)
 
-  kept_back = @cases_kept_back(schedule)
+  left_out_or_linked = @ledger.left_out_or_linked(schedule.groups, @rules)
   for id, case in listing.cases {
-    if not @must_keep_case(id, schedule, kept_back) { continue }
+    if not @must_keep_case(id, schedule, left_out_or_linked) { continue }
     for other in case.linked {
       if @ledger.unchecked.has(:case(other)) { @report.loss(:case(other), id) }
     }
@@ -59,8 +66,8 @@ fn Run.report_lost_cases(edit self, listing: Listing, schedule: Schedule) {
 
 spec fn is_kept(id: CaseId, ledger: Ledger, schedule: Schedule, rules: Rules, today: Date) -> Bool {
   schedule.must_keep_case(id, today)
-    or (rules.approvers is not none and ledger.is_left_out(id))
-    or is_kept_back(id, schedule.groups, ledger, rules)
+    or is_left_out(id, ledger, rules)
+    or is_left_out_or_linked(id, schedule.groups, ledger, rules)
 }
 
 spec fn has_reported_lost_documents(

@@ -11,8 +11,8 @@ import ./clearance { CasePermit, Expired, has_waited, is_authorized }
 import ./document_server { DocumentServer }
 import ./folder
 import ./ledger {
-  Due, Ledger, adds_no_watch, has_watched_document, keeps_entries, keeps_watches,
-  keeps_watches_unless_forgotten, only_drops,
+  Due, Ledger, adds_no_watch, has_watched_document, is_left_out, is_left_out_or_linked,
+  keeps_entries, keeps_watches, keeps_watches_unless_forgotten, only_drops,
 }
 import ./links { Group }
 import ./lookout { Lookout }
@@ -202,31 +202,7 @@ fn Run.delete_documents(
 fn Run.is_ready(self, item: Item) -> Bool {
   @has_waited(item)
     and not @ledger.lacks_approval(item, @rules)
-    and not @ledger.waits_for_left_out_case(item, @rules)
-}
-
-// Returns the listed cases that are left out, or are linked to one that is.
-fn Run.cases_kept_back(self, schedule: Schedule) -> Set<CaseId> {
-  claim every id: CaseId {
-    result.has(id) == is_kept_back(id, schedule.groups, @ledger, @rules)
-  }
-
-  var cases = Set<CaseId>()
-  for at, group in schedule.groups {
-    invariant every id: CaseId {
-      cases.has(id) == is_kept_back(id, schedule.groups[..at], @ledger, @rules)
-    }
-
-    if group.any(id => @ledger.keeps_back(id, @rules)) { cases.extend(group) }
-  }
-
-  cases
-}
-
-spec fn is_kept_back(id: CaseId, groups: [Group], ledger: Ledger, rules: Rules) -> Bool {
-  rules.approvers is not none and any group in groups {
-    group.has(id) and any member in group { ledger.is_left_out(member) }
-  }
+    and not @ledger.has_left_out_case(item, @rules)
 }
 
 fn Run.count_waiting_for_approval(self) -> Int {
