@@ -1,20 +1,20 @@
 // Takes documents out of quarantine, which also cancels a pending deletion. Nothing outside this
 // file does. There are two ways to find that a document has to be kept:
 //
-// - By a `Schedule`, when the run has just listed every case, as it does at its start and each time
-//   that it polls. That's the whole rule, with doubts, withdrawals and cases that are left out.
+// - By a `Survey` and its schedule, when the run has just listed every case, as it does at its
+//   start and each time that it polls. That's the whole rule, with doubts, withdrawals and left-out
+//   cases.
 // - By the `Lookout`, in between. A hold can't wait for the next listing, but a schedule of just a
 //   few cases would find the rest missing, and put everything in doubt. So the lookout gathers each
 //   case that's read, and only says what those prove. It cancels only deletions that are under way.
 part of run
 
-// ## By a schedule
+// ## By a survey
 
 // This is for the first listing. Returns the documents that it tried to restore.
-fn Run.restore_kept_documents(edit self, listing: Listing, schedule: Schedule) -> Set<DocumentId> {
+fn Run.restore_kept_documents(edit self, listing: Listing, survey: Survey) -> Set<DocumentId> {
   claim keeps_watches_unless_forgotten(old @ledger, @ledger)
 
-  left_out_or_linked = @ledger.left_out_or_linked(schedule.groups, @rules)
   var kept = Set<DocumentId>()
   for id, document in listing.documents {
     // Without this, the proof needs a long search.
@@ -26,7 +26,7 @@ fn Run.restore_kept_documents(edit self, listing: Listing, schedule: Schedule) -
     } else if @ledger.register.has(item) {
       // It's back from a backup, and is left for a person unless that would lose it.
       @cancel_if_kept(document)
-    } else if @reason_to_restore(document, schedule, left_out_or_linked) is some(reason) {
+    } else if @reason_to_restore(document, survey) is some(reason) {
       _ = kept.add(id)
       if @restore(id, document.version, reason) is some(version) { @ledger.forget(item, version) }
     }
@@ -46,12 +46,11 @@ fn Run.cancel_while_polling(edit self, pending: [DocumentId]) -> List<DocumentId
   }
 
   listing = Listing(@read_cases(), documents)
-  schedule = Schedule(listing, @rules, @ledger.gone())
-  left_out_or_linked = @ledger.left_out_or_linked(schedule.groups, @rules)
+  survey = Survey(Schedule(listing, @rules, @ledger.gone()), @ledger, @rules)
   for id, document in listing.documents {
     if document.state is not :active
         and not @restored.has(id)
-        and @reason_to_restore(document, schedule, left_out_or_linked) is some(reason) {
+        and @reason_to_restore(document, survey) is some(reason) {
       _ = @restore(id, document.version, reason)
     }
   }
@@ -60,18 +59,17 @@ fn Run.cancel_while_polling(edit self, pending: [DocumentId]) -> List<DocumentId
   pending.filter(id => not @restored.has(id))
 }
 
-fn Run.reason_to_restore(
-  self,
-  document: Document,
-  schedule: Schedule,
-  left_out_or_linked: Set<CaseId>,
-) -> RestoreReason? {
+fn Run.reason_to_restore(self, document: Document, survey: Survey) -> RestoreReason? {
   item = Item.document(document.id)
-  if schedule.due_after(item, @today) is none { return :kept }
+  if survey.schedule.due_after(item, @today) is none { return :kept }
   if document.state is not :deleting { return none }
   if @ledger.is_withdrawn(item) { return :withdrawn }
   if document.cases.any(case => @ledger.is_left_out(case, @rules)) { return :left_out }
-  if document.cases.any(case => left_out_or_linked.has(case)) { :linked_left_out } else { none }
+  if document.cases.any(case => survey.is_left_out_or_linked(case)) {
+    :linked_left_out
+  } else {
+    none
+  }
 }
 
 // ## By the lookout

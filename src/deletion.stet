@@ -6,11 +6,11 @@ fn Run.has_waited(self, item: Item) -> Bool {
     and @ledger.is_grace_over(item, watch.due.version, @rules.grace(), Clock.now())
 }
 
-fn Run.ready_documents(self, listing: Listing, schedule: Schedule) -> Set<Item> {
-  left_out_or_linked = @ledger.left_out_or_linked(schedule.groups, @rules)
+fn Run.ready_documents(self, listing: Listing, survey: Survey) -> Set<Item> {
   Set.of(listing.documents.filter_map((id, document) => {
     item = Item.document(id)
-    if document.state is :deleting or document.cases.any(case => left_out_or_linked.has(case)) {
+    if document.state is :deleting
+        or document.cases.any(case => survey.is_left_out_or_linked(case)) {
       return none
     }
 

@@ -23,41 +23,39 @@ fn Run.report_losses(edit self) {
 
   // A link to a case whose removal isn't confirmed yet doesn't mean that anything was lost.
   schedule = Schedule(listing, @rules, @ledger.gone_or_unlisted(listing.cases))
-  @report_lost_documents(schedule)
-  @report_lost_cases(listing, schedule)
+  survey = Survey(schedule, @ledger, @rules)
+  @report_lost_documents(survey)
+  @report_lost_cases(listing, survey)
   @ledger.mark_all_checked()
   @cancel_for_newly_kept_cases()
 }
 
-fn Run.must_keep_case(
-  self,
-  id: CaseId,
-  schedule: Schedule,
-  left_out_or_linked: Set<CaseId>,
-) -> Bool {
-  schedule.must_keep_case(id, @today)
+// Whether it's a loss that this case's document has gone, or a case that it links to. The survey
+// doesn't know of a left-out case that's no longer listed, so this asks the ledger too.
+fn Run.is_loss_for(self, id: CaseId, survey: Survey) -> Bool {
+  survey.schedule.must_keep_case(id, @today)
     or @ledger.is_left_out(id, @rules)
-    or left_out_or_linked.has(id)
+    or survey.is_left_out_or_linked(id)
 }
 
-fn Run.report_lost_documents(edit self, schedule: Schedule) {
-  claim has_reported_lost_documents(old @ledger, schedule, old @rules, old @today)
+fn Run.report_lost_documents(edit self, survey: Survey) {
+  proved require survey.goes_by(@ledger, @rules)
+  claim has_reported_lost_documents(old @ledger, survey.schedule, old @rules, old @today)
 
-  left_out_or_linked = @ledger.left_out_or_linked(schedule.groups, @rules)
   for item, entry in @ledger.register {
     if not @ledger.unchecked.has(item) { continue }
     for case in entry.due.cases {
-      if @must_keep_case(case, schedule, left_out_or_linked) { @report.loss(item, case) }
+      if @is_loss_for(case, survey) { @report.loss(item, case) }
     }
   }
 }
 
-fn Run.report_lost_cases(edit self, listing: Listing, schedule: Schedule) {
-  claim has_reported_lost_cases(old @ledger, listing, schedule, old @rules, old @today)
+fn Run.report_lost_cases(edit self, listing: Listing, survey: Survey) {
+  proved require survey.goes_by(@ledger, @rules)
+  claim has_reported_lost_cases(old @ledger, listing, survey.schedule, old @rules, old @today)
 
-  left_out_or_linked = @ledger.left_out_or_linked(schedule.groups, @rules)
   for id, case in listing.cases {
-    if not @must_keep_case(id, schedule, left_out_or_linked) { continue }
+    if not @is_loss_for(id, survey) { continue }
     for other in case.linked {
       if @ledger.unchecked.has(:case(other)) { @report.loss(:case(other), id) }
     }

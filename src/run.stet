@@ -22,6 +22,7 @@ import ./retention { document_has_expired }
 import ./rules { Rules }
 import ./schedule { Listing, Schedule }
 import ./servers { ServerFailure, Servers }
+import ./survey { Survey }
 
 type Run {
   servers: Servers,
@@ -116,22 +117,22 @@ pub fn dispose(path: Path, take servers: Servers, patience: Duration) -> Int {
   prove has_only_dropped_since_save(run.ledger)
   listing = run.servers.list()
   {
-    schedule = run.prepare(listing)
+    survey = run.prepare(listing)
     prove has_only_dropped_since_save(run.ledger)
 
     // The watches have to be on the disk before anything is deleted, or a crash could lose a
     // deletion.
-    documents = run.ready_documents(listing, schedule)
+    documents = run.ready_documents(listing, survey)
     folder.save(path, run.ledger.as_if_requested(documents))
     prove has_only_dropped_since_save(run.ledger)
-    run.delete_documents(listing, schedule, documents, patience)
+    run.delete_documents(listing, survey.schedule, documents, patience)
     prove has_only_dropped_since_save(run.ledger)
 
     // The register has to show that a case's documents have gone before the case goes.
     cases = run.ready_cases(listing)
     folder.save(path, run.ledger.as_if_requested(cases))
     prove has_only_dropped_since_save(run.ledger)
-    run.remove_cases(listing, schedule, cases)
+    run.remove_cases(listing, survey.schedule, cases)
     prove has_only_dropped_since_save(run.ledger)
     run.report_losses()
 
@@ -154,7 +155,7 @@ fn read_today() -> Date {
 }
 
 // Brings the quarantine and the watches up to date, and destroys nothing.
-fn Run.prepare(edit self, listing: Listing) -> Schedule {
+fn Run.prepare(edit self, listing: Listing) -> Survey {
   claim keeps_watches_unless_forgotten(old @ledger, @ledger)
   claim if succeeds { has_asked_about_unlisted_cases(@ledger, listing) }
 
@@ -164,21 +165,21 @@ fn Run.prepare(edit self, listing: Listing) -> Schedule {
     fail failure
   }
 
-  schedule = Schedule(listing, @rules, @ledger.gone())
-  @report.doubts(schedule)
-  @update_watches(listing, schedule)
-  schedule
+  survey = Survey(Schedule(listing, @rules, @ledger.gone()), @ledger, @rules)
+  @report.doubts(survey.schedule)
+  @update_watches(listing, survey)
+  survey
 }
 
-fn Run.update_watches(edit self, listing: Listing, schedule: Schedule) {
+fn Run.update_watches(edit self, listing: Listing, survey: Survey) {
   claim keeps_watches_unless_forgotten(old @ledger, @ledger)
   claim every item, _ in @ledger.watches {
     if item is :case(id) { (old @ledger).watches.has(item) or listing.cases.has(id) }
   }
 
-  kept = @restore_kept_documents(listing, schedule)
-  @quarantine_due_documents(listing, schedule, kept)
-  @watch_cases(listing, schedule)
+  kept = @restore_kept_documents(listing, survey)
+  @quarantine_due_documents(listing, survey.schedule, kept)
+  @watch_cases(listing, survey.schedule)
 }
 
 // Deletes those that are `ready`. The watches have to be saved already.
