@@ -4,17 +4,20 @@ import json
 import random
 import tasks
 import server/scenarios {
-  Behavior, CommandResult, PeerResponse, Peers, checkpoint, day, peer_address, read_file, wait,
-  count_files_containing, move_clock, kill, remove_file, run_command, set_peer, set_peer_behavior,
-  write_file, check_all_or_nothing, check_concurrent,
-}
-import ./fake_servers {
-  DateHeader, FakeServers, Slip, Twist, case_json, client_name, document_json,
+  Behavior, CommandResult, PeerResponse, Peers, check_all_or_nothing, check_concurrent, checkpoint,
+  count_files_containing, day, kill, move_clock, peer_address, read_file, remove_file, run_command,
+  set_peer, set_peer_behavior, wait, write_file,
 }
 import ./ledger { Ledger }
 import ./records { Case, CaseId, Document, DocumentId, Hold, Item }
 import ./samples {
   date, expired_case, hold_until, letter, open_case, open_ended_hold, rules_json, today,
+}
+import ./support/fake_servers {
+  DateHeader, FakeServers, Slip, Twist, case_json, client_name, document_json,
+}
+import ./support/register_rows {
+  approvals_in_register, dates_in_register, records_in_register, register_rows, registered,
 }
 
 with scenarios, Peers = FakeServers.new()
@@ -182,13 +185,6 @@ fn pass_grace_period() {
 fn drop_grace_period() {
   write_file("office/rules.json", rules_json.replace("30", "0"))
   Peers.set_grace(0s)
-}
-
-// The first two columns of each row of the register, as in "document 10".
-fn registered(record: Str) -> List<Text> {
-  text = read_file("office/register.csv") else panic("every run leaves a register")
-  rows = text.lines().filter(row => row.starts_with("{record},"))
-  rows.map(row => row.split(',').list().first_items(2).join(" "))
 }
 
 test "a document is deleted once the grace period is over, and not before" {
@@ -1104,12 +1100,6 @@ fn saved_ledger() -> Ledger {
   json.decode_saved<Ledger>(text) catch _ { panic("the ledger is never left damaged") }
 }
 
-// The first column of the register, in order.
-fn records_in_register() -> List<Text> {
-  text = read_file("office/register.csv") else panic("every run leaves a register")
-  text.lines()[1..].map(row => "{row.cut(',').0}")
-}
-
 fn expect_register_matches_servers() {
   gone_documents = [10, 11, 12].filter(id => not Peers.document_ids().has(id))
   gone_cases = [1, 2, 3].filter(id => not Peers.case_ids().has(id))
@@ -1610,16 +1600,6 @@ fn approve_next(number: Int, by: Str = "director") {
   expect disposal("approve {number} --by {by}").exit_code == 0
 }
 
-// Each row of the register with its approval, as in "document 10: 1,director".
-fn approvals_in_register() -> List<Text> {
-  register_rows().map(row => "{row[0]} {row[1]}: {row[7]},{row[8]}")
-}
-
-fn register_rows() -> List<List<Text>> {
-  text = read_file("office/register.csv") else panic("every run leaves a register")
-  text.lines()[1..].map(row => row.split(',').map(cell => "{cell}"))
-}
-
 test "a new version needs a new approval, and the rest of its proposal goes ahead" {
   with_approvers(() => {
     first = disposal("run")
@@ -1639,7 +1619,7 @@ test "a new version needs a new approval, and the rest of its proposal goes ahea
     expect fates(2) == ["document 11: gone"]
     expect approvals_in_register()
       == ["document 10: 1,director", "document 11: 2,solicitor", "case 1: 1,director"]
-    expect register_rows().map(row => "{row[9].first_bytes(17)}")
+    expect register_rows().map(row => "{row.approved_at.first_bytes(17)}")
       == ["2027-03-01T09:00:", "2027-03-01T10:00:", "2027-03-01T09:00:"]
   })
 }
@@ -1812,11 +1792,6 @@ fn closed_on(case: Case, day_closed: Str) -> Case {
   Case { ..case, closed_on: :on(date(day_closed)) }
 }
 
-// Each row of the register with its date and proposal, as in "case 1: 2026-06-30,1".
-fn dates_in_register() -> List<Text> {
-  register_rows().map(row => "{row[0]} {row[1]}: {row[4]},{row[7]}")
-}
-
 test "a case that a failed removal leaves behind keeps its linked case's date, and its approval" {
   cases = [
     closed_on(expired_case(1, linked: [2]), "2015-01-15"),
@@ -1874,7 +1849,7 @@ test "whatever fails while linked cases are removed, the register has the same d
     edit_rules(approvers_json, "")
     pass_grace_period()
     expect disposal("run").exit_code == 0
-    expect register_rows().map(row => row[4]) == List.filled(4, "2026-06-30")
+    expect register_rows().map(row => row.kept_until) == List.filled(4, "2026-06-30")
   })
 }
 

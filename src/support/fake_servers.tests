@@ -2,7 +2,7 @@
 import json
 import time { Date }
 import server/scenarios { FakeResponse, PeerRequest, Peers }
-import ./records { Case, CaseId, Document, DocumentId, DocumentState, Hold, Item }
+import ../records { Case, CaseId, Document, DocumentId, DocumentState, Hold, Item }
 
 // Every record that the fakes send has this name in it.
 pub const client_name = "Philippa Okonkwo"
