@@ -19,6 +19,7 @@ import ./support/fake_servers {
 import ./support/register_rows {
   approvals_in_register, dates_in_register, records_in_register, register_rows, registered,
 }
+import ./support/rule_changes { add_approvers, drop_grace_period, edit_rules, remove_approvers }
 
 with scenarios, Peers = FakeServers.new()
 
@@ -180,11 +181,6 @@ test "nothing is touched if the register can't be kept" {
 fn pass_grace_period() {
   _ = disposal("run")
   wait(30 * day)
-}
-
-fn drop_grace_period() {
-  write_file("office/rules.json", rules_json.replace("30", "0"))
-  Peers.set_grace(0s)
 }
 
 test "a document is deleted once the grace period is over, and not before" {
@@ -1414,16 +1410,6 @@ test "however documents are shared, rechecks don't grow with the square of the l
 
 // ## Approval
 
-fn edit_rules(from: Str, to: Str) {
-  text = read_file("office/rules.json") else panic("the office has rules")
-  expect text.contains(from)
-  write_file("office/rules.json", text.replace(from, to))
-}
-
-const approvers_json = `"approvers": ["director", "solicitor"], `
-
-fn add_approvers() { edit_rules(`"grace_days"`, approvers_json + `"grace_days"`) }
-
 // Case 1 has documents 10 and 11. There are approvers, and no grace period.
 fn with_approvers(scene: fn()) {
   with_records([expired_case(1)], [letter(10, [1]), letter(11, [1])], () => {
@@ -1553,7 +1539,7 @@ test "an unknown proposal is refused, and so is proposing without approvers" {
     _ = disposal("propose")
     expect_refused("approve 2 --by director", "no such proposal")
     expect_refused("withdraw 2", "no such proposal")
-    edit_rules(approvers_json, "")
+    remove_approvers()
     expect_refused("propose", "no approvers")
     expect_refused("approve 1 --by director", "approver")
   })
@@ -1846,7 +1832,7 @@ test "whatever fails while linked cases are removed, the register has the same d
     _ = simulate(() => disposal("run"))
 
     // A clock that's put back starts the grace period again.
-    edit_rules(approvers_json, "")
+    remove_approvers()
     pass_grace_period()
     expect disposal("run").exit_code == 0
     expect register_rows().map(row => row.kept_until) == List.filled(4, "2026-06-30")
@@ -1949,7 +1935,7 @@ test "a withdrawal still cancels after a drop, a new approval or the end of the 
 
     _ = disposal("withdraw 1")
     if each(false, true) { approve_next(2) }
-    if each(false, true) { edit_rules(approvers_json, "") }
+    if each(false, true) { remove_approvers() }
     expect disposal("run").exit_code == 0
     expect Peers.in_state(:active) == [10, 11] and Peers.case_ids() == [1]
   })
@@ -2462,7 +2448,6 @@ fn with_document_approved_apart(scene: fn()) {
     change_second_case()
     leave_out_second_case(2, [])
     drop_grace_period()
-    add_approvers()
     scene()
   })
 }
@@ -2535,7 +2520,7 @@ test "a case that's dropped after a later approval keeps nothing, unless it's le
 test "without approvers, a left-out case goes like any other" {
   with_two_cases(() => {
     leave_out_second_case(1, [20])
-    edit_rules(approvers_json, "")
+    remove_approvers()
     expect disposal("run").exit_code == 0
     expect approvals_in_register()
       == ["document 10: 1,director", "document 20: ,", "case 1: 1,director", "case 2: ,"]
@@ -2546,7 +2531,7 @@ test "a left-out case that has gone doesn't keep a shared document for ever" {
   with_two_cases(() => {
     Peers.put([open_case(3)], [letter(30, [2, 3])])
     leave_out_second_case(1, [20])
-    edit_rules(approvers_json, "")
+    remove_approvers()
     play(:run)
     expect Peers.case_ids() == [3]
 
