@@ -9,9 +9,10 @@ import server/scenarios {
   set_peer, set_peer_behavior, wait, write_file,
 }
 import ./ledger { Ledger }
-import ./records { Case, CaseId, Document, DocumentId, Hold, Item }
+import ./records { Case, CaseId, Document, DocumentId, Item }
 import ./samples {
-  date, expired_case, hold_until, letter, open_case, open_ended_hold, rules_json, today,
+  chain_of_three, closed_on, date, expired_case, held, hold_until, letter, open_case, rules_json,
+  today,
 }
 import ./support/fake_servers {
   DateHeader, FakeServers, Slip, Twist, case_json, client_name, document_json,
@@ -20,6 +21,9 @@ import ./support/register_rows {
   approvals_in_register, dates_in_register, records_in_register, register_rows, registered,
 }
 import ./support/rule_changes { add_approvers, drop_grace_period, edit_rules, remove_approvers }
+import ./support/staff {
+  edit_case, edit_document, link_cases, set_case_hold, set_document_hold, share_document,
+}
 
 with scenarios, Peers = FakeServers.new()
 
@@ -45,6 +49,11 @@ fn disposal(command: Str) -> CommandResult { run_command("--folder office {comma
 fn printed(lines: [Str]) -> CommandResult {
   CommandResult { stdout: lines.map(line => "{line}\n").join("") }
 }
+
+// These runs may leave records unfinished, but have to reach their end.
+fn run_and_poll() { expect disposal("run").exit_code <= 1 }
+
+fn run_without_polling() { expect disposal("--wait 0s run").exit_code <= 1 }
 
 // ## Planning
 
@@ -98,8 +107,6 @@ test "a list that repeats itself, or has a case without its links, is refused" {
 }
 
 // ## Quarantine
-
-fn held(case: Case) -> Case { Case { ..case, holds: [open_ended_hold] } }
 
 test "only documents that are due are quarantined, and only once" {
   documents = [
@@ -676,11 +683,6 @@ test "a removal that can't be confirmed isn't taken for a hold on the linked cas
   })
 }
 
-// Cases 1, 2 and 3 are linked in a chain.
-fn chain_of_three() -> List<Case> {
-  [expired_case(1, linked: [2]), expired_case(2, linked: [1, 3]), expired_case(3, linked: [2])]
-}
-
 test "a hold goes on working when a case in between is removed" {
   chain = chain_of_three()
   with_records(chain, [letter(10, [1])], () => {
@@ -1071,7 +1073,7 @@ test "whatever a run has to do, it does it if both clocks agree, and otherwise c
     ledger_before = read_file("office/ledger.json")
     Peers.set_date_header("cases", cases.header())
     Peers.set_date_header("documents", documents.header())
-    if cases is :fair(_) and documents is :fair(_) { return play(:run) }
+    if cases is :fair(_) and documents is :fair(_) { return run_and_poll() }
 
     complaint = refused_run()
     expect complaint.contains("clock")
@@ -1226,49 +1228,43 @@ test "of two runs at once, one does the work and the other leaves" {
 }
 
 type Few = Int where 0 <= it <= 2
+type OfficeCase = Int where 1 <= it <= 3
+type OfficeDocument = Int where 10 <= it <= 12
 
 // What staff and the servers may do between runs, to the office's three cases and three documents.
+// Lifting a hold that isn't there still gives the record a new version, so stories have edits too.
 type Event =
   | run
   | run_without_polling
   | next_month
-  | hold_case(Few, Bool)
-  | hold_document(Few, Bool)
-  | link(Few, Few)
-  | share(document: Few, case: Few)
+  | set_case_hold(OfficeCase, Bool)
+  | set_document_hold(OfficeDocument, Bool)
+  | link(OfficeCase, OfficeCase)
+  | share(OfficeDocument, OfficeCase)
   | deletions_fail(Bool)
   | too_late_to_cancel
 
 type Events = List<Event> where it.size <= 14
 
-fn holds_if(is_held: Bool) -> List<Hold> {
-  if is_held { [open_ended_hold] } else { [] }
-}
-
 fn play(event: Event) {
   match event {
-    :run => expect disposal("run").exit_code <= 1
-    :run_without_polling => expect disposal("--wait 0s run").exit_code <= 1
+    :run => run_and_poll()
+    :run_without_polling => run_without_polling()
     :next_month => wait(31 * day)
-    :hold_case(at, is_held) => if Peers.case(1 + at) is some(case) {
-      Peers.put([Case { ..case, holds: holds_if(is_held) }])
-    }
-    :hold_document(at, is_held) => if Peers.document(10 + at) is some(document) {
-      Peers.put(documents: [Document { ..document, holds: holds_if(is_held) }])
-    }
-    :link(from, to) => if Peers.case(1 + from) is some(one) and Peers.case(1 + to) is some(other) {
-      Peers.put([
-        Case { ..one, linked: one.linked + [other.id] },
-        Case { ..other, linked: other.linked + [one.id] },
-      ])
-    }
-    :share(at, case) => if Peers.document(10 + at) is some(document)
-        and Peers.case_ids().has(1 + case) {
-      Peers.put(documents: [Document { ..document, cases: document.cases + [CaseId(1 + case)] }])
-    }
+    :set_case_hold(id, is_held) => set_case_hold(id, is_held)
+    :set_document_hold(id, is_held) => set_document_hold(id, is_held)
+    :link(from, to) => link_cases(from, to)
+    :share(document, case) => share_document(document, case)
     :deletions_fail(do_fail) => Peers.set_mishap(if do_fail { :deletions_fail } else { none })
     :too_late_to_cancel => Peers.set_mishap(:too_late_to_cancel)
   }
+}
+
+// Ends a story, so that everything can go.
+fn lift_holds_and_mend_servers() {
+  Peers.set_mishap(none)
+  for id in 1..=3 { set_case_hold(id, is_held: false) }
+  for id in 10..=12 { set_document_hold(id, is_held: false) }
 }
 
 test "whatever staff do between runs, everything goes in the end and is registered once" (
@@ -1281,12 +1277,7 @@ test "whatever staff do between runs, everything goes in the end and is register
     pass_grace_period()
     for event in events { play(event) }
 
-    Peers.set_mishap(none)
-    for at in 0..3 {
-      play(:hold_case(at, false))
-      play(:hold_document(at, false))
-    }
-
+    lift_holds_and_mend_servers()
     pass_grace_period()
     expect disposal("run").exit_code == 0
     expect Peers.case_ids() == [] and Peers.document_ids() == []
@@ -1299,17 +1290,17 @@ type Seconds = Int where 1 <= it <= 200
 test "a pending deletion is canceled exactly if its document comes to be kept" (delay: Seconds) {
   set_time_limit(120s)
   (event, left): (Event, List<Int>) = each(
-    (:hold_case(1, true), [10, 11, 12]),
-    (:link(1, 2), [10, 11, 12]),
-    (:hold_document(0, true), [10, 12]),
-    (:share(document: 1, case: 2), [11, 12]),
-    (:share(document: 0, case: 1), [12]),
+    (:set_case_hold(2, true), [10, 11, 12]),
+    (:link(2, 3), [10, 11, 12]),
+    (:set_document_hold(10, true), [10, 12]),
+    (:share(11, 3), [11, 12]),
+    (:share(10, 2), [12]),
   )
   with_office(() => {
     pass_grace_period()
     Peers.set_deletion_time(4m)
     _ = tasks.all(
-      () => play(:run),
+      () => run_and_poll(),
       () => {
         _ = tasks.sleep(1s * delay)
         play(event)
@@ -1353,7 +1344,7 @@ test "whenever a run reads a hold, and whatever else fails, it tries to cancel w
     if rng.below(3) == 0 {
       // This leaves the deletions pending, and case 4's removal to be confirmed.
       Peers.twist("DELETE cases 4", :answer_is_lost)
-      play(:run_without_polling)
+      run_without_polling()
     }
 
     twists = List.filled_by(rng.below(5), _ => draw_twist(edit rng))
@@ -1565,8 +1556,9 @@ test "a record that's held or changed is dropped from its proposal for good" {
   with_approvers(() => {
     _ = disposal("run")
     _ = disposal("propose")
-    for is_held in [each(true, false), false] {
-      play(:hold_document(1, is_held))
+    was_held = each(true, false)
+    for is_held in [true, false] {
+      if was_held { set_document_hold(11, is_held) } else { edit_document(11) }
       _ = disposal("run")
     }
 
@@ -1593,7 +1585,7 @@ test "a new version needs a new approval, and the rest of its proposal goes ahea
     expect Peers.in_state(:quarantined) == [10, 11]
 
     approve_next(1)
-    play(:hold_document(1, false))
+    edit_document(11)
     expect disposal("run").stdout.ends_with("\nwaiting for approval: 1\n")
     expect Peers.document_ids() == [11] and Peers.case_ids() == [1]
     expect fates(1)[1..] == ["document 10: gone", "document 11: dropped"]
@@ -1647,7 +1639,7 @@ test "linked cases wait until all are approved, and an approval outlasts its app
     add_approvers()
     _ = disposal("run")
     approve_next(1)
-    play(:hold_case(each(0, 1), false))
+    edit_case(each(1, 2))
     pass_grace_period()
     _ = disposal("propose")
     expect disposal("run") == printed(["waiting for approval: 1"])
@@ -1774,10 +1766,6 @@ test "a register whose approvals are edited or cut off is refused" {
   })
 }
 
-fn closed_on(case: Case, day_closed: Str) -> Case {
-  Case { ..case, closed_on: :on(date(day_closed)) }
-}
-
 test "a case that a failed removal leaves behind keeps its linked case's date, and its approval" {
   cases = [
     closed_on(expired_case(1, linked: [2]), "2015-01-15"),
@@ -1821,7 +1809,7 @@ test "wherever the removal of linked cases stops, they all go with the date that
       Peers.twist("DELETE cases {each(1..=4)}", each(:call_fails, :answer_is_lost))
     }
 
-    for _ in 0..3 { play(:run) }
+    for _ in 0..3 { run_and_poll() }
     expect dates_in_register().sorted() == [1, 2, 3, 4].map(id => "case {id}: 2026-06-30,1")
   })
 }
@@ -1860,7 +1848,7 @@ fn with_pending_deletions(scene: fn()) {
     _ = disposal("run")
     approve_next(1)
     Peers.set_deletion_time(2m)
-    play(:run_without_polling)
+    run_without_polling()
     expect Peers.in_state(:deleting) == [10, 11]
     scene()
   })
@@ -1870,17 +1858,19 @@ test "a deletion keeps the approval that it was requested under, whatever comes 
   with_pending_deletions(() => {
     Peers.set_mishap(:too_late_to_cancel)
     match each(0..4) {
-      0 => play(:hold_case(0, true))
-      1 => play(:hold_document(0, false))
+      0 => set_case_hold(1, is_held: true)
+      1 => edit_document(10)
       2 => _ = disposal("withdraw 1")
       else => edit_rules("0 years", "1 year")
     }
 
-    play(:run_without_polling)
-    play(:hold_case(0, false))
-    play(:run_without_polling)
+    run_without_polling()
+
+    // This lifts any hold, and the new version drops the case from its proposal.
+    Peers.put([expired_case(1)])
+    run_without_polling()
     approve_next(2, "solicitor")
-    play(:run)
+    run_and_poll()
     expect approvals_in_register()
       == ["document 10: 1,director", "document 11: 1,director", "case 1: 2,solicitor"]
   })
@@ -1929,7 +1919,7 @@ test "a withdrawal still cancels after a drop, a new approval or the end of the 
   with_pending_deletions(() => {
     if each(false, true) {
       edit_rules("0 years", "1 year")
-      play(:run_without_polling)
+      run_without_polling()
       expect Peers.in_state(:deleting) == [10, 11]
     }
 
@@ -1944,7 +1934,7 @@ test "a withdrawal still cancels after a drop, a new approval or the end of the 
 test "a withdrawal cancels a deletion from before there were approvers" {
   with_records([expired_case(1)], [letter(10, [1])], () => {
     pass_grace_period()
-    play(:run_without_polling)
+    run_without_polling()
     add_approvers()
     _ = disposal("propose")
     _ = disposal("withdraw 1")
@@ -1957,10 +1947,10 @@ test "a withdrawal doesn't cancel what a later proposal has taken over" {
     _ = disposal("run")
     approve_next(1)
     Peers.set_deletion_time(2m)
-    play(:hold_document(1, false))
-    play(:run_without_polling)
+    edit_document(11)
+    run_without_polling()
     approve_next(2)
-    play(:run_without_polling)
+    run_without_polling()
     _ = disposal("withdraw 1")
     expect disposal("run").exit_code == 0 and Peers.in_state(:active) == [10]
     expect approvals_in_register() == ["document 11: 2,director"]
@@ -2278,12 +2268,12 @@ test "a refusal names the case's lowest document that's still in the proposal" {
   with_two_cases(() => {
     _ = disposal("propose")
     Peers.put(documents: [letter(23, [2])])
-    play(:run)
+    run_and_poll()
     Peers.put(documents: [letter(21, [2]), letter(22, [1, 2]), letter(19, [1])])
-    play(:run)
+    run_and_poll()
     _ = disposal("propose")
     Peers.put(documents: [letter(21, [2])])
-    play(:run)
+    run_and_poll()
     expect_refused("approve 2 --by director --except 2", "but its document 22 is\n")
   })
 }
@@ -2291,12 +2281,12 @@ test "a refusal names the case's lowest document that's still in the proposal" {
 test "a case that was edited or held after it was proposed is left out, and keeps its document" {
   with_two_cases(() => {
     _ = disposal("propose")
-    play(:hold_case(1, each(false, true)))
-    play(:run)
+    if each(false, true) { set_case_hold(2, is_held: true) } else { edit_case(2) }
+    run_and_poll()
     expect disposal("approve 1 --by director --except 2").stdout.contains("case 2: left out\n")
 
-    play(:hold_case(1, false))
-    play(:run)
+    Peers.put([expired_case(2)])
+    run_and_poll()
     expect Peers.case_ids() == [2] and Peers.in_state(:quarantined) == [20]
 
     approve_next(2, "solicitor")
@@ -2362,7 +2352,7 @@ test "a folder that had left a case out before dropped ones could be still keeps
 test "a case waits for a left-out one that it's linked to, or shares a document with" {
   with_two_cases(() => {
     is_linked = each(true, false)
-    if is_linked { play(:link(0, 1)) } else { Peers.put(documents: [letter(15, [1, 2])]) }
+    if is_linked { link_cases(1, 2) } else { Peers.put(documents: [letter(15, [1, 2])]) }
     _ = disposal("run")
     leave_out_second_case(1, Peers.document_ids()[1..])
     expect disposal("run")
@@ -2434,8 +2424,8 @@ test "a document stays approved and waits, if its case is linked to a left-out o
 
 // Gives case 2 a new version, which drops it from its proposal but leaves its document there.
 fn change_second_case() {
-  play(:hold_case(1, false))
-  play(:run_without_polling)
+  edit_case(2)
+  run_without_polling()
 }
 
 // Document 20 is approved in proposal 1, but its case has been left out of proposal 2. There's no
@@ -2492,8 +2482,8 @@ test "a left-out case keeps documents that are approved later without it, even a
     leave_out_second_case(1, [20])
     Peers.put(documents: [letter(21, [2])])
     for is_held in [true, false] {
-      play(:hold_case(1, is_held))
-      play(:run)
+      set_case_hold(2, is_held)
+      run_and_poll()
     }
 
     _ = disposal("propose")
@@ -2532,12 +2522,12 @@ test "a left-out case that has gone doesn't keep a shared document for ever" {
     Peers.put([open_case(3)], [letter(30, [2, 3])])
     leave_out_second_case(1, [20])
     remove_approvers()
-    play(:run)
+    run_and_poll()
     expect Peers.case_ids() == [3]
 
     add_approvers()
     Peers.put([expired_case(3)])
-    play(:run)
+    run_and_poll()
     approve_next(2)
     expect disposal("run").exit_code == 0 and Peers.versions() == []
   })
@@ -2549,9 +2539,9 @@ fn with_left_out_deletion(scene: fn()) {
   with_two_cases(() => {
     approve_next(1, "solicitor")
     Peers.set_deletion_time(2m)
-    play(:run_without_polling)
+    run_without_polling()
     edit_rules("0 years", "1 year")
-    play(:run_without_polling)
+    run_without_polling()
     leave_out_second_case(2, [20])
     expect Peers.in_state(:deleting) == [10, 20]
     scene()
@@ -2575,7 +2565,7 @@ test "leaving a case out cancels its document's pending deletion, and no other" 
 
 test "a deletion that leaving out came too late for is reported, and keeps its own approval" {
   with_left_out_deletion(() => {
-    if each(true, false) { play(:too_late_to_cancel) } else { wait(2m) }
+    if each(true, false) { Peers.set_mishap(:too_late_to_cancel) } else { wait(2m) }
     result = disposal("run")
     expect result.exit_code == 1
     expect result.stderr.contains("document 20: already deleted, though case 2 now has to be kept")
@@ -2586,13 +2576,13 @@ test "a deletion that leaving out came too late for is reported, and keeps its o
 
 test "leaving a case out cancels a linked case's pending deletion, or reports that it's too late" {
   with_left_out_deletion(() => {
-    play(:link(0, 1))
+    link_cases(1, 2)
     if each(true, false) {
       result = disposal("run")
       expect result.exit_code == 0 and Peers.in_state(:active) == [10, 20]
       expect result.stdout.contains("document 10: restored, as a linked case was left out\n")
     } else {
-      if each(true, false) { play(:too_late_to_cancel) } else { wait(2m) }
+      if each(true, false) { Peers.set_mishap(:too_late_to_cancel) } else { wait(2m) }
       result = disposal("run")
       expect result.exit_code == 1
       expect result.stderr.contains("10: already deleted, though case 1 now has to be kept")
@@ -2611,11 +2601,11 @@ test "the register names no approval for a left-out document that someone else d
 
 test "a removal is reported if the case turns out to be linked to a left-out one" {
   with_two_cases(() => {
-    play(:link(0, 1))
-    play(:run)
+    link_cases(1, 2)
+    run_and_poll()
     approve_next(1)
     Peers.set_mishap(:removed_cases_fail_to_load)
-    play(:run)
+    run_and_poll()
     for command in ["withdraw 1", "propose", "approve 2 --by director --except 1"] {
       expect disposal(command).exit_code == 0
     }
@@ -2634,7 +2624,7 @@ test "propose, approve and withdraw leave while a run has the folder, and the ot
     approve_next(1)
     Peers.set_deletion_time(2m)
     _ = tasks.all(
-      () => play(:run),
+      () => run_and_poll(),
       () => {
         _ = tasks.sleep(10s)
         commands = ["propose", "approve 1 --by director", "withdraw 1", "show 1", "proposals"]
@@ -2692,7 +2682,7 @@ test "whatever fails, a document that waits for a left-out case isn't requested 
   with_document_approved_apart(() => {
     _ = simulate(() => disposal("run"))
     Peers.delete_by_hand(20)
-    play(:run)
+    run_and_poll()
     expect Peers.take_requests() == [] and approvals_in_register() == ["document 20: ,"]
   })
 }
@@ -2737,7 +2727,7 @@ type Step =
   | approve(from_last: Few)
   | withdraw(from_last: Few)
   | sign_off
-  | leave_out(case: Few)
+  | leave_out(OfficeCase)
 
 type Steps = List<Step> where it.size <= 14
 
@@ -2756,7 +2746,7 @@ fn Witness.act(edit self, step: Step) {
     :approve(from_last) => @approve(@proposals.size - from_last, [])
     :leave_out(case) => {
       @act(:propose)
-      @approve(@proposals.size, [1 + case])
+      @approve(@proposals.size, [case])
     }
     :withdraw(from_last) => {
       number = @proposals.size - from_last
@@ -2842,12 +2832,7 @@ test "whatever people do, each record goes under an approval that stands, and th
     witness.act(:event(:run))
     for step in steps { witness.act(step) }
 
-    Peers.set_mishap(none)
-    for at in 0..3 {
-      play(:hold_case(at, false))
-      play(:hold_document(at, false))
-    }
-
+    lift_holds_and_mend_servers()
     for step in [Step.event(:run), :event(:run), :sign_off, :event(:run)] { witness.act(step) }
     expect Peers.versions() == []
     expect approvals_in_register().sorted() == witness.rows.values().sorted()
@@ -2856,7 +2841,7 @@ test "whatever people do, each record goes under an approval that stands, and th
 
 // Few of the stories above part a case from its documents, so each of these begins that way.
 test "whatever people do once a case is left out, its documents wait until it's approved" (
-  case: Few,
+  case: OfficeCase,
   steps: Steps,
 ) {
   set_time_limit(120s)
@@ -2865,13 +2850,12 @@ test "whatever people do once a case is left out, its documents wait until it's 
     Peers.put([expired_case(3)])
     Peers.set_deletion_time(2m)
     var witness = Witness {}
-    change = Step.event(:hold_case(case, false))
-    for step in [Step.event(:run), :sign_off, change, :event(:run), :leave_out(case)] {
-      witness.act(step)
-    }
+    for step in [Step.event(:run), :sign_off] { witness.act(step) }
+    edit_case(case)
+    for step in [Step.event(:run), :leave_out(case)] { witness.act(step) }
 
     expect witness.kept_records().size > 1
-    play(:next_month)
+    wait(31 * day)
     for step in steps { witness.act(step) }
     witness.act(:event(:run))
   })
@@ -2881,7 +2865,7 @@ test "whatever people do once a case is left out, its documents wait until it's 
 // it.
 test "whichever proposals leave out a dropped case, and in whatever order, it's kept till approved" {
   set_time_limit(120s)
-  case: Few = each(0, 2)
+  case = each(1, 3)
   order = each([1, 2, 3], [1, 3, 2], [2, 1, 3], [2, 3, 1], [3, 1, 2], [3, 2, 1])
   leaves_out = [each(false, true), each(false, true), each(false, true)]
   runs_between = each(false, true)
@@ -2892,13 +2876,12 @@ test "whichever proposals leave out a dropped case, and in whatever order, it's 
     Peers.set_deletion_time(2m)
     var witness = Witness {}
     for _ in 0..3 {
-      for step in [Step.event(:hold_case(case, false)), :event(:run), :propose] {
-        witness.act(step)
-      }
+      edit_case(case)
+      for step in [Step.event(:run), :propose] { witness.act(step) }
     }
 
     for number in order {
-      witness.approve(number, if leaves_out[number - 1] { [1 + case] } else { [] })
+      witness.approve(number, if leaves_out[number - 1] { [case] } else { [] })
       if runs_between { witness.act(:event(:run_without_polling)) }
     }
 

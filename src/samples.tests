@@ -40,6 +40,17 @@ pub fn open_case(id: Int, linked: [Int] = []) -> Case {
   Case { ..expired_case(id, linked), closed_on: :open }
 }
 
+pub fn held(case: Case) -> Case { Case { ..case, holds: [open_ended_hold] } }
+
+pub fn closed_on(case: Case, day_closed: Str) -> Case {
+  Case { ..case, closed_on: :on(date(day_closed)) }
+}
+
+// Cases 1, 2 and 3 are linked in a chain.
+pub fn chain_of_three() -> List<Case> {
+  [expired_case(1, linked: [2]), expired_case(2, linked: [1, 3]), expired_case(3, linked: [2])]
+}
+
 pub fn letter(id: Int, cases: [Int]) -> Document {
   Document {
     id: DocumentId(id),
