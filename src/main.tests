@@ -11,8 +11,7 @@ import server/scenarios {
 import ./ledger { Ledger }
 import ./records { Case, CaseId, Document, DocumentId, Item }
 import ./samples {
-  chain_of_three, closed_on, date, expired_case, held, hold_until, letter, open_case, rules_json,
-  today,
+  chain_of_three, closed_on, expired_case, held, hold_until, letter, open_case, rules_json, today,
 }
 import ./support/fake_servers {
   DateHeader, FakeServers, Slip, Twist, case_json, client_name, document_json,
@@ -21,6 +20,10 @@ import ./support/register_rows {
   approvals_in_register, dates_in_register, records_in_register, register_rows, registered,
 }
 import ./support/rule_changes { add_approvers, drop_grace_period, edit_rules, remove_approvers }
+import ./support/saved_folders {
+  old_register, register_with_removed_case, saved_case, saved_document,
+  write_folder_with_dropped_case, write_old_folder,
+}
 import ./support/staff {
   edit_case, edit_document, link_cases, set_case_hold, set_document_hold, share_document,
 }
@@ -1420,36 +1423,6 @@ test "with approvers, a run destroys nothing by itself, and counts what's past i
   })
 }
 
-// A watch as it was saved before there were proposals.
-fn old_watch(item: Str, kind: Str, cases: Str, kept_until: Str, since: Str?) -> Text {
-  start = since.map(date => ",\"since\":\"{date}T02:00:00.000Z\"") else ""
-  "[\{{item}\},\{{old_due(kind, cases, kept_until)},\"later_starts\":[]{start}\}]"
-}
-
-fn old_due(kind: Str, cases: Str, kept_until: Str) -> Text {
-  version = if cases == "" { 1 } else { 2 }
-  "\"due\":\{\"version\":{version},\"kind\":\"{kind}\",\"cases\":[{cases}],"
-    + "\"kept_until\":\"{kept_until}\"\}"
-}
-
-const old_register = "record,id,kind,cases,kept_until,confirmed_gone_at,receipt\r\n"
-  + "document,30,letter,3,2021-01-15,2026-11-01T02:00:31.549157Z,9030\r\n"
-  + "case,3,housing,,2021-01-15,2026-11-01T02:00:31.549157Z,\r\n"
-
-// Document 30 and case 3 are in its register.
-fn write_old_folder(watches: [Text]) {
-  confirmed = `"confirmed_at":"2026-11-01T02:00:31.549157Z"`
-  entries: List<Text> = [
-    "[\{\"document\":30\},\{{old_due("letter", "3", "2021-01-15")},{confirmed},\"receipt\":9030\}]",
-    "[\{\"case\":3\},\{{old_due("housing", "", "2021-01-15")},{confirmed}\}]",
-  ]
-  write_file(
-    "office/ledger.json",
-    "\{\"watches\":[{watches.join(",")}],\"register\":[{entries.join(",")}],\"unchecked\":[]\}",
-  )
-  write_file("office/register.csv", old_register)
-}
-
 fn folder_contents() -> (Text?, Text?) {
   (read_file("office/ledger.json"), read_file("office/register.csv"))
 }
@@ -1467,13 +1440,13 @@ fn with_old_folder(scene: fn()) {
     add_approvers()
     edit_rules(`"adoption"`, `"advice": "18 months", "adoption"`)
     write_old_folder([
-      old_watch(`"document":11`, "letter", "1", "2021-01-15", "2026-12-01"),
-      old_watch(`"document":10`, "letter", "1,2", "2022-03-01", "2026-12-01"),
-      old_watch(`"case":2`, "housing", "", "2022-03-01", "2026-12-01"),
-      old_watch(`"case":1`, "housing", "", "2021-01-15", "2026-12-01"),
-      old_watch(`"case":5`, "housing", "", "2021-01-15", none),
-      old_watch(`"document":9`, "deed", "4", "2026-06-01", "2026-12-20"),
-      old_watch(`"case":4`, "advice", "", "2016-07-15", "2026-12-20"),
+      saved_document(11, "letter", [1], "2021-01-15").watched("2026-12-01"),
+      saved_document(10, "letter", [1, 2], "2022-03-01").watched("2026-12-01"),
+      saved_case(2, "housing", "2022-03-01").watched("2026-12-01"),
+      saved_case(1, "housing", "2021-01-15").watched("2026-12-01"),
+      saved_case(5, "housing", "2021-01-15").watched(none),
+      saved_document(9, "deed", [4], "2026-06-01").watched("2026-12-20"),
+      saved_case(4, "advice", "2016-07-15").watched("2026-12-20"),
     ])
     scene()
   })
@@ -1724,8 +1697,8 @@ const widened_register =
 test "an old register gains three empty cells in each row, unless it has been edited" {
   with_records([expired_case(1)], [letter(10, [1])], () => {
     write_old_folder([
-      old_watch(`"document":10`, "letter", "1", "2026-01-15", "2026-12-01"),
-      old_watch(`"case":1`, "housing", "", "2026-01-15", "2026-12-01"),
+      saved_document(10, "letter", [1], "2026-01-15").watched("2026-12-01"),
+      saved_case(1, "housing", "2026-01-15").watched("2026-12-01"),
     ])
     add_approvers()
     Peers.delete_by_hand(10)
@@ -1983,15 +1956,15 @@ const doubtful_totals: List<Text> = [
 fn with_doubtful_proposal(scene: fn()) {
   with_old_folder(() => {
     write_old_folder([
-      old_watch(`"document":11`, "letter", "2", "2022-03-01", "2026-12-01"),
-      old_watch(`"document":9`, "deed", "2", "2026-06-01", "2026-12-01"),
-      old_watch(`"document":10`, "letter", "1", "2021-01-15", "2026-12-01"),
-      old_watch(`"document":40`, "letter", "4", "2016-07-15", "2026-12-20"),
-      old_watch(`"case":12`, "advice", "", "2019-02-28", "2026-12-20"),
-      old_watch(`"case":2`, "housing", "", "2022-03-01", "2026-12-01"),
-      old_watch(`"case":1`, "housing", "", "2021-01-15", "2026-12-01"),
-      old_watch(`"case":5`, "housing", "", "2021-01-15", none),
-      old_watch(`"case":4`, "advice", "", "2016-07-15", "2026-12-20"),
+      saved_document(11, "letter", [2], "2022-03-01").watched("2026-12-01"),
+      saved_document(9, "deed", [2], "2026-06-01").watched("2026-12-01"),
+      saved_document(10, "letter", [1], "2021-01-15").watched("2026-12-01"),
+      saved_document(40, "letter", [4], "2016-07-15").watched("2026-12-20"),
+      saved_case(12, "advice", "2019-02-28").watched("2026-12-20"),
+      saved_case(2, "housing", "2022-03-01").watched("2026-12-01"),
+      saved_case(1, "housing", "2021-01-15").watched("2026-12-01"),
+      saved_case(5, "housing", "2021-01-15").watched(none),
+      saved_case(4, "advice", "2016-07-15").watched("2026-12-20"),
     ])
     expect disposal("propose") == printed(["proposal 1: waiting", doubtful_totals.join("\n")])
     scene()
@@ -2138,42 +2111,8 @@ test "a document that has been dropped isn't left out" {
   })
 }
 
-// Proposal 1 is waiting. Case 2 and document 30 have been dropped from it, and case 4 has gone.
-const ledger_with_dropped_case = `{"watches":[`
-  + `[{"document":10},{"due":{"version":2,"kind":"letter","cases":[1],"kept_until":"2021-01-15"},`
-  + `"since":"2026-12-01T02:00:00.000Z","later_starts":[],"proposal":1,"is_withdrawn":false}],`
-  + `[{"document":20},{"due":{"version":2,"kind":"letter","cases":[2],"kept_until":"2022-03-01"},`
-  + `"since":"2026-12-01T02:00:00.000Z","later_starts":[],"proposal":1,"is_withdrawn":false}],`
-  + `[{"document":21},{"due":{"version":2,"kind":"deed","cases":[2],"kept_until":"2026-06-01"},`
-  + `"since":"2026-12-01T02:00:00.000Z","later_starts":[],"proposal":1,"is_withdrawn":false}],`
-  + `[{"document":30},{"due":{"version":3,"kind":"letter","cases":[3],"kept_until":"2016-07-15"},`
-  + `"since":"2026-12-20T02:00:00.000Z","later_starts":[],"is_withdrawn":false}],`
-  + `[{"case":1},{"due":{"version":1,"kind":"housing","cases":[],"kept_until":"2021-01-15"},`
-  + `"since":"2026-12-01T02:00:00.000Z","later_starts":[],"proposal":1,"is_withdrawn":false}],`
-  + `[{"case":2},{"due":{"version":2,"kind":"housing","cases":[],"kept_until":"2022-03-01"},`
-  + `"since":"2026-12-20T02:00:00.000Z","later_starts":[],"is_withdrawn":false}],`
-  + `[{"case":3},{"due":{"version":1,"kind":"advice","cases":[],"kept_until":"2016-07-15"},`
-  + `"since":"2026-12-01T02:00:00.000Z","later_starts":[],"proposal":1,"is_withdrawn":false}]],`
-  + `"register":[`
-  + `[{"case":4},{"due":{"version":1,"kind":"housing","cases":[],"kept_until":"2021-01-15"},`
-  + `"confirmed_at":"2026-12-20T02:00:00.123456Z"}]],`
-  + `"unchecked":[],"proposals":[[1,{"records":[`
-  + `[{"document":10},{"version":2,"kind":"letter","cases":[1],"kept_until":"2021-01-15"}],`
-  + `[{"document":20},{"version":2,"kind":"letter","cases":[2],"kept_until":"2022-03-01"}],`
-  + `[{"document":21},{"version":2,"kind":"deed","cases":[2],"kept_until":"2026-06-01"}],`
-  + `[{"document":30},{"version":2,"kind":"letter","cases":[3],"kept_until":"2016-07-15"}],`
-  + `[{"case":1},{"version":1,"kind":"housing","cases":[],"kept_until":"2021-01-15"}],`
-  + `[{"case":2},{"version":1,"kind":"housing","cases":[],"kept_until":"2022-03-01"}],`
-  + `[{"case":3},{"version":1,"kind":"advice","cases":[],"kept_until":"2016-07-15"}],`
-  + `[{"case":4},{"version":1,"kind":"housing","cases":[],"kept_until":"2021-01-15"}]],`
-  + `"periods":[[{"document":"letter"},"0 years"],[{"document":"deed"},"12 years"],`
-  + `[{"case":"housing"},"6 years"],[{"case":"advice"},"18 months"]],"is_withdrawn":false}]]}`
-
-const register_with_removed_case =
-  "record,id,kind,cases,kept_until,confirmed_gone_at,receipt,proposal,approved_by,approved_at\r\n"
-    + "case,4,housing,,2021-01-15,2026-12-20T02:00:00.123456Z,,,,\r\n"
-
-// What `show 1` prints of that ledger, given the fates of case 2 and of its documents.
+// What `show 1` prints of the folder with a dropped case, given the fates of case 2 and of its
+// documents.
 fn shown_with_dropped_case(state: Str, case: Str, documents: Str) -> CommandResult {
   printed([
     "proposal 1: {state}",
@@ -2194,7 +2133,7 @@ fn shown_with_dropped_case(state: Str, case: Str, documents: Str) -> CommandResu
 
 test "a dropped case can be left out, but not one that has gone or was never in the proposal" {
   with_old_folder(() => {
-    write_file("office/ledger.json", ledger_with_dropped_case)
+    write_folder_with_dropped_case()
     remove_file("office/register.csv")
     expect disposal("show 1")
       == shown_with_dropped_case("waiting", "dropped", "grace ends 2026-12-31")
@@ -2225,8 +2164,7 @@ test "a dropped case can be left out, but not one that has gone or was never in 
 
 test "a case that's left out after a later approval is proposed again once that's withdrawn" {
   with_old_folder(() => {
-    write_file("office/ledger.json", ledger_with_dropped_case)
-    write_file("office/register.csv", register_with_removed_case)
+    write_folder_with_dropped_case()
     case_and_letter = """
       case housing (6 years): 1, kept until 2022-03-01 to 2022-03-01
       document letter (0 years): 1, kept until 2016-07-15 to 2016-07-15
@@ -2258,7 +2196,7 @@ test "a case that's left out after a later approval is proposed again once that'
 
 test "a withdrawal is refused if the register has been edited" {
   with_old_folder(() => {
-    write_file("office/ledger.json", ledger_with_dropped_case)
+    write_folder_with_dropped_case()
     write_file("office/register.csv", register_with_removed_case.replace("01-15", "01-16"))
     expect_refused("withdraw 1", "edited")
   })
