@@ -14,7 +14,7 @@ import ./samples {
   chain_of_three, closed_on, expired_case, held, hold_until, letter, open_case, rules_json, today,
 }
 import ./support/fake_servers {
-  DateHeader, FakeServers, Slip, Twist, case_json, client_name, document_json,
+  DateHeader, FakeServers, Fault, Slip, case_json, client_name, document_json,
 }
 import ./support/register_rows {
   approvals_in_register, dates_in_register, records_in_register, register_rows, registered,
@@ -308,10 +308,10 @@ test "a listing that's out of date doesn't lose a deletion" {
 test "a failed deletion isn't registered, and is requested again" {
   with_records([expired_case(1)], [letter(10, [1])], () => {
     pass_grace_period()
-    Peers.set_mishap(:deletions_fail)
+    Peers.start_fault(:deletions_fail)
     expect disposal("run").exit_code == 1 and registered("document") == []
 
-    Peers.set_mishap(none)
+    Peers.mend()
     expect disposal("run").exit_code == 0 and registered("document") == ["document 10"]
   })
 }
@@ -319,7 +319,7 @@ test "a failed deletion isn't registered, and is requested again" {
 test "a receipt isn't believed while the server still has the document" {
   with_records([expired_case(1)], [letter(10, [1])], () => {
     pass_grace_period()
-    Peers.set_mishap(:deleted_documents_stay)
+    Peers.start_fault(:deleted_documents_stay)
     expect disposal("run").exit_code == 1 and registered("document") == []
   })
 }
@@ -346,7 +346,7 @@ test "a hold cancels a pending deletion, and one that's too late to cancel is st
       expect disposal("run").exit_code == 0
       expect Peers.in_state(:active) == [10] and registered("document") == []
     } else {
-      Peers.set_mishap(:too_late_to_cancel)
+      Peers.start_fault(:too_late_to_cancel)
       result = disposal("run")
       expect result.exit_code == 1 and result.stderr.contains("can't restore it")
       expect registered("document") == ["document 10"]
@@ -383,7 +383,7 @@ test "a hold that a recheck finds cancels a deletion before the run's next reque
 test "a run goes on polling for a deletion after a call about it has failed" {
   with_records([expired_case(1)], [letter(10, [1])], () => {
     pass_grace_period()
-    Peers.twist("GET deletions 10", :call_fails)
+    Peers.start_fault_at("GET deletions 10", :call_fails)
     expect disposal("run") == CommandResult {
       exit_code: 1,
       stdout: "document 10: deleted, with receipt 5010\ncase 1: removed\n",
@@ -397,9 +397,9 @@ test "a hold cancels a deletion, though a call about it has failed" {
     pass_grace_period()
     Peers.set_deletion_time(2h)
     if each(true, false) {
-      Peers.twist("GET deletions 10", :call_fails)
+      Peers.start_fault_at("GET deletions 10", :call_fails)
     } else {
-      Peers.twist("PUT deletions 10", :answer_is_lost)
+      Peers.start_fault_at("PUT deletions 10", :answer_is_lost)
     }
 
     (result, _) = tasks.all(
@@ -417,7 +417,7 @@ test "a hold cancels a deletion, though a call about it has failed" {
 test "a killed run's request that's carried out late is canceled for a hold, or else followed up" {
   with_records([expired_case(1)], [letter(10, [1])], () => {
     pass_grace_period()
-    Peers.twist("GET documents 10", :late_request(10))
+    Peers.start_fault_at("GET documents 10", :late_request(10))
     if each(true, false) {
       Peers.put_after_listing([held(expired_case(1))])
       expect disposal("run") == printed(["document 10: restored, as it has to be kept"])
@@ -455,7 +455,7 @@ test "a hold that came after the deletion is reported" {
 test "a hold that comes too late to cancel is reported by the run that polls, and only once" {
   with_records([expired_case(1), open_case(2)], [letter(10, [1])], () => {
     drop_grace_period()
-    Peers.set_mishap(:too_late_to_cancel)
+    Peers.start_fault(:too_late_to_cancel)
 
     changes: List<Case> = if each(true, false) {
       [held(expired_case(1))]
@@ -480,10 +480,10 @@ test "a loss that a run couldn't look for is reported by the next" {
     pass_grace_period()
     Peers.set_deletion_time(0s)
     Peers.put_after_call("GET deletions 10", [held(expired_case(1))])
-    Peers.set_mishap(:cases_stop_after_a_deletion)
+    Peers.start_fault_at("PUT deletions 10", :cases_are_down)
     expect disposal("run").exit_code == 3 and registered("document") == ["document 10"]
 
-    Peers.set_mishap(none)
+    Peers.mend()
     result = disposal("run")
     expect result.exit_code == 1 and result.stderr.contains("10: already deleted, though case 1")
   })
@@ -571,7 +571,7 @@ test "a case stays while a deletion is pending, has failed or can't be confirmed
     pass_grace_period()
     match each(0..3) {
       0 => Peers.set_deletion_time(2h)
-      1 => Peers.set_mishap(:deletions_fail)
+      1 => Peers.start_fault(:deletions_fail)
       else => {
         _ = disposal("--wait 0s run")
         wait(1m)
@@ -651,7 +651,7 @@ test "linked cases that are left after a failure are still linked" {
     expect disposal("run").exit_code == 1 and Peers.case_ids() == [1, 2, 3]
 
     set_peer_behavior("documents", Behavior { path: "/documents?case=2" })
-    Peers.set_mishap(:removal_fails(2))
+    Peers.start_fault_at("DELETE cases 2", :call_fails)
     expect disposal("run").exit_code == 1 and Peers.case_ids() == [1, 2]
   })
 }
@@ -674,14 +674,14 @@ test "a removal that can't be confirmed isn't taken for a hold on the linked cas
   cases = [expired_case(1, linked: [2]), expired_case(2, linked: [1])]
   with_records(cases, [letter(10, [1])], () => {
     pass_grace_period()
-    Peers.set_mishap(:removed_cases_fail_to_load)
+    Peers.start_fault(:removed_cases_fail_to_load)
     expect disposal("run") == CommandResult {
       exit_code: 1,
       stdout: "document 10: deleted, with receipt 5010\n",
       stderr: "disposal: case 2: can't confirm its removal: the peer responded with 500\n",
     }
 
-    Peers.set_mishap(none)
+    Peers.mend()
     expect disposal("run") == printed(["case 2: removed", "case 1: removed"])
   })
 }
@@ -1191,7 +1191,7 @@ test "whatever fails, a document that's lost to a hold is reported" {
   set_time_limit(120s)
   with_records([expired_case(1)], [letter(10, [1])], () => {
     pass_grace_period()
-    Peers.set_mishap(:too_late_to_cancel)
+    Peers.start_fault(:too_late_to_cancel)
     Peers.put_after_call("PUT deletions 10", [held(expired_case(1))])
     var errors = simulate(() => disposal("run")).stderr
 
@@ -1258,14 +1258,20 @@ fn play(event: Event) {
     :set_document_hold(id, is_held) => set_document_hold(id, is_held)
     :link(from, to) => link_cases(from, to)
     :share(document, case) => share_document(document, case)
-    :deletions_fail(do_fail) => Peers.set_mishap(if do_fail { :deletions_fail } else { none })
-    :too_late_to_cancel => Peers.set_mishap(:too_late_to_cancel)
+    :deletions_fail(do_fail) => {
+      Peers.mend()
+      if do_fail { Peers.start_fault(:deletions_fail) }
+    }
+    :too_late_to_cancel => {
+      Peers.mend()
+      Peers.start_fault(:too_late_to_cancel)
+    }
   }
 }
 
 // Ends a story, so that everything can go.
 fn lift_holds_and_mend_servers() {
-  Peers.set_mishap(none)
+  Peers.mend()
   for id in 1..=3 { set_case_hold(id, is_held: false) }
   for id in 10..=12 { set_document_hold(id, is_held: false) }
 }
@@ -1317,16 +1323,16 @@ test "a pending deletion is canceled exactly if its document comes to be kept" (
 // A run in the next test makes about this many calls.
 const calls_in_a_run = 50
 
-fn draw_twist(edit rng: random.Rng) -> (Int, Twist) {
+fn plan_drawn_fault(edit rng: random.Rng) {
   id = 10 + rng.below(4)
-  twists: List<Twist> = [
+  faults: List<Fault> = [
     :call_fails,
     :answer_is_lost,
     :late_request(id),
     :reads_fail(id),
-    :cases_go_down,
+    :cases_are_down,
   ]
-  (1 + rng.below(calls_in_a_run), twists[rng.below(twists.size)])
+  Peers.start_fault_ahead(1 + rng.below(calls_in_a_run), faults[rng.below(faults.size)])
 }
 
 // Generated parameters lean toward small numbers, and would leave the end of the run untried.
@@ -1346,13 +1352,13 @@ test "whenever a run reads a hold, and whatever else fails, it tries to cancel w
     Peers.set_deletion_time(2h)
     if rng.below(3) == 0 {
       // This leaves the deletions pending, and case 4's removal to be confirmed.
-      Peers.twist("DELETE cases 4", :answer_is_lost)
+      Peers.start_fault_at("DELETE cases 4", :answer_is_lost)
       run_without_polling()
     }
 
-    twists = List.filled_by(rng.below(5), _ => draw_twist(edit rng))
-    from_call = if rng.below(5) == 0 { 1 } else { rng.below(calls_in_a_run) }
-    Peers.plan_hold(items[rng.below(items.size)], from_call, twists)
+    for _ in 0..rng.below(5) { plan_drawn_fault(edit rng) }
+    calls_ahead = if rng.below(5) == 0 { 1 } else { rng.below(calls_in_a_run) }
+    Peers.plan_hold(items[rng.below(items.size)], calls_ahead)
     _ = disposal("--wait {rng.below(2)}s run")
     expect Peers.neglected_deletions() == []
   })
@@ -1748,7 +1754,7 @@ test "a case that a failed removal leaves behind keeps its linked case's date, a
     add_approvers()
     pass_grace_period()
     approve_next(1)
-    Peers.twist("DELETE cases 1", :call_fails)
+    Peers.start_fault_at("DELETE cases 1", :call_fails)
     expect disposal("run").exit_code == 1 and Peers.case_ids() == [1]
 
     expect disposal("plan")
@@ -1779,7 +1785,7 @@ test "wherever the removal of linked cases stops, they all go with the date that
     each([[1, 2], [2, 3], [3, 4]], [[1, 4], [2, 4], [3, 4]], [[1, 3], [3, 2], [2, 4], [4, 1]])
   with_one_late_case(links, each(1..=4), () => {
     for _ in 0..2 {
-      Peers.twist("DELETE cases {each(1..=4)}", each(:call_fails, :answer_is_lost))
+      Peers.start_fault_at("DELETE cases {each(1..=4)}", each(:call_fails, :answer_is_lost))
     }
 
     for _ in 0..3 { run_and_poll() }
@@ -1829,7 +1835,7 @@ fn with_pending_deletions(scene: fn()) {
 
 test "a deletion keeps the approval that it was requested under, whatever comes too late" {
   with_pending_deletions(() => {
-    Peers.set_mishap(:too_late_to_cancel)
+    Peers.start_fault(:too_late_to_cancel)
     match each(0..4) {
       0 => set_case_hold(1, is_held: true)
       1 => edit_document(10)
@@ -2503,7 +2509,7 @@ test "leaving a case out cancels its document's pending deletion, and no other" 
 
 test "a deletion that leaving out came too late for is reported, and keeps its own approval" {
   with_left_out_deletion(() => {
-    if each(true, false) { Peers.set_mishap(:too_late_to_cancel) } else { wait(2m) }
+    if each(true, false) { Peers.start_fault(:too_late_to_cancel) } else { wait(2m) }
     result = disposal("run")
     expect result.exit_code == 1
     expect result.stderr.contains("document 20: already deleted, though case 2 now has to be kept")
@@ -2520,7 +2526,7 @@ test "leaving a case out cancels a linked case's pending deletion, or reports th
       expect result.exit_code == 0 and Peers.in_state(:active) == [10, 20]
       expect result.stdout.contains("document 10: restored, as a linked case was left out\n")
     } else {
-      if each(true, false) { Peers.set_mishap(:too_late_to_cancel) } else { wait(2m) }
+      if each(true, false) { Peers.start_fault(:too_late_to_cancel) } else { wait(2m) }
       result = disposal("run")
       expect result.exit_code == 1
       expect result.stderr.contains("10: already deleted, though case 1 now has to be kept")
@@ -2542,13 +2548,13 @@ test "a removal is reported if the case turns out to be linked to a left-out one
     link_cases(1, 2)
     run_and_poll()
     approve_next(1)
-    Peers.set_mishap(:removed_cases_fail_to_load)
+    Peers.start_fault(:removed_cases_fail_to_load)
     run_and_poll()
     for command in ["withdraw 1", "propose", "approve 2 --by director --except 1"] {
       expect disposal(command).exit_code == 0
     }
 
-    Peers.set_mishap(none)
+    Peers.mend()
     expect disposal("run").stderr
       == "disposal: case 2: already deleted, though case 1 now has to be kept\n"
   })

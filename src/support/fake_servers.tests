@@ -24,7 +24,6 @@ pub shared type FakeServers {
   quarantined_at: Map<Int, Moment> = Map(),
   grace: Duration = 720h,
   deletion_time: Duration = 3s,
-  mishap: Mishap? = none,
   // By server. One that isn't here agrees with the command's clock.
   date_headers: Map<Text, DateHeader> = Map(),
   // Staff save these just after the cases are next listed.
@@ -32,13 +31,11 @@ pub shared type FakeServers {
   were_cases_listed: Bool = false,
   // Staff save these just after the call that has this key, such as "GET deletions 10".
   changes_after_call: Map<Text, List<Case>> = Map(),
-  // Each of these happens once, as the call that has its key arrives.
-  twists: Map<Text, Twist> = Map(),
-  // So does each of these, by the number of the call. Health checks aren't counted.
-  numbered_twists: Map<Int, Twist> = Map(),
+  faults: Set<Fault> = Set(),
+  // Each of these starts as its call arrives.
+  planned_faults: Map<Call, Fault> = Map(),
+  // Health checks aren't counted.
   calls: Int = 0,
-  are_cases_down: Bool = false,
-  failing_reads: Set<Int> = Set(),
   // From the call with this number, the record gets a hold just before the command next reads it.
   coming_hold: (Int, Item)? = none,
   is_hold_in_listing: Bool = false,
@@ -48,24 +45,24 @@ pub shared type FakeServers {
   tried_to_cancel: Set<Int> = Set(),
 }
 
-pub type Twist =
+pub type Fault =
+  // These three happen once.
   | call_fails
   | answer_is_lost
   // The server gets round to a killed run's request to delete this document.
   | late_request(Int)
-  | cases_go_down
-  // From now on, neither this document nor its deletion can be read, except in the full list.
+  // The rest last until the servers are mended.
+  | cases_are_down
+  // Neither this document nor its deletion can be read, except in the full list.
   | reads_fail(Int)
-
-pub type DateHeader = ahead_by(Duration) | missing | garbled
-
-pub type Mishap =
+  | removed_cases_fail_to_load
   | deletions_fail
   | deleted_documents_stay
   | too_late_to_cancel
-  | removal_fails(Int)
-  | removed_cases_fail_to_load
-  | cases_stop_after_a_deletion
+
+type Call = named(Text) | numbered(Int)
+
+pub type DateHeader = ahead_by(Duration) | missing | garbled
 
 pub fn FakeServers.new() -> FakeServers { FakeServers {} }
 
@@ -92,8 +89,6 @@ pub fn FakeServers.set_grace(edit self, grace: Duration) { @grace = grace }
 
 pub fn FakeServers.set_deletion_time(edit self, time: Duration) { @deletion_time = time }
 
-pub fn FakeServers.set_mishap(edit self, mishap: Mishap?) { @mishap = mishap }
-
 pub fn FakeServers.set_date_header(edit self, server: Str, header: DateHeader) {
   @date_headers[server] = header
 }
@@ -112,13 +107,22 @@ pub fn FakeServers.put_after_call(edit self, call: Str, cases: [Case]) {
   @changes_after_call[call] = copy cases
 }
 
-pub fn FakeServers.twist(edit self, call: Str, twist: Twist) { @twists[call] = twist }
+pub fn FakeServers.start_fault(edit self, fault: Fault) { _ = @faults.add(fault) }
 
-// Begins to count calls, for a hold on `item` and for the twists.
-pub fn FakeServers.plan_hold(edit self, item: Item, from_call: Int, twists: [(Int, Twist)]) {
-  @calls = 0
-  @coming_hold = (from_call, item)
-  @numbered_twists = Map.of_pairs(twists)
+// Starts the fault at the next call that has this key, such as "GET deletions 10".
+pub fn FakeServers.start_fault_at(edit self, call: Str, fault: Fault) {
+  @planned_faults[:named(call)] = fault
+}
+
+// The next call is 1 ahead.
+pub fn FakeServers.start_fault_ahead(edit self, calls_ahead: Int, fault: Fault) {
+  @planned_faults[:numbered(@calls + calls_ahead)] = fault
+}
+
+pub fn FakeServers.mend(edit self) { @faults = Set() }
+
+pub fn FakeServers.plan_hold(edit self, item: Item, calls_ahead: Int) {
+  @coming_hold = (@calls + calls_ahead, item)
 }
 
 // Returns the deletions that the command left alone, though it had read a hold that covers them.
@@ -172,9 +176,6 @@ pub FakeServers is Peers {
   fn respond(edit self, request: PeerRequest) -> FakeResponse {
     if request.header("authorization") != "Bearer {request.peer}-token" { return status(401) }
 
-    is_stopped = @mishap == :cases_stop_after_a_deletion and not @deletions.is_empty()
-    if request.peer == "cases" and is_stopped { return status(500) }
-
     @finish_deletions(request.at)
     if request.route is not [_, "cases"]
         and @were_cases_listed
@@ -183,18 +184,19 @@ pub FakeServers is Peers {
     }
 
     @were_cases_listed = request.route is [_, "cases"]
-    twist = @next_twist(request)
+    if request.route is not [_, "health"] { @start_planned_fault(request) }
+    @carry_out_late_requests(request.at)
     if request.route is ["DELETE", "documents", id, "quarantine"] {
       _ = @tried_to_cancel.add(number(id))
     }
 
-    if twist is some(:call_fails) or @is_failing(request) { return status(500) }
-    if twist is not some(:answer_is_lost) { @show_hold(request) }
+    does_call_fail = @faults.swap_remove(:call_fails)
+    is_answer_lost = @faults.swap_remove(:answer_is_lost)
+    if does_call_fail or @is_failing(request) { return status(500) }
+    if not is_answer_lost { @show_hold(request) }
 
     response = match request.route {
       ["GET", "cases"] => page(@cases, request, case => case_json(case, @slips))
-      ["GET", "cases", id]
-        if @mishap == :removed_cases_fail_to_load and not @cases.has(number(id)) => status(500)
       ["GET", "cases", id] => one(@cases.get(number(id)).map(case => case_json(case, @slips)))
       ["GET", "documents", id] => @describe_document(number(id))
       ["PUT", "deletions", id] => @start_deletion(number(id), request)
@@ -212,35 +214,37 @@ pub FakeServers is Peers {
     }
 
     if @changes_after_call.swap_remove(request.route.join(" ")) is some(cases) { @put(cases) }
-    if twist is some(:answer_is_lost) { status(500) } else { response }
+    if is_answer_lost { status(500) } else { response }
   }
 }
 
-fn FakeServers.next_twist(edit self, request: PeerRequest) -> Twist? {
-  if request.route is [_, "health"] { return none }
-
+fn FakeServers.start_planned_fault(edit self, request: PeerRequest) {
   @calls += 1
-  twist = try (@twists.swap_remove(request.route.join(" ")) else @numbered_twists.get(@calls))
-  match twist {
-    :late_request(id) => if @documents.get(id)?.state == :quarantined
-        and @documents[id].holds == [] {
-      @begin_deleting(id, request.at)
-    }
-    :cases_go_down => @are_cases_down = true
-    :reads_fail(id) => _ = @failing_reads.add(id)
-    :call_fails | :answer_is_lost => {}
-  }
+  named = @planned_faults.swap_remove(:named(request.route.join(" ")))
+  numbered = @planned_faults.swap_remove(:numbered(@calls))
+  if (named else numbered) is some(fault) { @start_fault(fault) }
+}
 
-  twist
+fn FakeServers.carry_out_late_requests(edit self, now: Moment) {
+  for fault in @faults.keys() {
+    :late_request(id) = fault else continue
+    _ = @faults.swap_remove(fault)
+    if @documents.get(id)?.state == :quarantined and @documents[id].holds == [] {
+      @begin_deleting(id, now)
+    }
+  }
 }
 
 fn FakeServers.is_failing(self, request: PeerRequest) -> Bool {
-  if request.peer == "cases" { return @are_cases_down }
+  if request.peer == "cases" {
+    is_removed = request.route is ["GET", "cases", id] and not @cases.has(number(id))
+    return @faults.has(:cases_are_down) or (is_removed and @faults.has(:removed_cases_fail_to_load))
+  }
 
   match request.route {
-    ["GET", _, id] => @failing_reads.has(number(id))
+    ["GET", _, id] => @faults.has(:reads_fail(number(id)))
     ["GET", "documents"] if request.query.has("case") =>
-      @documents_for(request.query.get("case")).any((id, _) => @failing_reads.has(id))
+      @documents_for(request.query.get("case")).any((id, _) => @faults.has(:reads_fail(id)))
     else => false
   }
 }
@@ -310,7 +314,7 @@ fn FakeServers.set_state(
 ) -> FakeResponse {
   edit document = @documents.get(id) else return status(410)
   if not has_version(request, document.version) { return status(412) }
-  if document.state is :deleting and @mishap == :too_late_to_cancel { return status(409) }
+  if document.state is :deleting and @faults.has(:too_late_to_cancel) { return status(409) }
 
   _ = @deletions.swap_remove(id)
   @quarantined_at[id] = request.at
@@ -354,7 +358,6 @@ fn FakeServers.documents_for(self, case: Str?) -> Map<Int, Document> {
 fn FakeServers.remove_case(edit self, id: Int, request: PeerRequest) -> FakeResponse {
   case = @cases.get(id) else return status(204)
   if not has_version(request, case.version) { return status(412) }
-  if @mishap == :removal_fails(id) { return status(500) }
 
   today = time.date(request.at)
   expect not @must_keep_case(id, today)
@@ -372,12 +375,12 @@ fn FakeServers.remove_case(edit self, id: Int, request: PeerRequest) -> FakeResp
 fn FakeServers.finish_deletions(edit self, now: Moment) {
   for id, deletion in copy @deletions {
     if not (deletion is :pending(until) and until <= now) { continue }
-    if @mishap == :deletions_fail {
+    if @faults.has(:deletions_fail) {
       @deletions[id] = :failed
       @documents[id].state = :quarantined
     } else {
       @deletions[id] = :done
-      if @mishap != :deleted_documents_stay { _ = @documents.swap_remove(id) }
+      if not @faults.has(:deleted_documents_stay) { _ = @documents.swap_remove(id) }
     }
   }
 }
