@@ -3,6 +3,7 @@ import json
 import time { Date }
 import server/scenarios { FakeResponse, PeerRequest, Peers }
 import ../records { Case, CaseId, Document, DocumentId, DocumentState, Hold, Item }
+import ./planned_hold { PlannedHold }
 
 // Every record that the fakes send has this name in it.
 pub const client_name = "Philippa Okonkwo"
@@ -19,30 +20,26 @@ pub shared type FakeServers {
   documents: Map<Int, Document> = Map(),
   slips: List<Slip> = [],
   deletions: Map<Int, Deletion> = Map(),
+  quarantined_at: Map<Int, Moment> = Map(),
   // Each destruction that was accepted, with its version.
   requests: List<(Item, Int)> = [],
-  quarantined_at: Map<Int, Moment> = Map(),
+
   grace: Duration = 720h,
   deletion_time: Duration = 3s,
   // By server. One that isn't here agrees with the command's clock.
   date_headers: Map<Text, DateHeader> = Map(),
+  faults: Set<Fault> = Set(),
+
   // Staff save these just after the cases are next listed.
   late_changes: (List<Case>, List<Document>, List<Slip>)? = none,
   were_cases_listed: Bool = false,
   // Staff save these just after the call that has this key, such as "GET deletions 10".
   changes_after_call: Map<Text, List<Case>> = Map(),
-  faults: Set<Fault> = Set(),
   // Each of these starts as its call arrives.
   planned_faults: Map<Call, Fault> = Map(),
   // Health checks aren't counted.
   calls: Int = 0,
-  // From the call with this number, the record gets a hold just before the command next reads it.
-  coming_hold: (Int, Item)? = none,
-  is_hold_in_listing: Bool = false,
-  was_hold_read: Bool = false,
-  // The pending deletions that the command ought to have tried to cancel, and those that it did.
-  to_cancel: Set<Int> = Set(),
-  tried_to_cancel: Set<Int> = Set(),
+  planned_hold: PlannedHold? = none,
 }
 
 pub type Fault =
@@ -122,12 +119,11 @@ pub fn FakeServers.start_fault_ahead(edit self, calls_ahead: Int, fault: Fault) 
 pub fn FakeServers.mend(edit self) { @faults = Set() }
 
 pub fn FakeServers.plan_hold(edit self, item: Item, calls_ahead: Int) {
-  @coming_hold = (@calls + calls_ahead, item)
+  @planned_hold = PlannedHold(item, @calls + calls_ahead)
 }
 
-// Returns the deletions that the command left alone, though it had read a hold that covers them.
 pub fn FakeServers.neglected_deletions(self) -> List<Int> {
-  @to_cancel.difference(@tried_to_cancel).keys()
+  @planned_hold?.neglected_deletions() else panic("a hold was planned")
 }
 
 // Someone else deletes the document, and the server has a receipt for it.
@@ -186,14 +182,15 @@ pub FakeServers is Peers {
     @were_cases_listed = request.route is [_, "cases"]
     if request.route is not [_, "health"] { @start_planned_fault(request) }
     @carry_out_late_requests(request.at)
-    if request.route is ["DELETE", "documents", id, "quarantine"] {
-      _ = @tried_to_cancel.add(number(id))
+    if request.route is ["DELETE", "documents", id, "quarantine"]
+        and edit @planned_hold is some(hold) {
+      hold.note_canceling(number(id))
     }
 
     does_call_fail = @faults.swap_remove(:call_fails)
     is_answer_lost = @faults.swap_remove(:answer_is_lost)
     if does_call_fail or @is_failing(request) { return status(500) }
-    if not is_answer_lost { @show_hold(request) }
+    if not is_answer_lost { @show_planned_hold(request) }
 
     response = match request.route {
       ["GET", "cases"] => page(@cases, request, case => case_json(case, @slips))
@@ -249,41 +246,16 @@ fn FakeServers.is_failing(self, request: PeerRequest) -> Bool {
   }
 }
 
-// Places the coming hold if this call reads its record. A list is only read once it has ended.
-fn FakeServers.show_hold(edit self, request: PeerRequest) {
-  is_listing = request.route is [_, "cases"]
-  after_id = if is_listing { number(request.query.get("after")) } else { none }
-  read: Item? = match request.route {
-    ["GET", "cases", id] => :case(CaseId(number(id)))
-    ["GET", "documents", id] => :document(DocumentId(number(id)))
-    else => none
-  }
+fn FakeServers.show_planned_hold(edit self, request: PeerRequest) {
+  var hold = @planned_hold else return
+  if hold.arrives_with(request, @calls) { @place_hold(hold.item) }
 
-  var is_first_read = false
-  if copy @coming_hold is some((from_call, item)) and @calls >= from_call {
-    if read == item or (after_id == 0 and item is :case(_)) {
-      @coming_hold = none
-      @place_hold(item)
-      @is_hold_in_listing = is_listing
-      is_first_read = not is_listing
-    }
-  }
-
-  if @is_hold_in_listing and after_id is some(last) and @cases.all((id, _) => id <= last) {
-    @is_hold_in_listing = false
-    is_first_read = true
-  }
-
-  // A deletion that begins after that can only be known of when its document is read.
-  @was_hold_read = @was_hold_read or is_first_read
-  for id, document in copy @documents {
-    is_known = is_first_read or (@was_hold_read and read == :document(document.id))
-    if is_known
-        and document.state is :deleting
-        and @must_keep_document(document, time.date(request.at)) {
-      _ = @to_cancel.add(id)
-    }
-  }
+  ends_case_list = request.route is [_, "cases"]
+    and @cases.all((id, _) => id <= number(request.query.get("after")))
+  unwanted =
+    @in_state(:deleting).filter(id => @must_keep_document(@documents[id], time.date(request.at)))
+  hold.note_answer(request, ends_case_list, unwanted)
+  @planned_hold = hold
 }
 
 fn FakeServers.place_hold(edit self, item: Item) {

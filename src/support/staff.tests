@@ -1,7 +1,7 @@
 // What staff do to the records. Each gives a record a new version, unless it has gone.
 import server/scenarios { Peers }
-import /src/records { Case, CaseId, Document, Hold }
-import /src/samples { open_ended_hold }
+import ../records { Case, CaseId, Document, Hold }
+import ../samples { open_ended_hold }
 import ./fake_servers { FakeServers }
 
 with scenarios, Peers = FakeServers.new()
