@@ -13,8 +13,16 @@ import ./records { Case, CaseId, Document, DocumentId, Item }
 import ./samples {
   chain_of_three, closed_on, expired_case, held, hold_until, letter, open_case, rules_json, today,
 }
+import ./support/commands {
+  approve_next, change_second_case, expect_refused, fates, leave_out_second_case, pass_grace_period,
+  run_and_poll, run_without_polling,
+}
 import ./support/fake_servers {
   DateHeader, FakeServers, Fault, Slip, case_json, client_name, document_json,
+}
+import ./support/offices {
+  doubtful_totals, expect_register_matches_servers, with_approvers, with_document_approved_apart,
+  with_doubtful_proposal, with_office, with_old_folder, with_pending_deletions, with_two_cases,
 }
 import ./support/register_rows {
   approvals_in_register, dates_in_register, records_in_register, register_rows, registered,
@@ -24,13 +32,14 @@ import ./support/saved_folders {
   old_register, register_with_removed_case, saved_case, saved_document,
   write_folder_with_dropped_case, write_old_folder,
 }
-import ./support/staff {
-  edit_case, edit_document, link_cases, set_case_hold, set_document_hold, share_document,
+import ./support/staff { edit_case, edit_document, link_cases, set_case_hold, set_document_hold }
+import ./support/stories {
+  Event, Events, OfficeCase, Stage, lift_holds_and_mend_servers, play, run_with_changes,
 }
 
 with scenarios, Peers = FakeServers.new()
 
-fn with_records(cases: [Case], documents: [Document], scene: fn()) {
+pub fn with_records(cases: [Case], documents: [Document], scene: fn()) {
   Peers.put(cases, documents)
   variables: [Str] = [
     "CASES_URL={peer_address("cases")}",
@@ -47,16 +56,16 @@ fn with_records(cases: [Case], documents: [Document], scene: fn()) {
   )
 }
 
-fn disposal(command: Str) -> CommandResult { run_command("--folder office {command}") }
-
-fn printed(lines: [Str]) -> CommandResult {
-  CommandResult { stdout: lines.map(line => "{line}\n").join("") }
+// There are no settings for the servers either.
+pub fn without_servers(scene: fn()) {
+  scenarios.run(main, autostart: false, files: [("office/rules.json", rules_json)], scene)
 }
 
-// These runs may leave records unfinished, but have to reach their end.
-fn run_and_poll() { expect disposal("run").exit_code <= 1 }
+pub fn disposal(command: Str) -> CommandResult { run_command("--folder office {command}") }
 
-fn run_without_polling() { expect disposal("--wait 0s run").exit_code <= 1 }
+pub fn printed(lines: [Str]) -> CommandResult {
+  CommandResult { stdout: lines.map(line => "{line}\n").join("") }
+}
 
 // ## Planning
 
@@ -186,12 +195,6 @@ test "nothing is touched if the register can't be kept" {
 }
 
 // ## Deleting documents
-
-// Quarantines what's due, and lets the grace period pass.
-fn pass_grace_period() {
-  _ = disposal("run")
-  wait(30 * day)
-}
 
 test "a document is deleted once the grace period is over, and not before" {
   with_records([expired_case(1)], [letter(10, [1])], () => {
@@ -875,7 +878,8 @@ test "a field that may be null may be left out" {
 }
 
 type Place = Int where 0 <= it <= 3
-data DrawnSlip { is_case: Bool, record: Place, field: Few, value: u8 }
+type FieldPlace = Int where 0 <= it <= 2
+data DrawnSlip { is_case: Bool, record: Place, field: FieldPlace, value: u8 }
 type DrawnSlips = List<DrawnSlip> where 1 <= it.size <= 4
 
 fn fields_of(item: Item) -> List<Text> {
@@ -892,31 +896,6 @@ fn DrawnSlip.slip(self) -> Slip {
   field = fields_of(item)[@field]
   values = bad_values(field)
   Slip { item, field, value: values[Int(@value) % values.size] }
-}
-
-type Stage = before_quarantine | in_quarantine | before_recheck | while_polling | left_pending
-
-// Changes the records at this stage of their disposal, and returns the first run that can see that.
-fn run_with_changes(stage: Stage, cases: [Case], slips: [Slip]) -> CommandResult {
-  Peers.set_deletion_time(2m)
-  if stage is not :before_quarantine { pass_grace_period() }
-  if stage is :left_pending { _ = disposal("--wait 0s run") }
-  match stage {
-    :before_quarantine | :in_quarantine | :left_pending => Peers.put(cases, slips: slips)
-    :before_recheck => Peers.put_after_listing(cases, slips: slips)
-    :while_polling => {
-      (result, _) = tasks.all(
-        () => disposal("run"),
-        () => {
-          _ = tasks.sleep(10s)
-          Peers.put(cases, slips: slips)
-        },
-      )
-      return result
-    }
-  }
-
-  disposal("run")
 }
 
 test "whenever records can't be read, they keep just what a hold would, and other holds work" (
@@ -1090,22 +1069,9 @@ test "whatever a run has to do, it does it if both clocks agree, and otherwise c
 //
 // The fakes refuse any deletion that breaks a rule, so these tests only have to check the end.
 
-// Cases 1 and 2 are linked and expired. Case 1 shares document 12 with case 3, which is open.
-fn with_office(scene: fn()) {
-  cases = [expired_case(1, linked: [2]), expired_case(2, linked: [1]), open_case(3)]
-  with_records(cases, [letter(10, [1]), letter(11, [1, 2]), letter(12, [1, 3])], scene)
-}
-
 fn saved_ledger() -> Ledger {
   text = read_file("office/ledger.json") else panic("every run leaves a ledger")
   json.decode_saved<Ledger>(text) catch _ { panic("the ledger is never left damaged") }
-}
-
-fn expect_register_matches_servers() {
-  gone_documents = [10, 11, 12].filter(id => not Peers.document_ids().has(id))
-  gone_cases = [1, 2, 3].filter(id => not Peers.case_ids().has(id))
-  expect registered("document").sorted() == gone_documents.map(id => "document {id}")
-  expect registered("case").sorted() == gone_cases.map(id => "case {id}")
 }
 
 // Nothing in the office is on hold, so whatever fails, a run has no loss to report.
@@ -1228,52 +1194,6 @@ test "of two runs at once, one does the work and the other leaves" {
     expect Peers.case_ids() == [3]
     expect_register_matches_servers()
   })
-}
-
-type Few = Int where 0 <= it <= 2
-type OfficeCase = Int where 1 <= it <= 3
-type OfficeDocument = Int where 10 <= it <= 12
-
-// What staff and the servers may do between runs, to the office's three cases and three documents.
-// Lifting a hold that isn't there still gives the record a new version, so stories have edits too.
-type Event =
-  | run
-  | run_without_polling
-  | next_month
-  | set_case_hold(OfficeCase, Bool)
-  | set_document_hold(OfficeDocument, Bool)
-  | link(OfficeCase, OfficeCase)
-  | share(OfficeDocument, OfficeCase)
-  | deletions_fail(Bool)
-  | too_late_to_cancel
-
-type Events = List<Event> where it.size <= 14
-
-fn play(event: Event) {
-  match event {
-    :run => run_and_poll()
-    :run_without_polling => run_without_polling()
-    :next_month => wait(31 * day)
-    :set_case_hold(id, is_held) => set_case_hold(id, is_held)
-    :set_document_hold(id, is_held) => set_document_hold(id, is_held)
-    :link(from, to) => link_cases(from, to)
-    :share(document, case) => share_document(document, case)
-    :deletions_fail(do_fail) => {
-      Peers.mend()
-      if do_fail { Peers.start_fault(:deletions_fail) }
-    }
-    :too_late_to_cancel => {
-      Peers.mend()
-      Peers.start_fault(:too_late_to_cancel)
-    }
-  }
-}
-
-// Ends a story, so that everything can go.
-fn lift_holds_and_mend_servers() {
-  Peers.mend()
-  for id in 1..=3 { set_case_hold(id, is_held: false) }
-  for id in 10..=12 { set_document_hold(id, is_held: false) }
 }
 
 test "whatever staff do between runs, everything goes in the end and is registered once" (
@@ -1410,15 +1330,6 @@ test "however documents are shared, rechecks don't grow with the square of the l
 
 // ## Approval
 
-// Case 1 has documents 10 and 11. There are approvers, and no grace period.
-fn with_approvers(scene: fn()) {
-  with_records([expired_case(1)], [letter(10, [1]), letter(11, [1])], () => {
-    drop_grace_period()
-    add_approvers()
-    scene()
-  })
-}
-
 test "with approvers, a run destroys nothing by itself, and counts what's past its grace period" {
   with_records([expired_case(1), expired_case(2)], [letter(10, [1])], () => {
     add_approvers()
@@ -1426,35 +1337,6 @@ test "with approvers, a run destroys nothing by itself, and counts what's past i
     wait(30 * day)
     expect disposal("run") == printed(["waiting for approval: 3"])
     expect Peers.case_ids() == [1, 2] and Peers.in_state(:quarantined) == [10]
-  })
-}
-
-fn folder_contents() -> (Text?, Text?) {
-  (read_file("office/ledger.json"), read_file("office/register.csv"))
-}
-
-fn expect_refused(command: Str, complaint: Str) {
-  contents = folder_contents()
-  result = disposal(command)
-  expect result.exit_code == 2 and result.stdout == "" and result.stderr.contains(complaint)
-  expect folder_contents() == contents
-}
-
-// There are no servers here, and no settings for them.
-fn with_old_folder(scene: fn()) {
-  scenarios.run(main, autostart: false, files: [("office/rules.json", rules_json)], () => {
-    add_approvers()
-    edit_rules(`"adoption"`, `"advice": "18 months", "adoption"`)
-    write_old_folder([
-      saved_document(11, "letter", [1], "2021-01-15").watched("2026-12-01"),
-      saved_document(10, "letter", [1, 2], "2022-03-01").watched("2026-12-01"),
-      saved_case(2, "housing", "2022-03-01").watched("2026-12-01"),
-      saved_case(1, "housing", "2021-01-15").watched("2026-12-01"),
-      saved_case(5, "housing", "2021-01-15").watched(none),
-      saved_document(9, "deed", [4], "2026-06-01").watched("2026-12-20"),
-      saved_case(4, "advice", "2016-07-15").watched("2026-12-20"),
-    ])
-    scene()
   })
 }
 
@@ -1524,13 +1406,6 @@ test "a ledger whose proposal doesn't add up is refused" {
   })
 }
 
-// What `show` says has become of each of a proposal's records, as in "document 10: gone".
-fn fates(proposal: Int) -> List<Text> {
-  result = disposal("show {proposal}")
-  lines = result.stdout.lines()[1..].filter(line => not line.contains("("))
-  lines.map(line => "{line.cut(':').0}:{line.cut_last(',').1 else ""}")
-}
-
 test "a record that's held or changed is dropped from its proposal for good" {
   with_approvers(() => {
     _ = disposal("run")
@@ -1549,12 +1424,6 @@ test "a record that's held or changed is dropped from its proposal for good" {
     ]
     expect fates(2) == ["document 11: grace ends 2027-03-01"]
   })
-}
-
-// Proposes what there is to propose, which has to become proposal `number`, and approves it.
-fn approve_next(number: Int, by: Str = "director") {
-  expect disposal("propose").stdout.starts_with("proposal {number}: waiting\n")
-  expect disposal("approve {number} --by {by}").exit_code == 0
 }
 
 test "a new version needs a new approval, and the rest of its proposal goes ahead" {
@@ -1821,18 +1690,6 @@ test "an approval isn't named for a deletion that was never requested under it" 
   })
 }
 
-// The director has approved proposal 1, and a run has left both of its deletions pending.
-fn with_pending_deletions(scene: fn()) {
-  with_approvers(() => {
-    _ = disposal("run")
-    approve_next(1)
-    Peers.set_deletion_time(2m)
-    run_without_polling()
-    expect Peers.in_state(:deleting) == [10, 11]
-    scene()
-  })
-}
-
 test "a deletion keeps the approval that it was requested under, whatever comes too late" {
   with_pending_deletions(() => {
     Peers.start_fault(:too_late_to_cancel)
@@ -1951,32 +1808,6 @@ test "a canceling that fails is reported, and is tried again" {
 
 // ## Leaving out a case
 
-const doubtful_totals: List<Text> = [
-  "case advice (18 months): 2, kept until 2016-07-15 to 2019-02-28",
-  "case housing (6 years): 2, kept until 2021-01-15 to 2022-03-01",
-  "document deed (12 years): 1, kept until 2026-06-01 to 2026-06-01",
-  "document letter (0 years): 3, kept until 2016-07-15 to 2022-03-01",
-]
-
-// Proposal 1 is waiting, with all of these but case 5. There are no servers.
-fn with_doubtful_proposal(scene: fn()) {
-  with_old_folder(() => {
-    write_old_folder([
-      saved_document(11, "letter", [2], "2022-03-01").watched("2026-12-01"),
-      saved_document(9, "deed", [2], "2026-06-01").watched("2026-12-01"),
-      saved_document(10, "letter", [1], "2021-01-15").watched("2026-12-01"),
-      saved_document(40, "letter", [4], "2016-07-15").watched("2026-12-20"),
-      saved_case(12, "advice", "2019-02-28").watched("2026-12-20"),
-      saved_case(2, "housing", "2022-03-01").watched("2026-12-01"),
-      saved_case(1, "housing", "2021-01-15").watched("2026-12-01"),
-      saved_case(5, "housing", "2021-01-15").watched(none),
-      saved_case(4, "advice", "2016-07-15").watched("2026-12-20"),
-    ])
-    expect disposal("propose") == printed(["proposal 1: waiting", doubtful_totals.join("\n")])
-    scene()
-  })
-}
-
 test "an approval leaves out cases with their documents, and the next proposal takes them again" {
   with_doubtful_proposal(() => {
     expect_refused("approve 1 --by director --except 4 --except 5", "case 5 isn't in")
@@ -2041,24 +1872,6 @@ test "the first id that isn't a case in the proposal is named, after every other
     _ = disposal("withdraw 2")
     expect_refused("approve 2 --by director {ids}", "withdrawn")
   })
-}
-
-// Case 1 has document 10, and case 2 has document 20. There are approvers, and no grace period.
-fn with_two_cases(scene: fn()) {
-  with_records([expired_case(1), expired_case(2)], [letter(10, [1]), letter(20, [2])], () => {
-    drop_grace_period()
-    add_approvers()
-    _ = disposal("run")
-    scene()
-  })
-}
-
-// Makes proposal `number`, and approves it without case 2, which has to leave out `documents` too.
-fn leave_out_second_case(number: Int, documents: [Int]) {
-  expect disposal("propose").stdout.starts_with("proposal {number}: waiting\n")
-  stdout = "proposal {number}: approved by director\ncase 2: left out\n"
-    + documents.map(id => "document {id}: left out\n").join("")
-  expect disposal("approve {number} --by director --except 2") == CommandResult { stdout }
 }
 
 test "a case that's left out stays with its document, and they go under a later approval" {
@@ -2366,26 +2179,6 @@ test "a document stays approved and waits, if its case is linked to a left-out o
   })
 }
 
-// Gives case 2 a new version, which drops it from its proposal but leaves its document there.
-fn change_second_case() {
-  edit_case(2)
-  run_without_polling()
-}
-
-// Document 20 is approved in proposal 1, but its case has been left out of proposal 2. There's no
-// longer a grace period.
-fn with_document_approved_apart(scene: fn()) {
-  with_records([expired_case(2)], [letter(20, [2])], () => {
-    add_approvers()
-    _ = disposal("run")
-    approve_next(1)
-    change_second_case()
-    leave_out_second_case(2, [])
-    drop_grace_period()
-    scene()
-  })
-}
-
 test "a left-out case keeps a document that's approved elsewhere, until it's approved itself" {
   with_document_approved_apart(() => {
     expect disposal("run") == printed(["waiting for approval: 1"])
@@ -2664,6 +2457,8 @@ data Witness {
   // The row that the register owes for each record's latest request.
   rows: Map<Item, Text> = Map(),
 }
+
+type Few = Int where 0 <= it <= 2
 
 type Step =
   | event(Event)
