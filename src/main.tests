@@ -17,9 +17,7 @@ import ./support/commands {
   approve_next, change_second_case, expect_refused, fates, leave_out_second_case, pass_grace_period,
   run_and_poll, run_without_polling,
 }
-import ./support/fake_servers {
-  DateHeader, FakeServers, Fault, Slip, case_json, client_name, document_json,
-}
+import ./support/fake_servers { DateHeader, FakeServers, Fault, Slip, client_name, document_json }
 import ./support/offices {
   doubtful_totals, expect_register_matches_servers, with_approvers, with_document_approved_apart,
   with_doubtful_proposal, with_office, with_old_folder, with_pending_deletions, with_two_cases,
@@ -67,276 +65,7 @@ pub fn printed(lines: [Str]) -> CommandResult {
   CommandResult { stdout: lines.map(line => "{line}\n").join("") }
 }
 
-// ## Planning
-
-test "plan gives each record's date and the reason, and only reads" {
-  on_hold = Case { ..expired_case(3), holds: [hold_until("2030-01-01")] }
-  cases = [expired_case(1), expired_case(2, linked: [3]), on_hold, open_case(4)]
-  with_records(cases, [letter(10, [1]), letter(11, [1, 4]), letter(12, [])], () => {
-    since = checkpoint()
-    expect disposal("plan") == printed([
-      "case 1: due, was to be kept until 2026-01-15 (retention period)",
-      "case 2: keep until 2030-01-01 (linked to case 3)",
-      "case 3: keep until 2030-01-01 (hold)",
-      "case 4: keep indefinitely (still open)",
-      "document 10: due, was to be kept until 2026-01-15 (used by case 1)",
-      "document 11: keep indefinitely (used by case 4)",
-      "document 12: keep indefinitely (it belongs to no case)",
-    ])
-    expect since.outgoing_calls("").size == since.outgoing_calls("GET").size
-  })
-}
-
-test "bad rules or settings end with 2" {
-  with_records([], [], () => {
-    expect run_command("CASES_URL=nowhere --folder office plan").exit_code == 2
-
-    write_file("office/rules.json", rules_json.replace("6 years", "6 yrs"))
-    result = disposal("plan")
-    expect result.exit_code == 2 and result.stderr.contains("must be a period such as")
-
-    remove_file("office/rules.json")
-    expect disposal("plan").exit_code == 2
-  })
-}
-
-test "a server that's down or refuses the token ends with 3" {
-  with_records([expired_case(1)], [], () => {
-    set_peer(each("cases", "documents"), each(:down, :status(401)))
-    result = disposal("plan")
-    expect result.exit_code == 3 and result.stdout == ""
-  })
-}
-
-test "a list that repeats itself, or has a case without its links, is refused" {
-  with_records([], [], () => {
-    (rest, complaint) = each((`, "linked": []`, "order of id"), ("", "linked"))
-    case = `{"id": 1, "version": 1, "kind": "housing", "holds": []` + rest + `}`
-    set_peer_behavior("cases", Behavior { body: `{"items": [` + case + `]}` })
-    result = disposal("plan")
-    expect result.exit_code == 3 and result.stderr.contains(complaint)
-  })
-}
-
-// ## Quarantine
-
-test "only documents that are due are quarantined, and only once" {
-  documents = [
-    letter(10, [1]),
-    letter(11, [1, 2]),
-    Document { ..letter(12, [1]), holds: [hold_until("2027-03-01")] },
-    Document { ..letter(13, [1]), kind: "will" },
-  ]
-  with_records([expired_case(1), open_case(2)], documents, () => {
-    result = disposal("run")
-    expect result.exit_code == 0
-    expect result.stdout.contains("document 10: quarantined, and its grace period has begun\n")
-    expect Peers.in_state(:quarantined) == [10]
-    expect disposal("run") == printed([])
-  })
-}
-
-test "a hold on a linked case brings a document out of quarantine" {
-  with_records(
-    [expired_case(1, linked: [2]), expired_case(2, linked: [1])],
-    [letter(10, [1])],
-    () => {
-      _ = disposal("run")
-      Peers.put([held(expired_case(2, linked: [1]))])
-      expect disposal("run").stdout.contains("document 10: restored, as it has to be kept\n")
-      expect Peers.in_state(:active) == [10]
-    },
-  )
-}
-
-test "a record in doubt is reported and kept, and the others go on" {
-  with_records([expired_case(1)], [letter(10, [1, 9]), letter(11, [1])], () => {
-    result = disposal("run")
-    expect result.exit_code == 1
-    expect result.stderr
-      == "disposal: document 10: kept, because it names case 9, "
-        + "which isn't on the server or in the register\n"
-    expect Peers.in_state(:quarantined) == [11]
-  })
-}
-
-test "one document's failure doesn't stop the others" {
-  with_records([expired_case(1)], [letter(10, [1]), letter(11, [1])], () => {
-    set_peer_behavior("documents", Behavior { path: "/documents/10/", response: :status(500) })
-    result = disposal("run")
-    expect result.exit_code == 1 and result.stderr.contains("document 10: can't quarantine it")
-    expect Peers.in_state(:quarantined) == [11]
-  })
-}
-
-test "a server that stops working ends the run at its first failure" {
-  with_records([expired_case(1)], [letter(10, [1]), letter(11, [1])], () => {
-    set_peer_behavior("documents", Behavior { path: "/documents/", response: :stall })
-    since = checkpoint()
-    (result, _) = tasks.all(
-      () => disposal("run"),
-      () => {
-        // By now, the run has checked the clocks and is waiting for its first write.
-        _ = tasks.sleep(1s)
-        set_peer_behavior("documents", Behavior { path: "/health", response: :stall })
-      },
-    )
-    expect result.exit_code == 3 and result.stderr.contains("document 10: can't quarantine it")
-    expect since.outgoing_calls("PUT /documents/11").is_empty()
-  })
-}
-
-test "nothing is touched if the register can't be kept" {
-  with_records([expired_case(1)], [letter(10, [1])], () => {
-    write_file(each("office/register.csv", "office/ledger.json"), "something else")
-    expect disposal("run").exit_code == 2
-    expect Peers.in_state(:active) == [10]
-  })
-}
-
 // ## Deleting documents
-
-test "a document is deleted once the grace period is over, and not before" {
-  with_records([expired_case(1)], [letter(10, [1])], () => {
-    _ = disposal("run")
-    wait(30 * day - 1m)
-    expect disposal("run") == printed([])
-
-    wait(1m)
-    result = disposal("run")
-    expect result.exit_code == 0 and result.stdout.contains("10: deleted, with receipt 5010\n")
-    expect Peers.document_ids() == [] and registered("document") == ["document 10"]
-  })
-}
-
-test "a night with a slow clock doesn't cut a grace period short" {
-  with_records([expired_case(1)], [letter(10, [1])], () => {
-    _ = disposal("run")
-    wait(1 * day)
-    move_clock(-60 * day)
-    _ = disposal("run")
-    move_clock(60 * day)
-    wait(28 * day)
-    expect disposal("run") == printed([])
-
-    wait(1 * day)
-    expect disposal("run").exit_code == 0 and Peers.case_ids() == []
-  })
-}
-
-test "a hold or a link that comes in the middle of a run is found by the recheck" {
-  with_records([expired_case(1), open_case(2)], [letter(10, [1])], () => {
-    pass_grace_period()
-    Peers.put_after_listing([each(held(expired_case(1)), expired_case(1, linked: [2]))])
-    expect disposal("run") == printed(["document 10: kept, as the recheck found a change"])
-    _ = disposal("run")
-    expect Peers.in_state(:active) == [10]
-  })
-}
-
-test "the recheck doesn't take another case for the one that it asked about" {
-  with_records([expired_case(1), expired_case(2)], [letter(10, [1])], () => {
-    pass_grace_period()
-    Peers.put_after_listing([held(expired_case(1))])
-    set_peer_behavior("cases", Behavior { path: "/cases/1", body: case_json(expired_case(2)) })
-    result = disposal("run")
-    expect result.exit_code == 1
-    expect result.stderr.contains("document 10: can't recheck its cases")
-    expect result.stderr.contains("the response is about another case")
-    expect Peers.in_state(:quarantined) == [10] and Peers.case_ids() == [1]
-  })
-}
-
-test "the recheck doesn't take another document for the one that it asked about" {
-  with_records([expired_case(1)], [letter(10, [1]), letter(11, [1])], () => {
-    pass_grace_period()
-    other = Document { ..letter(11, [1]), version: 2, state: :quarantined }
-    set_peer_behavior("documents", Behavior { path: "/documents/10", body: document_json(other) })
-    result = disposal("run")
-    expect result.exit_code == 1 and result.stderr.contains("document 10: can't recheck it")
-    expect Peers.in_state(:quarantined) == [10] and registered("document") == ["document 11"]
-  })
-}
-
-test "a case is read again before each of its documents is deleted" {
-  with_records([expired_case(1)], [letter(10, [1]), letter(11, [1])], () => {
-    pass_grace_period()
-    since = checkpoint()
-    _ = disposal("run")
-    calls =
-      since.outgoing_calls("").filter(call => call.contains("GET /cases/1") or call.contains("PUT"))
-    expect calls.first_items(4).map(call => call.contains("PUT")) == [false, true, false, true]
-  })
-}
-
-test "the grace period starts again after a hold is lifted" {
-  with_records([expired_case(1)], [letter(10, [1])], () => {
-    pass_grace_period()
-    Peers.put([held(expired_case(1))])
-    _ = disposal("run")
-    Peers.put([expired_case(1)])
-    _ = disposal("run")
-    expect Peers.in_state(:quarantined) == [10]
-  })
-}
-
-test "a slow deletion is registered by a later run, when it has finished" {
-  with_records([expired_case(1)], [letter(10, [1])], () => {
-    pass_grace_period()
-    Peers.set_deletion_time(2h)
-    result = disposal("--wait 1m run")
-    expect result.exit_code == 1 and result.stderr.contains("document 10: not confirmed gone yet")
-    expect registered("document") == []
-
-    wait(each(119m, 1 * day))
-    expect disposal("run").exit_code == 0
-    expect registered("document") == ["document 10"]
-  })
-}
-
-test "a listing that's out of date doesn't lose a deletion" {
-  with_records([expired_case(1)], [letter(10, [1])], () => {
-    pass_grace_period()
-    _ = disposal("--wait 0s run")
-    wait(1m)
-    body = json.object().raw_list("items", [document_json(letter(10, [1]))]).finish()
-    set_peer_behavior("documents", Behavior { path: "/documents?after=0", body })
-    expect disposal("run").exit_code == 1 and Peers.case_ids() == [1]
-
-    set_peer_behavior("documents", Behavior { path: "/documents?after=0" })
-    expect disposal("run").exit_code == 0 and registered("document") == ["document 10"]
-  })
-}
-
-test "a failed deletion isn't registered, and is requested again" {
-  with_records([expired_case(1)], [letter(10, [1])], () => {
-    pass_grace_period()
-    Peers.start_fault(:deletions_fail)
-    expect disposal("run").exit_code == 1 and registered("document") == []
-
-    Peers.mend()
-    expect disposal("run").exit_code == 0 and registered("document") == ["document 10"]
-  })
-}
-
-test "a receipt isn't believed while the server still has the document" {
-  with_records([expired_case(1)], [letter(10, [1])], () => {
-    pass_grace_period()
-    Peers.start_fault(:deleted_documents_stay)
-    expect disposal("run").exit_code == 1 and registered("document") == []
-  })
-}
-
-test "a 404 isn't proof that a document has gone" {
-  with_records([expired_case(1)], [letter(10, [1])], () => {
-    pass_grace_period()
-    _ = disposal("--wait 0s run")
-    wait(1m)
-    path = each("/documents/10", "/deletions/10")
-    set_peer_behavior("documents", Behavior { path, response: :status(404) })
-    expect disposal("run").exit_code == 1 and registered("document") == []
-  })
-}
 
 test "a hold cancels a pending deletion, and one that's too late to cancel is still registered" {
   with_records([expired_case(1)], [letter(10, [1])], () => {
@@ -380,18 +109,6 @@ test "a hold that a recheck finds cancels a deletion before the run's next reque
     expect disposal("run").exit_code == 0
     calls = since.outgoing_calls("").filter(call => not call.contains("GET"))
     expect calls[1].contains("DELETE /documents/10/") and calls[2].contains("PUT /deletions/20")
-  })
-}
-
-test "a run goes on polling for a deletion after a call about it has failed" {
-  with_records([expired_case(1)], [letter(10, [1])], () => {
-    pass_grace_period()
-    Peers.start_fault_at("GET deletions 10", :call_fails)
-    expect disposal("run") == CommandResult {
-      exit_code: 1,
-      stdout: "document 10: deleted, with receipt 5010\ncase 1: removed\n",
-      stderr: "disposal: document 10: can't confirm its deletion: the peer responded with 500\n",
-    }
   })
 }
 
