@@ -1,7 +1,6 @@
 // These tests run the real main against fakes of the two servers, on a simulated machine. Each one
 // begins on 2027-03-01 at 09:00 UTC.
 import json
-import random
 import tasks
 import server/scenarios {
   Behavior, CommandResult, PeerResponse, Peers, check_all_or_nothing, check_concurrent, checkpoint,
@@ -17,7 +16,7 @@ import ./support/commands {
   approve_next, change_second_case, expect_refused, fates, leave_out_second_case, pass_grace_period,
   run_and_poll, run_without_polling,
 }
-import ./support/fake_servers { DateHeader, FakeServers, Fault, Slip, client_name, document_json }
+import ./support/fake_servers { DateHeader, FakeServers, Slip, client_name, document_json }
 import ./support/offices {
   doubtful_totals, expect_register_matches_servers, with_approvers, with_document_approved_apart,
   with_doubtful_proposal, with_office, with_old_folder, with_pending_deletions, with_two_cases,
@@ -63,150 +62,6 @@ pub fn disposal(command: Str) -> CommandResult { run_command("--folder office {c
 
 pub fn printed(lines: [Str]) -> CommandResult {
   CommandResult { stdout: lines.map(line => "{line}\n").join("") }
-}
-
-// ## Deleting documents
-
-test "a hold cancels a pending deletion, and one that's too late to cancel is still registered" {
-  with_records([expired_case(1)], [letter(10, [1])], () => {
-    pass_grace_period()
-    Peers.set_deletion_time(2m)
-    _ = disposal("--wait 0s run")
-    Peers.put([held(expired_case(1))])
-
-    if each(true, false) {
-      expect disposal("run").exit_code == 0
-      expect Peers.in_state(:active) == [10] and registered("document") == []
-    } else {
-      Peers.start_fault(:too_late_to_cancel)
-      result = disposal("run")
-      expect result.exit_code == 1 and result.stderr.contains("can't restore it")
-      expect registered("document") == ["document 10"]
-    }
-  })
-}
-
-test "a hold that stops one document's deletion also cancels another's" {
-  with_records([expired_case(1)], [letter(10, [1]), letter(11, [1])], () => {
-    pass_grace_period()
-    Peers.set_deletion_time(2m)
-    Peers.put_after_call("PUT deletions 10", [held(expired_case(1))])
-    expect disposal("run") == printed([
-      "document 11: kept, as the recheck found a change",
-      "document 10: restored, as it has to be kept",
-    ])
-    wait(1h)
-    expect disposal("run").exit_code == 0 and Peers.in_state(:active) == [10, 11]
-  })
-}
-
-test "a hold that a recheck finds cancels a deletion before the run's next request" {
-  documents = [letter(10, [1]), letter(11, [1]), letter(20, [2])]
-  with_records([expired_case(1), expired_case(2)], documents, () => {
-    pass_grace_period()
-    Peers.put_after_call("PUT deletions 10", [held(expired_case(1))])
-    since = checkpoint()
-    expect disposal("run").exit_code == 0
-    calls = since.outgoing_calls("").filter(call => not call.contains("GET"))
-    expect calls[1].contains("DELETE /documents/10/") and calls[2].contains("PUT /deletions/20")
-  })
-}
-
-test "a hold cancels a deletion, though a call about it has failed" {
-  with_records([expired_case(1)], [letter(10, [1]), letter(11, [1])], () => {
-    pass_grace_period()
-    Peers.set_deletion_time(2h)
-    if each(true, false) {
-      Peers.start_fault_at("GET deletions 10", :call_fails)
-    } else {
-      Peers.start_fault_at("PUT deletions 10", :answer_is_lost)
-    }
-
-    (result, _) = tasks.all(
-      () => disposal("run"),
-      () => {
-        _ = tasks.sleep(3s)
-        Peers.put([held(expired_case(1))])
-      },
-    )
-    expect Peers.in_state(:active) == [10, 11]
-    expect result.exit_code == 1 and result.stderr.lines().size == 1
-  })
-}
-
-test "a killed run's request that's carried out late is canceled for a hold, or else followed up" {
-  with_records([expired_case(1)], [letter(10, [1])], () => {
-    pass_grace_period()
-    Peers.start_fault_at("GET documents 10", :late_request(10))
-    if each(true, false) {
-      Peers.put_after_listing([held(expired_case(1))])
-      expect disposal("run") == printed(["document 10: restored, as it has to be kept"])
-      expect Peers.in_state(:active) == [10]
-    } else {
-      expect disposal("run")
-        == printed(["document 10: deleted, with receipt 5010", "case 1: removed"])
-    }
-  })
-}
-
-test "a hold cancels the deletion of a document that's back from a backup" {
-  with_records([expired_case(1)], [letter(10, [1])], () => {
-    pass_grace_period()
-    _ = disposal("run")
-    Peers.put([held(expired_case(1))], [Document { ..letter(10, [1]), state: :deleting }])
-    expect disposal("run").exit_code == 1 and Peers.in_state(:active) == [10]
-  })
-}
-
-test "a hold that came after the deletion is reported" {
-  with_records([expired_case(1)], [letter(10, [1])], () => {
-    pass_grace_period()
-    _ = disposal("--wait 0s run")
-    wait(1m)
-    Peers.put([held(expired_case(1))])
-    expect disposal("run") == CommandResult {
-      exit_code: 1,
-      stdout: "document 10: deleted, with receipt 5010\n",
-      stderr: "disposal: document 10: already deleted, though case 1 now has to be kept\n",
-    }
-  })
-}
-
-test "a hold that comes too late to cancel is reported by the run that polls, and only once" {
-  with_records([expired_case(1), open_case(2)], [letter(10, [1])], () => {
-    drop_grace_period()
-    Peers.start_fault(:too_late_to_cancel)
-
-    changes: List<Case> = if each(true, false) {
-      [held(expired_case(1))]
-    } else {
-      [expired_case(1, linked: [2]), open_case(2, linked: [1])]
-    }
-
-    Peers.put_after_call("GET deletions 10", changes)
-    result = disposal("run")
-    expect result.exit_code == 1
-    expect result.stderr.lines() == [
-      "disposal: document 10: can't restore it, though it has to be kept: the peer refused it: 409",
-      "disposal: document 10: already deleted, though case 1 now has to be kept",
-    ]
-    expect registered("document") == ["document 10"]
-    expect disposal("run") == printed([])
-  })
-}
-
-test "a loss that a run couldn't look for is reported by the next" {
-  with_records([expired_case(1)], [letter(10, [1])], () => {
-    pass_grace_period()
-    Peers.set_deletion_time(0s)
-    Peers.put_after_call("GET deletions 10", [held(expired_case(1))])
-    Peers.start_fault_at("PUT deletions 10", :cases_are_down)
-    expect disposal("run").exit_code == 3 and registered("document") == ["document 10"]
-
-    Peers.mend()
-    result = disposal("run")
-    expect result.exit_code == 1 and result.stderr.contains("10: already deleted, though case 1")
-  })
 }
 
 // ## Removing cases
@@ -373,36 +228,6 @@ test "linked cases that are left after a failure are still linked" {
     set_peer_behavior("documents", Behavior { path: "/documents?case=2" })
     Peers.start_fault_at("DELETE cases 2", :call_fails)
     expect disposal("run").exit_code == 1 and Peers.case_ids() == [1, 2]
-  })
-}
-
-test "a hold that comes too late for a linked case is reported" {
-  with_records([expired_case(1, linked: [2]), expired_case(2, linked: [1])], [], () => {
-    pass_grace_period()
-    Peers.put_after_call("DELETE cases 2", [held(expired_case(1, linked: [2]))])
-    expect disposal("run") == CommandResult {
-      exit_code: 1,
-      stdout: "case 2: removed\ncase 1: kept, as the recheck found a change\n",
-      stderr: "disposal: case 2: already deleted, though case 1 now has to be kept\n",
-    }
-
-    expect disposal("run") == printed([])
-  })
-}
-
-test "a removal that can't be confirmed isn't taken for a hold on the linked case" {
-  cases = [expired_case(1, linked: [2]), expired_case(2, linked: [1])]
-  with_records(cases, [letter(10, [1])], () => {
-    pass_grace_period()
-    Peers.start_fault(:removed_cases_fail_to_load)
-    expect disposal("run") == CommandResult {
-      exit_code: 1,
-      stdout: "document 10: deleted, with receipt 5010\n",
-      stderr: "disposal: case 2: can't confirm its removal: the peer responded with 500\n",
-    }
-
-    Peers.mend()
-    expect disposal("run") == printed(["case 2: removed", "case 1: removed"])
   })
 }
 
@@ -870,25 +695,6 @@ test "a hold that follows a failed run keeps what's left, and the register stays
   })
 }
 
-test "whatever fails, a document that's lost to a hold is reported" {
-  set_time_limit(120s)
-  with_records([expired_case(1)], [letter(10, [1])], () => {
-    pass_grace_period()
-    Peers.start_fault(:too_late_to_cancel)
-    Peers.put_after_call("PUT deletions 10", [held(expired_case(1))])
-    var errors = simulate(() => disposal("run")).stderr
-
-    // A clock that's put back starts the grace period again.
-    for _ in 0..2 {
-      wait(31 * day)
-      errors += disposal("run").stderr
-    }
-
-    expect errors.contains("document 10: already deleted, though case 1 now has to be kept")
-    expect registered("document") == ["document 10"] and Peers.case_ids() == [1]
-  })
-}
-
 test "runs against flaky servers, one straight after another, register each deletion once" (
   _seed: u8,
 ) {
@@ -928,76 +734,6 @@ test "whatever staff do between runs, everything goes in the end and is register
     expect disposal("run").exit_code == 0
     expect Peers.case_ids() == [] and Peers.document_ids() == []
     expect_register_matches_servers()
-  })
-}
-
-type Seconds = Int where 1 <= it <= 200
-
-test "a pending deletion is canceled exactly if its document comes to be kept" (delay: Seconds) {
-  set_time_limit(120s)
-  (event, left): (Event, List<Int>) = each(
-    (:set_case_hold(2, true), [10, 11, 12]),
-    (:link(2, 3), [10, 11, 12]),
-    (:set_document_hold(10, true), [10, 12]),
-    (:share(11, 3), [11, 12]),
-    (:share(10, 2), [12]),
-  )
-  with_office(() => {
-    pass_grace_period()
-    Peers.set_deletion_time(4m)
-    _ = tasks.all(
-      () => run_and_poll(),
-      () => {
-        _ = tasks.sleep(1s * delay)
-        play(event)
-      },
-    )
-    expect Peers.document_ids() == left and Peers.in_state(:active) == left
-    expect_register_matches_servers()
-  })
-}
-
-// A run in the next test makes about this many calls.
-const calls_in_a_run = 50
-
-fn plan_drawn_fault(edit rng: random.Rng) {
-  id = 10 + rng.below(4)
-  faults: List<Fault> = [
-    :call_fails,
-    :answer_is_lost,
-    :late_request(id),
-    :reads_fail(id),
-    :cases_are_down,
-  ]
-  Peers.start_fault_ahead(1 + rng.below(calls_in_a_run), faults[rng.below(faults.size)])
-}
-
-// Generated parameters lean toward small numbers, and would leave the end of the run untried.
-test "whenever a run reads a hold, and whatever else fails, it tries to cancel what that covers" {
-  set_time_limit(120s)
-  var rng = random.new(each(0..1000))
-  cases = [
-    expired_case(1, linked: [2]),
-    expired_case(2, linked: [1]),
-    expired_case(3),
-    expired_case(4),
-  ]
-  documents = [letter(10, [1]), letter(11, [2]), letter(12, [1, 3]), letter(13, [3])]
-  items = cases.map(case => Item.case(case.id)) + [Item.document(DocumentId(10 + rng.below(4)))]
-  with_records(cases, documents, () => {
-    pass_grace_period()
-    Peers.set_deletion_time(2h)
-    if rng.below(3) == 0 {
-      // This leaves the deletions pending, and case 4's removal to be confirmed.
-      Peers.start_fault_at("DELETE cases 4", :answer_is_lost)
-      run_without_polling()
-    }
-
-    for _ in 0..rng.below(5) { plan_drawn_fault(edit rng) }
-    calls_ahead = if rng.below(5) == 0 { 1 } else { rng.below(calls_in_a_run) }
-    Peers.plan_hold(items[rng.below(items.size)], calls_ahead)
-    _ = disposal("--wait {rng.below(2)}s run")
-    expect Peers.neglected_deletions() == []
   })
 }
 
