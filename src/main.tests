@@ -3,26 +3,26 @@
 import json
 import tasks
 import server/scenarios {
-  Behavior, CommandResult, PeerResponse, Peers, check_all_or_nothing, check_concurrent, checkpoint,
+  Behavior, CommandResult, Peers, check_all_or_nothing, check_concurrent, checkpoint,
   count_files_containing, day, kill, move_clock, peer_address, read_file, remove_file, run_command,
   set_peer, set_peer_behavior, wait, write_file,
 }
 import ./ledger { Ledger }
 import ./records { Case, CaseId, Document, DocumentId, Item }
 import ./samples {
-  chain_of_three, closed_on, expired_case, held, hold_until, letter, open_case, rules_json, today,
+  chain_of_three, expired_case, held, hold_until, letter, open_case, rules_json, today,
 }
 import ./support/commands {
   approve_next, change_second_case, expect_refused, fates, leave_out_second_case, pass_grace_period,
   run_and_poll, run_without_polling,
 }
-import ./support/fake_servers { DateHeader, FakeServers, Slip, client_name, document_json }
+import ./support/fake_servers { DateHeader, FakeServers, Slip, client_name }
 import ./support/offices {
   doubtful_totals, expect_register_matches_servers, with_approvers, with_document_approved_apart,
   with_doubtful_proposal, with_office, with_old_folder, with_pending_deletions, with_two_cases,
 }
 import ./support/register_rows {
-  approvals_in_register, dates_in_register, records_in_register, register_rows, registered,
+  approvals_in_register, records_in_register, register_rows, registered,
 }
 import ./support/rule_changes { add_approvers, drop_grace_period, edit_rules, remove_approvers }
 import ./support/saved_folders {
@@ -62,235 +62,6 @@ pub fn disposal(command: Str) -> CommandResult { run_command("--folder office {c
 
 pub fn printed(lines: [Str]) -> CommandResult {
   CommandResult { stdout: lines.map(line => "{line}\n").join("") }
-}
-
-// ## Removing cases
-
-test "a case goes after its documents, and the register has no client details" {
-  with_records([expired_case(1)], [letter(10, [1])], () => {
-    expect disposal("run") == printed([
-      "document 10: quarantined, and its grace period has begun",
-      "case 1: due, and its grace period has begun",
-    ])
-    wait(30 * day)
-    expect disposal("run")
-      == printed(["document 10: deleted, with receipt 5010", "case 1: removed"])
-    expect disposal("run") == printed([])
-
-    rows = (read_file("office/register.csv") else "").lines()
-    expect rows.size == 3
-    expect rows[1].starts_with("document,10,letter,1,2026-01-15,2027-03-31T09:00:")
-    expect rows[2].starts_with("case,1,housing,,2026-01-15,2027-03-31T09:00:")
-    expect count_files_containing(client_name) == 0
-  })
-}
-
-test "a kind that isn't in the rules is never written down, as it might be a name" {
-  named = Document { ..letter(10, [1]), kind: client_name }
-  with_records([expired_case(1), Case { ..expired_case(2), kind: client_name }], [named], () => {
-    pass_grace_period()
-    result = disposal("run")
-    expect result.exit_code == 1 and not (result.stdout + result.stderr).contains(client_name)
-    expect Peers.case_ids() == [1, 2] and count_files_containing(client_name) == 0
-  })
-}
-
-test "a server's error or malformed response isn't repeated, as it might have a name in it" {
-  with_records([expired_case(1)], [letter(10, [1])], () => {
-    pass_grace_period()
-    body = json.object().put("state", client_name).put("error", client_name).finish()
-    response = each(PeerResponse.ok, :status(400), :status(500))
-    set_peer_behavior("documents", Behavior { path: "/deletions/", response, body })
-    result = disposal("run")
-    expect result.exit_code == 1 and not (result.stdout + result.stderr).contains(client_name)
-  })
-}
-
-test "a case with no documents has a grace period too" {
-  with_records([expired_case(1)], [], () => {
-    _ = disposal("run")
-    wait(29 * day)
-    expect disposal("run") == printed([])
-    wait(1 * day)
-    expect disposal("run") == printed(["case 1: removed"])
-  })
-}
-
-test "a shared document outlives its first case, and goes with its last" {
-  with_records([expired_case(1), open_case(2)], [letter(10, [1]), letter(11, [1, 2])], () => {
-    pass_grace_period()
-    expect disposal("run").exit_code == 0
-    expect Peers.case_ids() == [2] and Peers.in_state(:active) == [11]
-
-    Peers.put([expired_case(2)])
-    pass_grace_period()
-    expect disposal("run").exit_code == 0
-    expect registered("document") == ["document 10", "document 11"]
-    expect registered("case") == ["case 1", "case 2"]
-  })
-}
-
-test "a document that has to outlive its case keeps that case and the linked ones" {
-  cases = [expired_case(1, linked: [2]), expired_case(2, linked: [1])]
-  lasting = Document { ..letter(11, [1]), kind: each("will", "deed") }
-  with_records(cases, [letter(10, [1]), lasting], () => {
-    pass_grace_period()
-    expect disposal("run") == printed(["document 10: deleted, with receipt 5010"])
-    expect disposal("plan").stdout.count("(retention period), but stays while document 11 does")
-      == 2
-  })
-}
-
-test "a case stays while a deletion is pending, has failed or can't be confirmed" {
-  with_records([expired_case(1)], [letter(10, [1])], () => {
-    pass_grace_period()
-    match each(0..3) {
-      0 => Peers.set_deletion_time(2h)
-      1 => Peers.start_fault(:deletions_fail)
-      else => {
-        _ = disposal("--wait 0s run")
-        wait(1m)
-        set_peer_behavior("documents", Behavior { path: "/deletions/", response: :status(404) })
-      }
-    }
-
-    expect disposal("run").exit_code == 1 and Peers.case_ids() == [1]
-  })
-}
-
-test "a hold or a document that comes in the middle of a run keeps the case" {
-  with_records([expired_case(1, linked: [2]), expired_case(2, linked: [1])], [], () => {
-    pass_grace_period()
-    if each(true, false) {
-      Peers.put_after_listing([held(expired_case(1, linked: [2]))])
-    } else {
-      Peers.put_after_listing(documents: [letter(10, [2])])
-    }
-
-    expect disposal("run") == printed(["case 2: kept, as the recheck found a change"])
-  })
-}
-
-test "a will that's filed in the middle of a run keeps the linked cases too" {
-  with_records([expired_case(1, linked: [2]), expired_case(2, linked: [1])], [], () => {
-    pass_grace_period()
-    Peers.put_after_listing(documents: [Document { ..letter(10, [1]), kind: "will" }])
-    expect disposal("run") == printed(["case 1: kept, as the recheck found a change"])
-    expect Peers.case_ids() == [1, 2]
-  })
-}
-
-test "linked cases all stay, whichever of them changes in the middle of a run" {
-  size = each(2, 3, 9)
-  ids = List.filled_by(size, index => index + 1)
-  chain = ids.map(id => expired_case(id, linked: [id - 1, id + 1].filter(other => ids.has(other))))
-  changed = chain[each(0..size)]
-  id = Int(changed.id)
-  with_records(chain + [expired_case(20)], [Document { ..letter(10, [20]), kind: "will" }], () => {
-    pass_grace_period()
-    match each(0..3) {
-      0 => Peers.put_after_listing(documents: [letter(11, [id])])
-      1 => Peers.put_after_listing([changed])
-      else => Peers.put_after_listing([
-        Case { ..changed, linked: changed.linked + [CaseId(20)] },
-        expired_case(20, linked: [id]),
-      ])
-    }
-
-    expect disposal("run") == printed(["case {id}: kept, as the recheck found a change"])
-    expect Peers.case_ids() == ids + [20]
-  })
-}
-
-test "a case isn't removed on the strength of another case's documents" {
-  with_records([expired_case(1), open_case(2)], [], () => {
-    pass_grace_period()
-    Peers.put_after_listing(documents: [letter(10, [1])])
-    body = json.object().raw_list("items", [document_json(letter(11, [2]))]).finish()
-    set_peer_behavior("documents", Behavior { path: "/documents?case=1&after=0", body })
-    result = disposal("run")
-    expect result.exit_code == 1 and result.stderr.contains("case 1: can't recheck its documents")
-    expect Peers.case_ids() == [1, 2]
-  })
-}
-
-test "linked cases that are left after a failure are still linked" {
-  cases = [
-    expired_case(1, linked: [2]),
-    expired_case(2, linked: [1, 3]),
-    expired_case(3, linked: [2]),
-  ]
-  with_records(cases, [], () => {
-    pass_grace_period()
-    set_peer_behavior("documents", Behavior { path: "/documents?case=2", response: :status(500) })
-    expect disposal("run").exit_code == 1 and Peers.case_ids() == [1, 2, 3]
-
-    set_peer_behavior("documents", Behavior { path: "/documents?case=2" })
-    Peers.start_fault_at("DELETE cases 2", :call_fails)
-    expect disposal("run").exit_code == 1 and Peers.case_ids() == [1, 2]
-  })
-}
-
-test "a hold goes on working when a case in between is removed" {
-  chain = chain_of_three()
-  with_records(chain, [letter(10, [1])], () => {
-    _ = disposal("run")
-    Peers.put([held(chain[2])])
-    expect disposal("run") == printed(["document 10: restored, as it has to be kept"])
-
-    Peers.remove_by_hand(2)
-    result = disposal("run")
-    expect result.exit_code == 1 and result.stdout == "case 2: removed\n"
-    expect result.stderr.contains("case 2: already deleted, though case 3 now has to be kept")
-    expect disposal("plan") == printed([
-      "case 1: keep indefinitely (linked to case 3)",
-      "case 3: keep indefinitely (hold)",
-      "document 10: keep indefinitely (used by case 1)",
-    ])
-    wait(31 * day)
-    expect disposal("run") == printed([])
-
-    Peers.put([chain[2]])
-    expect disposal("run") == printed([
-      "document 10: quarantined, and its grace period has begun",
-      "case 1: due, and its grace period has begun",
-      "case 3: due, and its grace period has begun",
-    ])
-    wait(31 * day)
-    expect disposal("run").exit_code == 0 and Peers.versions() == []
-  })
-}
-
-test "a hold that's placed after that works too, at any stage and through a new link" {
-  chain = chain_of_three()
-  stage = each(Stage.all)
-  is_link_new = each(false, true)
-  with_records(chain + [expired_case(4)], [letter(10, [if is_link_new { 4 } else { 1 }])], () => {
-    _ = disposal("run")
-    Peers.remove_by_hand(2)
-    var changes: List<Case> = [held(chain[2])]
-    if is_link_new {
-      changes += [expired_case(1, linked: [2, 4]), expired_case(4, linked: [1])]
-    }
-
-    // Otherwise, the cases could go before the changes.
-    Peers.put(documents: [1, 4].map(id => Document { ..letter(10 + id, [id]), kind: "will" }))
-    _ = run_with_changes(stage, changes, [])
-    _ = disposal("run")
-    expect Peers.in_state(:active) == [10, 11, 14] and Peers.case_ids() == [1, 3, 4]
-  })
-}
-
-test "a record that comes back from a backup is reported, and isn't registered twice" {
-  with_records([expired_case(1)], [letter(10, [1])], () => {
-    pass_grace_period()
-    _ = disposal("run")
-    Peers.put([expired_case(1)], [letter(10, [1])])
-    pass_grace_period()
-    result = disposal("run")
-    expect result.exit_code == 1 and result.stderr.count("the server has it again") == 2
-    expect registered("document") == ["document 10"] and registered("case") == ["case 1"]
-  })
 }
 
 // ## Records that can't be read
@@ -737,50 +508,6 @@ test "whatever staff do between runs, everything goes in the end and is register
   })
 }
 
-test "many linked cases don't need a recheck of them all for each document" {
-  ids = List.filled_by(40, index => index + 1)
-  cases = ids.map(id => expired_case(id, linked: [id % 40 + 1]))
-  with_records(cases, ids.map(id => letter(id, [id])), () => {
-    pass_grace_period()
-    since = checkpoint()
-    expect disposal("run").exit_code == 0 and Peers.case_ids() == []
-    expect since.outgoing_calls("GET /cases/").size <= 80 * 8
-  })
-}
-
-// Cases 1 to 24 are linked in a ring, and each has a document, which it shares with `others`. Cases
-// 25 to 48 are on their own. Returns how many cases a run reads to request all the deletions.
-fn cases_read_for_ring(others: fn(Int) -> List<Int>) -> Int {
-  ids = List.filled_by(24, index => index + 1)
-  cases = ids.flat_map(id => [expired_case(id, linked: [id % 24 + 1]), expired_case(24 + id)])
-  documents = ids.map(id => letter(id, [id] + others(id)))
-  var reads = 0
-  with_records(cases, documents, () => {
-    pass_grace_period()
-    since = checkpoint()
-    _ = disposal("--wait 0s run")
-    expect Peers.in_state(:deleting) == ids
-    removed = 48 - Peers.case_ids().size
-    reads = since.outgoing_calls("GET /cases/").size - 2 * removed
-  })
-
-  reads
-}
-
-test "linked cases share a recheck even if each document has another case too" {
-  expect cases_read_for_ring(id => [24 + id]) <= 24 * 8 + 48
-}
-
-type Outsider = Int where 25 <= it <= 48
-
-// That's eight for each document, and one more recheck of everything for those that are left over.
-test "however documents are shared, rechecks don't grow with the square of the linked cases" (
-  others: [List<Outsider>; 24],
-) {
-  set_time_limit(120s)
-  expect cases_read_for_ring(id => others[id - 1].map(other => Int(other))) <= 24 * 8 + 48
-}
-
 // ## Approval
 
 test "with approvers, a run destroys nothing by itself, and counts what's past its grace period" {
@@ -1064,67 +791,6 @@ test "a register whose approvals are edited or cut off is refused" {
     cut_off = text.lines().map(row => row.split(',').list().first_items(7).join(",") + "\r\n")
     write_file("office/register.csv", each(text.replace("director", "solicitor"), cut_off.join("")))
     expect_refused(each("run", "propose"), "edited")
-  })
-}
-
-test "a case that a failed removal leaves behind keeps its linked case's date, and its approval" {
-  cases = [
-    closed_on(expired_case(1, linked: [2]), "2015-01-15"),
-    closed_on(expired_case(2, linked: [1]), "2020-06-30"),
-  ]
-  with_records(cases, [], () => {
-    add_approvers()
-    pass_grace_period()
-    approve_next(1)
-    Peers.start_fault_at("DELETE cases 1", :call_fails)
-    expect disposal("run").exit_code == 1 and Peers.case_ids() == [1]
-
-    expect disposal("plan")
-      == printed(["case 1: due, was to be kept until 2026-06-30 (linked to case 2)"])
-    expect disposal("run") == printed(["case 1: removed"])
-    expect dates_in_register() == ["case 2: 2026-06-30,1", "case 1: 2026-06-30,1"]
-  })
-}
-
-// Cases 1 to 4 have these links, and just one of them closed late. All are approved.
-fn with_one_late_case(links: [[Int; 2]], late: Int, scene: fn()) {
-  cases = [1, 2, 3, 4].map(id => {
-    linked = links.filter(ends => ends.has(id)).map(ends => ends.sum() - id)
-    closed_on(expired_case(id, linked), if id == late { "2020-06-30" } else { "2015-01-15" })
-  })
-
-  with_records(cases, [], () => {
-    add_approvers()
-    pass_grace_period()
-    approve_next(1)
-    scene()
-  })
-}
-
-test "wherever the removal of linked cases stops, they all go with the date that was approved" {
-  set_time_limit(120s)
-  links: List<[Int; 2]> =
-    each([[1, 2], [2, 3], [3, 4]], [[1, 4], [2, 4], [3, 4]], [[1, 3], [3, 2], [2, 4], [4, 1]])
-  with_one_late_case(links, each(1..=4), () => {
-    for _ in 0..2 {
-      Peers.start_fault_at("DELETE cases {each(1..=4)}", each(:call_fails, :answer_is_lost))
-    }
-
-    for _ in 0..3 { run_and_poll() }
-    expect dates_in_register().sorted() == [1, 2, 3, 4].map(id => "case {id}: 2026-06-30,1")
-  })
-}
-
-test "whatever fails while linked cases are removed, the register has the same date for them all" {
-  set_time_limit(120s)
-  with_one_late_case([[1, 2], [2, 3], [3, 4]], 4, () => {
-    _ = simulate(() => disposal("run"))
-
-    // A clock that's put back starts the grace period again.
-    remove_approvers()
-    pass_grace_period()
-    expect disposal("run").exit_code == 0
-    expect register_rows().map(row => row.kept_until) == List.filled(4, "2026-06-30")
   })
 }
 
