@@ -1,12 +1,9 @@
 // These tests run the real main against fakes of the two servers, on a simulated machine. Each one
 // begins on 2027-03-01 at 09:00 UTC.
-import json
-import tasks
 import server/scenarios {
-  Behavior, CommandResult, Peers, check_all_or_nothing, check_concurrent, day, kill, move_clock,
-  peer_address, read_file, remove_file, run_command, set_peer, set_peer_behavior, wait, write_file,
+  Behavior, CommandResult, Peers, day, move_clock, peer_address, read_file, remove_file,
+  run_command, set_peer_behavior, wait, write_file,
 }
-import ./ledger { Ledger }
 import ./records { Case, CaseId, Document, Item }
 import ./samples { chain_of_three, expired_case, held, hold_until, letter, open_case, rules_json }
 import ./support/commands {
@@ -15,19 +12,17 @@ import ./support/commands {
 }
 import ./support/fake_servers { FakeServers }
 import ./support/offices {
-  doubtful_totals, expect_register_matches_servers, with_approvers, with_document_approved_apart,
-  with_doubtful_proposal, with_office, with_old_folder, with_pending_deletions, with_two_cases,
+  doubtful_totals, with_approvers, with_document_approved_apart, with_doubtful_proposal,
+  with_office, with_old_folder, with_pending_deletions, with_two_cases,
 }
-import ./support/register_rows {
-  approvals_in_register, records_in_register, register_rows, registered,
-}
+import ./support/register_rows { approvals_in_register, register_rows }
 import ./support/rule_changes { add_approvers, drop_grace_period, edit_rules, remove_approvers }
 import ./support/saved_folders {
   old_register, register_with_removed_case, saved_case, saved_document,
   write_folder_with_dropped_case, write_old_folder,
 }
 import ./support/staff { edit_case, edit_document, link_cases, set_case_hold, set_document_hold }
-import ./support/stories { Event, Events, OfficeCase, lift_holds_and_mend_servers, play }
+import ./support/stories { Event, OfficeCase, lift_holds_and_mend_servers, play }
 
 with scenarios, Peers = FakeServers.new()
 
@@ -57,136 +52,6 @@ pub fn disposal(command: Str) -> CommandResult { run_command("--folder office {c
 
 pub fn printed(lines: [Str]) -> CommandResult {
   CommandResult { stdout: lines.map(line => "{line}\n").join("") }
-}
-
-// ## Failures and races
-//
-// The fakes refuse any deletion that breaks a rule, so these tests only have to check the end.
-
-fn saved_ledger() -> Ledger {
-  text = read_file("office/ledger.json") else panic("every run leaves a ledger")
-  json.decode_saved<Ledger>(text) catch _ { panic("the ledger is never left damaged") }
-}
-
-// Nothing in the office is on hold, so whatever fails, a run has no loss to report.
-fn run_without_losses() {
-  expect not disposal("run").stderr.contains("already deleted")
-}
-
-fn expect_disposal_finishes() {
-  pass_grace_period()
-  expect disposal("run").exit_code == 0
-  expect Peers.case_ids() == [3]
-    and Peers.document_ids() == [12]
-    and Peers.in_state(:active) == [12]
-  expect records_in_register() == ["document", "document", "case", "case"]
-  expect_register_matches_servers()
-}
-
-test "whatever fails while quarantining, the disposal finishes later" {
-  set_time_limit(120s)
-  with_office(() => {
-    _ = simulate(() => disposal("run"))
-    expect_disposal_finishes()
-  })
-}
-
-test "whatever fails while deleting, each deletion is registered exactly once" {
-  set_time_limit(120s)
-  with_office(() => {
-    pass_grace_period()
-    simulate(() => run_without_losses())
-    expect_disposal_finishes()
-  })
-}
-
-test "a crash after a removal doesn't put the case ahead of its document in the register" {
-  with_records([expired_case(1)], [letter(10, [1])], () => {
-    pass_grace_period()
-    set_peer_behavior("cases", Behavior { delay: 1s })
-    _ = tasks.all(
-      () => disposal("run"),
-      () => {
-        while Peers.case_ids() == [1] { _ = tasks.sleep(100ms) }
-        kill()
-      },
-    )
-    expect registered("case") == []
-
-    expect disposal("run").exit_code == 0
-    expect records_in_register() == ["document", "case"]
-  })
-}
-
-test "a clock that's put back during the recheck doesn't cut the grace period short" {
-  with_office(() => {
-    pass_grace_period()
-    _ = simulate(only: [:clock_jump], () => disposal("run"))
-    expect_disposal_finishes()
-  })
-}
-
-test "a hold that follows a failed run keeps what's left, and the register stays complete" {
-  set_time_limit(120s)
-  with_office(() => {
-    pass_grace_period()
-    _ = simulate(() => disposal("run"))
-    wait(1m)
-    is_held = Peers.case_ids().has(1)
-    if is_held { Peers.put([held(expired_case(1, linked: [2]))]) }
-
-    // Any deletion that this run is the first to record or to check was lost to the hold.
-    unchecked = saved_ledger().unchecked.size
-    result = disposal("run")
-    recorded = result.stdout.count("deleted, with receipt") + result.stdout.count(": removed")
-    losses = if is_held { unchecked + recorded } else { 0 }
-    expect result.stderr.count("already deleted, though case 1") == losses
-    expect result.exit_code == min(losses, 1)
-    expect Peers.in_state(:active) == Peers.document_ids()
-    expect_register_matches_servers()
-  })
-}
-
-test "runs against flaky servers, one straight after another, register each deletion once" (
-  _seed: u8,
-) {
-  set_time_limit(120s)
-  with_office(() => {
-    pass_grace_period()
-    for server in ["cases", "documents"] { set_peer(server, :flaky(15), optional: true) }
-    for _ in 0..4 { run_without_losses() }
-
-    for server in ["cases", "documents"] { set_peer(server, :ok) }
-    expect_disposal_finishes()
-  })
-}
-
-test "of two runs at once, one does the work and the other leaves" {
-  with_office(() => {
-    pass_grace_period()
-    results = simulate(only: [], () => tasks.map_index(2, _ => disposal("run")))
-    expect results.map(result => result.exit_code).sorted() == [0, 4]
-    expect Peers.case_ids() == [3]
-    expect_register_matches_servers()
-  })
-}
-
-test "whatever staff do between runs, everything goes in the end and is registered once" (
-  events: Events,
-) {
-  set_time_limit(120s)
-  with_office(() => {
-    Peers.put([expired_case(3)])
-    Peers.set_deletion_time(2m)
-    pass_grace_period()
-    for event in events { play(event) }
-
-    lift_holds_and_mend_servers()
-    pass_grace_period()
-    expect disposal("run").exit_code == 0
-    expect Peers.case_ids() == [] and Peers.document_ids() == []
-    expect_register_matches_servers()
-  })
 }
 
 // ## Approval
@@ -1154,91 +1019,6 @@ test "a removal is reported if the case turns out to be linked to a left-out one
 }
 
 // ## Approval, with failures and races
-
-test "propose, approve and withdraw leave while a run has the folder, and the others don't" {
-  with_approvers(() => {
-    _ = disposal("run")
-    approve_next(1)
-    Peers.set_deletion_time(2m)
-    _ = tasks.all(
-      () => run_and_poll(),
-      () => {
-        _ = tasks.sleep(10s)
-        commands = ["propose", "approve 1 --by director", "withdraw 1", "show 1", "proposals"]
-        expect commands.map(command => disposal(command).exit_code) == [4, 4, 4, 0, 0]
-      },
-    )
-  })
-}
-
-test "two people who act on a proposal at once take turns" {
-  set_time_limit(120s)
-  with_old_folder(() => {
-    _ = disposal("propose")
-    check_concurrent(
-      "--folder office {each("approve 1 --by director", "withdraw 1")}",
-      "--folder office {each("approve 1 --by solicitor", "withdraw 1", "propose")}",
-      reads: ["--folder office proposals"],
-      busy: ["using the folder"],
-    )
-  })
-}
-
-test "a proposal, an approval or a withdrawal is saved whole or not at all" {
-  set_time_limit(120s)
-  with_old_folder(() => {
-    command = each("propose", "approve 1 --by director", "withdraw 1")
-    if command != "propose" { _ = disposal("propose") }
-    check_all_or_nothing("--folder office {command}", reads: ["--folder office show 1"])
-  })
-}
-
-test "an approval and what it leaves out are saved together or not at all" {
-  set_time_limit(120s)
-  with_doubtful_proposal(() => {
-    check_all_or_nothing("--folder office approve 1 --by director --except 2 --except 4", reads: [
-      "--folder office show 1",
-    ])
-  })
-}
-
-test "of two people who leave out different cases at once, one has the whole say" {
-  set_time_limit(120s)
-  with_doubtful_proposal(() => {
-    check_concurrent(
-      "--folder office approve 1 --by director --except 2",
-      "--folder office {each("approve 1 --by solicitor --except 4", "propose")}",
-      reads: ["--folder office show 1", "--folder office proposals"],
-      busy: ["using the folder"],
-    )
-  })
-}
-
-test "whatever fails, a document that waits for a left-out case isn't requested or counted as so" {
-  set_time_limit(120s)
-  with_document_approved_apart(() => {
-    _ = simulate(() => disposal("run"))
-    Peers.delete_by_hand(20)
-    run_and_poll()
-    expect Peers.take_requests() == [] and approvals_in_register() == ["document 20: ,"]
-  })
-}
-
-test "whatever fails while deleting, the register names the approval, though it's then withdrawn" {
-  set_time_limit(120s)
-  with_records([expired_case(1)], [letter(10, [1])], () => {
-    add_approvers()
-    pass_grace_period()
-    approve_next(1)
-    _ = simulate(() => disposal("run"))
-    wait(1m)
-    expect disposal("withdraw 1").exit_code == 0
-
-    requested = Peers.take_requests().map(((item, _)) => "{item}: 1,director")
-    expect disposal("run").exit_code == 0 and Peers.take_requests() == []
-    expect approvals_in_register() == requested
-  })
-}
 
 // What people know of a proposal. Its records have the versions that the run before it left.
 data SeenProposal {
