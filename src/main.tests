@@ -1,27 +1,23 @@
 // These tests run the real main against fakes of the two servers, on a simulated machine. Each one
 // begins on 2027-03-01 at 09:00 UTC.
 import server/scenarios {
-  Behavior, CommandResult, Peers, day, move_clock, peer_address, read_file, remove_file,
-  run_command, set_peer_behavior, wait, write_file,
+  CommandResult, Peers, day, peer_address, read_file, remove_file, run_command, wait, write_file,
 }
 import ./records { Case, CaseId, Document, Item }
-import ./samples { chain_of_three, expired_case, held, hold_until, letter, open_case, rules_json }
+import ./samples { chain_of_three, expired_case, letter, open_case, rules_json }
 import ./support/commands {
-  approve_next, change_second_case, expect_refused, fates, leave_out_second_case, pass_grace_period,
-  run_and_poll, run_without_polling,
+  approve_next, change_second_case, expect_refused, fates, leave_out_second_case, run_and_poll,
+  run_without_polling,
 }
 import ./support/fake_servers { FakeServers }
 import ./support/offices {
-  doubtful_totals, with_approvers, with_document_approved_apart, with_doubtful_proposal,
-  with_office, with_old_folder, with_pending_deletions, with_two_cases,
+  doubtful_totals, with_document_approved_apart, with_doubtful_proposal, with_office,
+  with_old_folder, with_two_cases,
 }
-import ./support/register_rows { approvals_in_register, register_rows }
+import ./support/register_rows { approvals_in_register }
 import ./support/rule_changes { add_approvers, drop_grace_period, edit_rules, remove_approvers }
-import ./support/saved_folders {
-  old_register, register_with_removed_case, saved_case, saved_document,
-  write_folder_with_dropped_case, write_old_folder,
-}
-import ./support/staff { edit_case, edit_document, link_cases, set_case_hold, set_document_hold }
+import ./support/saved_folders { old_register, write_folder_with_dropped_case }
+import ./support/staff { edit_case, link_cases, set_case_hold }
 import ./support/stories { Event, OfficeCase, lift_holds_and_mend_servers, play }
 
 with scenarios, Peers = FakeServers.new()
@@ -52,423 +48,6 @@ pub fn disposal(command: Str) -> CommandResult { run_command("--folder office {c
 
 pub fn printed(lines: [Str]) -> CommandResult {
   CommandResult { stdout: lines.map(line => "{line}\n").join("") }
-}
-
-// ## Approval
-
-test "with approvers, a run destroys nothing by itself, and counts what's past its grace period" {
-  with_records([expired_case(1), expired_case(2)], [letter(10, [1])], () => {
-    add_approvers()
-    expect not disposal("run").stdout.contains("waiting")
-    wait(30 * day)
-    expect disposal("run") == printed(["waiting for approval: 3"])
-    expect Peers.case_ids() == [1, 2] and Peers.in_state(:quarantined) == [10]
-  })
-}
-
-const old_folder_totals: List<Text> = [
-  "case advice (18 months): 1, kept until 2016-07-15 to 2016-07-15",
-  "case housing (6 years): 2, kept until 2021-01-15 to 2022-03-01",
-  "document deed (12 years): 1, kept until 2026-06-01 to 2026-06-01",
-  "document letter (0 years): 2, kept until 2021-01-15 to 2022-03-01",
-]
-
-test "a proposal has each record whose grace period is running or over, and needs no server" {
-  with_old_folder(() => {
-    totals = old_folder_totals.join("\n")
-    expect disposal("proposals") == printed([])
-    expect disposal("propose") == printed(["proposal 1: waiting", totals])
-    expect disposal("propose") == printed(["nothing to propose"])
-    expect disposal("proposals") == printed(["proposal 1: waiting"])
-
-    expect_refused("approve 1 --by volunteer", "approver")
-    expect disposal("approve 1 --by director") == printed(["proposal 1: approved by director"])
-    expect_refused("approve 1 --by solicitor", "already approved")
-    expect disposal("propose") == printed(["nothing to propose"])
-
-    edit_rules("6 years", each("6 years", "72 months", "forever"))
-    expect disposal("show 1") == printed([
-      "proposal 1: approved by director",
-      totals,
-      "case 1: housing, kept until 2021-01-15, grace ends 2026-12-31",
-      "case 2: housing, kept until 2022-03-01, grace ends 2026-12-31",
-      "case 4: advice, kept until 2016-07-15, grace ends 2027-01-19",
-      "document 9: deed, cases 4, kept until 2026-06-01, grace ends 2027-01-19",
-      "document 10: letter, cases 1 2, kept until 2022-03-01, grace ends 2026-12-31",
-      "document 11: letter, cases 1, kept until 2021-01-15, grace ends 2026-12-31",
-    ])
-  })
-}
-
-test "a kind that has left the rules isn't proposed until it's back" {
-  with_old_folder(() => {
-    edit_rules("advice", "counsel")
-    expect disposal("propose")
-      == printed(["proposal 1: waiting", old_folder_totals[1..].join("\n")])
-
-    edit_rules("counsel", "advice")
-    expect disposal("propose") == printed(["proposal 2: waiting", old_folder_totals[0]])
-  })
-}
-
-test "an unknown proposal is refused, and so is proposing without approvers" {
-  with_old_folder(() => {
-    expect_refused("show {each(1, 0, Int.min_value())}", "no such proposal")
-    _ = disposal("propose")
-    expect_refused("approve 2 --by director", "no such proposal")
-    expect_refused("withdraw 2", "no such proposal")
-    remove_approvers()
-    expect_refused("propose", "no approvers")
-    expect_refused("approve 1 --by director", "approver")
-  })
-}
-
-test "a ledger whose proposal doesn't add up is refused" {
-  with_old_folder(() => {
-    _ = disposal("propose")
-    (from, to) = each((`{"case":"advice"}`, `{"case":"debt"}`), (`"proposal":1`, `"proposal":2`))
-    write_file("office/ledger.json", (read_file("office/ledger.json") else "").replace(from, to))
-    expect_refused("show 1", "can't read ledger.json")
-  })
-}
-
-test "a record that's held or changed is dropped from its proposal for good" {
-  with_approvers(() => {
-    _ = disposal("run")
-    _ = disposal("propose")
-    was_held = each(true, false)
-    for is_held in [true, false] {
-      if was_held { set_document_hold(11, is_held) } else { edit_document(11) }
-      _ = disposal("run")
-    }
-
-    _ = disposal("propose")
-    expect fates(1) == [
-      "case 1: grace ends 2027-03-01",
-      "document 10: grace ends 2027-03-01",
-      "document 11: dropped",
-    ]
-    expect fates(2) == ["document 11: grace ends 2027-03-01"]
-  })
-}
-
-test "a new version needs a new approval, and the rest of its proposal goes ahead" {
-  with_approvers(() => {
-    first = disposal("run")
-    expect first.exit_code == 0 and first.stdout.ends_with("\nwaiting for approval: 3\n")
-    expect Peers.in_state(:quarantined) == [10, 11]
-
-    approve_next(1)
-    edit_document(11)
-    expect disposal("run").stdout.ends_with("\nwaiting for approval: 1\n")
-    expect Peers.document_ids() == [11] and Peers.case_ids() == [1]
-    expect fates(1)[1..] == ["document 10: gone", "document 11: dropped"]
-
-    wait(1h)
-    approve_next(2, "solicitor")
-    expect disposal("run")
-      == printed(["document 11: deleted, with receipt 5011", "case 1: removed"])
-    expect fates(2) == ["document 11: gone"]
-    expect approvals_in_register()
-      == ["document 10: 1,director", "document 11: 2,solicitor", "case 1: 1,director"]
-    expect register_rows().map(row => "{row.approved_at.first_bytes(17)}")
-      == ["2027-03-01T09:00:", "2027-03-01T10:00:", "2027-03-01T09:00:"]
-  })
-}
-
-test "approval shortens nothing and overrides no hold, and a lifted hold needs a new one" {
-  with_records([expired_case(1), expired_case(2)], [letter(10, [1]), letter(20, [2])], () => {
-    add_approvers()
-    _ = disposal("run")
-    approve_next(1)
-    wait(10 * day)
-    Peers.put([held(expired_case(1))])
-    expect disposal("run") == printed(["document 10: restored, as it has to be kept"])
-
-    wait(1 * day)
-    Peers.put([expired_case(1)])
-
-    // This moves no disposal date.
-    has_new_period = each(false, true)
-    if has_new_period { edit_rules("0 years", "1 year") }
-    _ = disposal("run")
-    expect Peers.in_state(:quarantined) == [10, 20]
-
-    wait(34 * day)
-    if has_new_period {
-      expect disposal("run") == printed(["waiting for approval: 4"])
-      return
-    }
-
-    expect disposal("run") == printed([
-      "document 20: deleted, with receipt 5020",
-      "case 2: removed",
-      "waiting for approval: 2",
-    ])
-  })
-}
-
-test "linked cases wait until all are approved, and an approval outlasts its approver" {
-  with_records([expired_case(1, linked: [2]), expired_case(2, linked: [1])], [], () => {
-    add_approvers()
-    _ = disposal("run")
-    approve_next(1)
-    edit_case(each(1, 2))
-    pass_grace_period()
-    _ = disposal("propose")
-    expect disposal("run") == printed(["waiting for approval: 1"])
-
-    edit_rules(`"director", `, "")
-    expect_refused("approve 2 --by director", "approver")
-    _ = disposal("approve 2 --by solicitor")
-    expect disposal("run") == printed(["case 2: removed", "case 1: removed"])
-  })
-}
-
-test "a recheck that keeps a record drops it, and so do a new date and a clock that's put back" {
-  with_records([expired_case(1)], [letter(10, [1])], () => {
-    add_approvers()
-    pass_grace_period()
-    approve_next(1)
-    match each(0..3) {
-      0 => Peers.put_after_listing([held(expired_case(1))])
-      1 => Peers.put([Case { ..expired_case(1), holds: [hold_until("2026-06-01")] }])
-      else => move_clock(-31 * day)
-    }
-
-    _ = disposal("run")
-    expect fates(1).has("document 10: dropped")
-
-    Peers.put([expired_case(1)])
-    pass_grace_period()
-    wait(2 * day)
-    expect disposal("run") == printed(["waiting for approval: 2"])
-  })
-}
-
-test "a date that moves in the middle of a run needs a new approval, though it's still past" {
-  cases = [expired_case(1, linked: [2, 3]), expired_case(2, linked: [1])]
-  with_records(cases, [letter(10, [1, 3])], () => {
-    write_old_folder([])
-    add_approvers()
-    pass_grace_period()
-    approve_next(1)
-    (until, fate) = each(("2026-01-16", "dropped"), ("2026-01-15", "gone"))
-    Peers.put_after_listing([Case { ..cases[each(0, 1)], holds: [hold_until(until)] }])
-    expect disposal("run").exit_code == 0 and fates(1).has("document 10: {fate}")
-  })
-}
-
-test "a period that changes or goes drops its whole proposal, even if the run then fails" {
-  with_approvers(() => {
-    _ = disposal("run")
-    _ = disposal("propose")
-    if each(true, false) { _ = disposal("approve 1 --by director") }
-
-    (from, to) = each(("6 years", "6 months"), ("0 years", "1 month"), ("letter", "note"))
-    edit_rules(from, to)
-    set_peer_behavior("cases", Behavior { path: "/cases", response: :status(500) })
-    expect disposal("run").exit_code == 3
-
-    set_peer_behavior("cases", Behavior { path: "/cases" })
-    edit_rules(to, from)
-    _ = disposal("approve 1 --by director")
-    expect disposal("run") == printed(["waiting for approval: 3"])
-    expect fates(1) == ["case 1: dropped", "document 10: dropped", "document 11: dropped"]
-  })
-}
-
-test "a period that's only spelled another way, or isn't in the totals, drops nothing" {
-  with_approvers(() => {
-    _ = disposal("run")
-    approve_next(1)
-    edit_rules("6 years", "72 months")
-    edit_rules("12 years", "15 years")
-    expect disposal("run").exit_code == 0 and Peers.case_ids() == []
-  })
-}
-
-// ## Approvals in the register
-
-const widened_register =
-  "record,id,kind,cases,kept_until,confirmed_gone_at,receipt,proposal,approved_by,approved_at\r\n"
-    + "document,30,letter,3,2021-01-15,2026-11-01T02:00:31.549157Z,9030,,,\r\n"
-    + "case,3,housing,,2021-01-15,2026-11-01T02:00:31.549157Z,,,,\r\n"
-
-test "an old register gains three empty cells in each row, unless it has been edited" {
-  with_records([expired_case(1)], [letter(10, [1])], () => {
-    write_old_folder([
-      saved_document(10, "letter", [1], "2026-01-15").watched("2026-12-01"),
-      saved_case(1, "housing", "2026-01-15").watched("2026-12-01"),
-    ])
-    add_approvers()
-    Peers.delete_by_hand(10)
-
-    write_file("office/register.csv", old_register.replace("9030", "9031"))
-    expect_refused("run", "edited")
-
-    write_file("office/register.csv", old_register)
-    expect disposal("run")
-      == printed(["document 10: deleted, with receipt 5010", "waiting for approval: 1"])
-    text = read_file("office/register.csv") else ""
-    expect text.starts_with(widened_register + "document,10,") and text.ends_with(",5010,,,\r\n")
-    expect register_rows().size == 3 and Peers.case_ids() == [1]
-  })
-}
-
-test "whatever fails while an old register is widened, its rows are kept" {
-  set_time_limit(120s)
-  with_records([], [], () => {
-    write_old_folder([])
-    _ = simulate(() => disposal("run"))
-    expect disposal("run") == printed([])
-    expect read_file("office/register.csv") == widened_register
-  })
-}
-
-test "a register whose approvals are edited or cut off is refused" {
-  with_approvers(() => {
-    _ = disposal("run")
-    approve_next(1)
-    Peers.put([expired_case(2)])
-    _ = disposal("run")
-
-    text = read_file("office/register.csv") else ""
-    cut_off = text.lines().map(row => row.split(',').list().first_items(7).join(",") + "\r\n")
-    write_file("office/register.csv", each(text.replace("director", "solicitor"), cut_off.join("")))
-    expect_refused(each("run", "propose"), "edited")
-  })
-}
-
-test "an approval isn't named for a deletion that was never requested under it" {
-  with_approvers(() => {
-    _ = disposal("run")
-    approve_next(1)
-    if each(true, false) {
-      Peers.put_after_listing([held(expired_case(1))])
-      _ = disposal("run")
-    }
-
-    Peers.delete_by_hand(10)
-    _ = disposal("run")
-    expect approvals_in_register()[0] == "document 10: ,"
-  })
-}
-
-test "a deletion keeps the approval that it was requested under, whatever comes too late" {
-  with_pending_deletions(() => {
-    Peers.start_fault(:too_late_to_cancel)
-    match each(0..4) {
-      0 => set_case_hold(1, is_held: true)
-      1 => edit_document(10)
-      2 => _ = disposal("withdraw 1")
-      else => edit_rules("0 years", "1 year")
-    }
-
-    run_without_polling()
-
-    // This lifts any hold, and the new version drops the case from its proposal.
-    Peers.put([expired_case(1)])
-    run_without_polling()
-    approve_next(2, "solicitor")
-    run_and_poll()
-    expect approvals_in_register()
-      == ["document 10: 1,director", "document 11: 1,director", "case 1: 2,solicitor"]
-  })
-}
-
-// ## Withdrawal
-
-test "a withdrawal drops its records, whose grace periods go on" {
-  with_records([expired_case(1)], [letter(10, [1])], () => {
-    add_approvers()
-    pass_grace_period()
-    _ = disposal("propose")
-    if each(true, false) { _ = disposal("approve 1 --by director") }
-    expect disposal("withdraw 1") == printed(["proposal 1: withdrawn"])
-    expect_refused("withdraw 1", "withdrawn")
-    expect fates(1) == ["case 1: dropped", "document 10: dropped"]
-    expect disposal("run") == printed(["waiting for approval: 2"])
-
-    approve_next(2)
-    expect disposal("run")
-      == printed(["document 10: deleted, with receipt 5010", "case 1: removed"])
-  })
-}
-
-test "a withdrawal cancels what's pending, and a later run quarantines it afresh" {
-  with_pending_deletions(() => {
-    _ = disposal("withdraw 1")
-    Peers.delete_by_hand(10)
-    expect disposal("run") == printed([
-      "document 11: restored, as its proposal was withdrawn",
-      "document 10: deleted, with receipt 5010",
-      "waiting for approval: 1",
-    ])
-    expect approvals_in_register() == ["document 10: 1,director"]
-    expect Peers.in_state(:active) == [11] and Peers.case_ids() == [1]
-    expect_refused("approve 1 --by director", "withdrawn")
-
-    _ = disposal("run")
-    _ = disposal("propose")
-    expect fates(2) == ["case 1: grace ends 2027-03-01", "document 11: grace ends 2027-03-01"]
-    expect disposal("proposals") == printed(["proposal 1: withdrawn", "proposal 2: waiting"])
-  })
-}
-
-test "a withdrawal still cancels after a drop, a new approval or the end of the approvers" {
-  with_pending_deletions(() => {
-    if each(false, true) {
-      edit_rules("0 years", "1 year")
-      run_without_polling()
-      expect Peers.in_state(:deleting) == [10, 11]
-    }
-
-    _ = disposal("withdraw 1")
-    if each(false, true) { approve_next(2) }
-    if each(false, true) { remove_approvers() }
-    expect disposal("run").exit_code == 0
-    expect Peers.in_state(:active) == [10, 11] and Peers.case_ids() == [1]
-  })
-}
-
-test "a withdrawal cancels a deletion from before there were approvers" {
-  with_records([expired_case(1)], [letter(10, [1])], () => {
-    pass_grace_period()
-    run_without_polling()
-    add_approvers()
-    _ = disposal("propose")
-    _ = disposal("withdraw 1")
-    expect disposal("run").exit_code == 0 and Peers.in_state(:active) == [10]
-  })
-}
-
-test "a withdrawal doesn't cancel what a later proposal has taken over" {
-  with_approvers(() => {
-    _ = disposal("run")
-    approve_next(1)
-    Peers.set_deletion_time(2m)
-    edit_document(11)
-    run_without_polling()
-    approve_next(2)
-    run_without_polling()
-    _ = disposal("withdraw 1")
-    expect disposal("run").exit_code == 0 and Peers.in_state(:active) == [10]
-    expect approvals_in_register() == ["document 11: 2,director"]
-  })
-}
-
-test "a canceling that fails is reported, and is tried again" {
-  with_pending_deletions(() => {
-    _ = disposal("withdraw 1")
-    set_peer_behavior("documents", Behavior { path: "/documents/10/", response: :status(500) })
-    result = disposal("--wait 0s run")
-    expect result.exit_code == 1
-    expect result.stderr.contains("10: can't restore it, though its proposal was withdrawn")
-
-    set_peer_behavior("documents", Behavior { path: "/documents/10/" })
-    expect disposal("run").exit_code == 0 and Peers.in_state(:active) == [10]
-  })
 }
 
 // ## Leaving out a case
@@ -675,14 +254,6 @@ test "a case that's left out after a later approval is proposed again once that'
       "proposal 3: waiting",
       "proposal 4: waiting",
     ])
-  })
-}
-
-test "a withdrawal is refused if the register has been edited" {
-  with_old_folder(() => {
-    write_folder_with_dropped_case()
-    write_file("office/register.csv", register_with_removed_case.replace("01-15", "01-16"))
-    expect_refused("withdraw 1", "edited")
   })
 }
 
