@@ -79,58 +79,76 @@ fn Run.request_batch(
   }
 
   began = begin_recheck()
-  var documents = List<Document>(), requested = List<DocumentId>()
-  for id in ids {
-    invariant adds_no_watch(old @ledger, @ledger)
-      and only_drops(old @ledger, @ledger)
-      and identical(@ledger.register, (old @ledger).register)
-    invariant last begin_recheck returned began
-    invariant every document in documents {
-      DocumentServer.get(_, document.id) returned some(document)
-    }
-
-    document = @read_and_cancel_if_kept(id) else continue
-
-    // A killed run's request may have been carried out since the listing.
-    if document.state is :deleting { requested.push(id) } else { documents.push(document) }
-  }
-
+  Reread { documents, being_deleted } = @reread_and_cancel_if_kept(ids)
   expired = @recheck(cases) catch e {
     for document in documents {
       @report_and_cancel(:document(document.id), "recheck its cases", e)
     }
 
-    return requested
+    return being_deleted
   }
 
-  redated = @no_longer_as_approved(documents, expired, gone)
-
-  // A link to a left-out case may have been made since the listing. That drops no approval.
-  must_wait = expired is some(found) and found.cases.any((id, _) => @ledger.is_left_out(id, @rules))
+  findings = @findings_for(documents, expired, gone)
+  var requested = being_deleted
   for document in documents {
     invariant adds_no_watch(old @ledger, @ledger)
       and only_drops(old @ledger, @ledger)
       and identical(@ledger.register, (old @ledger).register)
 
-    if redated.has(document.id) {
-      @reprieve(:document(document.id))
-      continue
-    }
-
-    permit = expired?.clear_document(document, @ledger, time_for_permit(began)) else {
-      @reprieve(:document(document.id))
-      continue
-    }
-
-    if must_wait { continue }
-    @ledger.note_request(:document(document.id))
-    requested.push(document.id)
-    @servers.documents.request_deletion(permit) catch e {
-      @report_and_cancel(:document(document.id), "tell whether its deletion was accepted", e)
+    match findings.verdict(document, @ledger, began) {
+      :changed => @reprieve(:document(document.id))
+      :waiting => {}
+      :cleared(permit) => {
+        requested.push(document.id)
+        @request_deletion(permit)
+      }
     }
   }
 
   requested
+}
+
+// A killed run's request may have been carried out since the listing. Such a document is
+// `being_deleted`, and needs polling but no request.
+type Reread { documents: List<Document> = [], being_deleted: List<DocumentId> = [] }
+
+// Leaves out the documents that have gone, or whose call failed and has been reported.
+fn Run.reread_and_cancel_if_kept(edit self, ids: [DocumentId]) -> Reread {
+  claim identical(@ledger.register, (old @ledger).register)
+  claim if succeeds {
+    every document in result.documents {
+      DocumentServer.get(_, document.id) returned some(document)
+    }
+  }
+
+  var reread = Reread {}
+  for id in ids {
+    invariant adds_no_watch(old @ledger, @ledger)
+      and only_drops(old @ledger, @ledger)
+      and identical(@ledger.register, (old @ledger).register)
+    invariant every document in reread.documents {
+      DocumentServer.get(_, document.id) returned some(document)
+    }
+
+    document = @read_and_cancel_if_kept(id) else continue
+    if document.state is :deleting {
+      reread.being_deleted.push(id)
+    } else {
+      reread.documents.push(document)
+    }
+  }
+
+  reread
+}
+
+fn Run.request_deletion(edit self, permit: DocumentPermit) {
+  claim identical(@ledger.register, (old @ledger).register)
+
+  item = Item.document(permit.id)
+  @ledger.note_request(item)
+  @servers.documents.request_deletion(permit) catch e {
+    @report_and_cancel(item, "tell whether its deletion was accepted", e)
+  }
 }
 
 fn Run.reprieve(edit self, item: Item) {

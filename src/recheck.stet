@@ -88,6 +88,33 @@ fn Run.recheck(edit self, ids: [CaseId]) -> Expired? {
   Expired.of(cases, @ledger, @rules, @today)
 }
 
+// What a recheck found that bears on a batch of documents.
+type Findings {
+  // This is none if any of the cases has to be kept.
+  expired: Expired?,
+  no_longer_as_approved: Set<DocumentId>,
+  // A link to a left-out case may have been made since the listing.
+  has_left_out_case: Bool,
+}
+
+fn Run.findings_for(self, documents: [Document], take expired: Expired?, gone: Gone) -> Findings {
+  no_longer_as_approved = @no_longer_as_approved(documents, expired, gone)
+  has_left_out_case =
+    expired is some(found) and found.cases.any((id, _) => @ledger.is_left_out(id, @rules))
+  Findings { expired, no_longer_as_approved, has_left_out_case }
+}
+
+type Verdict =
+  | changed  // Its grace period stops, which drops it from its proposal.
+  | waiting  // It stays approved, and waits for a left-out case.
+  | cleared(DocumentPermit)
+
+fn Findings.verdict(self, document: Document, ledger: Ledger, began: Moment) -> Verdict {
+  if @no_longer_as_approved.has(document.id) { return :changed }
+  permit = @expired?.clear_document(document, ledger, time_for_permit(began)) else return :changed
+  if @has_left_out_case { :waiting } else { :cleared(permit) }
+}
+
 // An approval is for one disposal date, and a change to a case can move a document's without
 // changing its version. Returns the documents whose date the recheck has found to have moved.
 fn Run.no_longer_as_approved(

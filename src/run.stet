@@ -7,7 +7,7 @@ import io
 import tasks
 import time { Date }
 import ./case_server { CaseServer }
-import ./clearance { CasePermit, Expired, has_waited, is_authorized }
+import ./clearance { CasePermit, DocumentPermit, Expired, has_waited, is_authorized }
 import ./document_server { DocumentServer }
 import ./folder
 import ./ledger {
