@@ -2,6 +2,7 @@
 // module won't request one without a permit, which this module gives on the strength of records
 // that have just been read again.
 import time { Date }
+import ./custody { Custody }
 import ./ledger { Ledger, exception_stands, is_left_out }
 import ./records { Case, CaseId, Document, DocumentId, Item }
 import ./retention { case_has_expired, document_has_expired }
@@ -110,15 +111,12 @@ pub fn Expired.clear_document(
 
 pub type CasePermit { pub readonly id: CaseId, pub readonly version: Int }
 
-// `documents` are those that the case still has. Each must be used by one of the `kept` cases,
-// which looks after it from now on. `waiting` has the cases with a document that isn't confirmed
-// gone.
+// `documents` are those that the case still has.
 pub fn Expired.clear_case(
   self,
   id: CaseId,
   documents: [Document],
-  kept: Set<CaseId>,
-  waiting: Set<CaseId>,
+  custody: Custody,
   ledger: Ledger,
   now: Moment,
 ) -> CasePermit? {
@@ -127,9 +125,9 @@ pub fn Expired.clear_case(
       and case_has_expired(case, @rules, @today)
       and has_waited(:case(id), case.version, ledger, @rules, now)
       and is_authorized(:case(id), ledger, @rules)
-      and not waiting.has(id)
+      and not custody.cases_with_watched_documents.has(id)
       and every document in documents {
-        any other in document.cases { other != id and kept.has(other) }
+        any other in document.cases { other != id and custody.kept_cases.has(other) }
       })
 
   claim if result is some(permit) { permit.id == id and permit.version == @cases[id].version }
@@ -137,8 +135,8 @@ pub fn Expired.clear_case(
   case = try @cases.get(id)
   is_clear = ledger.is_grace_over(:case(id), case.version, @rules.grace(), now)
     and not ledger.lacks_approval(:case(id), @rules)
-    and not waiting.has(id)
-    and documents.all(document => document.cases.any(other => other != id and kept.has(other)))
+    and not custody.waits_for_document(id)
+    and documents.all(document => custody.can_hand_over(document, from: id))
   if is_clear { CasePermit { id, version: case.version } } else { none }
 }
 

@@ -1,6 +1,7 @@
 import ./ledger { Due }
 import ./proposal { Approval }
 import ./samples { date, expired_case, hold_until, letter, open_case, sample_rules, today }
+import ./schedule { Listing, Schedule }
 
 fn start() -> Moment { date("2027-01-01").start_of_day() }
 
@@ -56,13 +57,15 @@ test "with approvers, nothing is cleared until it's approved" {
 
   var ledger = watching(each(:document(DocumentId(10)), :case(CaseId(1))))
   _ = ledger.propose(rules)
+  listing = Listing([], [])
+  custody = Custody(listing, Schedule(listing, rules, Map()), Ledger(), today())
   for is_approved in [false, true] {
     if is_approved {
       ledger.approve(Approval { proposal: 1, by: "director", at: start() }, [], rules)
     }
 
     document = cases.clear_document(quarantined([1]), ledger, start() + 720h)
-    case = cases.clear_case(CaseId(1), [], Set(), Set(), ledger, start() + 720h)
+    case = cases.clear_case(CaseId(1), [], custody, ledger, start() + 720h)
     expect (document is not none or case is not none) == is_approved
   }
 }

@@ -74,22 +74,19 @@ fn Run.remove_cases(edit self, listing: Listing, schedule: Schedule, ready: Set<
       }
   }
 
-  kept = Set.of(listing.cases.keys().filter(id => schedule.must_keep_case(id, @today)))
-  waiting = @ledger.cases_with_watched_documents()
+  custody = Custody(listing, schedule, @ledger, @today)
   blockers = schedule.blockers(listing, @today, id => @ledger.register.has(:document(id)))
-
-  // These are why the two sets can stand in for the schedule and the ledger.
-  prove every id in kept { schedule.must_keep_case(id, @today) }
-  prove every id: CaseId { waiting.has(id) or not has_watched_document(id, @ledger) }
   for number, group in schedule.groups {
     invariant adds_no_watch(old @ledger, @ledger) and only_drops(old @ledger, @ledger)
 
     // The clock may have been put back since they were found to be ready.
     if not blockers.has(number)
         and group.all(
-          id => ready.has(:case(id)) and @has_waited(:case(id)) and not waiting.has(id)
+          id => ready.has(:case(id))
+            and @has_waited(:case(id))
+            and not custody.waits_for_document(id)
         ) {
-      @remove_group(group, kept, waiting)
+      @remove_group(group, custody)
       @cancel_for_newly_kept_cases()
     }
   }
@@ -97,47 +94,36 @@ fn Run.remove_cases(edit self, listing: Listing, schedule: Schedule, ready: Set<
 
 // This goes backward and stops at the first case that stays, so that those which are left are still
 // linked to each other.
-fn Run.remove_group(edit self, group: Group, kept: Set<CaseId>, waiting: Set<CaseId>) {
+fn Run.remove_group(edit self, group: Group, custody: Custody) {
   claim before CaseServer.remove(_, permit) {
     (old @ledger).watches.get(:case(permit.id))?.due.version == permit.version
       and is_authorized(:case(permit.id), old @ledger, old @rules)
-      and not waiting.has(permit.id)
-      and has_only_shared_documents(permit.id, kept)
+      and not custody.cases_with_watched_documents.has(permit.id)
+      and has_only_shared_documents(permit.id, custody)
   }
 
   backward = group.reversed()
-  if group.size > 1 and not @can_all_go(backward, kept, waiting) { return }
+  if group.size > 1 and not @can_all_go(backward, custody) { return }
 
   for batch in backward.chunks(batch_size(group)) {
     invariant adds_no_watch(old @ledger, @ledger) and only_drops(old @ledger, @ledger)
 
-    if not @remove_batch(batch, group, kept, waiting) { return }
+    if not @remove_batch(batch, group, custody) { return }
   }
 }
 
 // Linked cases go together, so each has to pass the recheck before the first is removed.
-fn Run.can_all_go(edit self, group: Group, kept: Set<CaseId>, waiting: Set<CaseId>) -> Bool {
-  began = begin_recheck()
-  expired = @recheck(group) catch e {
-    @report_and_cancel(:case(group[0]), "recheck it", e)
-    return false
-  }
-
+fn Run.can_all_go(edit self, group: Group, custody: Custody) -> Bool {
+  recheck = @recheck_group(group, next: group[0]) else return false
   for id in group {
-    if @clear_case(id, expired, kept, waiting, began) is none { return false }
+    if @clear_case(id, recheck, custody) is none { return false }
   }
 
   true
 }
 
 // Returns whether they were all removed.
-fn Run.remove_batch(
-  edit self,
-  ids: [CaseId],
-  group: Group,
-  kept: Set<CaseId>,
-  waiting: Set<CaseId>,
-) -> Bool {
+fn Run.remove_batch(edit self, ids: [CaseId], group: Group, custody: Custody) -> Bool {
   // **A case is removed only on the strength of what was read after its grace period.**
   claim begin_recheck.calls.size <= 1
   claim before DocumentServer.list_for(_, _) { begin_recheck returned _ }
@@ -151,20 +137,15 @@ fn Run.remove_batch(
       and last Run.recheck returned some(expired)
       and expired.cases.get(permit.id)?.version == permit.version
       and is_authorized(:case(permit.id), old @ledger, old @rules)
-      and not waiting.has(permit.id)
-      and has_only_shared_documents(permit.id, kept)
+      and not custody.cases_with_watched_documents.has(permit.id)
+      and has_only_shared_documents(permit.id, custody)
   }
 
-  began = begin_recheck()
-  expired = @recheck(group) catch e {
-    @report_and_cancel(:case(ids[0]), "recheck it", e)
-    return false
-  }
-
+  recheck = @recheck_group(group, next: ids[0]) else return false
   for id in ids {
     invariant adds_no_watch(old @ledger, @ledger) and only_drops(old @ledger, @ledger)
 
-    permit = @clear_case(id, expired, kept, waiting, began) else return false
+    permit = @clear_case(id, recheck, custody) else return false
     @ledger.note_request(:case(id))
     @servers.cases.remove(permit) catch e {
       @report_and_cancel(:case(id), "tell whether it was removed", e)
@@ -180,21 +161,40 @@ fn Run.remove_batch(
   true
 }
 
-// Lists the case's documents again. If it returns none, it has said why.
+// `expired` is none if any of the cases has to be kept.
+type GroupRecheck { began: Moment, expired: Expired? }
+
+// Returns none if a call failed, which it reports of the case that was to go `next`.
+inline fn Run.recheck_group(edit self, group: Group, next: CaseId) -> GroupRecheck? {
+  began = begin_recheck()
+  expired = @recheck(group) catch e {
+    @report_and_cancel(:case(next), "recheck it", e)
+    return none
+  }
+
+  GroupRecheck { began, expired }
+}
+
+// Lists the case's documents again. If it returns none, it has said why, and has canceled the
+// deletion of any that has to be kept.
 inline fn Run.clear_case(
   edit self,
   id: CaseId,
-  expired: Expired?,
-  kept: Set<CaseId>,
-  waiting: Set<CaseId>,
-  began: Moment,
+  recheck: GroupRecheck,
+  custody: Custody,
 ) -> CasePermit? {
   documents = @servers.documents.list_for(id) catch e {
     @report_and_cancel(:case(id), "recheck its documents", e)
     return none
   }
 
-  permit = expired?.clear_case(id, documents, kept, waiting, @ledger, time_for_permit(began)) else {
+  permit = recheck.expired?.clear_case(
+    id,
+    documents,
+    custody,
+    @ledger,
+    time_for_permit(recheck.began),
+  ) else {
     @reprieve(:case(id))
     @cancel_those_kept(documents)
     return none
@@ -203,9 +203,9 @@ inline fn Run.clear_case(
   permit
 }
 
-// Each document that the server last listed for the case is used by another of the `kept` cases.
-spec fn has_only_shared_documents(id: CaseId, kept: Set<CaseId>) -> Bool {
+// Each document that the server last listed for the case is used by another case that's kept.
+spec fn has_only_shared_documents(id: CaseId, custody: Custody) -> Bool {
   last DocumentServer.list_for(_, id) returned documents and every document in documents {
-    any other in document.cases { other != id and kept.has(other) }
+    any other in document.cases { other != id and custody.kept_cases.has(other) }
   }
 }

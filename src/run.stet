@@ -8,6 +8,7 @@ import tasks
 import time { Date }
 import ./case_server { CaseServer }
 import ./clearance { CasePermit, DocumentPermit, Expired, has_waited, is_authorized }
+import ./custody { Custody }
 import ./document_server { DocumentServer }
 import ./folder
 import ./ledger {
@@ -56,6 +57,7 @@ type Run {
     read_case,
     read_cases,
     recheck,
+    recheck_group,
     request_batch,
     remove_group,
     can_all_go,
