@@ -197,8 +197,12 @@ fn Run.delete_documents(
 
   earlier = @earlier_deletions(listing)
   requested = @request_deletions(listing, schedule, ready)
-  canceled = Set.of(@restored.keys().filter(id => listing.documents.has(id)))
-  @await_deletions((earlier + requested).filter(id => not canceled.has(id)), patience)
+
+  // A restored document has no deletion to wait for. But a run has to ask about every watched one
+  // that wasn't listed, and `restore_watched_documents` may have restored such a document too.
+  awaited =
+    (earlier + requested).filter(id => not @restored.has(id) or not listing.documents.has(id))
+  @await_deletions(awaited, patience)
 }
 
 // Whether the record is to be rechecked and destroyed, if nothing else is in its way.

@@ -1,11 +1,13 @@
-// Works out every record's disposal date from what the two servers list.
+// Works out disposal dates from what has been read of the two servers.
 import time { Date }
 import ./links { Group, are_groups_of, linked_groups }
 import ./records { Case, CaseId, Document, DocumentId, Gone, Item }
 import ./retention { Retention, case_has_expired, document_has_expired, in_doubt }
 import ./rules { Rules }
 
-// Everything that the servers listed at the start of a run.
+// The records that a schedule is made from, by id. That's everything on the servers for `plan` and
+// at the start of a run. A recheck, a poll and the report of losses each make one of what they
+// read.
 pub type Listing {
   pub readonly cases: Map<CaseId, Case>,
   pub readonly documents: Map<DocumentId, Document>,
@@ -31,7 +33,9 @@ pub type Schedule {
   pub readonly retentions: Map<Item, Retention> = Map(),
 }
 
-// `gone` is what the register lists as deleted.
+// `gone` is what counts as destroyed. That's what the register lists, and for the report of losses,
+// also the cases whose removal is still to be confirmed. A record is in doubt if it names a case
+// that's neither listed nor gone.
 pub fn Schedule.new(listing: Listing, rules: Rules, gone: Gone) -> Schedule {
   claim are_groups_of(result.groups, listing.cases, gone)
   claim result.has_cases_of(result.groups, listing, rules, gone)
