@@ -75,12 +75,12 @@ fn with_stand_ins(cases: Map<CaseId, Case>, stand_ins: Map<CaseId, CaseId>) -> M
 }
 
 fn direct_groups(cases: Map<CaseId, Case>) -> List<Group> {
-  claim are_direct_groups_of(result, cases)
+  claim are_groups_of(result, cases, none_gone())
 
   neighbors = neighbors_in(cases)
   var groups = List<Group>(), seen = Set<CaseId>()
   for first, _ in cases {
-    invariant every group in groups { is_group(group, cases) }
+    invariant every group in groups { is_group(group, cases, none_gone()) }
     invariant are_apart(groups)
     invariant every group in groups {
       every id in group { seen.has(id) }
@@ -141,7 +141,7 @@ fn group_of(
 ) -> Group {
   proved require are_neighbors_in(neighbors, cases) and is_closed(seen, cases)
   proved require cases.has(first) and not seen.has(first)
-  claim is_group(result, cases) and result.has(first)
+  claim is_group(result, cases, none_gone()) and result.has(first)
   claim every id in result { not (old seen).has(id) }
   claim every id: CaseId { seen.has(id) == ((old seen).has(id) or result.has(id)) }
 
@@ -149,7 +149,7 @@ fn group_of(
   _ = seen.add(first)
   while visited < group.size {
     invariant 0 <= visited <= group.size and group.size > 0 and group[0] == first
-    invariant is_connected(group, cases)
+    invariant is_connected(group, cases, none_gone())
     invariant every id in group { cases.has(id) and not (old seen).has(id) }
     invariant every id: CaseId { seen.has(id) == ((old seen).has(id) or group.has(id)) }
     invariant every at in 0..visited {
@@ -159,7 +159,7 @@ fn group_of(
     id = group[visited]
     for number, other in neighbors[id] {
       invariant visited < group.size and group[0] == first and group[visited] == id
-      invariant is_connected(group, cases)
+      invariant is_connected(group, cases, none_gone())
       invariant every member in group { cases.has(member) and not (old seen).has(member) }
       invariant every near in neighbors[id][..number] { seen.has(near) }
 
@@ -174,26 +174,36 @@ fn group_of(
 
 // ## What the groups are
 
-// Each case is in exactly one of the groups. No link leads out of a group, even by way of a case
-// that has gone, and each of its cases after the first is linked to an earlier one.
+// Each case is in exactly one of the groups.
 pub spec fn are_groups_of(groups: [Group], cases: Map<CaseId, Case>, gone: Gone) -> Bool {
-  (every group in groups {
-    group.size > 0
-      and (every id in group { cases.has(id) })
-      and (every id in group {
-        every other, _ in cases {
-          if are_joined(cases, gone, id, other) { group.has(other) }
-        }
-      })
-      and every at in 1..group.size {
-        any earlier in 0..at { are_joined(cases, gone, group[earlier], group[at]) }
-      }
-  })
+  (every group in groups { is_group(group, cases, gone) })
     and (every id, _ in cases {
       any group in groups { group.has(id) }
     })
     and are_apart(groups)
 }
+
+// No link leads out of the group, even by way of a case that has gone, and each case after the
+// first is linked to an earlier one.
+spec fn is_group(group: [CaseId], cases: Map<CaseId, Case>, gone: Gone) -> Bool {
+  group.size > 0
+    and (every id in group { cases.has(id) })
+    and (every id in group {
+      every other, _ in cases {
+        if are_joined(cases, gone, id, other) { group.has(other) }
+      }
+    })
+    and is_connected(group, cases, gone)
+}
+
+spec fn is_connected(group: [CaseId], cases: Map<CaseId, Case>, gone: Gone) -> Bool {
+  every at in 1..group.size {
+    any earlier in 0..at { are_joined(cases, gone, group[earlier], group[at]) }
+  }
+}
+
+// Passing this to those functions leaves only the direct links.
+spec fn none_gone() -> Gone { Map() }
 
 spec fn are_joined(cases: Map<CaseId, Case>, gone: Gone, one: CaseId, other: CaseId) -> Bool {
   are_linked(cases, one, other)
@@ -207,33 +217,6 @@ spec fn are_linked(cases: Map<CaseId, Case>, one: CaseId, other: CaseId) -> Bool
   cases.has(one)
     and cases.has(other)
     and (cases[one].linked.has(other) or cases[other].linked.has(one))
-}
-
-// No link leads out of the group, and each case after the first is linked to an earlier one.
-spec fn is_group(group: [CaseId], cases: Map<CaseId, Case>) -> Bool {
-  group.size > 0
-    and (every id in group { cases.has(id) })
-    and (every id in group {
-      every other, _ in cases {
-        if are_linked(cases, id, other) { group.has(other) }
-      }
-    })
-    and is_connected(group, cases)
-}
-
-spec fn is_connected(group: [CaseId], cases: Map<CaseId, Case>) -> Bool {
-  every at in 1..group.size {
-    any earlier in 0..at { are_linked(cases, group[earlier], group[at]) }
-  }
-}
-
-// The same, by direct links alone.
-spec fn are_direct_groups_of(groups: [Group], cases: Map<CaseId, Case>) -> Bool {
-  (every group in groups { is_group(group, cases) })
-    and (every id, _ in cases {
-      any group in groups { group.has(id) }
-    })
-    and are_apart(groups)
 }
 
 spec fn are_apart(groups: [Group]) -> Bool {
