@@ -99,6 +99,10 @@ fn Run.request_batch(
       :changed => @reprieve(:document(document.id))
       :waiting => {}
       :cleared(permit) => {
+        // Without this step, the caller's proof needs a long search.
+        prove (old @ledger).watches.get(:document(permit.id))?.due.version == permit.version
+          and is_authorized(:document(permit.id), old @ledger, old @rules)
+
         requested.push(document.id)
         @request_deletion(permit)
       }
@@ -141,9 +145,7 @@ fn Run.reread_and_cancel_if_kept(edit self, ids: [DocumentId]) -> Reread {
   reread
 }
 
-fn Run.request_deletion(edit self, permit: DocumentPermit) {
-  claim identical(@ledger.register, (old @ledger).register)
-
+inline fn Run.request_deletion(edit self, permit: DocumentPermit) {
   item = Item.document(permit.id)
   @ledger.note_request(item)
   @servers.documents.request_deletion(permit) catch e {

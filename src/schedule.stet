@@ -72,6 +72,16 @@ pub fn Schedule.new(listing: Listing, rules: Rules, gone: Gone) -> Schedule {
   }
 
   groups = linked_groups(listing.cases, gone)
+
+  // Without this step, the proof needs a long search.
+  prove every id, case in listing.cases {
+    every other_id, other in listing.cases {
+      if any removed in case.linked { gone.has(:case(removed)) and other.linked.has(removed) } {
+        any group in groups { group.has(id) and group.has(other_id) }
+      }
+    }
+  }
+
   var schedule = Schedule { groups }
   for number, group in groups {
     invariant schedule.groups == groups
