@@ -99,10 +99,8 @@ fn Run.request_batch(
       :changed => @reprieve(:document(document.id))
       :waiting => {}
       :cleared(permit) => {
-        // Without this step, the caller's proof needs a long search.
-        prove (old @ledger).watches.get(:document(permit.id))?.due.version == permit.version
-          and is_authorized(:document(permit.id), old @ledger, old @rules)
-
+        // Without this step, the proof needs a long search.
+        proof was_cleared_all_along(permit, old @ledger, @ledger, @rules)
         requested.push(document.id)
         @request_deletion(permit)
       }
@@ -110,6 +108,15 @@ fn Run.request_batch(
   }
 
   requested
+}
+
+// A run only drops records, so a permit that the ledger allows now was allowed by the saved one.
+proof fn was_cleared_all_along(permit: DocumentPermit, was: Ledger, now: Ledger, rules: Rules) {
+  require adds_no_watch(was, now) and only_drops(was, now) and identical(now.register, was.register)
+  require now.watches.get(:document(permit.id))?.due.version == permit.version
+  require is_authorized(:document(permit.id), now, rules)
+  claim was.watches.get(:document(permit.id))?.due.version == permit.version
+  claim is_authorized(:document(permit.id), was, rules)
 }
 
 // A killed run's request may have been carried out since the listing. Such a document is

@@ -98,6 +98,11 @@ type Findings {
 }
 
 fn Run.findings_for(self, documents: [Document], take expired: Expired?, gone: Gone) -> Findings {
+  claim identical(result.expired, old expired)
+  claim if result.expired is some(read) and not result.has_left_out_case {
+    every id, _ in read.cases { not is_left_out(id, @ledger, @rules) }
+  }
+
   no_longer_as_approved = @no_longer_as_approved(documents, expired, gone)
   has_left_out_case =
     expired is some(found) and found.cases.any((id, _) => @ledger.is_left_out(id, @rules))
@@ -110,6 +115,14 @@ type Verdict =
   | cleared(DocumentPermit)
 
 fn Findings.verdict(self, document: Document, ledger: Ledger, began: Moment) -> Verdict {
+  claim if result is :cleared(permit) {
+    not @has_left_out_case
+      and permit.id == document.id
+      and ledger.watches.get(:document(permit.id))?.due.version == permit.version
+      and @expired is some(expired)
+      and is_authorized(:document(permit.id), ledger, expired.rules)
+  }
+
   if @no_longer_as_approved.has(document.id) { return :changed }
   permit = @expired?.clear_document(document, ledger, time_for_permit(began)) else return :changed
   if @has_left_out_case { :waiting } else { :cleared(permit) }
