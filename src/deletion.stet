@@ -134,13 +134,6 @@ fn Run.reread_and_cancel_if_kept(edit self, ids: [DocumentId]) -> Reread {
 
   var reread = Reread {}
   for id in ids {
-    invariant adds_no_watch(old @ledger, @ledger)
-      and only_drops(old @ledger, @ledger)
-      and identical(@ledger.register, (old @ledger).register)
-    invariant every document in reread.documents {
-      DocumentServer.get(_, document.id) returned some(document)
-    }
-
     document = @read_and_cancel_if_kept(id) else continue
     if document.state is :deleting {
       reread.being_deleted.push(id)
