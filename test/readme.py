@@ -7,7 +7,8 @@ import shlex
 import subprocess
 
 project = pathlib.Path(__file__).resolve().parent.parent
-examples = re.findall(r"^    \$ (.*)\n((?:    [^$].*\n)*)", (project / "README.md").read_text(), re.M)
+readme = (project / "README.md").read_text()
+examples = re.findall(r"^    \$ (.*)\n((?:    [^$].*\n)*)", readme, re.M)
 assert examples
 
 port = int(os.environ["PORT"])
